@@ -1,0 +1,141 @@
+// What the caller says about a game, and the tables that the search reads in its place.
+import ./roles { Role, Roles, max_roles }
+import ./roster { Roster, max_characters }
+import ./rows { Points, Row }
+
+// A character's values with everyone on two full teams have to add up to a row's Points.
+pub const max_value = rows.max_points / (2 * max_roles)
+
+pub type Team = blue | red
+pub type Turn = pick(Team) | ban(Team)
+
+// Two characters, by their numbers, and what they're worth together or against each other.
+pub data Pair { first: Int, second: Int, value: Int }
+
+pub data Setup {
+  turns: List<Turn>,
+
+  // roles[c] lists the roles, from 0 to 7, that character c can fill.
+  roles: List<List<Int>>,
+
+  // A team that has both characters gains the value. A pair that isn't listed is worth 0.
+  partnerships: List<Pair> = [],
+
+  // When the two are opponents, the first one's team leads by the value.
+  matchups: List<Pair> = [],
+}
+
+pub type SetupError =
+  | too_many_characters(Int)
+  | unknown_role(Int)
+  | more_picks_than_roles(Team)
+  | unknown_character(Pair)
+  | paired_with_itself(Pair)
+  | value_too_large(Pair)
+  | conflicting_value(Pair)
+
+pub SetupError is Shown {
+  fn text(self) -> Text {
+    match self {
+      :too_many_characters(count) =>
+        "there are {count} characters, and at most {max_characters} fit"
+      :unknown_role(role) => "role {role} isn't from 0 to {max_roles - 1}"
+      :more_picks_than_roles(team) => "{team.name} has more picks than there are roles"
+      :unknown_character(pair) => "{pair.label()} names a character that doesn't exist"
+      :paired_with_itself(pair) => "{pair.label()} gives a character a value with itself"
+      :value_too_large(pair) => "{pair.label()} has a value outside -{max_value} to {max_value}"
+      :conflicting_value(pair) => "{pair.label()} was already given a different value"
+    }
+  }
+}
+
+fn Pair.label(self) -> Text { "the pair of {@first} and {@second}" }
+
+pub inline fn Team.other(self) -> Team {
+  if self is :blue { :red } else { :blue }
+}
+
+pub inline fn Turn.team(self) -> Team {
+  match self {
+    :pick(team) | :ban(team) => team
+  }
+}
+
+pub type Game {
+  pub readonly turns: List<Turn>,
+  pub readonly everyone: Roster,
+  pub readonly roles: [Roles; max_characters],
+
+  // fillers[s] has the characters that can fill some role in the set s.
+  pub readonly fillers: [Roster; 256],
+
+  // Once c is picked, beside[c][d] is what that adds to picking d for the same team, and
+  // against[c][d] is what it adds to picking d for the other.
+  pub readonly beside: List<Row>,
+  pub readonly against: List<Row>,
+}
+
+pub fn Game.new(setup: Setup) -> Game fails SetupError {
+  count = setup.roles.size
+  if count > max_characters { fail :too_many_characters(count) }
+
+  var everyone = Roster {}, role_sets = [Roles(0); max_characters], fillers = [Roster {}; 256]
+  var roles_in_use: Roles = 0
+  for character, listed in setup.roles {
+    own_roles = role_set(listed)
+    everyone = everyone.plus(character)
+    role_sets[character] = own_roles
+    roles_in_use |= own_roles
+    for open in 0..256 {
+      if own_roles & Roles(open) != 0 { fillers[open] = fillers[open].plus(character) }
+    }
+  }
+
+  // Such a team would forfeit a pick in every draft, so the turns or the roles must be wrong.
+  for team in Team.all {
+    pick_count = setup.turns.count(turn => turn == :pick(team))
+    if pick_count > roles_in_use.count_ones() { fail :more_picks_than_roles(team) }
+  }
+
+  Game {
+    turns: setup.turns,
+    everyone,
+    roles: role_sets,
+    fillers,
+    beside: value_rows(setup.partnerships, count, value => value),
+    against: value_rows(setup.matchups, count, value => -value),
+  }
+}
+
+fn role_set(listed: [Int]) -> Roles fails SetupError {
+  var set: Roles = 0
+  for number in listed {
+    role = Role.of(number) else fail :unknown_role(number)
+    set |= u8(1) << role
+  }
+
+  set
+}
+
+// Returns rows in which [c][d] is what the pair of c and d is worth to d. A Pair gives its worth to
+// its first character, and `for_second` turns that into its worth to the second.
+fn value_rows(pairs: [Pair], count: Size, for_second: fn(Int) -> Int) -> List<Row>
+    fails SetupError {
+  var values = List.filled(count, rows.zeros), given = List.filled(count, Roster {})
+  for pair in pairs {
+    Pair { first, second, value } = pair
+    if not (0 <= first < count and 0 <= second < count) { fail :unknown_character(pair) }
+    if not (-max_value <= value <= max_value) { fail :value_too_large(pair) }
+
+    // A whole matrix is accepted, with each pair twice and zeros on its diagonal.
+    if first == second and value != 0 { fail :paired_with_itself(pair) }
+    if given[first].has(second) and values[second][first] != value { fail :conflicting_value(pair) }
+
+    values[second][first] = Points(value)
+    values[first][second] = Points(for_second(value))
+    given[first] = given[first].plus(second)
+    given[second] = given[second].plus(first)
+  }
+
+  values
+}

@@ -1,0 +1,46 @@
+fn pair(first: Int, second: Int, value: Int) -> Pair { Pair { first, second, value } }
+
+fn game_with(partnerships: List<Pair> = [], matchups: List<Pair> = []) -> Game {
+  Game.new(Setup { turns: [], roles: [[0], [0, 1], []], partnerships, matchups })
+}
+
+test "a partnership helps both characters, and a matchup hurts the second" {
+  game = game_with([pair(0, 1, 5)], [pair(0, 1, 7)])
+  expect game.beside[0][1] == 5 and game.beside[1][0] == 5 and game.beside[0][2] == 0
+  expect game.against[1][0] == 7 and game.against[0][1] == -7
+}
+
+test "characters are listed under each set that has one of their roles" {
+  game = game_with()
+  expect game.everyone.list() == [0, 1, 2]
+  expect game.fillers[0b01].list() == [0, 1] and game.fillers[0b110].list() == [1]
+  expect game.fillers[0].is_empty()
+}
+
+test "a pair may be repeated only with the same meaning" {
+  expect game_with([pair(0, 1, 5), pair(1, 0, 5), pair(1, 1, 0)]) succeeds
+  expect game_with(matchups: [pair(0, 1, 5), pair(1, 0, -5)]) succeeds
+  expect game_with([pair(0, 1, 0), pair(1, 0, 5)]) fails :conflicting_value(_)
+  expect game_with(matchups: [pair(0, 1, 5), pair(1, 0, 5)]) fails :conflicting_value(_)
+}
+
+test "a bad pair is refused" {
+  expect game_with([pair(0, 3, 1)]) fails :unknown_character(_)
+  expect game_with([pair(-1, 0, 1)]) fails :unknown_character(_)
+  expect game_with([pair(1, 1, 1)]) fails :paired_with_itself(_)
+  expect game_with([pair(0, 1, each(250_000, -250_000))]) succeeds
+  expect game_with(matchups: [
+    pair(0, 1, each(250_001, -250_001, Int.min_value())),
+  ]) fails :value_too_large(_)
+}
+
+test "characters and roles have to fit their masks" {
+  expect Game.new(Setup { turns: [], roles: List.filled(256, [7]) }) succeeds
+  expect Game.new(Setup { turns: [], roles: List.filled(257, [7]) }) fails :too_many_characters(257)
+  expect Game.new(Setup { turns: [], roles: [[each(-1, 8)]] }) fails :unknown_role(_)
+}
+
+test "a team can't have more picks than there are roles" {
+  setup = Setup { turns: [:pick(:blue), :pick(:red), :pick(:red)], roles: [[3], [3], [3]] }
+  expect Game.new(setup) fails :more_picks_than_roles(:red)
+}
