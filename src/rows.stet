@@ -36,3 +36,13 @@ pub inline fn best_sum(left: Row, right: Row, candidates: Roster) -> Best {
   for k in 0..8 { top = max(top, lanes[k]) }
   Best { character: 255 - (top & 255), points: top >> 8 }
 }
+
+// Adds two rows. Only the results for the needed characters are sure to be written.
+pub inline fn add(edit sums: Row, left: Row, right: Row, needed: Roster) {
+  for word in 0..4 {
+    if needed.words[word] == 0 { continue }
+    for k in 0..64 {
+      sums[64 * word + k] = left[64 * word + k] + right[64 * word + k]
+    }
+  }
+}

@@ -1,0 +1,69 @@
+import pickban { Draft, Pair, Setup, Team }
+import random
+import ./games
+import ./model { Model }
+
+// Character 2 can fill either role.
+fn small_draft() -> Draft {
+  Draft.new(Setup {
+    turns: [:ban(:red), :pick(:blue), :pick(:red), :pick(:red), :pick(:blue)],
+    roles: [[0], [0], [0, 1], [1], [1], [0]],
+    partnerships: [Pair { first: 0, second: 2, value: 10 }, Pair { first: 1, second: 3, value: 3 }],
+    matchups: [Pair { first: 3, second: 2, value: 2 }],
+  })
+}
+
+test "a draft is scored by its partnerships and matchups" {
+  var draft = small_draft()
+  draft.play(:ban(:red), 5)
+  draft.play(:pick(:blue), 2)
+  draft.play(:pick(:red), 1)
+  draft.play(:pick(:red), 3)
+  expect draft.legal_choices() == [0, 4]
+  draft.play(:pick(:blue), 0)
+  expect draft.lead(:blue) == 10 - 3 - 2 and draft.lead(:red) == -5
+  expect draft.play(:pick(:blue), 4) fails :draft_over
+}
+
+test "a refusal says why" {
+  var draft = small_draft()
+  expect draft.play(each(:ban(:blue), :pick(:red)), 0) fails :out_of_turn
+  expect draft.play(:ban(:red), each(-1, 6, 256)) fails :unknown_character
+  draft.play(:ban(:red), 5)
+  draft.play(:pick(:blue), 2)
+  draft.play(:pick(:red), 1)
+  expect draft.play(:pick(:red), 5) fails :banned
+  expect draft.play(:pick(:red), each(1, 2)) fails :picked
+  expect draft.play(:pick(:red), 0) fails :no_open_role
+}
+
+test "a draft agrees with the model through moves, refusals and undos" (seed: Int) {
+  var rng = random.new(seed)
+  (characters, turn_count) = (rng.below(24), rng.below(24))
+  setup = games.random_setup(edit rng, characters, turn_count)
+  var draft = Draft.new(setup), plain = Model { setup }
+  for _ in 0..60 {
+    plain.skip_impossible_turns()
+    legal = plain.legal_choices()
+    expect draft.next_turn() == setup.turns.get(plain.steps.size) and draft.legal_choices() == legal
+    for team in Team.all {
+      expect draft.picks(team) == plain.picks(team).sorted()
+        and draft.lead(team) == plain.lead(team)
+    }
+
+    if draft.next_turn() is some(turn) and rng.chance(0.85) {
+      character = rng.below(characters + 1)
+      if legal.has(character) {
+        draft.play(turn, character)
+        plain.steps.push(character)
+      } else {
+        expect draft.play(turn, character) fails _
+      }
+    } else if plain.steps.find_last_where(step => step is not none) is some(last) {
+      expect draft.undo() == plain.steps[last]
+      plain.steps.truncate(last)
+    } else {
+      expect draft.undo() is none
+    }
+  }
+}

@@ -1,0 +1,36 @@
+// Random games for the tests.
+import pickban { Pair, Setup, Team, Turn }
+import random
+
+// The turns come in any order. Some games have scarce roles, some have many ties, and some have
+// values up to the limit.
+pub fn random_setup(edit rng: random.Rng, characters: Size, turn_count: Size) -> Setup {
+  var role_names = [0, 1, 2, 3, 4, 5, 6, 7]
+  rng.shuffle(edit role_names)
+  in_play = role_names[..2 + rng.below(7)]
+  roles =
+    List.filled_by(characters, _ => rng.sample(in_play, [0, 1, 1, 1, 1, 1, 2, 2][rng.below(8)]))
+  role_count = Set.of(roles.flatten()).size
+
+  var turns = List<Turn>()
+  for _ in 0..turn_count {
+    team = Team.all[rng.below(2)]
+    has_room = turns.count(turn => turn == :pick(team)) < role_count
+    turns.push(if has_room and rng.chance(0.65) { :pick(team) } else { :ban(team) })
+  }
+
+  spread = [1, 20, 250_000][rng.below(3)]
+  partnerships = random_pairs(edit rng, characters, spread)
+  Setup { turns, roles, partnerships, matchups: random_pairs(edit rng, characters, spread) }
+}
+
+fn random_pairs(edit rng: random.Rng, characters: Size, spread: Int) -> List<Pair> {
+  var pairs = List<Pair>()
+  for first in 0..characters {
+    for second in 0..first {
+      pairs.push(Pair { first, second, value: rng.below(2 * spread + 1) - spread })
+    }
+  }
+
+  pairs
+}

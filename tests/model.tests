@@ -1,0 +1,51 @@
+// The rules of a draft, written slowly and plainly. This uses only the package's input types.
+import pickban { Setup, Team }
+
+// Each step is the character that was chosen in that turn, or none if there was nothing to choose.
+pub data Model { setup: Setup, steps: List<Int?> = [] }
+
+pub fn Model.picks(self, team: Team) -> List<Int> {
+  var picks = List<Int>()
+  for at, step in @steps {
+    if @setup.turns[at] == :pick(team) and step is some(character) { picks.push(character) }
+  }
+
+  picks
+}
+
+pub fn Model.legal_choices(self) -> List<Int> {
+  turn = @setup.turns.get(@steps.size) else return []
+  unused = List.filled_by(@setup.roles.size, c => c).filter(c => not @steps.has(c))
+  :pick(team) = turn else return unused
+  picks = @picks(team)
+  unused.filter(character => @can_assign(picks + [character], []))
+}
+
+fn Model.can_assign(self, team: [Int], used: [Int]) -> Bool {
+  [first, ..] = team else return true
+  @setup.roles[first].any(role => not used.has(role) and @can_assign(team[1..], used + [role]))
+}
+
+pub fn Model.skip_impossible_turns(edit self) {
+  while @steps.size < @setup.turns.size and @legal_choices().is_empty() { @steps.push(none) }
+}
+
+pub fn Model.lead(self, team: Team) -> Int {
+  (own, theirs) = (@picks(team), @picks(rival(team)))
+  var lead = 0
+  for pair in @setup.partnerships {
+    if own.has(pair.first) and own.has(pair.second) { lead += pair.value }
+    if theirs.has(pair.first) and theirs.has(pair.second) { lead -= pair.value }
+  }
+
+  for pair in @setup.matchups {
+    if own.has(pair.first) and theirs.has(pair.second) { lead += pair.value }
+    if theirs.has(pair.first) and own.has(pair.second) { lead -= pair.value }
+  }
+
+  lead
+}
+
+fn rival(team: Team) -> Team {
+  if team == :red { :blue } else { :red }
+}
