@@ -28,6 +28,7 @@ pub data Setup {
 pub type SetupError =
   | too_many_characters(Int)
   | unknown_role(Int)
+  | more_turns_than_characters
   | more_picks_than_roles(Team)
   | unknown_character(Pair)
   | paired_with_itself(Pair)
@@ -40,6 +41,7 @@ pub SetupError is Shown {
       :too_many_characters(count) =>
         "there are {count} characters, and at most {max_characters} fit"
       :unknown_role(role) => "role {role} isn't from 0 to {max_roles - 1}"
+      :more_turns_than_characters => "there are more turns than characters"
       :more_picks_than_roles(team) => "{team.name} has more picks than there are roles"
       :unknown_character(pair) => "{pair.label()} names a character that doesn't exist"
       :paired_with_itself(pair) => "{pair.label()} gives a character a value with itself"
@@ -78,6 +80,7 @@ pub type Game {
 pub fn Game.new(setup: Setup) -> Game fails SetupError {
   count = setup.roles.size
   if count > max_characters { fail :too_many_characters(count) }
+  if setup.turns.size > count { fail :more_turns_than_characters }
 
   var everyone = Roster {}, role_sets = [Roles(0); max_characters], fillers = [Roster {}; 256]
   var roles_in_use: Roles = 0

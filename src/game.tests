@@ -44,3 +44,10 @@ test "a team can't have more picks than there are roles" {
   setup = Setup { turns: [:pick(:blue), :pick(:red), :pick(:red)], roles: [[3], [3], [3]] }
   expect Game.new(setup) fails :more_picks_than_roles(:red)
 }
+
+test "there has to be a character for every turn" {
+  expect Game.new(Setup {
+    turns: [:ban(:blue), :ban(:red)],
+    roles: [[0]],
+  }) fails :more_turns_than_characters
+}

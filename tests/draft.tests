@@ -39,7 +39,8 @@ test "a refusal says why" {
 
 test "a draft agrees with the model through moves, refusals and undos" (seed: Int) {
   var rng = random.new(seed)
-  (characters, turn_count) = (rng.below(24), rng.below(24))
+  characters = rng.below(24)
+  turn_count = rng.below(characters + 1)
   setup = games.random_setup(edit rng, characters, turn_count)
   var draft = Draft.new(setup), plain = Model { setup }
   for _ in 0..60 {
