@@ -4,6 +4,7 @@
 
 pub module
 
+import ./src/advice
 import ./src/board { Board }
 import ./src/game { Game }
 import ./src/roster { Character }
@@ -13,6 +14,11 @@ pub type Turn = game.Turn
 pub type Pair = game.Pair
 pub type Setup = game.Setup
 pub type SetupError = game.SetupError
+pub type Advice = advice.Advice
+pub type Choice = advice.Choice
+pub type ChoiceCount = advice.ChoiceCount
+pub type Move = advice.Move
+pub type Score = advice.Score
 
 pub type MoveError = draft_over | out_of_turn | unknown_character | picked | banned | no_open_role
 
@@ -78,6 +84,23 @@ pub fn Draft.undo(edit self) -> Int? {
 
     @board.unskip()
   }
+}
+
+// Ranks the best choices for the next turn, or returns none if the draft is over. It looks as far
+// ahead as it can by examining `max_drafts` drafts, though it always scores the next turn itself.
+// The same draft and budget give the same advice on every machine.
+pub fn Draft.advise(self, max_drafts: Int, choice_count: ChoiceCount = 5) -> Advice? {
+  advice.advise(@board, choice_count, max_drafts, () => false)
+}
+
+// Is like `advise`, but searches until the draft's end is reached or `is_time_up` returns true.
+// That's called once in every few thousand drafts.
+pub fn Draft.advise_until(
+  self,
+  is_time_up: fn() -> Bool,
+  choice_count: ChoiceCount = 5,
+) -> Advice? {
+  advice.advise(@board, choice_count, Int.max_value(), is_time_up)
 }
 
 fn Draft.why_refused(self, character: Character) -> MoveError {

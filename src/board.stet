@@ -49,6 +49,9 @@ pub inline fn Board.choices(self, turn: Turn) -> Roster {
   }
 }
 
+// Returns how much further ahead a team would get by picking each available character.
+pub inline fn Board.gains(self, team: Team) -> read Row { @levels[@pick_count].gains[Int(team)] }
+
 // Returns what the search maximizes for a team: its lead in points, and in picks not forfeited.
 pub inline fn Board.value(self, team: Team) -> Int { signed_for(team, @blue_value) }
 

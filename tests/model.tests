@@ -1,5 +1,5 @@
 // The rules of a draft, written slowly and plainly. This uses only the package's input types.
-import pickban { Setup, Team }
+import pickban { Setup, Team, Turn }
 
 // Each step is the character that was chosen in that turn, or none if there was nothing to choose.
 pub data Model { setup: Setup, steps: List<Int?> = [] }
@@ -44,6 +44,32 @@ pub fn Model.lead(self, team: Team) -> Int {
   }
 
   lead
+}
+
+fn Model.forfeits(self, team: Team) -> Int {
+  @setup.turns[..@steps.size].count(turn => turn == :pick(team)) - @picks(team).size
+}
+
+// A team wants to forfeit fewer picks than its rival, and then to lead in points.
+pub fn Model.standing(self, team: Team) -> (Int, Int) {
+  (@forfeits(rival(team)) - @forfeits(team), @lead(team))
+}
+
+// Takes a step, and then tries every draft until `horizon` turns have been taken.
+pub fn Model.standing_after(edit self, step: Int?, team: Team, horizon: Int) -> (Int, Int) {
+  @steps.push(step)
+  standing = @minimax(team, horizon)
+  _ = @steps.pop()
+  standing
+}
+
+fn Model.minimax(edit self, team: Team, horizon: Int) -> (Int, Int) {
+  if @steps.size == horizon { return @standing(team) }
+  is_own_turn = [Turn.pick(team), :ban(team)].has(@setup.turns[@steps.size])
+  var standings = List<(Int, Int)>()
+  for character in @legal_choices() { standings.push(@standing_after(character, team, horizon)) }
+  best = if is_own_turn { standings.max() } else { standings.min() }
+  best else @standing_after(none, team, horizon)
 }
 
 fn rival(team: Team) -> Team {

@@ -1,0 +1,126 @@
+// An alpha-beta search of the turns up to a horizon. A value is always from the point of view of
+// one team, and the other team's is its negative.
+import ./board { Board }
+import ./game { Team, Turn }
+import ./roster { Character, Roster }
+import ./rows
+
+// This is beyond the value of any draft.
+pub const infinity = 1 << 48
+
+// The caller is asked whether time is up once in this many drafts.
+const poll_interval = 4096
+
+pub data Stopped {}
+
+// If the value is strictly between alpha and beta, it's the true one, and `choice` achieves it. If
+// it's at most alpha, the true one is no higher, and if it's at least beta, the true one is no
+// lower.
+pub data Outcome { value: Int, choice: Character? = none }
+
+// A search that has failed with Stopped leaves its board partway through a line.
+pub type Search {
+  pub board: Board,
+
+  // A draft is scored as it stands once this many turns have been taken.
+  pub horizon: Size = 0,
+  pub readonly examined: Int = 0,
+  max_examined: Int = Int.max_value(),
+  next_poll: Int = Int.max_value(),
+}
+
+pub fn Search.new(take start: Board) -> Search { Search { board: start } }
+
+// Until this is called, the search never stops early.
+pub fn Search.allow_stopping(edit self, max_examined: Int) {
+  @max_examined = max_examined
+  @next_poll = @examined
+}
+
+// Returns the outcome of the current draft for a team, whoever moves next.
+pub inline fn Search.outcome_for(
+  edit self,
+  team: Team,
+  alpha: Int,
+  beta: Int,
+  is_time_up: fn() -> Bool,
+) -> Outcome fails Stopped {
+  if @examined >= @next_poll {
+    if @examined >= @max_examined or is_time_up() { fail Stopped {} }
+    @next_poll = min(@examined + poll_interval, @max_examined)
+  }
+
+  @examined += 1
+  if @board.turns_taken >= @horizon { return Outcome { value: @board.value(team) } }
+
+  turn = @board.game.turns[@board.turns_taken]
+  if turn.team() == team { return @best_move(turn, alpha, beta, is_time_up) }
+  theirs = @best_move(turn, -beta, -alpha, is_time_up)
+  Outcome { ..theirs, value: -theirs.value }
+}
+
+// Gives the same answer as `outcome_for`, and is faster if the value is unlikely to beat alpha.
+pub inline fn Search.outcome_of_challenger(
+  edit self,
+  team: Team,
+  alpha: Int,
+  beta: Int,
+  is_time_up: fn() -> Bool,
+) -> Outcome fails Stopped {
+  quick = @outcome_for(team, alpha, alpha + 1, is_time_up)
+  if alpha < quick.value < beta {
+    @outcome_for(team, quick.value - 1, beta, is_time_up)
+  } else {
+    quick
+  }
+}
+
+// Returns the outcome for the team whose turn it is.
+simd fn Search.best_move(
+  edit self,
+  turn: Turn,
+  alpha: Int,
+  beta: Int,
+  is_time_up: fn() -> Bool,
+) -> Outcome fails Stopped {
+  team = turn.team()
+  var untried = @board.choices(turn)
+  if untried.is_empty() { return @outcome_of_skipping(team, alpha, beta, is_time_up) }
+
+  var best = Outcome { value: -infinity }
+  while not untried.is_empty() {
+    character = @most_promising(turn, untried)
+    untried = untried.minus(character)
+    @board.make(character)
+    after = if best.choice is none {
+      @outcome_for(team, alpha, beta, is_time_up)
+    } else {
+      @outcome_of_challenger(team, max(alpha, best.value), beta, is_time_up)
+    }
+
+    @board.unmake(character)
+    if after.value > best.value { best = Outcome { value: after.value, choice: character } }
+    if best.value >= beta { break }
+  }
+
+  best
+}
+
+inline fn Search.outcome_of_skipping(
+  edit self,
+  team: Team,
+  alpha: Int,
+  beta: Int,
+  is_time_up: fn() -> Bool,
+) -> Outcome fails Stopped {
+  @board.skip()
+  after = @outcome_for(team, alpha, beta, is_time_up)
+  @board.unskip()
+  Outcome { ..after, choice: none }
+}
+
+// A team tends to pick what it gains most from, and to ban what the other team would.
+pub inline fn Search.most_promising(self, turn: Turn, candidates: Roster) -> Character {
+  picker = if turn is :pick(team) { team } else { turn.team().other() }
+  rows.best_sum(@board.gains(picker), rows.zeros, candidates).character
+}

@@ -1,0 +1,128 @@
+import pickban { Advice, Draft, Move, Pair, Setup }
+import random
+import ./games
+import ./model { Model }
+
+// Plays random moves until at most `turns_left` remain.
+fn random_position(edit rng: random.Rng, setup: Setup, turns_left: Int) -> (Draft, Model) {
+  var draft = Draft.new(setup), plain = Model { setup }
+  while setup.turns.size - plain.steps.size > turns_left {
+    character = rng.choice(plain.legal_choices()) else panic("impossible turns were skipped")
+    draft.play(setup.turns[plain.steps.size], character)
+    plain.steps.push(character)
+    plain.skip_impossible_turns()
+  }
+
+  (draft, plain)
+}
+
+// Each choice and its replies must be legal, and lead to the promised score under the right label.
+fn expect_honest_lines(start: Model, advice: Advice) {
+  horizon = start.steps.size + advice.turns_searched
+  for choice in advice.choices {
+    var plain = copy start
+    for move in [Move { turn: advice.turn, character: choice.character }] + choice.replies {
+      expect plain.steps.size < horizon and move.turn == plain.setup.turns[plain.steps.size]
+      expect plain.legal_choices().has(move.character)
+      plain.steps.push(move.character)
+      plain.skip_impossible_turns()
+    }
+
+    expect plain.steps.size >= horizon
+    plain.steps.truncate(horizon)
+    expect plain.standing(advice.turn.team()) == (choice.forfeit_lead, choice.score.points())
+    expect (choice.score is :exact(_)) == (horizon == plain.setup.turns.size)
+  }
+}
+
+fn expect_best_choices(take plain: Model, advice: Advice, choice_count: Size) {
+  horizon = plain.steps.size + advice.turns_searched
+  var standings = Map<Int, (Int, Int)>()
+  for character in plain.legal_choices() {
+    standings[character] = plain.standing_after(character, advice.turn.team(), horizon)
+  }
+
+  advised = Map.of(
+    advice.choices,
+    choice => (choice.character, (choice.forfeit_lead, choice.score.points())),
+  )
+  expect advised.size == advice.choices.size
+  expect advised.all((character, standing) => standings.get(character) == standing)
+  expect advised.values() == standings.values().sorted().reversed().first_items(choice_count)
+}
+
+test "the advice is that of trying every draft, wherever the budget runs out" (seed: Int) {
+  var rng = random.new(seed)
+  characters = 5 + rng.below(4)
+  turn_count = characters - rng.below(4)
+  setup = games.random_setup(edit rng, characters, turn_count)
+  (draft, plain) = random_position(edit rng, setup, 5)
+  choice_count = 1 + rng.below(4)
+  unlimited = draft.advise(Int.max_value(), choice_count)
+  expect (unlimited is none) == (plain.steps.size == turn_count)
+
+  full = unlimited else return
+  expect plain.steps.size + full.turns_searched == turn_count
+  budget = rng.below(full.drafts_examined)
+  partial = draft.advise(budget, choice_count) else panic("the draft isn't over")
+  expect partial.drafts_examined <= max(budget, 3 * characters)
+  for advice in [full, partial] {
+    expect_honest_lines(plain, advice)
+    expect_best_choices(plain, advice, choice_count)
+  }
+}
+
+test "lines are legal and honest in games of every size" (seed: Int, characters: u8) {
+  var rng = random.new(seed)
+  setup = games.random_setup(edit rng, characters + 1, min(Int(characters) + 1, 26))
+  turns_left = 1 + rng.below(10)
+  (draft, plain) = random_position(edit rng, setup, turns_left)
+  if draft.advise(3000, 2) is some(advice) { expect_honest_lines(plain, advice) }
+}
+
+// Character 0 beats 1 and 2, but loses badly to 3.
+fn duel(take turns: List<pickban.Turn>) -> Draft {
+  matchups = [(0, 1, 4), (0, 2, 6), (3, 0, 9), (1, 2, 2), (1, 3, 1), (2, 3, 5)].map(
+    ((first, second, value)) => Pair { first, second, value }
+  )
+  Draft.new(Setup { turns, roles: [[0], [0], [0], [0]], matchups })
+}
+
+test "a captain bans the counter to the pick that it wants" {
+  advice = duel([:ban(:blue), :pick(:blue), :pick(:red)]).advise(1000) else panic("no advice")
+  best = advice.choices[0]
+  expect advice.choices.size == 4 and best.character == 3 and best.score == :exact(4)
+  expect best.replies
+    == [Move { turn: :pick(:blue), character: 0 }, Move { turn: :pick(:red), character: 1 }]
+}
+
+test "a search with no time still gives legal choices, as estimates" {
+  advice = duel([:pick(:blue), :pick(:red)]).advise_until(() => true) else panic("no advice")
+  expect advice.turns_searched == 1 and advice.choices.size == 4
+  expect advice.choices.all(choice => choice.score == :estimate(0))
+}
+
+test "a search ends as soon as it hears that time is up" {
+  var rng = random.new(1), calls = 0
+  draft = Draft.new(games.random_setup(edit rng, 100, 20))
+  advice = draft.advise_until(() => {
+    calls += 1
+    calls == 3
+  })
+
+  expect calls == 3 and advice is some(given) and 8192 < given.drafts_examined < 9000
+}
+
+test "a finished draft gets no advice" { expect duel([]).advise(1000) is none }
+
+test "a team takes the last healer, even if going without one would score more" {
+  draft = Draft.new(Setup {
+    turns: [:pick(:blue), :pick(:red), :pick(:blue)],
+    roles: [[0], [0], [1]],
+    matchups: [Pair { first: 0, second: 2, value: 250_000 }],
+  })
+
+  advice = draft.advise(1000) else panic("no advice")
+  expect advice.choices.map(choice => (choice.character, choice.forfeit_lead))
+    == [(2, 0), (0, -1), (1, -1)]
+}
