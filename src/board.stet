@@ -1,5 +1,6 @@
 // A draft in progress, whose score is kept up to date as moves are made and unmade.
 import ./game { Game, Team, Turn }
+import ./memo
 import ./roles { Assignments, Roles, max_roles }
 import ./roster { Character, Roster }
 import ./rows { Row }
@@ -39,6 +40,14 @@ pub fn Board.new(take rules: Game) -> Board {
 }
 
 pub inline fn Board.next_turn(self) -> Turn? { @game.turns.get(@turns_taken) }
+
+pub inline fn Board.key(self) -> memo.Key {
+  memo.Key {
+    blue: @available.union(@picked[Int(Team.blue)]),
+    red: @available.union(@picked[Int(Team.red)]),
+    turns_taken: u16(@turns_taken),
+  }
+}
 
 // Returns the characters that could be chosen if this turn came now.
 pub inline fn Board.choices(self, turn: Turn) -> Roster {

@@ -2,6 +2,7 @@
 // one team, and the other team's is its negative.
 import ./board { Board }
 import ./game { Team, Turn }
+import ./memo { Entry, Memo }
 import ./roster { Character, Roster }
 import ./rows
 
@@ -27,9 +28,15 @@ pub type Search {
   pub readonly examined: Int = 0,
   max_examined: Int = Int.max_value(),
   next_poll: Int = Int.max_value(),
+  known: Memo = Memo.new(),
+
+  // For each turn, the choice that was last best there. It's often best in a similar draft too.
+  killers: List<Character?>,
 }
 
-pub fn Search.new(take start: Board) -> Search { Search { board: start } }
+pub fn Search.new(take start: Board) -> Search {
+  Search { killers: List.filled(start.game.turns.size, none), board: start }
+}
 
 // Until this is called, the search never stops early.
 pub fn Search.allow_stopping(edit self, max_examined: Int) {
@@ -83,13 +90,49 @@ simd fn Search.best_move(
   beta: Int,
   is_time_up: fn() -> Bool,
 ) -> Outcome fails Stopped {
+  key = @board.key()
+  var hint = @killers[@board.turns_taken]
+  if @known.find(key) is some(entry) {
+    if entry.choice is some(choice) { hint = Character(choice) }
+    if entry.settles(@horizon, alpha, beta) {
+      return Outcome { value: entry.value, choice: entry.choice.map(c => Character(c)) }
+    }
+  }
+
+  best = @try_choices(turn, hint, alpha, beta, is_time_up)
+  if best.value > alpha { @killers[@board.turns_taken] = best.choice }
+  bound = memo.bound_of(best.value, alpha, beta)
+  @known.store(Entry {
+    key,
+    horizon: u16(@horizon),
+    value: best.value,
+    bound,
+    choice: best.choice.map(c => u8(c)),
+  })
+
+  best
+}
+
+inline fn Search.try_choices(
+  edit self,
+  turn: Turn,
+  hint: Character?,
+  alpha: Int,
+  beta: Int,
+  is_time_up: fn() -> Bool,
+) -> Outcome fails Stopped {
   team = turn.team()
   var untried = @board.choices(turn)
   if untried.is_empty() { return @outcome_of_skipping(team, alpha, beta, is_time_up) }
 
   var best = Outcome { value: -infinity }
   while not untried.is_empty() {
-    character = @most_promising(turn, untried)
+    character = if hint is some(hinted) and untried.has(hinted) {
+      hinted
+    } else {
+      @most_promising(turn, untried)
+    }
+
     untried = untried.minus(character)
     @board.make(character)
     after = if best.choice is none {
