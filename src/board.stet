@@ -58,6 +58,13 @@ pub inline fn Board.choices(self, turn: Turn) -> Roster {
   }
 }
 
+// Returns the characters, available or not, that would still fit a team after it had picked this
+// one.
+pub inline fn Board.fillers_after(self, team: Team, character: Character) -> Roster {
+  assignments = @levels[@pick_count].assignments[Int(team)].joined_by(@game.roles[character])
+  @game.fillers[assignments.open_roles()]
+}
+
 // Returns how much further ahead a team would get by picking each available character.
 pub inline fn Board.gains(self, team: Team) -> read Row { @levels[@pick_count].gains[Int(team)] }
 

@@ -75,6 +75,9 @@ pub type Game {
   // against[c][d] is what it adds to picking d for the other.
   pub readonly beside: List<Row>,
   pub readonly against: List<Row>,
+
+  // best_beside[c] is the highest value in beside[c].
+  pub readonly best_beside: Row,
 }
 
 pub fn Game.new(setup: Setup) -> Game fails SetupError {
@@ -100,13 +103,20 @@ pub fn Game.new(setup: Setup) -> Game fails SetupError {
     if pick_count > roles_in_use.count_ones() { fail :more_picks_than_roles(team) }
   }
 
+  beside = value_rows(setup.partnerships, count, value => value)
+  var best_beside = rows.zeros
+  for character, row in beside {
+    best_beside[character] = row.max() else panic("a row is never empty")
+  }
+
   Game {
     turns: setup.turns,
     everyone,
     roles: role_sets,
     fillers,
-    beside: value_rows(setup.partnerships, count, value => value),
+    beside,
     against: value_rows(setup.matchups, count, value => -value),
+    best_beside,
   }
 }
 

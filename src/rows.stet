@@ -1,5 +1,6 @@
 // A row has a number of points for each character. These are the search's inner loops, which become
 // vector instructions when they're inlined into a `simd fn`.
+import masks
 import ./roster { Character, Roster, max_characters }
 
 // The sum of two of these fits in a 32-bit lane, with 8 bits to spare for a character.
@@ -35,6 +36,19 @@ pub inline fn best_sum(left: Row, right: Row, candidates: Roster) -> Best {
   var top = i32.min_value()
   for k in 0..8 { top = max(top, lanes[k]) }
   Best { character: 255 - (top & 255), points: top >> 8 }
+}
+
+// Returns the candidates whose points in the two rows add up to more than the floor.
+pub inline fn sums_above(left: Row, right: Row, floor: Int, candidates: Roster) -> Roster {
+  // A floor that's beyond every possible sum gives the same answer as one that's just beyond them.
+  lane_floor = i32(floor.clamp(-2 * max_points - 1, 2 * max_points))
+  var words = candidates.words
+  for word in 0..4 {
+    if words[word] == 0 { continue }
+    words[word] &= masks.bitmask_x64(k => left[64 * word + k] + right[64 * word + k] > lane_floor)
+  }
+
+  Roster { words }
 }
 
 // Adds two rows. Only the results for the needed characters are sure to be written.

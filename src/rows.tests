@@ -21,3 +21,13 @@ test "the lowest possible sum still beats a character that isn't a candidate" {
   expect best_sum(lowest, lowest, roster.only(255))
     == Best { character: 255, points: -2 * max_points }
 }
+
+test "sums_above agrees with a plain filter" (seed: Int, members: List<u8>, any_floor: Int) {
+  var rng = random.new(seed), candidates = Roster {}
+  for member in members { candidates = candidates.plus(member) }
+  (left, right) = (random_row(edit rng), random_row(edit rng))
+  for floor in [any_floor, -2 * max_points, 0, 2 * max_points - 1] {
+    expect sums_above(left, right, floor, candidates).list()
+      == candidates.list().filter(c => left[c] + right[c] > floor)
+  }
+}

@@ -1,6 +1,7 @@
 // An alpha-beta search of the turns up to a horizon. A value is always from the point of view of
 // one team, and the other team's is its negative.
 import ./board { Board }
+import ./closing
 import ./game { Team, Turn }
 import ./memo { Entry, Memo }
 import ./roster { Character, Roster }
@@ -90,6 +91,8 @@ simd fn Search.best_move(
   beta: Int,
   is_time_up: fn() -> Bool,
 ) -> Outcome fails Stopped {
+  if closing.solve(@board, @horizon, alpha, beta) is some(outcome) { return outcome }
+
   key = @board.key()
   var hint = @killers[@board.turns_taken]
   if @known.find(key) is some(entry) {

@@ -1,0 +1,80 @@
+// Finds the best of the last one or two picks before the horizon, straight from the rows of gains.
+// No move is made, and each scan of a row scores or rules out many drafts at once.
+import ./board { Board }
+import ./game { Team }
+import ./rows
+import ./search { Outcome }
+
+// Returns the outcome for the team that picks next. Returns none if the turns that are left aren't
+// just one or two picks, or if one might be forfeited, which the general search has to weigh.
+pub inline fn solve(position: Board, horizon: Size, alpha: Int, beta: Int) -> Outcome? {
+  match position.game.turns[position.turns_taken..horizon] {
+    [:pick(team)] => single_pick(position, team)
+    [:pick(team), :pick(next)] if next == team => double_pick(position, team, alpha, beta)
+    [:pick(team), :pick(_)] => answered_pick(position, team, alpha, beta)
+    else => none
+  }
+}
+
+inline fn single_pick(position: Board, team: Team) -> Outcome? {
+  candidates = position.choices(:pick(team))
+  if candidates.is_empty() { return none }
+
+  best = rows.best_sum(position.gains(team), rows.zeros, candidates)
+  Outcome { value: position.value(team) + best.points, choice: best.character }
+}
+
+// One team picks twice. Order doesn't matter, so each pair is tried once, higher gain first.
+inline fn double_pick(position: Board, team: Team, alpha: Int, beta: Int) -> Outcome? {
+  gains = position.gains(team)
+  var candidates = position.choices(:pick(team))
+  var best = Outcome { value: alpha }, has_pair = false
+  while not candidates.is_empty() {
+    first = rows.best_sum(gains, rows.zeros, candidates)
+    value_after_first = position.value(team) + first.points
+    candidates = candidates.minus(first.character)
+    partners = candidates.intersection(position.fillers_after(team, first.character))
+    if not partners.is_empty() {
+      has_pair = true
+      value = value_after_first
+        + rows.best_sum(gains, position.game.beside[first.character], partners).points
+      if value > best.value { best = Outcome { value, choice: first.character } }
+    }
+
+    if not has_pair { return none }
+    if best.value >= beta { break }
+
+    // No partner that's left gains more than `first`, so drop whoever would fall short even with
+    // that gain and its own best partnership.
+    candidates =
+      rows.sums_above(gains, position.game.best_beside, best.value - value_after_first, candidates)
+  }
+
+  if has_pair { best } else { none }
+}
+
+// One team picks, and the other replies.
+inline fn answered_pick(position: Board, team: Team, alpha: Int, beta: Int) -> Outcome? {
+  var candidates = position.choices(:pick(team))
+  replies = position.choices(:pick(team.other()))
+  if candidates.is_empty() or replies.count() < 2 { return none }
+
+  gains = position.gains(team)
+  their_gains = position.gains(team.other())
+  var best = Outcome { value: alpha }
+  var pick = rows.best_sum(gains, rows.zeros, candidates).character
+  loop {
+    reply = rows.best_sum(their_gains, position.game.against[pick], replies.minus(pick))
+    value = position.value(team) + gains[pick] - reply.points
+    if value > best.value { best = Outcome { value, choice: pick } }
+    if best.value >= beta { return best }
+
+    // The same reply answers many other picks well enough, though not the pick of that character.
+    against_reply = position.game.against[reply.character]
+    needed = best.value - position.value(team) + their_gains[reply.character]
+    survivors = rows.sums_above(gains, against_reply, needed, candidates).plus(reply.character)
+    candidates = candidates.intersection(survivors).minus(pick)
+    if candidates.is_empty() { return best }
+    pick = rows.best_sum(gains, against_reply, candidates).character
+  }
+}
