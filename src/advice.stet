@@ -126,8 +126,9 @@ fn rank(
   count: ChoiceCount,
   is_time_up: fn() -> Bool,
 ) -> List<Ranked> fails Stopped {
-  var ranking = List<Ranked>(), to_beat = -infinity
+  var ranking = List<Ranked>(), to_beat = -infinity, contenders = searcher.board.choices(turn)
   for character in order {
+    if not contenders.has(character) { continue }
     searcher.board.make(character)
     after = if ranking.size < count {
       searcher.outcome_for(turn.team(), -infinity, infinity, is_time_up)
@@ -141,7 +142,13 @@ fn rank(
     place = ranking.partition_point(ranked => ranked.value >= after.value)
     ranking.insert(place, Ranked { character, value: after.value })
     ranking.truncate(count)
-    if ranking.size == count { to_beat = ranking[count - 1].value }
+    if ranking.size < count or ranking[count - 1].value == to_beat { continue }
+
+    to_beat = ranking[count - 1].value
+    if turn is :ban(team)
+        and searcher.refute_skipped_ban(team, to_beat, is_time_up) is some(refutation) {
+      contenders = contenders.intersection(refutation.relies_on)
+    }
   }
 
   ranking

@@ -2,6 +2,7 @@
 // No move is made, and each scan of a row scores or rules out many drafts at once.
 import ./board { Board }
 import ./game { Team }
+import ./roster { Roster }
 import ./rows
 import ./search { Outcome }
 
@@ -9,19 +10,21 @@ import ./search { Outcome }
 // just one or two picks, or if one might be forfeited, which the general search has to weigh.
 pub inline fn solve(position: Board, horizon: Size, alpha: Int, beta: Int) -> Outcome? {
   match position.game.turns[position.turns_taken..horizon] {
-    [:pick(team)] => single_pick(position, team)
+    [:pick(team)] => single_pick(position, team, alpha)
     [:pick(team), :pick(next)] if next == team => double_pick(position, team, alpha, beta)
     [:pick(team), :pick(_)] => answered_pick(position, team, alpha, beta)
     else => none
   }
 }
 
-inline fn single_pick(position: Board, team: Team) -> Outcome? {
+inline fn single_pick(position: Board, team: Team, alpha: Int) -> Outcome? {
   candidates = position.choices(:pick(team))
   if candidates.is_empty() { return none }
 
   best = rows.best_sum(position.gains(team), rows.zeros, candidates)
-  Outcome { value: position.value(team) + best.points, choice: best.character }
+  value = position.value(team) + best.points
+  if value <= alpha { return Outcome { value } }
+  Outcome { value, choice: best.character, relies_on: roster.only(best.character) }
 }
 
 // One team picks twice. Order doesn't matter, so each pair is tried once, higher gain first.
@@ -36,9 +39,12 @@ inline fn double_pick(position: Board, team: Team, alpha: Int, beta: Int) -> Out
     partners = candidates.intersection(position.fillers_after(team, first.character))
     if not partners.is_empty() {
       has_pair = true
-      value = value_after_first
-        + rows.best_sum(gains, position.game.beside[first.character], partners).points
-      if value > best.value { best = Outcome { value, choice: first.character } }
+      second = rows.best_sum(gains, position.game.beside[first.character], partners)
+      value = value_after_first + second.points
+      if value > best.value {
+        relies_on = roster.only(first.character).plus(second.character)
+        best = Outcome { value, choice: first.character, relies_on }
+      }
     }
 
     if not has_pair { return none }
@@ -61,20 +67,24 @@ inline fn answered_pick(position: Board, team: Team, alpha: Int, beta: Int) -> O
 
   gains = position.gains(team)
   their_gains = position.gains(team.other())
-  var best = Outcome { value: alpha }
+  var best = Outcome { value: alpha }, replies_used = Roster {}
   var pick = rows.best_sum(gains, rows.zeros, candidates).character
   loop {
     reply = rows.best_sum(their_gains, position.game.against[pick], replies.minus(pick))
     value = position.value(team) + gains[pick] - reply.points
-    if value > best.value { best = Outcome { value, choice: pick } }
+    if value > best.value {
+      best = Outcome { value, choice: pick, relies_on: roster.only(pick) }
+    }
+
     if best.value >= beta { return best }
+    replies_used = replies_used.plus(reply.character)
 
     // The same reply answers many other picks well enough, though not the pick of that character.
     against_reply = position.game.against[reply.character]
     needed = best.value - position.value(team) + their_gains[reply.character]
     survivors = rows.sums_above(gains, against_reply, needed, candidates).plus(reply.character)
     candidates = candidates.intersection(survivors).minus(pick)
-    if candidates.is_empty() { return best }
+    if candidates.is_empty() { return best.also_relying_on(replies_used) }
     pick = rows.best_sum(gains, against_reply, candidates).character
   }
 }

@@ -65,6 +65,7 @@ pub inline fn Turn.team(self) -> Team {
 
 pub type Game {
   pub readonly turns: List<Turn>,
+  pub readonly ban_count: Size,
   pub readonly everyone: Roster,
   pub readonly roles: [Roles; max_characters],
 
@@ -111,6 +112,7 @@ pub fn Game.new(setup: Setup) -> Game fails SetupError {
 
   Game {
     turns: setup.turns,
+    ban_count: setup.turns.count(turn => turn is :ban(_)),
     everyone,
     roles: role_sets,
     fillers,

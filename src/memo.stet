@@ -12,7 +12,14 @@ pub data Key { blue: Roster, red: Roster, turns_taken: u16 }
 pub type Bound = equal | at_least | at_most
 
 // No search has a horizon of 0, so that marks an empty slot.
-pub data Entry { key: Key, horizon: u16, value: Int, bound: Bound, choice: u8? }
+pub data Entry {
+  key: Key,
+  horizon: u16,
+  value: Int,
+  bound: Bound,
+  choice: u8?,
+  relies_on: Roster = Roster {},
+}
 
 // The size is a power of two. A new entry replaces whatever was in its slot.
 pub type Memo { slots: List<Entry>, stores: Int = 0 } where slots.size > 0

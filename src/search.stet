@@ -18,7 +18,14 @@ pub data Stopped {}
 // If the value is strictly between alpha and beta, it's the true one, and `choice` achieves it. If
 // it's at most alpha, the true one is no higher, and if it's at least beta, the true one is no
 // lower.
-pub data Outcome { value: Int, choice: Character? = none }
+//
+// All of that would still hold if the bans that were skipped on the way here had removed any
+// characters outside `relies_on`.
+pub data Outcome { value: Int, choice: Character? = none, relies_on: Roster = Roster {} }
+
+pub inline fn Outcome.also_relying_on(self, more: Roster) -> Outcome {
+  Outcome { ..self, relies_on: @relies_on.union(more) }
+}
 
 // A search that has failed with Stopped leaves its board partway through a line.
 pub type Search {
@@ -98,7 +105,11 @@ simd fn Search.best_move(
   if @known.find(key) is some(entry) {
     if entry.choice is some(choice) { hint = Character(choice) }
     if entry.settles(@horizon, alpha, beta) {
-      return Outcome { value: entry.value, choice: entry.choice.map(c => Character(c)) }
+      return Outcome {
+        value: entry.value,
+        choice: entry.choice.map(c => Character(c)),
+        relies_on: entry.relies_on,
+      }
     }
   }
 
@@ -111,6 +122,7 @@ simd fn Search.best_move(
     value: best.value,
     bound,
     choice: best.choice.map(c => u8(c)),
+    relies_on: best.relies_on,
   })
 
   best
@@ -127,6 +139,13 @@ inline fn Search.try_choices(
   team = turn.team()
   var untried = @board.choices(turn)
   if untried.is_empty() { return @outcome_of_skipping(team, alpha, beta, is_time_up) }
+
+  // Removing a team's options can't help it, unless that leaves it none and so changes the turns.
+  var relies_on = if untried.count() <= @board.game.ban_count and turn is :pick(_) {
+    untried
+  } else {
+    Roster {}
+  }
 
   var best = Outcome { value: -infinity }
   while not untried.is_empty() {
@@ -145,11 +164,42 @@ inline fn Search.try_choices(
     }
 
     @board.unmake(character)
+    if after.value >= beta {
+      return Outcome {
+        value: after.value,
+        choice: character,
+        relies_on: after.relies_on.plus(character),
+      }
+    }
+
+    has_new_target = best.choice is none or after.value > max(alpha, best.value)
+    relies_on = relies_on.union(after.relies_on)
     if after.value > best.value { best = Outcome { value: after.value, choice: character } }
-    if best.value >= beta { break }
+    if turn is :ban(_) and has_new_target {
+      to_beat = max(alpha, best.value)
+      if @refute_skipped_ban(team, to_beat, is_time_up) is some(refutation) {
+        untried = untried.intersection(refutation.relies_on)
+        relies_on = relies_on.union(refutation.relies_on)
+        best.value = max(best.value, refutation.value)
+      }
+    }
   }
 
-  best
+  if best.value > alpha and best.choice is some(choice) { relies_on = relies_on.plus(choice) }
+  best.also_relying_on(relies_on)
+}
+
+// Returns how the other team holds this one to `to_beat` if the next ban is skipped, if it can.
+// Only banning a character that this relies on can then do better, and that's usually a small share
+// of them.
+pub inline fn Search.refute_skipped_ban(
+  edit self,
+  team: Team,
+  to_beat: Int,
+  is_time_up: fn() -> Bool,
+) -> Outcome? fails Stopped {
+  skipped = @outcome_of_skipping(team, to_beat, to_beat + 1, is_time_up)
+  if skipped.value <= to_beat { skipped } else { none }
 }
 
 inline fn Search.outcome_of_skipping(

@@ -1,4 +1,4 @@
-import pickban { Advice, Draft, Move, Pair, Setup }
+import pickban { Advice, Draft, Move, Pair, Setup, Team }
 import random
 import ./games
 import ./model { Model }
@@ -69,6 +69,42 @@ test "the advice is that of trying every draft, wherever the budget runs out" (s
   for advice in [full, partial] {
     expect_honest_lines(plain, advice)
     expect_best_choices(plain, advice, choice_count)
+  }
+}
+
+// Skipping bans matters most when several come before the picks, and scarce roles make it delicate.
+test "the advice is that of trying every draft, when bans come first" (seed: Int) {
+  var rng = random.new(seed)
+  var setup = games.random_setup(edit rng, 8, 3)
+  for _ in 0..2 + rng.below(2) { setup.turns.insert(0, :ban(Team.all[rng.below(2)])) }
+  choice_count = 1 + rng.below(8)
+  advice = Draft.new(setup).advise(Int.max_value(), choice_count) else panic("no advice")
+  expect_honest_lines(Model { setup }, advice)
+  expect_best_choices(Model { setup }, advice, choice_count)
+}
+
+fn standings_for(team: Team, advice: Advice) -> List<(Int, Int)> {
+  sign = if advice.turn.team() == team { 1 } else { -1 }
+  advice.choices.map(choice => (sign * choice.forfeit_lead, sign * choice.score.points()))
+}
+
+// These games are too large for the model. Asking for every choice turns off the shortcuts in the
+// next turn, so each turn checks the ones that the turn before it took.
+test "an exact score stays the same as a large draft is played out" (seed: Int) {
+  var rng = random.new(seed)
+  (characters, turns_left) = [(14, 8), (30, 6), (100, 4), (256, 3)][rng.below(4)]
+  setup = games.random_setup(edit rng, characters, 10)
+  var draft = random_position(edit rng, setup, turns_left).0
+  var promised: (Int, Int)? = none
+  while draft.advise(Int.max_value(), 256) is some(advice) {
+    standings = standings_for(:blue, advice)
+    expect promised is none or promised == standings[0]
+    expect draft.advise(Int.max_value(), 2) is some(top)
+      and standings_for(:blue, top) == standings.first_items(2)
+
+    chosen = rng.below(advice.choices.size)
+    promised = standings[chosen]
+    draft.play(advice.turn, advice.choices[chosen].character)
   }
 }
 
