@@ -2,8 +2,9 @@
 // ends or the search is stopped. Only a finished pass is ever reported.
 import ./board { Board }
 import ./game { Team, Turn }
+import ./node { infinity }
 import ./roster { Character }
-import ./search { Search, Stopped, infinity }
+import ./search { Search, Stopped }
 
 pub type ChoiceCount = Int where it >= 1
 
@@ -145,9 +146,10 @@ fn rank(
     if ranking.size < count or ranking[count - 1].value == to_beat { continue }
 
     to_beat = ranking[count - 1].value
-    if turn is :ban(team)
-        and searcher.refute_skipped_ban(team, to_beat, is_time_up) is some(refutation) {
-      contenders = contenders.intersection(refutation.relies_on)
+    if turn is :ban(team) {
+      // If banning nobody is no better, then nor is any ban that this outcome doesn't rely on.
+      skipped = searcher.outcome_of_skipping(team, to_beat, to_beat + 1, is_time_up)
+      if skipped.value <= to_beat { contenders = contenders.intersection(skipped.relies_on) }
     }
   }
 

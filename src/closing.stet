@@ -2,9 +2,9 @@
 // No move is made, and each scan of a row scores or rules out many drafts at once.
 import ./board { Board }
 import ./game { Team }
+import ./node { Outcome }
 import ./roster { Roster }
 import ./rows
-import ./search { Outcome }
 
 // Returns the outcome for the team that picks next. Returns none if the turns that are left aren't
 // just one or two picks, or if one might be forfeited, which the general search has to weigh.
@@ -84,7 +84,10 @@ inline fn answered_pick(position: Board, team: Team, alpha: Int, beta: Int) -> O
     needed = best.value - position.value(team) + their_gains[reply.character]
     survivors = rows.sums_above(gains, against_reply, needed, candidates).plus(reply.character)
     candidates = candidates.intersection(survivors).minus(pick)
-    if candidates.is_empty() { return best.also_relying_on(replies_used) }
+    if candidates.is_empty() {
+      return Outcome { ..best, relies_on: best.relies_on.union(replies_used) }
+    }
+
     pick = rows.best_sum(gains, against_reply, candidates).character
   }
 }

@@ -4,28 +4,14 @@ import ./board { Board }
 import ./closing
 import ./game { Team, Turn }
 import ./memo { Entry, Memo }
+import ./node { Node, Outcome, infinity }
 import ./roster { Character, Roster }
 import ./rows
-
-// This is beyond the value of any draft.
-pub const infinity = 1 << 48
 
 // The caller is asked whether time is up once in this many drafts.
 const poll_interval = 4096
 
 pub data Stopped {}
-
-// If the value is strictly between alpha and beta, it's the true one, and `choice` achieves it. If
-// it's at most alpha, the true one is no higher, and if it's at least beta, the true one is no
-// lower.
-//
-// All of that would still hold if the bans that were skipped on the way here had removed any
-// characters outside `relies_on`.
-pub data Outcome { value: Int, choice: Character? = none, relies_on: Roster = Roster {} }
-
-pub inline fn Outcome.also_relying_on(self, more: Roster) -> Outcome {
-  Outcome { ..self, relies_on: @relies_on.union(more) }
-}
 
 // A search that has failed with Stopped leaves its board partway through a line.
 pub type Search {
@@ -113,8 +99,14 @@ simd fn Search.best_move(
     }
   }
 
-  best = @try_choices(turn, hint, alpha, beta, is_time_up)
-  if best.value > alpha { @killers[@board.turns_taken] = best.choice }
+  var node = Node { turn, alpha, beta, hint, untried: @board.choices(turn) }
+  match turn {
+    :pick(_) => @try_picks(edit node, is_time_up)
+    :ban(_) => @try_bans(edit node, is_time_up)
+  }
+
+  best = node.best
+  if best.value > alpha and best.choice is not none { @killers[@board.turns_taken] = best.choice }
   bound = memo.bound_of(best.value, alpha, beta)
   @known.store(Entry {
     key,
@@ -128,81 +120,61 @@ simd fn Search.best_move(
   best
 }
 
-inline fn Search.try_choices(
-  edit self,
-  turn: Turn,
-  hint: Character?,
-  alpha: Int,
-  beta: Int,
-  is_time_up: fn() -> Bool,
-) -> Outcome fails Stopped {
-  team = turn.team()
-  var untried = @board.choices(turn)
-  if untried.is_empty() { return @outcome_of_skipping(team, alpha, beta, is_time_up) }
+inline fn Search.try_picks(edit self, edit node: Node, is_time_up: fn() -> Bool) {
+  if node.untried.is_empty() {
+    node.best = @outcome_of_skipping(node.turn.team(), node.alpha, node.beta, is_time_up)
+    return
+  }
 
-  // Removing a team's options can't help it, unless that leaves it none and so changes the turns.
-  var relies_on = if untried.count() <= @board.game.ban_count and turn is :pick(_) {
-    untried
+  // Losing options can't help a team, unless it loses them all and so doesn't have to pick.
+  if @could_all_be_banned(node.untried) { node.best.relies_on = node.untried }
+  while not node.is_done() { @try_next(edit node, is_time_up) }
+}
+
+// Most bans change nothing, and one search with no ban at all stands for every one of those. That
+// leaves just the characters that its outcome relies on.
+inline fn Search.try_bans(edit self, edit node: Node, is_time_up: fn() -> Bool) {
+  // If the true value is wanted, a likely ban sets a much better target for that search than alpha.
+  if node.beta > node.alpha + 1 { @try_next(edit node, is_time_up) }
+
+  while not node.is_done() {
+    target = node.to_beat()
+    skipped = @outcome_of_skipping(node.turn.team(), target, target + 1, is_time_up)
+    idle = node.untried.difference(skipped.relies_on)
+    if skipped.value <= target or (skipped.value >= node.beta and not @could_all_be_banned(idle)) {
+      node.untried = node.untried.difference(idle)
+      node.record(skipped)
+    }
+
+    while not node.is_done() and node.to_beat() == target { @try_next(edit node, is_time_up) }
+  }
+}
+
+inline fn Search.could_all_be_banned(self, characters: Roster) -> Bool {
+  characters.count() <= @board.game.ban_count
+}
+
+inline fn Search.try_next(edit self, edit node: Node, is_time_up: fn() -> Bool) {
+  character = if node.hint is some(hint) and node.untried.has(hint) {
+    hint
   } else {
-    Roster {}
+    @most_promising(node.turn, node.untried)
   }
 
-  var best = Outcome { value: -infinity }
-  while not untried.is_empty() {
-    character = if hint is some(hinted) and untried.has(hinted) {
-      hinted
-    } else {
-      @most_promising(turn, untried)
-    }
-
-    untried = untried.minus(character)
-    @board.make(character)
-    after = if best.choice is none {
-      @outcome_for(team, alpha, beta, is_time_up)
-    } else {
-      @outcome_of_challenger(team, max(alpha, best.value), beta, is_time_up)
-    }
-
-    @board.unmake(character)
-    if after.value >= beta {
-      return Outcome {
-        value: after.value,
-        choice: character,
-        relies_on: after.relies_on.plus(character),
-      }
-    }
-
-    has_new_target = best.choice is none or after.value > max(alpha, best.value)
-    relies_on = relies_on.union(after.relies_on)
-    if after.value > best.value { best = Outcome { value: after.value, choice: character } }
-    if turn is :ban(_) and has_new_target {
-      to_beat = max(alpha, best.value)
-      if @refute_skipped_ban(team, to_beat, is_time_up) is some(refutation) {
-        untried = untried.intersection(refutation.relies_on)
-        relies_on = relies_on.union(refutation.relies_on)
-        best.value = max(best.value, refutation.value)
-      }
-    }
+  node.untried = node.untried.minus(character)
+  @board.make(character)
+  after = if node.best.value == -infinity {
+    @outcome_for(node.turn.team(), node.alpha, node.beta, is_time_up)
+  } else {
+    @outcome_of_challenger(node.turn.team(), node.to_beat(), node.beta, is_time_up)
   }
 
-  if best.value > alpha and best.choice is some(choice) { relies_on = relies_on.plus(choice) }
-  best.also_relying_on(relies_on)
+  @board.unmake(character)
+  node.record(Outcome { ..after, choice: character })
 }
 
-// Returns how the other team holds this one to `to_beat` if the next ban is skipped, if it can.
-// Only banning a character that this relies on can then do better, and that's usually a small share
-// of them.
-pub inline fn Search.refute_skipped_ban(
-  edit self,
-  team: Team,
-  to_beat: Int,
-  is_time_up: fn() -> Bool,
-) -> Outcome? fails Stopped {
-  skipped = @outcome_of_skipping(team, to_beat, to_beat + 1, is_time_up)
-  if skipped.value <= to_beat { skipped } else { none }
-}
-
-inline fn Search.outcome_of_skipping(
+// Returns the outcome for a team if the next turn goes by without a character.
+pub inline fn Search.outcome_of_skipping(
   edit self,
   team: Team,
   alpha: Int,
