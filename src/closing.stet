@@ -4,21 +4,48 @@ import ./board { Board }
 import ./game { Team }
 import ./node { Outcome }
 import ./roster { Roster }
-import ./rows
+import ./rows { Row }
 
 // Returns the outcome for the team that picks next. Returns none if the turns that are left aren't
 // just one or two picks, or if one might be forfeited, which the general search has to weigh.
-pub inline fn solve(position: Board, horizon: Size, alpha: Int, beta: Int) -> Outcome? {
+//
+// Favored characters are used in place of the best ones wherever they settle the outcome too.
+pub inline fn solve(
+  position: Board,
+  horizon: Size,
+  favored: Roster,
+  alpha: Int,
+  beta: Int,
+) -> Outcome? {
   match position.game.turns[position.turns_taken..horizon] {
-    [:pick(team)] => single_pick(position, team, alpha)
-    [:pick(team), :pick(next)] if next == team => double_pick(position, team, alpha, beta)
-    [:pick(team), :pick(_)] => answered_pick(position, team, alpha, beta)
+    [:pick(team)] => favored_first(position.choices(:pick(team)), favored, beta, candidates => {
+      single_pick(position, team, candidates, alpha)
+    })
+    [:pick(team), :pick(next)] if next == team => favored_first(
+      position.choices(:pick(team)),
+      favored,
+      beta,
+      candidates => { double_pick(position, team, candidates, alpha, beta) },
+    )
+    [:pick(team), :pick(_)] => answered_pick(position, team, favored, alpha, beta)
     else => none
   }
 }
 
-inline fn single_pick(position: Board, team: Team, alpha: Int) -> Outcome? {
-  candidates = position.choices(:pick(team))
+inline fn favored_first(
+  choices: Roster,
+  favored: Roster,
+  beta: Int,
+  best_among: fn(Roster) -> Outcome?,
+) -> Outcome? {
+  if best_among(choices.intersection(favored)) is some(outcome) and outcome.value >= beta {
+    return outcome
+  }
+
+  best_among(choices)
+}
+
+inline fn single_pick(position: Board, team: Team, candidates: Roster, alpha: Int) -> Outcome? {
   if candidates.is_empty() { return none }
 
   best = rows.best_sum(position.gains(team), rows.zeros, candidates)
@@ -28,9 +55,14 @@ inline fn single_pick(position: Board, team: Team, alpha: Int) -> Outcome? {
 }
 
 // One team picks twice. Order doesn't matter, so each pair is tried once, higher gain first.
-inline fn double_pick(position: Board, team: Team, alpha: Int, beta: Int) -> Outcome? {
+inline fn double_pick(
+  position: Board,
+  team: Team,
+  take candidates: Roster,
+  alpha: Int,
+  beta: Int,
+) -> Outcome? {
   gains = position.gains(team)
-  var candidates = position.choices(:pick(team))
   var best = Outcome { value: alpha }, has_pair = false
   while not candidates.is_empty() {
     first = rows.best_sum(gains, rows.zeros, candidates)
@@ -60,7 +92,13 @@ inline fn double_pick(position: Board, team: Team, alpha: Int, beta: Int) -> Out
 }
 
 // One team picks, and the other replies.
-inline fn answered_pick(position: Board, team: Team, alpha: Int, beta: Int) -> Outcome? {
+inline fn answered_pick(
+  position: Board,
+  team: Team,
+  favored: Roster,
+  alpha: Int,
+  beta: Int,
+) -> Outcome? {
   var candidates = position.choices(:pick(team))
   replies = position.choices(:pick(team.other()))
   if candidates.is_empty() or replies.count() < 2 { return none }
@@ -70,8 +108,15 @@ inline fn answered_pick(position: Board, team: Team, alpha: Int, beta: Int) -> O
   var best = Outcome { value: alpha }, replies_used = Roster {}
   var pick = rows.best_sum(gains, rows.zeros, candidates).character
   loop {
-    reply = rows.best_sum(their_gains, position.game.against[pick], replies.minus(pick))
-    value = position.value(team) + gains[pick] - reply.points
+    unanswered = position.value(team) + gains[pick]
+    reply = find_reply(
+      their_gains,
+      position.game.against[pick],
+      replies.minus(pick),
+      favored,
+      unanswered - best.value,
+    )
+    value = unanswered - reply.points
     if value > best.value {
       best = Outcome { value, choice: pick, relies_on: roster.only(pick) }
     }
@@ -90,4 +135,21 @@ inline fn answered_pick(position: Board, team: Team, alpha: Int, beta: Int) -> O
 
     pick = rows.best_sum(gains, against_reply, candidates).character
   }
+}
+
+// Returns a favored reply that gains enough points, or else the best reply of all.
+inline fn find_reply(
+  gains: Row,
+  against_pick: Row,
+  replies: Roster,
+  favored: Roster,
+  enough: Int,
+) -> rows.Best {
+  favored_replies = replies.intersection(favored)
+  if not favored_replies.is_empty() {
+    reply = rows.best_sum(gains, against_pick, favored_replies)
+    if reply.points >= enough { return reply }
+  }
+
+  rows.best_sum(gains, against_pick, replies)
 }

@@ -26,6 +26,11 @@ pub type Search {
 
   // For each turn, the choice that was last best there. It's often best in a similar draft too.
   killers: List<Character?>,
+
+  // Below a skipped turn, these are the characters that its outcome already relies on. Using them
+  // again, where they're good enough, leaves fewer bans to try. Elsewhere that isn't worth the
+  // time.
+  favored: Roster? = none,
 }
 
 pub fn Search.new(take start: Board) -> Search {
@@ -84,7 +89,9 @@ simd fn Search.best_move(
   beta: Int,
   is_time_up: fn() -> Bool,
 ) -> Outcome fails Stopped {
-  if closing.solve(@board, @horizon, alpha, beta) is some(outcome) { return outcome }
+  if closing.solve(@board, @horizon, @favored else Roster {}, alpha, beta) is some(outcome) {
+    return outcome
+  }
 
   key = @board.key()
   var hint = @killers[@board.turns_taken]
@@ -162,6 +169,8 @@ inline fn Search.try_next(edit self, edit node: Node, is_time_up: fn() -> Bool) 
   }
 
   node.untried = node.untried.minus(character)
+  inherited = @favored
+  @favored = inherited.map(favored => favored.union(node.best.relies_on))
   @board.make(character)
   after = if node.best.value == -infinity {
     @outcome_for(node.turn.team(), node.alpha, node.beta, is_time_up)
@@ -170,6 +179,7 @@ inline fn Search.try_next(edit self, edit node: Node, is_time_up: fn() -> Bool) 
   }
 
   @board.unmake(character)
+  @favored = inherited
   node.record(Outcome { ..after, choice: character })
 }
 
@@ -181,9 +191,12 @@ pub inline fn Search.outcome_of_skipping(
   beta: Int,
   is_time_up: fn() -> Bool,
 ) -> Outcome fails Stopped {
+  inherited = @favored
+  @favored = inherited else Roster {}
   @board.skip()
   after = @outcome_for(team, alpha, beta, is_time_up)
   @board.unskip()
+  @favored = inherited
   Outcome { ..after, choice: none }
 }
 
