@@ -79,6 +79,10 @@ pub type Game {
 
   // best_beside[c] is the highest value in beside[c].
   pub readonly best_beside: Row,
+
+  // A guess at what each character will gain from picks that haven't been made yet. It only decides
+  // the order in which choices are tried, and so which comes first in a tie.
+  pub readonly promise: Row,
 }
 
 pub fn Game.new(setup: Setup) -> Game fails SetupError {
@@ -105,9 +109,15 @@ pub fn Game.new(setup: Setup) -> Game fails SetupError {
   }
 
   beside = value_rows(setup.partnerships, count, value => value)
-  var best_beside = rows.zeros
+  against = value_rows(setup.matchups, count, value => -value)
+  var best_beside = rows.zeros, promise = rows.zeros
   for character, row in beside {
     best_beside[character] = row.max() else panic("a row is never empty")
+
+    // This is the character's worth with two average partners and two average opponents.
+    total =
+      beside.sum(values => Int(values[character])) + against.sum(values => Int(values[character]))
+    promise[character] = Points(2 * total / count)
   }
 
   Game {
@@ -117,8 +127,9 @@ pub fn Game.new(setup: Setup) -> Game fails SetupError {
     roles: role_sets,
     fillers,
     beside,
-    against: value_rows(setup.matchups, count, value => -value),
+    against,
     best_beside,
+    promise,
   }
 }
 

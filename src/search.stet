@@ -203,5 +203,5 @@ pub inline fn Search.outcome_of_skipping(
 // A team tends to pick what it gains most from, and to ban what the other team would.
 pub inline fn Search.most_promising(self, turn: Turn, candidates: Roster) -> Character {
   picker = if turn is :pick(team) { team } else { turn.team().other() }
-  rows.best_sum(@board.gains(picker), rows.zeros, candidates).character
+  rows.best_sum(@board.gains(picker), @board.game.promise, candidates).character
 }

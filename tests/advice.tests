@@ -138,6 +138,11 @@ test "a search with no time still gives legal choices, as estimates" {
   expect advice.choices.all(choice => choice.score == :estimate(0))
 }
 
+test "with nothing else to go on, the strongest character is banned first" {
+  advice = duel([:ban(:blue), :pick(:red), :pick(:blue)]).advise(0) else panic("no advice")
+  expect advice.choices[0].character == 3
+}
+
 test "a search ends as soon as it hears that time is up" {
   var rng = random.new(1), calls = 0
   draft = Draft.new(games.random_setup(edit rng, 100, 20))
