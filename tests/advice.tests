@@ -1,4 +1,4 @@
-import pickban { Advice, Draft, Move, Pair, Setup, Team }
+import pickban { Advice, Draft, Move, Pair, Setup, Team, Turn }
 import random
 import ./games
 import ./model { Model }
@@ -83,6 +83,16 @@ test "the advice is that of trying every draft, when bans come first" (seed: Int
   expect_best_choices(Model { setup }, advice, choice_count)
 }
 
+test "the advice is that of trying every draft, when characters run out" (seed: Int) {
+  var rng = random.new(seed)
+  for choice_count in 1..=6 {
+    setup = games.cramped_setup(edit rng)
+    advice = Draft.new(setup).advise(Int.max_value(), choice_count) else panic("no advice")
+    expect_honest_lines(Model { setup }, advice)
+    expect_best_choices(Model { setup }, advice, choice_count)
+  }
+}
+
 fn standings_for(team: Team, advice: Advice) -> List<(Int, Int)> {
   sign = if advice.turn.team() == team { 1 } else { -1 }
   advice.choices.map(choice => (sign * choice.forfeit_lead, sign * choice.score.points()))
@@ -117,7 +127,7 @@ test "lines are legal and honest in games of every size" (seed: Int, characters:
 }
 
 // Character 0 beats 1 and 2, but loses badly to 3.
-fn duel(take turns: List<pickban.Turn>) -> Draft {
+fn duel(take turns: List<Turn>) -> Draft {
   matchups = [(0, 1, 4), (0, 2, 6), (3, 0, 9), (1, 2, 2), (1, 3, 1), (2, 3, 5)].map(
     ((first, second, value)) => Pair { first, second, value }
   )
@@ -166,4 +176,38 @@ test "a team takes the last healer, even if going without one would score more" 
   advice = draft.advise(1000) else panic("no advice")
   expect advice.choices.map(choice => (choice.character, choice.forfeit_lead))
     == [(2, 0), (0, -1), (1, -1)]
+}
+
+// Characters 0 to 7 have the best possible value with each other and against the rest, who have the
+// worst with each other.
+test "the largest values and teams don't overflow" {
+  var setup = Setup { turns: [], roles: [] }
+  for first in 0..16 {
+    setup.turns.push(:pick(if first < 8 { :blue } else { :red }))
+    setup.roles.push([first % 8])
+    for second in first + 1..16 {
+      value = if first < 8 { 250_000 } else { -250_000 }
+      setup.partnerships.push(Pair { first, second, value })
+      setup.matchups.push(Pair { first, second, value })
+    }
+  }
+
+  var draft = Draft.new(setup)
+  for character in 0..7 { draft.play(:pick(:blue), character) }
+  advice = draft.advise(Int.max_value()) else panic("no advice")
+  expect advice.choices[0].score == :exact((28 + 28 + 64) * 250_000)
+}
+
+test "bans after the last pick are played out to the end of the longest draft" {
+  turns = [Turn.pick(:blue)] + List.filled(255, Turn.ban(:red))
+  setup = Setup { turns, roles: List.filled(256, [0]) }
+  advice = Draft.new(setup).advise(0, 1) else panic("no advice")
+  expect advice.choices[0].score == :exact(0) and advice.choices[0].replies.size == 255
+}
+
+test "the deepest search stops at its budget" {
+  turns = List.filled(255, Turn.ban(:red)) + [Turn.pick(:blue)]
+  advice =
+    Draft.new(Setup { turns, roles: List.filled(256, [0]) }).advise(5000) else panic("no advice")
+  expect advice.drafts_examined == 5000 and advice.choices[0].score == :estimate(0)
 }

@@ -24,6 +24,18 @@ pub fn random_setup(edit rng: random.Rng, characters: Size, turn_count: Size) ->
   Setup { turns, roles, partnerships, matchups: random_pairs(edit rng, characters, spread) }
 }
 
+// Two roles, and a turn for every character, so that bans can leave a team with nothing to choose.
+pub fn cramped_setup(edit rng: random.Rng) -> Setup {
+  var turns: List<Turn> = [:pick(:blue), :pick(:blue), :pick(:red), :pick(:red)]
+  rng.shuffle(edit turns)
+  turns.truncate(2 + rng.below(3))
+  while turns.size < 6 { turns.insert(rng.below(3), :ban(Team.all[rng.below(2)])) }
+
+  roles: List<List<Int>> = [[0], [0], [0], [rng.below(2)], [rng.below(2)], [1]]
+  partnerships = random_pairs(edit rng, 6, 20)
+  Setup { turns, roles, partnerships, matchups: random_pairs(edit rng, 6, 20) }
+}
+
 fn random_pairs(edit rng: random.Rng, characters: Size, spread: Int) -> List<Pair> {
   var pairs = List<Pair>()
   for first in 0..characters {
