@@ -36,6 +36,8 @@ pub inline fn Node.is_done(self) -> Bool { @best.value >= @beta or @untried.is_e
 // Takes in the outcome of one choice.
 pub inline fn Node.record(edit self, tried: Outcome) {
   // Reaching beta takes only this choice, but staying below it takes an answer to every choice.
+  // A choice that lost isn't relied on. Banning it can't help this team, even by leaving it no pick
+  // at all, since a forfeit is worse than any pick.
   @best.relies_on = if tried.value >= @beta {
     tried.relies_on
   } else {

@@ -133,8 +133,6 @@ inline fn Search.try_picks(edit self, edit node: Node, is_time_up: fn() -> Bool)
     return
   }
 
-  // Losing options can't help a team, unless it loses them all and so doesn't have to pick.
-  if @could_all_be_banned(node.untried) { node.best.relies_on = node.untried }
   while not node.is_done() { @try_next(edit node, is_time_up) }
 }
 
@@ -148,17 +146,17 @@ inline fn Search.try_bans(edit self, edit node: Node, is_time_up: fn() -> Bool) 
     target = node.to_beat()
     skipped = @outcome_of_skipping(node.turn.team(), target, target + 1, is_time_up)
     idle = node.untried.difference(skipped.relies_on)
-    if skipped.value <= target or (skipped.value >= node.beta and not @could_all_be_banned(idle)) {
+
+    // A team has to ban someone, so it can match a skip only if other bans leave it an idle
+    // character.
+    can_match_skip = idle.count() > @board.game.ban_count
+    if skipped.value <= target or (skipped.value >= node.beta and can_match_skip) {
       node.untried = node.untried.difference(idle)
       node.record(skipped)
     }
 
     while not node.is_done() and node.to_beat() == target { @try_next(edit node, is_time_up) }
   }
-}
-
-inline fn Search.could_all_be_banned(self, characters: Roster) -> Bool {
-  characters.count() <= @board.game.ban_count
 }
 
 inline fn Search.try_next(edit self, edit node: Node, is_time_up: fn() -> Bool) {
