@@ -157,6 +157,7 @@ fn rank(
 }
 
 // Returns the moves that lead from here to a value that the team is known to get.
+// allow(may-not-terminate): each call takes a turn, and a draft has at most 256.
 fn best_line(
   edit searcher: Search,
   team: Team,

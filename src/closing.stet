@@ -58,12 +58,12 @@ inline fn single_pick(position: Board, team: Team, candidates: Roster, alpha: In
 inline fn double_pick(
   position: Board,
   team: Team,
-  take candidates: Roster,
+  among: Roster,
   alpha: Int,
   beta: Int,
 ) -> Outcome? {
   gains = position.gains(team)
-  var best = Outcome { value: alpha }, has_pair = false
+  var candidates = among, best = Outcome { value: alpha }, has_pair = false
   while not candidates.is_empty() {
     first = rows.best_sum(gains, rows.zeros, candidates)
     value_after_first = position.value(team) + first.points
@@ -79,6 +79,7 @@ inline fn double_pick(
       }
     }
 
+    // If the first character has no partner, the second pick may be forfeited.
     if not has_pair { return none }
     if best.value >= beta { break }
 

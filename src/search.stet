@@ -44,6 +44,7 @@ pub fn Search.allow_stopping(edit self, max_examined: Int) {
 }
 
 // Returns the outcome of the current draft for a team, whoever moves next.
+// allow(may-not-terminate): each level takes a turn, and a draft has at most 256.
 pub inline fn Search.outcome_for(
   edit self,
   team: Team,
