@@ -94,7 +94,7 @@ pub fn Draft.advise(self, max_drafts: Int, choice_count: ChoiceCount = 5) -> Adv
 }
 
 // Is like `advise`, but searches until the draft's end is reached or `is_time_up` returns true.
-// That's called once in every few thousand drafts.
+// That's called once in every thousand drafts.
 pub fn Draft.advise_until(
   self,
   is_time_up: fn() -> Bool,

@@ -9,7 +9,7 @@ import ./roster { Character, Roster }
 import ./rows
 
 // The caller is asked whether time is up once in this many drafts.
-const poll_interval = 4096
+const poll_interval = 1000
 
 pub data Stopped {}
 

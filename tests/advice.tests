@@ -161,7 +161,7 @@ test "a search ends as soon as it hears that time is up" {
     calls == 3
   })
 
-  expect calls == 3 and advice is some(given) and 8192 < given.drafts_examined < 9000
+  expect calls == 3 and advice is some(given) and 2000 < given.drafts_examined < 2300
 }
 
 test "a finished draft gets no advice" { expect duel([]).advise(1000) is none }
