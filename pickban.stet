@@ -63,6 +63,19 @@ pub fn Draft.lead(self, team: Team) -> Int { board.split_value(@board.value(team
 // Records a captain's move, as in `draft.play(:ban(:red), 12)`. Naming the turn keeps a move from
 // going to the wrong team when the caller has lost its place. A refused move changes nothing.
 pub fn Draft.play(edit self, turn: Turn, character: Int) fails MoveError {
+  // Only an available character can be chosen, and that takes it, and no other, out of the pool.
+  claim if succeeds {
+    0 <= character < 256 and (old @board.available).has(character)
+  }
+
+  claim if succeeds {
+    every other in 0..256 {
+      @board.available.has(other) == ((old @board.available).has(other) and other != character)
+    }
+  }
+
+  claim if fails { identical(self, old self) }
+
   expected = @next_turn() else fail :draft_over
   if turn != expected { fail :out_of_turn }
   chosen = Character.of(character) else fail :unknown_character

@@ -11,9 +11,17 @@ pub inline fn Roster.has(self, character: Character) -> Bool {
   (@words[character >> 6] >> (character & 63)) & 1 == 1
 }
 
-pub inline fn Roster.plus(self, character: Character) -> Roster { @union(only(character)) }
+pub inline fn Roster.plus(self, character: Character) -> Roster {
+  claim every other in 0..256 { result.has(other) == (@has(other) or other == character) } by bits
 
-pub inline fn Roster.minus(self, character: Character) -> Roster { @difference(only(character)) }
+  @union(only(character))
+}
+
+pub inline fn Roster.minus(self, character: Character) -> Roster {
+  claim every other in 0..256 { result.has(other) == (@has(other) and other != character) } by bits
+
+  @difference(only(character))
+}
 
 pub inline fn Roster.union(self, other: Roster) -> Roster { combine(self, other, (a, b) => a | b) }
 
