@@ -101,9 +101,15 @@ pub fn Draft.undo(edit self) -> Int? {
 
 // Ranks the best choices for the next turn, or returns none if the draft is over. It looks as far
 // ahead as it can by examining `max_drafts` drafts, though it always scores the next turn itself.
-// The same draft and budget give the same advice on every machine.
-pub fn Draft.advise(self, max_drafts: Int, choice_count: ChoiceCount = 5) -> Advice? {
-  advice.advise(@board, choice_count, max_drafts, () => false)
+// It counts no pick that's more than `max_turns` turns away. The same draft and limits give the
+// same advice on every machine.
+pub fn Draft.advise(
+  self,
+  max_drafts: Int,
+  choice_count: ChoiceCount = 5,
+  max_turns: Int = Int.max_value(),
+) -> Advice? {
+  advice.advise(@board, choice_count, max_drafts, max_turns, () => false)
 }
 
 // Is like `advise`, but searches until the draft's end is reached or `is_time_up` returns true.
@@ -113,7 +119,7 @@ pub fn Draft.advise_until(
   is_time_up: fn() -> Bool,
   choice_count: ChoiceCount = 5,
 ) -> Advice? {
-  advice.advise(@board, choice_count, Int.max_value(), is_time_up)
+  advice.advise(@board, choice_count, Int.max_value(), Int.max_value(), is_time_up)
 }
 
 fn Draft.why_refused(self, character: Character) -> MoveError {

@@ -50,6 +50,7 @@ pub fn advise(
   start: Board,
   choice_count: ChoiceCount,
   max_drafts: Int,
+  max_turns: Int,
   is_time_up: fn() -> Bool,
 ) -> Advice? {
   turn = try start.next_turn()
@@ -64,6 +65,7 @@ pub fn advise(
 
   searcher.allow_stopping(max_drafts)
   while next_horizon(start.game.turns, searcher.horizon) is some(horizon) {
+    if horizon - start.turns_taken > max_turns { break }
     searcher.horizon = horizon
     latest = run_pass(edit searcher, turn, edit order, choice_count, is_time_up) catch _ { break }
   }

@@ -148,6 +148,12 @@ test "a search with no time still gives legal choices, as estimates" {
   expect advice.choices.all(choice => choice.score == :estimate(0))
 }
 
+test "a search counts no pick beyond its limit on turns, but always scores the next turn" {
+  (max_turns, searched) = each((-1, 1), (1, 1), (2, 1), (3, 3), (4, 4), (9, 4))
+  draft = duel([:ban(:blue), :ban(:red), :pick(:blue), :pick(:red)])
+  expect draft.advise(1000, max_turns: max_turns)?.turns_searched == searched
+}
+
 test "with nothing else to go on, the strongest character is banned first" {
   advice = duel([:ban(:blue), :pick(:red), :pick(:blue)]).advise(0) else panic("no advice")
   expect advice.choices[0].character == 3
