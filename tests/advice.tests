@@ -2,6 +2,7 @@ import pickban { Advice, Draft, Move, Pair, Setup, Team, Turn }
 import random
 import ./games
 import ./model { Model }
+import ./textbook
 
 // Plays random moves until at most `turns_left` remain.
 fn random_position(edit rng: random.Rng, setup: Setup, turns_left: Int) -> (Draft, Model) {
@@ -91,6 +92,19 @@ test "the advice is that of trying every draft, when characters run out" (seed: 
     expect_honest_lines(Model { setup }, advice)
     expect_best_choices(Model { setup }, advice, choice_count)
   }
+}
+
+test "the choices, their order and their scores are those of plain alpha-beta" (seed: Int) {
+  var rng = random.new(seed)
+  (characters, turns_left) = [(10, 8), (13, 7), (18, 6), (26, 5), (45, 4), (140, 3)][rng.below(6)]
+  setup = games.tournament_setup(edit rng, characters, turns_left + 2)
+  (draft, plain) = random_position(edit rng, setup, turns_left)
+  choice_count = 1 + rng.below(5)
+  advice = draft.advise(Int.max_value(), choice_count) else return
+  expect_honest_lines(plain, advice)
+  expect advice.choices.map(
+    choice => (choice.character, choice.forfeit_lead, choice.score.points())
+  ) == textbook.ranking(plain, advice.turns_searched, choice_count)
 }
 
 fn standings_for(team: Team, advice: Advice) -> List<(Int, Int)> {

@@ -46,3 +46,37 @@ fn random_pairs(edit rng: random.Rng, characters: Size, spread: Int) -> List<Pai
 
   pairs
 }
+
+// Bans and picks come in rounds, as in a tournament, though not always in a tournament's order.
+// Some characters are stronger than others.
+pub fn tournament_setup(edit rng: random.Rng, characters: Size, turn_count: Size) -> Setup {
+  role_count = 3 + rng.below(3)
+  roles: List<List<Int>> = List.filled_by(characters, character => {
+    if rng.chance(0.25) {
+      [character % role_count, rng.below(role_count)]
+    } else {
+      [character % role_count]
+    }
+  })
+
+  var turns = List<Turn>(), is_picking = rng.chance(0.5), side = rng.below(2)
+  while turns.size < turn_count {
+    team = Team.all[side]
+    has_room = turns.count(turn => turn == :pick(team)) < role_count
+    turns.push(
+      if has_room and (is_picking or turns.size + 2 >= turn_count) {
+        :pick(team)
+      } else {
+        :ban(team)
+      }
+    )
+    if rng.chance(0.3) { is_picking = not is_picking }
+    if rng.chance(0.7) { side = 1 - side }
+  }
+
+  spread = [2, 300, 100_000][rng.below(3)]
+  strengths = List.filled_by(characters, _ => rng.below(spread))
+  var matchups = random_pairs(edit rng, characters, spread)
+  for edit pair in matchups { pair.value += strengths[pair.first] - strengths[pair.second] }
+  Setup { turns, roles, partnerships: random_pairs(edit rng, characters, spread), matchups }
+}

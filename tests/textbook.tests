@@ -1,0 +1,142 @@
+// Textbook alpha-beta, with none of the package's shortcuts. It reaches larger games than the model
+// does, and it also knows how ties are ranked. This uses only the package's input types.
+import pickban { Setup, Team }
+import ./model { Model }
+
+const forfeit_cost = 1 << 40
+const infinity = 1 << 50
+
+type Plain {
+  setup: Setup,
+  partnership: List<List<Int>>,
+  matchup: List<List<Int>>,
+  is_used: List<Bool>,
+  picks: [List<Int>; 2] = [[], []],
+}
+
+// Returns the best choices, each with its lead in forfeits and in points.
+pub fn ranking(start: Model, turns_searched: Int, count: Size) -> List<(Int, Int, Int)> {
+  var plain = Plain.new(start)
+  at = start.steps.size
+  turn = start.setup.turns[at]
+  (forfeit_lead, lead) = start.standing(plain.mover(at))
+  picker = if turn is :pick(_) { Int(plain.mover(at)) } else { 1 - Int(plain.mover(at)) }
+  var order = start.legal_choices().sorted_by(c => -plain.gain(picker, c) - plain.promise(c))
+  var leaders = List<(Int, Int)>()
+  for horizon in at + 1..=at + turns_searched {
+    if horizon > at + 1 and start.setup.turns[horizon - 1] is :ban(_) { continue }
+    leaders = plain.leaders(order, at, horizon, count)
+    first = leaders.map(leader => leader.0)
+    order = first + order.filter(character => not first.has(character))
+  }
+
+  leaders.map(((character, value)) => {
+    forfeits = (value + forfeit_cost / 2).floor_div(forfeit_cost)
+    (character, forfeit_lead + forfeits, lead + value - forfeits * forfeit_cost)
+  })
+}
+
+fn Plain.new(start: Model) -> Plain {
+  count = start.setup.roles.size
+  var partnership = List.filled(count, List.filled(count, 0)), matchup = copy partnership
+  for pair in start.setup.partnerships {
+    partnership[pair.first][pair.second] = pair.value
+    partnership[pair.second][pair.first] = pair.value
+  }
+
+  for pair in start.setup.matchups {
+    matchup[pair.first][pair.second] = pair.value
+    matchup[pair.second][pair.first] = -pair.value
+  }
+
+  is_used = List.filled_by(count, character => start.steps.has(character))
+  picks = [start.picks(:blue), start.picks(:red)]
+  Plain { setup: start.setup, partnership, matchup, is_used, picks }
+}
+
+fn Plain.leaders(edit self, order: [Int], at: Int, horizon: Int, count: Size) -> List<(Int, Int)> {
+  var leaders = List<(Int, Int)>()
+  for character in order {
+    to_beat = leaders.get(count - 1).map(last => last.1) else -infinity
+    leaders.push((character, @value_after(character, at, horizon, to_beat, infinity)))
+    leaders.sort_by(leader => -leader.1)
+    leaders.truncate(count)
+  }
+
+  leaders
+}
+
+// Returns what the team that has this turn gains from here to the horizon.
+fn Plain.value(edit self, at: Int, horizon: Int, alpha: Int, beta: Int) -> Int {
+  var best: Int? = none
+  for character in 0..@is_used.size {
+    if not @is_legal(at, character) { continue }
+    value = max(best else alpha, @value_after(character, at, horizon, best else alpha, beta))
+    if value >= beta { return value }
+    best = value
+  }
+
+  best else @value_from_next_turn(-forfeit_cost, at, horizon, alpha, beta)
+}
+
+fn Plain.value_after(
+  edit self,
+  character: Int,
+  at: Int,
+  horizon: Int,
+  alpha: Int,
+  beta: Int,
+) -> Int {
+  (team, is_pick) = (Int(@mover(at)), @setup.turns[at] is :pick(_))
+  gain = if is_pick { @gain(team, character) } else { 0 }
+  @is_used[character] = true
+  if is_pick { @picks[team].push(character) }
+  value = @value_from_next_turn(gain, at, horizon, alpha, beta)
+  if is_pick { _ = @picks[team].pop() }
+  @is_used[character] = false
+  value
+}
+
+fn Plain.value_from_next_turn(
+  edit self,
+  gain: Int,
+  at: Int,
+  horizon: Int,
+  alpha: Int,
+  beta: Int,
+) -> Int {
+  if at + 1 == horizon { return gain }
+  if @mover(at + 1) == @mover(at) {
+    return gain + @value(at + 1, horizon, alpha - gain, beta - gain)
+  }
+
+  gain - @value(at + 1, horizon, gain - beta, gain - alpha)
+}
+
+fn Plain.mover(self, at: Int) -> Team {
+  match @setup.turns[at] {
+    :pick(team) | :ban(team) => team
+  }
+}
+
+fn Plain.is_legal(self, at: Int, character: Int) -> Bool {
+  if @is_used[character] { return false }
+  :pick(team) = @setup.turns[at] else return true
+  @setup.roles[character].any(role => @can_assign(@picks[Int(team)], 1 << role))
+}
+
+fn Plain.can_assign(self, team: [Int], used: Int) -> Bool {
+  [first, ..] = team else return true
+  @setup.roles[first].any(
+    role => (used >> role) & 1 == 0 and @can_assign(team[1..], used | (1 << role))
+  )
+}
+
+fn Plain.gain(self, team: Int, character: Int) -> Int {
+  @picks[team].sum(partner => @partnership[character][partner])
+    + @picks[1 - team].sum(opponent => @matchup[character][opponent])
+}
+
+fn Plain.promise(self, character: Int) -> Int {
+  2 * (@partnership[character].sum() + @matchup[character].sum()) / @is_used.size
+}
