@@ -2,9 +2,10 @@
 // ends or the search is stopped. Only a finished pass is ever reported.
 import ./board { Board }
 import ./game { Team, Turn }
-import ./node { infinity }
-import ./roster { Character }
-import ./search { Search, Stopped }
+import ./meter { Meter, Stopped }
+import ./position { Position, Rules }
+import ./roster { Character, Roster }
+import ./search { Bounds, Line, Search, Spot }
 
 pub type ChoiceCount = Int where it >= 1
 
@@ -43,7 +44,8 @@ pub fn Score.points(self) -> Int {
   }
 }
 
-type Ranked { character: Character, value: Int }
+// `precedence` is the choice's place in the order that settles ties.
+type Ranked { precedence: Size, line: Line }
 
 // Returns none if the draft is over. Otherwise its next turn must have a legal choice.
 pub fn advise(
@@ -54,23 +56,56 @@ pub fn advise(
   is_time_up: fn() -> Bool,
 ) -> Advice? {
   turn = try start.next_turn()
-  var searcher = Search.new(start)
-  var order = first_order(searcher, turn)
+  table = start.game.values
+  root = Position.of(start, table)
+
+  // A team tends to pick what it gains most from, and to ban what the other team would.
+  gains = root.side(if turn is :pick(team) { team } else { turn.team().other() }).gains
+  var order = start.choices(turn).list()
+  order.sort_by(character => -gains[character] - table.promise[character])
 
   // The first pass is never stopped, so that there is always some advice.
-  searcher.horizon = start.turns_taken + 1
-  var latest = run_pass(edit searcher, turn, edit order, choice_count, is_time_up) catch _ {
-    panic("the first pass can't be stopped")
+  var horizon = start.turns_taken + 1, ranking = List<Ranked>()
+  for precedence, character in order {
+    gain = if turn is :pick(_) { Int(gains[character]) } else { 0 }
+    if ranking.size < choice_count or gain > ranking[choice_count - 1].line.gain {
+      admit(
+        edit ranking,
+        Ranked { precedence, line: Line { gain, steps: [u8(character)] } },
+        choice_count,
+      )
+    }
   }
 
-  searcher.allow_stopping(max_drafts)
-  while next_horizon(start.game.turns, searcher.horizon) is some(horizon) {
-    if horizon - start.turns_taken > max_turns { break }
-    searcher.horizon = horizon
-    latest = run_pass(edit searcher, turn, edit order, choice_count, is_time_up) catch _ { break }
+  var searcher =
+    Search.new(Rules { game: start.game, values: table }, Meter.new(order.size, max_drafts))
+  while next_horizon(start.game.turns, horizon) is some(next)
+      and next - start.turns_taken <= max_turns {
+    leaders = ranking.map(ranked => order[ranked.precedence])
+    order = leaders + order.filter(character => not leaders.has(character))
+    searcher.set_horizon(next)
+    ranking = rank(
+      edit searcher,
+      root,
+      Spot { at: start.turns_taken },
+      order,
+      choice_count,
+      is_time_up,
+    ) catch _ {
+      break
+    }
+
+    horizon = next
   }
 
-  Advice { ..latest, drafts_examined: searcher.examined }
+  is_exact = next_horizon(start.game.turns, horizon) is none
+  line_end = if is_exact { start.game.turns.size } else { horizon }
+  Advice {
+    turn,
+    choices: ranking.map(ranked => choice_of(start, ranked.line, line_end)),
+    turns_searched: line_end - start.turns_taken,
+    drafts_examined: searcher.counter.examined,
+  }
 }
 
 // Returns the horizon that takes in one more pick. Bans after the last pick can't change a score.
@@ -78,113 +113,73 @@ fn next_horizon(turns: [Turn], horizon: Size) -> Size? {
   horizon + (try turns[horizon..].find_where(turn => turn is :pick(_))) + 1
 }
 
-fn first_order(searcher: Search, turn: Turn) -> List<Character> {
-  var order = List<Character>(), left = searcher.board.choices(turn)
-  while not left.is_empty() {
-    character = searcher.most_promising(turn, left)
-    order.push(character)
-    left = left.minus(character)
-  }
-
-  order
-}
-
-// Searches to the current horizon, and moves the best choices to the front of the order.
-fn run_pass(
-  edit searcher: Search,
-  turn: Turn,
-  edit order: List<Character>,
-  choice_count: ChoiceCount,
-  is_time_up: fn() -> Bool,
-) -> Advice fails Stopped {
-  reaches_end = next_horizon(searcher.board.game.turns, searcher.horizon) is none
-  line_end = if reaches_end { searcher.board.game.turns.size } else { searcher.horizon }
-  ranking = rank(edit searcher, turn, order, choice_count, is_time_up)
-  leaders = ranking.map(ranked => ranked.character)
-  order = leaders + order.filter(character => not leaders.has(character))
-
-  var choices = List<Choice>()
-  for ranked in ranking {
-    searcher.board.make(ranked.character)
-    replies = best_line(edit searcher, turn.team(), ranked.value, line_end, is_time_up)
-    searcher.board.unmake(ranked.character)
-    (points, forfeit_lead) = board.split_value(ranked.value)
-    score: Score = if reaches_end { :exact(points) } else { :estimate(points) }
-    choices.push(Choice { character: ranked.character, score, forfeit_lead, replies })
-  }
-
-  Advice {
-    turn,
-    choices,
-    turns_searched: line_end - searcher.board.turns_taken,
-    drafts_examined: searcher.examined,
-  }
-}
-
 // Returns the best few choices with their true values. The rest only have to be shown no better.
 fn rank(
   edit searcher: Search,
-  turn: Turn,
-  order: [Character],
+  root: Position,
+  now: Spot,
+  order: [Int],
   count: ChoiceCount,
   is_time_up: fn() -> Bool,
 ) -> List<Ranked> fails Stopped {
-  var ranking = List<Ranked>(), to_beat = -infinity, contenders = searcher.board.choices(turn)
-  for character in order {
-    if not contenders.has(character) { continue }
-    searcher.board.make(character)
-    after = if ranking.size < count {
-      searcher.outcome_for(turn.team(), -infinity, infinity, is_time_up)
-    } else {
-      searcher.outcome_of_challenger(turn.team(), to_beat, infinity, is_time_up)
-    }
+  // `partners` has every choice but those that have been shown to fall short.
+  var ranking = List<Ranked>(), partners = roster.of(order)
+  for precedence, character in order.first_items(count) {
+    line = searcher.line_after(root, now, Character(character), Bounds {}, partners, is_time_up)
+    admit(edit ranking, Ranked { precedence, line }, count)
+  }
 
-    searcher.board.unmake(character)
-    if after.value <= to_beat { continue }
+  var contenders = roster.of(order[ranking.size..]), may_be_tied = true
+  while not contenders.is_empty() {
+    // A choice that comes earlier in the order only has to tie. Bans often do, and then the
+    // earliest is the one that's wanted.
+    last = ranking[count - 1]
+    earlier = order[..last.precedence].filter(character => contenders.has(character))
+    need = last.line.gain + Int(earlier.is_empty())
+    group =
+      roster.of(if may_be_tied { earlier.first_items(1) } else { earlier[..] }).or_else(contenders)
+    var left = copy group
+    found = searcher.find_choice(root, now, need, edit left, partners.difference(group), is_time_up)
+    partners = partners.difference(group.difference(left))
+    contenders = contenders.intersection(partners)
+    may_be_tied = found is not none
 
-    place = ranking.partition_point(ranked => ranked.value >= after.value)
-    ranking.insert(place, Ranked { character, value: after.value })
-    ranking.truncate(count)
-    if ranking.size < count or ranking[count - 1].value == to_beat { continue }
-
-    to_beat = ranking[count - 1].value
-    if turn is :ban(team) {
-      // If banning nobody is no better, then nor is any ban that this outcome doesn't rely on.
-      skipped = searcher.outcome_of_skipping(team, to_beat, to_beat + 1, is_time_up)
-      if skipped.value <= to_beat { contenders = contenders.intersection(skipped.relies_on) }
-    }
+    (character, low) = found else continue
+    contenders = contenders.minus(character)
+    precedence = order.find(character) else panic("every choice is in the order")
+    line = searcher.line_after(root, now, character, Bounds { low }, partners, is_time_up)
+    admit(edit ranking, Ranked { precedence, line }, count)
   }
 
   ranking
 }
 
-// Returns the moves that lead from here to a value that the team is known to get.
-// allow(may-not-terminate): each call takes a turn, and a draft has at most 256.
-fn best_line(
-  edit searcher: Search,
-  team: Team,
-  value: Int,
-  line_end: Size,
-  is_time_up: fn() -> Bool,
-) -> List<Move> fails Stopped {
-  if searcher.board.turns_taken >= line_end { return [] }
-  turn = searcher.board.game.turns[searcher.board.turns_taken]
-  choice = if searcher.board.turns_taken < searcher.horizon {
-    searcher.outcome_for(team, value - 1, value + 1, is_time_up).choice
-  } else {
-    searcher.board.choices(turn).first()  // After the last pick, any ban is as good as another.
+fn admit(edit ranking: List<Ranked>, take entrant: Ranked, count: ChoiceCount) {
+  place = ranking.partition_point(
+    ranked => (-ranked.line.gain, ranked.precedence) < (-entrant.line.gain, entrant.precedence)
+  )
+  ranking.insert(place, entrant)
+  ranking.truncate(count)
+}
+
+// Plays a line out until `line_end` turns have been taken.
+fn choice_of(start: Board, line: Line, line_end: Size) -> Choice {
+  var moves = List<Move>(), available = start.available
+  for index, turn in start.game.turns[start.turns_taken..line_end] {
+    // After the last pick, any ban is as good as another.
+    step = if index < line.steps.size {
+      line.steps[line.steps.size - 1 - index].map(c => Character(c))
+    } else {
+      available.first()
+    }
+
+    character = step else continue
+    available = available.minus(character)
+    moves.push(Move { turn, character })
   }
 
-  character = choice else {
-    searcher.board.skip()
-    rest = best_line(edit searcher, team, value, line_end, is_time_up)
-    searcher.board.unskip()
-    return rest
-  }
-
-  searcher.board.make(character)
-  var line = best_line(edit searcher, team, value, line_end, is_time_up)
-  searcher.board.unmake(character)
-  line.insert(0, Move { turn, character })
-  line
+  own = moves.remove(0)
+  (points, forfeit_lead) = board.split_value(start.value(own.turn.team()) + line.gain)
+  score: Score = if line_end == start.game.turns.size { :exact(points) } else { :estimate(points) }
+  Choice { character: own.character, score, forfeit_lead, replies: moves }
 }

@@ -1,156 +1,241 @@
-// Finds the best of the last one or two picks before the horizon, straight from the rows of gains.
-// No move is made, and each scan of a row scores or rules out many drafts at once.
-import ./board { Board }
-import ./game { Team }
-import ./node { Outcome }
-import ./roster { Roster }
+// Decides the last picks before the horizon straight from the rows of gains: one or two by a team,
+// and then up to two in reply. No move is made, and each scan of a row rules out many drafts at
+// once.
+import ./board { forfeit_cost }
+import ./meter { Meter, Stopped }
+import ./position { Position, Rules, Side }
+import ./roster { Character, Roster }
 import ./rows { Row }
+import ./schedule { Stage }
+import ./verdict { Verdict, need_of }
 
-// Returns the outcome for the team that picks next. Returns none if the turns that are left aren't
-// just one or two picks, or if one might be forfeited, which the general search has to weigh.
-//
-// Favored characters are used in place of the best ones wherever they settle the outcome too.
-pub inline fn solve(
-  position: Board,
-  horizon: Size,
-  favored: Roster,
-  alpha: Int,
-  beta: Int,
-) -> Outcome? {
-  match position.game.turns[position.turns_taken..horizon] {
-    [:pick(team)] => favored_first(position.choices(:pick(team)), favored, beta, candidates => {
-      single_pick(position, team, candidates, alpha)
-    })
-    [:pick(team), :pick(next)] if next == team => favored_first(
-      position.choices(:pick(team)),
-      favored,
-      beta,
-      candidates => { double_pick(position, team, candidates, alpha, beta) },
-    )
-    [:pick(team), :pick(_)] => answered_pick(position, team, favored, alpha, beta)
-    else => none
+const max_kept_replies = 8
+
+// One or two picks by a team, and what they gain. A single pick is both `first` and `second`.
+type Picks { first: Character, second: Character, points: Int }
+
+inline fn Picks.members(self) -> Roster { roster.only(@first).plus(@second) }
+
+// A reply that has beaten one choice, and may beat others. It beats any choice that leaves its
+// members free and, by these gains, doesn't get above the floor.
+type Reply { gains: Row, floor: Int, members: Roster }
+
+// Whether `decide` can be used. If the target is so far off that it takes a forfeit to reach or to
+// miss it, the general search has to weigh that.
+pub inline fn applies(stage: Stage, target: Int) -> Bool {
+  stage.run <= 2
+    and stage.reply_run <= 2
+    and stage.run + stage.reply_run == stage.picks[0] + stage.picks[1]
+    and target.abs() < forfeit_cost / 2
+}
+
+// Decides whether the team to pick wins with some of these legal candidates. Returns none if both
+// teams might forfeit a pick.
+pub inline fn decide(
+  rules: Rules,
+  position: Position,
+  stage: Stage,
+  target: Int,
+  candidates: Roster,
+  edit counter: Meter,
+  is_time_up: fn() -> Bool,
+) -> Verdict? fails Stopped {
+  need = need_of(stage.team, target)
+  if stage.reply_run == 0 {
+    return unanswered(rules, position.side(stage.team), stage, need, candidates)
   }
-}
 
-inline fn favored_first(
-  choices: Roster,
-  favored: Roster,
-  beta: Int,
-  best_among: fn(Roster) -> Outcome?,
-) -> Outcome? {
-  if best_among(choices.intersection(favored)) is some(outcome) and outcome.value >= beta {
-    return outcome
+  if stage.run == 1 {
+    return answered_pick(rules, position, stage, need, candidates, edit counter, is_time_up)
   }
 
-  best_among(choices)
+  answered_pair(rules, position, stage, need, candidates, edit counter, is_time_up)
 }
 
-inline fn single_pick(position: Board, team: Team, candidates: Roster, alpha: Int) -> Outcome? {
-  if candidates.is_empty() { return none }
-
-  best = rows.best_sum(position.gains(team), rows.zeros, candidates)
-  value = position.value(team) + best.points
-  if value <= alpha { return Outcome { value } }
-  Outcome { value, choice: best.character, relies_on: roster.only(best.character) }
+inline fn unanswered(
+  rules: Rules,
+  own: Side,
+  stage: Stage,
+  need: Int,
+  candidates: Roster,
+) -> Verdict {
+  picks = find_picks(rules, own, own.gains, candidates, stage.run, need)
+  if picks.points >= need { return won_with(stage, picks, picks.points - need) }
+  Verdict { winner: stage.team.other(), margin: need - 1 - picks.points }
 }
 
-// One team picks twice. Order doesn't matter, so each pair is tried once, higher gain first.
-inline fn double_pick(
-  position: Board,
-  team: Team,
+simd fn answered_pick(
+  rules: Rules,
+  position: Position,
+  stage: Stage,
+  need: Int,
   among: Roster,
-  alpha: Int,
-  beta: Int,
-) -> Outcome? {
-  gains = position.gains(team)
-  var candidates = among, best = Outcome { value: alpha }, has_pair = false
-  while not candidates.is_empty() {
-    first = rows.best_sum(gains, rows.zeros, candidates)
-    value_after_first = position.value(team) + first.points
-    candidates = candidates.minus(first.character)
-    partners = candidates.intersection(position.fillers_after(team, first.character))
-    if not partners.is_empty() {
-      has_pair = true
-      second = rows.best_sum(gains, position.game.beside[first.character], partners)
-      value = value_after_first + second.points
-      if value > best.value {
-        relies_on = roster.only(first.character).plus(second.character)
-        best = Outcome { value, choice: first.character, relies_on }
+  edit counter: Meter,
+  is_time_up: fn() -> Bool,
+) -> Verdict fails Stopped {
+  own = position.side(stage.team)
+  other = position.side(stage.team.other())
+  replies = other.legal_picks(rules)
+  var candidates = among, relies_on = Roster {}
+  var pick = rows.best_sum(own.gains, rules.values.promise, candidates).character
+  loop {
+    counter.count_draft(is_time_up)
+    lead = own.gains[pick] - need
+    their_gains = rows.sum(other.gains, rules.values.against[pick])
+    answer = find_picks(rules, other, their_gains, replies.minus(pick), stage.reply_run, lead + 1)
+    if answer.points <= lead {
+      return won_with(stage, Picks { first: pick, second: pick, points: 0 }, lead - answer.points)
+    }
+
+    reply = reply_of(rules, own, other, answer, need)
+    relies_on = relies_on.union(reply.members)
+    candidates = candidates.intersection(rows.above(reply.gains, reply.floor).union(reply.members))
+    if candidates.is_empty() { return Verdict { winner: stage.team.other(), relies_on } }
+    pick = rows.best(reply.gains, candidates).character
+  }
+}
+
+// The order of the two picks doesn't matter, so each pair is tried once.
+simd fn answered_pair(
+  rules: Rules,
+  position: Position,
+  stage: Stage,
+  need: Int,
+  among: Roster,
+  edit counter: Meter,
+  is_time_up: fn() -> Bool,
+) -> Verdict? fails Stopped {
+  own = position.side(stage.team)
+  other = position.side(stage.team.other())
+  replies = other.legal_picks(rules)
+  var kept = [Reply { gains: rows.zeros, floor: 0, members: Roster {} }; max_kept_replies]
+  var reply_count: Size = 0
+
+  // Every pair that no reply has beaten is within `untried`, and has a member in `leaders`.
+  var untried = among, leaders = among, relies_on = Roster {}
+  var first = rows.best_sum(own.gains, rules.values.promise, leaders).character
+  loop {
+    counter.count_draft(is_time_up)
+    (untried, leaders) = (untried.minus(first), leaders.minus(first))
+    beside = rules.values.beside[first]
+    fitting = own.fillers_after(rules, first)
+    var partners = untried.intersection(fitting)
+    if partners.is_empty() and own.pool.intersection(fitting).minus(first).is_empty() {
+      return none
+    }
+
+    for reply in kept[..min(reply_count, max_kept_replies)] {
+      if partners.is_empty() { break }
+      if not reply.members.has(first) {
+        partners = partners.intersection(reply.unbeaten_partners(first, beside))
       }
     }
 
-    // If the first character has no partner, the second pick may be forfeited.
-    if not has_pair { return none }
-    if best.value >= beta { break }
+    earlier_count = reply_count
+    while not partners.is_empty() {
+      counter.count_draft(is_time_up)
+      second = rows.best_sum(own.gains, beside, partners)
+      pair = Picks { first, second: second.character, points: own.gains[first] + second.points }
+      lead = pair.points - need
+      their_gains = rows.sum(
+        rows.sum(other.gains, rules.values.against[first]),
+        rules.values.against[pair.second],
+      )
+      answer = find_picks(
+        rules,
+        other,
+        their_gains,
+        replies.difference(pair.members()),
+        stage.reply_run,
+        lead + 1,
+      )
+      if answer.points <= lead { return won_with(stage, pair, lead - answer.points) }
 
-    // No partner that's left gains more than `first`, so drop whoever would fall short even with
-    // that gain and its own best partnership.
-    candidates =
-      rows.sums_above(gains, position.game.best_beside, best.value - value_after_first, candidates)
-  }
-
-  if has_pair { best } else { none }
-}
-
-// One team picks, and the other replies.
-inline fn answered_pick(
-  position: Board,
-  team: Team,
-  favored: Roster,
-  alpha: Int,
-  beta: Int,
-) -> Outcome? {
-  var candidates = position.choices(:pick(team))
-  replies = position.choices(:pick(team.other()))
-  if candidates.is_empty() or replies.count() < 2 { return none }
-
-  gains = position.gains(team)
-  their_gains = position.gains(team.other())
-  var best = Outcome { value: alpha }, replies_used = Roster {}
-  var pick = rows.best_sum(gains, rows.zeros, candidates).character
-  loop {
-    unanswered = position.value(team) + gains[pick]
-    reply = find_reply(
-      their_gains,
-      position.game.against[pick],
-      replies.minus(pick),
-      favored,
-      unanswered - best.value,
-    )
-    value = unanswered - reply.points
-    if value > best.value {
-      best = Outcome { value, choice: pick, relies_on: roster.only(pick) }
+      edit reply = kept[reply_count % max_kept_replies]
+      reply = reply_of(rules, own, other, answer, need)
+      reply_count += 1
+      relies_on = relies_on.union(reply.members)
+      partners = partners.intersection(reply.unbeaten_partners(first, beside))
+      fewer =
+        untried.intersection(pair_leaders(rules, reply.gains, reply.floor).union(reply.members))
+      if fewer.count() < leaders.count() { leaders = fewer }
     }
 
-    if best.value >= beta { return best }
-    replies_used = replies_used.plus(reply.character)
-
-    // The same reply answers many other picks well enough, though not the pick of that character.
-    against_reply = position.game.against[reply.character]
-    needed = best.value - position.value(team) + their_gains[reply.character]
-    survivors = rows.sums_above(gains, against_reply, needed, candidates).plus(reply.character)
-    candidates = candidates.intersection(survivors).minus(pick)
-    if candidates.is_empty() {
-      return Outcome { ..best, relies_on: best.relies_on.union(replies_used) }
+    first = leaders.first() else return Verdict { winner: stage.team.other(), relies_on }
+    if reply_count > earlier_count {
+      first = rows.best(kept[(reply_count - 1) % max_kept_replies].gains, leaders).character
     }
-
-    pick = rows.best_sum(gains, against_reply, candidates).character
   }
 }
 
-// Returns a favored reply that gains enough points, or else the best reply of all.
-inline fn find_reply(
+inline fn reply_of(rules: Rules, own: Side, other: Side, answer: Picks, need: Int) -> Reply {
+  var gains = rows.sum(own.gains, rules.values.against[answer.first])
+  var floor = need - 1 + other.gains[answer.first]
+  if answer.second != answer.first {
+    gains = rows.sum(gains, rules.values.against[answer.second])
+    floor += other.gains[answer.second] + rules.values.beside[answer.first][answer.second]
+  }
+
+  Reply { gains, floor, members: answer.members() }
+}
+
+inline fn Reply.unbeaten_partners(self, first: Character, beside: Row) -> Roster {
+  rows.sums_above(@gains, beside, @floor - @gains[first]).union(@members)
+}
+
+// Returns one or two candidates that gain what's needed. If there are none, the result's points are
+// less than that, and no candidates gain more than they say.
+inline fn find_picks(
+  rules: Rules,
+  side: Side,
   gains: Row,
-  against_pick: Row,
-  replies: Roster,
-  favored: Roster,
-  enough: Int,
-) -> rows.Best {
-  favored_replies = replies.intersection(favored)
-  if not favored_replies.is_empty() {
-    reply = rows.best_sum(gains, against_pick, favored_replies)
-    if reply.points >= enough { return reply }
+  candidates: Roster,
+  count: Int,
+  need: Int,
+) -> Picks {
+  too_few = Picks { first: 0, second: 0, points: need - 1 }
+  if count == 2 {
+    return find_pair(rules, side, gains, candidates, need) else too_few
   }
 
-  rows.best_sum(gains, against_pick, replies)
+  if candidates.is_empty() { return too_few }
+  best = rows.best(gains, candidates)
+  Picks { first: best.character, second: best.character, points: best.points }
+}
+
+inline fn find_pair(rules: Rules, side: Side, gains: Row, candidates: Roster, need: Int) -> Picks? {
+  var leaders = candidates.intersection(pair_leaders(rules, gains, need - 1))
+  if leaders.is_empty() { return none }
+
+  var first = rows.best(gains, leaders).character
+  loop {
+    strong = candidates.intersection(
+      rows.sums_above(gains, rules.values.beside[first], need - 1 - gains[first])
+    )
+    if not strong.is_empty() {
+      partners = strong.intersection(side.fillers_after(rules, first)).minus(first)
+      if not partners.is_empty() {
+        second = rows.best_sum(gains, rules.values.beside[first], partners)
+        return Picks { first, second: second.character, points: gains[first] + second.points }
+      }
+    }
+
+    leaders = leaders.minus(first)
+    first = try leaders.first()
+  }
+}
+
+// If two picks together gain more than the floor, the one that gains more alone is among these.
+pub inline fn pair_leaders(rules: Rules, gains: Row, floor: Int) -> Roster {
+  rows.sums_above(gains, rules.values.pair_share, floor >> 1)
+}
+
+inline fn won_with(stage: Stage, picks: Picks, margin: Int) -> Verdict {
+  Verdict {
+    winner: stage.team,
+    relies_on: picks.members(),
+    choice: u8(picks.first),
+    second_choice: u8(picks.second),
+    margin,
+  }
 }

@@ -2,6 +2,7 @@
 import ./roles { Role, Roles, max_roles }
 import ./roster { Roster, max_characters }
 import ./rows { Points, Row }
+import ./values { Values }
 
 // A character's values with everyone on two full teams have to add up to a row's Points.
 pub const max_value = rows.max_points / (2 * max_roles)
@@ -57,6 +58,11 @@ pub inline fn Team.other(self) -> Team {
   if self is :blue { :red } else { :blue }
 }
 
+// Converts a value between blue's point of view and this team's.
+pub inline fn Team.signed(self, value: Int) -> Int {
+  if self is :blue { value } else { -value }
+}
+
 pub inline fn Turn.team(self) -> Team {
   match self {
     :pick(team) | :ban(team) => team
@@ -65,24 +71,12 @@ pub inline fn Turn.team(self) -> Team {
 
 pub type Game {
   pub readonly turns: List<Turn>,
-  pub readonly ban_count: Size,
   pub readonly everyone: Roster,
   pub readonly roles: [Roles; max_characters],
 
   // fillers[s] has the characters that can fill some role in the set s.
   pub readonly fillers: [Roster; 256],
-
-  // Once c is picked, beside[c][d] is what that adds to picking d for the same team, and
-  // against[c][d] is what it adds to picking d for the other.
-  pub readonly beside: List<Row>,
-  pub readonly against: List<Row>,
-
-  // best_beside[c] is the highest value in beside[c].
-  pub readonly best_beside: Row,
-
-  // A guess at what each character will gain from picks that haven't been made yet. It only decides
-  // the order in which choices are tried, and so which comes first in a tie.
-  pub readonly promise: Row,
+  pub readonly values: Values,
 }
 
 pub fn Game.new(setup: Setup) -> Game fails SetupError {
@@ -110,27 +104,18 @@ pub fn Game.new(setup: Setup) -> Game fails SetupError {
 
   beside = value_rows(setup.partnerships, count, value => value)
   against = value_rows(setup.matchups, count, value => -value)
-  var best_beside = rows.zeros, promise = rows.zeros
-  for character, row in beside {
-    best_beside[character] = row.max() else panic("a row is never empty")
-
-    // This is the character's worth with two average partners and two average opponents.
-    total =
-      beside.sum(values => Int(values[character])) + against.sum(values => Int(values[character]))
-    promise[character] = Points(2 * total / count)
-  }
-
   Game {
     turns: setup.turns,
-    ban_count: setup.turns.count(turn => turn is :ban(_)),
     everyone,
     roles: role_sets,
     fillers,
-    beside,
-    against,
-    best_beside,
-    promise,
+    values: Values.new(beside, against),
   }
+}
+
+// Whether someone outside this roster is sure to be available once this many turns have been taken.
+pub inline fn Game.can_ban_outside(self, needed: Roster, turns_taken: Int) -> Bool {
+  needed.count() < @everyone.count() - turns_taken
 }
 
 fn role_set(listed: [Int]) -> Roles fails SetupError {

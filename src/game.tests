@@ -6,8 +6,10 @@ fn game_with(partnerships: List<Pair> = [], matchups: List<Pair> = []) -> Game {
 
 test "a partnership helps both characters, and a matchup hurts the second" {
   game = game_with([pair(0, 1, 5)], [pair(0, 1, 7)])
-  expect game.beside[0][1] == 5 and game.beside[1][0] == 5 and game.beside[0][2] == 0
-  expect game.against[1][0] == 7 and game.against[0][1] == -7
+  expect game.values.beside[0][1] == 5
+    and game.values.beside[1][0] == 5
+    and game.values.beside[0][2] == 0
+  expect game.values.against[1][0] == 7 and game.values.against[0][1] == -7
 }
 
 test "characters are listed under each set that has one of their roles" {

@@ -1,77 +1,102 @@
-// A transposition table. Drafts that reach the same rosters in a different order share an entry.
-import ./roster { Character, Roster }
+// A transposition table. Drafts that reach the same rosters share their verdicts, even after
+// different bans, as long as those bans don't matter to the verdict.
+import ./game { Team }
+import ./roster { Roster }
+import ./verdict { Verdict, need_of }
 
-const initial_size = 1 << 8
-const max_size = 1 << 18
+const max_entries = 1 << 11
+const slot_count = 1 << 12
 
-// Each roster has a team's picks and the characters that are still available, so together they also
-// say who is banned. Whole keys are compared, since a hash collision could falsify an exact score.
-pub data Key { blue: Roster, red: Roster, turns_taken: u16 }
+// Whole keys are compared, since a hash collision could falsify an exact score.
+pub data Key { blue: Roster, red: Roster, turns_taken: Size }
 
-// Says how the true value compares with the one that's stored.
-pub type Bound = equal | at_least | at_most
+// Asks whether the team to pick wins with one of its candidates.
+pub data Question { key: Key, team: Team, target: Int, pools: [Roster; 2] }
 
-// No search has a horizon of 0, so that marks an empty slot.
-pub data Entry {
+type Entry {
   key: Key,
-  horizon: u16,
-  value: Int,
-  bound: Bound,
-  choice: u8?,
-  relies_on: Roster = Roster {},
+  verdict: Verdict,
+
+  // The most that the winner is known to gain, and what the loser had to choose from.
+  gain: Int,
+  losers_pool: Roster,
+  candidates: Roster,
+
+  // The number of the entry before this one in its slot.
+  earlier: Int,
 }
 
-// The size is a power of two. A new entry replaces whatever was in its slot.
-pub type Memo { slots: List<Entry>, stores: Int = 0 } where slots.size > 0
-
-pub fn Memo.new() -> Memo { Memo { slots: empty_slots(initial_size) } }
-
-pub inline fn Memo.find(self, key: Key) -> read Entry? {
-  entry = @slots[slot_of(key, @slots.size)]
-  if entry.key == key and entry.horizon != 0 { entry } else { none }
+// Entries are numbered as they're stored, and kept in a ring, where the newest replaces the oldest.
+pub type Memo {
+  entries: List<Entry> = [],
+  latest: List<Int> = [],
+  oldest: Size = 0,
+  stored: Size = 0,
 }
 
-pub inline fn Memo.store(edit self, entry: Entry) {
-  @slots[slot_of(entry.key, @slots.size)] = entry
-  @stores += 1
-  if @stores > @slots.size / 2 and @slots.size < max_size { @grow() }
-}
+pub fn Memo.new() -> Memo { Memo {} }
 
-// Growing on demand spares a short search the time that it takes to clear a large table.
-fn Memo.grow(edit self) {
-  var larger = empty_slots(4 * @slots.size)
-  for entry in @slots {
-    if entry.horizon != 0 { larger[slot_of(entry.key, larger.size)] = entry }
+// A verdict for another horizon counts different picks, so it's of no use.
+pub fn Memo.clear(edit self) { @oldest = @stored }
+
+// Returns a win for the team to pick, if one is known. Otherwise it drops the candidates that are
+// known to lose, and returns the verdict on those.
+pub inline fn Memo.recall(self, question: Question, edit candidates: Roster) -> Verdict {
+  var lost = Verdict { winner: question.team.other() }
+  var number = @latest.get(slot_of(question.key)) else return lost
+  while number >= @oldest {
+    entry = @entries[number % max_entries]
+    number = entry.earlier
+    if not entry.answers(question) { continue }
+    if entry.verdict.winner == question.team {
+      if candidates.has(entry.verdict.choice) { return entry.verdict }
+    } else if candidates.meets(entry.candidates) {
+      candidates = candidates.difference(entry.candidates)
+      lost = Verdict { ..entry.verdict, relies_on: lost.relies_on.union(entry.verdict.relies_on) }
+    }
   }
 
-  @slots = larger
+  lost
 }
 
-// Returns what a search between alpha and beta has shown about the value that it returned.
-pub inline fn bound_of(value: Int, alpha: Int, beta: Int) -> Bound {
-  if value <= alpha { :at_most } else if value >= beta { :at_least } else { :equal }
+inline fn Entry.answers(self, question: Question) -> Bool {
+  winner = @verdict.winner
+  @key == question.key
+    and need_of(winner, question.target) <= @gain
+    and @verdict.relies_on.is_within(question.pools[Int(winner)])
+    and question.pools[Int(winner.other())].is_within(@losers_pool)
 }
 
-// Whether this entry can stand in for a search between alpha and beta. A value for any other
-// horizon counts different picks, so it never can.
-pub inline fn Entry.settles(self, horizon: Size, alpha: Int, beta: Int) -> Bool {
-  @horizon == horizon and (@bound is :equal or @bound == bound_of(@value, alpha, beta))
+pub inline fn Memo.store(edit self, question: Question, candidates: Roster, found: Verdict) {
+  // A short search never gets here, and so doesn't pay for the slots.
+  if @latest.is_empty() { @latest.grow_to(slot_count, -1) }
+
+  entry = Entry {
+    key: question.key,
+    verdict: Verdict { ..found, margin: 0 },
+    gain: need_of(found.winner, question.target) + found.margin,
+    losers_pool: question.pools[Int(found.winner.other())],
+    candidates,
+    earlier: replace(edit @latest[slot_of(question.key)], @stored),
+  }
+
+  if @entries.size < max_entries {
+    @entries.push(entry)
+  } else {
+    @entries[@stored % max_entries] = entry
+  }
+
+  @stored += 1
+  @oldest = max(@oldest, @stored - max_entries)
 }
 
-fn empty_slots(size: Size) -> List<Entry> {
-  key = Key { blue: Roster {}, red: Roster {}, turns_taken: 0 }
-  List.filled(size, Entry { key, horizon: 0, value: 0, bound: :equal, choice: none })
-}
-
-inline fn slot_of(key: Key, size: Size) -> Int {
-  require size > 0
-
+inline fn slot_of(key: Key) -> Int {
   var hash = u64(key.turns_taken)
   for index in 0..4 {
-    hash = mix(hash ^ mix(key.blue.words[index])) ^ key.red.words[index]
+    hash = hash.rotate_left(13) ^ mix(key.blue.words[index] ^ key.red.words[index].rotate_left(29))
   }
 
-  Int(mix(hash) & u64(size - 1))
+  Int(mix(hash) % slot_count)
 }
 
 inline fn mix(word: u64) -> u64 {

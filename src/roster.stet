@@ -7,6 +7,14 @@ pub type Character = Int where 0 <= it < max_characters
 // Character c is bit c % 64 of word c / 64.
 pub data Roster { words: [u64; 4] = [0; 4] }
 
+pub const anyone = Roster { words: [u64.max_value(); 4] }
+
+pub fn of(members: [Int]) -> Roster {
+  var all = Roster {}
+  for member in members { all = all.plus(member) }
+  all
+}
+
 pub inline fn Roster.has(self, character: Character) -> Bool {
   (@words[character >> 6] >> (character & 63)) & 1 == 1
 }
@@ -34,6 +42,14 @@ pub inline fn Roster.difference(self, other: Roster) -> Roster {
 }
 
 pub inline fn Roster.is_empty(self) -> Bool { (@words[0] | @words[1] | @words[2] | @words[3]) == 0 }
+
+pub inline fn Roster.meets(self, other: Roster) -> Bool { not @intersection(other).is_empty() }
+
+pub inline fn Roster.is_within(self, other: Roster) -> Bool { @difference(other).is_empty() }
+
+pub inline fn Roster.or_else(self, fallback: Roster) -> Roster {
+  if @is_empty() { fallback } else { self }
+}
 
 pub inline fn Roster.count(self) -> Int {
   @words[0].count_ones() + @words[1].count_ones() + @words[2].count_ones() + @words[3].count_ones()

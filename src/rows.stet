@@ -38,25 +38,24 @@ pub inline fn best_sum(left: Row, right: Row, candidates: Roster) -> Best {
   Best { character: 255 - (top & 255), points: top >> 8 }
 }
 
-// Returns the candidates whose points in the two rows add up to more than the floor.
-pub inline fn sums_above(left: Row, right: Row, floor: Int, candidates: Roster) -> Roster {
+pub inline fn best(row: Row, candidates: Roster) -> Best { best_sum(row, zeros, candidates) }
+
+// Returns the characters whose points in the two rows add up to more than the floor.
+pub inline fn sums_above(left: Row, right: Row, floor: Int) -> Roster {
   // A floor that's beyond every possible sum gives the same answer as one that's just beyond them.
   lane_floor = i32(floor.clamp(-2 * max_points - 1, 2 * max_points))
-  var words = candidates.words
+  var words = [u64(0); 4]
   for word in 0..4 {
-    if words[word] == 0 { continue }
-    words[word] &= masks.bitmask_x64(k => left[64 * word + k] + right[64 * word + k] > lane_floor)
+    words[word] = masks.bitmask_x64(k => left[64 * word + k] + right[64 * word + k] > lane_floor)
   }
 
   Roster { words }
 }
 
-// Adds two rows. Only the results for the needed characters are sure to be written.
-pub inline fn add(edit sums: Row, left: Row, right: Row, needed: Roster) {
-  for word in 0..4 {
-    if needed.words[word] == 0 { continue }
-    for k in 0..64 {
-      sums[64 * word + k] = left[64 * word + k] + right[64 * word + k]
-    }
-  }
+pub inline fn above(row: Row, floor: Int) -> Roster { sums_above(row, zeros, floor) }
+
+pub inline fn sum(left: Row, right: Row) -> Row {
+  var sums = zeros
+  for k in 0..max_characters { sums[k] = left[k] + right[k] }
+  sums
 }

@@ -27,7 +27,7 @@ test "sums_above agrees with a plain filter" (seed: Int, members: List<u8>, any_
   for member in members { candidates = candidates.plus(member) }
   (left, right) = (random_row(edit rng), random_row(edit rng))
   for floor in [any_floor, -2 * max_points, 0, 2 * max_points - 1] {
-    expect sums_above(left, right, floor, candidates).list()
+    expect sums_above(left, right, floor).intersection(candidates).list()
       == candidates.list().filter(c => left[c] + right[c] > floor)
   }
 }

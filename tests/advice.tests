@@ -94,17 +94,30 @@ test "the advice is that of trying every draft, when characters run out" (seed: 
   }
 }
 
+fn expect_textbook_advice(draft: Draft, plain: Model, choice_count: Size) {
+  advice = draft.advise(Int.max_value(), choice_count) else return
+  expect_honest_lines(plain, advice)
+  expect advice.choices.map(
+    choice => (choice.character, choice.forfeit_lead, choice.score.points())
+  ) == textbook.ranking(plain, advice.turns_searched, choice_count)
+}
+
 test "the choices, their order and their scores are those of plain alpha-beta" (seed: Int) {
   var rng = random.new(seed)
   (characters, turns_left) = [(10, 8), (13, 7), (18, 6), (26, 5), (45, 4), (140, 3)][rng.below(6)]
   setup = games.tournament_setup(edit rng, characters, turns_left + 2)
   (draft, plain) = random_position(edit rng, setup, turns_left)
   choice_count = 1 + rng.below(5)
-  advice = draft.advise(Int.max_value(), choice_count) else return
-  expect_honest_lines(plain, advice)
-  expect advice.choices.map(
-    choice => (choice.character, choice.forfeit_lead, choice.score.points())
-  ) == textbook.ranking(plain, advice.turns_searched, choice_count)
+  expect_textbook_advice(draft, plain, choice_count)
+}
+
+// Blue picks three times in a row here, and may be left with nobody for the third.
+test "a pick that lost with some partners is tried again with others" {
+  var rng = random.new(19_981)
+  for size in [13, 8, 9] { _ = rng.below(size) }
+  setup = games.random_setup(edit rng, 10, 10)
+  expect setup.turns[5..8].all(turn => turn == :pick(:blue))
+  expect_textbook_advice(Draft.new(setup), Model { setup }, 3)
 }
 
 fn standings_for(team: Team, advice: Advice) -> List<(Int, Int)> {

@@ -1,0 +1,398 @@
+// Searches a round of bans. The team that picks first afterward is the picker, that pick is its
+// opener, and the other team is the defender.
+//
+// A ban doesn't change the position. It's only applied when a verdict turns out to rely on the
+// character, so that one search of an opener serves for most ways that the round can go.
+part of search
+
+// How a round stands.
+type Round {
+  banned: Roster,
+
+  // The picker's legal openers, banned or not, apart from those that have been set aside because
+  // they lose whatever else it bans.
+  openers: Roster,
+
+  // If the defender bans one of these, some of those openers may have to be brought back.
+  fragile: Roster = Roster {},
+}
+
+inline fn Search.open_round(edit self, position: Position, at: Size, banned: Roster) -> Round {
+  blue = position.side(:blue)
+  red = position.side(:red)
+  @books[@stages[at].round].turn_to([blue.picked, red.picked, blue.pool, red.pool])
+  picker = @stages[@stages[at].next_pick].team
+  Round { banned, openers: position.side(picker).legal_picks(@rules) }
+}
+
+inline fn Search.decide_round(
+  edit self,
+  position: Position,
+  at: Size,
+  target: Int,
+  is_time_up: fn() -> Bool,
+) -> Verdict fails Stopped {
+  round = @open_round(position, at, Roster {})
+  var candidates = position.side(@stages[at].team).pool
+  @decide_ban(position, at, target, round, edit candidates, Roster {}, is_time_up).verdict
+}
+
+// Like `try_picks`, this drops the candidates that lose. They may include characters that are
+// already banned, so that the finding can say whether it needs them to be.
+simd fn Search.decide_ban(
+  edit self,
+  position: Position,
+  at: Size,
+  target: Int,
+  start: Round,
+  edit candidates: Roster,
+  partners: Roster,
+  is_time_up: fn() -> Bool,
+) -> Finding fails Stopped {
+  @counter.count_draft(is_time_up)
+  stage = @stages[at]
+  set_aside_count = @books[stage.round].set_aside.size
+  var round = start, found = Finding { verdict: Verdict { winner: stage.team.other() } }
+  if stage.team == @stages[stage.next_pick].team {
+    found = @sift_openers(position, stage, target, edit round, candidates, is_time_up)
+  }
+
+  var is_first = true
+  while found.verdict.winner != stage.team {
+    if candidates.is_within(round.banned) {
+      found.needs_banned = found.needs_banned.union(candidates)
+      break
+    }
+
+    ban = @likely_ban(position, at, round, candidates.difference(round.banned), is_first)
+    after =
+      @decide_after_ban(position, at, target, round, ban, candidates.union(partners), is_time_up)
+    if after.verdict.winner == stage.team {
+      if not is_first { @killers[at] = ban }
+      found = @won_by_ban(at, round, ban, after)
+      break
+    }
+
+    // Unless the other team needed that ban, it wins the same way after any that it doesn't rely
+    // on.
+    candidates = candidates.minus(ban)
+    if not after.needs_banned.has(ban) {
+      candidates = candidates.intersection(after.verdict.relies_on)
+    }
+
+    found.absorb(after.verdict.relies_on, after.needs_banned.minus(ban))
+    is_first = false
+  }
+
+  @books[stage.round].set_aside.truncate(set_aside_count)
+  found
+}
+
+// The picker first tries a ban that's unlikely to matter, to learn which ones could. The defender
+// starts with the picker's best openers.
+inline fn Search.likely_ban(
+  self,
+  position: Position,
+  at: Size,
+  round: Round,
+  candidates: Roster,
+  is_first: Bool,
+) -> Character {
+  stage = @stages[at]
+  var likely = Roster {}
+  if stage.team != @stages[stage.next_pick].team {
+    openers = candidates.intersection(round.openers)
+    likely = openers.intersection(@books[stage.round].winners)
+    if is_first {
+      likely = likely
+        .or_else(candidates.difference(round.fragile).intersection(openers))
+        .or_else(candidates.difference(round.fragile))
+    }
+  } else if is_first {
+    return rows.best(@rules.values.weakness, candidates).character
+  }
+
+  if likely.is_empty() and candidates.has(@killers[at]) { return @killers[at] }
+  rows.best_sum(
+    position.side(stage.team.other()).gains,
+    @rules.values.promise,
+    likely.or_else(candidates),
+  ).character
+}
+
+// If the same team bans again, it only tries the characters in `among`.
+inline fn Search.decide_after_ban(
+  edit self,
+  position: Position,
+  at: Size,
+  target: Int,
+  before: Round,
+  ban: Character,
+  among: Roster,
+  is_time_up: fn() -> Bool,
+) -> Finding fails Stopped {
+  stage = @stages[at]
+  var round = Round { ..before, banned: before.banned.plus(ban) }
+  if stage.team != @stages[stage.next_pick].team and round.fragile.has(ban) {
+    for aside in @books[stage.round].set_aside {
+      if aside.relies_on.has(ban)
+          and aside.relies_on.intersection(round.banned).count() > aside.spare {
+        round.openers = round.openers.union(aside.openers)
+      }
+    }
+  }
+
+  if at + 1 == stage.next_pick {
+    return @try_openers(position, at + 1, target, round, is_time_up)
+  }
+
+  var candidates = if stage.run > 1 {
+    among.minus(ban)
+  } else {
+    position.side(stage.team.other()).pool
+  }
+
+  @decide_ban(position, at + 1, target, round, edit candidates, Roster {}, is_time_up)
+}
+
+// If the other team had got to this ban first, the winner could ban someone else. So it only relies
+// on the character when there might be nobody to spare.
+inline fn Search.won_by_ban(
+  self,
+  at: Size,
+  round: Round,
+  ban: Character,
+  after: Finding,
+) -> Finding {
+  needed = after.verdict.relies_on
+  relies_on = if @rules.game.can_ban_outside(needed.union(round.fragile), at) {
+    needed
+  } else {
+    needed.plus(ban)
+  }
+
+  Finding {
+    verdict: Verdict { winner: after.verdict.winner, relies_on, choice: u8(ban) },
+    needs_banned: after.needs_banned.minus(ban),
+  }
+}
+
+// Before a ban by the picker, this sets aside each opener that can be beaten in more ways than the
+// picker has bans, and returns the finding on those. But if the picker has more ways to win than
+// the defender has bans, it returns that win, with one of the candidates as its ban.
+inline fn Search.sift_openers(
+  edit self,
+  position: Position,
+  stage: Stage,
+  target: Int,
+  edit round: Round,
+  candidates: Roster,
+  is_time_up: fn() -> Bool,
+) -> Finding fails Stopped {
+  (picker, defender) = (stage.team, stage.team.other())
+  (own_bans, their_bans) = (stage.bans[Int(picker)], stage.bans[Int(defender)])
+  var lost = Finding { verdict: Verdict { winner: defender } }
+  var won = Finding { verdict: Verdict { winner: picker } }
+  var unsifted = round.openers.difference(round.banned)
+  var left = unsifted.count(), wins = 0, separate_wins = 0
+
+  // Sifting is wasted once the defender can ban every opener that's left, or is likely to lose.
+  while not unsifted.is_empty() and left > their_bans and wins <= their_bans {
+    opener = @likely_opener(position, stage.next_pick, unsifted)
+    unsifted = unsifted.minus(opener)
+    shield = @shield_against(position, stage, target, opener, round.banned, is_time_up)
+    if shield.layers > own_bans {
+      @set_aside(stage, edit round, roster.only(opener), shield)
+      lost.absorb(shield.relies_on, shield.needs_banned)
+      left -= 1
+    } else if shield.layers == 0 {
+      win = @decide_opener(
+        position,
+        stage.next_pick,
+        target,
+        opener,
+        round.banned,
+        Roster {},
+        is_time_up,
+      )
+      @books[stage.round].winners = @books[stage.round].winners.plus(opener)
+      wins += 1
+      if not win.verdict.relies_on.meets(won.verdict.relies_on) {
+        won.absorb(win.verdict.relies_on, win.needs_banned)
+        separate_wins += 1
+      }
+    }
+  }
+
+  needed = won.verdict.relies_on
+  if separate_wins <= their_bans or not @rules.game.can_ban_outside(needed, stage.next_pick - 1) {
+    return lost
+  }
+
+  idle = candidates.difference(round.banned).difference(needed)
+  if idle.is_empty() { return lost }
+  won.verdict.choice =
+    u8(rows.best_sum(position.side(defender).gains, @rules.values.promise, idle).character)
+  won
+}
+
+inline fn Search.set_aside(
+  edit self,
+  stage: Stage,
+  edit round: Round,
+  openers: Roster,
+  shield: Shield,
+) {
+  round.openers = round.openers.difference(openers)
+
+  // The defender's own bans can spoil layers too.
+  spare = shield.layers - 1 - stage.bans[Int(stage.team)]
+  if spare < stage.bans[Int(stage.team.other())] {
+    round.fragile = round.fragile.union(shield.relies_on)
+    @books[stage.round].set_aside.push(book.SetAside {
+      openers,
+      relies_on: shield.relies_on,
+      spare,
+    })
+  }
+}
+
+// Adds layers until the opener wins, or there are more than the rest of the round could spoil.
+inline fn Search.shield_against(
+  edit self,
+  position: Position,
+  stage: Stage,
+  target: Int,
+  opener: Character,
+  banned: Roster,
+  is_time_up: fn() -> Bool,
+) -> Shield fails Stopped {
+  @counter.count_draft(is_time_up)
+  ban_count = u8(stage.bans[0] + stage.bans[1])
+  need = need_of(stage.team.other(), target)
+  if @books[stage.round].shield(opener, ban_count, need, banned) is some(known) { return known }
+
+  var shield = Shield {}, margin = forfeit_cost
+  while shield.layers <= ban_count {
+    layer = @decide_opener(
+      position, stage.next_pick, target, opener, banned, shield.relies_on, is_time_up,
+    )
+    if layer.verdict.winner == stage.team { break }
+    shield = Shield {
+      layers: shield.layers + 1,
+      relies_on: shield.relies_on.union(layer.verdict.relies_on),
+      needs_banned: shield.needs_banned.union(layer.needs_banned),
+    }
+
+    margin = min(margin, layer.verdict.margin)
+  }
+
+  if shield.layers > stage.bans[Int(stage.team)] {
+    @books[stage.round].note_shield(opener, ban_count, need + margin, shield)
+  }
+
+  shield
+}
+
+// Decides the draft at the end of a round.
+simd fn Search.try_openers(
+  edit self,
+  position: Position,
+  at: Size,
+  target: Int,
+  round: Round,
+  is_time_up: fn() -> Bool,
+) -> Finding fails Stopped {
+  (picker, number) = (@stages[at].team, @stages[at].round)
+  if position.side(picker).legal_picks(@rules).is_within(round.banned) {
+    var next = position
+    next.ban(round.banned)
+    return Finding {
+      verdict: @decide_forfeit(next, at, target, is_time_up),
+      needs_banned: round.banned,
+    }
+  }
+
+  // The banned openers come last. They're tried to see whether the defender needs them to be
+  // banned.
+  var lost = Finding { verdict: Verdict { winner: picker.other() } }, untried = round.openers
+  while not untried.is_empty() {
+    opener = @likely_opener(position, at, untried.difference(round.banned).or_else(untried))
+    untried = untried.minus(opener)
+    is_banned = round.banned.has(opener)
+    if not is_banned or not @books[number].winners.has(opener) {
+      found = @decide_opener(
+        position,
+        at,
+        target,
+        opener,
+        round.banned.minus(opener),
+        Roster {},
+        is_time_up,
+      )
+      if found.verdict.winner != picker {
+        lost.absorb(found.verdict.relies_on, found.needs_banned)
+        continue
+      }
+
+      @books[number].winners = @books[number].winners.plus(opener)
+      if not is_banned { return found }
+    }
+
+    lost.needs_banned = lost.needs_banned.plus(opener)
+  }
+
+  lost
+}
+
+// Openers that have won come first, and then the others that the book may have an answer for.
+inline fn Search.likely_opener(self, position: Position, at: Size, openers: Roster) -> Character {
+  round_book = @books[@stages[at].round]
+  if openers.intersection(round_book.winners)
+        .or_else(openers.intersection(round_book.noted))
+        .first()
+      is some(opener) {
+    return opener
+  }
+
+  rows.best_sum(position.side(@stages[at].team).gains, @rules.values.promise, openers).character
+}
+
+// Decides one opener after some bans. The defender also has to do without the `withheld`
+// characters.
+simd fn Search.decide_opener(
+  edit self,
+  position: Position,
+  at: Size,
+  target: Int,
+  opener: Character,
+  banned: Roster,
+  withheld: Roster,
+  is_time_up: fn() -> Bool,
+) -> Finding fails Stopped {
+  @counter.count_draft(is_time_up)
+  (picker, number) = (@stages[at].team, @stages[at].round)
+  var denied = [banned; 2], applied = [Roster {}; 2]
+  denied[Int(picker.other())] = banned.union(withheld)
+  applied[Int(picker.other())] = withheld
+  if @books[number].finding(opener, target, denied, edit applied) is some(known) { return known }
+
+  rest = target - picker.signed(position.side(picker).gains[opener])
+  var next = position
+  next.follow(@rules, position, picker, opener)
+  loop {
+    next.deny(:blue, applied[Int(Team.blue)])
+    next.deny(:red, applied[Int(Team.red)])
+    var found = @decide(next, at + 1, rest, roster.anyone, is_time_up)
+    if found.winner == picker {
+      found = Verdict { ..found, relies_on: found.relies_on.plus(opener), choice: u8(opener) }
+    }
+
+    finding = Finding { verdict: found, needs_banned: applied[Int(found.winner.other())] }
+    @books[number].note_finding(opener, target, finding)
+
+    gone = found.relies_on.intersection(banned)
+    if gone.is_empty() { return finding }
+    applied[Int(found.winner)] = applied[Int(found.winner)].union(gone)
+  }
+}

@@ -1,0 +1,149 @@
+// What is known about the first pick after a round of bans, which is called an opener here. A round
+// has a great many ways to go, but most of them leave the verdict on most openers as it was.
+import ./roster { Character, Roster, max_characters }
+import ./verdict { Verdict, need_of }
+
+// Notes are chained by 16-bit numbers, and this one ends a chain.
+const no_note: u16 = 0xffff
+
+// A verdict that holds whenever none of the characters that it relies on have been banned in this
+// round, and all of those in `needs_banned` have.
+pub data Finding { verdict: Verdict, needs_banned: Roster = Roster {} }
+
+// Several ways to beat an opener. No two rely on the same character, so a ban spoils at most one.
+pub data Shield { layers: Int = 0, relies_on: Roster = Roster {}, needs_banned: Roster = Roster {} }
+
+// Openers that the search has set aside, until more than `spare` of these characters are banned.
+pub data SetAside { openers: Roster, relies_on: Roster, spare: Int }
+
+// `gain` is the most that the winner is known to gain.
+type FindingNote { finding: Finding, gain: Int, earlier: u16 }
+type ShieldNote { shield: Shield, gain: Int, ban_count: u8, earlier: u16 }
+
+pub type Book {
+  // Both teams' picks and pools, as the round began.
+  subject: [Roster; 4] = [Roster {}; 4],
+  findings: List<FindingNote> = [],
+  shields: List<ShieldNote> = [],
+
+  // The openers that have chains of notes, and where those start.
+  pub readonly noted: Roster = Roster {},
+  latest_finding: [u16; max_characters] = [no_note; max_characters],
+  latest_shield: [u16; max_characters] = [no_note; max_characters],
+
+  // The openers that have won after some bans. They're the first to be tried, and to be banned.
+  pub winners: Roster = Roster {},
+
+  // This is a stack, which has entries from each ban that's being searched.
+  pub set_aside: List<SetAside> = [],
+}
+
+pub fn Book.new() -> Book { Book {} }
+
+pub fn Book.clear(edit self) {
+  (@noted, @winners) = (Roster {}, Roster {})
+  @findings.clear()
+  @shields.clear()
+}
+
+// Forgets everything, unless it was about the same picks and pools.
+pub inline fn Book.turn_to(edit self, subject: [Roster; 4]) {
+  if subject == @subject { return }
+  @subject = subject
+  @clear()
+}
+
+// Returns a finding that holds when each team has to do without its `denied` characters. For any
+// that fails just because its winner relies on some of those, they're added to its `missed` ones.
+pub inline fn Book.finding(
+  self,
+  opener: Character,
+  target: Int,
+  denied: [Roster; 2],
+  edit missed: [Roster; 2],
+) -> Finding? {
+  if not @noted.has(opener) { return none }
+
+  var number = @latest_finding[opener]
+  while number != no_note {
+    note = @findings[number]
+    number = note.earlier
+    found = note.finding.verdict
+    margin = note.gain - need_of(found.winner, target)
+    if margin < 0 or not note.finding.needs_banned.is_within(denied[Int(found.winner.other())]) {
+      continue
+    }
+
+    gone = found.relies_on.intersection(denied[Int(found.winner)])
+    if gone.is_empty() {
+      return Finding { ..note.finding, verdict: Verdict { ..found, margin } }
+    }
+
+    missed[Int(found.winner)] = missed[Int(found.winner)].union(gone)
+  }
+
+  none
+}
+
+pub inline fn Book.note_finding(edit self, opener: Character, target: Int, finding: Finding) {
+  @make_room(opener)
+  gain = need_of(finding.verdict.winner, target) + finding.verdict.margin
+  earlier = replace(edit @latest_finding[opener], u16(@findings.size))
+  @findings.push(FindingNote { finding, gain, earlier })
+}
+
+// Returns the shield that was last made for this many bans to come, if it's still whole and gains
+// what's needed.
+pub inline fn Book.shield(
+  self,
+  opener: Character,
+  ban_count: u8,
+  need: Int,
+  banned: Roster,
+) -> Shield? {
+  note = @shields[try @find_shield(opener, ban_count)]
+  is_whole = note.shield.needs_banned.is_within(banned) and not note.shield.relies_on.meets(banned)
+  if is_whole and need <= note.gain { note.shield } else { none }
+}
+
+pub inline fn Book.note_shield(
+  edit self,
+  opener: Character,
+  ban_count: u8,
+  gain: Int,
+  shield: Shield,
+) {
+  if @find_shield(opener, ban_count) is some(number) {
+    @shields[number] = ShieldNote { shield, gain, ban_count, earlier: @shields[number].earlier }
+    return
+  }
+
+  @make_room(opener)
+  earlier = replace(edit @latest_shield[opener], u16(@shields.size))
+  @shields.push(ShieldNote { shield, gain, ban_count, earlier })
+}
+
+inline fn Book.find_shield(self, opener: Character, ban_count: u8) -> u16? {
+  if not @noted.has(opener) { return none }
+
+  var number = @latest_shield[opener]
+  while number != no_note {
+    if @shields[number].ban_count == ban_count { return number }
+    number = @shields[number].earlier
+  }
+
+  none
+}
+
+// A full book starts again, since whatever it forgets can be searched for.
+inline fn Book.make_room(edit self, opener: Character) {
+  if max(@findings.size, @shields.size) == no_note { @clear() }
+  if @noted.has(opener) { return }
+  @noted = @noted.plus(opener)
+  (@latest_finding[opener], @latest_shield[opener]) = (no_note, no_note)
+}
+
+pub inline fn Finding.absorb(edit self, relies_on: Roster, needs_banned: Roster) {
+  @verdict.relies_on = @verdict.relies_on.union(relies_on)
+  @needs_banned = @needs_banned.union(needs_banned)
+}

@@ -1,0 +1,199 @@
+// Finds a choice's true value, and the moves that lead to it. At each turn it takes the value of
+// one choice, and then keeps asking the search for a better one until there is none.
+part of search
+
+// This is beyond the value of any draft.
+pub const infinity = 1 << 48
+
+pub data Line {
+  // What the team that moves first gains, from there to the horizon.
+  gain: Int,
+
+  // The last turn comes first, and a forfeited pick is none.
+  steps: List<u8?>,
+}
+
+// A gain is known to be from `low` to `high`.
+pub data Bounds { low: Int = -infinity, high: Int = infinity }
+
+// A turn, with the bans that have been made since the position's last pick.
+pub data Spot { at: Size, banned: Roster = Roster {} }
+
+// Returns a candidate that gains what's needed, and what it's known to gain. Candidates that don't
+// may be dropped. If the same turn comes again, it's taken from the candidates and `partners`.
+pub fn Search.find_choice(
+  edit self,
+  position: Position,
+  now: Spot,
+  need: Int,
+  edit candidates: Roster,
+  partners: Roster,
+  is_time_up: fn() -> Bool,
+) -> (Character, Int)? fails Stopped {
+  if candidates.is_empty() { return none }
+
+  team = @stages[now.at].team
+  found = @try_candidates(position, now, need_of(team, need), edit candidates, partners, is_time_up)
+  if found.winner == team { return (Character(found.choice), need + found.margin) }
+  candidates = Roster {}
+  none
+}
+
+simd fn Search.try_candidates(
+  edit self,
+  position: Position,
+  now: Spot,
+  target: Int,
+  edit candidates: Roster,
+  partners: Roster,
+  is_time_up: fn() -> Bool,
+) -> Verdict fails Stopped {
+  stage = @stages[now.at]
+  if not stage.is_pick or not now.banned.is_empty() {
+    round = @open_round(position, now.at, now.banned)
+    if stage.is_pick {
+      return @try_openers(
+        position,
+        now.at,
+        target,
+        Round { ..round, openers: candidates },
+        is_time_up,
+      ).verdict
+    }
+
+    return @decide_ban(
+      position,
+      now.at,
+      target,
+      round,
+      edit candidates,
+      partners,
+      is_time_up,
+    ).verdict
+  }
+
+  if (stage.run == 1 or partners.is_empty())
+      and closing.applies(stage, target)
+      and closing.decide(@rules, position, stage, target, candidates, edit @counter, is_time_up)
+        is some(found) {
+    return found
+  }
+
+  @try_picks(position, now.at, target, edit candidates, partners, is_time_up)
+}
+
+// Returns the best line that starts with this step. If the same turn comes again, it's taken from
+// `partners`.
+pub simd fn Search.line_after(
+  edit self,
+  position: Position,
+  now: Spot,
+  step: Character?,
+  known: Bounds,
+  partners: Roster,
+  is_time_up: fn() -> Bool,
+) -> Line fails Stopped {
+  @counter.count_draft(is_time_up)
+  stage = @stages[now.at]
+  var next = position, later = Spot { at: now.at + 1 }, gain = 0
+  match step {
+    some(ban) if not stage.is_pick => later.banned = now.banned.plus(ban)
+    some(pick) => {
+      gain = position.side(stage.team).gains[pick]
+      next.follow(@rules, position, stage.team, pick)
+    }
+    none => gain = -forfeit_cost
+  }
+
+  if stage.is_pick { next.ban(now.banned) }
+  var line = Line { gain: 0, steps: [] }
+  if later.at < @stages.size {
+    among = if stage.run > 1 { partners } else { roster.anyone }
+    if @stages[later.at].team == stage.team {
+      line = @best_line(
+        next,
+        later,
+        Bounds { low: known.low - gain, high: known.high - gain },
+        among,
+        is_time_up,
+      )
+    } else {
+      line = @best_line(
+        next,
+        later,
+        Bounds { low: gain - known.high, high: gain - known.low },
+        among,
+        is_time_up,
+      )
+      line.gain = -line.gain
+    }
+  }
+
+  line.gain += gain
+  line.steps.push(step.map(character => u8(character)))
+  line
+}
+
+simd fn Search.best_line(
+  edit self,
+  position: Position,
+  now: Spot,
+  known: Bounds,
+  among: Roster,
+  is_time_up: fn() -> Bool,
+) -> Line fails Stopped {
+  stage = @stages[now.at]
+  side = position.side(stage.team)
+  legal = (if stage.is_pick { side.legal_picks(@rules) } else { side.pool }).difference(now.banned)
+  if legal.is_empty() {
+    return @line_after(position, now, none, known, roster.anyone, is_time_up)
+  }
+
+  var candidates = legal.intersection(among), best = Line { gain: known.low - 1, steps: [] }
+  if known.low < -infinity / 2 {
+    first = @likely_choice(position, now, candidates)
+    best = @line_after(position, now, first, known, candidates, is_time_up)
+    candidates = candidates.minus(first)
+  }
+
+  while best.gain < known.high {
+    (better, low) =
+      @find_choice(position, now, best.gain + 1, edit candidates, Roster {}, is_time_up) else break
+    best =
+      @line_after(position, now, better, Bounds { low, high: known.high }, candidates, is_time_up)
+    candidates = candidates.minus(better)
+  }
+
+  best
+}
+
+inline fn Search.likely_choice(
+  edit self,
+  position: Position,
+  now: Spot,
+  candidates: Roster,
+) -> Character {
+  stage = @stages[now.at]
+  if stage.is_pick and now.banned.is_empty() {
+    return rows.best_sum(
+      position.side(stage.team).gains,
+      @rules.values.promise,
+      candidates,
+    ).character
+  }
+
+  _ = @open_round(position, now.at, now.banned)
+  gainer = if stage.is_pick { stage.team } else { stage.team.other() }
+  winners = candidates.intersection(@books[stage.round].winners)
+  likely = if gainer == @stages[stage.next_pick].team {
+    winners
+  } else {
+    candidates.difference(winners)
+  }
+
+  rows.best_sum(
+    position.side(gainer).gains,
+    @rules.values.promise,
+    likely.or_else(candidates),
+  ).character
+}

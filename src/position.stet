@@ -1,0 +1,89 @@
+// A draft as the search sees it. A pick makes a new position from the last one, so unmaking the
+// pick is just going back to that.
+import ./board { Board }
+import ./game { Game, Team }
+import ./roles { Assignments, Roles }
+import ./roster { Character, Roster }
+import ./rows { Row }
+import ./values { Values }
+
+// What a search reads and never changes.
+pub data Rules { game: read Game, values: read Values }
+
+// One team's half of a position.
+pub data Side {
+  // gains[c] is how much further ahead the team gets by picking c.
+  gains: Row,
+
+  // The characters that the team may choose from. In a real draft both teams have the same pool,
+  // but the search also asks what would happen if only one of them had to do without a character.
+  pool: Roster,
+  picked: Roster,
+  assignments: Assignments,
+  open_roles: Roles,
+}
+
+pub data Position { sides: [Side; 2] }
+
+pub fn Position.of(draft: Board, table: Values) -> Position {
+  Position { sides: [side_of(draft, table, 0), side_of(draft, table, 1)] }
+}
+
+fn side_of(draft: Board, table: Values, team: Int) -> Side {
+  Side {
+    gains: table.gains(draft.picked[team], draft.picked[1 - team]),
+    pool: draft.available,
+    picked: draft.picked[team],
+    assignments: draft.assignments[team],
+    open_roles: draft.assignments[team].open_roles(),
+  }
+}
+
+pub inline fn Position.side(self, team: Team) -> edit Side { @sides[Int(team)] }
+
+// Overwrites this position with the one that follows a pick.
+pub inline fn Position.follow(
+  edit self,
+  rules: Rules,
+  before: Position,
+  team: Team,
+  pick: Character,
+) {
+  picker = before.side(team)
+  assignments = picker.assignments.joined_by(rules.game.roles[pick])
+  edit own = @side(team)
+  own.gains = rows.sum(picker.gains, rules.values.beside[pick])
+  own.pool = picker.pool.minus(pick)
+  own.picked = picker.picked.plus(pick)
+  own.assignments = assignments
+  own.open_roles = assignments.open_roles()
+
+  opponent = before.side(team.other())
+  edit other = @side(team.other())
+  other.gains = rows.sum(opponent.gains, rules.values.against[pick])
+  other.pool = opponent.pool.minus(pick)
+  other.picked = opponent.picked
+  other.assignments = opponent.assignments
+  other.open_roles = opponent.open_roles
+}
+
+// Takes characters out of one team's pool.
+pub inline fn Position.deny(edit self, team: Team, characters: Roster) {
+  edit denied = @side(team)
+  denied.pool = denied.pool.difference(characters)
+}
+
+// Takes characters out of both pools.
+pub inline fn Position.ban(edit self, characters: Roster) {
+  @deny(:blue, characters)
+  @deny(:red, characters)
+}
+
+pub inline fn Side.legal_picks(self, rules: Rules) -> Roster {
+  @pool.intersection(rules.game.fillers[@open_roles])
+}
+
+// Returns the characters, in the pool or not, that would still fit the team after a pick.
+pub inline fn Side.fillers_after(self, rules: Rules, pick: Character) -> Roster {
+  rules.game.fillers[@assignments.joined_by(rules.game.roles[pick]).open_roles()]
+}
