@@ -193,6 +193,16 @@ inline fn Search.sift_openers(
   (own_bans, their_bans) = (stage.bans[Int(picker)], stage.bans[Int(defender)])
   var lost = Finding { verdict: Verdict { winner: defender } }
   var won = Finding { verdict: Verdict { winner: picker } }
+  beaten = @beat_openers_by_plan(position, stage, target, round)
+  if not beaten.candidates.is_empty() {
+    @set_aside(stage, edit round, beaten.candidates, Shield {
+      layers: own_bans + 1,
+      relies_on: beaten.relies_on,
+    })
+
+    lost.verdict.relies_on = beaten.relies_on
+  }
+
   var unsifted = round.openers.difference(round.banned)
   var left = unsifted.count(), wins = 0, separate_wins = 0
 
@@ -234,6 +244,35 @@ inline fn Search.sift_openers(
   won.verdict.choice =
     u8(rows.best_sum(position.side(defender).gains, @rules.values.promise, idle).character)
   won
+}
+
+inline fn Search.beat_openers_by_plan(
+  self,
+  position: Position,
+  stage: Stage,
+  target: Int,
+  round: Round,
+) -> Beaten {
+  opening = @stages[stage.next_pick]
+  defender = stage.team.other()
+  spoilers = opening.spoilers else return Beaten {}
+
+  // The plans all have to start after the picker's last chance to spoil them.
+  if 0 < opening.reply_run < opening.picks[Int(defender)] { return Beaten {} }
+
+  // Before the first picks, the openers gain too much alike for one plan to beat many of them.
+  if round.openers.count() <= 8 or position.side(defender).picked.is_empty() { return Beaten {} }
+
+  attack = Attack {
+    stage: opening,
+    target,
+    candidates: round.openers,
+    teammates: position.side(stage.team).legal_picks(@rules),
+    sure_picks: 0,
+    spoilers: spoilers + stage.bans[Int(stage.team)],
+  }
+
+  plans.beat(@rules, position, attack, round.banned, none)
 }
 
 inline fn Search.set_aside(

@@ -1,6 +1,6 @@
 // What the caller says about a game, and the tables that the search reads in its place.
 import ./roles { Role, Roles, max_roles }
-import ./roster { Roster, max_characters }
+import ./roster { Character, Roster, max_characters }
 import ./rows { Points, Row }
 import ./values { Values }
 
@@ -111,6 +111,12 @@ pub fn Game.new(setup: Setup) -> Game fails SetupError {
     fillers,
     values: Values.new(beside, against),
   }
+}
+
+// Returns everyone but those whose only role is this character's only role too.
+pub inline fn Game.possible_partners(self, character: Character) -> Roster {
+  own = @roles[character]
+  @fillers[if own.count_ones() == 1 { ~own } else { 0xff }]
 }
 
 // Whether someone outside this roster is sure to be available once this many turns have been taken.

@@ -8,6 +8,7 @@ import ./closing
 import ./game { Team }
 import ./memo { Memo, Question }
 import ./meter { Meter, Stopped }
+import ./plans { Attack, Beaten }
 import ./position { Position, Rules }
 import ./roster { Character, Roster }
 import ./rows
@@ -131,6 +132,7 @@ simd fn Search.try_picks(
   stage = @stages[at]
   team = stage.team
   gains = position.side(team).gains
+  var is_first = true
   var next = position, lost = Verdict { winner: team.other() }
   while not candidates.is_empty() {
     pick = rows.best_sum(gains, @rules.values.promise, candidates).character
@@ -148,6 +150,31 @@ simd fn Search.try_picks(
 
     candidates = candidates.minus(pick)
     lost = Verdict { ..found, relies_on: lost.relies_on.union(found.relies_on), margin: 0 }
+
+    // Without a reply to learn from, the plans would be the same each time.
+    is_worth_planning = if stage.reply_run == 0 { is_first } else { stage.run == 1 }
+    if is_worth_planning and candidates.count() > 2 and stage.spoilers is some(spoilers) {
+      teammates = if stage.run == stage.picks[Int(team)] {
+        candidates.union(partners)
+      } else {
+        position.side(team).legal_picks(@rules)
+      }
+
+      attack = Attack {
+        stage,
+        target,
+        candidates,
+        teammates,
+        sure_picks: stage.reply_run,
+        spoilers,
+      }
+
+      beaten = plans.beat(@rules, position, attack, Roster {}, found)
+      candidates = candidates.difference(beaten.candidates)
+      lost.relies_on = lost.relies_on.union(beaten.relies_on)
+    }
+
+    is_first = false
   }
 
   lost

@@ -11,6 +11,10 @@ pub type Values {
   // pair_share[c] is half of c's best partnership, rounded up.
   pub readonly pair_share: Row,
 
+  // trio_share[c] is a third of the most that the partnerships in a trio with c can be worth,
+  // rounded up.
+  pub readonly trio_share: Row,
+
   // A guess at what each character will gain from picks that haven't been made yet. It only decides
   // the order in which choices are tried, and so which comes first in a tie.
   pub readonly promise: Row,
@@ -20,9 +24,14 @@ pub type Values {
 }
 
 pub fn Values.new(take beside: List<Row>, take against: List<Row>) -> Values {
-  var pair_share = rows.zeros, promise = rows.zeros, weakness = rows.zeros
+  var pair_share = rows.zeros, trio_share = rows.zeros, promise = rows.zeros, weakness = rows.zeros
+  best_partners = beside.map(row => rows.best(row, roster.anyone))
+  best_of_all = best_partners.map(best => best.points).max() else 0
   for character, row in beside {
-    pair_share[character] = ((row.max() else panic("a row is never empty")) + 1) / 2
+    best = best_partners[character]
+    second_best = rows.best(row, roster.anyone.minus(best.character))
+    pair_share[character] = Points(best.points.ceil_div(2))
+    trio_share[character] = Points((best.points + second_best.points + best_of_all).ceil_div(3))
 
     // This is the character's worth with two average partners and two average opponents.
     total = row.sum(value => Int(value)) - against[character].sum(value => Int(value))
@@ -30,7 +39,7 @@ pub fn Values.new(take beside: List<Row>, take against: List<Row>) -> Values {
     weakness[character] = -promise[character]
   }
 
-  Values { beside, against, pair_share, promise, weakness }
+  Values { beside, against, pair_share, trio_share, promise, weakness }
 }
 
 // Returns what a character is worth beside these partners and against these opponents.

@@ -1,0 +1,189 @@
+// Rules out many of a team's candidates at once. If the other team names all of its picks in
+// advance, it can only do worse than by waiting. Against such a plan, a draft's value is a plain
+// sum, and a few scans find every candidate that could still be part of a high enough one.
+import ./board { forfeit_cost }
+import ./closing { pair_leaders }
+import ./position { Position, Rules, Side }
+import ./roles { Assignments }
+import ./roster { Character, Roster }
+import ./rows { Row }
+import ./schedule { Stage }
+import ./verdict { Verdict, need_of }
+
+// These only limit the effort. A candidate that isn't ruled out gets searched.
+const max_picks = 3
+const max_spoilers = 5
+const extra_plans = 4
+const max_pair_leaders = 40
+const max_trio_leaders = 30
+
+pub data Beaten { candidates: Roster = Roster {}, relies_on: Roster = Roster {} }
+
+// The team to pick, and what it would take to beat it.
+pub data Attack {
+  stage: read Stage,
+  target: Int,
+  candidates: Roster,
+
+  // The characters that its later picks can come from.
+  teammates: Roster,
+
+  // How many of the other team's picks come before it can take or ban any of them, and how many
+  // turns it has to do that to the rest.
+  sure_picks: Int,
+  spoilers: Int,
+}
+
+// Some picks by the other team. The team to pick has to get above the floor, by these gains.
+type Plan { gains: Row, floor: Int, their_gains: Row, assignments: Assignments, members: Roster }
+
+// The plans start with the picks in `hint`, if there is one, and don't use banned characters.
+pub simd fn beat(
+  rules: Rules,
+  position: Position,
+  attack: Attack,
+  banned: Roster,
+  hint: Verdict?,
+) -> Beaten {
+  team = attack.stage.team
+  if attack.stage.picks[Int(team)] > max_picks
+      or attack.spoilers > max_spoilers
+      or need_of(team, attack.target) < -forfeit_cost / 2 {
+    return Beaten {}
+  }
+
+  own = position.side(team)
+  other = position.side(team.other())
+  var start = Plan {
+    gains: own.gains,
+    floor: need_of(team, attack.target) - 1,
+    their_gains: other.gains,
+    assignments: other.assignments,
+    members: Roster {},
+  }
+
+  pool = other.pool.difference(banned)
+  for index in 0..attack.sure_picks {
+    wanted =
+      hint.map(found => Character(if index == 0 { found.choice } else { found.second_choice }))
+    if not start.extend(rules, pool, wanted) { return Beaten {} }
+  }
+
+  beaten = if attack.sure_picks == attack.stage.picks[Int(team.other())] {
+    Beaten { candidates: start.beats(rules, own, attack), relies_on: start.members }
+  } else {
+    beat_despite_spoilers(rules, own, attack, start, pool)
+  }
+
+  can_keep_plan = rules.game.can_ban_outside(beaten.relies_on, attack.stage.last_reply_ban)
+  if beaten.candidates.is_empty() or not can_keep_plan { Beaten {} } else { beaten }
+}
+
+// Finishes the plan in several ways that share no character. A candidate loses if more of those
+// beat it than its team can spoil.
+inline fn beat_despite_spoilers(
+  rules: Rules,
+  own: Side,
+  attack: Attack,
+  start: Plan,
+  pool: Roster,
+) -> Beaten {
+  // beaten_by[n] has the candidates that more than n plans beat.
+  var beaten_by = [Roster {}; max_spoilers + 1], beaten = Beaten {}, used = start.members
+  for _ in 0..=attack.spoilers + extra_plans {
+    var plan = copy start
+    for _ in attack.sure_picks..attack.stage.picks[Int(attack.stage.team.other())] {
+      if not plan.extend(rules, pool.difference(used), none) { return beaten }
+    }
+
+    used = used.union(plan.members)
+    losers = plan.beats(rules, own, attack).difference(beaten.candidates)
+    if losers.is_empty() { break }
+    for n in reverse 0..attack.spoilers {
+      beaten_by[n + 1] = beaten_by[n + 1].union(beaten_by[n].intersection(losers))
+    }
+
+    beaten_by[0] = beaten_by[0].union(losers)
+    if beaten_by[attack.spoilers].meets(losers) {
+      beaten = Beaten { candidates: beaten_by[attack.spoilers], relies_on: used }
+      if attack.candidates.is_within(beaten.candidates) { break }
+    }
+  }
+
+  beaten
+}
+
+// Adds the wanted pick if it's legal, and otherwise the likeliest. Returns false if there is none.
+inline fn Plan.extend(edit self, rules: Rules, pool: Roster, wanted: Character?) -> Bool {
+  legal = pool.difference(@members).intersection(rules.game.fillers[@assignments.open_roles()])
+  if legal.is_empty() { return false }
+
+  pick = if wanted is some(character) and legal.has(character) {
+    character
+  } else {
+    rows.best_sum(@their_gains, rules.values.promise, legal).character
+  }
+
+  @floor += @their_gains[pick]
+  @gains = rows.sum(@gains, rules.values.against[pick])
+  @their_gains = rows.sum(@their_gains, rules.values.beside[pick])
+  @assignments = @assignments.joined_by(rules.game.roles[pick])
+  @members = @members.plus(pick)
+  true
+}
+
+// Returns candidates that lose to the whole plan.
+inline fn Plan.beats(self, rules: Rules, own: Side, attack: Attack) -> Roster {
+  survivors = match attack.stage.picks[Int(attack.stage.team)] {
+    1 => rows.above(@gains, @floor)
+    2 => in_pairs_above(rules, @gains, attack.teammates, @floor)
+    else => in_trios_above(rules, own, @gains, attack.teammates, @floor)
+  }
+
+  attack.candidates.difference(survivors).difference(@members)
+}
+
+// Returns every member that's in a pair which gains more than the floor, and maybe some others.
+inline fn in_pairs_above(rules: Rules, gains: Row, members: Roster, floor: Int) -> Roster {
+  var leaders = members.intersection(pair_leaders(rules, gains, floor)), found = Roster {}
+  if leaders.count() > max_pair_leaders { return members }
+
+  while leaders.first() is some(leader) {
+    leaders = leaders.minus(leader)
+    partners = rows.sums_above(gains, rules.values.beside[leader], floor - gains[leader])
+      .intersection(members)
+      .intersection(rules.game.possible_partners(leader))
+    found = found.union(partners)
+    if not partners.is_empty() { found = found.plus(leader) }
+  }
+
+  found
+}
+
+// Does the same for three. Some member of such a trio accounts for over a third of the floor.
+inline fn in_trios_above(
+  rules: Rules,
+  own: Side,
+  gains: Row,
+  members: Roster,
+  floor: Int,
+) -> Roster {
+  var leaders =
+    members.intersection(rows.sums_above(gains, rules.values.trio_share, floor.floor_div(3)))
+  if leaders.count() > max_trio_leaders { return members }
+
+  var rest = members, found = Roster {}
+  while leaders.first() is some(leader) {
+    (leaders, rest) = (leaders.minus(leader), rest.minus(leader))
+    with_leader = rows.sum(gains, rules.values.beside[leader])
+    partners = in_pairs_above(
+      rules,
+      with_leader,
+      rest.intersection(own.fillers_after(rules, leader)),
+      floor - gains[leader],
+    )
+    if not partners.is_empty() { found = found.union(partners).plus(leader) }
+  }
+
+  found
+}
