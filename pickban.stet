@@ -109,7 +109,7 @@ pub fn Draft.advise(
   choice_count: ChoiceCount = 5,
   max_turns: Int = Int.max_value(),
 ) -> Advice? {
-  advice.advise(@board, choice_count, max_drafts, max_turns, () => false)
+  advice.advise(@board, advice.Limits { choice_count, max_drafts, max_turns }, () => false)
 }
 
 // Is like `advise`, but searches until the draft's end is reached or `is_time_up` returns true.
@@ -119,7 +119,7 @@ pub fn Draft.advise_until(
   is_time_up: fn() -> Bool,
   choice_count: ChoiceCount = 5,
 ) -> Advice? {
-  advice.advise(@board, choice_count, Int.max_value(), Int.max_value(), is_time_up)
+  advice.advise(@board, advice.Limits { choice_count }, is_time_up)
 }
 
 fn Draft.why_refused(self, character: Character) -> MoveError {

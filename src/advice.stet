@@ -5,6 +5,8 @@ import ./game { Team, Turn }
 import ./meter { Meter, Stopped }
 import ./position { Position, Rules }
 import ./roster { Character, Roster }
+import ./rows { Row }
+import ./values { Values }
 import ./search { Bounds, Line, Search, Spot }
 
 pub type ChoiceCount = Int where it >= 1
@@ -44,30 +46,43 @@ pub fn Score.points(self) -> Int {
   }
 }
 
+pub data Limits {
+  choice_count: ChoiceCount,
+  max_drafts: Int = Int.max_value(),
+  max_turns: Int = Int.max_value(),
+}
+
 // `precedence` is the choice's place in the order that settles ties.
 type Ranked { precedence: Size, line: Line }
 
 // Returns none if the draft is over. Otherwise its next turn must have a legal choice.
-pub fn advise(
-  start: Board,
-  choice_count: ChoiceCount,
-  max_drafts: Int,
-  max_turns: Int,
-  is_time_up: fn() -> Bool,
-) -> Advice? {
+pub fn advise(start: Board, limits: Limits, is_time_up: fn() -> Bool) -> Advice? {
   turn = try start.next_turn()
-  table = start.game.values
+  match start.game.values {
+    :narrow(table) => advise_with(start, table, turn, limits, is_time_up)
+    :wide(table) => advise_with(start, table, turn, limits, is_time_up)
+  }
+}
+
+fn advise_with<R: Row>(
+  start: Board,
+  table: Values<R>,
+  turn: Turn,
+  limits: Limits,
+  is_time_up: fn() -> Bool,
+) -> Advice {
+  Limits { choice_count, max_drafts, max_turns } = limits
   root = Position.of(start, table)
 
   // A team tends to pick what it gains most from, and to ban what the other team would.
   gains = root.side(if turn is :pick(team) { team } else { turn.team().other() }).gains
   var order = start.choices(turn).list()
-  order.sort_by(character => -gains[character] - table.promise[character])
+  order.sort_by(character => -gains.at(character) - table.promise.at(character))
 
   // The first pass is never stopped, so that there is always some advice.
   var horizon = start.turns_taken + 1, ranking = List<Ranked>()
   for precedence, character in order {
-    gain = if turn is :pick(_) { Int(gains[character]) } else { 0 }
+    gain = if turn is :pick(_) { gains.at(character) } else { 0 }
     if ranking.size < choice_count or gain > ranking[choice_count - 1].line.gain {
       admit(
         edit ranking,
@@ -114,9 +129,9 @@ fn next_horizon(turns: [Turn], horizon: Size) -> Size? {
 }
 
 // Returns the best few choices with their true values. The rest only have to be shown no better.
-fn rank(
-  edit searcher: Search,
-  root: Position,
+fn rank<R: Row>(
+  edit searcher: Search<R>,
+  root: Position<R>,
   now: Spot,
   order: [Int],
   count: ChoiceCount,

@@ -17,7 +17,7 @@ type Round {
   fragile: Roster = Roster {},
 }
 
-inline fn Search.open_round(edit self, position: Position, at: Size, banned: Roster) -> Round {
+inline fn Search.open_round(edit self, position: Position<R>, at: Size, banned: Roster) -> Round {
   blue = position.side(:blue)
   red = position.side(:red)
   @books[@stages[at].round].turn_to([blue.picked, red.picked, blue.pool, red.pool])
@@ -27,7 +27,7 @@ inline fn Search.open_round(edit self, position: Position, at: Size, banned: Ros
 
 inline fn Search.decide_round(
   edit self,
-  position: Position,
+  position: Position<R>,
   at: Size,
   target: Int,
   is_time_up: fn() -> Bool,
@@ -41,7 +41,7 @@ inline fn Search.decide_round(
 // already banned, so that the finding can say whether it needs them to be.
 simd fn Search.decide_ban(
   edit self,
-  position: Position,
+  position: Position<R>,
   at: Size,
   target: Int,
   start: Round,
@@ -49,6 +49,7 @@ simd fn Search.decide_ban(
   partners: Roster,
   is_time_up: fn() -> Bool,
 ) -> Finding fails Stopped {
+  simd512.enable()
   @counter.count_draft(is_time_up)
   stage = @stages[at]
   set_aside_count = @books[stage.round].set_aside.size
@@ -92,7 +93,7 @@ simd fn Search.decide_ban(
 // starts with the picker's best openers.
 inline fn Search.likely_ban(
   self,
-  position: Position,
+  position: Position<R>,
   at: Size,
   round: Round,
   candidates: Roster,
@@ -109,21 +110,18 @@ inline fn Search.likely_ban(
         .or_else(candidates.difference(round.fragile))
     }
   } else if is_first {
-    return rows.best(@rules.values.weakness, candidates).character
+    return @rules.values.weakness.best(candidates).character
   }
 
   if likely.is_empty() and candidates.has(@killers[at]) { return @killers[at] }
-  rows.best_sum(
-    position.side(stage.team.other()).gains,
-    @rules.values.promise,
-    likely.or_else(candidates),
-  ).character
+  position.side(stage.team.other()).gains
+    .best_sum(@rules.values.promise, likely.or_else(candidates)).character
 }
 
 // If the same team bans again, it only tries the characters in `among`.
 inline fn Search.decide_after_ban(
   edit self,
-  position: Position,
+  position: Position<R>,
   at: Size,
   target: Int,
   before: Round,
@@ -182,7 +180,7 @@ inline fn Search.won_by_ban(
 // the defender has bans, it returns that win, with one of the candidates as its ban.
 inline fn Search.sift_openers(
   edit self,
-  position: Position,
+  position: Position<R>,
   stage: Stage,
   target: Int,
   edit round: Round,
@@ -242,13 +240,13 @@ inline fn Search.sift_openers(
   idle = candidates.difference(round.banned).difference(needed)
   if idle.is_empty() { return lost }
   won.verdict.choice =
-    u8(rows.best_sum(position.side(defender).gains, @rules.values.promise, idle).character)
+    u8(position.side(defender).gains.best_sum(@rules.values.promise, idle).character)
   won
 }
 
 inline fn Search.beat_openers_by_plan(
   self,
-  position: Position,
+  position: Position<R>,
   stage: Stage,
   target: Int,
   round: Round,
@@ -299,7 +297,7 @@ inline fn Search.set_aside(
 // Adds layers until the opener wins, or there are more than the rest of the round could spoil.
 inline fn Search.shield_against(
   edit self,
-  position: Position,
+  position: Position<R>,
   stage: Stage,
   target: Int,
   opener: Character,
@@ -336,12 +334,13 @@ inline fn Search.shield_against(
 // Decides the draft at the end of a round.
 simd fn Search.try_openers(
   edit self,
-  position: Position,
+  position: Position<R>,
   at: Size,
   target: Int,
   round: Round,
   is_time_up: fn() -> Bool,
 ) -> Finding fails Stopped {
+  simd512.enable()
   (picker, number) = (@stages[at].team, @stages[at].round)
   if position.side(picker).legal_picks(@rules).is_within(round.banned) {
     var next = position
@@ -385,7 +384,12 @@ simd fn Search.try_openers(
 }
 
 // Openers that have won come first, and then the others that the book may have an answer for.
-inline fn Search.likely_opener(self, position: Position, at: Size, openers: Roster) -> Character {
+inline fn Search.likely_opener(
+  self,
+  position: Position<R>,
+  at: Size,
+  openers: Roster,
+) -> Character {
   round_book = @books[@stages[at].round]
   if openers.intersection(round_book.winners)
         .or_else(openers.intersection(round_book.noted))
@@ -394,14 +398,14 @@ inline fn Search.likely_opener(self, position: Position, at: Size, openers: Rost
     return opener
   }
 
-  rows.best_sum(position.side(@stages[at].team).gains, @rules.values.promise, openers).character
+  position.side(@stages[at].team).gains.best_sum(@rules.values.promise, openers).character
 }
 
 // Decides one opener after some bans. The defender also has to do without the `withheld`
 // characters.
 simd fn Search.decide_opener(
   edit self,
-  position: Position,
+  position: Position<R>,
   at: Size,
   target: Int,
   opener: Character,
@@ -409,6 +413,7 @@ simd fn Search.decide_opener(
   withheld: Roster,
   is_time_up: fn() -> Bool,
 ) -> Finding fails Stopped {
+  simd512.enable()
   @counter.count_draft(is_time_up)
   (picker, number) = (@stages[at].team, @stages[at].round)
   var denied = [banned; 2], applied = [Roster {}; 2]
@@ -416,7 +421,7 @@ simd fn Search.decide_opener(
   applied[Int(picker.other())] = withheld
   if @books[number].finding(opener, target, denied, edit applied) is some(known) { return known }
 
-  rest = target - picker.signed(position.side(picker).gains[opener])
+  rest = target - picker.signed(position.side(picker).gains.at(opener))
   var next = position
   next.follow(@rules, position, picker, opener)
   loop {

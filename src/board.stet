@@ -77,5 +77,5 @@ pub fn Board.unskip(edit self) {
 
 // Returns how much further ahead a team would get by picking a character.
 fn Board.gain(self, team: Team, character: Character) -> Int {
-  @game.values.gain(character, @picked[Int(team)], @picked[Int(team.other())])
+  @game.gain(character, @picked[Int(team)], @picked[Int(team.other())])
 }

@@ -1,6 +1,7 @@
 // Decides the last picks before the horizon straight from the rows of gains: one or two by a team,
 // and then up to two in reply. No move is made, and each scan of a row rules out many drafts at
 // once.
+import cpu/simd512
 import ./board { forfeit_cost }
 import ./meter { Meter, Stopped }
 import ./position { Position, Rules, Side }
@@ -18,7 +19,7 @@ inline fn Picks.members(self) -> Roster { roster.only(@first).plus(@second) }
 
 // A reply that has beaten one choice, and may beat others. It beats any choice that leaves its
 // members free and, by these gains, doesn't get above the floor.
-type Reply { gains: Row, floor: Int, members: Roster }
+type Reply<R: Row> { gains: R, floor: Int, members: Roster }
 
 // Whether `decide` can be used. If the target is so far off that it takes a forfeit to reach or to
 // miss it, the general search has to weigh that.
@@ -31,9 +32,9 @@ pub inline fn applies(stage: Stage, target: Int) -> Bool {
 
 // Decides whether the team to pick wins with some of these legal candidates. Returns none if both
 // teams might forfeit a pick.
-pub inline fn decide(
-  rules: Rules,
-  position: Position,
+pub inline fn decide<R: Row>(
+  rules: Rules<R>,
+  position: Position<R>,
   stage: Stage,
   target: Int,
   candidates: Roster,
@@ -52,9 +53,9 @@ pub inline fn decide(
   answered_pair(rules, position, stage, need, candidates, edit counter, is_time_up)
 }
 
-inline fn unanswered(
-  rules: Rules,
-  own: Side,
+inline fn unanswered<R: Row>(
+  rules: Rules<R>,
+  own: Side<R>,
   stage: Stage,
   need: Int,
   candidates: Roster,
@@ -64,24 +65,25 @@ inline fn unanswered(
   Verdict { winner: stage.team.other(), margin: need - 1 - picks.points }
 }
 
-simd fn answered_pick(
-  rules: Rules,
-  position: Position,
+simd fn answered_pick<R: Row>(
+  rules: Rules<R>,
+  position: Position<R>,
   stage: Stage,
   need: Int,
   among: Roster,
   edit counter: Meter,
   is_time_up: fn() -> Bool,
 ) -> Verdict fails Stopped {
+  simd512.enable()
   own = position.side(stage.team)
   other = position.side(stage.team.other())
   replies = other.legal_picks(rules)
   var candidates = among, relies_on = Roster {}
-  var pick = rows.best_sum(own.gains, rules.values.promise, candidates).character
+  var pick = own.gains.best_sum(rules.values.promise, candidates).character
   loop {
     counter.count_draft(is_time_up)
-    lead = own.gains[pick] - need
-    their_gains = rows.sum(other.gains, rules.values.against[pick])
+    lead = own.gains.at(pick) - need
+    their_gains = other.gains.plus(rules.values.against[pick])
     answer = find_picks(rules, other, their_gains, replies.minus(pick), stage.reply_run, lead + 1)
     if answer.points <= lead {
       return won_with(stage, Picks { first: pick, second: pick, points: 0 }, lead - answer.points)
@@ -89,31 +91,32 @@ simd fn answered_pick(
 
     reply = reply_of(rules, own, other, answer, need)
     relies_on = relies_on.union(reply.members)
-    candidates = candidates.intersection(rows.above(reply.gains, reply.floor).union(reply.members))
+    candidates = candidates.intersection(reply.gains.above(reply.floor).union(reply.members))
     if candidates.is_empty() { return Verdict { winner: stage.team.other(), relies_on } }
-    pick = rows.best(reply.gains, candidates).character
+    pick = reply.gains.best(candidates).character
   }
 }
 
 // The order of the two picks doesn't matter, so each pair is tried once.
-simd fn answered_pair(
-  rules: Rules,
-  position: Position,
+simd fn answered_pair<R: Row>(
+  rules: Rules<R>,
+  position: Position<R>,
   stage: Stage,
   need: Int,
   among: Roster,
   edit counter: Meter,
   is_time_up: fn() -> Bool,
 ) -> Verdict? fails Stopped {
+  simd512.enable()
   own = position.side(stage.team)
   other = position.side(stage.team.other())
   replies = other.legal_picks(rules)
-  var kept = [Reply { gains: rows.zeros, floor: 0, members: Roster {} }; max_kept_replies]
+  var kept = [Reply { gains: R.zeros(), floor: 0, members: Roster {} }; max_kept_replies]
   var reply_count: Size = 0
 
   // Every pair that no reply has beaten is within `untried`, and has a member in `leaders`.
   var untried = among, leaders = among, relies_on = Roster {}
-  var first = rows.best_sum(own.gains, rules.values.promise, leaders).character
+  var first = own.gains.best_sum(rules.values.promise, leaders).character
   loop {
     counter.count_draft(is_time_up)
     (untried, leaders) = (untried.minus(first), leaders.minus(first))
@@ -134,13 +137,11 @@ simd fn answered_pair(
     earlier_count = reply_count
     while not partners.is_empty() {
       counter.count_draft(is_time_up)
-      second = rows.best_sum(own.gains, beside, partners)
-      pair = Picks { first, second: second.character, points: own.gains[first] + second.points }
+      second = own.gains.best_sum(beside, partners)
+      pair = Picks { first, second: second.character, points: own.gains.at(first) + second.points }
       lead = pair.points - need
-      their_gains = rows.sum(
-        rows.sum(other.gains, rules.values.against[first]),
-        rules.values.against[pair.second],
-      )
+      their_gains =
+        other.gains.plus(rules.values.against[first]).plus(rules.values.against[pair.second])
       answer = find_picks(
         rules,
         other,
@@ -163,32 +164,38 @@ simd fn answered_pair(
 
     first = leaders.first() else return Verdict { winner: stage.team.other(), relies_on }
     if reply_count > earlier_count {
-      first = rows.best(kept[(reply_count - 1) % max_kept_replies].gains, leaders).character
+      first = kept[(reply_count - 1) % max_kept_replies].gains.best(leaders).character
     }
   }
 }
 
-inline fn reply_of(rules: Rules, own: Side, other: Side, answer: Picks, need: Int) -> Reply {
-  var gains = rows.sum(own.gains, rules.values.against[answer.first])
-  var floor = need - 1 + other.gains[answer.first]
+inline fn reply_of<R: Row>(
+  rules: Rules<R>,
+  own: Side<R>,
+  other: Side<R>,
+  answer: Picks,
+  need: Int,
+) -> Reply<R> {
+  var gains = own.gains.plus(rules.values.against[answer.first])
+  var floor = need - 1 + other.gains.at(answer.first)
   if answer.second != answer.first {
-    gains = rows.sum(gains, rules.values.against[answer.second])
-    floor += other.gains[answer.second] + rules.values.beside[answer.first][answer.second]
+    gains = gains.plus(rules.values.against[answer.second])
+    floor += other.gains.at(answer.second) + rules.values.beside[answer.first].at(answer.second)
   }
 
   Reply { gains, floor, members: answer.members() }
 }
 
-inline fn Reply.unbeaten_partners(self, first: Character, beside: Row) -> Roster {
-  rows.sums_above(@gains, beside, @floor - @gains[first]).union(@members)
+inline fn Reply.unbeaten_partners(self, first: Character, beside: R) -> Roster {
+  @gains.sums_above(beside, @floor - @gains.at(first)).union(@members)
 }
 
 // Returns one or two candidates that gain what's needed. If there are none, the result's points are
 // less than that, and no candidates gain more than they say.
-inline fn find_picks(
-  rules: Rules,
-  side: Side,
-  gains: Row,
+inline fn find_picks<R: Row>(
+  rules: Rules<R>,
+  side: Side<R>,
+  gains: R,
   candidates: Roster,
   count: Int,
   need: Int,
@@ -199,24 +206,30 @@ inline fn find_picks(
   }
 
   if candidates.is_empty() { return too_few }
-  best = rows.best(gains, candidates)
+  best = gains.best(candidates)
   Picks { first: best.character, second: best.character, points: best.points }
 }
 
-inline fn find_pair(rules: Rules, side: Side, gains: Row, candidates: Roster, need: Int) -> Picks? {
+inline fn find_pair<R: Row>(
+  rules: Rules<R>,
+  side: Side<R>,
+  gains: R,
+  candidates: Roster,
+  need: Int,
+) -> Picks? {
   var leaders = candidates.intersection(pair_leaders(rules, gains, need - 1))
   if leaders.is_empty() { return none }
 
-  var first = rows.best(gains, leaders).character
+  var first = gains.best(leaders).character
   loop {
     strong = candidates.intersection(
-      rows.sums_above(gains, rules.values.beside[first], need - 1 - gains[first])
+      gains.sums_above(rules.values.beside[first], need - 1 - gains.at(first))
     )
     if not strong.is_empty() {
       partners = strong.intersection(side.fillers_after(rules, first)).minus(first)
       if not partners.is_empty() {
-        second = rows.best_sum(gains, rules.values.beside[first], partners)
-        return Picks { first, second: second.character, points: gains[first] + second.points }
+        second = gains.best_sum(rules.values.beside[first], partners)
+        return Picks { first, second: second.character, points: gains.at(first) + second.points }
       }
     }
 
@@ -226,8 +239,8 @@ inline fn find_pair(rules: Rules, side: Side, gains: Row, candidates: Roster, ne
 }
 
 // If two picks together gain more than the floor, the one that gains more alone is among these.
-pub inline fn pair_leaders(rules: Rules, gains: Row, floor: Int) -> Roster {
-  rows.sums_above(gains, rules.values.pair_share, floor >> 1)
+pub inline fn pair_leaders<R: Row>(rules: Rules<R>, gains: R, floor: Int) -> Roster {
+  gains.sums_above(rules.values.pair_share, floor >> 1)
 }
 
 inline fn won_with(stage: Stage, picks: Picks, margin: Int) -> Verdict {

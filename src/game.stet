@@ -1,10 +1,10 @@
 // What the caller says about a game, and the tables that the search reads in its place.
 import ./roles { Role, Roles, max_roles }
 import ./roster { Character, Roster, max_characters }
-import ./rows { Points, Row }
+import ./rows { NarrowRow, Row, WideRow }
 import ./values { Values }
 
-// A character's values with everyone on two full teams have to add up to a row's Points.
+// A character's values with everyone on two full teams have to add up to a wide row's points.
 pub const max_value = rows.max_points / (2 * max_roles)
 
 pub type Team = blue | red
@@ -69,6 +69,8 @@ pub inline fn Turn.team(self) -> Team {
   }
 }
 
+pub type Table = narrow(Values<NarrowRow>) | wide(Values<WideRow>)
+
 pub type Game {
   pub readonly turns: List<Turn>,
   pub readonly everyone: Roster,
@@ -76,7 +78,7 @@ pub type Game {
 
   // fillers[s] has the characters that can fill some role in the set s.
   pub readonly fillers: [Roster; 256],
-  pub readonly values: Values,
+  pub readonly values: Table,
 }
 
 pub fn Game.new(setup: Setup) -> Game fails SetupError {
@@ -102,15 +104,13 @@ pub fn Game.new(setup: Setup) -> Game fails SetupError {
     if pick_count > roles_in_use.count_ones() { fail :more_picks_than_roles(team) }
   }
 
-  beside = value_rows(setup.partnerships, count, value => value)
-  against = value_rows(setup.matchups, count, value => -value)
-  Game {
-    turns: setup.turns,
-    everyone,
-    roles: role_sets,
-    fillers,
-    values: Values.new(beside, against),
+  values: Table = if fits_narrow_rows(setup) {
+    :narrow(values_of<NarrowRow>(setup))
+  } else {
+    :wide(values_of<WideRow>(setup))
   }
+
+  Game { turns: setup.turns, everyone, roles: role_sets, fillers, values }
 }
 
 // Returns everyone but those whose only role is this character's only role too.
@@ -122,6 +122,27 @@ pub inline fn Game.possible_partners(self, character: Character) -> Roster {
 // Whether someone outside this roster is sure to be available once this many turns have been taken.
 pub inline fn Game.can_ban_outside(self, needed: Roster, turns_taken: Int) -> Bool {
   needed.count() < @everyone.count() - turns_taken
+}
+
+// Returns what a character is worth beside these partners and against these opponents.
+pub fn Game.gain(self, character: Character, partners: Roster, opponents: Roster) -> Int {
+  match @values {
+    :narrow(table) => table.gain(character, partners, opponents)
+    :wide(table) => table.gain(character, partners, opponents)
+  }
+}
+
+// A row adds up at most one value for each pick, or four for a character's promise.
+fn fits_narrow_rows(setup: Setup) -> Bool {
+  limit = rows.max_narrow_points / max(setup.turns.count(turn => turn is :pick(_)), 4)
+  setup.roles.size <= rows.narrow_size
+    and setup.partnerships.all(pair => -limit <= pair.value <= limit)
+    and setup.matchups.all(pair => -limit <= pair.value <= limit)
+}
+
+fn values_of<R: Row>(setup: Setup) -> Values<R> fails SetupError {
+  beside = value_rows<R>(setup.partnerships, setup.roles.size, value => value)
+  Values.new(beside, value_rows<R>(setup.matchups, setup.roles.size, value => -value))
 }
 
 fn role_set(listed: [Int]) -> Roles fails SetupError {
@@ -136,9 +157,9 @@ fn role_set(listed: [Int]) -> Roles fails SetupError {
 
 // Returns rows in which [c][d] is what the pair of c and d is worth to d. A Pair gives its worth to
 // its first character, and `for_second` turns that into its worth to the second.
-fn value_rows(pairs: [Pair], count: Size, for_second: fn(Int) -> Int) -> List<Row>
+fn value_rows<R: Row>(pairs: [Pair], count: Size, for_second: fn(Int) -> Int) -> List<R>
     fails SetupError {
-  var values = List.filled(count, rows.zeros), given = List.filled(count, Roster {})
+  var values = List.filled(count, R.zeros()), given = List.filled(count, Roster {})
   for pair in pairs {
     Pair { first, second, value } = pair
     if not (0 <= first < count and 0 <= second < count) { fail :unknown_character(pair) }
@@ -146,10 +167,12 @@ fn value_rows(pairs: [Pair], count: Size, for_second: fn(Int) -> Int) -> List<Ro
 
     // A whole matrix is accepted, with each pair twice and zeros on its diagonal.
     if first == second and value != 0 { fail :paired_with_itself(pair) }
-    if given[first].has(second) and values[second][first] != value { fail :conflicting_value(pair) }
+    if given[first].has(second) and values[second].at(first) != value {
+      fail :conflicting_value(pair)
+    }
 
-    values[second][first] = Points(value)
-    values[first][second] = Points(for_second(value))
+    values[second].set(first, value)
+    values[first].set(second, for_second(value))
     given[first] = given[first].plus(second)
     given[second] = given[second].plus(first)
   }

@@ -5,11 +5,14 @@ fn game_with(partnerships: List<Pair> = [], matchups: List<Pair> = []) -> Game {
 }
 
 test "a partnership helps both characters, and a matchup hurts the second" {
-  game = game_with([pair(0, 1, 5)], [pair(0, 1, 7)])
-  expect game.values.beside[0][1] == 5
-    and game.values.beside[1][0] == 5
-    and game.values.beside[0][2] == 0
-  expect game.values.against[1][0] == 7 and game.values.against[0][1] == -7
+  scale = each(1, 30_000)
+  game = game_with([pair(0, 1, 5 * scale)], [pair(0, 1, 7 * scale)])
+  nobody = Roster {}
+  expect game.gain(1, roster.only(0), nobody) == 5 * scale
+    and game.gain(0, roster.only(1), nobody) == 5 * scale
+    and game.gain(2, roster.only(0), nobody) == 0
+  expect game.gain(0, nobody, roster.only(1)) == 7 * scale
+    and game.gain(1, nobody, roster.only(0)) == -7 * scale
 }
 
 test "characters are listed under each set that has one of their roles" {

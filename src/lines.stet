@@ -23,7 +23,7 @@ pub data Spot { at: Size, banned: Roster = Roster {} }
 // may be dropped. If the same turn comes again, it's taken from the candidates and `partners`.
 pub fn Search.find_choice(
   edit self,
-  position: Position,
+  position: Position<R>,
   now: Spot,
   need: Int,
   edit candidates: Roster,
@@ -41,13 +41,14 @@ pub fn Search.find_choice(
 
 simd fn Search.try_candidates(
   edit self,
-  position: Position,
+  position: Position<R>,
   now: Spot,
   target: Int,
   edit candidates: Roster,
   partners: Roster,
   is_time_up: fn() -> Bool,
 ) -> Verdict fails Stopped {
+  simd512.enable()
   stage = @stages[now.at]
   if not stage.is_pick or not now.banned.is_empty() {
     round = @open_round(position, now.at, now.banned)
@@ -86,20 +87,21 @@ simd fn Search.try_candidates(
 // `partners`.
 pub simd fn Search.line_after(
   edit self,
-  position: Position,
+  position: Position<R>,
   now: Spot,
   step: Character?,
   known: Bounds,
   partners: Roster,
   is_time_up: fn() -> Bool,
 ) -> Line fails Stopped {
+  simd512.enable()
   @counter.count_draft(is_time_up)
   stage = @stages[now.at]
   var next = position, later = Spot { at: now.at + 1 }, gain = 0
   match step {
     some(ban) if not stage.is_pick => later.banned = now.banned.plus(ban)
     some(pick) => {
-      gain = position.side(stage.team).gains[pick]
+      gain = position.side(stage.team).gains.at(pick)
       next.follow(@rules, position, stage.team, pick)
     }
     none => gain = -forfeit_cost
@@ -136,12 +138,13 @@ pub simd fn Search.line_after(
 
 simd fn Search.best_line(
   edit self,
-  position: Position,
+  position: Position<R>,
   now: Spot,
   known: Bounds,
   among: Roster,
   is_time_up: fn() -> Bool,
 ) -> Line fails Stopped {
+  simd512.enable()
   stage = @stages[now.at]
   side = position.side(stage.team)
   legal = (if stage.is_pick { side.legal_picks(@rules) } else { side.pool }).difference(now.banned)
@@ -169,17 +172,13 @@ simd fn Search.best_line(
 
 inline fn Search.likely_choice(
   edit self,
-  position: Position,
+  position: Position<R>,
   now: Spot,
   candidates: Roster,
 ) -> Character {
   stage = @stages[now.at]
   if stage.is_pick and now.banned.is_empty() {
-    return rows.best_sum(
-      position.side(stage.team).gains,
-      @rules.values.promise,
-      candidates,
-    ).character
+    return position.side(stage.team).gains.best_sum(@rules.values.promise, candidates).character
   }
 
   _ = @open_round(position, now.at, now.banned)
@@ -191,9 +190,5 @@ inline fn Search.likely_choice(
     candidates.difference(winners)
   }
 
-  rows.best_sum(
-    position.side(gainer).gains,
-    @rules.values.promise,
-    likely.or_else(candidates),
-  ).character
+  position.side(gainer).gains.best_sum(@rules.values.promise, likely.or_else(candidates)).character
 }

@@ -1,6 +1,7 @@
 // Rules out many of a team's candidates at once. If the other team names all of its picks in
 // advance, it can only do worse than by waiting. Against such a plan, a draft's value is a plain
 // sum, and a few scans find every candidate that could still be part of a high enough one.
+import cpu/simd512
 import ./board { forfeit_cost }
 import ./closing { pair_leaders }
 import ./position { Position, Rules, Side }
@@ -35,16 +36,23 @@ pub data Attack {
 }
 
 // Some picks by the other team. The team to pick has to get above the floor, by these gains.
-type Plan { gains: Row, floor: Int, their_gains: Row, assignments: Assignments, members: Roster }
+type Plan<R: Row> {
+  gains: R,
+  floor: Int,
+  their_gains: R,
+  assignments: Assignments,
+  members: Roster,
+}
 
 // The plans start with the picks in `hint`, if there is one, and don't use banned characters.
-pub simd fn beat(
-  rules: Rules,
-  position: Position,
+pub simd fn beat<R: Row>(
+  rules: Rules<R>,
+  position: Position<R>,
   attack: Attack,
   banned: Roster,
   hint: Verdict?,
 ) -> Beaten {
+  simd512.enable()
   team = attack.stage.team
   if attack.stage.picks[Int(team)] > max_picks
       or attack.spoilers > max_spoilers
@@ -81,11 +89,11 @@ pub simd fn beat(
 
 // Finishes the plan in several ways that share no character. A candidate loses if more of those
 // beat it than its team can spoil.
-inline fn beat_despite_spoilers(
-  rules: Rules,
-  own: Side,
+inline fn beat_despite_spoilers<R: Row>(
+  rules: Rules<R>,
+  own: Side<R>,
   attack: Attack,
-  start: Plan,
+  start: Plan<R>,
   pool: Roster,
 ) -> Beaten {
   // beaten_by[n] has the candidates that more than n plans beat.
@@ -114,28 +122,28 @@ inline fn beat_despite_spoilers(
 }
 
 // Adds the wanted pick if it's legal, and otherwise the likeliest. Returns false if there is none.
-inline fn Plan.extend(edit self, rules: Rules, pool: Roster, wanted: Character?) -> Bool {
+inline fn Plan.extend(edit self, rules: Rules<R>, pool: Roster, wanted: Character?) -> Bool {
   legal = pool.difference(@members).intersection(rules.game.fillers[@assignments.open_roles()])
   if legal.is_empty() { return false }
 
   pick = if wanted is some(character) and legal.has(character) {
     character
   } else {
-    rows.best_sum(@their_gains, rules.values.promise, legal).character
+    @their_gains.best_sum(rules.values.promise, legal).character
   }
 
-  @floor += @their_gains[pick]
-  @gains = rows.sum(@gains, rules.values.against[pick])
-  @their_gains = rows.sum(@their_gains, rules.values.beside[pick])
+  @floor += @their_gains.at(pick)
+  @gains = @gains.plus(rules.values.against[pick])
+  @their_gains = @their_gains.plus(rules.values.beside[pick])
   @assignments = @assignments.joined_by(rules.game.roles[pick])
   @members = @members.plus(pick)
   true
 }
 
 // Returns candidates that lose to the whole plan.
-inline fn Plan.beats(self, rules: Rules, own: Side, attack: Attack) -> Roster {
+inline fn Plan.beats(self, rules: Rules<R>, own: Side<R>, attack: Attack) -> Roster {
   survivors = match attack.stage.picks[Int(attack.stage.team)] {
-    1 => rows.above(@gains, @floor)
+    1 => @gains.above(@floor)
     2 => in_pairs_above(rules, @gains, attack.teammates, @floor)
     else => in_trios_above(rules, own, @gains, attack.teammates, @floor)
   }
@@ -144,13 +152,13 @@ inline fn Plan.beats(self, rules: Rules, own: Side, attack: Attack) -> Roster {
 }
 
 // Returns every member that's in a pair which gains more than the floor, and maybe some others.
-inline fn in_pairs_above(rules: Rules, gains: Row, members: Roster, floor: Int) -> Roster {
+inline fn in_pairs_above<R: Row>(rules: Rules<R>, gains: R, members: Roster, floor: Int) -> Roster {
   var leaders = members.intersection(pair_leaders(rules, gains, floor)), found = Roster {}
   if leaders.count() > max_pair_leaders { return members }
 
   while leaders.first() is some(leader) {
     leaders = leaders.minus(leader)
-    partners = rows.sums_above(gains, rules.values.beside[leader], floor - gains[leader])
+    partners = gains.sums_above(rules.values.beside[leader], floor - gains.at(leader))
       .intersection(members)
       .intersection(rules.game.possible_partners(leader))
     found = found.union(partners)
@@ -161,26 +169,25 @@ inline fn in_pairs_above(rules: Rules, gains: Row, members: Roster, floor: Int) 
 }
 
 // Does the same for three. Some member of such a trio accounts for over a third of the floor.
-inline fn in_trios_above(
-  rules: Rules,
-  own: Side,
-  gains: Row,
+inline fn in_trios_above<R: Row>(
+  rules: Rules<R>,
+  own: Side<R>,
+  gains: R,
   members: Roster,
   floor: Int,
 ) -> Roster {
-  var leaders =
-    members.intersection(rows.sums_above(gains, rules.values.trio_share, floor.floor_div(3)))
+  var leaders = members.intersection(gains.sums_above(rules.values.trio_share, floor.floor_div(3)))
   if leaders.count() > max_trio_leaders { return members }
 
   var rest = members, found = Roster {}
   while leaders.first() is some(leader) {
     (leaders, rest) = (leaders.minus(leader), rest.minus(leader))
-    with_leader = rows.sum(gains, rules.values.beside[leader])
+    with_leader = gains.plus(rules.values.beside[leader])
     partners = in_pairs_above(
       rules,
       with_leader,
       rest.intersection(own.fillers_after(rules, leader)),
-      floor - gains[leader],
+      floor - gains.at(leader),
     )
     if not partners.is_empty() { found = found.union(partners).plus(leader) }
   }

@@ -21,7 +21,7 @@ fn random_board(edit rng: random.Rng) -> Board {
 test "the scans find the members of every pair and trio that's above the floor" (seed: Int) {
   var rng = random.new(seed)
   draft = random_board(edit rng)
-  table = draft.game.values
+  :narrow(table) = draft.game.values else panic("the values are small")
   rules = Rules { game: draft.game, values: table }
   start = Position.of(draft, table)
   own = start.side(:blue)

@@ -8,12 +8,12 @@ import ./rows { Row }
 import ./values { Values }
 
 // What a search reads and never changes.
-pub data Rules { game: read Game, values: read Values }
+pub data Rules<R: Row> { game: read Game, values: read Values<R> }
 
 // One team's half of a position.
-pub data Side {
+pub data Side<R: Row> {
   // gains[c] is how much further ahead the team gets by picking c.
-  gains: Row,
+  gains: R,
 
   // The characters that the team may choose from. In a real draft both teams have the same pool,
   // but the search also asks what would happen if only one of them had to do without a character.
@@ -23,13 +23,13 @@ pub data Side {
   open_roles: Roles,
 }
 
-pub data Position { sides: [Side; 2] }
+pub data Position<R: Row> { sides: [Side<R>; 2] }
 
-pub fn Position.of(draft: Board, table: Values) -> Position {
+pub fn Position.of(draft: Board, table: Values<R>) -> Position<R> {
   Position { sides: [side_of(draft, table, 0), side_of(draft, table, 1)] }
 }
 
-fn side_of(draft: Board, table: Values, team: Int) -> Side {
+fn side_of<R: Row>(draft: Board, table: Values<R>, team: Int) -> Side<R> {
   Side {
     gains: table.gains(draft.picked[team], draft.picked[1 - team]),
     pool: draft.available,
@@ -39,20 +39,20 @@ fn side_of(draft: Board, table: Values, team: Int) -> Side {
   }
 }
 
-pub inline fn Position.side(self, team: Team) -> edit Side { @sides[Int(team)] }
+pub inline fn Position.side(self, team: Team) -> edit Side<R> { @sides[Int(team)] }
 
 // Overwrites this position with the one that follows a pick.
 pub inline fn Position.follow(
   edit self,
-  rules: Rules,
-  before: Position,
+  rules: Rules<R>,
+  before: Position<R>,
   team: Team,
   pick: Character,
 ) {
   picker = before.side(team)
   assignments = picker.assignments.joined_by(rules.game.roles[pick])
   edit own = @side(team)
-  own.gains = rows.sum(picker.gains, rules.values.beside[pick])
+  own.gains = picker.gains.plus(rules.values.beside[pick])
   own.pool = picker.pool.minus(pick)
   own.picked = picker.picked.plus(pick)
   own.assignments = assignments
@@ -60,7 +60,7 @@ pub inline fn Position.follow(
 
   opponent = before.side(team.other())
   edit other = @side(team.other())
-  other.gains = rows.sum(opponent.gains, rules.values.against[pick])
+  other.gains = opponent.gains.plus(rules.values.against[pick])
   other.pool = opponent.pool.minus(pick)
   other.picked = opponent.picked
   other.assignments = opponent.assignments
@@ -79,11 +79,11 @@ pub inline fn Position.ban(edit self, characters: Roster) {
   @deny(:red, characters)
 }
 
-pub inline fn Side.legal_picks(self, rules: Rules) -> Roster {
+pub inline fn Side.legal_picks(self, rules: Rules<R>) -> Roster {
   @pool.intersection(rules.game.fillers[@open_roles])
 }
 
 // Returns the characters, in the pool or not, that would still fit the team after a pick.
-pub inline fn Side.fillers_after(self, rules: Rules, pick: Character) -> Roster {
+pub inline fn Side.fillers_after(self, rules: Rules<R>, pick: Character) -> Roster {
   rules.game.fillers[@assignments.joined_by(rules.game.roles[pick]).open_roles()]
 }

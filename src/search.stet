@@ -2,6 +2,7 @@
 // each draft is just won or lost, and a team's first winning choice cuts off the rest.
 part bans, lines
 
+import cpu/simd512
 import ./board { forfeit_cost }
 import ./book { Book, Finding, Shield }
 import ./closing
@@ -11,14 +12,14 @@ import ./meter { Meter, Stopped }
 import ./plans { Attack, Beaten }
 import ./position { Position, Rules }
 import ./roster { Character, Roster }
-import ./rows
+import ./rows { Row }
 import ./schedule { Stage }
 import ./verdict { Verdict, need_of }
 
 // In its methods, `at` is how many turns have been taken. Once one has failed with Stopped, the
 // search can't be used again.
-pub type Search {
-  rules: Rules,
+pub type Search<R: Row> {
+  rules: Rules<R>,
   pub readonly counter: Meter,
 
   // There is one for each turn before the horizon.
@@ -32,7 +33,7 @@ pub type Search {
   killers: List<Character> = [],
 }
 
-pub fn Search.new(take rules: Rules, counter: Meter) -> Search { Search { rules, counter } }
+pub fn Search.new(take rules: Rules<R>, counter: Meter) -> Search<R> { Search { rules, counter } }
 
 // A draft is scored as it stands once this many turns have been taken. The last has to be a pick.
 pub fn Search.set_horizon(edit self, horizon: Size) {
@@ -46,12 +47,13 @@ pub fn Search.set_horizon(edit self, horizon: Size) {
 // If the turn is a pick, only the characters in `among` are tried for it.
 simd fn Search.decide(
   edit self,
-  position: Position,
+  position: Position<R>,
   at: Size,
   target: Int,
   among: Roster,
   is_time_up: fn() -> Bool,
 ) -> Verdict fails Stopped {
+  simd512.enable()
   @counter.count_draft(is_time_up)
   if at == @stages.size {
     return Verdict { winner: if target <= 0 { :blue } else { :red } }
@@ -102,7 +104,7 @@ simd fn Search.decide(
 
 fn Search.decide_forfeit(
   edit self,
-  position: Position,
+  position: Position<R>,
   at: Size,
   target: Int,
   is_time_up: fn() -> Bool,
@@ -122,23 +124,24 @@ fn Search.decide_forfeit(
 // in the run. Those picks come from the candidates that are left, and from `partners`.
 simd fn Search.try_picks(
   edit self,
-  position: Position,
+  position: Position<R>,
   at: Size,
   target: Int,
   edit candidates: Roster,
   partners: Roster,
   is_time_up: fn() -> Bool,
 ) -> Verdict fails Stopped {
+  simd512.enable()
   stage = @stages[at]
   team = stage.team
   gains = position.side(team).gains
   var is_first = true
   var next = position, lost = Verdict { winner: team.other() }
   while not candidates.is_empty() {
-    pick = rows.best_sum(gains, @rules.values.promise, candidates).character
+    pick = gains.best_sum(@rules.values.promise, candidates).character
     among = if stage.run > 1 { candidates.union(partners) } else { roster.anyone }
     next.follow(@rules, position, team, pick)
-    found = @decide(next, at + 1, target - team.signed(gains[pick]), among, is_time_up)
+    found = @decide(next, at + 1, target - team.signed(gains.at(pick)), among, is_time_up)
     if found.winner == team {
       return Verdict {
         ..found,

@@ -1,42 +1,43 @@
 // A game's partnerships and matchups, laid out in rows for the search to scan.
 import ./roster { Character, Roster }
-import ./rows { Points, Row }
+import ./rows { Row }
 
-pub type Values {
+pub type Values<R: Row> {
   // Once c is picked, beside[c][d] is what that adds to picking d for the same team, and
   // against[c][d] is what it adds to picking d for the other.
-  pub readonly beside: List<Row>,
-  pub readonly against: List<Row>,
+  pub readonly beside: List<R>,
+  pub readonly against: List<R>,
 
   // pair_share[c] is half of c's best partnership, rounded up.
-  pub readonly pair_share: Row,
+  pub readonly pair_share: R,
 
   // trio_share[c] is a third of the most that the partnerships in a trio with c can be worth,
   // rounded up.
-  pub readonly trio_share: Row,
+  pub readonly trio_share: R,
 
   // A guess at what each character will gain from picks that haven't been made yet. It only decides
   // the order in which choices are tried, and so which comes first in a tie.
-  pub readonly promise: Row,
+  pub readonly promise: R,
 
   // The negative of `promise`.
-  pub readonly weakness: Row,
+  pub readonly weakness: R,
 }
 
-pub fn Values.new(take beside: List<Row>, take against: List<Row>) -> Values {
-  var pair_share = rows.zeros, trio_share = rows.zeros, promise = rows.zeros, weakness = rows.zeros
-  best_partners = beside.map(row => rows.best(row, roster.anyone))
+pub fn Values.new(take beside: List<R>, take against: List<R>) -> Values<R> {
+  var pair_share = R.zeros(), trio_share = R.zeros(), promise = R.zeros(), weakness = R.zeros()
+  best_partners = beside.map(row => row.best(roster.anyone))
   best_of_all = best_partners.map(best => best.points).max() else 0
   for character, row in beside {
     best = best_partners[character]
-    second_best = rows.best(row, roster.anyone.minus(best.character))
-    pair_share[character] = Points(best.points.ceil_div(2))
-    trio_share[character] = Points((best.points + second_best.points + best_of_all).ceil_div(3))
+    second_best = row.best(roster.anyone.minus(best.character))
+    pair_share.set(character, best.points.ceil_div(2))
+    trio_share.set(character, (best.points + second_best.points + best_of_all).ceil_div(3))
 
     // This is the character's worth with two average partners and two average opponents.
-    total = row.sum(value => Int(value)) - against[character].sum(value => Int(value))
-    promise[character] = Points(2 * total / beside.size)
-    weakness[character] = -promise[character]
+    var total = 0
+    for other in 0..beside.size { total += row.at(other) - against[character].at(other) }
+    promise.set(character, 2 * total / beside.size)
+    weakness.set(character, -promise.at(character))
   }
 
   Values { beside, against, pair_share, trio_share, promise, weakness }
@@ -44,14 +45,14 @@ pub fn Values.new(take beside: List<Row>, take against: List<Row>) -> Values {
 
 // Returns what a character is worth beside these partners and against these opponents.
 pub fn Values.gain(self, character: Character, partners: Roster, opponents: Roster) -> Int {
-  partners.list().sum(partner => Int(@beside[partner][character]))
-    + opponents.list().sum(opponent => Int(@against[opponent][character]))
+  partners.list().sum(partner => @beside[partner].at(character))
+    + opponents.list().sum(opponent => @against[opponent].at(character))
 }
 
 // Returns `gain` for every character.
-pub fn Values.gains(self, partners: Roster, opponents: Roster) -> Row {
-  var total = rows.zeros
-  for partner in partners.list() { total = rows.sum(total, @beside[partner]) }
-  for opponent in opponents.list() { total = rows.sum(total, @against[opponent]) }
+pub fn Values.gains(self, partners: Roster, opponents: Roster) -> R {
+  var total = R.zeros()
+  for partner in partners.list() { total = total.plus(@beside[partner]) }
+  for opponent in opponents.list() { total = total.plus(@against[opponent]) }
   total
 }

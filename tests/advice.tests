@@ -214,12 +214,13 @@ test "a team takes the last healer, even if going without one would score more" 
 // Characters 0 to 7 have the best possible value with each other and against the rest, who have the
 // worst with each other.
 test "the largest values and teams don't overflow" {
+  largest = each(1000, 1001, 250_000)  // Narrow rows take values up to 1,000 in this game.
   var setup = Setup { turns: [], roles: [] }
   for first in 0..16 {
     setup.turns.push(:pick(if first < 8 { :blue } else { :red }))
     setup.roles.push([first % 8])
     for second in first + 1..16 {
-      value = if first < 8 { 250_000 } else { -250_000 }
+      value = if first < 8 { largest } else { -largest }
       setup.partnerships.push(Pair { first, second, value })
       setup.matchups.push(Pair { first, second, value })
     }
@@ -228,7 +229,7 @@ test "the largest values and teams don't overflow" {
   var draft = Draft.new(setup)
   for character in 0..7 { draft.play(:pick(:blue), character) }
   advice = draft.advise(Int.max_value()) else panic("no advice")
-  expect advice.choices[0].score == :exact((28 + 28 + 64) * 250_000)
+  expect advice.choices[0].score == :exact((28 + 28 + 64) * largest)
 }
 
 test "bans after the last pick are played out to the end of the longest draft" {
