@@ -32,9 +32,41 @@ inline fn Search.decide_round(
   target: Int,
   is_time_up: fn() -> Bool,
 ) -> Verdict fails Stopped {
+  stage = @stages[at]
+  picker = @stages[stage.next_pick].team
+  (wins, relies_on) = @separate_closing_wins(position, stage, target, is_time_up)
+  if wins > stage.bans[Int(picker.other())]
+      and @rules.game.can_ban_outside(relies_on, stage.next_pick - 1) {
+    return Verdict { winner: picker, relies_on }
+  }
+
   round = @open_round(position, at, Roster {})
+  @books[stage.round].add_winners(relies_on)
   var candidates = position.side(@stages[at].team).pool
   @decide_ban(position, at, target, round, edit candidates, Roster {}, is_time_up).verdict
+}
+
+// If the picks after this round close the draft, this counts the picker's ways to win that share no
+// character, until the defender can't ban them all. It also returns the characters in them.
+inline fn Search.separate_closing_wins(
+  edit self,
+  position: Position<R>,
+  stage: Stage,
+  target: Int,
+  is_time_up: fn() -> Bool,
+) -> (Int, Roster) fails Stopped {
+  opening = @stages[stage.next_pick]
+  var wins = 0, used = Roster {}
+  while closing.applies(opening, target) and wins <= stage.bans[Int(opening.team.other())] {
+    left = position.side(opening.team).legal_picks(@rules).difference(used)
+    if left.is_empty() { break }
+    found =
+      closing.decide(@rules, position, opening, target, left, edit @counter, is_time_up) else break
+    if found.winner != opening.team { break }
+    (wins, used) = (wins + 1, used.union(found.relies_on))
+  }
+
+  (wins, used)
 }
 
 // Like `try_picks`, this drops the candidates that lose. They may include characters that are
@@ -223,7 +255,7 @@ inline fn Search.sift_openers(
         Roster {},
         is_time_up,
       )
-      @books[stage.round].winners = @books[stage.round].winners.plus(opener)
+      @books[stage.round].add_winners(roster.only(opener))
       wins += 1
       if not win.verdict.relies_on.meets(won.verdict.relies_on) {
         won.absorb(win.verdict.relies_on, win.needs_banned)
@@ -258,8 +290,7 @@ inline fn Search.beat_openers_by_plan(
   // The plans all have to start after the picker's last chance to spoil them.
   if 0 < opening.reply_run < opening.picks[Int(defender)] { return Beaten {} }
 
-  // Before the first picks, the openers gain too much alike for one plan to beat many of them.
-  if round.openers.count() <= 8 or position.side(defender).picked.is_empty() { return Beaten {} }
+  if not is_worth_planning(position, round.openers) { return Beaten {} }
 
   attack = Attack {
     stage: opening,
@@ -271,6 +302,43 @@ inline fn Search.beat_openers_by_plan(
   }
 
   plans.beat(@rules, position, attack, round.banned, none)
+}
+
+// Tries the reply that beat one opener on the others.
+inline fn Search.beat_openers_like(
+  self,
+  position: Position<R>,
+  at: Size,
+  target: Int,
+  openers: Roster,
+  banned: Roster,
+  reply: Verdict,
+) -> Beaten {
+  stage = @stages[at]
+  if stage.run > 1
+      or not is_worth_planning(position, openers.difference(@books[stage.round].noted)) {
+    return Beaten {}
+  }
+
+  spoilers = stage.spoilers else return Beaten {}
+  teammates = position.side(stage.team).legal_picks(@rules)
+  attack = Attack {
+    stage,
+    target,
+    candidates: openers,
+    teammates,
+    sure_picks: stage.reply_run,
+    spoilers,
+  }
+
+  plans.beat(@rules, position, attack, banned, reply)
+}
+
+// What a plan beats isn't noted in the book. That's a loss before the first pick, where the book is
+// read again and again.
+inline fn is_worth_planning<R: Row>(position: Position<R>, openers: Roster) -> Bool {
+  not position.side(:blue).picked.union(position.side(:red).picked).is_empty()
+    and openers.count() > 6
 }
 
 inline fn Search.set_aside(
@@ -294,7 +362,7 @@ inline fn Search.set_aside(
   }
 }
 
-// Adds layers until the opener wins, or there are more than the rest of the round could spoil.
+// Adds layers until the opener wins, or there are enough.
 inline fn Search.shield_against(
   edit self,
   position: Position<R>,
@@ -309,8 +377,11 @@ inline fn Search.shield_against(
   need = need_of(stage.team.other(), target)
   if @books[stage.round].shield(opener, ban_count, need, banned) is some(known) { return known }
 
+  // Spare layers, for the defender's own bans, only pay in the first round, where they're used
+  // most.
+  enough = 1 + if stage.round == 0 { Int(ban_count) } else { stage.bans[Int(stage.team)] }
   var shield = Shield {}, margin = forfeit_cost
-  while shield.layers <= ban_count {
+  while shield.layers < enough {
     layer = @decide_opener(
       position, stage.next_pick, target, opener, banned, shield.relies_on, is_time_up,
     )
@@ -369,11 +440,13 @@ simd fn Search.try_openers(
         is_time_up,
       )
       if found.verdict.winner != picker {
-        lost.absorb(found.verdict.relies_on, found.needs_banned)
+        beaten = @beat_openers_like(position, at, target, untried, round.banned, found.verdict)
+        untried = untried.difference(beaten.candidates)
+        lost.absorb(found.verdict.relies_on.union(beaten.relies_on), found.needs_banned)
         continue
       }
 
-      @books[number].winners = @books[number].winners.plus(opener)
+      @books[number].add_winners(roster.only(opener))
       if not is_banned { return found }
     }
 

@@ -32,7 +32,7 @@ pub type Book {
   latest_shield: [u16; max_characters] = [no_note; max_characters],
 
   // The openers that have won after some bans. They're the first to be tried, and to be banned.
-  pub winners: Roster = Roster {},
+  pub readonly winners: Roster = Roster {},
 
   // This is a stack, which has entries from each ban that's being searched.
   pub set_aside: List<SetAside> = [],
@@ -45,6 +45,8 @@ pub fn Book.clear(edit self) {
   @findings.clear()
   @shields.clear()
 }
+
+pub inline fn Book.add_winners(edit self, openers: Roster) { @winners = @winners.union(openers) }
 
 // Forgets everything, unless it was about the same picks and pools.
 pub inline fn Book.turn_to(edit self, subject: [Roster; 4]) {

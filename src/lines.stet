@@ -85,6 +85,7 @@ simd fn Search.try_candidates(
 
 // Returns the best line that starts with this step. If the same turn comes again, it's taken from
 // `partners`.
+// allow(may-not-terminate): each call takes a turn, and a draft has at most 256.
 pub simd fn Search.line_after(
   edit self,
   position: Position<R>,

@@ -45,6 +45,7 @@ pub fn Search.set_horizon(edit self, horizon: Size) {
 }
 
 // If the turn is a pick, only the characters in `among` are tried for it.
+// allow(may-not-terminate): each level takes a turn, and a draft has at most 256.
 simd fn Search.decide(
   edit self,
   position: Position<R>,
