@@ -137,10 +137,19 @@ fn rank<R: Row>(
   count: ChoiceCount,
   is_time_up: fn() -> Bool,
 ) -> List<Ranked> fails Stopped {
+  is_ban = searcher.is_ban(now)
+
   // `partners` has every choice but those that have been shown to fall short.
   var ranking = List<Ranked>(), partners = roster.of(order)
   for precedence, character in order.first_items(count) {
-    line = searcher.line_after(root, now, Character(character), Bounds {}, partners, is_time_up)
+    // Most bans change nothing, so they have the same value as the last.
+    known = if is_ban and ranking.last() is some(last) {
+      searcher.compare(root, now, Character(character), last.line.gain, is_time_up)
+    } else {
+      Bounds {}
+    }
+
+    line = searcher.line_after(root, now, Character(character), known, partners, is_time_up)
     admit(edit ranking, Ranked { precedence, line }, count)
   }
 

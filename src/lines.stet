@@ -39,6 +39,37 @@ pub fn Search.find_choice(
   none
 }
 
+// Finds out whether a choice gains more than a guess, less, or just that.
+pub fn Search.compare(
+  edit self,
+  position: Position<R>,
+  now: Spot,
+  choice: Character,
+  guess: Int,
+  is_time_up: fn() -> Bool,
+) -> Bounds fails Stopped {
+  var high = infinity
+  for need in [guess + 1, guess] {
+    var candidates = roster.only(choice)
+    if @find_choice(
+      position,
+      now,
+      need,
+      edit candidates,
+      position.side(@stages[now.at].team).pool,
+      is_time_up,
+    ) is some((_, low)) {
+      return Bounds { low, high }
+    }
+
+    high = need - 1
+  }
+
+  Bounds { high }
+}
+
+pub fn Search.is_ban(self, now: Spot) -> Bool { not @stages[now.at].is_pick }
+
 simd fn Search.try_candidates(
   edit self,
   position: Position<R>,
