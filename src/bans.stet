@@ -489,14 +489,13 @@ simd fn Search.decide_opener(
   simd512.enable()
   @counter.count_draft(is_time_up)
   (picker, number) = (@stages[at].team, @stages[at].round)
-  var denied = [banned; 2], applied = [Roster {}; 2]
+  var denied = [banned, banned], applied = [Roster {}; 2]
   denied[Int(picker.other())] = banned.union(withheld)
   applied[Int(picker.other())] = withheld
   if @books[number].finding(opener, target, denied, edit applied) is some(known) { return known }
 
   rest = target - picker.signed(position.side(picker).gains.at(opener))
-  var next = position
-  next.follow(@rules, position, picker, opener)
+  var next = position.after_pick(@rules, picker, opener)
   loop {
     next.deny(:blue, applied[Int(Team.blue)])
     next.deny(:red, applied[Int(Team.red)])

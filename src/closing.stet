@@ -121,17 +121,18 @@ simd fn answered_pair<R: Row>(
     counter.count_draft(is_time_up)
     (untried, leaders) = (untried.minus(first), leaders.minus(first))
     beside = rules.values.beside[first]
-    fitting = own.fillers_after(rules, first)
-    var partners = untried.intersection(fitting)
-    if partners.is_empty() and own.pool.intersection(fitting).minus(first).is_empty() {
-      return none
+    var partners = untried.intersection(rules.game.possible_partners(first)), is_answered = false
+    for reply in kept[..min(reply_count, max_kept_replies)] {
+      if reply.members.has(first) { continue }
+      partners = partners.intersection(reply.unbeaten_partners(first, beside))
+      is_answered = true
+      if partners.is_empty() { break }
     }
 
-    for reply in kept[..min(reply_count, max_kept_replies)] {
-      if partners.is_empty() { break }
-      if not reply.members.has(first) {
-        partners = partners.intersection(reply.unbeaten_partners(first, beside))
-      }
+    if not is_answered or not partners.is_empty() {
+      fitting = own.pool.intersection(own.fillers_after(rules, first)).minus(first)
+      if fitting.is_empty() { return none }
+      partners = partners.intersection(fitting)
     }
 
     earlier_count = reply_count

@@ -134,7 +134,7 @@ pub simd fn Search.line_after(
     some(ban) if not stage.is_pick => later.banned = now.banned.plus(ban)
     some(pick) => {
       gain = position.side(stage.team).gains.at(pick)
-      next.follow(@rules, position, stage.team, pick)
+      next = position.after_pick(@rules, stage.team, pick)
     }
     none => gain = -forfeit_cost
   }

@@ -41,30 +41,29 @@ fn side_of<R: Row>(draft: Board, table: Values<R>, team: Int) -> Side<R> {
 
 pub inline fn Position.side(self, team: Team) -> edit Side<R> { @sides[Int(team)] }
 
-// Overwrites this position with the one that follows a pick.
-pub inline fn Position.follow(
-  edit self,
+pub inline fn Position.after_pick(
+  self,
   rules: Rules<R>,
-  before: Position<R>,
   team: Team,
   pick: Character,
-) {
-  picker = before.side(team)
-  assignments = picker.assignments.joined_by(rules.game.roles[pick])
-  edit own = @side(team)
-  own.gains = picker.gains.plus(rules.values.beside[pick])
-  own.pool = picker.pool.minus(pick)
-  own.picked = picker.picked.plus(pick)
-  own.assignments = assignments
-  own.open_roles = assignments.open_roles()
+) -> Position<R> {
+  Position {
+    sides: [
+      @sides[0].after_pick(rules, pick, team is :blue),
+      @sides[1].after_pick(rules, pick, team is :red),
+    ],
+  }
+}
 
-  opponent = before.side(team.other())
-  edit other = @side(team.other())
-  other.gains = opponent.gains.plus(rules.values.against[pick])
-  other.pool = opponent.pool.minus(pick)
-  other.picked = opponent.picked
-  other.assignments = opponent.assignments
-  other.open_roles = opponent.open_roles
+inline fn Side.after_pick(self, rules: Rules<R>, pick: Character, is_own: Bool) -> Side<R> {
+  assignments = if is_own { @assignments.joined_by(rules.game.roles[pick]) } else { @assignments }
+  Side {
+    gains: @gains.plus(rules.values.effect(pick, is_own)),
+    pool: @pool.minus(pick),
+    picked: if is_own { @picked.plus(pick) } else { @picked },
+    assignments,
+    open_roles: if is_own { assignments.open_roles() } else { @open_roles },
+  }
 }
 
 // Takes characters out of one team's pool.

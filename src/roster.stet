@@ -57,11 +57,16 @@ pub inline fn Roster.count(self) -> Int {
 
 // Returns the member with the lowest number.
 pub inline fn Roster.first(self) -> Character? {
-  for index in 0..4 {
-    if @words[index] != 0 { return 64 * index + @words[index].trailing_zeros() }
-  }
+  if @is_empty() { return none }
 
-  none
+  // Which word it's in can't be predicted, so this takes no branches.
+  low = lowest_bit(@words[0], @words[1])
+  Character(low + (low >> 7) * lowest_bit(@words[2], @words[3]))
+}
+
+// Returns 128 if no bit is set.
+inline fn lowest_bit(low: u64, high: u64) -> Int {
+  low.trailing_zeros() + (low.trailing_zeros() >> 6) * high.trailing_zeros()
 }
 
 pub fn Roster.list(self) -> List<Int> {

@@ -137,11 +137,11 @@ simd fn Search.try_picks(
   team = stage.team
   gains = position.side(team).gains
   var is_first = true
-  var next = position, lost = Verdict { winner: team.other() }
+  var lost = Verdict { winner: team.other() }
   while not candidates.is_empty() {
     pick = gains.best_sum(@rules.values.promise, candidates).character
     among = if stage.run > 1 { candidates.union(partners) } else { roster.anyone }
-    next.follow(@rules, position, team, pick)
+    next = position.after_pick(@rules, team, pick)
     found = @decide(next, at + 1, target - team.signed(gains.at(pick)), among, is_time_up)
     if found.winner == team {
       return Verdict {

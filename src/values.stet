@@ -43,6 +43,11 @@ pub fn Values.new(take beside: List<R>, take against: List<R>) -> Values<R> {
   Values { beside, against, pair_share, trio_share, promise, weakness }
 }
 
+// Returns what a pick adds to the gains of its own team, or of the other.
+pub inline fn Values.effect(self, pick: Character, is_own: Bool) -> read R {
+  if is_own { @beside[pick] } else { @against[pick] }
+}
+
 // Returns what a character is worth beside these partners and against these opponents.
 pub fn Values.gain(self, character: Character, partners: Roster, opponents: Roster) -> Int {
   partners.list().sum(partner => @beside[partner].at(character))
