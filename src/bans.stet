@@ -5,6 +5,9 @@
 // character, so that one search of an opener serves for most ways that the round can go.
 part of search
 
+// A finding that took fewer drafts than this isn't worth keeping.
+const min_drafts_to_note = 16
+
 // How a round stands.
 type Round {
   banned: Roster,
@@ -40,10 +43,17 @@ inline fn Search.decide_round(
     return Verdict { winner: picker, relies_on }
   }
 
+  question = @question(position, at, target)
+  var unsettled = roster.anyone
+  recalled = @known.recall(question, edit unsettled)
+  if recalled.winner == stage.team or unsettled.is_empty() { return recalled }
+
   round = @open_round(position, at, Roster {})
   @books[stage.round].add_winners(relies_on)
-  var candidates = position.side(@stages[at].team).pool
-  @decide_ban(position, at, target, round, edit candidates, Roster {}, is_time_up).verdict
+  var candidates = position.side(stage.team).pool
+  found = @decide_ban(position, at, target, round, edit candidates, Roster {}, is_time_up).verdict
+  @known.store(question, roster.anyone, found)
+  found
 }
 
 // If the picks after this round close the draft, this counts the picker's ways to win that share no
@@ -176,13 +186,26 @@ inline fn Search.decide_after_ban(
     return @try_openers(position, at + 1, target, round, is_time_up)
   }
 
-  var candidates = if stage.run > 1 {
-    among.minus(ban)
-  } else {
-    position.side(stage.team.other()).pool
+  if stage.run > 1 {
+    var candidates = among.minus(ban)
+    return @decide_ban(position, at + 1, target, round, edit candidates, Roster {}, is_time_up)
   }
 
-  @decide_ban(position, at + 1, target, round, edit candidates, Roster {}, is_time_up)
+  if @books[stage.round].finding_after(round.banned, target) is some(known) { return known }
+
+  examined_before = @counter.examined
+  var candidates = position.side(stage.team.other()).pool
+  found = @decide_ban(position, at + 1, target, round, edit candidates, Roster {}, is_time_up)
+
+  // The defender's win doesn't stand by itself if it left out some openers.
+  picker = @stages[stage.next_pick].team
+  is_complete =
+    found.verdict.winner == picker or round.openers == position.side(picker).legal_picks(@rules)
+  if is_complete and @counter.examined - examined_before > min_drafts_to_note {
+    @books[stage.round].note_finding_after(round.banned, target, found)
+  }
+
+  found
 }
 
 // If the other team had got to this ban first, the winner could ban someone else. So it only relies

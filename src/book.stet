@@ -20,11 +20,17 @@ pub data SetAside { openers: Roster, relies_on: Roster, spare: Int }
 type FindingNote { finding: Finding, gain: Int, earlier: u16 }
 type ShieldNote { shield: Shield, gain: Int, ban_count: u8, earlier: u16 }
 
+type BansNote { finding: Finding, gain: Int }
+
 pub type Book {
   // Both teams' picks and pools, as the round began.
   subject: [Roster; 4] = [Roster {}; 4],
   findings: List<FindingNote> = [],
   shields: List<ShieldNote> = [],
+
+  // Findings on the rest of the round, by who has been banned. This merges different orders of
+  // bans.
+  after_bans: Map<Roster, BansNote> = Map(),
 
   // The openers that have chains of notes, and where those start.
   pub readonly noted: Roster = Roster {},
@@ -44,6 +50,7 @@ pub fn Book.clear(edit self) {
   (@noted, @winners) = (Roster {}, Roster {})
   @findings.clear()
   @shields.clear()
+  if not @after_bans.is_empty() { @after_bans.clear() }
 }
 
 pub inline fn Book.add_winners(edit self, openers: Roster) { @winners = @winners.union(openers) }
@@ -92,6 +99,16 @@ pub inline fn Book.note_finding(edit self, opener: Character, target: Int, findi
   gain = need_of(finding.verdict.winner, target) + finding.verdict.margin
   earlier = replace(edit @latest_finding[opener], u16(@findings.size))
   @findings.push(FindingNote { finding, gain, earlier })
+}
+
+pub inline fn Book.finding_after(self, banned: Roster, target: Int) -> Finding? {
+  note = try @after_bans.get(banned)
+  if need_of(note.finding.verdict.winner, target) <= note.gain { note.finding } else { none }
+}
+
+pub fn Book.note_finding_after(edit self, banned: Roster, target: Int, finding: Finding) {
+  if @after_bans.size == no_note { @after_bans.clear() }
+  @after_bans[banned] = BansNote { finding, gain: need_of(finding.verdict.winner, target) }
 }
 
 // Returns the shield that was last made for this many bans to come, if it's still whole and gains

@@ -74,20 +74,7 @@ simd fn Search.decide(
     return found
   }
 
-  (blue, red) = (0, 1)
-  key = memo.Key {
-    blue: position.sides[blue].picked,
-    red: position.sides[red].picked,
-    turns_taken: at,
-  }
-
-  question = Question {
-    key,
-    team,
-    target,
-    pools: [position.sides[blue].pool, position.sides[red].pool],
-  }
-
+  question = @question(position, at, target)
   var candidates = copy offered
   recalled = @known.recall(question, edit candidates)
   if recalled.winner == team or candidates.is_empty() { return recalled }
@@ -101,6 +88,13 @@ simd fn Search.decide(
   }
 
   found
+}
+
+inline fn Search.question(self, position: Position<R>, at: Size, target: Int) -> Question {
+  blue = position.side(:blue)
+  red = position.side(:red)
+  key = memo.Key { blue: blue.picked, red: red.picked, turns_taken: at }
+  Question { key, team: @stages[at].team, target, pools: [blue.pool, red.pool] }
 }
 
 fn Search.decide_forfeit(
