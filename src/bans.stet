@@ -246,7 +246,7 @@ inline fn Search.sift_openers(
   (own_bans, their_bans) = (stage.bans[Int(picker)], stage.bans[Int(defender)])
   var lost = Finding { verdict: Verdict { winner: defender } }
   var won = Finding { verdict: Verdict { winner: picker } }
-  beaten = @beat_openers_by_plan(position, stage, target, round)
+  beaten = @beat_openers_by_plan(position, stage, target, round, is_time_up)
   if not beaten.candidates.is_empty() {
     @set_aside(stage, edit round, beaten.candidates, Shield {
       layers: own_bans + 1,
@@ -300,12 +300,13 @@ inline fn Search.sift_openers(
 }
 
 inline fn Search.beat_openers_by_plan(
-  self,
+  edit self,
   position: Position<R>,
   stage: Stage,
   target: Int,
   round: Round,
-) -> Beaten {
+  is_time_up: fn() -> Bool,
+) -> Beaten fails Stopped {
   opening = @stages[stage.next_pick]
   defender = stage.team.other()
   spoilers = opening.spoilers else return Beaten {}
@@ -324,19 +325,20 @@ inline fn Search.beat_openers_by_plan(
     spoilers: spoilers + stage.bans[Int(stage.team)],
   }
 
-  plans.beat(@rules, position, attack, round.banned, none)
+  @beat_by_plan(position, attack, round.banned, none, is_time_up)
 }
 
 // Tries the reply that beat one opener on the others.
 inline fn Search.beat_openers_like(
-  self,
+  edit self,
   position: Position<R>,
   at: Size,
   target: Int,
   openers: Roster,
   banned: Roster,
   reply: Verdict,
-) -> Beaten {
+  is_time_up: fn() -> Bool,
+) -> Beaten fails Stopped {
   stage = @stages[at]
   if stage.run > 1
       or not is_worth_planning(position, openers.difference(@books[stage.round].noted)) {
@@ -354,7 +356,7 @@ inline fn Search.beat_openers_like(
     spoilers,
   }
 
-  plans.beat(@rules, position, attack, banned, reply)
+  @beat_by_plan(position, attack, banned, reply, is_time_up)
 }
 
 // What a plan beats isn't noted in the book. That's a loss before the first pick, where the book is
@@ -463,7 +465,8 @@ simd fn Search.try_openers(
         is_time_up,
       )
       if found.verdict.winner != picker {
-        beaten = @beat_openers_like(position, at, target, untried, round.banned, found.verdict)
+        beaten =
+          @beat_openers_like(position, at, target, untried, round.banned, found.verdict, is_time_up)
         untried = untried.difference(beaten.candidates)
         lost.absorb(found.verdict.relies_on.union(beaten.relies_on), found.needs_banned)
         continue

@@ -16,6 +16,16 @@ pub inline fn Meter.count_draft(edit self, is_time_up: fn() -> Bool) fails Stopp
   @examined += 1
 }
 
+pub inline fn Meter.count_drafts(edit self, count: Int, is_time_up: fn() -> Bool) fails Stopped {
+  total = @examined + count
+  while total > @next_poll {
+    @examined = @next_poll
+    @poll(is_time_up)
+  }
+
+  @examined = total
+}
+
 fn Meter.poll(edit self, is_time_up: fn() -> Bool) fails Stopped {
   if @examined >= @max_examined or is_time_up() { fail Stopped {} }
   @next_poll = min(@examined + poll_interval, @max_examined)

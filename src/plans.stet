@@ -22,7 +22,7 @@ pub data Beaten { candidates: Roster = Roster {}, relies_on: Roster = Roster {} 
 
 // The team to pick, and what it would take to beat it.
 pub data Attack {
-  stage: read Stage,
+  stage: Stage,
   target: Int,
   candidates: Roster,
 
@@ -44,13 +44,15 @@ type Plan<R: Row> {
   members: Roster,
 }
 
-// The plans start with the picks in `hint`, if there is one, and don't use banned characters.
+// The plans start with the picks in `hint`, if there is one, and don't use banned characters. Each
+// draft whose last pick is scanned for adds 1 to `examined`.
 pub simd fn beat<R: Row>(
   rules: Rules<R>,
   position: Position<R>,
   attack: Attack,
   banned: Roster,
   hint: Verdict?,
+  edit examined: Int,
 ) -> Beaten {
   simd512.enable()
   team = attack.stage.team
@@ -78,9 +80,9 @@ pub simd fn beat<R: Row>(
   }
 
   beaten = if attack.sure_picks == attack.stage.picks[Int(team.other())] {
-    Beaten { candidates: start.beats(rules, own, attack), relies_on: start.members }
+    Beaten { candidates: start.beats(rules, own, attack, edit examined), relies_on: start.members }
   } else {
-    beat_despite_spoilers(rules, own, attack, start, pool)
+    beat_despite_spoilers(rules, own, attack, start, pool, edit examined)
   }
 
   can_keep_plan = rules.game.can_ban_outside(beaten.relies_on, attack.stage.last_reply_ban)
@@ -95,6 +97,7 @@ inline fn beat_despite_spoilers<R: Row>(
   attack: Attack,
   start: Plan<R>,
   pool: Roster,
+  edit examined: Int,
 ) -> Beaten {
   // beaten_by[n] has the candidates that more than n plans beat.
   var beaten_by = [Roster {}; max_spoilers + 1], beaten = Beaten {}, used = start.members
@@ -105,7 +108,7 @@ inline fn beat_despite_spoilers<R: Row>(
     }
 
     used = used.union(plan.members)
-    losers = plan.beats(rules, own, attack).difference(beaten.candidates)
+    losers = plan.beats(rules, own, attack, edit examined).difference(beaten.candidates)
     if losers.is_empty() { break }
     for n in reverse 0..attack.spoilers {
       beaten_by[n + 1] = beaten_by[n + 1].union(beaten_by[n].intersection(losers))
@@ -141,20 +144,34 @@ inline fn Plan.extend(edit self, rules: Rules<R>, pool: Roster, wanted: Characte
 }
 
 // Returns candidates that lose to the whole plan.
-inline fn Plan.beats(self, rules: Rules<R>, own: Side<R>, attack: Attack) -> Roster {
+inline fn Plan.beats(
+  self,
+  rules: Rules<R>,
+  own: Side<R>,
+  attack: Attack,
+  edit examined: Int,
+) -> Roster {
+  examined += 1
   survivors = match attack.stage.picks[Int(attack.stage.team)] {
     1 => @gains.above(@floor)
-    2 => in_pairs_above(rules, @gains, attack.teammates, @floor)
-    else => in_trios_above(rules, own, @gains, attack.teammates, @floor)
+    2 => in_pairs_above(rules, @gains, attack.teammates, @floor, edit examined)
+    else => in_trios_above(rules, own, @gains, attack.teammates, @floor, edit examined)
   }
 
   attack.candidates.difference(survivors).difference(@members)
 }
 
 // Returns every member that's in a pair which gains more than the floor, and maybe some others.
-inline fn in_pairs_above<R: Row>(rules: Rules<R>, gains: R, members: Roster, floor: Int) -> Roster {
+inline fn in_pairs_above<R: Row>(
+  rules: Rules<R>,
+  gains: R,
+  members: Roster,
+  floor: Int,
+  edit examined: Int,
+) -> Roster {
   var leaders = members.intersection(pair_leaders(rules, gains, floor)), found = Roster {}
   if leaders.count() > max_pair_leaders { return members }
+  examined += leaders.count()
 
   while leaders.first() is some(leader) {
     leaders = leaders.minus(leader)
@@ -175,9 +192,11 @@ inline fn in_trios_above<R: Row>(
   gains: R,
   members: Roster,
   floor: Int,
+  edit examined: Int,
 ) -> Roster {
   var leaders = members.intersection(gains.sums_above(rules.values.trio_share, floor.floor_div(3)))
   if leaders.count() > max_trio_leaders { return members }
+  examined += leaders.count()
 
   var rest = members, found = Roster {}
   while leaders.first() is some(leader) {
@@ -188,6 +207,7 @@ inline fn in_trios_above<R: Row>(
       with_leader,
       rest.intersection(own.fillers_after(rules, leader)),
       floor - gains.at(leader),
+      edit examined,
     )
     if not partners.is_empty() { found = found.union(partners).plus(leader) }
   }

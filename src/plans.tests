@@ -28,7 +28,7 @@ test "the scans find the members of every pair and trio that's above the floor" 
   members = own.legal_picks(rules)
   floor = rng.below(30) - 10
 
-  var in_pairs = Roster {}, in_trios = Roster {}
+  var in_pairs = Roster {}, in_trios = Roster {}, examined = 0
   for a in members.list() {
     for b in members.list().filter(b => b % 4 != a % 4) {
       pair = table.gain(a, roster.of([0]), Roster {}) + table.gain(b, roster.of([0, a]), Roster {})
@@ -41,6 +41,6 @@ test "the scans find the members of every pair and trio that's above the floor" 
     }
   }
 
-  expect in_pairs_above(rules, own.gains, members, floor) == in_pairs
-  expect in_trios_above(rules, own, own.gains, members, floor) == in_trios
+  expect in_pairs_above(rules, own.gains, members, floor, edit examined) == in_pairs
+  expect in_trios_above(rules, own, own.gains, members, floor, edit examined) == in_trios
 }

@@ -167,7 +167,7 @@ simd fn Search.try_picks(
         spoilers,
       }
 
-      beaten = plans.beat(@rules, position, attack, Roster {}, found)
+      beaten = @beat_by_plan(position, attack, Roster {}, found, is_time_up)
       candidates = candidates.difference(beaten.candidates)
       lost.relies_on = lost.relies_on.union(beaten.relies_on)
     }
@@ -176,4 +176,18 @@ simd fn Search.try_picks(
   }
 
   lost
+}
+
+inline fn Search.beat_by_plan(
+  edit self,
+  position: Position<R>,
+  attack: Attack,
+  banned: Roster,
+  hint: Verdict?,
+  is_time_up: fn() -> Bool,
+) -> Beaten fails Stopped {
+  var examined = 0
+  beaten = plans.beat(@rules, position, attack, banned, hint, edit examined)
+  @counter.count_drafts(examined, is_time_up)
+  beaten
 }
