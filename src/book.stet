@@ -6,6 +6,10 @@ import ./verdict { Verdict, need_of }
 // Notes are chained by 16-bit numbers, and this one ends a chain.
 const no_note: u16 = 0xffff
 
+// Reading further along a chain would cost more than searching again. A note that's found some way
+// along is moved to the front.
+const max_notes_read = 128
+
 // A verdict that holds whenever none of the characters that it relies on have been banned in this
 // round, and all of those in `needs_banned` have.
 pub data Finding { verdict: Verdict, needs_banned: Roster = Roster {} }
@@ -65,7 +69,7 @@ pub inline fn Book.turn_to(edit self, subject: [Roster; 4]) {
 // Returns a finding that holds when each team has to do without its `denied` characters. For any
 // that fails just because its winner relies on some of those, they're added to its `missed` ones.
 pub inline fn Book.finding(
-  self,
+  edit self,
   opener: Character,
   target: Int,
   denied: [Roster; 2],
@@ -73,24 +77,42 @@ pub inline fn Book.finding(
 ) -> Finding? {
   if not @noted.has(opener) { return none }
 
-  var number = @latest_finding[opener]
-  while number != no_note {
-    note = @findings[number]
-    number = note.earlier
-    found = note.finding.verdict
-    margin = note.gain - need_of(found.winner, target)
-    if margin < 0 or not note.finding.needs_banned.is_within(denied[Int(found.winner.other())]) {
-      continue
+  var number = @latest_finding[opener], previous = no_note
+  for place in 0..max_notes_read {
+    if number == no_note { break }
+    if @findings[number].holds(target, denied, edit missed) is some(found) {
+      if place >= max_notes_read / 16 {
+        @findings[previous].earlier = @findings[number].earlier
+        @findings[number].earlier = replace(edit @latest_finding[opener], number)
+      }
+
+      return found
     }
 
-    gone = found.relies_on.intersection(denied[Int(found.winner)])
-    if gone.is_empty() {
-      return Finding { ..note.finding, verdict: Verdict { ..found, margin } }
-    }
-
-    missed[Int(found.winner)] = missed[Int(found.winner)].union(gone)
+    (previous, number) = (number, @findings[number].earlier)
   }
 
+  none
+}
+
+inline fn FindingNote.holds(
+  self,
+  target: Int,
+  denied: [Roster; 2],
+  edit missed: [Roster; 2],
+) -> Finding? {
+  found = @finding.verdict
+  margin = @gain - need_of(found.winner, target)
+  if margin < 0 or not @finding.needs_banned.is_within(denied[Int(found.winner.other())]) {
+    return none
+  }
+
+  gone = found.relies_on.intersection(denied[Int(found.winner)])
+  if gone.is_empty() {
+    return Finding { ..@finding, verdict: Verdict { ..found, margin } }
+  }
+
+  missed[Int(found.winner)] = missed[Int(found.winner)].union(gone)
   none
 }
 
