@@ -28,6 +28,7 @@ inline fn Search.open_round(edit self, position: Position<R>, at: Size, banned: 
   Round { banned, openers: position.side(picker).legal_picks(@rules) }
 }
 
+// allow(may-not-terminate): each level takes a turn, and a draft has at most 256.
 inline fn Search.decide_round(
   edit self,
   position: Position<R>,
@@ -227,314 +228,5 @@ inline fn Search.won_by_ban(
   Finding {
     verdict: Verdict { winner: after.verdict.winner, relies_on, choice: u8(ban) },
     needs_banned: after.needs_banned.minus(ban),
-  }
-}
-
-// Before a ban by the picker, this sets aside each opener that can be beaten in more ways than the
-// picker has bans, and returns the finding on those. But if the picker has more ways to win than
-// the defender has bans, it returns that win, with one of the candidates as its ban.
-inline fn Search.sift_openers(
-  edit self,
-  position: Position<R>,
-  stage: Stage,
-  target: Int,
-  edit round: Round,
-  candidates: Roster,
-  is_time_up: fn() -> Bool,
-) -> Finding fails Stopped {
-  (picker, defender) = (stage.team, stage.team.other())
-  (own_bans, their_bans) = (stage.bans[Int(picker)], stage.bans[Int(defender)])
-  var lost = Finding { verdict: Verdict { winner: defender } }
-  var won = Finding { verdict: Verdict { winner: picker } }
-  beaten = @beat_openers_by_plan(position, stage, target, round, is_time_up)
-  if not beaten.candidates.is_empty() {
-    @set_aside(stage, edit round, beaten.candidates, Shield {
-      layers: own_bans + 1,
-      relies_on: beaten.relies_on,
-    })
-
-    lost.verdict.relies_on = beaten.relies_on
-  }
-
-  var unsifted = round.openers.difference(round.banned)
-  var left = unsifted.count(), wins = 0, separate_wins = 0
-
-  // Sifting is wasted once the defender can ban every opener that's left, or is likely to lose.
-  while not unsifted.is_empty() and left > their_bans and wins <= their_bans {
-    opener = @likely_opener(position, stage.next_pick, unsifted)
-    unsifted = unsifted.minus(opener)
-    shield = @shield_against(position, stage, target, opener, round.banned, is_time_up)
-    if shield.layers > own_bans {
-      @set_aside(stage, edit round, roster.only(opener), shield)
-      lost.absorb(shield.relies_on, shield.needs_banned)
-      left -= 1
-    } else if shield.layers == 0 {
-      win = @decide_opener(
-        position,
-        stage.next_pick,
-        target,
-        opener,
-        round.banned,
-        Roster {},
-        is_time_up,
-      )
-      @books[stage.round].add_winners(roster.only(opener))
-      wins += 1
-      if not win.verdict.relies_on.meets(won.verdict.relies_on) {
-        won.absorb(win.verdict.relies_on, win.needs_banned)
-        separate_wins += 1
-      }
-    }
-  }
-
-  needed = won.verdict.relies_on
-  if separate_wins <= their_bans or not @rules.game.can_ban_outside(needed, stage.next_pick - 1) {
-    return lost
-  }
-
-  idle = candidates.difference(round.banned).difference(needed)
-  if idle.is_empty() { return lost }
-  won.verdict.choice =
-    u8(position.side(defender).gains.best_sum(@rules.values.promise, idle).character)
-  won
-}
-
-inline fn Search.beat_openers_by_plan(
-  edit self,
-  position: Position<R>,
-  stage: Stage,
-  target: Int,
-  round: Round,
-  is_time_up: fn() -> Bool,
-) -> Beaten fails Stopped {
-  opening = @stages[stage.next_pick]
-  defender = stage.team.other()
-  spoilers = opening.spoilers else return Beaten {}
-
-  // The plans all have to start after the picker's last chance to spoil them.
-  if 0 < opening.reply_run < opening.picks[Int(defender)] { return Beaten {} }
-
-  if not is_worth_planning(position, round.openers) { return Beaten {} }
-
-  attack = Attack {
-    stage: opening,
-    target,
-    candidates: round.openers,
-    teammates: position.side(stage.team).legal_picks(@rules),
-    sure_picks: 0,
-    spoilers: spoilers + stage.bans[Int(stage.team)],
-  }
-
-  @beat_by_plan(position, attack, round.banned, none, is_time_up)
-}
-
-// Tries the reply that beat one opener on the others.
-inline fn Search.beat_openers_like(
-  edit self,
-  position: Position<R>,
-  at: Size,
-  target: Int,
-  openers: Roster,
-  banned: Roster,
-  reply: Verdict,
-  is_time_up: fn() -> Bool,
-) -> Beaten fails Stopped {
-  stage = @stages[at]
-  if stage.run > 1
-      or not is_worth_planning(position, openers.difference(@books[stage.round].noted)) {
-    return Beaten {}
-  }
-
-  spoilers = stage.spoilers else return Beaten {}
-  teammates = position.side(stage.team).legal_picks(@rules)
-  attack = Attack {
-    stage,
-    target,
-    candidates: openers,
-    teammates,
-    sure_picks: stage.reply_run,
-    spoilers,
-  }
-
-  @beat_by_plan(position, attack, banned, reply, is_time_up)
-}
-
-// What a plan beats isn't noted in the book. That's a loss before the first pick, where the book is
-// read again and again.
-inline fn is_worth_planning<R: Row>(position: Position<R>, openers: Roster) -> Bool {
-  not position.side(:blue).picked.union(position.side(:red).picked).is_empty()
-    and openers.count() > 6
-}
-
-inline fn Search.set_aside(
-  edit self,
-  stage: Stage,
-  edit round: Round,
-  openers: Roster,
-  shield: Shield,
-) {
-  round.openers = round.openers.difference(openers)
-
-  // The defender's own bans can spoil layers too.
-  spare = shield.layers - 1 - stage.bans[Int(stage.team)]
-  if spare < stage.bans[Int(stage.team.other())] {
-    round.fragile = round.fragile.union(shield.relies_on)
-    @books[stage.round].set_aside.push(book.SetAside {
-      openers,
-      relies_on: shield.relies_on,
-      spare,
-    })
-  }
-}
-
-// Adds layers until the opener wins, or there are enough.
-inline fn Search.shield_against(
-  edit self,
-  position: Position<R>,
-  stage: Stage,
-  target: Int,
-  opener: Character,
-  banned: Roster,
-  is_time_up: fn() -> Bool,
-) -> Shield fails Stopped {
-  @counter.count_draft(is_time_up)
-  ban_count = u8(stage.bans[0] + stage.bans[1])
-  need = need_of(stage.team.other(), target)
-  if @books[stage.round].shield(opener, ban_count, need, banned) is some(known) { return known }
-
-  // Spare layers, for the defender's own bans, only pay in the first round, where they're used
-  // most.
-  enough = 1 + if stage.round == 0 { Int(ban_count) } else { stage.bans[Int(stage.team)] }
-  var shield = Shield {}, margin = forfeit_cost
-  while shield.layers < enough {
-    layer = @decide_opener(
-      position, stage.next_pick, target, opener, banned, shield.relies_on, is_time_up,
-    )
-    if layer.verdict.winner == stage.team { break }
-    shield = Shield {
-      layers: shield.layers + 1,
-      relies_on: shield.relies_on.union(layer.verdict.relies_on),
-      needs_banned: shield.needs_banned.union(layer.needs_banned),
-    }
-
-    margin = min(margin, layer.verdict.margin)
-  }
-
-  if shield.layers > stage.bans[Int(stage.team)] {
-    @books[stage.round].note_shield(opener, ban_count, need + margin, shield)
-  }
-
-  shield
-}
-
-// Decides the draft at the end of a round.
-simd fn Search.try_openers(
-  edit self,
-  position: Position<R>,
-  at: Size,
-  target: Int,
-  round: Round,
-  is_time_up: fn() -> Bool,
-) -> Finding fails Stopped {
-  simd512.enable()
-  (picker, number) = (@stages[at].team, @stages[at].round)
-  if position.side(picker).legal_picks(@rules).is_within(round.banned) {
-    var next = position
-    next.ban(round.banned)
-    return Finding {
-      verdict: @decide_forfeit(next, at, target, is_time_up),
-      needs_banned: round.banned,
-    }
-  }
-
-  // The banned openers come last. They're tried to see whether the defender needs them to be
-  // banned.
-  var lost = Finding { verdict: Verdict { winner: picker.other() } }, untried = round.openers
-  while not untried.is_empty() {
-    opener = @likely_opener(position, at, untried.difference(round.banned).or_else(untried))
-    untried = untried.minus(opener)
-    is_banned = round.banned.has(opener)
-    if not is_banned or not @books[number].winners.has(opener) {
-      found = @decide_opener(
-        position,
-        at,
-        target,
-        opener,
-        round.banned.minus(opener),
-        Roster {},
-        is_time_up,
-      )
-      if found.verdict.winner != picker {
-        beaten =
-          @beat_openers_like(position, at, target, untried, round.banned, found.verdict, is_time_up)
-        untried = untried.difference(beaten.candidates)
-        lost.absorb(found.verdict.relies_on.union(beaten.relies_on), found.needs_banned)
-        continue
-      }
-
-      @books[number].add_winners(roster.only(opener))
-      if not is_banned { return found }
-    }
-
-    lost.needs_banned = lost.needs_banned.plus(opener)
-  }
-
-  lost
-}
-
-// Openers that have won come first, and then the others that the book may have an answer for.
-inline fn Search.likely_opener(
-  self,
-  position: Position<R>,
-  at: Size,
-  openers: Roster,
-) -> Character {
-  round_book = @books[@stages[at].round]
-  if openers.intersection(round_book.winners)
-        .or_else(openers.intersection(round_book.noted))
-        .first()
-      is some(opener) {
-    return opener
-  }
-
-  position.side(@stages[at].team).gains.best_sum(@rules.values.promise, openers).character
-}
-
-// Decides one opener after some bans. The defender also has to do without the `withheld`
-// characters.
-simd fn Search.decide_opener(
-  edit self,
-  position: Position<R>,
-  at: Size,
-  target: Int,
-  opener: Character,
-  banned: Roster,
-  withheld: Roster,
-  is_time_up: fn() -> Bool,
-) -> Finding fails Stopped {
-  simd512.enable()
-  @counter.count_draft(is_time_up)
-  (picker, number) = (@stages[at].team, @stages[at].round)
-  var denied = [banned, banned], applied = [Roster {}; 2]
-  denied[Int(picker.other())] = banned.union(withheld)
-  applied[Int(picker.other())] = withheld
-  if @books[number].finding(opener, target, denied, edit applied) is some(known) { return known }
-
-  rest = target - picker.signed(position.side(picker).gains.at(opener))
-  var next = position.after_pick(@rules, picker, opener)
-  loop {
-    next.deny(:blue, applied[Int(Team.blue)])
-    next.deny(:red, applied[Int(Team.red)])
-    var found = @decide(next, at + 1, rest, roster.anyone, is_time_up)
-    if found.winner == picker {
-      found = Verdict { ..found, relies_on: found.relies_on.plus(opener), choice: u8(opener) }
-    }
-
-    finding = Finding { verdict: found, needs_banned: applied[Int(found.winner.other())] }
-    @books[number].note_finding(opener, target, finding)
-
-    gone = found.relies_on.intersection(banned)
-    if gone.is_empty() { return finding }
-    applied[Int(found.winner)] = applied[Int(found.winner)].union(gone)
   }
 }

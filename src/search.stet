@@ -1,6 +1,6 @@
 // An alpha-beta search of the turns up to a horizon. Its window is as narrow as can be, so that
 // each draft is just won or lost, and a team's first winning choice cuts off the rest.
-part bans, lines
+part bans, lines, openers
 
 import cpu/simd512
 import ./board { forfeit_cost }
@@ -45,7 +45,6 @@ pub fn Search.set_horizon(edit self, horizon: Size) {
 }
 
 // If the turn is a pick, only the characters in `among` are tried for it.
-// allow(may-not-terminate): each level takes a turn, and a draft has at most 256.
 simd fn Search.decide(
   edit self,
   position: Position<R>,

@@ -197,6 +197,11 @@ test "a search ends as soon as it hears that time is up" {
   expect calls == 3 and advice is some(given) and 2000 < given.drafts_examined < 2300
 }
 
+test "asking for more choices than there are gives all of them" {
+  advice = duel([:ban(:blue), :pick(:red), :pick(:blue)]).advise(each(-1, 1000), Int.max_value())
+  expect advice?.choices.size == 4
+}
+
 test "a finished draft gets no advice" { expect duel([]).advise(1000) is none }
 
 test "a team takes the last healer, even if going without one would score more" {
