@@ -23,3 +23,5 @@
 - A pair that isn't listed is worth 0. One that's listed twice counts once, and is refused if the two disagree. A matchup that's listed the other way round has to have the opposite sign. A character's value with itself has to be 0.
 - Until the draft is over there is always advice, even with no time or budget, since the next turn itself is always scored.
 - Of two choices that tie, the one that led in a shallower search comes first. Failing that, it's the one that promises more, by what it gains now and by its average values.
+- Where several replies are equally good, any one of them may be the one that's expected. The same draft and limits always give the same one.
+- A limit on turns never keeps the next turn from being scored, nor the bans after a draft's last pick from being listed.
