@@ -7,7 +7,7 @@ pub module
 import ./src/advice
 import ./src/board { Board }
 import ./src/game { Game }
-import ./src/roster { Character }
+import ./src/roster { Character, Roster }
 
 pub type Team = game.Team
 pub type Turn = game.Turn
@@ -51,11 +51,11 @@ pub fn Draft.next_turn(self) -> Turn? { @board.next_turn() }
 // Returns the characters that may be chosen in the next turn, in order of their numbers.
 pub fn Draft.legal_choices(self) -> List<Int> {
   turn = @next_turn() else return []
-  @board.choices(turn).list()
+  numbers_of(@board.choices(turn))
 }
 
 // Returns a team's characters, in order of their numbers.
-pub fn Draft.picks(self, team: Team) -> List<Int> { @board.picked[Int(team)].list() }
+pub fn Draft.picks(self, team: Team) -> List<Int> { numbers_of(@board.picked[Int(team)]) }
 
 // Returns how far ahead a team is: its partnerships, less the other team's, plus its matchups.
 pub fn Draft.lead(self, team: Team) -> Int { board.split_value(@board.value(team)).0 }
@@ -134,3 +134,5 @@ fn Draft.skip_impossible_turns(edit self) {
     @history.push(none)
   }
 }
+
+fn numbers_of(members: Roster) -> List<Int> { members.list().map(member => Int(member)) }

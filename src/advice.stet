@@ -133,7 +133,7 @@ fn rank<R: Row>(
   edit searcher: Search<R>,
   root: Position<R>,
   now: Spot,
-  order: [Int],
+  order: [Character],
   count: ChoiceCount,
   is_time_up: fn() -> Bool,
 ) -> List<Ranked> fails Stopped {
@@ -144,12 +144,12 @@ fn rank<R: Row>(
   for precedence, character in order.first_items(count) {
     // Most bans change nothing, so they have the same value as the last.
     known = if is_ban and ranking.last() is some(last) {
-      searcher.compare(root, now, Character(character), last.line.gain, is_time_up)
+      searcher.compare(root, now, character, last.line.gain, is_time_up)
     } else {
       Bounds {}
     }
 
-    line = searcher.line_after(root, now, Character(character), known, partners, is_time_up)
+    line = searcher.line_after(root, now, character, known, partners, is_time_up)
     admit(edit ranking, Ranked { precedence, line }, count)
   }
 

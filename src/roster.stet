@@ -1,4 +1,5 @@
 // Sets of characters, as bitmasks.
+must only panic explicitly
 
 pub const max_characters = 256
 
@@ -9,15 +10,25 @@ pub data Roster { words: [u64; 4] = [0; 4] }
 
 pub const anyone = Roster { words: [u64.max_value(); 4] }
 
-pub fn of(members: [Int]) -> Roster {
+pub fn of(members: [Character]) -> Roster {
+  claim every character in 0..256 { result.has(character) == members.has(character) }
+
   var all = Roster {}
-  for member in members { all = all.plus(member) }
+  for at, member in members {
+    invariant every character in 0..256 { all.has(character) == members[..at].has(character) }
+
+    all = all.plus(member)
+  }
+
   all
 }
 
 pub inline fn Roster.has(self, character: Character) -> Bool {
   (@words[character >> 6] >> (character & 63)) & 1 == 1
 }
+
+// Gets smaller whenever a member is dropped, which shows that a loop ends.
+pub spec fn Roster.weight(self) -> Int { @words[0] + @words[1] + @words[2] + @words[3] }
 
 pub inline fn Roster.plus(self, character: Character) -> Roster {
   claim every other in 0..256 { result.has(other) == (@has(other) or other == character) } by bits
@@ -27,21 +38,36 @@ pub inline fn Roster.plus(self, character: Character) -> Roster {
 
 pub inline fn Roster.minus(self, character: Character) -> Roster {
   claim every other in 0..256 { result.has(other) == (@has(other) and other != character) } by bits
+  claim if @has(character) { result.weight() < @weight() } by { cases character }
 
   @difference(only(character))
 }
 
-pub inline fn Roster.union(self, other: Roster) -> Roster { combine(self, other, (a, b) => a | b) }
+pub inline fn Roster.union(self, other: Roster) -> Roster {
+  claim every c in 0..256 { result.has(c) == (@has(c) or other.has(c)) } by bits
+
+  combine(self, other, (a, b) => a | b)
+}
 
 pub inline fn Roster.intersection(self, other: Roster) -> Roster {
+  claim every c in 0..256 { result.has(c) == (@has(c) and other.has(c)) } by bits
+  claim result.weight() <= @weight()
+
   combine(self, other, (a, b) => a & b)
 }
 
 pub inline fn Roster.difference(self, other: Roster) -> Roster {
+  claim every c in 0..256 { result.has(c) == (@has(c) and not other.has(c)) } by bits
+  claim result.weight() <= @weight()
+
   combine(self, other, (a, b) => a & ~b)
 }
 
-pub inline fn Roster.is_empty(self) -> Bool { (@words[0] | @words[1] | @words[2] | @words[3]) == 0 }
+pub inline fn Roster.is_empty(self) -> Bool {
+  claim result == every c in 0..256 { not @has(c) } by bits
+
+  (@words[0] | @words[1] | @words[2] | @words[3]) == 0
+}
 
 pub inline fn Roster.meets(self, other: Roster) -> Bool { not @intersection(other).is_empty() }
 
@@ -57,6 +83,9 @@ pub inline fn Roster.count(self) -> Int {
 
 // Returns the member with the lowest number.
 pub inline fn Roster.first(self) -> Character? {
+  claim (result is none) == @is_empty()
+  claim if result is some(lowest) { @has(lowest) } by bits
+
   if @is_empty() { return none }
 
   // Which word it's in can't be predicted, so this takes no branches.
@@ -69,9 +98,15 @@ inline fn lowest_bit(low: u64, high: u64) -> Int {
   low.trailing_zeros() + (low.trailing_zeros() >> 6) * high.trailing_zeros()
 }
 
-pub fn Roster.list(self) -> List<Int> {
-  var members = List<Int>(), left = self
+pub fn Roster.list(self) -> List<Character> {
+  claim every character in 0..256 { result.has(character) == @has(character) }
+  claim terminates
+
+  var members = List<Character>(), left = self
   while left.first() is some(character) {
+    invariant every other in 0..256 { (members.has(other) or left.has(other)) == @has(other) }
+    decreases left.weight()
+
     members.push(character)
     left = left.minus(character)
   }

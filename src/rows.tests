@@ -10,7 +10,7 @@ fn random_row<R: Row>(edit rng: random.Rng, size: Int, limit: Int) -> R {
 fn expect_plain_answers<R: Row>(size: Int, limit: Int, seed: Int, members: [u8], any_floor: Int) {
   var rng = random.new(seed)
   (left, right) = (random_row<R>(edit rng, size, limit), random_row<R>(edit rng, size, limit))
-  candidates = roster.of(members.map(member => member % size))
+  candidates = roster.of(members.map(member => Character(member % size)))
   by_sum = candidates.list().sorted_by(c => -(left.at(c) + right.at(c)))[0]
   expect left.best_sum(right, candidates)
     == Best { character: by_sum, points: left.at(by_sum) + right.at(by_sum) }
