@@ -1,5 +1,8 @@
 // What the caller says about a game, and the tables that the search reads in its place.
-import ./roles { Role, Roles, max_roles }
+part proofs/game
+
+import ./legality { Casting, is_assignable, is_casting }
+import ./roles { Assignments, Role, Roles, has_role, max_roles }
 import ./roster { Character, Roster, max_characters }
 import ./rows { NarrowRow, Row, WideRow }
 import ./values { Values }
@@ -79,9 +82,35 @@ pub type Game {
   // fillers[s] has the characters that can fill some role in the set s.
   pub readonly fillers: [Roster; 256],
   pub readonly values: Table,
+
+  // The roles as the setup gave them.
+  pub readonly listed_roles: ProofOnly<List<List<Int>>>,
+}
+  claim @turns.size <= @listed_roles.size <= max_characters
+  claim every c in 0..256 { @everyone.has(c) == (c < @listed_roles.size) }
+  claim every listed in @listed_roles {
+    every role in listed { 0 <= role < 8 }
+  }
+  claim every c in 0..256 {
+    every role in 0..8 {
+      has_role(@roles[c], role) == (c < @listed_roles.size and @listed_roles[c].has(role))
+    }
+  }
+  claim every open in 0..256 {
+    every c in 0..256 { @fillers[open].has(c) == (@roles[c] & Roles(open) != 0) }
+  }
+
+// Returns the bitset for a team that has picked these characters.
+pub spec fn Game.assignments_of(self, team: [Character]) -> Assignments {
+  last = team.last() else return Assignments.new()
+  @assignments_of(team[..team.size - 1]).joined_by(@roles[last])
 }
 
 pub fn Game.new(setup: Setup) -> Game fails SetupError {
+  claim if succeeds {
+    result.turns == setup.turns and result.listed_roles == setup.roles
+  }
+
   count = setup.roles.size
   if count > max_characters { fail :too_many_characters(count) }
   if setup.turns.size > count { fail :more_turns_than_characters }
@@ -89,13 +118,28 @@ pub fn Game.new(setup: Setup) -> Game fails SetupError {
   var everyone = Roster {}, role_sets = [Roles(0); max_characters], fillers = [Roster {}; 256]
   var roles_in_use: Roles = 0
   for character, listed in setup.roles {
+    invariant every c in 0..256 { everyone.has(c) == (c < character) }
+    invariant every c in 0..character {
+      every role in setup.roles[c] { 0 <= role < 8 }
+    }
+
+    invariant every c in 0..256 {
+      every role in 0..8 {
+        has_role(role_sets[c], role) == (c < character and setup.roles[c].has(role))
+      }
+    }
+
+    invariant every open in 0..256 {
+      every c in 0..256 { fillers[open].has(c) == (role_sets[c] & Roles(open) != 0) }
+    }
+
+    invariant every c in character..256 { role_sets[c] == 0 }
+
     own_roles = role_set(listed)
     everyone = everyone.plus(character)
     role_sets[character] = own_roles
     roles_in_use |= own_roles
-    for open in 0..256 {
-      if own_roles & Roles(open) != 0 { fillers[open] = fillers[open].plus(character) }
-    }
+    add_filler(edit fillers, character, own_roles)
   }
 
   // Such a team would forfeit a pick in every draft, so the turns or the roles must be wrong.
@@ -110,7 +154,14 @@ pub fn Game.new(setup: Setup) -> Game fails SetupError {
     :wide(values_of<WideRow>(setup))
   }
 
-  Game { turns: setup.turns, everyone, roles: role_sets, fillers, values }
+  Game {
+    turns: setup.turns,
+    everyone,
+    roles: role_sets,
+    fillers,
+    values,
+    listed_roles: proof_only(setup.roles),
+  }
 }
 
 // Returns everyone but those whose only role is this character's only role too.
@@ -145,10 +196,40 @@ fn values_of<R: Row>(setup: Setup) -> Values<R> fails SetupError {
   Values.new(beside, value_rows<R>(setup.matchups, setup.roles.size, value => -value))
 }
 
+fn add_filler(edit fillers: [Roster; 256], character: Character, own_roles: Roles) {
+  claim every open in 0..256 {
+    fillers[open]
+      == if own_roles & Roles(open) != 0 {
+        (old fillers)[open].plus(character)
+      } else {
+        (old fillers)[open]
+      }
+  }
+
+  for open in 0..256 {
+    if own_roles & Roles(open) != 0 { fillers[open] = fillers[open].plus(character) }
+  }
+}
+
 fn role_set(listed: [Int]) -> Roles fails SetupError {
+  claim if succeeds {
+    every role in listed { 0 <= role < 8 }
+  }
+
+  claim if succeeds {
+    every role in 0..8 { has_role(result, role) == listed.has(role) }
+  }
+
   var set: Roles = 0
-  for number in listed {
+  for at, number in listed {
+    invariant every role in listed[..at] { 0 <= role < 8 }
+    invariant every role in 0..8 { has_role(set, role) == listed[..at].has(role) }
+
     role = Role.of(number) else fail :unknown_role(number)
+    prove every other in 0..8 {
+      has_role(set | (u8(1) << role), other) == (has_role(set, other) or other == role)
+    } by bits
+
     set |= u8(1) << role
   }
 

@@ -1,5 +1,6 @@
 // Tracks every way in which a team could be given different roles, so that a flexible character
 // never has to be tied to one.
+must only panic explicitly
 
 pub const max_roles = 8
 
@@ -68,8 +69,8 @@ pub inline fn Assignments.open_roles(self) -> Roles {
 
 inline fn ones_if_has(roles: Roles, role: Role) -> u64 { 0 -% u64((roles >> role) & 1) }
 
-spec fn Assignments.can_fill(self, roles: Int) -> Bool {
+pub spec fn Assignments.can_fill(self, roles: Int) -> Bool {
   0 <= roles < 256 and (@words[roles >> 6] >> (roles & 63)) & 1 == 1
 }
 
-spec fn has_role(roles: Int, role: Role) -> Bool { (roles >> role) & 1 == 1 }
+pub spec fn has_role(roles: Int, role: Role) -> Bool { (roles >> role) & 1 == 1 }
