@@ -7,6 +7,7 @@ pub module
 import ./src/advice
 import ./src/board { Board }
 import ./src/game { Game }
+import ./src/legality { has_a_choice, has_assignable_teams, has_no_repeats, is_legal, picks_in }
 import ./src/roster { Character, Roster }
 
 pub type Team = game.Team
@@ -35,14 +36,36 @@ pub MoveError is Shown {
   }
 }
 
-// A turn in which no character may be chosen goes by at once, and is a `none` in the history. So
-// until the draft is over, there is always a legal move.
-pub type Draft { board: Board, history: List<Character?> = [] }
+pub type Draft { board: Board }
+  // No character is picked twice, or picked after a ban.
+  claim has_no_repeats(@board.steps)
+  // Each team's characters can be given different roles.
+  claim has_assignable_teams(@board.game, @board.steps)
+  // Until the draft is over there is a legal move, since a turn that has none goes by at once.
+  claim is_waiting(@board)
+
+spec fn is_waiting(now: Board) -> Bool {
+  now.next_turn() is none or has_a_choice(now.game, now.steps)
+}
+
+// Whether the steps are the earlier ones, then this move, and then any turns that went by.
+spec fn is_one_move_on(steps: [Character?], earlier: [Character?], character: Int) -> Bool {
+  earlier.size < steps.size
+    and steps[..earlier.size] == earlier
+    and steps[earlier.size] == character
+    and every at in earlier.size + 1..steps.size { steps[at] is none }
+}
 
 pub fn Draft.new(setup: Setup) -> Draft fails SetupError {
-  var draft = Draft { board: Board.new(Game.new(setup)) }
-  draft.skip_impossible_turns()
-  draft
+  claim if succeeds {
+    result.board.game.turns == setup.turns
+      and result.board.game.listed_roles == setup.roles
+      and result.board.steps.all(step => step is none)
+  }
+
+  var start = Board.new(Game.new(setup))
+  skip_impossible_turns(edit start)
+  Draft { board: start }
 }
 
 // Returns none once the draft is over.
@@ -50,12 +73,21 @@ pub fn Draft.next_turn(self) -> Turn? { @board.next_turn() }
 
 // Returns the characters that may be chosen in the next turn, in order of their numbers.
 pub fn Draft.legal_choices(self) -> List<Int> {
-  turn = @next_turn() else return []
-  numbers_of(@board.choices(turn))
+  claim every c: Int {
+    result.has(c) == (0 <= c < 256 and is_legal(@board.game, @board.steps, c))
+  }
+
+  numbers_of(@board.choices())
 }
 
 // Returns a team's characters, in order of their numbers.
-pub fn Draft.picks(self, team: Team) -> List<Int> { numbers_of(@board.picked[Int(team)]) }
+pub fn Draft.picks(self, team: Team) -> List<Int> {
+  claim every c: Int {
+    result.has(c) == (0 <= c < 256 and picks_in(@board.game, @board.steps, team).has(c))
+  }
+
+  numbers_of(@board.picked[Int(team)])
+}
 
 // Returns how far ahead a team is: its partnerships, less the other team's, plus its matchups.
 pub fn Draft.lead(self, team: Team) -> Int { board.split_value(@board.value(team)).0 }
@@ -63,6 +95,14 @@ pub fn Draft.lead(self, team: Team) -> Int { board.split_value(@board.value(team
 // Records a captain's move, as in `draft.play(:ban(:red), 12)`. Naming the turn keeps a move from
 // going to the wrong team when the caller has lost its place. A refused move changes nothing.
 pub fn Draft.play(edit self, turn: Turn, character: Int) fails MoveError {
+  // Every legal move is accepted, and no other.
+  claim succeeds
+    == (turn == (old self).next_turn()
+      and 0 <= character < 256
+      and is_legal(@board.game, old @board.steps, character))
+  claim if succeeds { is_one_move_on(@board.steps, old @board.steps, character) }
+  claim identical(@board.game, old @board.game)
+
   // Only an available character can be chosen, and that takes it, and no other, out of the pool.
   claim if succeeds {
     0 <= character < 256 and (old @board.available).has(character)
@@ -79,23 +119,33 @@ pub fn Draft.play(edit self, turn: Turn, character: Int) fails MoveError {
   expected = @next_turn() else fail :draft_over
   if turn != expected { fail :out_of_turn }
   chosen = Character.of(character) else fail :unknown_character
-  if not @board.choices(turn).has(chosen) { fail @why_refused(chosen) }
+  if not @board.choices().has(chosen) { fail @why_refused(chosen) }
 
   @board.make(chosen)
-  @history.push(chosen)
-  @skip_impossible_turns()
+  skip_impossible_turns(edit @board)
 }
 
 // Takes back the last move and returns its character, or returns none if no move has been played.
 pub fn Draft.undo(edit self) -> Int? {
-  if @history.all(step => step is none) { return none }
+  claim (result is none) == (old @board.steps).all(step => step is none)
+  claim if result is none { identical(self, old self) }
+  claim if result is some(character) { is_one_move_on(old @board.steps, @board.steps, character) }
+  claim identical(@board.game, old @board.game)
+
+  if @board.steps.all(step => step is none) { return none }
   loop {
-    if (try @history.pop()) is some(character) {
-      @board.unmake(character)
-      return character
+    invariant @board.steps.is_prefix_of(old @board.steps)
+    invariant every at in @board.steps.size..(old @board.steps).size {
+      (old @board.steps)[at] is none
     }
 
-    @board.unskip()
+    invariant identical(@board.game, old @board.game)
+    decreases @board.steps.size
+
+    if @board.unmake() is some(character) {
+      proof board.fair_play_keeps_the_rules(@board.game, @board.steps)
+      return character
+    }
   }
 }
 
@@ -128,11 +178,22 @@ fn Draft.why_refused(self, character: Character) -> MoveError {
   if @board.available.has(character) { :no_open_role } else { :banned }
 }
 
-fn Draft.skip_impossible_turns(edit self) {
-  while @next_turn() is some(turn) and @board.choices(turn).is_empty() {
-    @board.skip()
-    @history.push(none)
+fn skip_impossible_turns(edit now: Board) {
+  claim is_waiting(now) and has_no_repeats(now.steps) and has_assignable_teams(now.game, now.steps)
+  claim (old now.steps).is_prefix_of(now.steps)
+  claim every at in (old now.steps).size..now.steps.size { now.steps[at] is none }
+  claim identical(now.game, old now.game) and now.available == old now.available
+
+  while now.next_turn() is not none and now.choices().is_empty() {
+    invariant (old now.steps).is_prefix_of(now.steps)
+    invariant every at in (old now.steps).size..now.steps.size { now.steps[at] is none }
+    invariant identical(now.game, old now.game) and now.available == old now.available
+    decreases now.game.turns.size - now.steps.size
+
+    now.skip()
   }
+
+  proof board.fair_play_keeps_the_rules(now.game, now.steps)
 }
 
 fn numbers_of(members: Roster) -> List<Int> { members.list().map(member => Int(member)) }

@@ -76,11 +76,11 @@ fn advise_with<R: Row>(
 
   // A team tends to pick what it gains most from, and to ban what the other team would.
   gains = root.side(if turn is :pick(team) { team } else { turn.team().other() }).gains
-  var order = start.choices(turn).list()
+  var order = start.choices().list()
   order.sort_by(character => -gains.at(character) - table.promise.at(character))
 
   // The first pass is never stopped, so that there is always some advice.
-  var horizon = start.turns_taken + 1, ranking = List<Ranked>()
+  var horizon = start.turns_taken() + 1, ranking = List<Ranked>()
   for precedence, character in order {
     gain = if turn is :pick(_) { gains.at(character) } else { 0 }
     if ranking.size < choice_count or gain > ranking[choice_count - 1].line.gain {
@@ -95,14 +95,14 @@ fn advise_with<R: Row>(
   var searcher =
     Search.new(Rules { game: start.game, values: table }, Meter.new(order.size, max_drafts))
   while next_horizon(start.game.turns, horizon) is some(next)
-      and next - start.turns_taken <= max_turns {
+      and next - start.turns_taken() <= max_turns {
     leaders = ranking.map(ranked => order[ranked.precedence])
     order = leaders + order.filter(character => not leaders.has(character))
     searcher.set_horizon(next)
     ranking = rank(
       edit searcher,
       root,
-      Spot { at: start.turns_taken },
+      Spot { at: start.turns_taken() },
       order,
       choice_count,
       is_time_up,
@@ -118,7 +118,7 @@ fn advise_with<R: Row>(
   Advice {
     turn,
     choices: ranking.map(ranked => choice_of(start, ranked.line, line_end)),
-    turns_searched: line_end - start.turns_taken,
+    turns_searched: line_end - start.turns_taken(),
     drafts_examined: searcher.counter.examined,
   }
 }
@@ -189,7 +189,7 @@ fn admit(edit ranking: List<Ranked>, take entrant: Ranked, count: ChoiceCount) {
 // Plays a line out until `line_end` turns have been taken.
 fn choice_of(start: Board, line: Line, line_end: Size) -> Choice {
   var moves = List<Move>(), available = start.available
-  for index, turn in start.game.turns[start.turns_taken..line_end] {
+  for index, turn in start.game.turns[start.turns_taken()..line_end] {
     // After the last pick, any ban is as good as another.
     step = if index < line.steps.size {
       line.steps[line.steps.size - 1 - index].map(c => Character(c))

@@ -1,5 +1,13 @@
 // A draft in progress, whose score is kept up to date as moves are made and unmade.
+must only panic explicitly
+
+part proofs/board
+
 import ./game { Game, Team, Turn }
+import ./legality {
+  Casting, has_a_choice, has_assignable_teams, has_no_repeats, is_casting, is_legal,
+  is_played_fairly, picks_in,
+}
 import ./roles { Assignments }
 import ./roster { Character, Roster }
 
@@ -8,74 +16,134 @@ import ./roster { Character, Roster }
 pub const forfeit_cost = 1 << 32
 
 pub type Board {
-  pub readonly game: Game,
-  pub readonly turns_taken: Size = 0,
+  pub readonly game: Frozen<Game>,
+
+  // The character that was chosen in each turn so far, or none if the turn went by.
+  pub readonly steps: List<Character?> = [],
   pub readonly available: Roster,
   pub readonly picked: [Roster; 2] = [Roster {}; 2],
   pub readonly assignments: [Assignments; 2] = [Assignments.new(); 2],
   blue_value: Int = 0,
 }
+  claim @steps.size <= @game.turns.size and is_played_fairly(@game, @steps)
+  // The steps decide everything else, however many moves have been made and unmade on the way.
+  claim @available == pool_after(@game, @steps)
+  claim @picked[0] == roster_of(picks_in(@game, @steps, :blue))
+  claim @picked[1] == roster_of(picks_in(@game, @steps, :red))
+  claim @assignments[0] == @game.assignments_of(picks_in(@game, @steps, :blue))
+  claim @assignments[1] == @game.assignments_of(picks_in(@game, @steps, :red))
+  claim @blue_value == blue_value_after(@game, @steps)
 
-pub fn Board.new(take rules: Game) -> Board { Board { available: rules.everyone, game: rules } }
+pub fn Board.new(take rules: Game) -> Board {
+  claim identical(result.game.value, rules) and result.steps.is_empty()
 
-pub fn Board.next_turn(self) -> Turn? { @game.turns.get(@turns_taken) }
+  Board { available: rules.everyone, game: Frozen.of(rules) }
+}
 
-// Returns the characters that could be chosen if this turn came now.
-pub inline fn Board.choices(self, turn: Turn) -> Roster {
-  match turn {
-    :ban(_) => @available
-    :pick(team) => @available.intersection(@game.fillers[@assignments[Int(team)].open_roles()])
+pub fn Board.turns_taken(self) -> Size { @steps.size }
+
+pub fn Board.next_turn(self) -> Turn? { @game.turns.get(@steps.size) }
+
+// Returns the characters that may be chosen in the next turn.
+pub fn Board.choices(self) -> Roster {
+  claim every c in 0..256 { result.has(c) == is_legal(@game, @steps, c) }
+  claim result.is_empty() == not has_a_choice(@game, @steps)
+
+  turn = @next_turn() else return Roster {}
+  :pick(team) = turn else return @available
+  prove every c in 0..256 {
+    @game.fillers[@assignments[Int(team)].open_roles()].has(c)
+      == legality.is_assignable(@game.listed_roles, picks_in(@game, @steps, team) + [c])
+  } by {
+    game.fillers_fit(@game, picks_in(@game, @steps, team), c)
   }
+
+  @available.intersection(@game.fillers[@assignments[Int(team)].open_roles()])
 }
 
 // Returns what the search maximizes for a team: its lead in points, and in picks not forfeited.
-pub fn Board.value(self, team: Team) -> Int { team.signed(@blue_value) }
+pub fn Board.value(self, team: Team) -> Int {
+  claim result
+    == if team is :blue {
+      blue_value_after(@game, @steps)
+    } else {
+      -blue_value_after(@game, @steps)
+    }
+
+  team.signed(@blue_value)
+}
 
 // Splits a value into a lead in points, and how many more picks the other team has forfeited.
 pub fn split_value(value: Int) -> (Int, Int) {
+  require value.abs() <= 1 << 62
+
   forfeits = (value + forfeit_cost / 2).floor_div(forfeit_cost)
   (value - forfeits * forfeit_cost, forfeits)
 }
 
-// Takes the next turn. The character has to be one of its `choices`.
-pub inline fn Board.make(edit self, character: Character) {
-  require @available.has(character)
+// Takes the next turn.
+pub fn Board.make(edit self, character: Character) {
+  proved require is_legal(@game, @steps, character)
+  claim @steps == old @steps + [character]
 
   @available = @available.minus(character)
-  if @game.turns[@turns_taken] is :pick(team) {
-    @blue_value += team.signed(@gain(team, character))
+  if @game.turns[@steps.size] is :pick(team) {
+    gain = @game.gain(character, @picked[Int(team)], @picked[Int(team.other())])
+    @blue_value += team.signed(gain)
     @picked[Int(team)] = @picked[Int(team)].plus(character)
     @assignments[Int(team)] = @assignments[Int(team)].joined_by(@game.roles[character])
   }
 
-  @turns_taken += 1
-}
-
-// Takes back the last turn, in which this character was chosen.
-pub fn Board.unmake(edit self, character: Character) {
-  @turns_taken -= 1
-  @available = @available.plus(character)
-  :pick(team) = @game.turns[@turns_taken] else return
-  @picked[Int(team)] = @picked[Int(team)].minus(character)
-  @blue_value -= team.signed(@gain(team, character))
-  @assignments[Int(team)] = Assignments.new()
-  for member in @picked[Int(team)].list() {
-    @assignments[Int(team)] = @assignments[Int(team)].joined_by(@game.roles[member])
-  }
+  @steps.push(character)
 }
 
 // Lets the next turn go by without a character. If it's a pick, the team forfeits it.
-pub inline fn Board.skip(edit self) {
-  if @game.turns[@turns_taken] is :pick(team) { @blue_value -= team.signed(forfeit_cost) }
-  @turns_taken += 1
+pub fn Board.skip(edit self) {
+  proved require @steps.size < @game.turns.size and not has_a_choice(@game, @steps)
+  claim @steps == old @steps + [none]
+
+  if @game.turns[@steps.size] is :pick(team) { @blue_value -= team.signed(forfeit_cost) }
+  @steps.push(none)
 }
 
-pub fn Board.unskip(edit self) {
-  @turns_taken -= 1
-  if @game.turns[@turns_taken] is :pick(team) { @blue_value += team.signed(forfeit_cost) }
+// Takes back the last turn, and returns its step.
+pub fn Board.unmake(edit self) -> Character? {
+  proved require not @steps.is_empty()
+  claim old @steps == @steps + [result]
+
+  step = @steps.remove(@steps.size - 1)
+  turn = @game.turns[@steps.size]
+  character = step else {
+    if turn is :pick(team) { @blue_value += team.signed(forfeit_cost) }
+    return none
+  }
+
+  proof undoes_itself(pool_after(@game, @steps), character)
+  @available = @available.plus(character)
+  if turn is :pick(team) {
+    proof picks_are_steps(@game, @steps, team)
+    proof undoes_itself(roster_of(picks_in(@game, @steps, team)), character)
+    @picked[Int(team)] = @picked[Int(team)].minus(character)
+    gain = @game.gain(character, @picked[Int(team)], @picked[Int(team.other())])
+    @blue_value -= team.signed(gain)
+    @assignments[Int(team)] = assignments_after(@game, @steps, team)
+  }
+
+  character
 }
 
-// Returns how much further ahead a team would get by picking a character.
-fn Board.gain(self, team: Team, character: Character) -> Int {
-  @game.gain(character, @picked[Int(team)], @picked[Int(team.other())])
+fn assignments_after(rules: Game, steps: [Character?], team: Team) -> Assignments {
+  proved require steps.size <= rules.turns.size
+  claim result == rules.assignments_of(picks_in(rules, steps, team))
+
+  var assignments = Assignments.new()
+  for at, step in steps {
+    invariant assignments == rules.assignments_of(picks_in(rules, steps[..at], team))
+
+    if step is some(pick) and rules.turns[at] == :pick(team) {
+      assignments = assignments.joined_by(rules.roles[pick])
+    }
+  }
+
+  assignments
 }

@@ -74,6 +74,13 @@ pub inline fn Turn.team(self) -> Team {
 
 pub type Table = narrow(Values<NarrowRow>) | wide(Values<WideRow>)
 
+spec fn Table.size(self) -> Int {
+  match self {
+    :narrow(table) => table.beside.size
+    :wide(table) => table.beside.size
+  }
+}
+
 pub type Game {
   pub readonly turns: List<Turn>,
   pub readonly everyone: Roster,
@@ -87,6 +94,7 @@ pub type Game {
   pub readonly listed_roles: ProofOnly<List<List<Int>>>,
 }
   claim @turns.size <= @listed_roles.size <= max_characters
+  claim @values.size() == @listed_roles.size
   claim every c in 0..256 { @everyone.has(c) == (c < @listed_roles.size) }
   claim every listed in @listed_roles {
     every role in listed { 0 <= role < 8 }
@@ -148,7 +156,7 @@ pub fn Game.new(setup: Setup) -> Game fails SetupError {
     if pick_count > roles_in_use.count_ones() { fail :more_picks_than_roles(team) }
   }
 
-  values: Table = if fits_narrow_rows(setup) {
+  table: Table = if fits_narrow_rows(setup) {
     :narrow(values_of<NarrowRow>(setup))
   } else {
     :wide(values_of<WideRow>(setup))
@@ -159,7 +167,7 @@ pub fn Game.new(setup: Setup) -> Game fails SetupError {
     everyone,
     roles: role_sets,
     fillers,
-    values,
+    values: table,
     listed_roles: proof_only(setup.roles),
   }
 }
@@ -177,6 +185,10 @@ pub inline fn Game.can_ban_outside(self, needed: Roster, turns_taken: Int) -> Bo
 
 // Returns what a character is worth beside these partners and against these opponents.
 pub fn Game.gain(self, character: Character, partners: Roster, opponents: Roster) -> Int {
+  proved require character < @listed_roles.size
+  claim never panics
+  claim result.abs() <= values.max_gain
+
   match @values {
     :narrow(table) => table.gain(character, partners, opponents)
     :wide(table) => table.gain(character, partners, opponents)
@@ -192,6 +204,9 @@ fn fits_narrow_rows(setup: Setup) -> Bool {
 }
 
 fn values_of<R: Row>(setup: Setup) -> Values<R> fails SetupError {
+  proved require setup.roles.size <= R.size()
+  claim if succeeds { result.beside.size == setup.roles.size }
+
   beside = value_rows<R>(setup.partnerships, setup.roles.size, value => value)
   Values.new(beside, value_rows<R>(setup.matchups, setup.roles.size, value => -value))
 }
@@ -240,7 +255,9 @@ fn role_set(listed: [Int]) -> Roles fails SetupError {
 // its first character, and `for_second` turns that into its worth to the second.
 fn value_rows<R: Row>(pairs: [Pair], count: Size, for_second: fn(Int) -> Int) -> List<R>
     fails SetupError {
-  var values = List.filled(count, R.zeros()), given = List.filled(count, Roster {})
+  claim if succeeds { result.size == count }
+
+  var table = List.filled(count, R.zeros()), given = List.filled(count, Roster {})
   for pair in pairs {
     Pair { first, second, value } = pair
     if not (0 <= first < count and 0 <= second < count) { fail :unknown_character(pair) }
@@ -248,15 +265,15 @@ fn value_rows<R: Row>(pairs: [Pair], count: Size, for_second: fn(Int) -> Int) ->
 
     // A whole matrix is accepted, with each pair twice and zeros on its diagonal.
     if first == second and value != 0 { fail :paired_with_itself(pair) }
-    if given[first].has(second) and values[second].at(first) != value {
+    if given[first].has(second) and table[second].at(first) != value {
       fail :conflicting_value(pair)
     }
 
-    values[second].set(first, value)
-    values[first].set(second, for_second(value))
+    table[second].set(first, value)
+    table[first].set(second, for_second(value))
     given[first] = given[first].plus(second)
     given[second] = given[second].plus(first)
   }
 
-  values
+  table
 }

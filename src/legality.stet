@@ -1,5 +1,7 @@
 // The rules of a draft, in the caller's terms. Only claims use these, and they mustn't call any of
-// the code that they judge. `roles[c]` lists the roles that character c can fill.
+// the code that they judge. Of a Game, they read only the turns and the roles that the setup
+// listed.
+import ./game { Game, Team }
 import ./roster { Character }
 
 // A role for each member of a team.
@@ -16,4 +18,52 @@ pub spec fn is_casting(roles: [List<Int>], team: [Character], casting: Casting) 
 
 pub spec fn is_assignable(roles: [List<Int>], team: [Character]) -> Bool {
   any casting: Casting { is_casting(roles, team, casting) }
+}
+
+// A draft is a list of steps, one for each turn. A step is none if the turn went by with no choice.
+pub spec fn picks_in(game: Game, steps: [Character?], team: Team) -> [Character] {
+  step = steps.last() else return []
+  earlier = picks_in(game, steps[..steps.size - 1], team)
+  if step is some(character) and game.turns.get(steps.size - 1) == :pick(team) {
+    earlier + [character]
+  } else {
+    earlier
+  }
+}
+
+// Whether the character may be chosen in the turn after these steps.
+pub spec fn is_legal(game: Game, steps: [Character?], character: Character) -> Bool {
+  steps.size < game.turns.size
+    and character < game.listed_roles.size
+    and not steps.has(character)
+    and if game.turns[steps.size] is :pick(team) {
+      is_assignable(game.listed_roles, picks_in(game, steps, team) + [character])
+    }
+}
+
+pub spec fn has_a_choice(game: Game, steps: [Character?]) -> Bool {
+  any character in 0..256 { is_legal(game, steps, character) }
+}
+
+// Each step was legal when it was taken, and no turn went by that had a choice.
+pub spec fn is_played_fairly(game: Game, steps: [Character?]) -> Bool {
+  step = steps.last() else return true
+  earlier = steps[..steps.size - 1]
+  is_played_fairly(game, earlier) and match step {
+    some(character) => is_legal(game, earlier, character)
+    none => not has_a_choice(game, earlier)
+  }
+}
+
+// No character is picked twice, picked after a ban, or banned once it's gone.
+pub spec fn has_no_repeats(steps: [Character?]) -> Bool {
+  every j in 0..steps.size {
+    every i in 0..j { steps[j] is none or steps[i] != steps[j] }
+  }
+}
+
+pub spec fn has_assignable_teams(game: Game, steps: [Character?]) -> Bool {
+  every team: Team {
+    is_assignable(game.listed_roles, picks_in(game, steps, team))
+  }
 }

@@ -6,6 +6,8 @@ import ./roster { Character, Roster, max_characters }
 pub data Best { character: Character, points: Int }
 
 pub trait Row: Plain {
+  // How many characters a row has room for.
+  size() -> Size uses nothing
   zeros() -> Self uses nothing
   at(self, character: Character) -> Int uses nothing
   set(edit self, character: Character, points: Int) uses nothing
@@ -30,6 +32,7 @@ type NarrowPoints = i16 where -max_narrow_points <= it <= max_narrow_points
 pub type NarrowRow { points: [NarrowPoints; narrow_size] }
 
 pub NarrowRow is Row {
+  inline fn size() -> Size { narrow_size }
   inline fn zeros() -> NarrowRow { NarrowRow { points: [0; narrow_size] } }
   inline fn at(self, character: Character) -> Int { @points[character] }
 
@@ -67,6 +70,7 @@ type WidePoints = i32 where -max_points <= it <= max_points
 pub type WideRow { points: [WidePoints; max_characters] }
 
 pub WideRow is Row {
+  inline fn size() -> Size { max_characters }
   inline fn zeros() -> WideRow { WideRow { points: [0; max_characters] } }
   inline fn at(self, character: Character) -> Int { @points[character] }
 

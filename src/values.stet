@@ -2,6 +2,9 @@
 import ./roster { Character, Roster }
 import ./rows { Row }
 
+// No pick gains more than this, or loses more.
+pub const max_gain = 2 * roster.max_characters * rows.max_points
+
 pub type Values<R: Row> {
   // Once c is picked, beside[c][d] is what that adds to picking d for the same team, and
   // against[c][d] is what it adds to picking d for the other.
@@ -22,8 +25,12 @@ pub type Values<R: Row> {
   // The negative of `promise`.
   pub readonly weakness: R,
 }
+  claim @beside.size == @against.size <= R.size()
 
 pub fn Values.new(take beside: List<R>, take against: List<R>) -> Values<R> {
+  proved require beside.size == against.size <= R.size()
+  claim result.beside == beside and result.against == against
+
   var pair_share = R.zeros(), trio_share = R.zeros(), promise = R.zeros(), weakness = R.zeros()
   best_partners = beside.map(row => row.best(roster.anyone))
   best_of_all = best_partners.map(best => best.points).max() else 0
@@ -50,8 +57,19 @@ pub inline fn Values.effect(self, pick: Character, is_own: Bool) -> read R {
 
 // Returns what a character is worth beside these partners and against these opponents.
 pub fn Values.gain(self, character: Character, partners: Roster, opponents: Roster) -> Int {
-  partners.list().sum(partner => @beside[partner].at(character))
-    + opponents.list().sum(opponent => @against[opponent].at(character))
+  proved require character < @beside.size
+  claim never panics
+  claim result.abs() <= max_gain
+
+  var total = 0
+  for other in 0..@beside.size {
+    invariant total.abs() <= 2 * other * rows.max_points
+
+    if partners.has(other) { total += @beside[other].at(character) }
+    if opponents.has(other) { total += @against[other].at(character) }
+  }
+
+  total
 }
 
 // Returns `gain` for every character.

@@ -1,0 +1,65 @@
+// What a board's fields are, given its steps.
+part of board
+
+pub spec fn pool_after(game: Game, steps: [Character?]) -> Roster {
+  claim every c in 0..256 {
+    result.has(c) == (c < game.listed_roles.size and not steps.has(c))
+  }
+
+  step = steps.last() else return game.everyone
+  earlier = pool_after(game, steps[..steps.size - 1])
+  if step is some(character) { earlier.minus(character) } else { earlier }
+}
+
+pub spec fn roster_of(picks: [Character]) -> Roster {
+  claim every c in 0..256 { result.has(c) == picks.has(c) }
+
+  last = picks.last() else return Roster {}
+  roster_of(picks[..picks.size - 1]).plus(last)
+}
+
+pub spec fn seen_by(team: Team, value: Int) -> Int {
+  if team is :blue { value } else { -value }
+}
+
+pub spec fn blue_value_after(game: Game, steps: [Character?]) -> Int {
+  claim -steps.size * forfeit_cost <= result <= steps.size * forfeit_cost
+
+  step = steps.last() else return 0
+  earlier = steps[..steps.size - 1]
+  before = blue_value_after(game, earlier)
+  some(:pick(team)) = game.turns.get(earlier.size) else return before
+  character = step else return before - seen_by(team, forfeit_cost)
+  if character >= game.listed_roles.size { return before }
+  partners = roster_of(picks_in(game, earlier, team))
+  opponents = roster_of(picks_in(game, earlier, team.other()))
+  before + seen_by(team, game.gain(character, partners, opponents))
+}
+
+proof fn picks_are_steps(game: Game, steps: [Character?], team: Team) {
+  claim every pick in picks_in(game, steps, team) { steps.has(pick) }
+
+  if steps.size > 0 { picks_are_steps(game, steps[..steps.size - 1], team) }
+}
+
+pub proof fn fair_play_keeps_the_rules(game: Game, steps: [Character?]) {
+  require is_played_fairly(game, steps)
+  claim has_no_repeats(steps)
+  claim has_assignable_teams(game, steps)
+
+  if steps.size > 0 {
+    fair_play_keeps_the_rules(game, steps[..steps.size - 1])
+  } else {
+    prove is_casting(game.listed_roles, [], Casting { roles: [] })
+  }
+}
+
+proof fn undoes_itself(members: Roster, character: Character) {
+  claim if members.has(character) { members.minus(character).plus(character) == members } by {
+    cases character
+  }
+
+  claim if not members.has(character) { members.plus(character).minus(character) == members } by {
+    cases character
+  }
+}
