@@ -8,6 +8,7 @@ import ./src/advice
 import ./src/board { Board }
 import ./src/game { Game }
 import ./src/legality { has_a_choice, has_assignable_teams, has_no_repeats, is_legal, picks_in }
+import ./src/ranking
 import ./src/roster { Character, Roster }
 
 pub type Team = game.Team
@@ -17,7 +18,7 @@ pub type Setup = game.Setup
 pub type SetupError = game.SetupError
 pub type Advice = advice.Advice
 pub type Choice = advice.Choice
-pub type ChoiceCount = advice.ChoiceCount
+pub type ChoiceCount = ranking.ChoiceCount
 pub type Move = advice.Move
 pub type Score = advice.Score
 
@@ -159,7 +160,11 @@ pub fn Draft.advise(
   choice_count: ChoiceCount = 5,
   max_turns: Int = Int.max_value(),
 ) -> Advice? {
-  advice.advise(@board, advice.Limits { choice_count, max_drafts, max_turns }, () => false)
+  claim (result is none) == (@next_turn() is none)
+  claim if result is some(given) { advice.is_honest(@board, given) }
+  claim if result is some(given) { advice.keeps_within(@board, given, max_turns) }
+
+  advice.advise(@board, ranking.Limits { choice_count, max_drafts, max_turns }, () => false)
 }
 
 // Is like `advise`, but searches until the draft's end is reached or `is_time_up` returns true.
@@ -169,7 +174,10 @@ pub fn Draft.advise_until(
   is_time_up: fn() -> Bool,
   choice_count: ChoiceCount = 5,
 ) -> Advice? {
-  advice.advise(@board, advice.Limits { choice_count }, is_time_up)
+  claim (result is none) == (@next_turn() is none)
+  claim if result is some(given) { advice.is_honest(@board, given) }
+
+  advice.advise(@board, ranking.Limits { choice_count }, is_time_up)
 }
 
 fn Draft.why_refused(self, character: Character) -> MoveError {

@@ -1,15 +1,14 @@
-// Ranks the choices for the next turn, looking one pick further ahead in each pass until the draft
-// ends or the search is stopped. Only a finished pass is ever reported.
-import ./board { Board }
-import ./game { Team, Turn }
-import ./meter { Meter, Stopped }
-import ./position { Position, Rules }
-import ./roster { Character, Roster }
-import ./rows { Row }
-import ./values { Values }
-import ./search { Bounds, Line, Search, Spot }
+// Turns the search's rankings into advice. The search only proposes: each of its lines is played
+// out on a real board, which decides what's legal, what the score is and whether the draft has
+// ended.
+must only panic explicitly
 
-pub type ChoiceCount = Int where it >= 1
+import ./board { Board, blue_value_after, forfeit_cost, seen_by }
+import ./game { Game, Turn }
+import ./legality { has_a_choice, has_assignable_teams, has_no_repeats, is_legal, is_played_fairly }
+import ./ranking { Limits, Pass }
+import ./roster { Character }
+import ./search { Line }
 
 // How far ahead the advised team will be, if both captains play their best. An exact score is for
 // the finished draft, and an estimate counts only the picks that the search looked ahead to.
@@ -46,164 +45,194 @@ pub fn Score.points(self) -> Int {
   }
 }
 
-pub data Limits {
-  choice_count: ChoiceCount,
-  max_drafts: Int = Int.max_value(),
-  max_turns: Int = Int.max_value(),
+// The moves in the steps from `from` on.
+spec fn moves_in(rules: Game, steps: [Character?], from: Int) -> [Move] {
+  if steps.size <= from { return [] }
+  step = steps.last() else return []
+  earlier = moves_in(rules, steps[..steps.size - 1], from)
+  turn = rules.turns.get(steps.size - 1) else return earlier
+  if step is some(character) { earlier + [Move { turn, character }] } else { earlier }
 }
 
-// `precedence` is the choice's place in the order that settles ties.
-type Ranked { precedence: Size, line: Line }
+// Whether the choice and its replies are these steps' continuation of the draft, by the rules, and
+// they lead to its score.
+spec fn is_told_by(start: Board, choice: Choice, steps: [Character?]) -> Bool {
+  at = start.steps.size
+  at < steps.size <= start.game.turns.size
+    and steps[..at] == start.steps
+    and steps[at] == choice.character
+    and moves_in(start.game, steps, at + 1) == choice.replies
+    and is_played_fairly(start.game, steps)
+    and has_no_repeats(steps)
+    and has_assignable_teams(start.game, steps)
+    and choice.score.points() + choice.forfeit_lead * forfeit_cost
+      == seen_by(start.game.turns[at].team(), blue_value_after(start.game, steps))
+    and -forfeit_cost / 2 <= choice.score.points() < forfeit_cost / 2
+}
 
-// Returns none if the draft is over. Otherwise its next turn must have a legal choice.
+// Whether a choice can be played as it says, until `end` turns have been taken.
+pub spec fn plays_out(start: Board, choice: Choice, end: Int) -> Bool {
+  opaque
+
+  any steps: List<Character?> { steps.size == end and is_told_by(start, choice, steps) }
+}
+
+// All that a captain is promised, apart from the choices being the best ones.
+pub spec fn is_honest(start: Board, advice: Advice) -> Bool {
+  end = start.steps.size + advice.turns_searched
+  advice.turn == start.next_turn()
+    and advice.choices.size >= 1
+    and every choice in advice.choices { is_honest_choice(start, choice, end) }
+}
+
+spec fn is_honest_choice(start: Board, choice: Choice, end: Int) -> Bool {
+  0 <= choice.character < 256
+    and is_legal(start.game, start.steps, choice.character)
+    and plays_out(start, choice, end)
+    and (choice.score is :exact(_)) == (end == start.game.turns.size)
+}
+
+// Whether it counts no pick, after the next turn, that's more than `max_turns` turns away.
+pub spec fn keeps_within(start: Board, advice: Advice, max_turns: Int) -> Bool {
+  every ahead in 1..advice.turns_searched {
+    ahead < max_turns or start.game.turns.get(start.steps.size + ahead) is some(:ban(_))
+  }
+}
+
+// Returns none if the draft is over.
 pub fn advise(start: Board, limits: Limits, is_time_up: fn() -> Bool) -> Advice? {
-  turn = try start.next_turn()
-  match start.game.values {
-    :narrow(table) => advise_with(start, table, turn, limits, is_time_up)
-    :wide(table) => advise_with(start, table, turn, limits, is_time_up)
+  proved require start.next_turn() is none or has_a_choice(start.game, start.steps)
+  claim (result is none) == (start.next_turn() is none)
+  claim if result is some(advice) {
+    is_honest(start, advice) and keeps_within(start, advice, limits.max_turns)
   }
+
+  if start.next_turn() is none { return none }
+  advice_from(start, ranking.rank_choices(start, limits, is_time_up))
 }
 
-fn advise_with<R: Row>(
-  start: Board,
-  table: Values<R>,
-  turn: Turn,
-  limits: Limits,
-  is_time_up: fn() -> Bool,
-) -> Advice {
-  Limits { choice_count, max_drafts, max_turns } = limits
-  root = Position.of(start, table)
-
-  // A team tends to pick what it gains most from, and to ban what the other team would.
-  gains = root.side(if turn is :pick(team) { team } else { turn.team().other() }).gains
-  var order = start.choices().list()
-  order.sort_by(character => -gains.at(character) - table.promise.at(character))
-
-  // The first pass is never stopped, so that there is always some advice.
-  var horizon = start.turns_taken() + 1, ranking = List<Ranked>()
-  for precedence, character in order {
-    gain = if turn is :pick(_) { gains.at(character) } else { 0 }
-    if ranking.size < choice_count or gain > ranking[choice_count - 1].line.gain {
-      admit(
-        edit ranking,
-        Ranked { precedence, line: Line { gain, steps: [u8(character)] } },
-        choice_count,
-      )
-    }
-  }
-
-  var searcher =
-    Search.new(Rules { game: start.game, values: table }, Meter.new(order.size, max_drafts))
-  while next_horizon(start.game.turns, horizon) is some(next)
-      and next - start.turns_taken() <= max_turns {
-    leaders = ranking.map(ranked => order[ranked.precedence])
-    order = leaders + order.filter(character => not leaders.has(character))
-    searcher.set_horizon(next)
-    ranking = rank(
-      edit searcher,
-      root,
-      Spot { at: start.turns_taken() },
-      order,
-      choice_count,
-      is_time_up,
-    ) catch _ {
-      break
+// Reports the deepest pass whose lines all play out. Only a bug in the search could spoil one, and
+// a captain who's on the clock is better served by a shallower pass than by a panic.
+fn advice_from(start: Board, found: ranking.Passes) -> Advice {
+  proved require found.are_for(start)
+  claim is_honest(start, result)
+  claim result.turns_searched + start.steps.size == line_end(start.game, start.steps.size + 1)
+    or any pass in found.deeper {
+      result.turns_searched + start.steps.size == line_end(start.game, pass.horizon)
     }
 
-    horizon = next
+  turn = start.game.turns[start.turns_taken()]
+  for pass in reverse found.deeper {
+    choices = checked_choices(start, pass) else continue
+    turns_searched = line_end(start.game, pass.horizon) - start.turns_taken()
+    return Advice { turn, choices, turns_searched, drafts_examined: found.examined }
   }
 
-  is_exact = next_horizon(start.game.turns, horizon) is none
-  line_end = if is_exact { start.game.turns.size } else { horizon }
   Advice {
     turn,
-    choices: ranking.map(ranked => choice_of(start, ranked.line, line_end)),
-    turns_searched: line_end - start.turns_taken(),
-    drafts_examined: searcher.counter.examined,
+    choices: found.first.map(character => unanswered_choice(start, character)),
+    turns_searched: line_end(start.game, start.turns_taken() + 1) - start.turns_taken(),
+    drafts_examined: found.examined,
   }
 }
 
-// Returns the horizon that takes in one more pick. Bans after the last pick can't change a score.
-fn next_horizon(turns: [Turn], horizon: Size) -> Size? {
-  horizon + (try turns[horizon..].find_where(turn => turn is :pick(_))) + 1
+// Bans after the last pick can't change a score, so a search that gets that far has seen the end.
+fn line_end(rules: Game, horizon: Size) -> Size {
+  require horizon <= rules.turns.size
+  claim horizon <= result <= rules.turns.size
+  claim every at in horizon..result { rules.turns[at] is :ban(_) }
+
+  if rules.turns[horizon..].all(turn => turn is :ban(_)) { rules.turns.size } else { horizon }
 }
 
-// Returns the best few choices with their true values. The rest only have to be shown no better.
-fn rank<R: Row>(
-  edit searcher: Search<R>,
-  root: Position<R>,
-  now: Spot,
-  order: [Character],
-  count: ChoiceCount,
-  is_time_up: fn() -> Bool,
-) -> List<Ranked> fails Stopped {
-  is_ban = searcher.is_ban(now)
+fn checked_choices(start: Board, pass: Pass) -> List<Choice>? {
+  proved require start.steps.size < pass.horizon <= start.game.turns.size
+  proved require has_a_choice(start.game, start.steps)
+  claim if result is some(choices) {
+    choices.size == pass.lines.size and every choice in choices {
+      is_honest_choice(start, choice, line_end(start.game, pass.horizon))
+    }
+  }
 
-  // `partners` has every choice but those that have been shown to fall short.
-  var ranking = List<Ranked>(), partners = roster.of(order)
-  for precedence, character in order.first_items(count) {
-    // Most bans change nothing, so they have the same value as the last.
-    known = if is_ban and ranking.last() is some(last) {
-      searcher.compare(root, now, character, last.line.gain, is_time_up)
-    } else {
-      Bounds {}
+  var choices = List<Choice>()
+  for at, line in pass.lines {
+    invariant choices.size == at
+    invariant every choice in choices {
+      is_honest_choice(start, choice, line_end(start.game, pass.horizon))
     }
 
-    line = searcher.line_after(root, now, character, known, partners, is_time_up)
-    admit(edit ranking, Ranked { precedence, line }, count)
+    choices.push(choice_of(start, try board_after(start, line, pass.horizon)))
   }
 
-  var contenders = roster.of(order[ranking.size..]), may_be_tied = true
-  while not contenders.is_empty() {
-    // A choice that comes earlier in the order only has to tie. Bans often do, and then the
-    // earliest is the one that's wanted.
-    last = ranking[count - 1]
-    earlier = order[..last.precedence].filter(character => contenders.has(character))
-    need = last.line.gain + Int(earlier.is_empty())
-    group =
-      roster.of(if may_be_tied { earlier.first_items(1) } else { earlier[..] }).or_else(contenders)
-    var left = copy group
-    found = searcher.find_choice(root, now, need, edit left, partners.difference(group), is_time_up)
-    partners = partners.difference(group.difference(left))
-    contenders = contenders.intersection(partners)
-    may_be_tied = found is not none
-
-    (character, low) = found else continue
-    contenders = contenders.minus(character)
-    precedence = order.find(character) else panic("every choice is in the order")
-    line = searcher.line_after(root, now, character, Bounds { low }, partners, is_time_up)
-    admit(edit ranking, Ranked { precedence, line }, count)
-  }
-
-  ranking
+  choices
 }
 
-fn admit(edit ranking: List<Ranked>, take entrant: Ranked, count: ChoiceCount) {
-  place = ranking.partition_point(
-    ranked => (-ranked.line.gain, ranked.precedence) < (-entrant.line.gain, entrant.precedence)
-  )
-  ranking.insert(place, entrant)
-  ranking.truncate(count)
-}
+// Returns none unless the line is legal, reaches the horizon and gains what it says.
+fn board_after(start: Board, line: Line, horizon: Size) -> Board? {
+  proved require start.steps.size < horizon <= start.game.turns.size
+  claim if result is some(end) { end.follows(start) and end.steps.size == horizon }
 
-// Plays a line out until `line_end` turns have been taken.
-fn choice_of(start: Board, line: Line, line_end: Size) -> Choice {
-  var moves = List<Move>(), available = start.available
-  for index, turn in start.game.turns[start.turns_taken()..line_end] {
-    // After the last pick, any ban is as good as another.
-    step = if index < line.steps.size {
-      line.steps[line.steps.size - 1 - index].map(c => Character(c))
-    } else {
-      available.first()
+  if line.steps.size != horizon - start.turns_taken() { return none }
+  var end = copy start
+  for at, step in reverse line.steps {
+    invariant end.follows(start) and end.steps.size == horizon - at
+
+    match step {
+      some(character) if end.choices().has(character) => end.make(character)
+      none if end.choices().is_empty() => end.skip()
+      else => return none
     }
-
-    character = step else continue
-    available = available.minus(character)
-    moves.push(Move { turn, character })
   }
 
-  own = moves.remove(0)
-  (points, forfeit_lead) = board.split_value(start.value(own.turn.team()) + line.gain)
-  score: Score = if line_end == start.game.turns.size { :exact(points) } else { :estimate(points) }
-  Choice { character: own.character, score, forfeit_lead, replies: moves }
+  team = start.game.turns[start.turns_taken()].team()
+  if end.value(team) - start.value(team) == line.gain { end } else { none }
+}
+
+fn unanswered_choice(start: Board, character: Character) -> Choice {
+  proved require is_legal(start.game, start.steps, character)
+  claim is_honest_choice(start, result, line_end(start.game, start.steps.size + 1))
+
+  var end = copy start
+  end.make(character)
+  choice_of(start, end)
+}
+
+// Tells the moves that lead from one board to a later one.
+fn choice_of(start: Board, take horizon: Board) -> Choice {
+  proved require horizon.follows(start) and start.steps.size < horizon.steps.size
+  proved require has_a_choice(start.game, start.steps)
+  claim is_honest_choice(start, result, line_end(start.game, (old horizon).steps.size))
+
+  // After the last pick, any ban is as good as another.
+  var end = horizon
+  last = line_end(start.game, end.turns_taken())
+  for at in end.turns_taken()..last {
+    invariant end.follows(start) and end.steps.size == at
+
+    if end.choices().first() is some(character) { end.make(character) } else { end.skip() }
+  }
+
+  at = start.turns_taken()
+  proof board.fair_play_keeps_the_rules(end.game, end.steps)
+  proof board.fair_play_starts_fairly(end.game, end.steps, at + 1)
+  character = end.steps[at] else never
+  (points, forfeit_lead) = board.split_value(end.value(start.game.turns[at].team()))
+  score: Score = if end.next_turn() is none { :exact(points) } else { :estimate(points) }
+  choice = Choice { character, score, forfeit_lead, replies: moves_after(end, at + 1) }
+  prove is_told_by(start, choice, end.steps)
+  choice
+}
+
+fn moves_after(end: Board, from: Size) -> List<Move> {
+  proved require from <= end.steps.size
+  claim result == moves_in(end.game, end.steps, from)
+
+  var moves = List<Move>()
+  for at in from..end.steps.size {
+    invariant moves == moves_in(end.game, end.steps[..at], from)
+
+    if end.steps[at] is some(character) { moves.push(Move { turn: end.game.turns[at], character }) }
+  }
+
+  moves
 }

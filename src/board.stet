@@ -40,6 +40,11 @@ pub fn Board.new(take rules: Game) -> Board {
   Board { available: rules.everyone, game: Frozen.of(rules) }
 }
 
+// Whether this is the same draft as an earlier board, with any number of turns more.
+pub spec fn Board.follows(self, earlier: Board) -> Bool {
+  identical(@game, earlier.game) and earlier.steps.is_prefix_of(@steps)
+}
+
 pub fn Board.turns_taken(self) -> Size { @steps.size }
 
 pub fn Board.next_turn(self) -> Turn? { @game.turns.get(@steps.size) }
@@ -63,12 +68,7 @@ pub fn Board.choices(self) -> Roster {
 
 // Returns what the search maximizes for a team: its lead in points, and in picks not forfeited.
 pub fn Board.value(self, team: Team) -> Int {
-  claim result
-    == if team is :blue {
-      blue_value_after(@game, @steps)
-    } else {
-      -blue_value_after(@game, @steps)
-    }
+  claim result == seen_by(team, blue_value_after(@game, @steps))
 
   team.signed(@blue_value)
 }

@@ -80,6 +80,7 @@ test "the advice is that of trying every draft, when bans come first" (seed: Int
   for _ in 0..2 + rng.below(2) { setup.turns.insert(0, :ban(Team.all[rng.below(2)])) }
   choice_count = 1 + rng.below(8)
   advice = Draft.new(setup).advise(Int.max_value(), choice_count) else panic("no advice")
+  expect advice.turns_searched == setup.turns.size
   expect_honest_lines(Model { setup }, advice)
   expect_best_choices(Model { setup }, advice, choice_count)
 }
@@ -89,6 +90,7 @@ test "the advice is that of trying every draft, when characters run out" (seed: 
   for choice_count in 1..=6 {
     setup = games.cramped_setup(edit rng)
     advice = Draft.new(setup).advise(Int.max_value(), choice_count) else panic("no advice")
+    expect advice.turns_searched == setup.turns.size
     expect_honest_lines(Model { setup }, advice)
     expect_best_choices(Model { setup }, advice, choice_count)
   }
@@ -96,6 +98,7 @@ test "the advice is that of trying every draft, when characters run out" (seed: 
 
 fn expect_textbook_advice(draft: Draft, plain: Model, choice_count: Size) {
   advice = draft.advise(Int.max_value(), choice_count) else return
+  expect plain.steps.size + advice.turns_searched == plain.setup.turns.size
   expect_honest_lines(plain, advice)
   expect advice.choices.map(
     choice => (choice.character, choice.forfeit_lead, choice.score.points())
@@ -135,6 +138,7 @@ test "an exact score stays the same as a large draft is played out" (seed: Int) 
   var promised: (Int, Int)? = none
   while draft.advise(Int.max_value(), 256) is some(advice) {
     standings = standings_for(:blue, advice)
+    expect advice.choices[0].score is :exact(_)
     expect promised is none or promised == standings[0]
     expect draft.advise(Int.max_value(), 2) is some(top)
       and standings_for(:blue, top) == standings.first_items(2)

@@ -54,6 +54,15 @@ pub proof fn fair_play_keeps_the_rules(game: Game, steps: [Character?]) {
   }
 }
 
+pub proof fn fair_play_starts_fairly(game: Game, steps: [Character?], count: Int) {
+  require is_played_fairly(game, steps) and 0 <= count <= steps.size
+  claim is_played_fairly(game, steps[..count])
+
+  if count < steps.size {
+    fair_play_starts_fairly(game, steps[..steps.size - 1], count)
+  }
+}
+
 proof fn undoes_itself(members: Roster, character: Character) {
   claim if members.has(character) { members.minus(character).plus(character) == members } by {
     cases character

@@ -1,0 +1,184 @@
+// Ranks the choices for the next turn, looking one pick further ahead in each pass until the draft
+// ends or the search is stopped. Only a finished pass is kept.
+import ./board { Board }
+import ./game { Team, Turn }
+import ./legality { has_a_choice, is_legal }
+import ./meter { Meter, Stopped }
+import ./position { Position, Rules }
+import ./roster { Character, Roster }
+import ./rows { Row }
+import ./values { Values }
+import ./search { Bounds, Line, Search, Spot }
+
+pub type ChoiceCount = Int where it >= 1
+
+pub data Limits {
+  choice_count: ChoiceCount,
+  max_drafts: Int = Int.max_value(),
+  max_turns: Int = Int.max_value(),
+}
+
+// `precedence` is the choice's place in the order that settles ties.
+type Ranked { precedence: Size, line: Line }
+
+// The best lines, in order, when a draft is scored once `horizon` turns have been taken.
+pub data Pass { horizon: Size, lines: List<Line> }
+
+// `first` has the best choices by what they gain at once.
+pub data Passes { first: List<Character>, deeper: List<Pass>, examined: Int }
+
+pub spec fn Passes.are_for(self, start: Board) -> Bool {
+  @first.size >= 1
+    and (every character in @first { is_legal(start.game, start.steps, character) })
+    and every pass in @deeper {
+      pass.lines.size >= 1 and start.steps.size < pass.horizon <= start.game.turns.size
+    }
+}
+
+pub fn rank_choices(start: Board, limits: Limits, is_time_up: fn() -> Bool) -> Passes {
+  proved require has_a_choice(start.game, start.steps)
+  claim result.are_for(start)
+  claim every pass in result.deeper { pass.horizon - start.steps.size <= limits.max_turns }
+
+  match start.game.values {
+    :narrow(table) => rank_with(start, table, limits, is_time_up)
+    :wide(table) => rank_with(start, table, limits, is_time_up)
+  }
+}
+
+fn rank_with<R: Row>(
+  start: Board,
+  table: Values<R>,
+  limits: Limits,
+  is_time_up: fn() -> Bool,
+) -> Passes {
+  proved require has_a_choice(start.game, start.steps)
+  claim result.are_for(start)
+  claim every pass in result.deeper { pass.horizon - start.steps.size <= limits.max_turns }
+
+  turn = start.game.turns[start.turns_taken()]
+  Limits { choice_count, max_drafts, max_turns } = limits
+  root = Position.of(start, table)
+
+  // A team tends to pick what it gains most from, and to ban what the other team would.
+  gains = root.side(if turn is :pick(team) { team } else { turn.team().other() }).gains
+  var order = start.choices().list()
+  order.sort_by(character => -gains.at(character) - table.promise.at(character))
+
+  // The first pass is never stopped, so that there is always some advice.
+  first = first_pass(order, gains, turn, choice_count)
+
+  var horizon = start.turns_taken() + 1, leaders = copy first, deeper = List<Pass>()
+  var searcher =
+    Search.new(Rules { game: start.game, values: table }, Meter.new(order.size, max_drafts))
+  while next_horizon(start.game.turns, horizon) is some(next)
+      and next - start.turns_taken() <= max_turns {
+    invariant start.steps.size < horizon <= start.game.turns.size
+    invariant order.size >= 1 and leaders.size >= 1
+    invariant every pass in deeper {
+      pass.lines.size >= 1
+        and start.steps.size < pass.horizon <= start.game.turns.size
+        and pass.horizon - start.steps.size <= max_turns
+    }
+
+    decreases start.game.turns.size - horizon
+
+    order = leaders + order.filter(character => not leaders.has(character))
+    searcher.set_horizon(next)
+    now = Spot { at: start.turns_taken() }
+    ranking = rank(edit searcher, root, now, order, choice_count, is_time_up) catch _ { break }
+    leaders = ranking.map(ranked => order[ranked.precedence])
+    horizon = next
+    deeper.push(Pass { horizon, lines: ranking.map(ranked => ranked.line) })
+  }
+
+  Passes { first, deeper, examined: searcher.counter.examined }
+}
+
+fn first_pass<R: Row>(
+  order: [Character],
+  gains: R,
+  turn: Turn,
+  count: ChoiceCount,
+) -> List<Character> {
+  claim result.size == min(count, order.size)
+  claim every character in result { order.has(character) }
+
+  by_gain = if turn is :pick(_) {
+    order.sorted_by(character => -gains.at(character))
+  } else {
+    copy order
+  }
+
+  copy by_gain.first_items(count)
+}
+
+// Returns the horizon that takes in one more pick. Bans after the last pick can't change a score.
+fn next_horizon(turns: [Turn], horizon: Size) -> Size? {
+  proved require horizon <= turns.size
+  claim if result is some(next) { horizon < next <= turns.size and turns[next - 1] is :pick(_) }
+
+  horizon + (try turns[horizon..].find_where(turn => turn is :pick(_))) + 1
+}
+
+// Returns the best few choices with their true values. The rest only have to be shown no better.
+fn rank<R: Row>(
+  edit searcher: Search<R>,
+  root: Position<R>,
+  now: Spot,
+  order: [Character],
+  count: ChoiceCount,
+  is_time_up: fn() -> Bool,
+) -> List<Ranked> fails Stopped {
+  claim if succeeds and order.size >= 1 { result.size >= 1 }
+
+  is_ban = searcher.is_ban(now)
+
+  // `partners` has every choice but those that have been shown to fall short.
+  var ranking = List<Ranked>(), partners = roster.of(order)
+  for precedence, character in order.first_items(count) {
+    // Most bans change nothing, so they have the same value as the last.
+    known = if is_ban and ranking.last() is some(last) {
+      searcher.compare(root, now, character, last.line.gain, is_time_up)
+    } else {
+      Bounds {}
+    }
+
+    line = searcher.line_after(root, now, character, known, partners, is_time_up)
+    admit(edit ranking, Ranked { precedence, line }, count)
+  }
+
+  var contenders = roster.of(order[ranking.size..]), may_be_tied = true
+  while not contenders.is_empty() {
+    // A choice that comes earlier in the order only has to tie. Bans often do, and then the
+    // earliest is the one that's wanted.
+    last = ranking[count - 1]
+    earlier = order[..last.precedence].filter(character => contenders.has(character))
+    need = last.line.gain + Int(earlier.is_empty())
+    group =
+      roster.of(if may_be_tied { earlier.first_items(1) } else { earlier[..] }).or_else(contenders)
+    var left = copy group
+    found = searcher.find_choice(root, now, need, edit left, partners.difference(group), is_time_up)
+    partners = partners.difference(group.difference(left))
+    contenders = contenders.intersection(partners)
+    may_be_tied = found is not none
+
+    (character, low) = found else continue
+    contenders = contenders.minus(character)
+    precedence = order.find(character) else panic("every choice is in the order")
+    line = searcher.line_after(root, now, character, Bounds { low }, partners, is_time_up)
+    admit(edit ranking, Ranked { precedence, line }, count)
+  }
+
+  ranking
+}
+
+fn admit(edit ranking: List<Ranked>, take entrant: Ranked, count: ChoiceCount) {
+  claim ranking.size == min(count, old ranking.size + 1)
+
+  place = ranking.partition_point(
+    ranked => (-ranked.line.gain, ranked.precedence) < (-entrant.line.gain, entrant.precedence)
+  )
+  ranking.insert(place, entrant)
+  ranking.truncate(count)
+}
