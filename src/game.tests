@@ -56,3 +56,19 @@ test "there has to be a character for every turn" {
     roles: [[0]],
   }) fails :more_turns_than_characters
 }
+
+test "rows are narrow up to 192 characters, and up to the largest value that can't overflow one" {
+  (characters, picks, value, is_narrow) = each(
+    (192, 0, 1, true),
+    (193, 0, 1, false),
+    (8, 3, 4000, true),
+    (8, 3, 4001, false),
+    (8, 5, 3200, true),
+    (8, 5, 3201, false),
+  )
+  pairs = [pair(0, characters - 1, each(value, -value))]
+  turns = List.filled(picks, Turn.pick(:blue))
+  roles: List<List<Int>> = List.filled_by(characters, character => [character % 8])
+  setup = each(Setup { turns, roles, partnerships: pairs }, Setup { turns, roles, matchups: pairs })
+  expect (Game.new(setup).values is :narrow(_)) == is_narrow
+}

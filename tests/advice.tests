@@ -36,6 +36,21 @@ fn expect_honest_lines(start: Model, advice: Advice) {
   }
 }
 
+// A reply is a best one if the best that can be had after it is still the promised score.
+fn expect_best_replies(start: Model, advice: Advice) {
+  horizon = start.steps.size + advice.turns_searched
+  for choice in advice.choices {
+    var plain = copy start
+    plain.steps.push(choice.character)
+    for reply in choice.replies {
+      plain.skip_impossible_turns()
+      plain.steps.push(reply.character)
+      expect textbook.best_standing(plain, advice.turn.team(), horizon)
+        == (choice.forfeit_lead, choice.score.points())
+    }
+  }
+}
+
 fn expect_best_choices(take plain: Model, advice: Advice, choice_count: Size) {
   horizon = plain.steps.size + advice.turns_searched
   var standings = Map<Int, (Int, Int)>()
@@ -50,6 +65,7 @@ fn expect_best_choices(take plain: Model, advice: Advice, choice_count: Size) {
   expect advised.size == advice.choices.size
   expect advised.all((character, standing) => standings.get(character) == standing)
   expect advised.values() == standings.values().sorted().reversed().first_items(choice_count)
+  expect_best_replies(plain, advice)
 }
 
 test "the advice is that of trying every draft, wherever the budget runs out" (seed: Int) {
@@ -96,13 +112,32 @@ test "the advice is that of trying every draft, when characters run out" (seed: 
   }
 }
 
-fn expect_textbook_advice(draft: Draft, plain: Model, choice_count: Size) {
-  advice = draft.advise(Int.max_value(), choice_count) else return
-  expect plain.steps.size + advice.turns_searched == plain.setup.turns.size
+// The search ends with the last pick that it may count, or with the draft if no pick is left.
+fn turns_to_search(plain: Model, max_turns: Int) -> Int {
+  turns = plain.setup.turns[plain.steps.size..]
+  var searched = 1
+  for ahead, turn in turns {
+    if turn is :ban(_) or ahead == 0 { continue }
+    if ahead >= max_turns { return searched }
+    searched = ahead + 1
+  }
+
+  turns.size
+}
+
+fn expect_textbook_advice(
+  draft: Draft,
+  plain: Model,
+  choice_count: Size,
+  max_turns: Int = Int.max_value(),
+) {
+  advice = draft.advise(Int.max_value(), choice_count, max_turns) else return
+  expect advice.turns_searched == turns_to_search(plain, max_turns)
   expect_honest_lines(plain, advice)
   expect advice.choices.map(
     choice => (choice.character, choice.forfeit_lead, choice.score.points())
   ) == textbook.ranking(plain, advice.turns_searched, choice_count)
+  expect_best_replies(plain, advice)
 }
 
 test "the choices, their order and their scores are those of plain alpha-beta" (seed: Int) {
@@ -112,6 +147,33 @@ test "the choices, their order and their scores are those of plain alpha-beta" (
   (draft, plain) = random_position(edit rng, setup, turns_left)
   choice_count = 1 + rng.below(5)
   expect_textbook_advice(draft, plain, choice_count)
+}
+
+test "with any limit on turns, the advice is that of plain alpha-beta to that depth" (seed: Int) {
+  var rng = random.new(seed)
+  setup = if rng.chance(0.5) {
+    games.tournament_setup(edit rng, 12, 12)
+  } else {
+    games.random_setup(edit rng, 12, 12)
+  }
+
+  turns_left = 1 + rng.below(12)
+  (draft, plain) = random_position(edit rng, setup, turns_left)
+  for max_turns in -1..=5 { expect_textbook_advice(draft, plain, 3, max_turns) }
+}
+
+// Narrow rows hold 192 characters. The last few are made the strongest, so that the lanes at the
+// end of a row decide the advice.
+test "the advice is that of plain alpha-beta on both sides of each row's end" {
+  characters = each(191, 192, 193, 256)
+  turns: List<Turn> =
+    each([:ban(:red), :pick(:blue), :pick(:red)], [:pick(:red), :pick(:blue), :pick(:blue)])
+  var rng = random.new(characters)
+  setup = games.top_heavy_setup(edit rng, characters, turns)
+  draft = Draft.new(setup)
+  expect_textbook_advice(draft, Model { setup }, 3)
+  expect draft.advise(Int.max_value(), 3) is some(advice)
+    and advice.choices.any(choice => choice.character == characters - 1)
 }
 
 // Blue picks three times in a row here, and may be left with nobody for the third.

@@ -36,6 +36,19 @@ pub fn cramped_setup(edit rng: random.Rng) -> Setup {
   Setup { turns, roles, partnerships, matchups: random_pairs(edit rng, 6, 20) }
 }
 
+// The three characters with the highest numbers beat all the others. Only they have any values.
+pub fn top_heavy_setup(edit rng: random.Rng, characters: Size, turns: [Turn]) -> Setup {
+  var setup = Setup { turns: copy turns, roles: List.filled_by(characters, c => [c % 3]) }
+  for first in characters - 3..characters {
+    for second in 0..first {
+      setup.partnerships.push(Pair { first, second, value: rng.below(20) })
+      setup.matchups.push(Pair { first, second, value: 100 + rng.below(20) })
+    }
+  }
+
+  setup
+}
+
 fn random_pairs(edit rng: random.Rng, characters: Size, spread: Int) -> List<Pair> {
   var pairs = List<Pair>()
   for first in 0..characters {

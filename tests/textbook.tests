@@ -31,9 +31,26 @@ pub fn ranking(start: Model, turns_searched: Int, count: Size) -> List<(Int, Int
   }
 
   leaders.map(((character, value)) => {
-    forfeits = (value + forfeit_cost / 2).floor_div(forfeit_cost)
-    (character, forfeit_lead + forfeits, lead + value - forfeits * forfeit_cost)
+    (forfeits, points) = split(value)
+    (character, forfeit_lead + forfeits, lead + points)
   })
+}
+
+// Returns a team's standing once `horizon` turns have been taken, if both teams play their best.
+pub fn best_standing(start: Model, team: Team, horizon: Int) -> (Int, Int) {
+  (forfeit_lead, lead) = start.standing(team)
+  at = start.steps.size
+  if at == horizon { return (forfeit_lead, lead) }
+
+  var plain = Plain.new(start)
+  value = plain.value(at, horizon, -infinity, infinity)
+  (forfeits, points) = split(if plain.mover(at) == team { value } else { -value })
+  (forfeit_lead + forfeits, lead + points)
+}
+
+fn split(value: Int) -> (Int, Int) {
+  forfeits = (value + forfeit_cost / 2).floor_div(forfeit_cost)
+  (forfeits, value - forfeits * forfeit_cost)
 }
 
 fn Plain.new(start: Model) -> Plain {
