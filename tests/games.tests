@@ -36,6 +36,24 @@ pub fn cramped_setup(edit rng: random.Rng) -> Setup {
   Setup { turns, roles, partnerships, matchups: random_pairs(edit rng, 6, 20) }
 }
 
+// After up to two picks come a round of bans and a few more turns. It also returns how many turns
+// there are from the start of that round.
+pub fn round_setup(edit rng: random.Rng) -> (Setup, Int) {
+  characters = 9 + rng.below(4)
+  var setup = tournament_setup(edit rng, characters, 0)
+  for side in 0..rng.below(3) { setup.turns.push(:pick(Team.all[side])) }
+  lead_in = setup.turns.size
+  for _ in 0..2 + rng.below(3) { setup.turns.push(:ban(Team.all[rng.below(2)])) }
+
+  var picks: List<Turn> = [:pick(:blue), :pick(:blue), :pick(:red), :pick(:red)]
+  rng.shuffle(edit picks)
+  picks.truncate(2 + rng.below(2))
+  if rng.chance(0.3) { picks.insert(1, :ban(Team.all[rng.below(2)])) }
+  setup.turns.append(picks)
+  turns_left = setup.turns.size - lead_in
+  (setup, turns_left)
+}
+
 // The three characters with the highest numbers beat all the others. Only they have any values.
 pub fn top_heavy_setup(edit rng: random.Rng, characters: Size, turns: [Turn]) -> Setup {
   var setup = Setup { turns: copy turns, roles: List.filled_by(characters, c => [c % 3]) }

@@ -1,0 +1,127 @@
+// A slip in a shortcut seldom changes the advice. It far more often leaves a verdict that says more
+// than is true, which a later question may or may not lean on. So these tests check all that each
+// verdict says, by trying every draft.
+import random
+import /tests/games
+import ./board { Board }
+import ./game { Game, Setup, Turn }
+import ./values { Values }
+
+// What blue gains over these turns, when each team picks only characters that it's `allowed`.
+fn plain_value<R: Row>(
+  rules: Rules<R>,
+  position: Position<R>,
+  turns: [Turn],
+  allowed: [Roster; 2],
+  low: Int,
+  high: Int,
+) -> Int {
+  [turn, ..] = turns else return 0
+  team = turn.team()
+  side = position.side(team)
+  choices = if turn is :pick(_) {
+    side.legal_picks(rules).intersection(allowed[Int(team)])
+  } else {
+    side.pool
+  }
+
+  if choices.is_empty() {
+    gain = -team.signed(forfeit_cost)
+    return gain + plain_value(rules, position, turns[1..], allowed, low - gain, high - gain)
+  }
+
+  var alpha = low, beta = high
+  for choice in choices.list() {
+    gain = if turn is :pick(_) { team.signed(side.gains.at(choice)) } else { 0 }
+    var next = position
+    if turn is :ban(_) {
+      next.ban(roster.only(choice))
+    } else if turns.size > 1 {
+      next = position.after_pick(rules, team, choice)
+    }
+
+    value = gain + plain_value(rules, next, turns[1..], allowed, alpha - gain, beta - gain)
+    if team is :blue { alpha = max(alpha, value) } else { beta = min(beta, value) }
+    if alpha >= beta { break }
+  }
+
+  if team is :blue { alpha } else { beta }
+}
+
+// The winner has to win by its margin, with no picks but those that it relies on.
+fn Search.expect_true(self, verdict: Verdict, position: Position<R>, at: Size, target: Int) {
+  var allowed = [roster.anyone; 2]
+  allowed[Int(verdict.winner)] = verdict.relies_on
+  harder = target + verdict.winner.signed(verdict.margin)
+  turns = @rules.game.turns[at..@stages.size]
+  value = plain_value(@rules, position, turns, allowed, harder - 1, harder)
+  expect (value >= harder) == (verdict.winner is :blue)
+}
+
+// A finding has to hold with no bans but those that it needs.
+fn Search.expect_found(self, found: Finding, position: Position<R>, at: Size, target: Int) {
+  var after_bans = position
+  after_bans.ban(found.needs_banned)
+  @expect_true(found.verdict, after_bans, at, target)
+}
+
+fn Search.expect_true_notes(self, position: Position<R>, at: Size, target: Int) {
+  pool = position.side(:blue).pool.list()
+  for first in pool {
+    for second in pool.filter(second => second >= first) {
+      banned = roster.of([first, second])
+      if @books[@stages[at].round].finding_after(banned, target) is some(found) {
+        @expect_found(found, position, at + banned.count(), target)
+      }
+    }
+  }
+}
+
+fn expect_true_verdicts(edit rng: random.Rng, setup: Setup, turns_left: Int) {
+  horizon = (setup.turns.find_last_where(turn => turn is :pick(_)) else return) + 1
+  var start = Board.new(Game.new(setup))
+  while start.turns_taken() + turns_left < horizon {
+    if rng.choice(start.choices().list()) is some(choice) {
+      start.make(choice)
+    } else {
+      start.skip()
+    }
+  }
+
+  match start.game.values {
+    :narrow(table) => expect_true_from(edit rng, start, table, horizon)
+    :wide(table) => expect_true_from(edit rng, start, table, horizon)
+  }
+}
+
+// Asks one search about targets near the true value, so that later answers are built from earlier
+// ones.
+fn expect_true_from<R: Row>(edit rng: random.Rng, start: Board, table: Values<R>, horizon: Size) {
+  rules = Rules { game: start.game, values: table }
+  var searcher = Search.new(rules, Meter.new(0, Int.max_value()))
+  searcher.set_horizon(horizon)
+
+  at = start.turns_taken()
+  root = Position.of(start, table)
+  value =
+    plain_value(rules, root, start.game.turns[at..horizon], [roster.anyone; 2], -infinity, infinity)
+  for target in [value + 1, value, value - rng.below(20), value + 1 + rng.below(20)] {
+    verdict = searcher.decide(root, at, target, roster.anyone, () => false)
+    expect (verdict.winner is :blue) == (value >= target)
+    searcher.expect_true(verdict, root, at, target)
+    if not searcher.stages[at].is_pick { searcher.expect_true_notes(root, at, target) }
+  }
+}
+
+test "every verdict is true, with just the picks that it relies on" (seed: Int) {
+  var rng = random.new(seed)
+  characters = 7 + rng.below(6)
+  setup = games.random_setup(edit rng, characters, 7)
+  expect_true_verdicts(edit rng, setup, 6)
+}
+
+test "every verdict and note on a round of bans is true" (seed: Int) {
+  var rng = random.new(seed)
+  (setup, turns_left) = games.round_setup(edit rng)
+  expect_true_verdicts(edit rng, setup, turns_left)
+}
