@@ -160,6 +160,8 @@ pub fn Draft.advise(
   choice_count: ChoiceCount = 5,
   max_turns: Int = Int.max_value(),
 ) -> Advice? {
+  claim terminates
+  claim never panics except ["deep recursion"]
   claim (result is none) == (@next_turn() is none)
   claim if result is some(given) { advice.is_honest(@board, given) }
   claim if result is some(given) { advice.keeps_within(@board, given, max_turns) }
@@ -174,6 +176,8 @@ pub fn Draft.advise_until(
   is_time_up: fn() -> Bool,
   choice_count: ChoiceCount = 5,
 ) -> Advice? {
+  claim terminates
+  claim never panics except ["deep recursion"]
   claim (result is none) == (@next_turn() is none)
   claim if result is some(given) { advice.is_honest(@board, given) }
 

@@ -21,6 +21,9 @@ type Round {
 }
 
 inline fn Search.open_round(edit self, position: Position<R>, at: Size, banned: Roster) -> Round {
+  proved require at < @stages.size
+  claim @rules.covers(result.openers) and result.banned == banned
+
   blue = position.side(:blue)
   red = position.side(:red)
   @books[@stages[at].round].turn_to([blue.picked, red.picked, blue.pool, red.pool])
@@ -28,14 +31,16 @@ inline fn Search.open_round(edit self, position: Position<R>, at: Size, banned: 
   Round { banned, openers: position.side(picker).legal_picks(@rules) }
 }
 
-// allow(may-not-terminate): each level takes a turn, and a draft has at most 256.
 inline fn Search.decide_round(
   edit self,
   position: Position<R>,
   at: Size,
-  target: Int,
+  target: Target,
   is_time_up: fn() -> Bool,
 ) -> Verdict fails Stopped {
+  proved require @can_ask_of_ban(position, at, target)
+  decreases (@stages.size - at, 8)
+
   stage = @stages[at]
   picker = @stages[stage.next_pick].team
   (wins, relies_on) = @separate_closing_wins(position, stage, target, is_time_up)
@@ -63,12 +68,16 @@ inline fn Search.separate_closing_wins(
   edit self,
   position: Position<R>,
   stage: Stage,
-  target: Int,
+  target: Target,
   is_time_up: fn() -> Bool,
 ) -> (Int, Roster) fails Stopped {
+  proved require @can_ask_of_pick(position, stage.next_pick, target)
+
   opening = @stages[stage.next_pick]
   var wins = 0, used = Roster {}
   while closing.applies(opening, target) and wins <= stage.bans[Int(opening.team.other())] {
+    decreases stage.bans[Int(opening.team.other())] - wins
+
     left = position.side(opening.team).legal_picks(@rules).difference(used)
     if left.is_empty() { break }
     found =
@@ -86,12 +95,21 @@ simd fn Search.decide_ban(
   edit self,
   position: Position<R>,
   at: Size,
-  target: Int,
+  target: Target,
   start: Round,
   edit candidates: Roster,
   partners: Roster,
   is_time_up: fn() -> Bool,
 ) -> Finding fails Stopped {
+  proved require @can_ask_of_ban(position, at, target) and @rules.covers(start.openers)
+  proved require @rules.covers(candidates) and @rules.covers(partners)
+  claim candidates.lies_in(old candidates)
+  claim if succeeds {
+    result.verdict.chooses_from(@stages[at].team, old candidates)
+  }
+
+  decreases (@stages.size - at, 7)
+
   simd512.enable()
   @counter.count_draft(is_time_up)
   stage = @stages[at]
@@ -103,6 +121,10 @@ simd fn Search.decide_ban(
 
   var is_first = true
   while found.verdict.winner != stage.team {
+    invariant candidates.lies_in(old candidates)
+    invariant found.verdict.chooses_from(stage.team, old candidates)
+    decreases candidates.weight()
+
     if candidates.is_within(round.banned) {
       found.needs_banned = found.needs_banned.union(candidates)
       break
@@ -142,6 +164,10 @@ inline fn Search.likely_ban(
   candidates: Roster,
   is_first: Bool,
 ) -> Character {
+  proved require at < @stages.size and @rules.can_choose(candidates)
+  claim never panics
+  claim candidates.has(result)
+
   stage = @stages[at]
   var likely = Roster {}
   if stage.team != @stages[stage.next_pick].team {
@@ -166,16 +192,22 @@ inline fn Search.decide_after_ban(
   edit self,
   position: Position<R>,
   at: Size,
-  target: Int,
+  target: Target,
   before: Round,
   ban: Character,
   among: Roster,
   is_time_up: fn() -> Bool,
 ) -> Finding fails Stopped {
+  proved require @can_ask_of_ban(position, at, target)
+  proved require @rules.covers(before.openers) and @rules.covers(among)
+  decreases (@stages.size - at, 6)
+
   stage = @stages[at]
   var round = Round { ..before, banned: before.banned.plus(ban) }
   if stage.team != @stages[stage.next_pick].team and round.fragile.has(ban) {
     for aside in @books[stage.round].set_aside {
+      invariant @rules.covers(round.openers)
+
       if aside.relies_on.has(ban)
           and aside.relies_on.intersection(round.banned).count() > aside.spare {
         round.openers = round.openers.union(aside.openers)
@@ -218,6 +250,9 @@ inline fn Search.won_by_ban(
   ban: Character,
   after: Finding,
 ) -> Finding {
+  proved require at < @stages.size
+  claim result.verdict.choice == ban
+
   needed = after.verdict.relies_on
   relies_on = if @rules.game.can_ban_outside(needed.union(round.fragile), at) {
     needed

@@ -1,7 +1,7 @@
 // What is known about the first pick after a round of bans, which is called an opener here. A round
 // has a great many ways to go, but most of them leave the verdict on most openers as it was.
 import ./roster { Character, Roster, max_characters }
-import ./verdict { Verdict, need_of }
+import ./verdict { Gain, Target, Verdict, need_of }
 
 // Notes are chained by 16-bit numbers, and this one ends a chain.
 const no_note: u16 = 0xffff
@@ -14,17 +14,23 @@ const max_notes_read = 128
 // round, and all of those in `needs_banned` have.
 pub data Finding { verdict: Verdict, needs_banned: Roster = Roster {} }
 
+pub type Layers = Int where 0 <= it <= 2 * max_characters
+
 // Several ways to beat an opener. No two rely on the same character, so a ban spoils at most one.
-pub data Shield { layers: Int = 0, relies_on: Roster = Roster {}, needs_banned: Roster = Roster {} }
+pub data Shield {
+  layers: Layers = 0,
+  relies_on: Roster = Roster {},
+  needs_banned: Roster = Roster {},
+}
 
 // Openers that the search has set aside, until more than `spare` of these characters are banned.
 pub data SetAside { openers: Roster, relies_on: Roster, spare: Int }
 
 // `gain` is the most that the winner is known to gain.
-type FindingNote { finding: Finding, gain: Int, earlier: u16 }
-type ShieldNote { shield: Shield, gain: Int, ban_count: u8, earlier: u16 }
+type FindingNote { finding: Finding, gain: Gain, earlier: u16 }
+type ShieldNote { shield: Shield, gain: Gain, ban_count: u8, earlier: u16 }
 
-type BansNote { finding: Finding, gain: Int }
+type BansNote { finding: Finding, gain: Gain }
 
 pub type Book {
   // Both teams' picks and pools, as the round began.
@@ -47,6 +53,18 @@ pub type Book {
   // This is a stack, which has entries from each ban that's being searched.
   pub set_aside: List<SetAside> = [],
 }
+  // Each chain has only notes that exist, and a chain of shields only leads back to older ones.
+  claim @findings.size <= no_note and @shields.size <= no_note
+  claim every note in @findings { links_below(note.earlier, @findings.size) }
+  claim every number, note in @shields { links_below(note.earlier, number) }
+  claim every opener in 0..256 {
+    if @noted.has(opener) {
+      links_below(@latest_finding[opener], @findings.size)
+        and links_below(@latest_shield[opener], @shields.size)
+    }
+  }
+
+spec fn links_below(link: u16, end: Int) -> Bool { link == no_note or link < end }
 
 pub fn Book.new() -> Book { Book {} }
 
@@ -71,7 +89,7 @@ pub inline fn Book.turn_to(edit self, subject: [Roster; 4]) {
 pub inline fn Book.finding(
   edit self,
   opener: Character,
-  target: Int,
+  target: Target,
   denied: [Roster; 2],
   edit missed: [Roster; 2],
 ) -> Finding? {
@@ -79,6 +97,8 @@ pub inline fn Book.finding(
 
   var number = @latest_finding[opener], previous = no_note
   for place in 0..max_notes_read {
+    invariant links_below(number, @findings.size) and (place == 0 or previous < @findings.size)
+
     if number == no_note { break }
     if @findings[number].holds(target, denied, edit missed) is some(found) {
       if place >= max_notes_read / 16 {
@@ -97,7 +117,7 @@ pub inline fn Book.finding(
 
 inline fn FindingNote.holds(
   self,
-  target: Int,
+  target: Target,
   denied: [Roster; 2],
   edit missed: [Roster; 2],
 ) -> Finding? {
@@ -109,26 +129,29 @@ inline fn FindingNote.holds(
 
   gone = found.relies_on.intersection(denied[Int(found.winner)])
   if gone.is_empty() {
-    return Finding { ..@finding, verdict: Verdict { ..found, margin } }
+    return Finding {
+      ..@finding,
+      verdict: Verdict { ..found, margin: min(margin, verdict.max_margin) },
+    }
   }
 
   missed[Int(found.winner)] = missed[Int(found.winner)].union(gone)
   none
 }
 
-pub inline fn Book.note_finding(edit self, opener: Character, target: Int, finding: Finding) {
+pub inline fn Book.note_finding(edit self, opener: Character, target: Target, finding: Finding) {
   @make_room(opener)
   gain = need_of(finding.verdict.winner, target) + finding.verdict.margin
   earlier = replace(edit @latest_finding[opener], u16(@findings.size))
   @findings.push(FindingNote { finding, gain, earlier })
 }
 
-pub inline fn Book.finding_after(self, banned: Roster, target: Int) -> Finding? {
+pub inline fn Book.finding_after(self, banned: Roster, target: Target) -> Finding? {
   note = try @after_bans.get(banned)
   if need_of(note.finding.verdict.winner, target) <= note.gain { note.finding } else { none }
 }
 
-pub fn Book.note_finding_after(edit self, banned: Roster, target: Int, finding: Finding) {
+pub fn Book.note_finding_after(edit self, banned: Roster, target: Target, finding: Finding) {
   if @after_bans.size == no_note { @after_bans.clear() }
   @after_bans[banned] = BansNote { finding, gain: need_of(finding.verdict.winner, target) }
 }
@@ -151,7 +174,7 @@ pub inline fn Book.note_shield(
   edit self,
   opener: Character,
   ban_count: u8,
-  gain: Int,
+  gain: Gain,
   shield: Shield,
 ) {
   if @find_shield(opener, ban_count) is some(number) {
@@ -165,10 +188,15 @@ pub inline fn Book.note_shield(
 }
 
 inline fn Book.find_shield(self, opener: Character, ban_count: u8) -> u16? {
+  claim if result is some(number) { number < @shields.size }
+
   if not @noted.has(opener) { return none }
 
   var number = @latest_shield[opener]
   while number != no_note {
+    invariant links_below(number, @shields.size)
+    decreases if number == no_note { -1 } else { Int(number) }
+
     if @shields[number].ban_count == ban_count { return number }
     number = @shields[number].earlier
   }
@@ -178,6 +206,8 @@ inline fn Book.find_shield(self, opener: Character, ban_count: u8) -> u16? {
 
 // A full book starts again, since whatever it forgets can be searched for.
 inline fn Book.make_room(edit self, opener: Character) {
+  claim @noted.has(opener) and @findings.size < no_note and @shields.size < no_note
+
   if max(@findings.size, @shields.size) == no_note { @clear() }
   if @noted.has(opener) { return }
   @noted = @noted.plus(opener)

@@ -8,22 +8,30 @@ import ./position { Position, Rules, Side }
 import ./roster { Character, Roster }
 import ./rows { Row }
 import ./schedule { Stage }
-import ./verdict { Verdict, need_of }
+import ./verdict { Target, Verdict, need_of }
 
 const max_kept_replies = 8
 
+// What a team has to gain, when no forfeit comes into it, and a floor that's worked out from that.
+type Need = Int where -forfeit_cost <= it <= forfeit_cost
+type Floor = Int where -2 * forfeit_cost <= it <= 2 * forfeit_cost
+
 // One or two picks by a team, and what they gain. A single pick is both `first` and `second`.
 type Picks { first: Character, second: Character, points: Int }
+
+spec fn Picks.is_from(self, candidates: Roster) -> Bool {
+  candidates.has(@first) and candidates.has(@second) and @points.abs() <= 3 * rows.max_points
+}
 
 inline fn Picks.members(self) -> Roster { roster.only(@first).plus(@second) }
 
 // A reply that has beaten one choice, and may beat others. It beats any choice that leaves its
 // members free and, by these gains, doesn't get above the floor.
-type Reply<R: Row> { gains: R, floor: Int, members: Roster }
+type Reply<R: Row> { gains: R, floor: Floor, members: Roster }
 
 // Whether `decide` can be used. If the target is so far off that it takes a forfeit to reach or to
 // miss it, the general search has to weigh that.
-pub inline fn applies(stage: Stage, target: Int) -> Bool {
+pub inline fn applies(stage: Stage, target: Target) -> Bool {
   stage.run <= 2
     and stage.reply_run <= 2
     and stage.run + stage.reply_run == stage.picks[0] + stage.picks[1]
@@ -36,11 +44,15 @@ pub inline fn decide<R: Row>(
   rules: Rules<R>,
   position: Position<R>,
   stage: Stage,
-  target: Int,
+  target: Target,
   candidates: Roster,
   edit counter: Meter,
   is_time_up: fn() -> Bool,
 ) -> Verdict? fails Stopped {
+  proved require applies(stage, target) and stage.run >= 1 and rules.can_choose(candidates)
+  proved require position.has_room(rules, stage.picks[0] + stage.picks[1])
+  claim if succeeds and result is some(found) { found.chooses_from(stage.team, candidates) }
+
   need = need_of(stage.team, target)
   if stage.reply_run == 0 {
     return unanswered(rules, position.side(stage.team), stage, need, candidates)
@@ -57,7 +69,7 @@ inline fn unanswered<R: Row>(
   rules: Rules<R>,
   own: Side<R>,
   stage: Stage,
-  need: Int,
+  need: Need,
   candidates: Roster,
 ) -> Verdict {
   picks = find_picks(rules, own, own.gains, candidates, stage.run, need)
@@ -69,11 +81,14 @@ simd fn answered_pick<R: Row>(
   rules: Rules<R>,
   position: Position<R>,
   stage: Stage,
-  need: Int,
+  need: Need,
   among: Roster,
   edit counter: Meter,
   is_time_up: fn() -> Bool,
 ) -> Verdict fails Stopped {
+  proved require rules.can_choose(among) and position.has_room(rules, 2)
+  claim if succeeds { result.chooses_from(stage.team, among) }
+
   simd512.enable()
   own = position.side(stage.team)
   other = position.side(stage.team.other())
@@ -81,9 +96,12 @@ simd fn answered_pick<R: Row>(
   var candidates = among, relies_on = Roster {}
   var pick = own.gains.best_sum(rules.values.promise, candidates).character
   loop {
+    invariant candidates.has(pick) and candidates.lies_in(among)
+    decreases candidates.weight()
+
     counter.count_draft(is_time_up)
     lead = own.gains.at(pick) - need
-    their_gains = other.gains.plus(rules.values.against[pick])
+    their_gains = rules.values.after(other.gains, pick, is_own: false)
     answer = find_picks(rules, other, their_gains, replies.minus(pick), stage.reply_run, lead + 1)
     if answer.points <= lead {
       return won_with(stage, Picks { first: pick, second: pick, points: 0 }, lead - answer.points)
@@ -91,7 +109,8 @@ simd fn answered_pick<R: Row>(
 
     reply = reply_of(rules, own, other, answer, need)
     relies_on = relies_on.union(reply.members)
-    candidates = candidates.intersection(reply.gains.above(reply.floor).union(reply.members))
+    candidates =
+      candidates.minus(pick).intersection(reply.gains.above(reply.floor).union(reply.members))
     if candidates.is_empty() { return Verdict { winner: stage.team.other(), relies_on } }
     pick = reply.gains.best(candidates).character
   }
@@ -102,27 +121,35 @@ simd fn answered_pair<R: Row>(
   rules: Rules<R>,
   position: Position<R>,
   stage: Stage,
-  need: Int,
+  need: Need,
   among: Roster,
   edit counter: Meter,
   is_time_up: fn() -> Bool,
 ) -> Verdict? fails Stopped {
+  proved require rules.can_choose(among) and position.has_room(rules, 2)
+  claim if succeeds and result is some(found) { found.chooses_from(stage.team, among) }
+
   simd512.enable()
   own = position.side(stage.team)
   other = position.side(stage.team.other())
   replies = other.legal_picks(rules)
   var kept = [Reply { gains: R.zeros(), floor: 0, members: Roster {} }; max_kept_replies]
-  var reply_count: Size = 0
+  var kept_count = 0, newest = max_kept_replies - 1
 
   // Every pair that no reply has beaten is within `untried`, and has a member in `leaders`.
   var untried = among, leaders = among, relies_on = Roster {}
   var first = own.gains.best_sum(rules.values.promise, leaders).character
   loop {
+    invariant leaders.has(first) and leaders.lies_in(untried) and untried.lies_in(among)
+    decreases untried.weight()
+
     counter.count_draft(is_time_up)
     (untried, leaders) = (untried.minus(first), leaders.minus(first))
     beside = rules.values.beside[first]
     var partners = untried.intersection(rules.game.possible_partners(first)), is_answered = false
-    for reply in kept[..min(reply_count, max_kept_replies)] {
+    for reply in kept[..kept_count] {
+      invariant partners.lies_in(untried)
+
       if reply.members.has(first) { continue }
       partners = partners.intersection(reply.unbeaten_partners(first, beside))
       is_answered = true
@@ -135,14 +162,17 @@ simd fn answered_pair<R: Row>(
       partners = partners.intersection(fitting)
     }
 
-    earlier_count = reply_count
+    has_new_reply = not partners.is_empty()
     while not partners.is_empty() {
+      invariant partners.lies_in(untried) and leaders.lies_in(untried)
+      decreases partners.weight()
+
       counter.count_draft(is_time_up)
       second = own.gains.best_sum(beside, partners)
       pair = Picks { first, second: second.character, points: own.gains.at(first) + second.points }
       lead = pair.points - need
-      their_gains =
-        other.gains.plus(rules.values.against[first]).plus(rules.values.against[pair.second])
+      after_first = rules.values.after(other.gains, first, is_own: false)
+      their_gains = rules.values.after(after_first, pair.second, is_own: false)
       answer = find_picks(
         rules,
         other,
@@ -153,20 +183,19 @@ simd fn answered_pair<R: Row>(
       )
       if answer.points <= lead { return won_with(stage, pair, lead - answer.points) }
 
-      edit reply = kept[reply_count % max_kept_replies]
+      (newest, kept_count) =
+        ((newest + 1) % max_kept_replies, min(kept_count + 1, max_kept_replies))
+      edit reply = kept[newest]
       reply = reply_of(rules, own, other, answer, need)
-      reply_count += 1
       relies_on = relies_on.union(reply.members)
-      partners = partners.intersection(reply.unbeaten_partners(first, beside))
+      partners = partners.minus(pair.second).intersection(reply.unbeaten_partners(first, beside))
       fewer =
         untried.intersection(pair_leaders(rules, reply.gains, reply.floor).union(reply.members))
       if fewer.count() < leaders.count() { leaders = fewer }
     }
 
     first = leaders.first() else return Verdict { winner: stage.team.other(), relies_on }
-    if reply_count > earlier_count {
-      first = kept[(reply_count - 1) % max_kept_replies].gains.best(leaders).character
-    }
+    if has_new_reply { first = kept[newest].gains.best(leaders).character }
   }
 }
 
@@ -175,12 +204,12 @@ inline fn reply_of<R: Row>(
   own: Side<R>,
   other: Side<R>,
   answer: Picks,
-  need: Int,
+  need: Need,
 ) -> Reply<R> {
-  var gains = own.gains.plus(rules.values.against[answer.first])
+  var gains = rules.values.after(own.gains, answer.first, is_own: false)
   var floor = need - 1 + other.gains.at(answer.first)
   if answer.second != answer.first {
-    gains = gains.plus(rules.values.against[answer.second])
+    gains = rules.values.after(gains, answer.second, is_own: false)
     floor += other.gains.at(answer.second) + rules.values.beside[answer.first].at(answer.second)
   }
 
@@ -201,6 +230,10 @@ inline fn find_picks<R: Row>(
   count: Int,
   need: Int,
 ) -> Picks {
+  proved require rules.covers(candidates) and need.abs() <= 2 * forfeit_cost
+  claim never panics
+  claim result.points == need - 1 or result.is_from(candidates)
+
   too_few = Picks { first: 0, second: 0, points: need - 1 }
   if count == 2 {
     return find_pair(rules, side, gains, candidates, need) else too_few
@@ -218,11 +251,18 @@ inline fn find_pair<R: Row>(
   candidates: Roster,
   need: Int,
 ) -> Picks? {
+  proved require rules.covers(candidates) and need.abs() <= 2 * forfeit_cost
+  claim never panics
+  claim if result is some(picks) { picks.is_from(candidates) }
+
   var leaders = candidates.intersection(pair_leaders(rules, gains, need - 1))
   if leaders.is_empty() { return none }
 
   var first = gains.best(leaders).character
   loop {
+    invariant leaders.has(first) and leaders.lies_in(candidates)
+    decreases leaders.weight()
+
     strong = candidates.intersection(
       gains.sums_above(rules.values.beside[first], need - 1 - gains.at(first))
     )

@@ -1,11 +1,13 @@
 // What the caller says about a game, and the tables that the search reads in its place.
+must only panic explicitly
+
 part proofs/game
 
 import ./legality { Casting, is_assignable, is_casting }
 import ./roles { Assignments, Role, Roles, has_role, max_roles }
 import ./roster { Character, Roster, max_characters }
 import ./rows { NarrowRow, Row, WideRow }
-import ./values { Values }
+import ./values { Values, are_within }
 
 // A character's values with everyone on two full teams have to add up to a wide row's points.
 pub const max_value = rows.max_points / (2 * max_roles)
@@ -63,6 +65,8 @@ pub inline fn Team.other(self) -> Team {
 
 // Converts a value between blue's point of view and this team's.
 pub inline fn Team.signed(self, value: Int) -> Int {
+  proved require value > Int.min_value()
+
   if self is :blue { value } else { -value }
 }
 
@@ -74,11 +78,19 @@ pub inline fn Turn.team(self) -> Team {
 
 pub type Table = narrow(Values<NarrowRow>) | wide(Values<WideRow>)
 
-spec fn Table.size(self) -> Int {
+// Whether it has a row for each character, and room to add one up for each pick.
+spec fn Table.suits(self, characters: Int, picks: Int) -> Bool {
   match self {
-    :narrow(table) => table.beside.size
-    :wide(table) => table.beside.size
+    :narrow(table) => table.beside.size == characters and table.room(NarrowRow.zeros()) >= picks
+    :wide(table) => table.beside.size == characters and table.room(WideRow.zeros()) >= picks
   }
+}
+
+pub spec fn picks_among(turns: [Turn]) -> Int {
+  claim result
+    == turns.count(turn => turn == :pick(:blue)) + turns.count(turn => turn == :pick(:red))
+
+  turns.count(turn => turn is :pick(_))
 }
 
 pub type Game {
@@ -94,7 +106,7 @@ pub type Game {
   pub readonly listed_roles: ProofOnly<List<List<Int>>>,
 }
   claim @turns.size <= @listed_roles.size <= max_characters
-  claim @values.size() == @listed_roles.size
+  claim @values.suits(@listed_roles.size, picks_among(@turns))
   claim every c in 0..256 { @everyone.has(c) == (c < @listed_roles.size) }
   claim every listed in @listed_roles {
     every role in listed { 0 <= role < 8 }
@@ -151,16 +163,16 @@ pub fn Game.new(setup: Setup) -> Game fails SetupError {
   }
 
   // Such a team would forfeit a pick in every draft, so the turns or the roles must be wrong.
-  for team in Team.all {
+  for index, team in Team.all {
+    invariant every earlier in Team.all[..index] {
+      setup.turns.count(turn => turn == :pick(earlier)) <= max_roles
+    }
+
     pick_count = setup.turns.count(turn => turn == :pick(team))
     if pick_count > roles_in_use.count_ones() { fail :more_picks_than_roles(team) }
   }
 
-  table: Table = if fits_narrow_rows(setup) {
-    :narrow(values_of<NarrowRow>(setup))
-  } else {
-    :wide(values_of<WideRow>(setup))
-  }
+  table = table_for(setup)
 
   Game {
     turns: setup.turns,
@@ -180,6 +192,8 @@ pub inline fn Game.possible_partners(self, character: Character) -> Roster {
 
 // Whether someone outside this roster is sure to be available once this many turns have been taken.
 pub inline fn Game.can_ban_outside(self, needed: Roster, turns_taken: Int) -> Bool {
+  proved require -1 <= turns_taken <= max_characters
+
   needed.count() < @everyone.count() - turns_taken
 }
 
@@ -195,20 +209,36 @@ pub fn Game.gain(self, character: Character, partners: Roster, opponents: Roster
   }
 }
 
-// A row adds up at most one value for each pick, or four for a character's promise.
-fn fits_narrow_rows(setup: Setup) -> Bool {
+fn table_for(setup: Setup) -> Table fails SetupError {
+  proved require setup.roles.size <= max_characters and picks_among(setup.turns) <= 2 * max_roles
+  claim if succeeds { result.suits(setup.roles.size, picks_among(setup.turns)) }
+
+  // A row adds up at most one value for each pick, or four for a character's promise.
   limit = rows.max_narrow_points / max(setup.turns.count(turn => turn is :pick(_)), 4)
-  setup.roles.size <= rows.narrow_size
+  fits_narrow_rows = setup.roles.size <= rows.narrow_size
     and setup.partnerships.all(pair => -limit <= pair.value <= limit)
     and setup.matchups.all(pair => -limit <= pair.value <= limit)
+  if fits_narrow_rows {
+    :narrow(values_of<NarrowRow>(setup, proof_only(limit)))
+  } else {
+    :wide(values_of<WideRow>(setup, proof_only(max_value)))
+  }
 }
 
-fn values_of<R: Row>(setup: Setup) -> Values<R> fails SetupError {
-  proved require setup.roles.size <= R.size()
-  claim if succeeds { result.beside.size == setup.roles.size }
+// Whether each pair's value is within the limit, or else will be refused.
+spec fn are_small(pairs: [Pair], limit: Int) -> Bool {
+  limit == max_value or every pair in pairs { -limit <= pair.value <= limit }
+}
 
-  beside = value_rows<R>(setup.partnerships, setup.roles.size, value => value)
-  Values.new(beside, value_rows<R>(setup.matchups, setup.roles.size, value => -value))
+fn values_of<R: Row>(setup: Setup, limit: ProofOnly<Int>) -> Values<R> fails SetupError {
+  proved require setup.roles.size <= R.size() and 1 <= limit and 4 * limit <= R.capacity()
+  proved require are_small(setup.partnerships, limit) and are_small(setup.matchups, limit)
+  claim if succeeds {
+    result.beside.size == setup.roles.size and result.room(R.zeros()) == R.capacity() / limit
+  }
+
+  beside = value_rows<R>(setup.partnerships, setup.roles.size, 1, limit)
+  Values.new(beside, value_rows<R>(setup.matchups, setup.roles.size, -1, limit), limit)
 }
 
 fn add_filler(edit fillers: [Roster; 256], character: Character, own_roles: Roles) {
@@ -252,13 +282,17 @@ fn role_set(listed: [Int]) -> Roles fails SetupError {
 }
 
 // Returns rows in which [c][d] is what the pair of c and d is worth to d. A Pair gives its worth to
-// its first character, and `for_second` turns that into its worth to the second.
-fn value_rows<R: Row>(pairs: [Pair], count: Size, for_second: fn(Int) -> Int) -> List<R>
+// its first character, and `sign` times that is its worth to the second.
+fn value_rows<R: Row>(pairs: [Pair], count: Size, sign: Int, limit: ProofOnly<Int>) -> List<R>
     fails SetupError {
-  claim if succeeds { result.size == count }
+  proved require count <= R.size() and (sign == 1 or sign == -1)
+  proved require 0 <= limit <= R.capacity() and are_small(pairs, limit)
+  claim if succeeds { result.size == count and are_within(result, limit) }
 
   var table = List.filled(count, R.zeros()), given = List.filled(count, Roster {})
   for pair in pairs {
+    invariant table.size == count and given.size == count and are_within(table, limit)
+
     Pair { first, second, value } = pair
     if not (0 <= first < count and 0 <= second < count) { fail :unknown_character(pair) }
     if not (-max_value <= value <= max_value) { fail :value_too_large(pair) }
@@ -270,7 +304,7 @@ fn value_rows<R: Row>(pairs: [Pair], count: Size, for_second: fn(Int) -> Int) ->
     }
 
     table[second].set(first, value)
-    table[first].set(second, for_second(value))
+    table[first].set(second, sign * value)
     given[first] = given[first].plus(second)
     given[second] = given[second].plus(first)
   }

@@ -5,19 +5,42 @@ part of search
 // This is beyond the value of any draft.
 pub const infinity = 1 << 48
 
+// No turn gains or loses more than a forfeit.
+pub type LineGain = Int where -256 * forfeit_cost <= it <= 256 * forfeit_cost
+
 pub data Line {
   // What the team that moves first gains, from there to the horizon.
-  gain: Int,
+  gain: LineGain,
 
   // The last turn comes first, and a forfeited pick is none.
   steps: List<u8?>,
 }
 
 // A gain is known to be from `low` to `high`.
-pub data Bounds { low: Int = -infinity, high: Int = infinity }
+pub data Bounds { low: Target = -infinity, high: Target = infinity }
+
+// Each turn can move a bound by a margin and a gain, which is less than 2^42.
+pub spec fn Bounds.are_near(self, at: Int, slack: Int) -> Bool {
+  @low.abs() <= infinity + (at << 42) + slack and @high.abs() <= infinity + (at << 42) + slack
+}
 
 // A turn, with the bans that have been made since the position's last pick.
 pub data Spot { at: Size, banned: Roster = Roster {} }
+
+pub spec fn Search.can_take_turn(self, position: Position<R>, now: Spot) -> Bool {
+  @can_reach(position, now.at) and now.at < @stages.size
+}
+
+// Whether these are characters that can be tried in this turn.
+pub spec fn Search.can_try(self, position: Position<R>, now: Spot, candidates: Roster) -> Bool {
+  @can_take_turn(position, now)
+    and @rules.covers(candidates)
+    and (now.banned.is_empty()
+      or not @stages[now.at].is_pick
+      or candidates.lies_in(
+        position.side(@stages[now.at].team).legal_picks(@rules).difference(now.banned)
+      ))
+}
 
 // Returns a candidate that gains what's needed, and what it's known to gain. Candidates that don't
 // may be dropped. If the same turn comes again, it's taken from the candidates and `partners`.
@@ -25,11 +48,20 @@ pub fn Search.find_choice(
   edit self,
   position: Position<R>,
   now: Spot,
-  need: Int,
+  need: Target,
   edit candidates: Roster,
   partners: Roster,
   is_time_up: fn() -> Bool,
-) -> (Character, Int)? fails Stopped {
+) -> (Character, Gain)? fails Stopped {
+  proved require @can_try(position, now, candidates)
+    and @rules.covers(partners)
+    and need.abs() <= 1 << 51
+  claim candidates.lies_in(old candidates)
+  claim if succeeds and result is none { candidates.is_empty() }
+  claim if succeeds and result is some((choice, gain)) {
+    (old candidates).has(choice) and need <= gain <= need + verdict.max_margin
+  }
+
   if candidates.is_empty() { return none }
 
   team = @stages[now.at].team
@@ -45,11 +77,18 @@ pub fn Search.compare(
   position: Position<R>,
   now: Spot,
   choice: Character,
-  guess: Int,
+  guess: LineGain,
   is_time_up: fn() -> Bool,
 ) -> Bounds fails Stopped {
+  proved require @can_take_turn(position, now)
+    and now.banned.is_empty()
+    and choice < @rules.values.beside.size
+  claim if succeeds { result.are_near(0, 0) }
+
   var high = infinity
   for need in [guess + 1, guess] {
+    invariant high.abs() <= infinity
+
     var candidates = roster.only(choice)
     if @find_choice(
       position,
@@ -68,17 +107,26 @@ pub fn Search.compare(
   Bounds { high }
 }
 
-pub fn Search.is_ban(self, now: Spot) -> Bool { not @stages[now.at].is_pick }
+pub fn Search.is_ban(self, now: Spot) -> Bool {
+  proved require now.at < @stages.size
+
+  not @stages[now.at].is_pick
+}
 
 simd fn Search.try_candidates(
   edit self,
   position: Position<R>,
   now: Spot,
-  target: Int,
+  target: Target,
   edit candidates: Roster,
   partners: Roster,
   is_time_up: fn() -> Bool,
 ) -> Verdict fails Stopped {
+  proved require @can_try(position, now, candidates) and not candidates.is_empty()
+  proved require @rules.covers(partners) and target.abs() <= 1 << 52
+  claim candidates.lies_in(old candidates)
+  claim if succeeds { result.chooses_from(@stages[now.at].team, old candidates) }
+
   simd512.enable()
   stage = @stages[now.at]
   if not stage.is_pick or not now.banned.is_empty() {
@@ -116,7 +164,6 @@ simd fn Search.try_candidates(
 
 // Returns the best line that starts with this step. If the same turn comes again, it's taken from
 // `partners`.
-// allow(may-not-terminate): each call takes a turn, and a draft has at most 256.
 pub simd fn Search.line_after(
   edit self,
   position: Position<R>,
@@ -126,6 +173,11 @@ pub simd fn Search.line_after(
   partners: Roster,
   is_time_up: fn() -> Bool,
 ) -> Line fails Stopped {
+  proved require @can_take_turn(position, now) and known.are_near(now.at, 1 << 41)
+  proved require if step is some(character) { character < @rules.values.beside.size }
+  claim if succeeds { result.gain.abs() <= (@stages.size - now.at) * forfeit_cost }
+  decreases (@stages.size - now.at, 0)
+
   simd512.enable()
   @counter.count_draft(is_time_up)
   stage = @stages[now.at]
@@ -168,6 +220,7 @@ pub simd fn Search.line_after(
   line
 }
 
+// If no choice reaches a bound that's known, the line has no steps, and so won't play out.
 simd fn Search.best_line(
   edit self,
   position: Position<R>,
@@ -176,6 +229,10 @@ simd fn Search.best_line(
   among: Roster,
   is_time_up: fn() -> Bool,
 ) -> Line fails Stopped {
+  proved require @can_take_turn(position, now) and known.are_near(now.at, 0)
+  claim if succeeds { result.gain.abs() <= (@stages.size - now.at) * forfeit_cost }
+  decreases (@stages.size - now.at, 1)
+
   simd512.enable()
   stage = @stages[now.at]
   side = position.side(stage.team)
@@ -184,19 +241,25 @@ simd fn Search.best_line(
     return @line_after(position, now, none, known, roster.anyone, is_time_up)
   }
 
-  var candidates = legal.intersection(among), best = Line { gain: known.low - 1, steps: [] }
-  if known.low < -infinity / 2 {
+  var candidates = legal.intersection(among), best = Line { gain: 0, steps: [] }, need = known.low
+  if known.low < -infinity / 2 and not candidates.is_empty() {
     first = @likely_choice(position, now, candidates)
     best = @line_after(position, now, first, known, candidates, is_time_up)
-    candidates = candidates.minus(first)
+    (candidates, need) = (candidates.minus(first), best.gain + 1)
   }
 
-  while best.gain < known.high {
+  while need <= known.high {
+    invariant candidates.lies_in(legal) and need.abs() <= infinity + (now.at << 42)
+    invariant best.gain.abs() <= (@stages.size - now.at) * forfeit_cost
+    decreases candidates.weight()
+
+    spec before = candidates
     (better, low) =
-      @find_choice(position, now, best.gain + 1, edit candidates, Roster {}, is_time_up) else break
+      @find_choice(position, now, need, edit candidates, Roster {}, is_time_up) else break
     best =
       @line_after(position, now, better, Bounds { low, high: known.high }, candidates, is_time_up)
-    candidates = candidates.minus(better)
+    proof roster.is_lighter(candidates.minus(better), before)
+    (candidates, need) = (candidates.minus(better), best.gain + 1)
   }
 
   best
@@ -208,6 +271,10 @@ inline fn Search.likely_choice(
   now: Spot,
   candidates: Roster,
 ) -> Character {
+  proved require now.at < @stages.size and @rules.can_choose(candidates)
+  claim never panics
+  claim candidates.has(result)
+
   stage = @stages[now.at]
   if stage.is_pick and now.banned.is_empty() {
     return position.side(stage.team).gains.best_sum(@rules.values.promise, candidates).character

@@ -2,23 +2,24 @@
 // different bans, as long as those bans don't matter to the verdict.
 import ./game { Team }
 import ./roster { Roster }
-import ./verdict { Verdict, need_of }
+import ./verdict { Gain, Target, Verdict, need_of }
 
 const max_entries = 1 << 11
+const max_stored = 1 << 48
 const slot_count = 1 << 12
 
 // Whole keys are compared, since a hash collision could falsify an exact score.
 pub data Key { blue: Roster, red: Roster, turns_taken: Size }
 
 // Asks whether the team to pick wins with one of its candidates.
-pub data Question { key: Key, team: Team, target: Int, pools: [Roster; 2] }
+pub data Question { key: Key, team: Team, target: Target, pools: [Roster; 2] }
 
 type Entry {
   key: Key,
   verdict: Verdict,
 
   // The most that the winner is known to gain, and what the loser had to choose from.
-  gain: Int,
+  gain: Gain,
   losers_pool: Roster,
   candidates: Roster,
 
@@ -33,6 +34,10 @@ pub type Memo {
   oldest: Size = 0,
   stored: Size = 0,
 }
+  claim @entries.size == min(@stored, max_entries) and @stored - max_entries <= @oldest
+  claim @latest.size == 0 or @latest.size == slot_count
+  claim every number in @latest { number < @stored }
+  claim every number in @oldest..@stored { @entries[number % max_entries].earlier < number }
 
 pub fn Memo.new() -> Memo { Memo {} }
 
@@ -45,6 +50,9 @@ pub inline fn Memo.recall(self, question: Question, edit candidates: Roster) -> 
   var lost = Verdict { winner: question.team.other() }
   var number = @latest.get(slot_of(question.key)) else return lost
   while number >= @oldest {
+    invariant number < @stored
+    decreases number
+
     entry = @entries[number % max_entries]
     number = entry.earlier
     if not entry.answers(question) { continue }
@@ -68,6 +76,9 @@ inline fn Entry.answers(self, question: Question) -> Bool {
 }
 
 pub inline fn Memo.store(edit self, question: Question, candidates: Roster, found: Verdict) {
+  // A memo that has run out of numbers starts again.
+  if @stored >= max_stored { self = Memo.new() }
+
   // A short search never gets here, and so doesn't pay for the slots.
   if @latest.is_empty() { @latest.grow_to(slot_count, -1) }
 

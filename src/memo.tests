@@ -55,3 +55,14 @@ test "an entry holds after other bans, unless they hurt its winner or help its l
   expect memo.winner(question_for(0, 1), roster.only(2)) is none
   expect memo.winner(question_for(0, 1, pools: [without_5; 2]), roster.of([2, 4])) is none
 }
+
+test "a memo that has run out of numbers starts again" {
+  var memo = Memo.new()
+  for _ in 0..max_entries {
+    memo.store(question_for(0, 1), everyone, Verdict { winner: :red })
+  }
+
+  (memo.oldest, memo.stored) = (max_stored, max_stored)
+  memo.store(question_for(2, 3), everyone, Verdict { winner: :blue })
+  expect memo.winner(question_for(0, 1)) is none and memo.winner(question_for(2, 3)) == :blue
+}

@@ -6,10 +6,18 @@ simd fn Search.try_openers(
   edit self,
   position: Position<R>,
   at: Size,
-  target: Int,
+  target: Target,
   round: Round,
   is_time_up: fn() -> Bool,
 ) -> Finding fails Stopped {
+  proved require @can_ask_of_pick(position, at, target) and @rules.covers(round.openers)
+  claim if succeeds
+      and not position.side(@stages[at].team).legal_picks(@rules).lies_in(round.banned) {
+    result.verdict.chooses_from(@stages[at].team, round.openers)
+  }
+
+  decreases (@stages.size - at, 1)
+
   simd512.enable()
   (picker, number) = (@stages[at].team, @stages[at].round)
   if position.side(picker).legal_picks(@rules).is_within(round.banned) {
@@ -25,6 +33,9 @@ simd fn Search.try_openers(
   // banned.
   var lost = Finding { verdict: Verdict { winner: picker.other() } }, untried = round.openers
   while not untried.is_empty() {
+    invariant untried.lies_in(round.openers) and lost.verdict.winner != picker
+    decreases untried.weight()
+
     opener = @likely_opener(position, at, untried.difference(round.banned).or_else(untried))
     untried = untried.minus(opener)
     is_banned = round.banned.has(opener)
@@ -47,7 +58,9 @@ simd fn Search.try_openers(
       }
 
       @books[number].add_winners(roster.only(opener))
-      if not is_banned { return found }
+      if not is_banned {
+        return Finding { ..found, verdict: Verdict { ..found.verdict, choice: u8(opener) } }
+      }
     }
 
     lost.needs_banned = lost.needs_banned.plus(opener)
@@ -63,6 +76,10 @@ inline fn Search.likely_opener(
   at: Size,
   openers: Roster,
 ) -> Character {
+  proved require at < @stages.size and @rules.can_choose(openers)
+  claim never panics
+  claim openers.has(result)
+
   round_book = @books[@stages[at].round]
   if openers.intersection(round_book.winners)
         .or_else(openers.intersection(round_book.noted))
@@ -80,12 +97,15 @@ simd fn Search.decide_opener(
   edit self,
   position: Position<R>,
   at: Size,
-  target: Int,
+  target: Target,
   opener: Character,
   banned: Roster,
   withheld: Roster,
   is_time_up: fn() -> Bool,
 ) -> Finding fails Stopped {
+  proved require @can_ask_of_pick(position, at, target) and opener < @rules.values.beside.size
+  decreases (@stages.size - at, 0)
+
   simd512.enable()
   @counter.count_draft(is_time_up)
   (picker, number) = (@stages[at].team, @stages[at].round)
@@ -97,20 +117,33 @@ simd fn Search.decide_opener(
   rest = target - picker.signed(position.side(picker).gains.at(opener))
   var next = position.after_pick(@rules, picker, opener)
   loop {
+    invariant @can_ask(next, at + 1, rest)
+    decreases banned.difference(applied[0]).weight() + banned.difference(applied[1]).weight()
+
     next.deny(:blue, applied[Int(Team.blue)])
     next.deny(:red, applied[Int(Team.red)])
     var found = @decide(next, at + 1, rest, roster.anyone, is_time_up)
-    if found.winner == picker {
-      found = Verdict { ..found, relies_on: found.relies_on.plus(opener), choice: u8(opener) }
-    }
+    if found.winner == picker { found.relies_on = found.relies_on.plus(opener) }
 
     finding = Finding { verdict: found, needs_banned: applied[Int(found.winner.other())] }
     @books[number].note_finding(opener, target, finding)
 
     gone = found.relies_on.intersection(banned)
     if gone.is_empty() { return finding }
+
+    // No sound verdict relies on a character that its winner was denied. Asking again would never
+    // end, so the pass is given up.
+    if gone.meets(applied[Int(found.winner)]) { fail Stopped {} }
+    spec unapplied = banned.difference(applied[Int(found.winner)])
     applied[Int(found.winner)] = applied[Int(found.winner)].union(gone)
+    proof roster.is_lighter(banned.difference(applied[Int(found.winner)]), unapplied)
   }
+}
+
+spec fn Search.can_sift(self, position: Position<R>, stage: Stage, target: Int) -> Bool {
+  @can_ask_of_pick(position, stage.next_pick, target)
+    and stage.is_sound()
+    and stage.round < @books.size
 }
 
 // Before a ban by the picker, this sets aside each opener that can be beaten in more ways than the
@@ -120,11 +153,20 @@ inline fn Search.sift_openers(
   edit self,
   position: Position<R>,
   stage: Stage,
-  target: Int,
+  target: Target,
   edit round: Round,
   candidates: Roster,
   is_time_up: fn() -> Bool,
 ) -> Finding fails Stopped {
+  proved require @can_sift(position, stage, target)
+  proved require @rules.covers(round.openers) and @rules.covers(candidates)
+  claim @rules.covers(round.openers)
+  claim if succeeds and stage.team == @stages[stage.next_pick].team {
+    result.verdict.chooses_from(stage.team, candidates)
+  }
+
+  decreases (@stages.size - stage.next_pick, 2)
+
   (picker, defender) = (stage.team, stage.team.other())
   (own_bans, their_bans) = (stage.bans[Int(picker)], stage.bans[Int(defender)])
   var lost = Finding { verdict: Verdict { winner: defender } }
@@ -144,6 +186,12 @@ inline fn Search.sift_openers(
 
   // Sifting is wasted once the defender can ban every opener that's left, or is likely to lose.
   while not unsifted.is_empty() and left > their_bans and wins <= their_bans {
+    invariant @rules.covers(unsifted)
+      and @rules.covers(round.openers)
+      and 0 <= separate_wins <= wins
+    invariant lost.verdict.winner == defender and won.verdict.winner == picker
+    decreases unsifted.weight()
+
     opener = @likely_opener(position, stage.next_pick, unsifted)
     unsifted = unsifted.minus(opener)
     shield = @shield_against(position, stage, target, opener, round.banned, is_time_up)
@@ -189,6 +237,9 @@ inline fn Search.set_aside(
   openers: Roster,
   shield: Shield,
 ) {
+  proved require stage.round < @books.size and @rules.covers(openers)
+  claim round.openers.lies_in(old round.openers)
+
   round.openers = round.openers.difference(openers)
 
   // The defender's own bans can spoil layers too.
@@ -208,11 +259,14 @@ inline fn Search.shield_against(
   edit self,
   position: Position<R>,
   stage: Stage,
-  target: Int,
+  target: Target,
   opener: Character,
   banned: Roster,
   is_time_up: fn() -> Bool,
 ) -> Shield fails Stopped {
+  proved require @can_sift(position, stage, target) and opener < @rules.values.beside.size
+  decreases (@stages.size - stage.next_pick, 1)
+
   @counter.count_draft(is_time_up)
   ban_count = u8(stage.bans[0] + stage.bans[1])
   need = need_of(stage.team.other(), target)
@@ -223,6 +277,8 @@ inline fn Search.shield_against(
   enough = 1 + if stage.round == 0 { Int(ban_count) } else { stage.bans[Int(stage.team)] }
   var shield = Shield {}, margin = forfeit_cost
   while shield.layers < enough {
+    decreases enough - shield.layers
+
     layer = @decide_opener(
       position, stage.next_pick, target, opener, banned, shield.relies_on, is_time_up,
     )
@@ -247,10 +303,13 @@ inline fn Search.beat_openers_by_plan(
   edit self,
   position: Position<R>,
   stage: Stage,
-  target: Int,
+  target: Target,
   round: Round,
   is_time_up: fn() -> Bool,
 ) -> Beaten fails Stopped {
+  proved require @can_sift(position, stage, target)
+  claim if succeeds { result.candidates.lies_in(round.openers) }
+
   opening = @stages[stage.next_pick]
   defender = stage.team.other()
   spoilers = opening.spoilers else return Beaten {}
@@ -277,12 +336,14 @@ inline fn Search.beat_openers_like(
   edit self,
   position: Position<R>,
   at: Size,
-  target: Int,
+  target: Target,
   openers: Roster,
   banned: Roster,
   reply: Verdict,
   is_time_up: fn() -> Bool,
 ) -> Beaten fails Stopped {
+  proved require @can_ask_of_pick(position, at, target)
+
   stage = @stages[at]
   if stage.run > 1
       or not is_worth_planning(position, openers.difference(@books[stage.round].noted)) {

@@ -8,8 +8,8 @@ import ./position { Position, Rules, Side }
 import ./roles { Assignments }
 import ./roster { Character, Roster }
 import ./rows { Row }
-import ./schedule { Stage }
-import ./verdict { Verdict, need_of }
+import ./schedule { Stage, TurnCount }
+import ./verdict { Target, Verdict, need_of }
 
 // These only limit the effort. A candidate that isn't ruled out gets searched.
 const max_picks = 3
@@ -23,7 +23,7 @@ pub data Beaten { candidates: Roster = Roster {}, relies_on: Roster = Roster {} 
 // The team to pick, and what it would take to beat it.
 pub data Attack {
   stage: Stage,
-  target: Int,
+  target: Target,
   candidates: Roster,
 
   // The characters that its later picks can come from.
@@ -31,9 +31,19 @@ pub data Attack {
 
   // How many of the other team's picks come before it can take or ban any of them, and how many
   // turns it has to do that to the rest.
-  sure_picks: Int,
-  spoilers: Int,
+  sure_picks: TurnCount,
+  spoilers: Size,
 }
+
+pub spec fn Attack.suits<R: Row>(self, rules: Rules<R>, position: Position<R>) -> Bool {
+  @stage.picks[Int(@stage.team)] >= 1
+    and @sure_picks <= @stage.picks[Int(@stage.team.other())]
+    and rules.covers(@teammates)
+    and position.has_room(rules, @stage.picks[0] + @stage.picks[1])
+}
+
+// No plan's scans examine more drafts than this.
+const max_scanned = 1 << 14
 
 // Some picks by the other team. The team to pick has to get above the floor, by these gains.
 type Plan<R: Row> {
@@ -42,6 +52,13 @@ type Plan<R: Row> {
   their_gains: R,
   assignments: Assignments,
   members: Roster,
+}
+
+// Whether the plan can take this many more picks, and then one by the team to pick.
+spec fn Plan.has_room(self, rules: Rules<R>, picks: Int) -> Bool {
+  rules.values.room(@gains) > picks
+    and rules.values.room(@their_gains) > picks
+    and @floor.abs() + picks * rows.max_points <= 1 << 54
 }
 
 // The plans start with the picks in `hint`, if there is one, and don't use banned characters. Each
@@ -54,6 +71,9 @@ pub simd fn beat<R: Row>(
   hint: Verdict?,
   edit examined: Int,
 ) -> Beaten {
+  proved require attack.suits(rules, position) and examined == 0
+  claim 0 <= examined <= 10 * max_scanned and result.candidates.lies_in(attack.candidates)
+
   simd512.enable()
   team = attack.stage.team
   if attack.stage.picks[Int(team)] > max_picks
@@ -74,6 +94,8 @@ pub simd fn beat<R: Row>(
 
   pool = other.pool.difference(banned)
   for index in 0..attack.sure_picks {
+    invariant start.has_room(rules, attack.stage.picks[Int(team.other())] - index)
+
     wanted =
       hint.map(found => Character(if index == 0 { found.choice } else { found.second_choice }))
     if not start.extend(rules, pool, wanted) { return Beaten {} }
@@ -99,11 +121,27 @@ inline fn beat_despite_spoilers<R: Row>(
   pool: Roster,
   edit examined: Int,
 ) -> Beaten {
+  proved require attack.spoilers <= max_spoilers
+    and rules.covers(attack.teammates)
+    and examined == 0
+  proved require attack.sure_picks <= attack.stage.picks[Int(attack.stage.team.other())]
+  proved require start.has_room(
+    rules,
+    attack.stage.picks[Int(attack.stage.team.other())] - attack.sure_picks,
+  )
+  claim 0 <= examined <= 10 * max_scanned and result.candidates.lies_in(attack.candidates)
+
   // beaten_by[n] has the candidates that more than n plans beat.
   var beaten_by = [Roster {}; max_spoilers + 1], beaten = Beaten {}, used = start.members
-  for _ in 0..=attack.spoilers + extra_plans {
+  their_picks = attack.stage.picks[Int(attack.stage.team.other())]
+  for tried in 0..attack.spoilers + extra_plans + 1 {
+    invariant 0 <= examined <= tried * max_scanned and beaten.candidates.lies_in(attack.candidates)
+    invariant every beaten_so_often in beaten_by { beaten_so_often.lies_in(attack.candidates) }
+
     var plan = copy start
-    for _ in attack.sure_picks..attack.stage.picks[Int(attack.stage.team.other())] {
+    for made in attack.sure_picks..their_picks {
+      invariant plan.has_room(rules, their_picks - made)
+
       if not plan.extend(rules, pool.difference(used), none) { return beaten }
     }
 
@@ -111,6 +149,8 @@ inline fn beat_despite_spoilers<R: Row>(
     losers = plan.beats(rules, own, attack, edit examined).difference(beaten.candidates)
     if losers.is_empty() { break }
     for n in reverse 0..attack.spoilers {
+      invariant every beaten_so_often in beaten_by { beaten_so_often.lies_in(attack.candidates) }
+
       beaten_by[n + 1] = beaten_by[n + 1].union(beaten_by[n].intersection(losers))
     }
 
@@ -126,6 +166,12 @@ inline fn beat_despite_spoilers<R: Row>(
 
 // Adds the wanted pick if it's legal, and otherwise the likeliest. Returns false if there is none.
 inline fn Plan.extend(edit self, rules: Rules<R>, pool: Roster, wanted: Character?) -> Bool {
+  proved require @has_room(rules, 1)
+  claim never panics
+  claim every picks in 1..257 {
+    if (old self).has_room(rules, picks) { @has_room(rules, picks - 1) }
+  }
+
   legal = pool.difference(@members).intersection(rules.game.fillers[@assignments.open_roles()])
   if legal.is_empty() { return false }
 
@@ -136,8 +182,8 @@ inline fn Plan.extend(edit self, rules: Rules<R>, pool: Roster, wanted: Characte
   }
 
   @floor += @their_gains.at(pick)
-  @gains = @gains.plus(rules.values.against[pick])
-  @their_gains = @their_gains.plus(rules.values.beside[pick])
+  @gains = rules.values.after(@gains, pick, is_own: false)
+  @their_gains = rules.values.after(@their_gains, pick, is_own: true)
   @assignments = @assignments.joined_by(rules.game.roles[pick])
   @members = @members.plus(pick)
   true
@@ -151,6 +197,10 @@ inline fn Plan.beats(
   attack: Attack,
   edit examined: Int,
 ) -> Roster {
+  proved require @has_room(rules, 0) and rules.covers(attack.teammates) and examined <= 1 << 32
+  claim old examined <= examined <= old examined + max_scanned
+  claim result.lies_in(attack.candidates)
+
   examined += 1
   survivors = match attack.stage.picks[Int(attack.stage.team)] {
     1 => @gains.above(@floor)
@@ -169,11 +219,18 @@ inline fn in_pairs_above<R: Row>(
   floor: Int,
   edit examined: Int,
 ) -> Roster {
+  proved require rules.covers(members) and floor.abs() <= 1 << 56 and examined <= 1 << 34
+  claim never panics
+  claim old examined <= examined <= old examined + max_pair_leaders
+
   var leaders = members.intersection(pair_leaders(rules, gains, floor)), found = Roster {}
   if leaders.count() > max_pair_leaders { return members }
   examined += leaders.count()
 
   while leaders.first() is some(leader) {
+    invariant rules.covers(leaders)
+    decreases leaders.weight()
+
     leaders = leaders.minus(leader)
     partners = gains.sums_above(rules.values.beside[leader], floor - gains.at(leader))
       .intersection(members)
@@ -194,14 +251,25 @@ inline fn in_trios_above<R: Row>(
   floor: Int,
   edit examined: Int,
 ) -> Roster {
+  proved require rules.covers(members) and floor.abs() <= 1 << 55 and examined <= 1 << 33
+  proved require rules.values.room(gains) >= 1
+  claim never panics
+  claim old examined <= examined < old examined + max_scanned
+
   var leaders = members.intersection(gains.sums_above(rules.values.trio_share, floor.floor_div(3)))
   if leaders.count() > max_trio_leaders { return members }
   examined += leaders.count()
 
   var rest = members, found = Roster {}
   while leaders.first() is some(leader) {
+    invariant rules.covers(leaders) and old examined <= examined
+    invariant examined + max_pair_leaders * leaders.size()
+      <= old examined + max_trio_leaders + max_pair_leaders * 256
+    decreases leaders.weight()
+
+    proof roster.has_one_fewer(leaders, leader)
     (leaders, rest) = (leaders.minus(leader), rest.minus(leader))
-    with_leader = gains.plus(rules.values.beside[leader])
+    with_leader = rules.values.after(gains, leader, is_own: true)
     partners = in_pairs_above(
       rules,
       with_leader,

@@ -22,8 +22,8 @@ test "the scans find the members of every pair and trio that's above the floor" 
   var rng = random.new(seed)
   draft = random_board(edit rng)
   :narrow(table) = draft.game.values else panic("the values are small")
-  rules = Rules { game: draft.game, values: table }
-  start = Position.of(draft, table)
+  rules = Rules.new(draft.game, table)
+  start = Position.of(draft, rules)
   own = start.side(:blue)
   members = own.legal_picks(rules)
   floor = rng.below(30) - 10

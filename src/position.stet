@@ -1,14 +1,33 @@
 // A draft as the search sees it. A pick makes a new position from the last one, so unmaking the
 // pick is just going back to that.
 import ./board { Board }
-import ./game { Game, Team }
+import ./game { Game, Team, picks_among }
 import ./roles { Assignments, Roles }
 import ./roster { Character, Roster }
 import ./rows { Row }
 import ./values { Values }
 
 // What a search reads and never changes.
-pub data Rules<R: Row> { game: read Game, values: read Values<R> }
+pub type Rules<R: Row> { pub readonly game: read Game, pub readonly values: read Values<R> }
+  claim @values.is_sound() and @values.beside.size == @game.listed_roles.size
+  claim @values.room(R.zeros()) >= picks_among(@game.turns)
+
+pub fn Rules.new(setup: read Game, table: read Values<R>) -> Rules<R> {
+  proved require table.beside.size == setup.listed_roles.size
+  proved require table.room(R.zeros()) >= picks_among(setup.turns)
+  claim identical(result.game, setup)
+
+  Rules { game: setup, values: table }
+}
+
+// Whether these are all characters of the game, which are the only ones that have rows.
+pub spec fn Rules.covers(self, members: Roster) -> Bool {
+  @values.is_sound() and every c in 0..256 { c < @values.beside.size or not members.has(c) }
+}
+
+pub spec fn Rules.can_choose(self, candidates: Roster) -> Bool {
+  @covers(candidates) and not candidates.is_empty()
+}
 
 // One team's half of a position.
 pub data Side<R: Row> {
@@ -25,17 +44,42 @@ pub data Side<R: Row> {
 
 pub data Position<R: Row> { sides: [Side<R>; 2] }
 
-pub fn Position.of(draft: Board, table: Values<R>) -> Position<R> {
-  Position { sides: [side_of(draft, table, 0), side_of(draft, table, 1)] }
+// Whether it has only the game's characters, and its gains can take this many more picks.
+pub spec fn Position.has_room(self, rules: Rules<R>, picks: Int) -> Bool {
+  rules.covers(@sides[0].pool)
+    and rules.covers(@sides[1].pool)
+    and rules.values.room(@sides[0].gains) >= picks
+    and rules.values.room(@sides[1].gains) >= picks
 }
 
-fn side_of<R: Row>(draft: Board, table: Values<R>, team: Int) -> Side<R> {
+pub fn Position.of(draft: Board, rules: Rules<R>) -> Position<R> {
+  proved require identical(draft.game.value, rules.game)
+  claim result.has_room(rules, picks_among(rules.game.turns[draft.steps.size..]))
+
+  Position { sides: [side_of(draft, rules, :blue), side_of(draft, rules, :red)] }
+}
+
+fn side_of<R: Row>(draft: Board, rules: Rules<R>, team: Team) -> Side<R> {
+  proved require identical(draft.game.value, rules.game)
+  claim rules.covers(result.pool)
+  claim rules.values.room(result.gains) >= picks_among(rules.game.turns[draft.steps.size..])
+
+  var gains = R.zeros()
+  for at, step in draft.steps {
+    invariant rules.values.room(gains) >= picks_among(rules.game.turns[at..])
+
+    if step is some(pick) and rules.game.turns[at] is :pick(picker) {
+      proof board.fair_play_starts_fairly(draft.game, draft.steps, at + 1)
+      gains = rules.values.after(gains, pick, picker == team)
+    }
+  }
+
   Side {
-    gains: table.gains(draft.picked[team], draft.picked[1 - team]),
+    gains,
     pool: draft.available,
-    picked: draft.picked[team],
-    assignments: draft.assignments[team],
-    open_roles: draft.assignments[team].open_roles(),
+    picked: draft.picked[Int(team)],
+    assignments: draft.assignments[Int(team)],
+    open_roles: draft.assignments[Int(team)].open_roles(),
   }
 }
 
@@ -47,6 +91,11 @@ pub inline fn Position.after_pick(
   team: Team,
   pick: Character,
 ) -> Position<R> {
+  proved require pick < rules.values.beside.size and @has_room(rules, 1)
+  claim every picks in 1..513 {
+    if @has_room(rules, picks) { result.has_room(rules, picks - 1) }
+  }
+
   Position {
     sides: [
       @sides[0].after_pick(rules, pick, team is :blue),
@@ -56,9 +105,13 @@ pub inline fn Position.after_pick(
 }
 
 inline fn Side.after_pick(self, rules: Rules<R>, pick: Character, is_own: Bool) -> Side<R> {
+  proved require pick < rules.values.beside.size and rules.values.room(@gains) >= 1
+  claim rules.values.room(result.gains) >= rules.values.room(@gains) - 1
+  claim result.pool == @pool.minus(pick)
+
   assignments = if is_own { @assignments.joined_by(rules.game.roles[pick]) } else { @assignments }
   Side {
-    gains: @gains.plus(rules.values.effect(pick, is_own)),
+    gains: rules.values.after(@gains, pick, is_own),
     pool: @pool.minus(pick),
     picked: if is_own { @picked.plus(pick) } else { @picked },
     assignments,
@@ -79,10 +132,14 @@ pub inline fn Position.ban(edit self, characters: Roster) {
 }
 
 pub inline fn Side.legal_picks(self, rules: Rules<R>) -> Roster {
+  claim rules.covers(result)
+
   @pool.intersection(rules.game.fillers[@open_roles])
 }
 
 // Returns the characters, in the pool or not, that would still fit the team after a pick.
 pub inline fn Side.fillers_after(self, rules: Rules<R>, pick: Character) -> Roster {
+  claim rules.covers(result)
+
   rules.game.fillers[@assignments.joined_by(rules.game.roles[pick]).open_roles()]
 }

@@ -53,28 +53,30 @@ fn rank_with<R: Row>(
   is_time_up: fn() -> Bool,
 ) -> Passes {
   proved require has_a_choice(start.game, start.steps)
+  proved require table.beside.size == start.game.listed_roles.size
+  proved require table.room(R.zeros()) >= game.picks_among(start.game.turns)
   claim result.are_for(start)
   claim every pass in result.deeper { pass.horizon - start.steps.size <= limits.max_turns }
 
   turn = start.game.turns[start.turns_taken()]
   Limits { choice_count, max_drafts, max_turns } = limits
-  root = Position.of(start, table)
+  rules = Rules.new(start.game, table)
+  root = Position.of(start, rules)
 
   // A team tends to pick what it gains most from, and to ban what the other team would.
   gains = root.side(if turn is :pick(team) { team } else { turn.team().other() }).gains
-  var order = start.choices().list()
-  order.sort_by(character => -gains.at(character) - table.promise.at(character))
+  var order = likeliest_first(start.choices(), gains, table)
 
   // The first pass is never stopped, so that there is always some advice.
   first = first_pass(order, gains, turn, choice_count)
 
   var horizon = start.turns_taken() + 1, leaders = copy first, deeper = List<Pass>()
-  var searcher =
-    Search.new(Rules { game: start.game, values: table }, Meter.new(order.size, max_drafts))
+  var searcher = Search.new(rules, Meter.new(order.size, max_drafts))
   while next_horizon(start.game.turns, horizon) is some(next)
       and next - start.turns_taken() <= max_turns {
     invariant start.steps.size < horizon <= start.game.turns.size
-    invariant order.size >= 1 and leaders.size >= 1
+    invariant order.size >= 1 and leaders.size >= 1 and identical(searcher.rules, rules)
+    invariant are_below(order, table.beside.size) and are_below(leaders, table.beside.size)
     invariant every pass in deeper {
       pass.lines.size >= 1
         and start.steps.size < pass.horizon <= start.game.turns.size
@@ -87,12 +89,21 @@ fn rank_with<R: Row>(
     searcher.set_horizon(next)
     now = Spot { at: start.turns_taken() }
     ranking = rank(edit searcher, root, now, order, choice_count, is_time_up) catch _ { break }
-    leaders = ranking.map(ranked => order[ranked.precedence])
+    leaders = characters_of(ranking, order)
     horizon = next
     deeper.push(Pass { horizon, lines: ranking.map(ranked => ranked.line) })
   }
 
   Passes { first, deeper, examined: searcher.counter.examined }
+}
+
+fn likeliest_first<R: Row>(choices: Roster, gains: R, table: Values<R>) -> List<Character> {
+  proved require every c in 0..256 { c < table.beside.size or not choices.has(c) }
+  claim never panics
+  claim every character in result { choices.has(character) }
+  claim result.size >= 1 or choices.is_empty()
+
+  choices.list().sorted_by(character => -gains.at(character) - table.promise.at(character))
 }
 
 fn first_pass<R: Row>(
@@ -101,6 +112,9 @@ fn first_pass<R: Row>(
   turn: Turn,
   count: ChoiceCount,
 ) -> List<Character> {
+  proved require are_below(order, R.size())
+
+  claim never panics
   claim result.size == min(count, order.size)
   claim every character in result { order.has(character) }
 
@@ -111,6 +125,17 @@ fn first_pass<R: Row>(
   }
 
   copy by_gain.first_items(count)
+}
+
+fn characters_of(ranking: [Ranked], order: [Character]) -> List<Character> {
+  proved require every ranked in ranking { ranked.precedence < order.size }
+  claim result.size == ranking.size and every character in result { order.has(character) }
+
+  ranking.map(ranked => order[ranked.precedence])
+}
+
+spec fn are_below(characters: [Character], count: Int) -> Bool {
+  every character in characters { character < count }
 }
 
 // Returns the horizon that takes in one more pick. Bans after the last pick can't change a score.
@@ -130,13 +155,21 @@ fn rank<R: Row>(
   count: ChoiceCount,
   is_time_up: fn() -> Bool,
 ) -> List<Ranked> fails Stopped {
-  claim if succeeds and order.size >= 1 { result.size >= 1 }
+  proved require searcher.can_take_turn(root, now) and now.banned.is_empty()
+  proved require are_below(order, searcher.rules.values.beside.size)
+  claim if succeeds { result.size == min(count, order.size) }
+  claim if succeeds {
+    every ranked in result { ranked.precedence < order.size }
+  }
 
   is_ban = searcher.is_ban(now)
 
   // `partners` has every choice but those that have been shown to fall short.
   var ranking = List<Ranked>(), partners = roster.of(order)
   for precedence, character in order.first_items(count) {
+    invariant ranking.size == precedence
+      and every ranked in ranking { ranked.precedence < order.size }
+
     // Most bans change nothing, so they have the same value as the last.
     known = if is_ban and ranking.last() is some(last) {
       searcher.compare(root, now, character, last.line.gain, is_time_up)
@@ -150,6 +183,12 @@ fn rank<R: Row>(
 
   var contenders = roster.of(order[ranking.size..]), may_be_tied = true
   while not contenders.is_empty() {
+    invariant ranking.size == min(count, order.size)
+      and (contenders.is_empty() or ranking.size == count)
+    invariant every ranked in ranking { ranked.precedence < order.size }
+    invariant contenders.lies_in(roster.of(order)) and partners.lies_in(roster.of(order))
+    decreases contenders.weight()
+
     // A choice that comes earlier in the order only has to tie. Bans often do, and then the
     // earliest is the one that's wanted.
     last = ranking[count - 1]
@@ -160,12 +199,18 @@ fn rank<R: Row>(
     var left = copy group
     found = searcher.find_choice(root, now, need, edit left, partners.difference(group), is_time_up)
     partners = partners.difference(group.difference(left))
+    spec before = contenders
     contenders = contenders.intersection(partners)
     may_be_tied = found is not none
 
+    prove if found is none { contenders.weight() < before.weight() } by {
+      roster.is_lighter(contenders, before)
+    }
+
     (character, low) = found else continue
     contenders = contenders.minus(character)
-    precedence = order.find(character) else panic("every choice is in the order")
+    proof roster.is_lighter(contenders, before)
+    precedence = order.find(character) else never
     line = searcher.line_after(root, now, character, Bounds { low }, partners, is_time_up)
     admit(edit ranking, Ranked { precedence, line }, count)
   }
@@ -175,6 +220,10 @@ fn rank<R: Row>(
 
 fn admit(edit ranking: List<Ranked>, take entrant: Ranked, count: ChoiceCount) {
   claim ranking.size == min(count, old ranking.size + 1)
+  claim every ranked in ranking {
+    ranked.precedence == entrant.precedence
+      or any earlier in old ranking { earlier.precedence == ranked.precedence }
+  }
 
   place = ranking.partition_point(
     ranked => (-ranked.line.gain, ranked.precedence) < (-entrant.line.gain, entrant.precedence)

@@ -27,6 +27,10 @@ pub inline fn Roster.has(self, character: Character) -> Bool {
   (@words[character >> 6] >> (character & 63)) & 1 == 1
 }
 
+pub spec fn Roster.lies_in(self, other: Roster) -> Bool {
+  every c in 0..256 { other.has(c) or not @has(c) }
+}
+
 // Gets smaller whenever a member is dropped, which shows that a loop ends.
 pub spec fn Roster.weight(self) -> Int { @words[0] + @words[1] + @words[2] + @words[3] }
 
@@ -38,7 +42,7 @@ pub inline fn Roster.plus(self, character: Character) -> Roster {
 
 pub inline fn Roster.minus(self, character: Character) -> Roster {
   claim every other in 0..256 { result.has(other) == (@has(other) and other != character) } by bits
-  claim if @has(character) { result.weight() < @weight() } by { cases character }
+  claim result.weight() <= @weight() - Int(@has(character)) by { cases character }
 
   @difference(only(character))
 }
@@ -69,9 +73,17 @@ pub inline fn Roster.is_empty(self) -> Bool {
   (@words[0] | @words[1] | @words[2] | @words[3]) == 0
 }
 
-pub inline fn Roster.meets(self, other: Roster) -> Bool { not @intersection(other).is_empty() }
+pub inline fn Roster.meets(self, other: Roster) -> Bool {
+  claim result == any c in 0..256 { @has(c) and other.has(c) }
 
-pub inline fn Roster.is_within(self, other: Roster) -> Bool { @difference(other).is_empty() }
+  not @intersection(other).is_empty()
+}
+
+pub inline fn Roster.is_within(self, other: Roster) -> Bool {
+  claim result == @lies_in(other)
+
+  @difference(other).is_empty()
+}
 
 pub inline fn Roster.or_else(self, fallback: Roster) -> Roster {
   if @is_empty() { fallback } else { self }
@@ -116,6 +128,8 @@ pub fn Roster.list(self) -> List<Character> {
 
 // Returns the roster that has just this character.
 pub inline fn only(character: Character) -> Roster {
+  claim every other in 0..256 { result.has(other) == (other == character) } by bits
+
   Roster {
     words: [bit_in(0, character), bit_in(1, character), bit_in(2, character), bit_in(3, character)],
   }
@@ -129,4 +143,39 @@ inline fn bit_in(word: Int, character: Character) -> u64 {
 inline fn combine(left: Roster, right: Roster, merge: fn(u64, u64) -> u64) -> Roster {
   (a, b) = (left.words, right.words)
   Roster { words: [merge(a[0], b[0]), merge(a[1], b[1]), merge(a[2], b[2]), merge(a[3], b[3])] }
+}
+
+pub spec fn Roster.size(self) -> Int {
+  claim 0 <= result <= max_characters
+
+  range_list(0, max_characters).count(c => 0 <= c < max_characters and @has(c))
+}
+
+pub proof fn has_one_fewer(members: Roster, member: Character) {
+  require members.has(member)
+  claim members.minus(member).size() == members.size() - 1
+
+  fewer = members.minus(member)
+  count_differs_at(
+    range_list(0, max_characters),
+    member,
+    c => 0 <= c < max_characters and members.has(c),
+    c => 0 <= c < max_characters and fewer.has(c),
+  )
+}
+
+pub proof fn is_lighter(part: Roster, all: Roster) {
+  require part.lies_in(all) and not all.lies_in(part)
+  claim part.weight() < all.weight()
+
+  prove part.difference(all).is_empty() and not all.difference(part).is_empty()
+
+  for_word(part.words[0], all.words[0])
+  for_word(part.words[1], all.words[1])
+  for_word(part.words[2], all.words[2])
+  for_word(part.words[3], all.words[3])
+}
+
+proof fn for_word(part: u64, all: u64) {
+  claim if part & ~all == 0 { part <= all and (part < all or all & ~part == 0) } by bits
 }

@@ -5,9 +5,13 @@ import ./roster { Character, Roster, max_characters }
 
 pub data Best { character: Character, points: Int }
 
+pub type Width = Int where 0 <= it <= max_characters
+
 pub trait Row: Plain {
-  // How many characters a row has room for.
-  size() -> Size uses nothing
+  // How many characters a row has room for, and how many points each may have either way.
+  size() -> Width uses nothing
+  capacity() -> Size uses nothing
+
   zeros() -> Self uses nothing
   at(self, character: Character) -> Int uses nothing
   set(edit self, character: Character, points: Int) uses nothing
@@ -32,7 +36,8 @@ type NarrowPoints = i16 where -max_narrow_points <= it <= max_narrow_points
 pub type NarrowRow { points: [NarrowPoints; narrow_size] }
 
 pub NarrowRow is Row {
-  inline fn size() -> Size { narrow_size }
+  inline fn size() -> Width { narrow_size }
+  inline fn capacity() -> Size { max_narrow_points }
   inline fn zeros() -> NarrowRow { NarrowRow { points: [0; narrow_size] } }
   inline fn at(self, character: Character) -> Int { @points[character] }
 
@@ -41,6 +46,8 @@ pub NarrowRow is Row {
   }
 
   inline fn plus(self, other: NarrowRow) -> NarrowRow {
+    claim every k in 0..narrow_size { result.points[k] == @points[k] + other.points[k] }
+
     var sums = NarrowRow { points: [0; narrow_size] }
     for k in 0..narrow_size { sums.points[k] = @points[k] + other.points[k] }
     sums
@@ -70,7 +77,8 @@ type WidePoints = i32 where -max_points <= it <= max_points
 pub type WideRow { points: [WidePoints; max_characters] }
 
 pub WideRow is Row {
-  inline fn size() -> Size { max_characters }
+  inline fn size() -> Width { max_characters }
+  inline fn capacity() -> Size { max_points }
   inline fn zeros() -> WideRow { WideRow { points: [0; max_characters] } }
   inline fn at(self, character: Character) -> Int { @points[character] }
 
@@ -79,6 +87,8 @@ pub WideRow is Row {
   }
 
   inline fn plus(self, other: WideRow) -> WideRow {
+    claim every k in 0..max_characters { result.points[k] == @points[k] + other.points[k] }
+
     var sums = WideRow { points: [0; max_characters] }
     for k in 0..max_characters { sums.points[k] = @points[k] + other.points[k] }
     sums
@@ -107,50 +117,136 @@ inline fn nearest_floor(floor: Int, limit: Int) -> Int { floor.clamp(-2 * limit 
 type Lane<size> = Int where 0 <= it < size
 
 inline fn members_where<size>(is_member: fn(Lane<size>) -> Bool) -> Roster {
+  claim every c in 0..256 { result.has(c) == (c < size and is_member(c)) }
+
   var words = [u64(0); 4]
   for word in 0..size / 64 {
+    invariant every c in 0..256 { Roster { words }.has(c) == (c < 64 * word and is_member(c)) }
+
     words[word] = masks.bitmask_x64(k => is_member(64 * word + k))
   }
 
   Roster { words }
 }
 
+inline fn has_narrow_member(members: Roster) -> Bool {
+  claim result == any c in 0..192 { members.has(c) } by bits
+
+  (members.words[0] | members.words[1] | members.words[2]) != 0
+}
+
 inline fn narrow_best(candidates: Roster, points: fn(Lane<narrow_size>) -> i16) -> Best {
+  proved require every c in 0..narrow_size { points(c) > i16.min_value() }
+  require has_narrow_member(candidates)
+  claim never panics
+  claim result.character < narrow_size and candidates.has(result.character)
+  claim result.points == points(result.character)
+
   var lanes = [i16.min_value(); 32]
   for group in 0..narrow_size / 32 {
+    invariant every j in 0..32 {
+      lanes[j] == i16.min_value()
+        or any c in 0..narrow_size { candidates.has(c) and points(c) == lanes[j] }
+    }
+
+    invariant every c in 0..32 * group { not candidates.has(c) or lanes[c % 32] >= points(c) }
+
     bits = u32.wrap(candidates.words[group / 2] >> (32 * (group % 2)))
+    prove every j in 0..32 {
+      (bits & (u32(1) << j) != 0) == candidates.has(32 * group + j)
+    } by {
+      cases group
+    }
+
     for k in 0..32 {
+      invariant every j in 0..32 {
+        lanes[j] == i16.min_value()
+          or any c in 0..narrow_size { candidates.has(c) and points(c) == lanes[j] }
+      }
+
+      invariant every c in 0..32 * group + k { not candidates.has(c) or lanes[c % 32] >= points(c) }
+
       lane = points(32 * group + k)
       lanes[k] = max(lanes[k], if bits & (u32(1) << k) != 0 { lane } else { i16.min_value() })
     }
   }
 
   var top = i16.min_value()
-  for k in 0..32 { top = max(top, lanes[k]) }
-  character = candidates.intersection(members_where<narrow_size>(k => points(k) == top)).first()
-    else panic("there is always a candidate")
+  for k in 0..32 {
+    invariant top == i16.min_value()
+      or any c in 0..narrow_size { candidates.has(c) and points(c) == top }
+    invariant every j in 0..k { lanes[j] <= top }
+
+    top = max(top, lanes[k])
+  }
+
+  character =
+    candidates.intersection(members_where<narrow_size>(k => points(k) == top)).first() else never
   Best { character, points: top }
 }
 
 // Each lane has 256 times its points, with a character below them, so that one maximum finds both.
 inline fn wide_best(candidates: Roster, shifted_points: fn(Character) -> i32) -> Best {
+  proved require every c in 0..256 {
+    shifted_points(c) % 256 == 0 and shifted_points(c) > i32.min_value()
+  }
+
   require not candidates.is_empty()
+  claim candidates.has(result.character) and 256 * result.points == shifted_points(result.character)
+  claim never panics
 
   var lanes = [i32.min_value(); 16]
   for word in 0..4 {
+    invariant every j in 0..16 { is_packed(lanes[j], candidates, shifted_points) }
+    invariant every c in 0..64 * word { not candidates.has(c) or lanes[c % 16] > i32.min_value() }
+
     members = candidates.words[word]
     if members == 0 { continue }
     for group in 0..4 {
+      invariant every j in 0..16 { is_packed(lanes[j], candidates, shifted_points) }
+      invariant every c in 0..64 * word + 16 * group {
+        not candidates.has(c) or lanes[c % 16] > i32.min_value()
+      }
+
       at = 64 * word + 16 * group
       bits = u32.wrap(members >> (16 * group))
+      prove every j in 0..16 { (bits & (u32(1) << j) != 0) == candidates.has(at + j) } by {
+        cases word
+        cases group
+      }
+
       for k in 0..16 {
+        invariant every j in 0..16 { is_packed(lanes[j], candidates, shifted_points) }
+        invariant every c in 0..at + k { not candidates.has(c) or lanes[c % 16] > i32.min_value() }
+
         packed = shifted_points(at + k) | i32(255 - at - k)
+        proof unpacks(shifted_points(at + k), i32(255 - at - k))
         lanes[k] = max(lanes[k], if bits & (u32(1) << k) != 0 { packed } else { i32.min_value() })
       }
     }
   }
 
   var top = i32.min_value()
-  for k in 0..16 { top = max(top, lanes[k]) }
+  for k in 0..16 {
+    invariant is_packed(top, candidates, shifted_points)
+    invariant every j in 0..k { lanes[j] <= top }
+
+    top = max(top, lanes[k])
+  }
+
   Best { character: 255 - (top & 255), points: top >> 8 }
+}
+
+// Whether a lane is empty, or has a candidate and its points.
+spec fn is_packed(lane: i32, candidates: Roster, shifted_points: fn(Character) -> i32) -> Bool {
+  character = 255 - (lane & 255)
+  lane == i32.min_value()
+    or (candidates.has(character) and 256 * (lane >> 8) == shifted_points(character))
+}
+
+proof fn unpacks(high: i32, low: i32) {
+  require high % 256 == 0 and 0 <= low < 256
+  claim (high | low) & 255 == low
+    and 256 * ((high | low) >> 8) == high
+    and high | low >= high by bits
 }

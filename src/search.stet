@@ -6,24 +6,24 @@ import cpu/simd512
 import ./board { forfeit_cost }
 import ./book { Book, Finding, Shield }
 import ./closing
-import ./game { Team }
+import ./game { Team, picks_among }
 import ./memo { Memo, Question }
 import ./meter { Meter, Stopped }
 import ./plans { Attack, Beaten }
 import ./position { Position, Rules }
 import ./roster { Character, Roster }
 import ./rows { Row }
-import ./schedule { Stage }
-import ./verdict { Verdict, need_of }
+import ./schedule { Stage, is_sound_at, picks_from }
+import ./verdict { Gain, Target, Verdict, need_of }
 
 // In its methods, `at` is how many turns have been taken. Once one has failed with Stopped, the
 // search can't be used again.
 pub type Search<R: Row> {
-  rules: Rules<R>,
+  pub readonly rules: Rules<R>,
   pub readonly counter: Meter,
 
   // There is one for each turn before the horizon.
-  stages: List<Stage> = [],
+  pub readonly stages: List<Stage> = [],
   known: Memo = Memo.new(),
 
   // There is one for each round of bans.
@@ -32,11 +32,45 @@ pub type Search<R: Row> {
   // For each turn, the ban that last won there. It often wins in a similar draft too.
   killers: List<Character> = [],
 }
+  claim @stages.size <= min(@killers.size, roster.max_characters)
+  claim every at in 0..@stages.size { is_sound_at(@stages, at) and @stages[at].round < @books.size }
+  claim every round_book in @books {
+    every aside in round_book.set_aside { @rules.covers(aside.openers) }
+  }
 
-pub fn Search.new(take rules: Rules<R>, counter: Meter) -> Search<R> { Search { rules, counter } }
+// Whether the search can go on from this position, once `at` turns have been taken.
+pub spec fn Search.can_reach(self, position: Position<R>, at: Int) -> Bool {
+  0 <= at <= @stages.size and position.has_room(@rules, picks_from(@stages, at))
+}
 
-// A draft is scored as it stands once this many turns have been taken. The last has to be a pick.
+// Each turn moves a target by no more than a forfeit, so it never leaves its type.
+spec fn Search.can_ask(self, position: Position<R>, at: Int, target: Int) -> Bool {
+  @can_reach(position, at) and target.abs() <= (1 << 52) + at * forfeit_cost
+}
+
+spec fn Search.can_ask_of_pick(self, position: Position<R>, at: Int, target: Int) -> Bool {
+  @can_ask(position, at, target) and at < @stages.size and @stages[at].is_pick
+}
+
+spec fn Search.can_ask_of_ban(self, position: Position<R>, at: Int, target: Int) -> Bool {
+  @can_ask(position, at, target) and at < @stages.size and not @stages[at].is_pick
+}
+
+pub fn Search.new(take rules: Rules<R>, counter: Meter) -> Search<R> {
+  claim identical(result.rules, rules)
+
+  Search { rules, counter }
+}
+
+// A draft is scored as it stands once this many turns have been taken.
 pub fn Search.set_horizon(edit self, horizon: Size) {
+  proved require 1 <= horizon <= @rules.game.turns.size
+    and @rules.game.turns[horizon - 1] is :pick(_)
+  claim @stages.size == horizon
+  claim every at in 0..horizon {
+    picks_from(@stages, at) <= picks_among(@rules.game.turns[at..])
+  }
+
   @stages = schedule.stages(@rules.game.turns[..horizon])
   @known.clear()
   @books.grow_to(@stages[horizon - 1].round + 1, Book.new())
@@ -49,10 +83,13 @@ simd fn Search.decide(
   edit self,
   position: Position<R>,
   at: Size,
-  target: Int,
+  target: Target,
   among: Roster,
   is_time_up: fn() -> Bool,
 ) -> Verdict fails Stopped {
+  proved require @can_ask(position, at, target)
+  decreases (@stages.size - at, 9)
+
   simd512.enable()
   @counter.count_draft(is_time_up)
   if at == @stages.size {
@@ -89,7 +126,7 @@ simd fn Search.decide(
   found
 }
 
-inline fn Search.question(self, position: Position<R>, at: Size, target: Int) -> Question {
+inline fn Search.question(self, position: Position<R>, at: Size, target: Target) -> Question {
   blue = position.side(:blue)
   red = position.side(:red)
   key = memo.Key { blue: blue.picked, red: red.picked, turns_taken: at }
@@ -100,9 +137,12 @@ fn Search.decide_forfeit(
   edit self,
   position: Position<R>,
   at: Size,
-  target: Int,
+  target: Target,
   is_time_up: fn() -> Bool,
 ) -> Verdict fails Stopped {
+  proved require @can_ask_of_pick(position, at, target)
+  decreases (@stages.size - at, 0)
+
   @decide(
     position,
     at + 1,
@@ -120,11 +160,17 @@ simd fn Search.try_picks(
   edit self,
   position: Position<R>,
   at: Size,
-  target: Int,
+  target: Target,
   edit candidates: Roster,
   partners: Roster,
   is_time_up: fn() -> Bool,
 ) -> Verdict fails Stopped {
+  proved require @can_ask_of_pick(position, at, target)
+  proved require @rules.covers(candidates) and @rules.covers(partners)
+  claim candidates.lies_in(old candidates)
+  claim if succeeds { result.chooses_from(@stages[at].team, old candidates) }
+  decreases (@stages.size - at, 0)
+
   simd512.enable()
   stage = @stages[at]
   team = stage.team
@@ -132,6 +178,9 @@ simd fn Search.try_picks(
   var is_first = true
   var lost = Verdict { winner: team.other() }
   while not candidates.is_empty() {
+    invariant candidates.lies_in(old candidates) and lost.winner != team
+    decreases candidates.weight()
+
     pick = gains.best_sum(@rules.values.promise, candidates).character
     among = if stage.run > 1 { candidates.union(partners) } else { roster.anyone }
     next = position.after_pick(@rules, team, pick)
@@ -185,6 +234,9 @@ inline fn Search.beat_by_plan(
   hint: Verdict?,
   is_time_up: fn() -> Bool,
 ) -> Beaten fails Stopped {
+  proved require attack.suits(@rules, position)
+  claim if succeeds { result.candidates.lies_in(attack.candidates) }
+
   var examined = 0
   beaten = plans.beat(@rules, position, attack, banned, hint, edit examined)
   @counter.count_drafts(examined, is_time_up)

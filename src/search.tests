@@ -97,12 +97,12 @@ fn expect_true_verdicts(edit rng: random.Rng, setup: Setup, turns_left: Int) {
 // Asks one search about targets near the true value, so that later answers are built from earlier
 // ones.
 fn expect_true_from<R: Row>(edit rng: random.Rng, start: Board, table: Values<R>, horizon: Size) {
-  rules = Rules { game: start.game, values: table }
+  rules = Rules.new(start.game, table)
   var searcher = Search.new(rules, Meter.new(0, Int.max_value()))
   searcher.set_horizon(horizon)
 
   at = start.turns_taken()
-  root = Position.of(start, table)
+  root = Position.of(start, rules)
   value =
     plain_value(rules, root, start.game.turns[at..horizon], [roster.anyone; 2], -infinity, infinity)
   for target in [value + 1, value, value - rng.below(20), value + 1 + rng.below(20)] {

@@ -24,15 +24,57 @@ pub type Values<R: Row> {
 
   // The negative of `promise`.
   pub readonly weakness: R,
-}
-  claim @beside.size == @against.size <= R.size()
 
-pub fn Values.new(take beside: List<R>, take against: List<R>) -> Values<R> {
+  // No value is beyond this, either way.
+  limit: ProofOnly<Int>,
+}
+  claim @is_sound()
+
+pub spec fn Values.is_sound(self) -> Bool {
+  @beside.size == @against.size <= R.size()
+    and @limit >= 1
+    and are_within(@beside, @limit)
+    and are_within(@against, @limit)
+}
+
+pub spec fn are_within<R: Row>(table: [R], limit: Int) -> Bool {
+  every row in table {
+    every c in 0..R.size() { -limit <= row.at(c) <= limit }
+  }
+}
+
+// How many more picks' values can be added to these gains before one could overflow.
+pub spec fn Values.room(self, gains: R) -> Int {
+  opaque
+
+  (R.capacity() - magnitude(gains, R.size())) / @limit
+}
+
+// The most points, either way, that any of the first few characters has.
+spec fn magnitude<R: Row>(row: R, count: Int) -> Int {
+  require count <= R.size()
+  claim result >= 0
+  claim every c in 0..count { -result <= row.at(c) <= result }
+  claim result == 0 or any c in 0..count { row.at(c) == result or row.at(c) == -result }
+
+  if count <= 0 {
+    0
+  } else {
+    max(magnitude(row, count - 1), max(row.at(count - 1), -row.at(count - 1)))
+  }
+}
+
+pub fn Values.new(take beside: List<R>, take against: List<R>, limit: ProofOnly<Int>) -> Values<R> {
   proved require beside.size == against.size <= R.size()
-  claim result.beside == beside and result.against == against
+  proved require 1 <= limit and 4 * limit <= R.capacity()
+  proved require are_within(beside, limit) and are_within(against, limit)
+  claim never panics
+  claim result.beside.size == beside.size and result.room(R.zeros()) == R.capacity() / limit
 
   var pair_share = R.zeros(), trio_share = R.zeros(), promise = R.zeros(), weakness = R.zeros()
+  prove roster.anyone.has(0) and roster.anyone.has(1)
   best_partners = beside.map(row => row.best(roster.anyone))
+  prove every best in best_partners { -limit <= best.points <= limit }
   best_of_all = best_partners.map(best => best.points).max() else 0
   for character, row in beside {
     best = best_partners[character]
@@ -42,16 +84,32 @@ pub fn Values.new(take beside: List<R>, take against: List<R>) -> Values<R> {
 
     // This is the character's worth with two average partners and two average opponents.
     var total = 0
-    for other in 0..beside.size { total += row.at(other) - against[character].at(other) }
+    for other in 0..beside.size {
+      invariant -2 * limit * other <= total <= 2 * limit * other
+
+      total += row.at(other) - against[character].at(other)
+    }
+
     promise.set(character, 2 * total / beside.size)
     weakness.set(character, -promise.at(character))
   }
 
-  Values { beside, against, pair_share, trio_share, promise, weakness }
+  Values { beside, against, pair_share, trio_share, promise, weakness, limit }
 }
 
-// Returns what a pick adds to the gains of its own team, or of the other.
-pub inline fn Values.effect(self, pick: Character, is_own: Bool) -> read R {
+// Returns a team's gains after a pick, which is its own or the other team's.
+pub inline fn Values.after(self, gains: R, pick: Character, is_own: Bool) -> R {
+  proved require pick < @beside.size and @room(gains) >= 1
+  claim never panics
+  claim @room(result) >= @room(gains) - 1
+
+  prove magnitude(gains, R.size()) + @limit <= R.capacity()
+  sums = gains.plus(@effect(pick, is_own))
+  prove magnitude(sums, R.size()) <= magnitude(gains, R.size()) + @limit
+  sums
+}
+
+inline fn Values.effect(self, pick: Character, is_own: Bool) -> read R {
   if is_own { @beside[pick] } else { @against[pick] }
 }
 
@@ -69,13 +127,5 @@ pub fn Values.gain(self, character: Character, partners: Roster, opponents: Rost
     if opponents.has(other) { total += @against[other].at(character) }
   }
 
-  total
-}
-
-// Returns `gain` for every character.
-pub fn Values.gains(self, partners: Roster, opponents: Roster) -> R {
-  var total = R.zeros()
-  for partner in partners.list() { total = total.plus(@beside[partner]) }
-  for opponent in opponents.list() { total = total.plus(@against[opponent]) }
   total
 }

@@ -3,6 +3,15 @@
 import ./game { Team }
 import ./roster { Character, Roster }
 
+// These are far beyond the value of any draft. They're only there to rule out an overflow.
+pub type Target = Int where -(1 << 53) < it <= 1 << 53
+pub type Margin = Int where 0 <= it <= max_margin
+
+pub const max_margin = 1 << 40
+
+// A target's need, with a margin on top.
+pub type Gain = Int where -(1 << 54) <= it <= 1 << 54
+
 pub data Verdict {
   winner: Team,
 
@@ -15,10 +24,15 @@ pub data Verdict {
   second_choice: u8 = 0,
 
   // The winner would also win if the target were this much harder for it.
-  margin: Int = 0,
+  margin: Margin = 0,
+}
+
+// Whether the team that has this turn, if it wins, does so with one of these candidates.
+pub spec fn Verdict.chooses_from(self, team: Team, candidates: Roster) -> Bool {
+  @winner != team or candidates.has(@choice)
 }
 
 // Returns what a team has to gain in order to win. It also turns such a need back into a target.
-pub inline fn need_of(team: Team, target: Int) -> Int {
+pub inline fn need_of(team: Team, target: Target) -> Target {
   if team is :blue { target } else { 1 - target }
 }
