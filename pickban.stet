@@ -58,6 +58,8 @@ spec fn is_one_move_on(steps: [Character?], earlier: [Character?], character: In
 }
 
 pub fn Draft.new(setup: Setup) -> Draft fails SetupError {
+  claim terminates
+  claim never panics
   claim if succeeds {
     result.board.game.turns == setup.turns
       and result.board.game.listed_roles == setup.roles
@@ -70,10 +72,17 @@ pub fn Draft.new(setup: Setup) -> Draft fails SetupError {
 }
 
 // Returns none once the draft is over.
-pub fn Draft.next_turn(self) -> Turn? { @board.next_turn() }
+pub fn Draft.next_turn(self) -> Turn? {
+  claim never panics
+  claim result == @board.game.turns.get(@board.steps.size)
+
+  @board.next_turn()
+}
 
 // Returns the characters that may be chosen in the next turn, in order of their numbers.
 pub fn Draft.legal_choices(self) -> List<Int> {
+  claim terminates
+  claim never panics
   claim every c: Int {
     result.has(c) == (0 <= c < 256 and is_legal(@board.game, @board.steps, c))
   }
@@ -83,6 +92,8 @@ pub fn Draft.legal_choices(self) -> List<Int> {
 
 // Returns a team's characters, in order of their numbers.
 pub fn Draft.picks(self, team: Team) -> List<Int> {
+  claim terminates
+  claim never panics
   claim every c: Int {
     result.has(c) == (0 <= c < 256 and picks_in(@board.game, @board.steps, team).has(c))
   }
@@ -91,11 +102,20 @@ pub fn Draft.picks(self, team: Team) -> List<Int> {
 }
 
 // Returns how far ahead a team is: its partnerships, less the other team's, plus its matchups.
-pub fn Draft.lead(self, team: Team) -> Int { board.split_value(@board.value(team)).0 }
+pub fn Draft.lead(self, team: Team) -> Int {
+  claim never panics
+  claim result
+    == board.points_in(board.seen_by(team, board.blue_value_after(@board.game, @board.steps)))
+
+  board.split_value(@board.value(team)).0
+}
 
 // Records a captain's move, as in `draft.play(:ban(:red), 12)`. Naming the turn keeps a move from
 // going to the wrong team when the caller has lost its place. A refused move changes nothing.
 pub fn Draft.play(edit self, turn: Turn, character: Int) fails MoveError {
+  claim terminates
+  claim never panics
+
   // Every legal move is accepted, and no other.
   claim succeeds
     == (turn == (old self).next_turn()
@@ -128,6 +148,8 @@ pub fn Draft.play(edit self, turn: Turn, character: Int) fails MoveError {
 
 // Takes back the last move and returns its character, or returns none if no move has been played.
 pub fn Draft.undo(edit self) -> Int? {
+  claim terminates
+  claim never panics
   claim (result is none) == (old @board.steps).all(step => step is none)
   claim if result is none { identical(self, old self) }
   claim if result is some(character) { is_one_move_on(old @board.steps, @board.steps, character) }

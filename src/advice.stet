@@ -67,7 +67,8 @@ spec fn is_told_by(start: Board, choice: Choice, steps: [Character?]) -> Bool {
     and has_assignable_teams(start.game, steps)
     and choice.score.points() + choice.forfeit_lead * forfeit_cost
       == seen_by(start.game.turns[at].team(), blue_value_after(start.game, steps))
-    and -forfeit_cost / 2 <= choice.score.points() < forfeit_cost / 2
+    and choice.score.points()
+      == board.points_in(seen_by(start.game.turns[at].team(), blue_value_after(start.game, steps)))
 }
 
 // Whether a choice can be played as it says, until `end` turns have been taken.

@@ -76,6 +76,7 @@ pub fn Board.value(self, team: Team) -> Int {
 // Splits a value into a lead in points, and how many more picks the other team has forfeited.
 pub fn split_value(value: Int) -> (Int, Int) {
   require value.abs() <= 1 << 62
+  claim result.0 == points_in(value) and result.0 + result.1 * forfeit_cost == value
 
   forfeits = (value + forfeit_cost / 2).floor_div(forfeit_cost)
   (value - forfeits * forfeit_cost, forfeits)

@@ -22,6 +22,11 @@ pub spec fn seen_by(team: Team, value: Int) -> Int {
   if team is :blue { value } else { -value }
 }
 
+// The points in a value, without its forfeits.
+pub spec fn points_in(value: Int) -> Int {
+  (value + forfeit_cost / 2).floor_mod(forfeit_cost) - forfeit_cost / 2
+}
+
 pub spec fn blue_value_after(game: Game, steps: [Character?]) -> Int {
   claim -steps.size * forfeit_cost <= result <= steps.size * forfeit_cost
 
