@@ -1,8 +1,6 @@
 // Turns the search's rankings into advice. The search only proposes: each of its lines is played
 // out on a real board, which decides what's legal, what the score is and whether the draft has
 // ended.
-must only panic explicitly
-
 import ./board { Board, blue_value_after, forfeit_cost, seen_by }
 import ./game { Game, Turn }
 import ./legality { has_a_choice, has_assignable_teams, has_no_repeats, is_legal, is_played_fairly }

@@ -63,10 +63,10 @@ pub inline fn Team.other(self) -> Team {
   if self is :blue { :red } else { :blue }
 }
 
-// Converts a value between blue's point of view and this team's.
-pub inline fn Team.signed(self, value: Int) -> Int {
-  proved require value > Int.min_value()
+type Lead = Int where -(1 << 52) <= it <= 1 << 52
 
+// Converts a value between blue's point of view and this team's.
+pub inline fn Team.signed(self, value: Lead) -> Lead {
   if self is :blue { value } else { -value }
 }
 
@@ -190,10 +190,11 @@ pub inline fn Game.possible_partners(self, character: Character) -> Roster {
   @fillers[if own.count_ones() == 1 { ~own } else { 0xff }]
 }
 
-// Whether someone outside this roster is sure to be available once this many turns have been taken.
-pub inline fn Game.can_ban_outside(self, needed: Roster, turns_taken: Int) -> Bool {
-  proved require -1 <= turns_taken <= max_characters
+// This is -1 where there is no ban to make.
+type TurnsTaken = Int where -1 <= it <= max_characters
 
+// Whether someone outside this roster is sure to be available once this many turns have been taken.
+pub inline fn Game.can_ban_outside(self, needed: Roster, turns_taken: TurnsTaken) -> Bool {
   needed.count() < @everyone.count() - turns_taken
 }
 

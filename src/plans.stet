@@ -9,7 +9,7 @@ import ./roles { Assignments }
 import ./roster { Character, Roster }
 import ./rows { Row }
 import ./schedule { Stage, TurnCount }
-import ./verdict { Target, Verdict, need_of }
+import ./verdict { Gain, Target, Verdict, need_of }
 
 // These only limit the effort. A candidate that isn't ruled out gets searched.
 const max_picks = 3
@@ -48,7 +48,7 @@ const max_scanned = 1 << 14
 // Some picks by the other team. The team to pick has to get above the floor, by these gains.
 type Plan<R: Row> {
   gains: R,
-  floor: Int,
+  floor: Gain,
   their_gains: R,
   assignments: Assignments,
   members: Roster,

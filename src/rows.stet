@@ -3,7 +3,11 @@
 import masks
 import ./roster { Character, Roster, max_characters }
 
-pub data Best { character: Character, points: Int }
+// What any row can hold for a character, and what two can add up to.
+pub type Points = Int where -max_points <= it <= max_points
+type SumOfPoints = Int where -2 * max_points <= it <= 2 * max_points
+
+pub data Best { character: Character, points: SumOfPoints }
 
 pub type Width = Int where 0 <= it <= max_characters
 
@@ -13,7 +17,7 @@ pub trait Row: Plain {
   capacity() -> Size uses nothing
 
   zeros() -> Self uses nothing
-  at(self, character: Character) -> Int uses nothing
+  at(self, character: Character) -> Points uses nothing
   set(edit self, character: Character, points: Int) uses nothing
   plus(self, other: Self) -> Self uses nothing
 
@@ -39,7 +43,7 @@ pub NarrowRow is Row {
   inline fn size() -> Width { narrow_size }
   inline fn capacity() -> Size { max_narrow_points }
   inline fn zeros() -> NarrowRow { NarrowRow { points: [0; narrow_size] } }
-  inline fn at(self, character: Character) -> Int { @points[character] }
+  inline fn at(self, character: Character) -> Points { @points[character] }
 
   inline fn set(edit self, character: Character, points: Int) {
     @points[character] = NarrowPoints(points)
@@ -80,7 +84,7 @@ pub WideRow is Row {
   inline fn size() -> Width { max_characters }
   inline fn capacity() -> Size { max_points }
   inline fn zeros() -> WideRow { WideRow { points: [0; max_characters] } }
-  inline fn at(self, character: Character) -> Int { @points[character] }
+  inline fn at(self, character: Character) -> Points { @points[character] }
 
   inline fn set(edit self, character: Character, points: Int) {
     @points[character] = WidePoints(points)

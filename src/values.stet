@@ -27,7 +27,7 @@ pub type Values<R: Row> {
 
   // No value is beyond this, either way.
   limit: ProofOnly<Int>,
-}
+} where beside.size == against.size and beside.size <= roster.max_characters
   claim @is_sound()
 
 pub spec fn Values.is_sound(self) -> Bool {
@@ -57,15 +57,14 @@ spec fn magnitude<R: Row>(row: R, count: Int) -> Int {
   claim every c in 0..count { -result <= row.at(c) <= result }
   claim result == 0 or any c in 0..count { row.at(c) == result or row.at(c) == -result }
 
-  if count <= 0 {
-    0
-  } else {
-    max(magnitude(row, count - 1), max(row.at(count - 1), -row.at(count - 1)))
-  }
+  if count <= 0 { return 0 }
+  points = row.at(count - 1)
+  max(magnitude(row, count - 1), max(points, -points))
 }
 
 pub fn Values.new(take beside: List<R>, take against: List<R>, limit: ProofOnly<Int>) -> Values<R> {
-  proved require beside.size == against.size <= R.size()
+  require beside.size == against.size and beside.size <= roster.max_characters
+  proved require beside.size <= R.size()
   proved require 1 <= limit and 4 * limit <= R.capacity()
   proved require are_within(beside, limit) and are_within(against, limit)
   claim never panics
