@@ -106,6 +106,12 @@ fn expect_true_from<R: Row>(edit rng: random.Rng, start: Board, table: Values<R>
   value =
     plain_value(rules, root, start.game.turns[at..horizon], [roster.anyone; 2], -infinity, infinity)
   for target in [value + 1, value, value - rng.below(20), value + 1 + rng.below(20)] {
+    // This leaves the memo with an answer for only some of the candidates.
+    if searcher.stages[at].is_pick and searcher.stages[at].run == 1 {
+      some_candidates = roster.of(start.choices().list().filter(_ => rng.chance(0.5)))
+      _ = searcher.decide(root, at, target, some_candidates, () => false)
+    }
+
     verdict = searcher.decide(root, at, target, roster.anyone, () => false)
     expect (verdict.winner is :blue) == (value >= target)
     searcher.expect_true(verdict, root, at, target)
@@ -113,15 +119,67 @@ fn expect_true_from<R: Row>(edit rng: random.Rng, start: Board, table: Values<R>
   }
 }
 
-test "every verdict is true, with just the picks that it relies on" (seed: Int) {
+type GameKind = any_order | round_first | crowded | split_reply
+
+fn expect_true_in_game(kind: GameKind, seed: Int) {
   var rng = random.new(seed)
-  characters = 7 + rng.below(6)
-  setup = games.random_setup(edit rng, characters, 7)
-  expect_true_verdicts(edit rng, setup, 6)
+  (setup, turns_left) = match kind {
+    :any_order => {
+      characters = 7 + rng.below(6)
+      (games.random_setup(edit rng, characters, 7), 6)
+    }
+    :round_first => games.round_setup(edit rng)
+    :crowded => (games.crowded_setup(edit rng), 5 + rng.below(4))
+    :split_reply => (games.setup_with_turns(edit rng, 14, "BbBRbR"), 5)
+  }
+
+  expect_true_verdicts(edit rng, setup, turns_left)
+}
+
+test "every verdict is true, with just the picks that it relies on" (seed: Int) {
+  expect_true_in_game(:any_order, seed)
 }
 
 test "every verdict and note on a round of bans is true" (seed: Int) {
-  var rng = random.new(seed)
-  (setup, turns_left) = games.round_setup(edit rng)
-  expect_true_verdicts(edit rng, setup, turns_left)
+  expect_true_in_game(:round_first, seed)
+}
+
+test "every verdict is true when a captain may have to ban what it needs" (seed: Int) {
+  expect_true_in_game(:crowded, seed)
+}
+
+test "every verdict is true when a ban comes between a team's replies" (seed: Int) {
+  expect_true_in_game(:split_reply, seed)
+}
+
+// Each of these shows a slip that few generated games do, some only one in tens of thousands. They
+// were found by taking the named check out. A change to the generators makes them ordinary games.
+test "every verdict is true in the rare games that need each of the search's checks" {
+  rare_games: List<(GameKind, Int)> = [
+    (:round_first, 224),  // decide_after_ban's `is_complete`
+    (:crowded, 219),
+    (:crowded, 39),  // decide_round's `can_ban_outside`
+    (:crowded, 280),
+    (:crowded, 376),  // decide_ban's need for the candidates that were already banned
+    (:crowded, 876),
+    (:crowded, 12),  // won_by_ban's `can_ban_outside`
+    (:crowded, 267),
+    (:crowded, 7682),  // won_by_ban's `fragile`
+    (:crowded, 9867),
+    (:any_order, 249),  // What try_openers relies on for the openers that a plan beat
+    (:round_first, 1794),
+    (:crowded, 217),  // sift_openers's `can_ban_outside`
+    (:crowded, 557),
+    (:crowded, 78),  // The bans that sift_openers's wins need
+    (:round_first, 101),
+    (:crowded, 21),  // The bans that its shields need
+    (:round_first, 2),
+    (:split_reply, 54),  // beat_openers_by_plan's test of `reply_run`
+    (:split_reply, 111),
+    (:crowded, 19_841),  // plans.beat's `can_keep_plan`
+    (:crowded, 26_505),
+  ]
+
+  (kind, seed) = rare_games[each(0..rare_games.size)]
+  expect_true_in_game(kind, seed)
 }

@@ -36,20 +36,49 @@ pub fn cramped_setup(edit rng: random.Rng) -> Setup {
   Setup { turns, roles, partnerships, matchups: random_pairs(edit rng, 6, 20) }
 }
 
+// A letter is a team's initial, and a capital one is a pick.
+pub fn setup_with_turns(edit rng: random.Rng, characters: Size, letters: Str) -> Setup {
+  var setup = tournament_setup(edit rng, characters, 0)
+  for letter in letters.bytes {
+    team: Team = if letter is 'b' | 'B' { :blue } else { :red }
+    setup.turns.push(if letter is 'B' | 'R' { :pick(team) } else { :ban(team) })
+  }
+
+  setup
+}
+
+// Every character is picked or banned, so a captain can be forced to ban one that it needs.
+pub fn crowded_setup(edit rng: random.Rng) -> Setup {
+  characters = 5 + rng.below(4)
+  var setup = tournament_setup(edit rng, characters, 0)
+  setup.turns = [:pick(:blue), :pick(:blue), :pick(:red), :pick(:red)]
+  rng.shuffle(edit setup.turns)
+  setup.turns.truncate(2 + rng.below(3))
+  while setup.turns.size < characters {
+    setup.turns.insert(rng.below(setup.turns.size), :ban(Team.all[rng.below(2)]))
+  }
+
+  setup
+}
+
 // After up to two picks come a round of bans and a few more turns. It also returns how many turns
 // there are from the start of that round.
 pub fn round_setup(edit rng: random.Rng) -> (Setup, Int) {
-  characters = 9 + rng.below(4)
+  characters = 10 + rng.below(4)
   var setup = tournament_setup(edit rng, characters, 0)
   for side in 0..rng.below(3) { setup.turns.push(:pick(Team.all[side])) }
   lead_in = setup.turns.size
-  for _ in 0..2 + rng.below(3) { setup.turns.push(:ban(Team.all[rng.below(2)])) }
+  ban_count = 1 + rng.below(4)
+  for _ in 0..ban_count { setup.turns.push(:ban(Team.all[rng.below(2)])) }
 
-  var picks: List<Turn> = [:pick(:blue), :pick(:blue), :pick(:red), :pick(:red)]
-  rng.shuffle(edit picks)
-  picks.truncate(2 + rng.below(2))
-  if rng.chance(0.3) { picks.insert(1, :ban(Team.all[rng.below(2)])) }
-  setup.turns.append(picks)
+  var later: List<Turn> = [:pick(:blue), :pick(:blue), :pick(:red), :pick(:red)]
+  rng.shuffle(edit later)
+  later.truncate(6 - ban_count - rng.below(2))
+  if rng.chance(0.3) {
+    later.insert(1 + rng.below(later.size), :ban(Team.all[rng.below(2)]))
+  }
+
+  setup.turns.append(later)
   turns_left = setup.turns.size - lead_in
   (setup, turns_left)
 }
