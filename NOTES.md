@@ -13,6 +13,7 @@
 5. The search's shortcuts never change the answer: the choices and scores are those that trying every draft, to the same turn, would give.
 6. Playing a choice and its expected replies gives the score that was promised.
 7. Taking a move back, or having one refused, leaves the draft as it was.
+8. No call panics or hangs, whatever the setup, the moves and the limits.
 
 ## Other rules
 - Both teams share one pool, and a ban removes a character for both. A captain can't decline a ban.
@@ -22,6 +23,7 @@
 - A setup is refused if it has more turns than characters, or gives a team more picks than there are roles. For a team with two tanks, use two roles and give each tank both.
 - A pair that isn't listed is worth 0. One that's listed twice counts once, and is refused if the two disagree. A matchup that's listed the other way round has to have the opposite sign. A character's value with itself has to be 0.
 - Until the draft is over there is always advice, even with no time or budget, since the next turn itself is always scored.
+- If a bug made the search propose a line that can't be played as promised, the advice would come from a shallower search, and `turns_searched` would say so.
 - Of two choices that tie, the one that led in a shallower search comes first. Failing that, it's the one that promises more, by what it gains now and by its average values.
 - Where several replies are equally good, any one of them may be the one that's expected. The same draft and limits always give the same one.
 - A limit on turns never keeps the next turn from being scored, nor the bans after a draft's last pick from being listed.

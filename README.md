@@ -64,15 +64,43 @@ A game is searched fastest if it has at most 192 characters, and no value beyond
 | plans.stet | Rules out many picks at once, against replies that are named in advance |
 | bans.stet, openers.stet, book.stet | A round of bans, in which only those that could change a verdict are tried |
 | lines.stet | A choice's true value, and its expected replies |
-| advice.stet | Deeper and deeper passes, and the ranking |
+| ranking.stet | Deeper and deeper passes, and the ranking |
+| advice.stet | Plays the ranked lines out on a real board, and reports them |
+| legality.stet, proofs/ | The rules as the claims state them, and the lemmas |
 
 ## What's proved
-- `play` accepts only a character that's still in the pool, and takes that one and no other out of it. A move that it refuses changes nothing.
-- Each step of the role bitset is right. It starts with no role filled, a newcomer extends it in exactly the ways that its roles allow, and a role is open exactly when some assignment leaves it free.
+These hold for every setup that `Draft.new` accepts, and after any series of calls. A move is *legal* if nobody has picked or banned its character and, for a pick, there's some way to give each of the team's characters a different one of the roles that the setup lists for it.
+
+**The draft**
+- No character is picked twice or picked after a ban, and each team can always be given different roles.
+- `play` accepts every legal move for the next turn, and no other. `legal_choices` has just those characters. A turn goes by only if it has no legal move.
+- A refused move changes nothing, and `undo` after `play` leaves the draft exactly as it was. `undo` always takes back the last move, along with any turns that went by after it.
+
+**The advice**
+- There's at least one choice until the draft is over, whatever the limits.
+- Each choice is legal, and so is each of its replies in turn. So none of them is already gone, and each leaves its team assignable.
+- A choice and its replies cover `turns_searched` turns, and its score is what `lead` would be after those turns.
+- A score is `:exact` just when those turns end the draft. Any turns past the search's horizon are bans.
+- `max_turns` is never exceeded by a pick, apart from the next turn itself.
+
+For anything deeper than the next turn, those hold because the search's lines are **checked on every call**, and it's the check that's proved. Each line is played out on a real board. If one were illegal, short or wrongly scored, the advice would come from a shallower pass, and `turns_searched` would say so. No test has seen that happen.
+
+**No panics, and no endless loops**
+- `Draft.new`, `play`, `undo`, `advise`, `advise_until` and the four calls that read a draft never panic, and always end. That isn't a limit on how long they take.
+- This assumes that memory and the stack don't run out. The search nests a few calls for each turn, and the deepest draft, of 256 turns, is tested.
+- It doesn't cover the function that you pass to `advise_until`. The proof is for one that has no effects, so with one that reads a clock it's the same code, but isn't proved again.
+- `stet add` still counts 85 guards and 16 loops, since it doesn't run these proofs. They're the ones that the proofs rule out, and `stet prove deps` checks that in your project.
+- One loop ends only because it gives up the pass if a verdict contradicts itself.
 
 ## What's only tested
-Undo, scoring, the use of that bitset to allow or refuse a pick, and the whole search are compared with a plain model, on generated games.
-- In games of up to 256 characters, no suggestion or reply repeats a character, picks a banned one or leaves a team without different roles. Each line leads to its score, and is labeled exact only if it ends the draft.
+**That the advice is the best,** that the search gets as deep as its limits allow, and that no choice is listed twice:
 - In games of up to 8 characters, the choices and scores are those of trying every draft, wherever the budget runs out. In larger ones, an exact score is tested to stay the same as the draft is played out.
-- In games from 10 characters and 8 turns to 140 characters and 3 turns, the choices, their scores and the order of ties are those of textbook alpha-beta.
-- In the five tournament drafts of bench/series, they're those that the first, untuned search gave.
+- In games from 10 characters and 8 turns to 140 characters and 3 turns, the choices, their scores and the order of ties are those of textbook alpha-beta. So they are for each `max_turns` up to 5 in games of 12 characters, and in games of 191, 192, 193 and 256.
+- In all of those, each expected reply is a best one.
+- In games of up to 14 characters, each verdict of the search holds by its margin, with only the picks that it says it relies on. src/search.tests keeps the rare games in which a missing check shows.
+- In the five tournament drafts of bench/series, the choices and scores are those that the first, untuned search gave.
+
+**The rest** is compared with a plain model on generated games, or has examples:
+- That `lead` is the sum of the setup's partnerships and matchups. The proofs only tie a score to the package's own tables.
+- Which setups are refused, the reason that's given for a refusal, and the order of the lists that `legal_choices` and `picks` return.
+- That a search stops at its budget, or when its time is up.
