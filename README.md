@@ -86,9 +86,10 @@ These hold for every setup that `Draft.new` accepts, and after any series of cal
 For anything deeper than the next turn, those hold because the search's lines are **checked on every call**, and it's the check that's proved. Each line is played out on a real board. If one were illegal, short or wrongly scored, the advice would come from a shallower pass, and `turns_searched` would say so. No test has seen that happen.
 
 **No panics, and no endless loops**
-- `Draft.new`, `play`, `undo`, `advise`, `advise_until` and the four calls that read a draft never panic, and always end. That isn't a limit on how long they take.
+- `Draft.new`, `play`, `undo`, `advise`, `advise_until` and the four calls that read a draft never panic.
+- They always end, though that isn't a limit on how long they take. For `advise_until` it's proved only through `advise`, which runs the same search without a clock.
 - This assumes that memory and the stack don't run out. The search nests a few calls for each turn, and the deepest draft, of 256 turns, is tested.
-- It doesn't cover the function that you pass to `advise_until`. The proof is for one that has no effects, so with one that reads a clock it's the same code, but isn't proved again.
+- It doesn't cover what your own `is_time_up` does. The claims on `advise_until` are proved for the functions that this project passes, such as the benchmark's clock.
 - `stet add` still counts 85 guards and 16 loops, since it doesn't run these proofs. They're the ones that the proofs rule out, and `stet prove deps` checks that in your project.
 - One loop ends only because it gives up the pass if a verdict contradicts itself.
 

@@ -198,7 +198,6 @@ pub fn Draft.advise_until(
   is_time_up: fn() -> Bool,
   choice_count: ChoiceCount = 5,
 ) -> Advice? {
-  claim terminates
   claim never panics except ["deep recursion"]
   claim (result is none) == (@next_turn() is none)
   claim if result is some(given) { advice.is_honest(@board, given) }

@@ -31,6 +31,7 @@ inline fn Search.open_round(edit self, position: Position<R>, at: Size, banned: 
   Round { banned, openers: position.side(picker).legal_picks(@rules) }
 }
 
+// allow(deep-input): each level takes a turn, and a draft has at most 256.
 inline fn Search.decide_round(
   edit self,
   position: Position<R>,

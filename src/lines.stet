@@ -164,6 +164,7 @@ simd fn Search.try_candidates(
 
 // Returns the best line that starts with this step. If the same turn comes again, it's taken from
 // `partners`.
+// allow(deep-input): each level takes a turn, and a draft has at most 256.
 pub simd fn Search.line_after(
   edit self,
   position: Position<R>,

@@ -255,6 +255,7 @@ inline fn Search.set_aside(
 }
 
 // Adds layers until the opener wins, or there are enough.
+// allow(may-not-terminate): `Draft.advise` claims that it ends.
 inline fn Search.shield_against(
   edit self,
   position: Position<R>,
