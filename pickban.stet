@@ -162,7 +162,6 @@ pub fn Draft.undo(edit self) -> Int? {
       (old @board.steps)[at] is none
     }
 
-    invariant identical(@board.game, old @board.game)
     decreases @board.steps.size
 
     if @board.unmake() is some(character) {
@@ -218,9 +217,6 @@ fn skip_impossible_turns(edit now: Board) {
   claim identical(now.game, old now.game) and now.available == old now.available
 
   while now.next_turn() is not none and now.choices().is_empty() {
-    invariant (old now.steps).is_prefix_of(now.steps)
-    invariant every at in (old now.steps).size..now.steps.size { now.steps[at] is none }
-    invariant identical(now.game, old now.game) and now.available == old now.available
     decreases now.game.turns.size - now.steps.size
 
     now.skip()

@@ -154,12 +154,7 @@ fn checked_choices(start: Board, pass: Pass) -> List<Choice>? {
   }
 
   var choices = List<Choice>()
-  for at, line in pass.lines {
-    invariant choices.size == at
-    invariant every choice in choices {
-      is_honest_choice(start, choice, line_end(start.game, pass.horizon))
-    }
-
+  for line in pass.lines {
     choices.push(choice_of(start, try board_after(start, line, pass.horizon)))
   }
 
@@ -228,8 +223,6 @@ fn moves_after(end: Board, from: Size) -> List<Move> {
 
   var moves = List<Move>()
   for at in from..end.steps.size {
-    invariant moves == moves_in(end.game, end.steps[..at], from)
-
     if end.steps[at] is some(character) { moves.push(Move { turn: end.game.turns[at], character }) }
   }
 

@@ -123,7 +123,6 @@ simd fn Search.decide_ban(
   var is_first = true
   while found.verdict.winner != stage.team {
     invariant candidates.lies_in(old candidates)
-    invariant found.verdict.chooses_from(stage.team, old candidates)
     decreases candidates.weight()
 
     if candidates.is_within(round.banned) {
@@ -207,8 +206,6 @@ inline fn Search.decide_after_ban(
   var round = Round { ..before, banned: before.banned.plus(ban) }
   if stage.team != @stages[stage.next_pick].team and round.fragile.has(ban) {
     for aside in @books[stage.round].set_aside {
-      invariant @rules.covers(round.openers)
-
       if aside.relies_on.has(ban)
           and aside.relies_on.intersection(round.banned).count() > aside.spare {
         round.openers = round.openers.union(aside.openers)

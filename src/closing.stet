@@ -148,8 +148,6 @@ simd fn answered_pair<R: Row>(
     beside = rules.values.beside[first]
     var partners = untried.intersection(rules.game.possible_partners(first)), is_answered = false
     for reply in kept[..kept_count] {
-      invariant partners.lies_in(untried)
-
       if reply.members.has(first) { continue }
       partners = partners.intersection(reply.unbeaten_partners(first, beside))
       is_answered = true

@@ -138,23 +138,6 @@ pub fn Game.new(setup: Setup) -> Game fails SetupError {
   var everyone = Roster {}, role_sets = [Roles(0); max_characters], fillers = [Roster {}; 256]
   var roles_in_use: Roles = 0
   for character, listed in setup.roles {
-    invariant every c in 0..256 { everyone.has(c) == (c < character) }
-    invariant every c in 0..character {
-      every role in setup.roles[c] { 0 <= role < 8 }
-    }
-
-    invariant every c in 0..256 {
-      every role in 0..8 {
-        has_role(role_sets[c], role) == (c < character and setup.roles[c].has(role))
-      }
-    }
-
-    invariant every open in 0..256 {
-      every c in 0..256 { fillers[open].has(c) == (role_sets[c] & Roles(open) != 0) }
-    }
-
-    invariant every c in character..256 { role_sets[c] == 0 }
-
     own_roles = role_set(listed)
     everyone = everyone.plus(character)
     role_sets[character] = own_roles
@@ -267,14 +250,8 @@ fn role_set(listed: [Int]) -> Roles fails SetupError {
   }
 
   var set: Roles = 0
-  for at, number in listed {
-    invariant every role in listed[..at] { 0 <= role < 8 }
-    invariant every role in 0..8 { has_role(set, role) == listed[..at].has(role) }
-
+  for number in listed {
     role = Role.of(number) else fail :unknown_role(number)
-    prove every other in 0..8 {
-      has_role(set | (u8(1) << role), other) == (has_role(set, other) or other == role)
-    } by bits
 
     set |= u8(1) << role
   }
@@ -292,8 +269,6 @@ fn value_rows<R: Row>(pairs: [Pair], count: Size, sign: Int, limit: ProofOnly<In
 
   var table = List.filled(count, R.zeros()), given = List.filled(count, Roster {})
   for pair in pairs {
-    invariant table.size == count and given.size == count and are_within(table, limit)
-
     Pair { first, second, value } = pair
     if not (0 <= first < count and 0 <= second < count) { fail :unknown_character(pair) }
     if not (-max_value <= value <= max_value) { fail :value_too_large(pair) }

@@ -21,7 +21,6 @@ pub inline fn Meter.count_draft(edit self, is_time_up: fn() -> Bool) fails Stopp
 pub inline fn Meter.count_drafts(edit self, count: Size, is_time_up: fn() -> Bool) fails Stopped {
   var left = count
   while left > @next_poll - @examined {
-    invariant left >= 0 and 0 <= @examined <= @next_poll
     decreases left - (@next_poll - @examined)
 
     left -= @next_poll - @examined

@@ -149,8 +149,6 @@ inline fn beat_despite_spoilers<R: Row>(
     losers = plan.beats(rules, own, attack, edit examined).difference(beaten.candidates)
     if losers.is_empty() { break }
     for n in reverse 0..attack.spoilers {
-      invariant every beaten_so_often in beaten_by { beaten_so_often.lies_in(attack.candidates) }
-
       beaten_by[n + 1] = beaten_by[n + 1].union(beaten_by[n].intersection(losers))
     }
 

@@ -77,11 +77,6 @@ fn rank_with<R: Row>(
     invariant start.steps.size < horizon <= start.game.turns.size
     invariant order.size >= 1 and leaders.size >= 1 and identical(searcher.rules, rules)
     invariant are_below(order, table.beside.size) and are_below(leaders, table.beside.size)
-    invariant every pass in deeper {
-      pass.lines.size >= 1
-        and start.steps.size < pass.horizon <= start.game.turns.size
-        and pass.horizon - start.steps.size <= max_turns
-    }
 
     decreases start.game.turns.size - horizon
 
@@ -183,8 +178,6 @@ fn rank<R: Row>(
 
   var contenders = roster.of(order[ranking.size..]), may_be_tied = true
   while not contenders.is_empty() {
-    invariant ranking.size == min(count, order.size)
-      and (contenders.is_empty() or ranking.size == count)
     invariant every ranked in ranking { ranked.precedence < order.size }
     invariant contenders.lies_in(roster.of(order)) and partners.lies_in(roster.of(order))
     decreases contenders.weight()

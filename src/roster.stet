@@ -14,11 +14,7 @@ pub fn of(members: [Character]) -> Roster {
   claim every character in 0..256 { result.has(character) == members.has(character) }
 
   var all = Roster {}
-  for at, member in members {
-    invariant every character in 0..256 { all.has(character) == members[..at].has(character) }
-
-    all = all.plus(member)
-  }
+  for member in members { all = all.plus(member) }
 
   all
 }
@@ -42,7 +38,7 @@ pub inline fn Roster.plus(self, character: Character) -> Roster {
 
 pub inline fn Roster.minus(self, character: Character) -> Roster {
   claim every other in 0..256 { result.has(other) == (@has(other) and other != character) } by bits
-  claim result.weight() <= @weight() - Int(@has(character)) by { cases character }
+  claim result.weight() <= @weight() - Int(@has(character))
 
   @difference(only(character))
 }

@@ -125,8 +125,6 @@ inline fn members_where<size>(is_member: fn(Lane<size>) -> Bool) -> Roster {
 
   var words = [u64(0); 4]
   for word in 0..size / 64 {
-    invariant every c in 0..256 { Roster { words }.has(c) == (c < 64 * word and is_member(c)) }
-
     words[word] = masks.bitmask_x64(k => is_member(64 * word + k))
   }
 
@@ -156,20 +154,8 @@ inline fn narrow_best(candidates: Roster, points: fn(Lane<narrow_size>) -> i16) 
     invariant every c in 0..32 * group { not candidates.has(c) or lanes[c % 32] >= points(c) }
 
     bits = u32.wrap(candidates.words[group / 2] >> (32 * (group % 2)))
-    prove every j in 0..32 {
-      (bits & (u32(1) << j) != 0) == candidates.has(32 * group + j)
-    } by {
-      cases group
-    }
 
     for k in 0..32 {
-      invariant every j in 0..32 {
-        lanes[j] == i16.min_value()
-          or any c in 0..narrow_size { candidates.has(c) and points(c) == lanes[j] }
-      }
-
-      invariant every c in 0..32 * group + k { not candidates.has(c) or lanes[c % 32] >= points(c) }
-
       lane = points(32 * group + k)
       lanes[k] = max(lanes[k], if bits & (u32(1) << k) != 0 { lane } else { i16.min_value() })
     }
@@ -207,17 +193,8 @@ inline fn wide_best(candidates: Roster, shifted_points: fn(Character) -> i32) ->
     members = candidates.words[word]
     if members == 0 { continue }
     for group in 0..4 {
-      invariant every j in 0..16 { is_packed(lanes[j], candidates, shifted_points) }
-      invariant every c in 0..64 * word + 16 * group {
-        not candidates.has(c) or lanes[c % 16] > i32.min_value()
-      }
-
       at = 64 * word + 16 * group
       bits = u32.wrap(members >> (16 * group))
-      prove every j in 0..16 { (bits & (u32(1) << j) != 0) == candidates.has(at + j) } by {
-        cases word
-        cases group
-      }
 
       for k in 0..16 {
         invariant every j in 0..16 { is_packed(lanes[j], candidates, shifted_points) }

@@ -83,7 +83,6 @@ pub fn stages(turns: [Turn]) -> List<Stage> {
   }
 
   prove every at in 0..turns.size { is_sound_at(all, at) } by {
-    prove turns[at..] == [turns[at]] + turns[at + 1..]
     prove all[at].describes(turns, at)
       and all[all[at].next_pick].describes(turns, all[at].next_pick)
     prove at + 1 == turns.size or all[at + 1].describes(turns, at + 1)

@@ -73,7 +73,6 @@ pub fn Values.new(take beside: List<R>, take against: List<R>, limit: ProofOnly<
   var pair_share = R.zeros(), trio_share = R.zeros(), promise = R.zeros(), weakness = R.zeros()
   prove roster.anyone.has(0) and roster.anyone.has(1)
   best_partners = beside.map(row => row.best(roster.anyone))
-  prove every best in best_partners { -limit <= best.points <= limit }
   best_of_all = best_partners.map(best => best.points).max() else 0
   for character, row in beside {
     best = best_partners[character]
@@ -102,6 +101,7 @@ pub inline fn Values.after(self, gains: R, pick: Character, is_own: Bool) -> R {
   claim never panics
   claim @room(result) >= @room(gains) - 1
 
+  // This is why no lane overflows.
   prove magnitude(gains, R.size()) + @limit <= R.capacity()
   sums = gains.plus(@effect(pick, is_own))
   prove magnitude(sums, R.size()) <= magnitude(gains, R.size()) + @limit

@@ -52,11 +52,7 @@ pub proof fn fair_play_keeps_the_rules(game: Game, steps: [Character?]) {
   claim has_no_repeats(steps)
   claim has_assignable_teams(game, steps)
 
-  if steps.size > 0 {
-    fair_play_keeps_the_rules(game, steps[..steps.size - 1])
-  } else {
-    prove is_casting(game.listed_roles, [], Casting { roles: [] })
-  }
+  if steps.size > 0 { fair_play_keeps_the_rules(game, steps[..steps.size - 1]) }
 }
 
 pub proof fn fair_play_starts_fairly(game: Game, steps: [Character?], count: Int) {

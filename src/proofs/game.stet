@@ -46,7 +46,6 @@ proof fn each_bit_has_a_casting(game: Game, team: [Character], filled: Int) {
   if team.last() is some(last) {
     rest = team[..team.size - 1]
     role = last_role(game.assignments_of(rest), game.roles[last], filled)
-    flips_one_role(filled, role)
     each_bit_has_a_casting(game, rest, filled ^ (1 << role))
   }
 }
@@ -79,8 +78,6 @@ proof fn each_casting_has_a_bit(game: Game, team: [Character], casting: Casting)
     prove 0 <= role < 8 and has_role(game.roles[team[team.size - 1]], role)
     prove not rest.has(role)
     flips_one_role(set_of(rest), role)
-    prove casting.roles == rest + [role]
-    prove set_of(casting.roles) == set_of(rest) ^ (1 << role)
   }
 }
 
