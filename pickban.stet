@@ -73,6 +73,7 @@ pub fn Draft.new(setup: Setup) -> Draft fails SetupError {
 
 // Returns none once the draft is over.
 pub fn Draft.next_turn(self) -> Turn? {
+  claim terminates
   claim never panics
   claim result == @board.game.turns.get(@board.steps.size)
 
@@ -103,6 +104,7 @@ pub fn Draft.picks(self, team: Team) -> List<Int> {
 
 // Returns how far ahead a team is: its partnerships, less the other team's, plus its matchups.
 pub fn Draft.lead(self, team: Team) -> Int {
+  claim terminates
   claim never panics
   claim result
     == board.points_in(board.seen_by(team, board.blue_value_after(@board.game, @board.steps)))
