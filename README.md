@@ -89,6 +89,7 @@ For anything deeper than the next turn, those hold because the search's lines ar
 - `Draft.new`, `play`, `undo`, `advise`, `advise_until` and the four calls that read a draft never panic.
 - They always end, though that isn't a limit on how long they take. For `advise_until` it's proved only through `advise`, which runs the same search without a clock.
 - This assumes that memory and the stack don't run out. The search nests a few calls for each turn, and the deepest draft, of 256 turns, is tested.
+- The prover also takes it on trust that Stet's own library works, and that reading a narrow row inside a claim returns.
 - It doesn't cover what your own `is_time_up` does. The claims on `advise_until` are proved for the functions that this project passes, such as the benchmark's clock.
 - `stet add` still counts 85 guards and 16 loops, since it doesn't run these proofs. They're the ones that the proofs rule out, and `stet prove deps` checks that in your project.
 - One loop ends only because it gives up the pass if a verdict contradicts itself.

@@ -204,6 +204,10 @@ inline fn reply_of<R: Row>(
   answer: Picks,
   need: Need,
 ) -> Reply<R> {
+  proved require answer.first < rules.values.beside.size
+    and answer.second < rules.values.beside.size
+  proved require rules.values.room(own.gains) >= 2
+
   var gains = rules.values.after(own.gains, answer.first, is_own: false)
   var floor = need - 1 + other.gains.at(answer.first)
   if answer.second != answer.first {
