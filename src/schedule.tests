@@ -1,5 +1,7 @@
 // A letter is a team's initial, and a capital one is a pick.
 fn first_stage(letters: Str) -> Stage {
+  require letters.size <= max_characters and letters.bytes.last() is some('B' | 'R')
+
   stages(letters.bytes.map(letter => {
     team: Team = if letter is 'b' | 'B' { :blue } else { :red }
     if letter is 'B' | 'R' { Turn.pick(team) } else { :ban(team) }
