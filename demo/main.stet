@@ -87,8 +87,8 @@ fn describe_choice(choice: Choice) -> Text {
     :estimate(points) => "about {points}"
   }
 
-  if choice.forfeit_lead > 0 { text.add(", leaving them short of players") }
-  if choice.forfeit_lead < 0 { text.add(", leaving us short of players") }
+  if choice.forfeits + choice.forfeit_lead > 0 { text.add(", leaving them short of players") }
+  if choice.forfeits > 0 { text.add(", leaving us short of players") }
   for reply in choice.replies.first_items(2) {
     text.add(", then {describe_turn(reply.turn)} {name(reply.character)}")
   }

@@ -3,7 +3,9 @@
 // ended.
 import ./board { Board, blue_value_after, forfeit_cost, seen_by }
 import ./game { Game, Turn }
-import ./legality { has_a_choice, has_assignable_teams, has_no_repeats, is_legal, is_played_fairly }
+import ./legality {
+  has_a_choice, has_assignable_teams, has_no_repeats, is_legal, is_played_fairly, players_short,
+}
 import ./ranking { Limits, Pass }
 import ./roster { Character }
 import ./search { Line }
@@ -18,8 +20,12 @@ pub data Choice {
   character: Int,
   score: Score,
 
-  // How many more picks the other team forfeits than this one, for lack of a character that fits
-  // its open roles. Choices are ranked by this first, and then by score.
+  // How many players the advised team is short after the replies. It forfeits a pick whenever no
+  // character is left that fits its open roles.
+  forfeits: Int,
+
+  // How many more picks the other team forfeits than this one. Choices are ranked by this first,
+  // and then by score.
   forfeit_lead: Int,
 
   // The moves that are expected next, from both teams, as far as the search looked.
@@ -63,6 +69,7 @@ spec fn is_told_by(start: Board, choice: Choice, steps: [Character?]) -> Bool {
     and is_played_fairly(start.game, steps)
     and has_no_repeats(steps)
     and has_assignable_teams(start.game, steps)
+    and choice.forfeits == players_short(start.game, steps, start.game.turns[at].team())
     and choice.score.points() + choice.forfeit_lead * forfeit_cost
       == seen_by(start.game.turns[at].team(), blue_value_after(start.game, steps))
     and choice.score.points()
@@ -212,7 +219,8 @@ fn choice_of(start: Board, take horizon: Board) -> Choice {
   character = end.steps[at] else never
   (points, forfeit_lead) = board.split_value(end.value(start.game.turns[at].team()))
   score: Score = if end.next_turn() is none { :exact(points) } else { :estimate(points) }
-  choice = Choice { character, score, forfeit_lead, replies: moves_after(end, at + 1) }
+  forfeits = max(0, -forfeit_lead)
+  choice = Choice { character, score, forfeits, forfeit_lead, replies: moves_after(end, at + 1) }
   prove is_told_by(start, choice, end.steps)
   choice
 }

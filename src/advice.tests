@@ -34,5 +34,5 @@ test "if the search proposes a bad line, the captain gets the pass before it" {
   advice = advice_after(steps, gain)
   expect advice.turns_searched == 1
   expect advice.choices
-    == [Choice { character: 1, score: :estimate(0), forfeit_lead: 0, replies: [] }]
+    == [Choice { character: 1, score: :estimate(0), forfeits: 0, forfeit_lead: 0, replies: [] }]
 }

@@ -31,6 +31,12 @@ pub spec fn picks_in(game: Game, steps: [Character?], team: Team) -> [Character]
   }
 }
 
+// How many fewer characters a team has than it has had turns to pick.
+pub spec fn players_short(game: Game, steps: [Character?], team: Team) -> Int {
+  game.turns.first_items(steps.size).count(turn => turn == :pick(team))
+    - picks_in(game, steps, team).size
+}
+
 // Whether the character may be chosen in the turn after these steps.
 pub spec fn is_legal(game: Game, steps: [Character?], character: Character) -> Bool {
   steps.size < game.turns.size

@@ -32,6 +32,7 @@ fn expect_honest_lines(start: Model, advice: Advice) {
     expect plain.steps.size >= horizon
     plain.steps.truncate(horizon)
     expect plain.standing(advice.turn.team()) == (choice.forfeit_lead, choice.score.points())
+    expect plain.forfeits(advice.turn.team()) == choice.forfeits
     expect (choice.score is :exact(_)) == (horizon == plain.setup.turns.size)
   }
 }

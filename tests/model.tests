@@ -46,7 +46,7 @@ pub fn Model.lead(self, team: Team) -> Int {
   lead
 }
 
-fn Model.forfeits(self, team: Team) -> Int {
+pub fn Model.forfeits(self, team: Team) -> Int {
   @setup.turns[..@steps.size].count(turn => turn == :pick(team)) - @picks(team).size
 }
 
