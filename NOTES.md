@@ -1,7 +1,8 @@
 # Notes
 
 ## Open questions
-- **What if a team has no character that it may pick?** The spec doesn't say. The team forfeits that pick and the draft goes on. The adviser counts a forfeit as worse than any loss of points, so it never trades a player for a better score.
+- **What if a team has no character that it may pick?** The spec doesn't say. The team forfeits that pick and the draft goes on. The adviser counts being a player behind the other team as worse than any loss of points.
+- **Should the adviser ever leave both teams short?** It does when that scores better, as by banning the last two healers, and the choice's `forfeits` says so. The alternative is to keep its own team full at any cost. One captain's loss would then no longer be the other's gain, which alpha-beta relies on, so the adviser would have to assume that the other captain would give up a player just to take one away.
 - **What if a real captain picks a character that fits no free role?** The pick is refused, since no later suggestion could leave that team assignable. The caller can give the character another role, and replay the draft.
 - **How large can a game be?** The spec gives no sizes, but masks and vector lanes have widths. They hold 256 characters, 8 roles and values up to 250,000 either way. Anything larger is refused, and never cut down.
 
@@ -11,13 +12,14 @@
 3. A flexible character stays flexible: no pick is ruled out while some assignment of roles allows it.
 4. A score is labeled exact only when the search reached the end of the draft.
 5. The search's shortcuts never change the answer: the choices and scores are those that trying every draft, to the same turn, would give.
-6. Playing a choice and its expected replies gives the score that was promised.
+6. Playing a choice and its expected replies gives the score and the forfeits that were promised.
 7. Taking a move back, or having one refused, leaves the draft as it was.
 8. No call panics or hangs, whatever the setup, the moves and the limits.
 
 ## Other rules
 - Both teams share one pool, and a ban removes a character for both. A captain can't decline a ban.
 - A forfeited pick goes by at once. It's never the next turn, it isn't listed among the replies, and `undo` takes it back along with the move before it.
+- A choice's `forfeits` and `forfeit_lead` include picks that were forfeited earlier in the draft.
 - An estimate sees only the forfeits in the turns that were searched.
 - A character with no roles can be banned but not picked.
 - A setup is refused if it has more turns than characters, or gives a team more picks than there are roles. For a team with two tanks, use two roles and give each tank both.

@@ -35,7 +35,7 @@ fn main() {
 
 A score is the advised team's partnerships, less the other team's, plus its matchups. It's `:exact` if the search reached the end of the draft. Otherwise it's an `:estimate`, which counts only the picks up to `advice.turns_searched` turns ahead. An estimate favors whoever picked last, so use it to compare choices and not to say who's winning.
 
-A team that has no character left for its open roles forfeits the pick. The adviser ranks that below any score, and reports it in each choice's `forfeit_lead`.
+A team that has no character left for its open roles forfeits the pick. Each choice's `forfeits` says how many players the advised team would be short, and its `forfeit_lead` says how many more the other team would be. Choices are ranked by `forfeit_lead`, and then by score. So the best one may leave both teams equally short.
 
 demo/main.stet plays a whole draft with named characters:
 
@@ -79,7 +79,7 @@ These hold for every setup that `Draft.new` accepts, and after any series of cal
 **The advice**
 - There's at least one choice until the draft is over, whatever the limits.
 - Each choice is legal, and so is each of its replies in turn. So none of them is already gone, and each leaves its team assignable.
-- A choice and its replies cover `turns_searched` turns, and its score is what `lead` would be after those turns.
+- A choice and its replies cover `turns_searched` turns, and its score is what `lead` would be after those turns. Its `forfeits` is how many players its team is short by then.
 - A score is `:exact` just when those turns end the draft. Any turns past the search's horizon are bans.
 - `max_turns` is never exceeded by a pick, apart from the next turn itself.
 

@@ -217,9 +217,10 @@ fn choice_of(start: Board, take horizon: Board) -> Choice {
   proof board.fair_play_keeps_the_rules(end.game, end.steps)
   proof board.fair_play_starts_fairly(end.game, end.steps, at + 1)
   character = end.steps[at] else never
-  (points, forfeit_lead) = board.split_value(end.value(start.game.turns[at].team()))
+  team = start.game.turns[at].team()
+  (points, forfeit_lead) = board.split_value(end.value(team))
   score: Score = if end.next_turn() is none { :exact(points) } else { :estimate(points) }
-  forfeits = max(0, -forfeit_lead)
+  forfeits = end.forfeits(team)
   choice = Choice { character, score, forfeits, forfeit_lead, replies: moves_after(end, at + 1) }
   prove is_told_by(start, choice, end.steps)
   choice

@@ -6,7 +6,7 @@ part proofs/board
 import ./game { Game, Team, Turn }
 import ./legality {
   Casting, has_a_choice, has_assignable_teams, has_no_repeats, is_casting, is_legal,
-  is_played_fairly, picks_in,
+  is_played_fairly, picks_in, players_short,
 }
 import ./roles { Assignments }
 import ./roster { Character, Roster }
@@ -71,6 +71,20 @@ pub fn Board.value(self, team: Team) -> Int {
   claim result == seen_by(team, blue_value_after(@game, @steps))
 
   team.signed(@blue_value)
+}
+
+// Returns how many of a team's picks have gone by without a character.
+pub fn Board.forfeits(self, team: Team) -> Int {
+  claim result == players_short(@game, @steps, team)
+
+  var count = 0
+  for at, step in @steps {
+    invariant 0 <= count <= at and count == players_short(@game, @steps[..at], team)
+
+    if step is none and @game.turns[at] == :pick(team) { count += 1 }
+  }
+
+  count
 }
 
 // Splits a value into a lead in points, and how many more picks the other team has forfeited.
