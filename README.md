@@ -99,6 +99,7 @@ For anything deeper than the next turn, those hold because the search's lines ar
 - In games of up to 8 characters, the choices and scores are those of trying every draft, wherever the budget runs out. In larger ones, an exact score is tested to stay the same as the draft is played out.
 - In games from 10 characters and 8 turns to 140 characters and 3 turns, the choices, their scores and the order of ties are those of textbook alpha-beta. So they are for each `max_turns` up to 5 in games of 12 characters, and in games of 191, 192, 193 and 256.
 - In the games that are compared with every draft or with textbook alpha-beta, each expected reply is a best one.
+- In games of 30 to 200 characters with many ties, the scores six turns ahead don't depend on how the game is written down: which team is blue, how the characters are numbered, which way round a pair is listed, or the scale of the values.
 - In games of up to 14 characters, each verdict of the search holds by its margin, with only the picks that it says it relies on. src/search.tests keeps the rare games in which a missing check shows.
 - In the five tournament drafts of bench/series, the choices and scores are those that the first, untuned search gave.
 

@@ -212,6 +212,68 @@ test "an exact score stays the same as a large draft is played out" (seed: Int) 
   }
 }
 
+// The same game, with the teams swapped, character c numbered numbers[c], and the values scaled.
+// Each pair is listed either way round, or both.
+fn rewritten(edit rng: random.Rng, setup: Setup, numbers: [Int], scale: Int) -> Setup {
+  var roles = copy setup.roles
+  for character, number in numbers { roles[number] = setup.roles[character] }
+  Setup {
+    turns: setup.turns.map(turn => match turn {
+      :pick(team) => Turn.pick(team.other())
+      :ban(team) => Turn.ban(team.other())
+    }),
+    roles,
+    partnerships: relisted(edit rng, setup.partnerships, numbers, scale, 1),
+    matchups: relisted(edit rng, setup.matchups, numbers, scale, -1),
+  }
+}
+
+fn relisted(
+  edit rng: random.Rng,
+  pairs: [Pair],
+  numbers: [Int],
+  scale: Int,
+  reverse_sign: Int,
+) -> List<Pair> {
+  var listed = List<Pair>()
+  for pair in pairs {
+    (first, second, value) = (numbers[pair.first], numbers[pair.second], scale * pair.value)
+    ways = rng.below(3)
+    if ways != 0 { listed.push(Pair { first, second, value }) }
+    if ways != 1 {
+      listed.push(Pair { first: second, second: first, value: reverse_sign * value })
+    }
+  }
+
+  rng.shuffle(edit listed)
+  listed
+}
+
+// New numbers send the search down other paths, and the larger scale takes wide rows.
+test "a large game's scores don't depend on how it's written down" (seed: Int) {
+  var rng = random.new(seed)
+  characters = [30, 70, 130, 200][rng.below(4)]
+  setup = games.sparse_setup(edit rng, characters)
+  turns_left = 1 + rng.below(setup.turns.size)
+  (draft, plain) = random_position(edit rng, setup, turns_left)
+
+  var numbers = List.filled_by(characters, character => character)
+  rng.shuffle(edit numbers)
+  scale = [1, 25_000][rng.below(2)]
+  var twin = Draft.new(rewritten(edit rng, setup, numbers, scale))
+  for step in plain.steps {
+    if step is some(character) {
+      twin.play(twin.next_turn() else panic("the twin ended early"), numbers[character])
+    }
+  }
+
+  advice = draft.advise(Int.max_value(), 3, max_turns: 6) else return
+  twin_advice = twin.advise(Int.max_value(), 3, max_turns: 6) else panic("no advice")
+  expect advice.turns_searched == turns_to_search(plain, 6) == twin_advice.turns_searched
+  expect twin_advice.choices.map(choice => (choice.forfeit_lead, choice.score.points()))
+    == advice.choices.map(choice => (choice.forfeit_lead, scale * choice.score.points()))
+}
+
 test "lines are legal and honest in games of every size" (seed: Int, characters: u8) {
   var rng = random.new(seed)
   setup = games.random_setup(edit rng, characters + 1, min(Int(characters) + 1, 26))

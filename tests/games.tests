@@ -36,15 +36,14 @@ pub fn cramped_setup(edit rng: random.Rng) -> Setup {
   Setup { turns, roles, partnerships, matchups: random_pairs(edit rng, 6, 20) }
 }
 
-// A letter is a team's initial, and a capital one is a pick.
 pub fn setup_with_turns(edit rng: random.Rng, characters: Size, letters: Str) -> Setup {
-  var setup = tournament_setup(edit rng, characters, 0)
-  for letter in letters.bytes {
-    team: Team = if letter is 'b' | 'B' { :blue } else { :red }
-    setup.turns.push(if letter is 'B' | 'R' { :pick(team) } else { :ban(team) })
-  }
+  Setup { ..tournament_setup(edit rng, characters, 0), turns: letters.bytes.map(turn_for) }
+}
 
-  setup
+// A letter is a team's initial, and a capital one is a pick.
+fn turn_for(letter: u8) -> Turn {
+  team: Team = if letter is 'b' | 'B' { :blue } else { :red }
+  if letter is 'B' | 'R' { :pick(team) } else { :ban(team) }
 }
 
 // Every character is picked or banned, so a captain can be forced to ban one that it needs.
@@ -94,6 +93,21 @@ pub fn top_heavy_setup(edit rng: random.Rng, characters: Size, turns: [Turn]) ->
   }
 
   setup
+}
+
+// A tournament draft in which most pairs have no value, so that many choices tie.
+pub fn sparse_setup(edit rng: random.Rng, characters: Size) -> Setup {
+  share = [0.02, 0.2][rng.below(2)]
+  Setup {
+    turns: "brbrBRRBBrbRRBBR".bytes.map(turn_for),
+    roles: List.filled_by(characters, c => if rng.chance(0.25) {
+      [c % 5, rng.below(5)]
+    } else {
+      [c % 5]
+    }),
+    partnerships: random_pairs(edit rng, characters, 9).filter(_ => rng.chance(share)),
+    matchups: random_pairs(edit rng, characters, 9).filter(_ => rng.chance(share)),
+  }
 }
 
 fn random_pairs(edit rng: random.Rng, characters: Size, spread: Int) -> List<Pair> {
