@@ -33,9 +33,11 @@ fn main() {
 | `advise(max_drafts, choice_count: 5)` | Does the same on a budget of drafts, so that the answer can be repeated. Add `max_turns: n` to count no pick that's more than n turns away. |
 | `next_turn()`, `legal_choices()`, `picks(team)`, `lead(team)` | Read the draft as it stands. |
 
+`choice_count` has to be at least 1, or your call panics. Check a number from outside with `ChoiceCount.of(n)`.
+
 A score is the advised team's partnerships, less the other team's, plus its matchups. It's `:exact` if the search reached the end of the draft. Otherwise it's an `:estimate`, which counts only the picks up to `advice.turns_searched` turns ahead. An estimate favors whoever picked last, so use it to compare choices and not to say who's winning.
 
-A team that has no character left for its open roles forfeits the pick. Each choice's `forfeits` says how many players the advised team would be short, and its `forfeit_lead` says how many more the other team would be. Choices are ranked by `forfeit_lead`, and then by score. So the best one may leave both teams equally short.
+A team that has no character left for its open roles forfeits the pick. Each choice's `forfeits` says how many players the advised team would be short, and its `forfeit_lead` says how many more the other team would be. Choices are ranked by `forfeit_lead`, and then by score. So the best one may leave both teams equally short. An estimate sees no forfeit past `turns_searched`, so early in a draft it may pass over the last character for a role.
 
 demo/main.stet plays a whole draft with named characters:
 
@@ -51,6 +53,8 @@ That plays a tournament draft of 10 bans and 10 picks, with 170 characters and 1
 That plays five such drafts, with 120 to 170 characters, looking a set 5 to 10 turns ahead until the end is in sight. Its 100 searches take about 0.3 s in all, in 2 MB, and a third longer without AVX-512.
 
 A game is searched fastest if it has at most 192 characters, and no value beyond 16,000 divided by its number of picks (or by 4, if it has fewer). Other games take about twice as long for each draft. A search stays on the caller's thread.
+
+A small pool doesn't make a long draft quick. The table that merges drafts keeps only its latest 2,048 entries, and a few drafts of 12 turns with 12 to 14 characters take 5 s or more to become exact.
 
 | File in src/ | What it has |
 |-|-|
@@ -83,10 +87,10 @@ These hold for every setup that `Draft.new` accepts, and after any series of cal
 - A score is `:exact` just when those turns end the draft. Any turns past the search's horizon are bans.
 - `max_turns` is never exceeded by a pick, apart from the next turn itself.
 
-For anything deeper than the next turn, those hold because the search's lines are **checked on every call**, and it's the check that's proved. Each line is played out on a real board. If one were illegal, short or wrongly scored, the advice would come from a shallower pass, and `turns_searched` would say so. No test has seen that happen.
+For anything deeper than the next turn, those hold because the search's lines are **checked on every call**, and it's the check that's proved. Each line is played out on a real board. If one were illegal, short or wrongly scored, the advice would come from a shallower pass. `turns_searched` would be smaller, just as if time had run out, and nothing else would tell you. No test has seen that happen.
 
 **No panics, and no endless loops**
-- `Draft.new`, `play`, `undo`, `advise`, `advise_until` and the four calls that read a draft never panic.
+- `Draft.new`, `play`, `undo`, `advise`, `advise_until` and the four calls that read a draft never panic, given a `choice_count` of at least 1.
 - They always end, though that isn't a limit on how long they take. For `advise_until` it's proved only through `advise`, which runs the same search without a clock.
 - This assumes that memory and the stack don't run out. The search nests a few calls for each turn, and the deepest draft, of 256 turns, is tested.
 - The prover also takes it on trust that Stet's own library works, and that reading a narrow row inside a claim returns.
@@ -95,7 +99,7 @@ For anything deeper than the next turn, those hold because the search's lines ar
 - One loop ends only because it gives up the pass if a verdict contradicts itself.
 
 ## What's only tested
-**That the advice is the best,** that the search gets as deep as its limits allow, and that no choice is listed twice:
+**That the advice is the best,** that the search gets as deep as its limits allow, and that the choices come in order, as many as were asked for, with none listed twice. So it's only tested that an `:exact` score is what the best play gives:
 - In games of up to 8 characters, the choices and scores are those of trying every draft, wherever the budget runs out. In larger ones, an exact score is tested to stay the same as the draft is played out.
 - In games from 10 characters and 8 turns to 140 characters and 3 turns, the choices, their scores and the order of ties are those of textbook alpha-beta. So they are for each `max_turns` up to 5 in games of 12 characters, and in games of 191, 192, 193 and 256.
 - In the games that are compared with every draft or with textbook alpha-beta, each expected reply is a best one.
@@ -105,5 +109,6 @@ For anything deeper than the next turn, those hold because the search's lines ar
 
 **The rest** is compared with a plain model on generated games, or has examples:
 - That `lead` is the sum of the setup's partnerships and matchups. The proofs only tie a score to the package's own tables.
+- That `forfeit_lead` is the difference between the two teams' forfeits.
 - Which setups are refused, the reason that's given for a refusal, and the order of the lists that `legal_choices` and `picks` return.
 - That a search stops at its budget, or when its time is up.

@@ -1,4 +1,4 @@
-import pickban { Advice, Draft, Move, Pair, Setup, Team, Turn }
+import pickban { Advice, ChoiceCount, Draft, Move, Pair, Setup, Team, Turn }
 import random
 import ./games
 import ./model { Model }
@@ -329,6 +329,10 @@ test "a search ends as soon as it hears that time is up" {
 test "asking for more choices than there are gives all of them" {
   advice = duel([:ban(:blue), :pick(:red), :pick(:blue)]).advise(each(-1, 1000), Int.max_value())
   expect advice?.choices.size == 4
+}
+
+test "a caller can check a count of choices before asking" {
+  expect ChoiceCount.of(each(0, -1)) is none and ChoiceCount.of(1) == 1
 }
 
 test "a finished draft gets no advice" { expect duel([]).advise(1000) is none }
