@@ -126,7 +126,7 @@ pub fn Draft.play(edit self, turn: Turn, character: Int) fails MoveError {
   claim if succeeds { is_one_move_on(@board.steps, old @board.steps, character) }
   claim identical(@board.game, old @board.game)
 
-  // Only an available character can be chosen, and that takes it, and no other, out of the pool.
+  // Only an available character can be chosen, and then it's gone, and no other is.
   claim if succeeds {
     0 <= character < 256 and (old @board.available).has(character)
   }

@@ -26,7 +26,7 @@ inline fn Search.open_round(edit self, position: Position<R>, at: Size, banned: 
 
   blue = position.side(:blue)
   red = position.side(:red)
-  @books[@stages[at].round].turn_to([blue.picked, red.picked, blue.pool, red.pool])
+  @books[@stages[at].round].turn_to([blue.picked, red.picked, blue.available, red.available])
   picker = @stages[@stages[at].next_pick].team
   Round { banned, openers: position.side(picker).legal_picks(@rules) }
 }
@@ -57,7 +57,7 @@ inline fn Search.decide_round(
 
   round = @open_round(position, at, Roster {})
   @books[stage.round].add_winners(relies_on)
-  var candidates = position.side(stage.team).pool
+  var candidates = position.side(stage.team).available
   found = @decide_ban(position, at, target, round, edit candidates, Roster {}, is_time_up).verdict
   @known.store(question, roster.anyone, found)
   found
@@ -225,7 +225,7 @@ inline fn Search.decide_after_ban(
   if @books[stage.round].finding_after(round.banned, target) is some(known) { return known }
 
   examined_before = @counter.examined
-  var candidates = position.side(stage.team.other()).pool
+  var candidates = position.side(stage.team.other()).available
   found = @decide_ban(position, at + 1, target, round, edit candidates, Roster {}, is_time_up)
 
   // The defender's win doesn't stand by itself if it left out some openers.

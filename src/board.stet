@@ -27,7 +27,7 @@ pub type Board {
 }
   claim @steps.size <= @game.turns.size and is_played_fairly(@game, @steps)
   // The steps decide everything else, however many moves have been made and unmade on the way.
-  claim @available == pool_after(@game, @steps)
+  claim @available == available_after(@game, @steps)
   claim @picked[0] == roster_of(picks_in(@game, @steps, :blue))
   claim @picked[1] == roster_of(picks_in(@game, @steps, :red))
   claim @assignments[0] == @game.assignments_of(picks_in(@game, @steps, :blue))
@@ -133,7 +133,7 @@ pub fn Board.unmake(edit self) -> Character? {
     return none
   }
 
-  proof undoes_itself(pool_after(@game, @steps), character)
+  proof undoes_itself(available_after(@game, @steps), character)
   @available = @available.plus(character)
   if turn is :pick(team) {
     proof picks_are_steps(@game, @steps, team)

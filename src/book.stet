@@ -33,7 +33,7 @@ type ShieldNote { shield: Shield, gain: Gain, ban_count: u8, earlier: u16 }
 type BansNote { finding: Finding, gain: Gain }
 
 pub type Book {
-  // Both teams' picks and pools, as the round began.
+  // Both teams' picks and available characters, as the round began.
   subject: [Roster; 4] = [Roster {}; 4],
   findings: List<FindingNote> = [],
   shields: List<ShieldNote> = [],
@@ -77,7 +77,7 @@ pub fn Book.clear(edit self) {
 
 pub inline fn Book.add_winners(edit self, openers: Roster) { @winners = @winners.union(openers) }
 
-// Forgets everything, unless it was about the same picks and pools.
+// Forgets everything, unless it was about the same subject.
 pub inline fn Book.turn_to(edit self, subject: [Roster; 4]) {
   if subject == @subject { return }
   @subject = subject

@@ -155,7 +155,7 @@ simd fn answered_pair<R: Row>(
     }
 
     if not is_answered or not partners.is_empty() {
-      fitting = own.pool.intersection(own.fillers_after(rules, first)).minus(first)
+      fitting = own.available.intersection(own.fillers_after(rules, first)).minus(first)
       if fitting.is_empty() { return none }
       partners = partners.intersection(fitting)
     }

@@ -95,7 +95,7 @@ pub fn Search.compare(
       now,
       need,
       edit candidates,
-      position.side(@stages[now.at].team).pool,
+      position.side(@stages[now.at].team).available,
       is_time_up,
     ) is some((_, low)) {
       return Bounds { low, high }
@@ -237,7 +237,8 @@ simd fn Search.best_line(
   simd512.enable()
   stage = @stages[now.at]
   side = position.side(stage.team)
-  legal = (if stage.is_pick { side.legal_picks(@rules) } else { side.pool }).difference(now.banned)
+  legal =
+    (if stage.is_pick { side.legal_picks(@rules) } else { side.available }).difference(now.banned)
   if legal.is_empty() {
     return @line_after(position, now, none, known, roster.anyone, is_time_up)
   }

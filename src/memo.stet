@@ -12,7 +12,7 @@ const slot_count = 1 << 12
 pub data Key { blue: Roster, red: Roster, turns_taken: Size }
 
 // Asks whether the team to pick wins with one of its candidates.
-pub data Question { key: Key, team: Team, target: Target, pools: [Roster; 2] }
+pub data Question { key: Key, team: Team, target: Target, available: [Roster; 2] }
 
 type Entry {
   key: Key,
@@ -20,7 +20,7 @@ type Entry {
 
   // The most that the winner is known to gain, and what the loser had to choose from.
   gain: Gain,
-  losers_pool: Roster,
+  available_to_loser: Roster,
   candidates: Roster,
 
   // The number of the entry before this one in its slot.
@@ -71,8 +71,8 @@ inline fn Entry.answers(self, question: Question) -> Bool {
   winner = @verdict.winner
   @key == question.key
     and need_of(winner, question.target) <= @gain
-    and @verdict.relies_on.is_within(question.pools[Int(winner)])
-    and question.pools[Int(winner.other())].is_within(@losers_pool)
+    and @verdict.relies_on.is_within(question.available[Int(winner)])
+    and question.available[Int(winner.other())].is_within(@available_to_loser)
 }
 
 pub inline fn Memo.store(edit self, question: Question, candidates: Roster, found: Verdict) {
@@ -86,7 +86,7 @@ pub inline fn Memo.store(edit self, question: Question, candidates: Roster, foun
     key: question.key,
     verdict: Verdict { ..found, margin: 0 },
     gain: need_of(found.winner, question.target) + found.margin,
-    losers_pool: question.pools[Int(found.winner.other())],
+    available_to_loser: question.available[Int(found.winner.other())],
     candidates,
     earlier: replace(edit @latest[slot_of(question.key)], @stored),
   }

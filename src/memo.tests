@@ -4,10 +4,10 @@ fn question_for(
   blue: u8,
   red: u8,
   target: Int = 10,
-  pools: [Roster; 2] = [everyone; 2],
+  available: [Roster; 2] = [everyone; 2],
 ) -> Question {
   key = Key { blue: roster.only(blue), red: roster.only(red), turns_taken: 2 }
-  Question { key, team: :blue, target, pools }
+  Question { key, team: :blue, target, available }
 }
 
 // Returns the winner, if the memo settles the question.
@@ -45,15 +45,15 @@ test "an entry settles only the targets that its margin shows, and only at its o
 test "an entry holds after other bans, unless they hurt its winner or help its loser" {
   var memo = Memo.new()
   without_5 = everyone.minus(5)
-  memo.store(question_for(0, 1, pools: [without_5; 2]), roster.of([2, 3]), Verdict {
+  memo.store(question_for(0, 1, available: [without_5; 2]), roster.of([2, 3]), Verdict {
     winner: :red,
     relies_on: roster.only(7),
   })
 
-  expect memo.winner(question_for(0, 1, pools: [without_5.minus(6); 2]), roster.only(2)) == :red
-  expect memo.winner(question_for(0, 1, pools: [without_5.minus(7); 2]), roster.only(2)) is none
+  expect memo.winner(question_for(0, 1, available: [without_5.minus(6); 2]), roster.only(2)) == :red
+  expect memo.winner(question_for(0, 1, available: [without_5.minus(7); 2]), roster.only(2)) is none
   expect memo.winner(question_for(0, 1), roster.only(2)) is none
-  expect memo.winner(question_for(0, 1, pools: [without_5; 2]), roster.of([2, 4])) is none
+  expect memo.winner(question_for(0, 1, available: [without_5; 2]), roster.of([2, 4])) is none
 }
 
 test "a memo that has run out of numbers starts again" {

@@ -92,19 +92,19 @@ pub simd fn beat<R: Row>(
     members: Roster {},
   }
 
-  pool = other.pool.difference(banned)
+  available = other.available.difference(banned)
   for index in 0..attack.sure_picks {
     invariant start.has_room(rules, attack.stage.picks[Int(team.other())] - index)
 
     wanted =
       hint.map(found => Character(if index == 0 { found.choice } else { found.second_choice }))
-    if not start.extend(rules, pool, wanted) { return Beaten {} }
+    if not start.extend(rules, available, wanted) { return Beaten {} }
   }
 
   beaten = if attack.sure_picks == attack.stage.picks[Int(team.other())] {
     Beaten { candidates: start.beats(rules, own, attack, edit examined), relies_on: start.members }
   } else {
-    beat_despite_spoilers(rules, own, attack, start, pool, edit examined)
+    beat_despite_spoilers(rules, own, attack, start, available, edit examined)
   }
 
   can_keep_plan = rules.game.can_ban_outside(beaten.relies_on, attack.stage.last_reply_ban)
@@ -118,7 +118,7 @@ inline fn beat_despite_spoilers<R: Row>(
   own: Side<R>,
   attack: Attack,
   start: Plan<R>,
-  pool: Roster,
+  available: Roster,
   edit examined: Int,
 ) -> Beaten {
   proved require attack.spoilers <= max_spoilers
@@ -142,7 +142,7 @@ inline fn beat_despite_spoilers<R: Row>(
     for made in attack.sure_picks..their_picks {
       invariant plan.has_room(rules, their_picks - made)
 
-      if not plan.extend(rules, pool.difference(used), none) { return beaten }
+      if not plan.extend(rules, available.difference(used), none) { return beaten }
     }
 
     used = used.union(plan.members)
@@ -163,14 +163,14 @@ inline fn beat_despite_spoilers<R: Row>(
 }
 
 // Adds the wanted pick if it's legal, and otherwise the likeliest. Returns false if there is none.
-inline fn Plan.extend(edit self, rules: Rules<R>, pool: Roster, wanted: Character?) -> Bool {
+inline fn Plan.extend(edit self, rules: Rules<R>, available: Roster, wanted: Character?) -> Bool {
   proved require @has_room(rules, 1)
   claim never panics
   claim every picks in 1..257 {
     if (old self).has_room(rules, picks) { @has_room(rules, picks - 1) }
   }
 
-  legal = pool.difference(@members).intersection(rules.game.fillers[@assignments.open_roles()])
+  legal = available.difference(@members).intersection(rules.game.fillers[@assignments.open_roles()])
   if legal.is_empty() { return false }
 
   pick = if wanted is some(character) and legal.has(character) {

@@ -34,9 +34,9 @@ pub data Side<R: Row> {
   // gains[c] is how much further ahead the team gets by picking c.
   gains: R,
 
-  // The characters that the team may choose from. In a real draft both teams have the same pool,
-  // but the search also asks what would happen if only one of them had to do without a character.
-  pool: Roster,
+  // The characters that aren't gone. In a real draft they're the same for both teams, but the
+  // search also asks what would happen if only one of them had to do without a character.
+  available: Roster,
   picked: Roster,
   assignments: Assignments,
   open_roles: Roles,
@@ -46,8 +46,8 @@ pub data Position<R: Row> { sides: [Side<R>; 2] }
 
 // Whether it has only the game's characters, and its gains can take this many more picks.
 pub spec fn Position.has_room(self, rules: Rules<R>, picks: Int) -> Bool {
-  rules.covers(@sides[0].pool)
-    and rules.covers(@sides[1].pool)
+  rules.covers(@sides[0].available)
+    and rules.covers(@sides[1].available)
     and rules.values.room(@sides[0].gains) >= picks
     and rules.values.room(@sides[1].gains) >= picks
 }
@@ -61,7 +61,7 @@ pub fn Position.of(draft: Board, rules: Rules<R>) -> Position<R> {
 
 fn side_of<R: Row>(draft: Board, rules: Rules<R>, team: Team) -> Side<R> {
   proved require identical(draft.game.value, rules.game)
-  claim rules.covers(result.pool)
+  claim rules.covers(result.available)
   claim rules.values.room(result.gains) >= picks_among(rules.game.turns[draft.steps.size..])
 
   var gains = R.zeros()
@@ -76,7 +76,7 @@ fn side_of<R: Row>(draft: Board, rules: Rules<R>, team: Team) -> Side<R> {
 
   Side {
     gains,
-    pool: draft.available,
+    available: draft.available,
     picked: draft.picked[Int(team)],
     assignments: draft.assignments[Int(team)],
     open_roles: draft.assignments[Int(team)].open_roles(),
@@ -107,25 +107,25 @@ pub inline fn Position.after_pick(
 inline fn Side.after_pick(self, rules: Rules<R>, pick: Character, is_own: Bool) -> Side<R> {
   proved require pick < rules.values.beside.size and rules.values.room(@gains) >= 1
   claim rules.values.room(result.gains) >= rules.values.room(@gains) - 1
-  claim result.pool == @pool.minus(pick)
+  claim result.available == @available.minus(pick)
 
   assignments = if is_own { @assignments.joined_by(rules.game.roles[pick]) } else { @assignments }
   Side {
     gains: rules.values.after(@gains, pick, is_own),
-    pool: @pool.minus(pick),
+    available: @available.minus(pick),
     picked: if is_own { @picked.plus(pick) } else { @picked },
     assignments,
     open_roles: if is_own { assignments.open_roles() } else { @open_roles },
   }
 }
 
-// Takes characters out of one team's pool.
+// Takes characters away from one team.
 pub inline fn Position.deny(edit self, team: Team, characters: Roster) {
   edit denied = @side(team)
-  denied.pool = denied.pool.difference(characters)
+  denied.available = denied.available.difference(characters)
 }
 
-// Takes characters out of both pools.
+// Takes characters away from both teams.
 pub inline fn Position.ban(edit self, characters: Roster) {
   @deny(:blue, characters)
   @deny(:red, characters)
@@ -134,10 +134,10 @@ pub inline fn Position.ban(edit self, characters: Roster) {
 pub inline fn Side.legal_picks(self, rules: Rules<R>) -> Roster {
   claim rules.covers(result)
 
-  @pool.intersection(rules.game.fillers[@open_roles])
+  @available.intersection(rules.game.fillers[@open_roles])
 }
 
-// Returns the characters, in the pool or not, that would still fit the team after a pick.
+// Returns the characters, available or not, that would still fit the team after a pick.
 pub inline fn Side.fillers_after(self, rules: Rules<R>, pick: Character) -> Roster {
   claim rules.covers(result)
 

@@ -130,7 +130,7 @@ inline fn Search.question(self, position: Position<R>, at: Size, target: Target)
   blue = position.side(:blue)
   red = position.side(:red)
   key = memo.Key { blue: blue.picked, red: red.picked, turns_taken: at }
-  Question { key, team: @stages[at].team, target, pools: [blue.pool, red.pool] }
+  Question { key, team: @stages[at].team, target, available: [blue.available, red.available] }
 }
 
 fn Search.decide_forfeit(

@@ -22,7 +22,7 @@ fn plain_value<R: Row>(
   choices = if turn is :pick(_) {
     side.legal_picks(rules).intersection(allowed[Int(team)])
   } else {
-    side.pool
+    side.available
   }
 
   if choices.is_empty() {
@@ -66,9 +66,9 @@ fn Search.expect_found(self, found: Finding, position: Position<R>, at: Size, ta
 }
 
 fn Search.expect_true_notes(self, position: Position<R>, at: Size, target: Int) {
-  pool = position.side(:blue).pool.list()
-  for first in pool {
-    for second in pool.filter(second => second >= first) {
+  available = position.side(:blue).available.list()
+  for first in available {
+    for second in available.filter(second => second >= first) {
       banned = roster.of([first, second])
       if @books[@stages[at].round].finding_after(banned, target) is some(found) {
         @expect_found(found, position, at + banned.count(), target)

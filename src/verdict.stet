@@ -15,7 +15,7 @@ pub type Gain = Int where -(1 << 54) <= it <= 1 << 54
 pub data Verdict {
   winner: Team,
 
-  // The winner still wins if its pool has just these characters, and the loser's gets no larger.
+  // The winner still wins if just these characters are available to it, and no more to the loser.
   relies_on: Roster = Roster {},
 
   // The winner's choice, if this turn is its own, and then its next one if it picks twice in a row.

@@ -1,13 +1,13 @@
 // What a board's fields are, given its steps.
 part of board
 
-pub spec fn pool_after(game: Game, steps: [Character?]) -> Roster {
+pub spec fn available_after(game: Game, steps: [Character?]) -> Roster {
   claim every c in 0..256 {
     result.has(c) == (c < game.listed_roles.size and not steps.has(c))
   }
 
   step = steps.last() else return game.everyone
-  earlier = pool_after(game, steps[..steps.size - 1])
+  earlier = available_after(game, steps[..steps.size - 1])
   if step is some(character) { earlier.minus(character) } else { earlier }
 }
 
