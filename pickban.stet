@@ -7,7 +7,9 @@ pub module
 import ./src/advice
 import ./src/board { Board }
 import ./src/game { Game }
-import ./src/legality { has_a_choice, has_assignable_teams, has_no_repeats, is_legal, picks_in }
+import ./src/legality {
+  has_a_choice, has_assignable_teams, has_no_repeats, has_none_used_up, is_legal, picks_in,
+}
 import ./src/ranking
 import ./src/roster { Character, Roster }
 
@@ -22,7 +24,14 @@ pub type ChoiceCount = ranking.ChoiceCount
 pub type Move = advice.Move
 pub type Score = advice.Score
 
-pub type MoveError = draft_over | out_of_turn | unknown_character | picked | banned | no_open_role
+pub type MoveError =
+  | draft_over
+  | out_of_turn
+  | unknown_character
+  | used_up
+  | picked
+  | banned
+  | no_open_role
 
 pub MoveError is Shown {
   fn text(self) -> Text {
@@ -30,6 +39,7 @@ pub MoveError is Shown {
       :draft_over => "the draft is over"
       :out_of_turn => "another turn comes next"
       :unknown_character => "there is no such character"
+      :used_up => "that character was used up earlier in the series"
       :picked => "that character has already been picked"
       :banned => "that character has been banned"
       :no_open_role => "the team's characters couldn't all have different roles"
@@ -40,6 +50,8 @@ pub MoveError is Shown {
 pub type Draft { board: Board }
   // No character is picked twice, or picked after a ban.
   claim has_no_repeats(@board.steps)
+  // A used-up character is never picked or banned.
+  claim has_none_used_up(@board.game, @board.steps)
   // Each team's characters can be given different roles.
   claim has_assignable_teams(@board.game, @board.steps)
   // Until the draft is over there is a legal move, since a turn that has none goes by at once.
@@ -62,7 +74,7 @@ pub fn Draft.new(setup: Setup) -> Draft fails SetupError {
   claim never panics
   claim if succeeds {
     result.board.game.turns == setup.turns
-      and result.board.game.listed_roles == setup.roles
+      and result.board.game.setup == setup
       and result.board.steps.all(step => step is none)
   }
 
@@ -208,12 +220,14 @@ pub fn Draft.advise_until(
 
 fn Draft.why_refused(self, character: Character) -> MoveError {
   if not @board.game.everyone.has(character) { return :unknown_character }
+  if not @board.game.usable.has(character) { return :used_up }
   if @board.picked.any(members => members.has(character)) { return :picked }
   if @board.available.has(character) { :no_open_role } else { :banned }
 }
 
 fn skip_impossible_turns(edit now: Board) {
   claim is_waiting(now) and has_no_repeats(now.steps) and has_assignable_teams(now.game, now.steps)
+  claim has_none_used_up(now.game, now.steps)
   claim (old now.steps).is_prefix_of(now.steps)
   claim every at in (old now.steps).size..now.steps.size { now.steps[at] is none }
   claim identical(now.game, old now.game) and now.available == old now.available

@@ -4,7 +4,8 @@
 import ./board { Board, blue_value_after, forfeit_cost, seen_by }
 import ./game { Game, Turn }
 import ./legality {
-  has_a_choice, has_assignable_teams, has_no_repeats, is_legal, is_played_fairly, players_short,
+  has_a_choice, has_assignable_teams, has_no_repeats, has_none_used_up, is_legal, is_played_fairly,
+  players_short,
 }
 import ./ranking { Limits, Pass }
 import ./roster { Character }
@@ -68,6 +69,7 @@ spec fn is_told_by(start: Board, choice: Choice, steps: [Character?]) -> Bool {
     and moves_in(start.game, steps, at + 1) == choice.replies
     and is_played_fairly(start.game, steps)
     and has_no_repeats(steps)
+    and has_none_used_up(start.game, steps)
     and has_assignable_teams(start.game, steps)
     and choice.forfeits == players_short(start.game, steps, start.game.turns[at].team())
     and choice.score.points() + choice.forfeit_lead * forfeit_cost

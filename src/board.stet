@@ -5,8 +5,8 @@ part proofs/board
 
 import ./game { Game, Team, Turn }
 import ./legality {
-  Casting, has_a_choice, has_assignable_teams, has_no_repeats, is_casting, is_legal,
-  is_played_fairly, picks_in, players_short,
+  Casting, has_a_choice, has_assignable_teams, has_no_repeats, has_none_used_up, is_casting,
+  is_legal, is_played_fairly, picks_in, players_short,
 }
 import ./roles { Assignments }
 import ./roster { Character, Roster }
@@ -37,7 +37,7 @@ pub type Board {
 pub fn Board.new(take rules: Game) -> Board {
   claim identical(result.game.value, rules) and result.steps.is_empty()
 
-  Board { available: rules.everyone, game: Frozen.of(rules) }
+  Board { available: rules.usable, game: Frozen.of(rules) }
 }
 
 // Whether this is the same draft as an earlier board, with any number of turns more.
@@ -58,7 +58,7 @@ pub fn Board.choices(self) -> Roster {
   :pick(team) = turn else return @available
   prove every c in 0..256 {
     @game.fillers[@assignments[Int(team)].open_roles()].has(c)
-      == legality.is_assignable(@game.listed_roles, picks_in(@game, @steps, team) + [c])
+      == legality.is_assignable(@game.setup.roles, picks_in(@game, @steps, team) + [c])
   } by {
     game.fillers_fit(@game, picks_in(@game, @steps, team), c)
   }

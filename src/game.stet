@@ -29,6 +29,9 @@ pub data Setup {
 
   // When the two are opponents, the first one's team leads by the value.
   matchups: List<Pair> = [],
+
+  // Nobody may pick or ban these characters, which were used up earlier in the series.
+  used_up: List<Int> = [],
 }
 
 pub type SetupError =
@@ -40,6 +43,7 @@ pub type SetupError =
   | paired_with_itself(Pair)
   | value_too_large(Pair)
   | conflicting_value(Pair)
+  | unknown_used_up(Int)
 
 pub SetupError is Shown {
   fn text(self) -> Text {
@@ -53,6 +57,7 @@ pub SetupError is Shown {
       :paired_with_itself(pair) => "{pair.label()} gives a character a value with itself"
       :value_too_large(pair) => "{pair.label()} has a value outside -{max_value} to {max_value}"
       :conflicting_value(pair) => "{pair.label()} was already given a different value"
+      :unknown_used_up(character) => "character {character} is used up, but doesn't exist"
     }
   }
 }
@@ -96,24 +101,30 @@ pub spec fn picks_among(turns: [Turn]) -> Int {
 pub type Game {
   pub readonly turns: List<Turn>,
   pub readonly everyone: Roster,
+
+  // Everyone who isn't used up.
+  pub readonly usable: Roster,
   pub readonly roles: [Roles; max_characters],
 
   // fillers[s] has the characters that can fill some role in the set s.
   pub readonly fillers: [Roster; 256],
   pub readonly values: Table,
 
-  // The roles as the setup gave them.
-  pub readonly listed_roles: ProofOnly<List<List<Int>>>,
+  // What the caller gave, which the claims are stated in.
+  pub readonly setup: ProofOnly<Setup>,
 }
-  claim @turns.size <= @listed_roles.size <= max_characters
-  claim @values.suits(@listed_roles.size, picks_among(@turns))
-  claim every c in 0..256 { @everyone.has(c) == (c < @listed_roles.size) }
-  claim every listed in @listed_roles {
+  claim @turns.size <= @setup.roles.size <= max_characters
+  claim @values.suits(@setup.roles.size, picks_among(@turns))
+  claim every c in 0..256 { @everyone.has(c) == (c < @setup.roles.size) }
+  claim every c in 0..256 {
+    @usable.has(c) == (c < @setup.roles.size and not @setup.used_up.has(c))
+  }
+  claim every listed in @setup.roles {
     every role in listed { 0 <= role < 8 }
   }
   claim every c in 0..256 {
     every role in 0..8 {
-      has_role(@roles[c], role) == (c < @listed_roles.size and @listed_roles[c].has(role))
+      has_role(@roles[c], role) == (c < @setup.roles.size and @setup.roles[c].has(role))
     }
   }
   claim every open in 0..256 {
@@ -127,13 +138,12 @@ pub spec fn Game.assignments_of(self, team: [Character]) -> Assignments {
 }
 
 pub fn Game.new(setup: Setup) -> Game fails SetupError {
-  claim if succeeds {
-    result.turns == setup.turns and result.listed_roles == setup.roles
-  }
+  claim if succeeds { result.turns == setup.turns and result.setup == setup }
 
   count = setup.roles.size
   if count > max_characters { fail :too_many_characters(count) }
-  if setup.turns.size > count { fail :more_turns_than_characters }
+  used_up = used_up_in(setup)
+  if setup.turns.size > count - used_up.count() { fail :more_turns_than_characters }
 
   var everyone = Roster {}, role_sets = [Roles(0); max_characters], fillers = [Roster {}; 256]
   var roles_in_use: Roles = 0
@@ -141,7 +151,7 @@ pub fn Game.new(setup: Setup) -> Game fails SetupError {
     own_roles = role_set(listed)
     everyone = everyone.plus(character)
     role_sets[character] = own_roles
-    roles_in_use |= own_roles
+    if not used_up.has(character) { roles_in_use |= own_roles }
     add_filler(edit fillers, character, own_roles)
   }
 
@@ -160,10 +170,11 @@ pub fn Game.new(setup: Setup) -> Game fails SetupError {
   Game {
     turns: setup.turns,
     everyone,
+    usable: everyone.difference(used_up),
     roles: role_sets,
     fillers,
     values: table,
-    listed_roles: proof_only(setup.roles),
+    setup: proof_only(setup),
   }
 }
 
@@ -178,12 +189,12 @@ type TurnsTaken = Int where -1 <= it <= max_characters
 
 // Whether someone outside this roster is sure to be available once this many turns have been taken.
 pub inline fn Game.can_ban_outside(self, needed: Roster, turns_taken: TurnsTaken) -> Bool {
-  needed.count() < @everyone.count() - turns_taken
+  needed.count() < @usable.count() - turns_taken
 }
 
 // Returns what a character is worth beside these partners and against these opponents.
 pub fn Game.gain(self, character: Character, partners: Roster, opponents: Roster) -> Int {
-  proved require character < @listed_roles.size
+  proved require character < @setup.roles.size
   claim never panics
   claim result.abs() <= values.max_gain
 
@@ -191,6 +202,21 @@ pub fn Game.gain(self, character: Character, partners: Roster, opponents: Roster
     :narrow(table) => table.gain(character, partners, opponents)
     :wide(table) => table.gain(character, partners, opponents)
   }
+}
+
+fn used_up_in(setup: Setup) -> Roster fails SetupError {
+  proved require setup.roles.size <= max_characters
+  claim if succeeds {
+    every c in 0..256 { result.has(c) == setup.used_up.has(c) }
+  }
+
+  var used_up = Roster {}
+  for character in setup.used_up {
+    if not (0 <= character < setup.roles.size) { fail :unknown_used_up(character) }
+    used_up = used_up.plus(character)
+  }
+
+  used_up
 }
 
 fn table_for(setup: Setup) -> Table fails SetupError {

@@ -57,6 +57,15 @@ test "there has to be a character for every turn" {
   }) fails :more_turns_than_characters
 }
 
+test "used-up characters count for neither turns nor roles" {
+  setup = Setup { turns: [:pick(:blue), :pick(:blue), :ban(:red)], roles: [[0], [0], [0], [1]] }
+  expect Game.new(Setup { ..setup, used_up: [2, 2] }) succeeds
+  expect Game.new(Setup { ..setup, used_up: [2, 1] }) fails :more_turns_than_characters
+  expect Game.new(Setup { ..setup, used_up: [3] }) fails :more_picks_than_roles(:blue)
+  unknown = each(-1, 4, 256)
+  expect Game.new(Setup { ..setup, used_up: [unknown] }) fails :unknown_used_up(_)
+}
+
 test "rows are narrow up to 192 characters, and up to the largest value that can't overflow one" {
   (characters, picks, value, is_narrow) = each(
     (192, 0, 1, true),

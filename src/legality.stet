@@ -1,6 +1,5 @@
 // The rules of a draft, in the caller's terms. Only claims use these, and they mustn't call any of
-// the code that they judge. Of a Game, they read only the turns and the roles that the setup
-// listed.
+// the code that they judge. Of a Game, they read only the turns and the setup.
 import ./game { Game, Team }
 import ./roster { Character }
 
@@ -40,10 +39,11 @@ pub spec fn players_short(game: Game, steps: [Character?], team: Team) -> Int {
 // Whether the character may be chosen in the turn after these steps.
 pub spec fn is_legal(game: Game, steps: [Character?], character: Character) -> Bool {
   steps.size < game.turns.size
-    and character < game.listed_roles.size
+    and character < game.setup.roles.size
+    and not game.setup.used_up.has(character)
     and not steps.has(character)
     and if game.turns[steps.size] is :pick(team) {
-      is_assignable(game.listed_roles, picks_in(game, steps, team) + [character])
+      is_assignable(game.setup.roles, picks_in(game, steps, team) + [character])
     }
 }
 
@@ -68,8 +68,12 @@ pub spec fn has_no_repeats(steps: [Character?]) -> Bool {
   }
 }
 
-pub spec fn has_assignable_teams(game: Game, steps: [Character?]) -> Bool {
-  every team: Team {
-    is_assignable(game.listed_roles, picks_in(game, steps, team))
+pub spec fn has_none_used_up(game: Game, steps: [Character?]) -> Bool {
+  every step in steps {
+    if step is some(character) { not game.setup.used_up.has(character) }
   }
+}
+
+pub spec fn has_assignable_teams(game: Game, steps: [Character?]) -> Bool {
+  every team: Team { is_assignable(game.setup.roles, picks_in(game, steps, team)) }
 }

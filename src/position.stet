@@ -9,11 +9,11 @@ import ./values { Values }
 
 // What a search reads and never changes.
 pub type Rules<R: Row> { pub readonly game: read Game, pub readonly values: read Values<R> }
-  claim @values.is_sound() and @values.beside.size == @game.listed_roles.size
+  claim @values.is_sound() and @values.beside.size == @game.setup.roles.size
   claim @values.room(R.zeros()) >= picks_among(@game.turns)
 
 pub fn Rules.new(setup: read Game, table: read Values<R>) -> Rules<R> {
-  proved require table.beside.size == setup.listed_roles.size
+  proved require table.beside.size == setup.setup.roles.size
   proved require table.room(R.zeros()) >= picks_among(setup.turns)
   claim identical(result.game, setup)
 

@@ -53,7 +53,7 @@ fn rank_with<R: Row>(
   is_time_up: fn() -> Bool,
 ) -> Passes {
   proved require has_a_choice(start.game, start.steps)
-  proved require table.beside.size == start.game.listed_roles.size
+  proved require table.beside.size == start.game.setup.roles.size
   proved require table.room(R.zeros()) >= game.picks_among(start.game.turns)
   claim result.are_for(start)
   claim every pass in result.deeper { pass.horizon - start.steps.size <= limits.max_turns }

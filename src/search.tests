@@ -121,9 +121,9 @@ fn expect_true_from<R: Row>(edit rng: random.Rng, start: Board, table: Values<R>
 
 type GameKind = any_order | round_first | crowded | split_reply
 
-fn expect_true_in_game(kind: GameKind, seed: Int) {
-  var rng = random.new(seed)
-  (setup, turns_left) = match kind {
+// Returns a game, and how many of its turns are to be searched.
+fn game_of(edit rng: random.Rng, kind: GameKind) -> (Setup, Int) {
+  match kind {
     :any_order => {
       characters = 7 + rng.below(6)
       (games.random_setup(edit rng, characters, 7), 6)
@@ -132,7 +132,18 @@ fn expect_true_in_game(kind: GameKind, seed: Int) {
     :crowded => (games.crowded_setup(edit rng), 5 + rng.below(4))
     :split_reply => (games.setup_with_turns(edit rng, 14, "BbBRbR"), 5)
   }
+}
 
+fn expect_true_in_game(kind: GameKind, seed: Int) {
+  var rng = random.new(seed)
+  (setup, turns_left) = game_of(edit rng, kind)
+  expect_true_verdicts(edit rng, setup, turns_left)
+}
+
+fn expect_true_for_real_teams(kind: GameKind, seed: Int) {
+  var rng = random.new(seed)
+  (shared_game, turns_left) = game_of(edit rng, kind)
+  setup = games.for_real_teams(edit rng, shared_game)
   expect_true_verdicts(edit rng, setup, turns_left)
 }
 
@@ -150,6 +161,10 @@ test "every verdict is true when a captain may have to ban what it needs" (seed:
 
 test "every verdict is true when a ban comes between a team's replies" (seed: Int) {
   expect_true_in_game(:split_reply, seed)
+}
+
+test "every verdict and note is true for real teams" (kind: GameKind, seed: Int) {
+  expect_true_for_real_teams(kind, seed)
 }
 
 // Each of these shows a slip that few generated games do, some only one in tens of thousands. They

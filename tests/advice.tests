@@ -7,6 +7,7 @@ import ./textbook
 // Plays random moves until at most `turns_left` remain.
 fn random_position(edit rng: random.Rng, setup: Setup, turns_left: Int) -> (Draft, Model) {
   var draft = Draft.new(setup), plain = Model { setup }
+  plain.skip_impossible_turns()
   while setup.turns.size - plain.steps.size > turns_left {
     character = rng.choice(plain.legal_choices()) else panic("impossible turns were skipped")
     draft.play(setup.turns[plain.steps.size], character)
@@ -161,6 +162,34 @@ test "with any limit on turns, the advice is that of plain alpha-beta to that de
   turns_left = 1 + rng.below(12)
   (draft, plain) = random_position(edit rng, setup, turns_left)
   for max_turns in -1..=5 { expect_textbook_advice(draft, plain, 3, max_turns) }
+}
+
+test "for real teams, the advice is that of trying every draft" (seed: Int) {
+  var rng = random.new(seed)
+  characters = 5 + rng.below(4)
+  turn_count = characters - rng.below(4)
+  shared_game = games.random_setup(edit rng, characters, turn_count)
+  setup = games.for_real_teams(edit rng, shared_game)
+  (draft, plain) = random_position(edit rng, setup, 5)
+  choice_count = 1 + rng.below(4)
+  full = draft.advise(Int.max_value(), choice_count) else return
+  expect plain.steps.size + full.turns_searched == turn_count
+  partial = draft.advise(rng.below(full.drafts_examined), choice_count) else panic("no advice")
+  for advice in [full, partial] {
+    expect_honest_lines(plain, advice)
+    expect_best_choices(plain, advice, choice_count)
+  }
+}
+
+test "for real teams, the advice is that of plain alpha-beta to any depth" (seed: Int) {
+  var rng = random.new(seed)
+  (characters, turns_left) = [(11, 8), (14, 7), (18, 6), (26, 5), (45, 4), (140, 3)][rng.below(6)]
+  shared_game = games.tournament_setup(edit rng, characters, turns_left + 2)
+  setup = games.for_real_teams(edit rng, shared_game)
+  (draft, plain) = random_position(edit rng, setup, turns_left)
+  choice_count = 1 + rng.below(5)
+  expect_textbook_advice(draft, plain, choice_count)
+  expect_textbook_advice(draft, plain, choice_count, rng.below(turns_left))
 }
 
 // Narrow rows hold 192 characters. The last few are made the strongest, so that the lanes at the

@@ -1,4 +1,4 @@
-import pickban { Draft, Pair, Setup, Team }
+import pickban { Draft, Pair, Setup, Team, Turn }
 import random
 import ./games
 import ./model { Model }
@@ -37,11 +37,25 @@ test "a refusal says why" {
   expect draft.play(:pick(:red), 0) fails :no_open_role
 }
 
+test "a used-up character can't be picked or banned" {
+  turn: Turn = each(:pick(:blue), :ban(:blue))
+  var draft = Draft.new(Setup { turns: [turn], roles: [[0], [0], []], used_up: [2, 0, 2] })
+  expect draft.legal_choices() == [1]
+  expect draft.play(turn, each(0, 2)) fails :used_up
+  expect draft.play(turn, 3) fails :unknown_character
+}
+
 test "a draft agrees with the model through moves, refusals and undos" (seed: Int) {
   var rng = random.new(seed)
   characters = rng.below(24)
   turn_count = rng.below(characters + 1)
   setup = games.random_setup(edit rng, characters, turn_count)
+  expect_to_agree(edit rng, setup)
+  real = games.for_real_teams(edit rng, setup)
+  expect_to_agree(edit rng, real)
+}
+
+fn expect_to_agree(edit rng: random.Rng, setup: Setup) {
   var draft = Draft.new(setup), plain = Model { setup }
   for _ in 0..60 {
     plain.skip_impossible_turns()
@@ -53,7 +67,7 @@ test "a draft agrees with the model through moves, refusals and undos" (seed: In
     }
 
     if draft.next_turn() is some(turn) and rng.chance(0.85) {
-      character = rng.below(characters + 1)
+      character = rng.below(setup.roles.size + 1)
       if legal.has(character) {
         draft.play(turn, character)
         plain.steps.push(character)

@@ -1,6 +1,7 @@
 // Random games for the tests.
 import pickban { Pair, Setup, Team, Turn }
 import random
+import ./model { Model }
 
 // The turns come in any order. Some games have scarce roles, some have many ties, and some have
 // values up to the limit.
@@ -153,4 +154,26 @@ pub fn tournament_setup(edit rng: random.Rng, characters: Size, turn_count: Size
   var matchups = random_pairs(edit rng, characters, spread)
   for edit pair in matchups { pair.value += strengths[pair.first] - strengths[pair.second] }
   Setup { turns, roles, partnerships: random_pairs(edit rng, characters, spread), matchups }
+}
+
+// The same game as two real teams would meet it, later in a series. Each of those additions may be
+// left out. A pick that no longer fits becomes a ban, so that the setup is still valid.
+pub fn for_real_teams(edit rng: random.Rng, take plain: Setup) -> Setup {
+  var setup = plain
+  characters = setup.roles.size
+  if rng.chance(0.6) {
+    for _ in 0..rng.below(min(characters - setup.turns.size, characters / 3) + 1) {
+      setup.used_up.push(rng.below(characters))
+    }
+  }
+
+  for team in Team.all {
+    var room = Model { setup }.roles_covered()
+    for edit turn in setup.turns {
+      if turn != :pick(team) { continue }
+      if room > 0 { room -= 1 } else { turn = :ban(team) }
+    }
+  }
+
+  setup
 }

@@ -13,12 +13,22 @@ pub fn Model.picks(self, team: Team) -> List<Int> {
   picks
 }
 
+pub fn Model.is_gone(self, character: Int) -> Bool {
+  @steps.has(character) or @setup.used_up.has(character)
+}
+
 pub fn Model.legal_choices(self) -> List<Int> {
   turn = @setup.turns.get(@steps.size) else return []
-  unused = List.filled_by(@setup.roles.size, c => c).filter(c => not @steps.has(c))
+  unused = List.filled_by(@setup.roles.size, c => c).filter(c => not @is_gone(c))
   :pick(team) = turn else return unused
   picks = @picks(team)
   unused.filter(character => @can_assign(picks + [character], []))
+}
+
+// How many roles there is some character for, before any are picked or banned.
+pub fn Model.roles_covered(self) -> Int {
+  usable = List.filled_by(@setup.roles.size, c => c).filter(c => not @setup.used_up.has(c))
+  Set.of(usable.flat_map(character => @setup.roles[character])).size
 }
 
 fn Model.can_assign(self, team: [Int], used: [Int]) -> Bool {

@@ -66,7 +66,7 @@ fn Plain.new(start: Model) -> Plain {
     matchup[pair.second][pair.first] = -pair.value
   }
 
-  is_used = List.filled_by(count, character => start.steps.has(character))
+  is_used = List.filled_by(count, character => start.is_gone(character))
   picks = [start.picks(:blue), start.picks(:red)]
   Plain { setup: start.setup, partnership, matchup, is_used, picks }
 }

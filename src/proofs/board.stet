@@ -3,10 +3,11 @@ part of board
 
 pub spec fn available_after(game: Game, steps: [Character?]) -> Roster {
   claim every c in 0..256 {
-    result.has(c) == (c < game.listed_roles.size and not steps.has(c))
+    result.has(c)
+      == (c < game.setup.roles.size and not game.setup.used_up.has(c) and not steps.has(c))
   }
 
-  step = steps.last() else return game.everyone
+  step = steps.last() else return game.usable
   earlier = available_after(game, steps[..steps.size - 1])
   if step is some(character) { earlier.minus(character) } else { earlier }
 }
@@ -35,7 +36,7 @@ pub spec fn blue_value_after(game: Game, steps: [Character?]) -> Int {
   before = blue_value_after(game, earlier)
   some(:pick(team)) = game.turns.get(earlier.size) else return before
   character = step else return before - seen_by(team, forfeit_cost)
-  if character >= game.listed_roles.size { return before }
+  if character >= game.setup.roles.size { return before }
   partners = roster_of(picks_in(game, earlier, team))
   opponents = roster_of(picks_in(game, earlier, team.other()))
   before + seen_by(team, game.gain(character, partners, opponents))
@@ -49,7 +50,7 @@ proof fn picks_are_steps(game: Game, steps: [Character?], team: Team) {
 
 pub proof fn fair_play_keeps_the_rules(game: Game, steps: [Character?]) {
   require is_played_fairly(game, steps)
-  claim has_no_repeats(steps)
+  claim has_no_repeats(steps) and has_none_used_up(game, steps)
   claim has_assignable_teams(game, steps)
 
   if steps.size > 0 { fair_play_keeps_the_rules(game, steps[..steps.size - 1]) }

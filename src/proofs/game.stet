@@ -38,7 +38,7 @@ proof fn flips_one_role(set: Int, role: Role) {
 
 proof fn each_bit_has_a_casting(game: Game, team: [Character], filled: Int) {
   require game.assignments_of(team).can_fill(filled)
-  claim is_casting(game.listed_roles, team, casting_for(game, team, filled))
+  claim is_casting(game.setup.roles, team, casting_for(game, team, filled))
   claim every role in casting_for(game, team, filled).roles {
     0 <= role < 8 and has_role(filled, role)
   }
@@ -65,7 +65,7 @@ spec fn set_of(given: [Int]) -> Int {
 }
 
 proof fn each_casting_has_a_bit(game: Game, team: [Character], casting: Casting) {
-  require is_casting(game.listed_roles, team, casting)
+  require is_casting(game.setup.roles, team, casting)
   claim game.assignments_of(team).can_fill(set_of(casting.roles))
   claim every role in 0..8 {
     has_role(set_of(casting.roles), role) == casting.roles.has(role)
@@ -88,7 +88,7 @@ proof fn sets_meet(a: Roles, b: Roles) {
 // A character is among the fillers of a team's open roles just when the team is assignable with it.
 pub proof fn fillers_fit(game: Game, team: [Character], character: Character) {
   claim game.fillers[game.assignments_of(team).open_roles()].has(character)
-    == is_assignable(game.listed_roles, team + [character])
+    == is_assignable(game.setup.roles, team + [character])
 
   bits = game.assignments_of(team)
   own = game.roles[character]
@@ -96,22 +96,22 @@ pub proof fn fillers_fit(game: Game, team: [Character], character: Character) {
   prove every filled in 0..256 {
     every role in 0..8 {
       if bits.can_fill(filled) and has_role(own, role) and not has_role(filled, role) {
-        is_assignable(game.listed_roles, team + [character])
+        is_assignable(game.setup.roles, team + [character])
       }
     }
   } by {
     each_bit_has_a_casting(game, team, filled)
     casting = Casting { roles: casting_for(game, team, filled).roles + [role] }
-    prove is_casting(game.listed_roles, team + [character], casting)
+    prove is_casting(game.setup.roles, team + [character], casting)
   }
 
   prove every casting: Casting {
-    if is_casting(game.listed_roles, team + [character], casting) { own & bits.open_roles() != 0 }
+    if is_casting(game.setup.roles, team + [character], casting) { own & bits.open_roles() != 0 }
   } by {
     rest = casting.roles[..team.size]
     role = casting.roles[team.size]
     prove (team + [character])[team.size] == character
-    prove is_casting(game.listed_roles, team, Casting { roles: rest })
+    prove is_casting(game.setup.roles, team, Casting { roles: rest })
     each_casting_has_a_bit(game, team, Casting { roles: rest })
     prove 0 <= role < 8 and has_role(own, role) and not rest.has(role)
     prove has_role(bits.open_roles(), role)
