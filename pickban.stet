@@ -8,7 +8,8 @@ import ./src/advice
 import ./src/board { Board }
 import ./src/game { Game }
 import ./src/legality {
-  has_a_choice, has_assignable_teams, has_no_repeats, has_none_used_up, is_legal, picks_in,
+  has_a_choice, has_assignable_teams, has_no_repeats, has_none_used_up, is_legal, keeps_to_pools,
+  picks_in,
 }
 import ./src/ranking
 import ./src/roster { Character, Roster }
@@ -16,6 +17,7 @@ import ./src/roster { Character, Roster }
 pub type Team = game.Team
 pub type Turn = game.Turn
 pub type Pair = game.Pair
+pub type Member = game.Member
 pub type Setup = game.Setup
 pub type SetupError = game.SetupError
 pub type Advice = advice.Advice
@@ -31,6 +33,7 @@ pub type MoveError =
   | used_up
   | picked
   | banned
+  | not_in_pool
   | no_open_role
 
 pub MoveError is Shown {
@@ -42,6 +45,7 @@ pub MoveError is Shown {
       :used_up => "that character was used up earlier in the series"
       :picked => "that character has already been picked"
       :banned => "that character has been banned"
+      :not_in_pool => "that character isn't in this team's pool"
       :no_open_role => "the team's characters couldn't all have different roles"
     }
   }
@@ -52,7 +56,9 @@ pub type Draft { board: Board }
   claim has_no_repeats(@board.steps)
   // A used-up character is never picked or banned.
   claim has_none_used_up(@board.game, @board.steps)
-  // Each team's characters can be given different roles.
+  // No pick is outside its team's pool.
+  claim keeps_to_pools(@board.game, @board.steps)
+  // Each team's characters can be given different roles, by its own pool.
   claim has_assignable_teams(@board.game, @board.steps)
   // Until the draft is over there is a legal move, since a turn that has none goes by at once.
   claim is_waiting(@board)
@@ -154,7 +160,7 @@ pub fn Draft.play(edit self, turn: Turn, character: Int) fails MoveError {
   expected = @next_turn() else fail :draft_over
   if turn != expected { fail :out_of_turn }
   chosen = Character.of(character) else fail :unknown_character
-  if not @board.choices().has(chosen) { fail @why_refused(chosen) }
+  if not @board.choices().has(chosen) { fail @why_refused(turn.team(), chosen) }
 
   @board.make(chosen)
   skip_impossible_turns(edit @board)
@@ -218,16 +224,21 @@ pub fn Draft.advise_until(
   advice.advise(@board, ranking.Limits { choice_count }, is_time_up)
 }
 
-fn Draft.why_refused(self, character: Character) -> MoveError {
+fn Draft.why_refused(self, team: Team, character: Character) -> MoveError {
   if not @board.game.everyone.has(character) { return :unknown_character }
   if not @board.game.usable.has(character) { return :used_up }
   if @board.picked.any(members => members.has(character)) { return :picked }
-  if @board.available.has(character) { :no_open_role } else { :banned }
+  if not @board.available.has(character) { return :banned }
+  if @board.game.has_pool[Int(team)] and not @board.game.pool(team).members().has(character) {
+    return :not_in_pool
+  }
+
+  :no_open_role
 }
 
 fn skip_impossible_turns(edit now: Board) {
   claim is_waiting(now) and has_no_repeats(now.steps) and has_assignable_teams(now.game, now.steps)
-  claim has_none_used_up(now.game, now.steps)
+  claim has_none_used_up(now.game, now.steps) and keeps_to_pools(now.game, now.steps)
   claim (old now.steps).is_prefix_of(now.steps)
   claim every at in (old now.steps).size..now.steps.size { now.steps[at] is none }
   claim identical(now.game, old now.game) and now.available == old now.available

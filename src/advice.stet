@@ -5,7 +5,7 @@ import ./board { Board, blue_value_after, forfeit_cost, seen_by }
 import ./game { Game, Turn }
 import ./legality {
   has_a_choice, has_assignable_teams, has_no_repeats, has_none_used_up, is_legal, is_played_fairly,
-  players_short,
+  keeps_to_pools, players_short,
 }
 import ./ranking { Limits, Pass }
 import ./roster { Character }
@@ -71,6 +71,7 @@ spec fn is_told_by(start: Board, choice: Choice, steps: [Character?]) -> Bool {
     and has_no_repeats(steps)
     and has_none_used_up(start.game, steps)
     and has_assignable_teams(start.game, steps)
+    and keeps_to_pools(start.game, steps)
     and choice.forfeits == players_short(start.game, steps, start.game.turns[at].team())
     and choice.score.points() + choice.forfeit_lead * forfeit_cost
       == seen_by(start.game.turns[at].team(), blue_value_after(start.game, steps))

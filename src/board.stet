@@ -6,7 +6,7 @@ part proofs/board
 import ./game { Game, Team, Turn }
 import ./legality {
   Casting, has_a_choice, has_assignable_teams, has_no_repeats, has_none_used_up, is_casting,
-  is_legal, is_played_fairly, picks_in, players_short,
+  is_legal, is_played_fairly, keeps_to_pools, picks_in, players_short,
 }
 import ./roles { Assignments }
 import ./roster { Character, Roster }
@@ -30,8 +30,8 @@ pub type Board {
   claim @available == available_after(@game, @steps)
   claim @picked[0] == roster_of(picks_in(@game, @steps, :blue))
   claim @picked[1] == roster_of(picks_in(@game, @steps, :red))
-  claim @assignments[0] == @game.assignments_of(picks_in(@game, @steps, :blue))
-  claim @assignments[1] == @game.assignments_of(picks_in(@game, @steps, :red))
+  claim @assignments[0] == @game.pool(:blue).assignments_of(picks_in(@game, @steps, :blue))
+  claim @assignments[1] == @game.pool(:red).assignments_of(picks_in(@game, @steps, :red))
   claim @blue_value == blue_value_after(@game, @steps)
 
 pub fn Board.new(take rules: Game) -> Board {
@@ -57,13 +57,13 @@ pub fn Board.choices(self) -> Roster {
   turn = @next_turn() else return Roster {}
   :pick(team) = turn else return @available
   prove every c in 0..256 {
-    @game.fillers[@assignments[Int(team)].open_roles()].has(c)
-      == legality.is_assignable(@game.setup.roles, picks_in(@game, @steps, team) + [c])
+    @game.pool(team).fillers[@assignments[Int(team)].open_roles()].has(c)
+      == legality.is_assignable(@game.setup, team, picks_in(@game, @steps, team) + [c])
   } by {
-    game.fillers_fit(@game, picks_in(@game, @steps, team), c)
+    game.fillers_fit(@game, team, picks_in(@game, @steps, team), c)
   }
 
-  @available.intersection(@game.fillers[@assignments[Int(team)].open_roles()])
+  @available.intersection(@game.pool(team).fillers[@assignments[Int(team)].open_roles()])
 }
 
 // Returns what the search maximizes for a team: its lead in points, and in picks not forfeited.
@@ -106,7 +106,7 @@ pub fn Board.make(edit self, character: Character) {
     gain = @game.gain(character, @picked[Int(team)], @picked[Int(team.other())])
     @blue_value += team.signed(gain)
     @picked[Int(team)] = @picked[Int(team)].plus(character)
-    @assignments[Int(team)] = @assignments[Int(team)].joined_by(@game.roles[character])
+    @assignments[Int(team)] = @assignments[Int(team)].joined_by(@game.pool(team).roles[character])
   }
 
   @steps.push(character)
@@ -149,14 +149,14 @@ pub fn Board.unmake(edit self) -> Character? {
 
 fn assignments_after(rules: Game, steps: [Character?], team: Team) -> Assignments {
   proved require steps.size <= rules.turns.size
-  claim result == rules.assignments_of(picks_in(rules, steps, team))
+  claim result == rules.pool(team).assignments_of(picks_in(rules, steps, team))
 
   var assignments = Assignments.new()
   for at, step in steps {
-    invariant assignments == rules.assignments_of(picks_in(rules, steps[..at], team))
+    invariant assignments == rules.pool(team).assignments_of(picks_in(rules, steps[..at], team))
 
     if step is some(pick) and rules.turns[at] == :pick(team) {
-      assignments = assignments.joined_by(rules.roles[pick])
+      assignments = assignments.joined_by(rules.pool(team).roles[pick])
     }
   }
 

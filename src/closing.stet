@@ -146,7 +146,8 @@ simd fn answered_pair<R: Row>(
     counter.count_draft(is_time_up)
     (untried, leaders) = (untried.minus(first), leaders.minus(first))
     beside = rules.values.beside[first]
-    var partners = untried.intersection(rules.game.possible_partners(first)), is_answered = false
+    var partners = untried.intersection(own.pool(rules).possible_partners(first))
+    var is_answered = false
     for reply in kept[..kept_count] {
       if reply.members.has(first) { continue }
       partners = partners.intersection(reply.unbeaten_partners(first, beside))

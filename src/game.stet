@@ -3,7 +3,8 @@ must only panic explicitly
 
 part proofs/game
 
-import ./legality { Casting, is_assignable, is_casting }
+import ./legality { Casting, can_play, is_assignable, is_casting }
+import ./pool { Pool }
 import ./roles { Assignments, Role, Roles, has_role, max_roles }
 import ./roster { Character, Roster, max_characters }
 import ./rows { NarrowRow, Row, WideRow }
@@ -18,6 +19,9 @@ pub type Turn = pick(Team) | ban(Team)
 // Two characters, by their numbers, and what they're worth together or against each other.
 pub data Pair { first: Int, second: Int, value: Int }
 
+// A character, by its number, and roles in which a team plays it.
+pub data Member { character: Int, roles: List<Int> }
+
 pub data Setup {
   turns: List<Turn>,
 
@@ -29,6 +33,10 @@ pub data Setup {
 
   // When the two are opponents, the first one's team leads by the value.
   matchups: List<Pair> = [],
+
+  // A team with a pool picks only from it, and by its roles alone. One with none uses `roles`.
+  blue_pool: List<Member>? = none,
+  red_pool: List<Member>? = none,
 
   // Nobody may pick or ban these characters, which were used up earlier in the series.
   used_up: List<Int> = [],
@@ -43,6 +51,7 @@ pub type SetupError =
   | paired_with_itself(Pair)
   | value_too_large(Pair)
   | conflicting_value(Pair)
+  | unknown_in_pool(Team, Int)
   | unknown_used_up(Int)
 
 pub SetupError is Shown {
@@ -52,11 +61,13 @@ pub SetupError is Shown {
         "there are {count} characters, and at most {max_characters} fit"
       :unknown_role(role) => "role {role} isn't from 0 to {max_roles - 1}"
       :more_turns_than_characters => "there are more turns than characters"
-      :more_picks_than_roles(team) => "{team.name} has more picks than there are roles"
+      :more_picks_than_roles(team) => "{team.name} has more picks than roles that it can fill"
       :unknown_character(pair) => "{pair.label()} names a character that doesn't exist"
       :paired_with_itself(pair) => "{pair.label()} gives a character a value with itself"
       :value_too_large(pair) => "{pair.label()} has a value outside -{max_value} to {max_value}"
       :conflicting_value(pair) => "{pair.label()} was already given a different value"
+      :unknown_in_pool(team, character) =>
+        "{team.name}'s pool has character {character}, which doesn't exist"
       :unknown_used_up(character) => "character {character} is used up, but doesn't exist"
     }
   }
@@ -104,10 +115,10 @@ pub type Game {
 
   // Everyone who isn't used up.
   pub readonly usable: Roster,
-  pub readonly roles: [Roles; max_characters],
+  pub readonly pools: [Pool; 2],
 
-  // fillers[s] has the characters that can fill some role in the set s.
-  pub readonly fillers: [Roster; 256],
+  // Whether the setup gave each team a pool.
+  pub readonly has_pool: [Bool; 2],
   pub readonly values: Table,
 
   // What the caller gave, which the claims are stated in.
@@ -119,22 +130,19 @@ pub type Game {
   claim every c in 0..256 {
     @usable.has(c) == (c < @setup.roles.size and not @setup.used_up.has(c))
   }
-  claim every listed in @setup.roles {
-    every role in listed { 0 <= role < 8 }
-  }
-  claim every c in 0..256 {
-    every role in 0..8 {
-      has_role(@roles[c], role) == (c < @setup.roles.size and @setup.roles[c].has(role))
-    }
-  }
-  claim every open in 0..256 {
-    every c in 0..256 { @fillers[open].has(c) == (@roles[c] & Roles(open) != 0) }
-  }
+  claim is_pool_of(@pools[0].roles, @setup, :blue) and is_pool_of(@pools[1].roles, @setup, :red)
 
-// Returns the bitset for a team that has picked these characters.
-pub spec fn Game.assignments_of(self, team: [Character]) -> Assignments {
-  last = team.last() else return Assignments.new()
-  @assignments_of(team[..team.size - 1]).joined_by(@roles[last])
+// Whether these are just the roles that the setup gives the team for each character.
+pub spec fn is_pool_of(role_sets: [Roles; max_characters], setup: Setup, team: Team) -> Bool {
+  (every c in 0..256 {
+    every role in 0..8 {
+      has_role(role_sets[c], role) == can_play(setup, team, c, role)
+    }
+  })
+    and (every c in 0..256 { c < setup.roles.size or role_sets[c] == 0 })
+    and every c in 0..256 {
+      every role: Int { 0 <= role < 8 or not can_play(setup, team, c, role) }
+    }
 }
 
 pub fn Game.new(setup: Setup) -> Game fails SetupError {
@@ -145,15 +153,14 @@ pub fn Game.new(setup: Setup) -> Game fails SetupError {
   used_up = used_up_in(setup)
   if setup.turns.size > count - used_up.count() { fail :more_turns_than_characters }
 
-  var everyone = Roster {}, role_sets = [Roles(0); max_characters], fillers = [Roster {}; 256]
-  var roles_in_use: Roles = 0
+  var everyone = Roster {}, shared_roles = [Roles(0); max_characters]
   for character, listed in setup.roles {
-    own_roles = role_set(listed)
     everyone = everyone.plus(character)
-    role_sets[character] = own_roles
-    if not used_up.has(character) { roles_in_use |= own_roles }
-    add_filler(edit fillers, character, own_roles)
+    shared_roles[character] = role_set(listed)
   }
+
+  usable = everyone.difference(used_up)
+  pools = [pool_for(setup, :blue, shared_roles), pool_for(setup, :red, shared_roles)]
 
   // Such a team would forfeit a pick in every draft, so the turns or the roles must be wrong.
   for index, team in Team.all {
@@ -162,7 +169,9 @@ pub fn Game.new(setup: Setup) -> Game fails SetupError {
     }
 
     pick_count = setup.turns.count(turn => turn == :pick(team))
-    if pick_count > roles_in_use.count_ones() { fail :more_picks_than_roles(team) }
+    if pick_count > pools[Int(team)].roles_among(usable).count_ones() {
+      fail :more_picks_than_roles(team)
+    }
   }
 
   table = table_for(setup)
@@ -170,19 +179,15 @@ pub fn Game.new(setup: Setup) -> Game fails SetupError {
   Game {
     turns: setup.turns,
     everyone,
-    usable: everyone.difference(used_up),
-    roles: role_sets,
-    fillers,
+    usable,
+    pools,
+    has_pool: [setup.blue_pool is not none, setup.red_pool is not none],
     values: table,
     setup: proof_only(setup),
   }
 }
 
-// Returns everyone but those whose only role is this character's only role too.
-pub inline fn Game.possible_partners(self, character: Character) -> Roster {
-  own = @roles[character]
-  @fillers[if own.count_ones() == 1 { ~own } else { 0xff }]
-}
+pub inline fn Game.pool(self, team: Team) -> read Pool { @pools[Int(team)] }
 
 // This is -1 where there is no ban to make.
 type TurnsTaken = Int where -1 <= it <= max_characters
@@ -219,6 +224,33 @@ fn used_up_in(setup: Setup) -> Roster fails SetupError {
   used_up
 }
 
+fn pool_for(setup: Setup, team: Team, shared_roles: [Roles; max_characters]) -> Pool
+    fails SetupError {
+  proved require setup.roles.size <= max_characters
+  proved require every listed in setup.roles {
+    every role in listed { 0 <= role < 8 }
+  }
+
+  proved require every c in 0..256 {
+    every role in 0..8 {
+      has_role(shared_roles[c], role) == (c < setup.roles.size and setup.roles[c].has(role))
+    }
+  }
+
+  claim if succeeds { is_pool_of(result.roles, setup, team) }
+
+  listed = if team is :blue { setup.blue_pool } else { setup.red_pool }
+  members = listed else return Pool.new(shared_roles)
+  var role_sets = [Roles(0); max_characters]
+  for member in members {
+    character = member.character
+    if not (0 <= character < setup.roles.size) { fail :unknown_in_pool(team, character) }
+    role_sets[character] |= role_set(member.roles)
+  }
+
+  Pool.new(role_sets)
+}
+
 fn table_for(setup: Setup) -> Table fails SetupError {
   proved require setup.roles.size <= max_characters and picks_among(setup.turns) <= 2 * max_roles
   claim if succeeds { result.suits(setup.roles.size, picks_among(setup.turns)) }
@@ -249,21 +281,6 @@ fn values_of<R: Row>(setup: Setup, limit: ProofOnly<Int>) -> Values<R> fails Set
 
   beside = value_rows<R>(setup.partnerships, setup.roles.size, 1, limit)
   Values.new(beside, value_rows<R>(setup.matchups, setup.roles.size, -1, limit), limit)
-}
-
-fn add_filler(edit fillers: [Roster; 256], character: Character, own_roles: Roles) {
-  claim every open in 0..256 {
-    fillers[open]
-      == if own_roles & Roles(open) != 0 {
-        (old fillers)[open].plus(character)
-      } else {
-        (old fillers)[open]
-      }
-  }
-
-  for open in 0..256 {
-    if own_roles & Roles(open) != 0 { fillers[open] = fillers[open].plus(character) }
-  }
 }
 
 fn role_set(listed: [Int]) -> Roles fails SetupError {

@@ -17,9 +17,10 @@ test "a partnership helps both characters, and a matchup hurts the second" {
 
 test "characters are listed under each set that has one of their roles" {
   game = game_with()
+  fillers = game.pool(each(Team.all)).fillers
   expect game.everyone.list() == [0, 1, 2]
-  expect game.fillers[0b01].list() == [0, 1] and game.fillers[0b110].list() == [1]
-  expect game.fillers[0].is_empty()
+  expect fillers[0b01].list() == [0, 1] and fillers[0b110].list() == [1]
+  expect fillers[0].is_empty()
 }
 
 test "a pair may be repeated only with the same meaning" {
@@ -64,6 +65,22 @@ test "used-up characters count for neither turns nor roles" {
   expect Game.new(Setup { ..setup, used_up: [3] }) fails :more_picks_than_roles(:blue)
   unknown = each(-1, 4, 256)
   expect Game.new(Setup { ..setup, used_up: [unknown] }) fails :unknown_used_up(_)
+}
+
+test "a pool may name only characters and roles that exist" {
+  setup = Setup { turns: [], roles: [[0], [0]] }
+  stranger = Member { character: each(-1, 2, 256), roles: each([], [0]) }
+  expect Game.new(Setup { ..setup, blue_pool: [stranger] }) fails :unknown_in_pool(:blue, _)
+  expect Game.new(Setup { ..setup, red_pool: [stranger] }) fails :unknown_in_pool(:red, _)
+  miscast = Member { character: 0, roles: [0, each(-1, 8)] }
+  expect Game.new(Setup { ..setup, red_pool: [miscast] }) fails :unknown_role(_)
+}
+
+test "a pool may give a team more picks than there are shared roles" {
+  pool: List<Member> = [Member { character: 0, roles: [6] }, Member { character: 1, roles: [7] }]
+  setup = Setup { turns: [:pick(:red), :pick(:red)], roles: [[0], []] }
+  expect Game.new(Setup { ..setup, red_pool: pool }) succeeds
+  expect Game.new(Setup { ..setup, blue_pool: pool }) fails :more_picks_than_roles(:red)
 }
 
 test "rows are narrow up to 192 characters, and up to the largest value that can't overflow one" {

@@ -1,22 +1,37 @@
 // The rules of a draft, in the caller's terms. Only claims use these, and they mustn't call any of
 // the code that they judge. Of a Game, they read only the turns and the setup.
-import ./game { Game, Team }
+import ./game { Game, Member, Setup, Team }
 import ./roster { Character }
 
 // A role for each member of a team.
 pub spec data Casting { roles: List<Int> }
 
-// Each member has one of its own roles, and no two have the same one.
-pub spec fn is_casting(roles: [List<Int>], team: [Character], casting: Casting) -> Bool {
-  casting.roles.size == team.size
-    and (every i, member in team { member < roles.size and roles[member].has(casting.roles[i]) })
-    and every j in 0..team.size {
+spec fn listed_pool(setup: Setup, team: Team) -> List<Member>? {
+  match team {
+    :blue => setup.blue_pool
+    :red => setup.red_pool
+  }
+}
+
+// A team with a pool goes by that alone, and one with none goes by the shared roles.
+pub spec fn can_play(setup: Setup, team: Team, character: Character, role: Int) -> Bool {
+  match listed_pool(setup, team) {
+    some(pool) => any member in pool { member.character == character and member.roles.has(role) }
+    none => character < setup.roles.size and setup.roles[character].has(role)
+  }
+}
+
+// Each pick has a role that the team plays it in, and no two have the same one.
+pub spec fn is_casting(setup: Setup, team: Team, picks: [Character], casting: Casting) -> Bool {
+  casting.roles.size == picks.size
+    and (every i, pick in picks { can_play(setup, team, pick, casting.roles[i]) })
+    and every j in 0..picks.size {
       every i in 0..j { casting.roles[i] != casting.roles[j] }
     }
 }
 
-pub spec fn is_assignable(roles: [List<Int>], team: [Character]) -> Bool {
-  any casting: Casting { is_casting(roles, team, casting) }
+pub spec fn is_assignable(setup: Setup, team: Team, picks: [Character]) -> Bool {
+  any casting: Casting { is_casting(setup, team, picks, casting) }
 }
 
 // A draft is a list of steps, one for each turn. A step is none if the turn went by with no choice.
@@ -43,7 +58,7 @@ pub spec fn is_legal(game: Game, steps: [Character?], character: Character) -> B
     and not game.setup.used_up.has(character)
     and not steps.has(character)
     and if game.turns[steps.size] is :pick(team) {
-      is_assignable(game.setup.roles, picks_in(game, steps, team) + [character])
+      is_assignable(game.setup, team, picks_in(game, steps, team) + [character])
     }
 }
 
@@ -75,5 +90,16 @@ pub spec fn has_none_used_up(game: Game, steps: [Character?]) -> Bool {
 }
 
 pub spec fn has_assignable_teams(game: Game, steps: [Character?]) -> Bool {
-  every team: Team { is_assignable(game.setup.roles, picks_in(game, steps, team)) }
+  every team: Team { is_assignable(game.setup, team, picks_in(game, steps, team)) }
+}
+
+// A team that has a pool picks nobody but those that it lists with some role.
+pub spec fn keeps_to_pools(game: Game, steps: [Character?]) -> Bool {
+  every team: Team {
+    if listed_pool(game.setup, team) is some(pool) {
+      every pick in picks_in(game, steps, team) {
+        any member in pool { member.character == pick and member.roles.size > 0 }
+      }
+    }
+  }
 }

@@ -4,6 +4,7 @@
 import cpu/simd512
 import ./board { forfeit_cost }
 import ./closing { pair_leaders }
+import ./game { Team }
 import ./position { Position, Rules, Side }
 import ./roles { Assignments }
 import ./roster { Character, Roster }
@@ -49,6 +50,7 @@ const max_scanned = 1 << 14
 type Plan<R: Row> {
   gains: R,
   floor: Gain,
+  their_team: Team,
   their_gains: R,
   assignments: Assignments,
   members: Roster,
@@ -87,6 +89,7 @@ pub simd fn beat<R: Row>(
   var start = Plan {
     gains: own.gains,
     floor: need_of(team, attack.target) - 1,
+    their_team: other.team,
     their_gains: other.gains,
     assignments: other.assignments,
     members: Roster {},
@@ -170,7 +173,8 @@ inline fn Plan.extend(edit self, rules: Rules<R>, available: Roster, wanted: Cha
     if (old self).has_room(rules, picks) { @has_room(rules, picks - 1) }
   }
 
-  legal = available.difference(@members).intersection(rules.game.fillers[@assignments.open_roles()])
+  pool = rules.game.pool(@their_team)
+  legal = available.difference(@members).intersection(pool.fillers[@assignments.open_roles()])
   if legal.is_empty() { return false }
 
   pick = if wanted is some(character) and legal.has(character) {
@@ -182,7 +186,7 @@ inline fn Plan.extend(edit self, rules: Rules<R>, available: Roster, wanted: Cha
   @floor += @their_gains.at(pick)
   @gains = rules.values.after(@gains, pick, is_own: false)
   @their_gains = rules.values.after(@their_gains, pick, is_own: true)
-  @assignments = @assignments.joined_by(rules.game.roles[pick])
+  @assignments = @assignments.joined_by(pool.roles[pick])
   @members = @members.plus(pick)
   true
 }
@@ -202,7 +206,7 @@ inline fn Plan.beats(
   examined += 1
   survivors = match attack.stage.picks[Int(attack.stage.team)] {
     1 => @gains.above(@floor)
-    2 => in_pairs_above(rules, @gains, attack.teammates, @floor, edit examined)
+    2 => in_pairs_above(rules, own, @gains, attack.teammates, @floor, edit examined)
     else => in_trios_above(rules, own, @gains, attack.teammates, @floor, edit examined)
   }
 
@@ -212,6 +216,7 @@ inline fn Plan.beats(
 // Returns every member that's in a pair which gains more than the floor, and maybe some others.
 inline fn in_pairs_above<R: Row>(
   rules: Rules<R>,
+  own: Side<R>,
   gains: R,
   members: Roster,
   floor: Int,
@@ -232,7 +237,7 @@ inline fn in_pairs_above<R: Row>(
     leaders = leaders.minus(leader)
     partners = gains.sums_above(rules.values.beside[leader], floor - gains.at(leader))
       .intersection(members)
-      .intersection(rules.game.possible_partners(leader))
+      .intersection(own.pool(rules).possible_partners(leader))
     found = found.union(partners)
     if not partners.is_empty() { found = found.plus(leader) }
   }
@@ -270,6 +275,7 @@ inline fn in_trios_above<R: Row>(
     with_leader = rules.values.after(gains, leader, is_own: true)
     partners = in_pairs_above(
       rules,
+      own,
       with_leader,
       rest.intersection(own.fillers_after(rules, leader)),
       floor - gains.at(leader),

@@ -41,6 +41,6 @@ test "the scans find the members of every pair and trio that's above the floor" 
     }
   }
 
-  expect in_pairs_above(rules, own.gains, members, floor, edit examined) == in_pairs
+  expect in_pairs_above(rules, own, own.gains, members, floor, edit examined) == in_pairs
   expect in_trios_above(rules, own, own.gains, members, floor, edit examined) == in_trios
 }

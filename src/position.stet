@@ -2,6 +2,7 @@
 // pick is just going back to that.
 import ./board { Board }
 import ./game { Game, Team, picks_among }
+import ./pool { Pool }
 import ./roles { Assignments, Roles }
 import ./roster { Character, Roster }
 import ./rows { Row }
@@ -31,6 +32,8 @@ pub spec fn Rules.can_choose(self, candidates: Roster) -> Bool {
 
 // One team's half of a position.
 pub data Side<R: Row> {
+  team: Team,
+
   // gains[c] is how much further ahead the team gets by picking c.
   gains: R,
 
@@ -75,6 +78,7 @@ fn side_of<R: Row>(draft: Board, rules: Rules<R>, team: Team) -> Side<R> {
   }
 
   Side {
+    team,
     gains,
     available: draft.available,
     picked: draft.picked[Int(team)],
@@ -109,8 +113,9 @@ inline fn Side.after_pick(self, rules: Rules<R>, pick: Character, is_own: Bool) 
   claim rules.values.room(result.gains) >= rules.values.room(@gains) - 1
   claim result.available == @available.minus(pick)
 
-  assignments = if is_own { @assignments.joined_by(rules.game.roles[pick]) } else { @assignments }
+  assignments = if is_own { @assignments.joined_by(@pool(rules).roles[pick]) } else { @assignments }
   Side {
+    team: @team,
     gains: rules.values.after(@gains, pick, is_own),
     available: @available.minus(pick),
     picked: if is_own { @picked.plus(pick) } else { @picked },
@@ -131,15 +136,17 @@ pub inline fn Position.ban(edit self, characters: Roster) {
   @deny(:red, characters)
 }
 
+pub inline fn Side.pool(self, rules: Rules<R>) -> read Pool { rules.game.pool(@team) }
+
 pub inline fn Side.legal_picks(self, rules: Rules<R>) -> Roster {
   claim rules.covers(result)
 
-  @available.intersection(rules.game.fillers[@open_roles])
+  @available.intersection(@pool(rules).fillers[@open_roles])
 }
 
 // Returns the characters, available or not, that would still fit the team after a pick.
 pub inline fn Side.fillers_after(self, rules: Rules<R>, pick: Character) -> Roster {
   claim rules.covers(result)
 
-  rules.game.fillers[@assignments.joined_by(rules.game.roles[pick]).open_roles()]
+  @pool(rules).fillers[@assignments.joined_by(@pool(rules).roles[pick]).open_roles()]
 }

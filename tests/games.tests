@@ -1,5 +1,5 @@
 // Random games for the tests.
-import pickban { Pair, Setup, Team, Turn }
+import pickban { Member, Pair, Setup, Team, Turn }
 import random
 import ./model { Model }
 
@@ -167,8 +167,10 @@ pub fn for_real_teams(edit rng: random.Rng, take plain: Setup) -> Setup {
     }
   }
 
+  if rng.chance(0.75) { setup.blue_pool = random_pool(edit rng, setup) }
+  if rng.chance(0.75) { setup.red_pool = random_pool(edit rng, setup) }
   for team in Team.all {
-    var room = Model { setup }.roles_covered()
+    var room = Model { setup }.roles_covered(team)
     for edit turn in setup.turns {
       if turn != :pick(team) { continue }
       if room > 0 { room -= 1 } else { turn = :ban(team) }
@@ -176,4 +178,20 @@ pub fn for_real_teams(edit rng: random.Rng, take plain: Setup) -> Setup {
   }
 
   setup
+}
+
+// Most entries have their shared roles. Others have another character's, and some come twice.
+fn random_pool(edit rng: random.Rng, setup: Setup) -> List<Member> {
+  share = [0.3, 0.6, 0.9][rng.below(3)]
+  var pool = List<Member>()
+  for character, roles in setup.roles {
+    if not rng.chance(share) { continue }
+    if rng.chance(0.8) { pool.push(Member { character, roles }) }
+    if rng.chance(0.3) {
+      pool.push(Member { character, roles: setup.roles[rng.below(setup.roles.size)] })
+    }
+  }
+
+  rng.shuffle(edit pool)
+  pool
 }

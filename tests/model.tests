@@ -22,18 +22,25 @@ pub fn Model.legal_choices(self) -> List<Int> {
   unused = List.filled_by(@setup.roles.size, c => c).filter(c => not @is_gone(c))
   :pick(team) = turn else return unused
   picks = @picks(team)
-  unused.filter(character => @can_assign(picks + [character], []))
+  unused.filter(character => @can_assign(team, picks + [character], []))
 }
 
-// How many roles there is some character for, before any are picked or banned.
-pub fn Model.roles_covered(self) -> Int {
+// How many roles a team has some character for, before any are picked or banned.
+pub fn Model.roles_covered(self, team: Team) -> Int {
   usable = List.filled_by(@setup.roles.size, c => c).filter(c => not @setup.used_up.has(c))
-  Set.of(usable.flat_map(character => @setup.roles[character])).size
+  Set.of(usable.flat_map(character => @roles(team, character))).size
 }
 
-fn Model.can_assign(self, team: [Int], used: [Int]) -> Bool {
-  [first, ..] = team else return true
-  @setup.roles[first].any(role => not used.has(role) and @can_assign(team[1..], used + [role]))
+pub fn Model.roles(self, team: Team, character: Int) -> List<Int> {
+  listed = if team == :red { @setup.red_pool } else { @setup.blue_pool }
+  pool = listed else return @setup.roles[character]
+  pool.filter(member => member.character == character).flat_map(member => member.roles)
+}
+
+fn Model.can_assign(self, team: Team, picks: [Int], used: [Int]) -> Bool {
+  [first, ..] = picks else return true
+  @roles(team, first)
+    .any(role => not used.has(role) and @can_assign(team, picks[1..], used + [role]))
 }
 
 pub fn Model.skip_impossible_turns(edit self) {

@@ -8,6 +8,9 @@ const infinity = 1 << 50
 
 type Plain {
   setup: Setup,
+
+  // roles[t][c] has the roles in which team t plays character c.
+  roles: List<List<List<Int>>>,
   partnership: List<List<Int>>,
   matchup: List<List<Int>>,
   is_used: List<Bool>,
@@ -68,7 +71,8 @@ fn Plain.new(start: Model) -> Plain {
 
   is_used = List.filled_by(count, character => start.is_gone(character))
   picks = [start.picks(:blue), start.picks(:red)]
-  Plain { setup: start.setup, partnership, matchup, is_used, picks }
+  roles = Team.all.map(team => List.filled_by(count, character => start.roles(team, character)))
+  Plain { setup: start.setup, roles, partnership, matchup, is_used, picks }
 }
 
 fn Plain.leaders(edit self, order: [Int], at: Int, horizon: Int, count: Size) -> List<(Int, Int)> {
@@ -139,13 +143,13 @@ fn Plain.mover(self, at: Int) -> Team {
 fn Plain.is_legal(self, at: Int, character: Int) -> Bool {
   if @is_used[character] { return false }
   :pick(team) = @setup.turns[at] else return true
-  @setup.roles[character].any(role => @can_assign(@picks[Int(team)], 1 << role))
+  @roles[Int(team)][character].any(role => @can_assign(team, @picks[Int(team)], 1 << role))
 }
 
-fn Plain.can_assign(self, team: [Int], used: Int) -> Bool {
-  [first, ..] = team else return true
-  @setup.roles[first].any(
-    role => (used >> role) & 1 == 0 and @can_assign(team[1..], used | (1 << role))
+fn Plain.can_assign(self, team: Team, picks: [Int], used: Int) -> Bool {
+  [first, ..] = picks else return true
+  @roles[Int(team)][first].any(
+    role => (used >> role) & 1 == 0 and @can_assign(team, picks[1..], used | (1 << role))
   )
 }
 

@@ -51,7 +51,7 @@ proof fn picks_are_steps(game: Game, steps: [Character?], team: Team) {
 pub proof fn fair_play_keeps_the_rules(game: Game, steps: [Character?]) {
   require is_played_fairly(game, steps)
   claim has_no_repeats(steps) and has_none_used_up(game, steps)
-  claim has_assignable_teams(game, steps)
+  claim has_assignable_teams(game, steps) and keeps_to_pools(game, steps)
 
   if steps.size > 0 { fair_play_keeps_the_rules(game, steps[..steps.size - 1]) }
 }

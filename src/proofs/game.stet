@@ -2,11 +2,11 @@
 part of game
 
 // The bitset's promise is kept: this casting gives the team just the roles in `filled`.
-spec fn casting_for(game: Game, team: [Character], filled: Int) -> Casting {
-  last = team.last() else return Casting { roles: [] }
-  rest = team[..team.size - 1]
-  role = last_role(game.assignments_of(rest), game.roles[last], filled)
-  Casting { roles: casting_for(game, rest, filled ^ (1 << role)).roles + [role] }
+spec fn casting_for(game: Game, team: Team, picks: [Character], filled: Int) -> Casting {
+  last = picks.last() else return Casting { roles: [] }
+  rest = picks[..picks.size - 1]
+  role = last_role(game.pool(team).assignments_of(rest), game.pool(team).roles[last], filled)
+  Casting { roles: casting_for(game, team, rest, filled ^ (1 << role)).roles + [role] }
 }
 
 spec fn last_role(before: Assignments, own: Roles, filled: Int) -> Role {
@@ -36,17 +36,17 @@ proof fn flips_one_role(set: Int, role: Role) {
   } by bits
 }
 
-proof fn each_bit_has_a_casting(game: Game, team: [Character], filled: Int) {
-  require game.assignments_of(team).can_fill(filled)
-  claim is_casting(game.setup.roles, team, casting_for(game, team, filled))
-  claim every role in casting_for(game, team, filled).roles {
+proof fn each_bit_has_a_casting(game: Game, team: Team, picks: [Character], filled: Int) {
+  require game.pool(team).assignments_of(picks).can_fill(filled)
+  claim is_casting(game.setup, team, picks, casting_for(game, team, picks, filled))
+  claim every role in casting_for(game, team, picks, filled).roles {
     0 <= role < 8 and has_role(filled, role)
   }
 
-  if team.last() is some(last) {
-    rest = team[..team.size - 1]
-    role = last_role(game.assignments_of(rest), game.roles[last], filled)
-    each_bit_has_a_casting(game, rest, filled ^ (1 << role))
+  if picks.last() is some(last) {
+    rest = picks[..picks.size - 1]
+    role = last_role(game.pool(team).assignments_of(rest), game.pool(team).roles[last], filled)
+    each_bit_has_a_casting(game, team, rest, filled ^ (1 << role))
   }
 }
 
@@ -64,18 +64,18 @@ spec fn set_of(given: [Int]) -> Int {
   }
 }
 
-proof fn each_casting_has_a_bit(game: Game, team: [Character], casting: Casting) {
-  require is_casting(game.setup.roles, team, casting)
-  claim game.assignments_of(team).can_fill(set_of(casting.roles))
+proof fn each_casting_has_a_bit(game: Game, team: Team, picks: [Character], casting: Casting) {
+  require is_casting(game.setup, team, picks, casting)
+  claim game.pool(team).assignments_of(picks).can_fill(set_of(casting.roles))
   claim every role in 0..8 {
     has_role(set_of(casting.roles), role) == casting.roles.has(role)
   }
 
-  if team.size > 0 {
-    rest = casting.roles[..team.size - 1]
-    role = casting.roles[team.size - 1]
-    each_casting_has_a_bit(game, team[..team.size - 1], Casting { roles: rest })
-    prove 0 <= role < 8 and has_role(game.roles[team[team.size - 1]], role)
+  if picks.size > 0 {
+    rest = casting.roles[..picks.size - 1]
+    role = casting.roles[picks.size - 1]
+    each_casting_has_a_bit(game, team, picks[..picks.size - 1], Casting { roles: rest })
+    prove 0 <= role < 8 and has_role(game.pool(team).roles[picks[picks.size - 1]], role)
     prove not rest.has(role)
     flips_one_role(set_of(rest), role)
   }
@@ -86,33 +86,33 @@ proof fn sets_meet(a: Roles, b: Roles) {
 }
 
 // A character is among the fillers of a team's open roles just when the team is assignable with it.
-pub proof fn fillers_fit(game: Game, team: [Character], character: Character) {
-  claim game.fillers[game.assignments_of(team).open_roles()].has(character)
-    == is_assignable(game.setup.roles, team + [character])
+pub proof fn fillers_fit(game: Game, team: Team, picks: [Character], character: Character) {
+  claim game.pool(team).fillers[game.pool(team).assignments_of(picks).open_roles()].has(character)
+    == is_assignable(game.setup, team, picks + [character])
 
-  bits = game.assignments_of(team)
-  own = game.roles[character]
+  bits = game.pool(team).assignments_of(picks)
+  own = game.pool(team).roles[character]
   sets_meet(own, bits.open_roles())
   prove every filled in 0..256 {
     every role in 0..8 {
       if bits.can_fill(filled) and has_role(own, role) and not has_role(filled, role) {
-        is_assignable(game.setup.roles, team + [character])
+        is_assignable(game.setup, team, picks + [character])
       }
     }
   } by {
-    each_bit_has_a_casting(game, team, filled)
-    casting = Casting { roles: casting_for(game, team, filled).roles + [role] }
-    prove is_casting(game.setup.roles, team + [character], casting)
+    each_bit_has_a_casting(game, team, picks, filled)
+    casting = Casting { roles: casting_for(game, team, picks, filled).roles + [role] }
+    prove is_casting(game.setup, team, picks + [character], casting)
   }
 
   prove every casting: Casting {
-    if is_casting(game.setup.roles, team + [character], casting) { own & bits.open_roles() != 0 }
+    if is_casting(game.setup, team, picks + [character], casting) { own & bits.open_roles() != 0 }
   } by {
-    rest = casting.roles[..team.size]
-    role = casting.roles[team.size]
-    prove (team + [character])[team.size] == character
-    prove is_casting(game.setup.roles, team, Casting { roles: rest })
-    each_casting_has_a_bit(game, team, Casting { roles: rest })
+    rest = casting.roles[..picks.size]
+    role = casting.roles[picks.size]
+    prove (picks + [character])[picks.size] == character
+    prove is_casting(game.setup, team, picks, Casting { roles: rest })
+    each_casting_has_a_bit(game, team, picks, Casting { roles: rest })
     prove 0 <= role < 8 and has_role(own, role) and not rest.has(role)
     prove has_role(bits.open_roles(), role)
   }
