@@ -64,8 +64,9 @@ fn rank_with<R: Row>(
   root = Position.of(start, rules)
 
   // A team tends to pick what it gains most from, and to ban what the other team would.
-  gains = root.side(if turn is :pick(team) { team } else { turn.team().other() }).gains
-  var order = likeliest_first(start.choices(), gains, table)
+  picker = root.side(if turn is :pick(team) { team } else { turn.team().other() })
+  (gains, playable) = (picker.gains, picker.pool(rules).members())
+  var order = playable_first(likeliest_first(start.choices(), gains, table), playable)
 
   // The first pass is never stopped, so that there is always some advice.
   first = first_pass(order, gains, turn, choice_count)
@@ -80,7 +81,8 @@ fn rank_with<R: Row>(
 
     decreases start.game.turns.size - horizon
 
-    order = leaders + order.filter(character => not leaders.has(character))
+    order =
+      playable_first(leaders + order.filter(character => not leaders.has(character)), playable)
     searcher.set_horizon(next)
     now = Spot { at: start.turns_taken() }
     ranking = rank(edit searcher, root, now, order, choice_count, is_time_up) catch _ { break }
@@ -99,6 +101,14 @@ fn likeliest_first<R: Row>(choices: Roster, gains: R, table: Values<R>) -> List<
   claim result.size >= 1 or choices.is_empty()
 
   choices.list().sorted_by(character => -gains.at(character) - table.promise.at(character))
+}
+
+// In a tie, banning a character that the other team doesn't play comes last, whatever led before.
+// This leaves the order of picks alone, since a team plays all that it may pick.
+fn playable_first(order: [Character], playable: Roster) -> List<Character> {
+  claim result.size == order.size and every character in result { order.has(character) }
+
+  order.sorted_by(character => not playable.has(character))
 }
 
 fn first_pass<R: Row>(

@@ -28,6 +28,11 @@ pub fn ranking(start: Model, turns_searched: Int, count: Size) -> List<(Int, Int
   var leaders = List<(Int, Int)>()
   for horizon in at + 1..=at + turns_searched {
     if horizon > at + 1 and start.setup.turns[horizon - 1] is :ban(_) { continue }
+    if turn is :ban(_) {
+      order = order.filter(c => not plain.roles[picker][c].is_empty())
+        + order.filter(c => plain.roles[picker][c].is_empty())
+    }
+
     leaders = plain.leaders(order, at, horizon, count)
     first = leaders.map(leader => leader.0)
     order = first + order.filter(character => not first.has(character))
