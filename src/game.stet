@@ -10,8 +10,8 @@ import ./roster { Character, Roster, max_characters }
 import ./rows { NarrowRow, Row, WideRow }
 import ./values { Values, are_within }
 
-// A character's values with everyone on two full teams have to add up to a wide row's points.
-pub const max_value = rows.max_points / (2 * max_roles)
+// A wide row has room for a character's values with everyone on two full teams, and for one more.
+pub const max_value = rows.max_points / (2 * max_roles + 1)
 
 pub type Team = blue | red
 pub type Turn = pick(Team) | ban(Team)

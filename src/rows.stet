@@ -75,7 +75,7 @@ pub NarrowRow is Row {
 }
 
 // Wide rows hold any game.
-pub const max_points = 4_000_000
+pub const max_points = 4_250_000
 
 type WidePoints = i32 where -max_points <= it <= max_points
 pub type WideRow { points: [WidePoints; max_characters] }
@@ -98,10 +98,10 @@ pub WideRow is Row {
     sums
   }
 
-  inline fn best(self, candidates: Roster) -> Best { wide_best(candidates, k => @points[k] * 256) }
+  inline fn best(self, candidates: Roster) -> Best { wide_best(candidates, k => @points[k]) }
 
   inline fn best_sum(self, other: WideRow, candidates: Roster) -> Best {
-    wide_best(candidates, k => (@points[k] + other.points[k]) * 256)
+    wide_best(candidates, k => @points[k] + other.points[k])
   }
 
   inline fn above(self, floor: Int) -> Roster {
@@ -175,59 +175,58 @@ inline fn narrow_best(candidates: Roster, points: fn(Lane<narrow_size>) -> i16) 
   Best { character, points: top }
 }
 
-// Each lane has 256 times its points, with a character below them, so that one maximum finds both.
-inline fn wide_best(candidates: Roster, shifted_points: fn(Character) -> i32) -> Best {
-  proved require every c in 0..256 {
-    shifted_points(c) % 256 == 0 and shifted_points(c) > i32.min_value()
-  }
-
+// The characters come in 16 groups of 16, and each lane takes one from every group. A lane has 16
+// times its points, with a group below them, so that one maximum finds both. It has no room for a
+// whole character.
+inline fn wide_best(candidates: Roster, points: fn(Character) -> i32) -> Best {
+  proved require every c in 0..256 { -2 * max_points <= points(c) <= 2 * max_points }
   require not candidates.is_empty()
-  claim candidates.has(result.character) and 256 * result.points == shifted_points(result.character)
+  claim candidates.has(result.character) and result.points == points(result.character)
   claim never panics
 
   var lanes = [i32.min_value(); 16]
   for word in 0..4 {
-    invariant every j in 0..16 { is_packed(lanes[j], candidates, shifted_points) }
+    invariant every j in 0..16 { is_packed(lanes[j], j, candidates, points) }
     invariant every c in 0..64 * word { not candidates.has(c) or lanes[c % 16] > i32.min_value() }
 
     members = candidates.words[word]
     if members == 0 { continue }
-    for group in 0..4 {
-      at = 64 * word + 16 * group
-      bits = u32.wrap(members >> (16 * group))
+    for quarter in 0..4 {
+      group = 4 * word + quarter
+      bits = u32.wrap(members >> (16 * quarter))
 
       for k in 0..16 {
-        invariant every j in 0..16 { is_packed(lanes[j], candidates, shifted_points) }
-        invariant every c in 0..at + k { not candidates.has(c) or lanes[c % 16] > i32.min_value() }
+        invariant every j in 0..16 { is_packed(lanes[j], j, candidates, points) }
+        invariant every c in 0..16 * group + k {
+          not candidates.has(c) or lanes[c % 16] > i32.min_value()
+        }
 
-        packed = shifted_points(at + k) | i32(255 - at - k)
-        proof unpacks(shifted_points(at + k), i32(255 - at - k))
+        packed = 16 * points(16 * group + k) + i32(15 - group)
         lanes[k] = max(lanes[k], if bits & (u32(1) << k) != 0 { packed } else { i32.min_value() })
       }
     }
   }
 
-  var top = i32.min_value()
+  // This has 256 times the points, with the whole character below them.
+  var top = Int.min_value()
   for k in 0..16 {
-    invariant is_packed(top, candidates, shifted_points)
-    invariant every j in 0..k { lanes[j] <= top }
+    invariant k == 0 or any j in 0..k { top == 16 * lanes[j] + 15 - j }
+    invariant every j in 0..k { 16 * lanes[j] <= top }
 
-    top = max(top, lanes[k])
+    top = max(top, 16 * Int(lanes[k]) + 15 - k)
   }
 
   Best { character: 255 - (top & 255), points: top >> 8 }
 }
 
-// Whether a lane is empty, or has a candidate and its points.
-spec fn is_packed(lane: i32, candidates: Roster, shifted_points: fn(Character) -> i32) -> Bool {
-  character = 255 - (lane & 255)
-  lane == i32.min_value()
-    or (candidates.has(character) and 256 * (lane >> 8) == shifted_points(character))
-}
-
-proof fn unpacks(high: i32, low: i32) {
-  require high % 256 == 0 and 0 <= low < 256
-  claim (high | low) & 255 == low
-    and 256 * ((high | low) >> 8) == high
-    and high | low >= high by bits
+// Whether a lane is empty, or has a candidate's group and its points.
+spec fn is_packed(
+  packed: i32,
+  lane: Int,
+  candidates: Roster,
+  points: fn(Character) -> i32,
+) -> Bool {
+  character = 16 * (15 - (packed & 15)) + lane
+  packed == i32.min_value()
+    or (0 <= lane < 16 and candidates.has(character) and packed >> 4 == points(character))
 }
