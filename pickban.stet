@@ -18,6 +18,7 @@ pub type Team = game.Team
 pub type Turn = game.Turn
 pub type Pair = game.Pair
 pub type Member = game.Member
+pub type Comfort = game.Comfort
 pub type Setup = game.Setup
 pub type SetupError = game.SetupError
 pub type Advice = advice.Advice
@@ -120,7 +121,8 @@ pub fn Draft.picks(self, team: Team) -> List<Int> {
   numbers_of(@board.picked[Int(team)])
 }
 
-// Returns how far ahead a team is: its partnerships, less the other team's, plus its matchups.
+// Returns how far ahead a team is: its partnerships and comfort, less the other team's, plus its
+// matchups.
 pub fn Draft.lead(self, team: Team) -> Int {
   claim terminates
   claim never panics

@@ -103,7 +103,7 @@ pub fn Board.make(edit self, character: Character) {
 
   @available = @available.minus(character)
   if @game.turns[@steps.size] is :pick(team) {
-    gain = @game.gain(character, @picked[Int(team)], @picked[Int(team.other())])
+    gain = @game.gain(team, character, @picked[Int(team)], @picked[Int(team.other())])
     @blue_value += team.signed(gain)
     @picked[Int(team)] = @picked[Int(team)].plus(character)
     @assignments[Int(team)] = @assignments[Int(team)].joined_by(@game.pool(team).roles[character])
@@ -139,7 +139,7 @@ pub fn Board.unmake(edit self) -> Character? {
     proof picks_are_steps(@game, @steps, team)
     proof undoes_itself(roster_of(picks_in(@game, @steps, team)), character)
     @picked[Int(team)] = @picked[Int(team)].minus(character)
-    gain = @game.gain(character, @picked[Int(team)], @picked[Int(team.other())])
+    gain = @game.gain(team, character, @picked[Int(team)], @picked[Int(team.other())])
     @blue_value -= team.signed(gain)
     @assignments[Int(team)] = assignments_after(@game, @steps, team)
   }

@@ -10,7 +10,7 @@ import ./roster { Character, Roster, max_characters }
 import ./rows { NarrowRow, Row, WideRow }
 import ./values { Values, are_within }
 
-// A wide row has room for a character's values with everyone on two full teams, and for one more.
+// A wide row has room for a character's values with everyone on two full teams, and for comfort.
 pub const max_value = rows.max_points / (2 * max_roles + 1)
 
 pub type Team = blue | red
@@ -21,6 +21,9 @@ pub data Pair { first: Int, second: Int, value: Int }
 
 // A character, by its number, and roles in which a team plays it.
 pub data Member { character: Int, roles: List<Int> }
+
+// What a team gains by picking a character, in whatever role.
+pub data Comfort { character: Int, value: Int }
 
 pub data Setup {
   turns: List<Turn>,
@@ -38,6 +41,10 @@ pub data Setup {
   blue_pool: List<Member>? = none,
   red_pool: List<Member>? = none,
 
+  // A character that isn't listed is worth 0.
+  blue_comfort: List<Comfort> = [],
+  red_comfort: List<Comfort> = [],
+
   // Nobody may pick or ban these characters, which were used up earlier in the series.
   used_up: List<Int> = [],
 }
@@ -52,6 +59,9 @@ pub type SetupError =
   | value_too_large(Pair)
   | conflicting_value(Pair)
   | unknown_in_pool(Team, Int)
+  | unknown_in_comfort(Team, Int)
+  | comfort_too_large(Team, Int)
+  | conflicting_comfort(Team, Int)
   | unknown_used_up(Int)
 
 pub SetupError is Shown {
@@ -68,6 +78,12 @@ pub SetupError is Shown {
       :conflicting_value(pair) => "{pair.label()} was already given a different value"
       :unknown_in_pool(team, character) =>
         "{team.name}'s pool has character {character}, which doesn't exist"
+      :unknown_in_comfort(team, character) =>
+        "{team.name} has comfort for character {character}, which doesn't exist"
+      :comfort_too_large(team, character) =>
+        "{team.name}'s comfort for {character} is outside -{max_value} to {max_value}"
+      :conflicting_comfort(team, character) =>
+        "{team.name}'s comfort for {character} was already given a different value"
       :unknown_used_up(character) => "character {character} is used up, but doesn't exist"
     }
   }
@@ -97,8 +113,8 @@ pub type Table = narrow(Values<NarrowRow>) | wide(Values<WideRow>)
 // Whether it has a row for each character, and room to add one up for each pick.
 spec fn Table.suits(self, characters: Int, picks: Int) -> Bool {
   match self {
-    :narrow(table) => table.beside.size == characters and table.room(NarrowRow.zeros()) >= picks
-    :wide(table) => table.beside.size == characters and table.room(WideRow.zeros()) >= picks
+    :narrow(table) => table.beside.size == characters and table.has_room_for(picks)
+    :wide(table) => table.beside.size == characters and table.has_room_for(picks)
   }
 }
 
@@ -197,15 +213,21 @@ pub inline fn Game.can_ban_outside(self, needed: Roster, turns_taken: TurnsTaken
   needed.count() < @usable.count() - turns_taken
 }
 
-// Returns what a character is worth beside these partners and against these opponents.
-pub fn Game.gain(self, character: Character, partners: Roster, opponents: Roster) -> Int {
+// Returns what a character is worth to a team, beside these partners and against these opponents.
+pub fn Game.gain(
+  self,
+  team: Team,
+  character: Character,
+  partners: Roster,
+  opponents: Roster,
+) -> Int {
   proved require character < @setup.roles.size
   claim never panics
   claim result.abs() <= values.max_gain
 
   match @values {
-    :narrow(table) => table.gain(character, partners, opponents)
-    :wide(table) => table.gain(character, partners, opponents)
+    :narrow(table) => table.gain(team, character, partners, opponents)
+    :wide(table) => table.gain(team, character, partners, opponents)
   }
 }
 
@@ -255,16 +277,62 @@ fn table_for(setup: Setup) -> Table fails SetupError {
   proved require setup.roles.size <= max_characters and picks_among(setup.turns) <= 2 * max_roles
   claim if succeeds { result.suits(setup.roles.size, picks_among(setup.turns)) }
 
-  // A row adds up at most one value for each pick, or four for a character's promise.
-  limit = rows.max_narrow_points / max(setup.turns.count(turn => turn is :pick(_)), 4)
+  comfort = [comfort_of(setup, :blue), comfort_of(setup, :red)]
+  largest_comfort = max(largest_in(comfort[0]), largest_in(comfort[1]))
+
+  // A row adds at most one value for each pick to a comfort, or four for a character's promise.
+  limit =
+    (rows.max_narrow_points - largest_comfort) / max(setup.turns.count(turn => turn is :pick(_)), 4)
   fits_narrow_rows = setup.roles.size <= rows.narrow_size
+    and limit >= 1
     and setup.partnerships.all(pair => -limit <= pair.value <= limit)
     and setup.matchups.all(pair => -limit <= pair.value <= limit)
   if fits_narrow_rows {
-    :narrow(values_of<NarrowRow>(setup, proof_only(limit)))
+    :narrow(values_of<NarrowRow>(setup, comfort, proof_only(limit)))
   } else {
-    :wide(values_of<WideRow>(setup, proof_only(max_value)))
+    :wide(values_of<WideRow>(setup, comfort, proof_only(max_value)))
   }
+}
+
+// Each character's comfort for one team.
+type Comforts = [ComfortValue; max_characters]
+type ComfortValue = Int where -max_value <= it <= max_value
+
+fn comfort_of(setup: Setup, team: Team) -> Comforts fails SetupError {
+  proved require setup.roles.size <= max_characters
+
+  listed = if team is :blue { setup.blue_comfort } else { setup.red_comfort }
+  var comforts: Comforts = [0; max_characters], given = Roster {}
+  for entry in listed {
+    Comfort { character, value } = entry
+    if not (0 <= character < setup.roles.size) { fail :unknown_in_comfort(team, character) }
+    if not (-max_value <= value <= max_value) { fail :comfort_too_large(team, character) }
+    if given.has(character) and comforts[character] != value {
+      fail :conflicting_comfort(team, character)
+    }
+
+    comforts[character] = value
+    given = given.plus(character)
+  }
+
+  comforts
+}
+
+fn largest_in(comforts: Comforts) -> Int {
+  claim 0 <= result <= max_value and every value in comforts { -result <= value <= result }
+
+  var largest = 0
+  for value in comforts { largest = max(largest, value.abs()) }
+  largest
+}
+
+fn comfort_row<R: Row>(comforts: Comforts) -> R {
+  proved require every value in comforts { -R.capacity() <= value <= R.capacity() }
+  claim every c in 0..R.size() { result.at(c) == comforts[c] }
+
+  var row = R.zeros()
+  for character in 0..R.size() { row.set(character, comforts[character]) }
+  row
 }
 
 // Whether each pair's value is within the limit, or else will be refused.
@@ -272,15 +340,23 @@ spec fn are_small(pairs: [Pair], limit: Int) -> Bool {
   limit == max_value or every pair in pairs { -limit <= pair.value <= limit }
 }
 
-fn values_of<R: Row>(setup: Setup, limit: ProofOnly<Int>) -> Values<R> fails SetupError {
+fn values_of<R: Row>(setup: Setup, comfort: [Comforts; 2], limit: ProofOnly<Int>) -> Values<R>
+    fails SetupError {
+  spec spare = R.capacity() - picks_among(setup.turns) * limit
+
   proved require setup.roles.size <= R.size() and 1 <= limit and 4 * limit <= R.capacity()
   proved require are_small(setup.partnerships, limit) and are_small(setup.matchups, limit)
+  proved require every comforts in comfort {
+    every value in comforts { -spare <= value <= spare }
+  }
+
   claim if succeeds {
-    result.beside.size == setup.roles.size and result.room(R.zeros()) == R.capacity() / limit
+    result.beside.size == setup.roles.size and result.has_room_for(picks_among(setup.turns))
   }
 
   beside = value_rows<R>(setup.partnerships, setup.roles.size, 1, limit)
-  Values.new(beside, value_rows<R>(setup.matchups, setup.roles.size, -1, limit), limit)
+  against = value_rows<R>(setup.matchups, setup.roles.size, -1, limit)
+  Values.new(beside, against, [comfort_row<R>(comfort[0]), comfort_row<R>(comfort[1])], limit)
 }
 
 fn role_set(listed: [Int]) -> Roles fails SetupError {

@@ -8,11 +8,11 @@ test "a partnership helps both characters, and a matchup hurts the second" {
   scale = each(1, 30_000)
   game = game_with([pair(0, 1, 5 * scale)], [pair(0, 1, 7 * scale)])
   nobody = Roster {}
-  expect game.gain(1, roster.only(0), nobody) == 5 * scale
-    and game.gain(0, roster.only(1), nobody) == 5 * scale
-    and game.gain(2, roster.only(0), nobody) == 0
-  expect game.gain(0, nobody, roster.only(1)) == 7 * scale
-    and game.gain(1, nobody, roster.only(0)) == -7 * scale
+  expect game.gain(:blue, 1, roster.only(0), nobody) == 5 * scale
+    and game.gain(:blue, 0, roster.only(1), nobody) == 5 * scale
+    and game.gain(:blue, 2, roster.only(0), nobody) == 0
+  expect game.gain(:blue, 0, nobody, roster.only(1)) == 7 * scale
+    and game.gain(:blue, 1, nobody, roster.only(0)) == -7 * scale
 }
 
 test "characters are listed under each set that has one of their roles" {
@@ -97,4 +97,46 @@ test "rows are narrow up to 192 characters, and up to the largest value that can
   roles: List<List<Int>> = List.filled_by(characters, character => [character % 8])
   setup = each(Setup { turns, roles, partnerships: pairs }, Setup { turns, roles, matchups: pairs })
   expect (Game.new(setup).values is :narrow(_)) == is_narrow
+}
+
+fn comfort(character: Int, value: Int) -> Comfort { Comfort { character, value } }
+
+test "comfort takes its share of a narrow row" {
+  (largest, value, is_narrow) = each(
+    (6000, 2000, true),
+    (6001, 2000, false),
+    (6000, 2001, false),
+    (15_995, 1, true),
+    (16_001, 0, false),
+  )
+  plain = Setup {
+    turns: List.filled(5, Turn.pick(:blue)),
+    roles: List.filled_by(8, character => [character]),
+    matchups: [pair(0, 1, value)],
+  }
+
+  listed: List<Comfort> = [comfort(0, each(largest, -largest))]
+  setup = each(Setup { ..plain, blue_comfort: listed }, Setup { ..plain, red_comfort: listed })
+  expect (Game.new(setup).values is :narrow(_)) == is_narrow
+}
+
+fn game_where_red_has(take red_comfort: List<Comfort>) -> Game {
+  Game.new(Setup { turns: [], roles: [[0], [0]], red_comfort })
+}
+
+test "comfort that's listed twice counts once, and only for its own team" {
+  game = game_where_red_has([comfort(1, 7), comfort(1, 7)])
+  nobody = Roster {}
+  expect game.gain(:red, 1, nobody, nobody) == 7 and game.gain(:blue, 1, nobody, nobody) == 0
+}
+
+test "bad comfort is refused" {
+  expect game_where_red_has([comfort(1, each(0, 6)), comfort(1, 7)]) fails :conflicting_comfort(
+    :red,
+    1,
+  )
+  expect game_where_red_has([comfort(each(-1, 2, 256), 0)]) fails :unknown_in_comfort(:red, _)
+  expect game_where_red_has([comfort(1, each(250_000, -250_000))]) succeeds
+  too_large = each(250_001, -250_001, Int.min_value())
+  expect game_where_red_has([comfort(1, too_large)]) fails :comfort_too_large(:red, 1)
 }

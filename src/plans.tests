@@ -31,10 +31,11 @@ test "the scans find the members of every pair and trio that's above the floor" 
   var in_pairs = Roster {}, in_trios = Roster {}, examined = 0
   for a in members.list() {
     for b in members.list().filter(b => b % 4 != a % 4) {
-      pair = table.gain(a, roster.of([0]), Roster {}) + table.gain(b, roster.of([0, a]), Roster {})
+      pair = table.gain(:blue, a, roster.of([0]), Roster {})
+        + table.gain(:blue, b, roster.of([0, a]), Roster {})
       if pair > floor { in_pairs = in_pairs.plus(a) }
       for c in members.list().filter(c => c % 4 != a % 4 and c % 4 != b % 4) {
-        if pair + table.gain(c, roster.of([0, a, b]), Roster {}) > floor {
+        if pair + table.gain(:blue, c, roster.of([0, a, b]), Roster {}) > floor {
           in_trios = in_trios.plus(a)
         }
       }

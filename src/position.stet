@@ -11,11 +11,11 @@ import ./values { Values }
 // What a search reads and never changes.
 pub type Rules<R: Row> { pub readonly game: read Game, pub readonly values: read Values<R> }
   claim @values.is_sound() and @values.beside.size == @game.setup.roles.size
-  claim @values.room(R.zeros()) >= picks_among(@game.turns)
+  claim @values.has_room_for(picks_among(@game.turns))
 
 pub fn Rules.new(setup: read Game, table: read Values<R>) -> Rules<R> {
   proved require table.beside.size == setup.setup.roles.size
-  proved require table.room(R.zeros()) >= picks_among(setup.turns)
+  proved require table.has_room_for(picks_among(setup.turns))
   claim identical(result.game, setup)
 
   Rules { game: setup, values: table }
@@ -67,7 +67,7 @@ fn side_of<R: Row>(draft: Board, rules: Rules<R>, team: Team) -> Side<R> {
   claim rules.covers(result.available)
   claim rules.values.room(result.gains) >= picks_among(rules.game.turns[draft.steps.size..])
 
-  var gains = R.zeros()
+  var gains = rules.values.comfort[Int(team)]
   for at, step in draft.steps {
     invariant rules.values.room(gains) >= picks_among(rules.game.turns[at..])
 

@@ -54,7 +54,7 @@ fn rank_with<R: Row>(
 ) -> Passes {
   proved require has_a_choice(start.game, start.steps)
   proved require table.beside.size == start.game.setup.roles.size
-  proved require table.room(R.zeros()) >= game.picks_among(start.game.turns)
+  proved require table.has_room_for(game.picks_among(start.game.turns))
   claim result.are_for(start)
   claim every pass in result.deeper { pass.horizon - start.steps.size <= limits.max_turns }
 

@@ -1,15 +1,19 @@
-// A game's partnerships and matchups, laid out in rows for the search to scan.
+// A game's partnerships, matchups and comfort, laid out in rows for the search to scan.
+import ./game { Team }
 import ./roster { Character, Roster }
 import ./rows { Row }
 
 // No pick gains more than this, or loses more.
-pub const max_gain = 2 * roster.max_characters * rows.max_points
+pub const max_gain = (2 * roster.max_characters + 1) * rows.max_points
 
 pub type Values<R: Row> {
   // Once c is picked, beside[c][d] is what that adds to picking d for the same team, and
   // against[c][d] is what it adds to picking d for the other.
   pub readonly beside: List<R>,
   pub readonly against: List<R>,
+
+  // What each team gains from each character before anyone has been picked.
+  pub readonly comfort: [R; 2],
 
   // pair_share[c] is half of c's best partnership, rounded up.
   pub readonly pair_share: R,
@@ -25,7 +29,7 @@ pub type Values<R: Row> {
   // The negative of `promise`.
   pub readonly weakness: R,
 
-  // No value is beyond this, either way.
+  // No pair's value is beyond this, either way.
   limit: ProofOnly<Int>,
 } where beside.size == against.size and beside.size <= roster.max_characters
   claim @is_sound()
@@ -50,6 +54,11 @@ pub spec fn Values.room(self, gains: R) -> Int {
   (R.capacity() - magnitude(gains, R.size())) / @limit
 }
 
+// Whether both teams' gains can take this many picks, from the start of a draft.
+pub spec fn Values.has_room_for(self, picks: Int) -> Bool {
+  @room(@comfort[0]) >= picks and @room(@comfort[1]) >= picks
+}
+
 // The most points, either way, that any of the first few characters has.
 spec fn magnitude<R: Row>(row: R, count: Int) -> Int {
   require count <= R.size()
@@ -62,13 +71,21 @@ spec fn magnitude<R: Row>(row: R, count: Int) -> Int {
   max(magnitude(row, count - 1), max(points, -points))
 }
 
-pub fn Values.new(take beside: List<R>, take against: List<R>, limit: ProofOnly<Int>) -> Values<R> {
+pub fn Values.new(
+  take beside: List<R>,
+  take against: List<R>,
+  comfort: [R; 2],
+  limit: ProofOnly<Int>,
+) -> Values<R> {
   require beside.size == against.size and beside.size <= roster.max_characters
   proved require beside.size <= R.size()
   proved require 1 <= limit and 4 * limit <= R.capacity()
   proved require are_within(beside, limit) and are_within(against, limit)
   claim never panics
-  claim result.beside.size == beside.size and result.room(R.zeros()) == R.capacity() / limit
+  claim result.beside.size == beside.size
+  claim every picks in 0..17 {
+    if are_within(comfort, R.capacity() - picks * limit) { result.has_room_for(picks) }
+  }
 
   var pair_share = R.zeros(), trio_share = R.zeros(), promise = R.zeros(), weakness = R.zeros()
   prove roster.anyone.has(0) and roster.anyone.has(1)
@@ -92,7 +109,7 @@ pub fn Values.new(take beside: List<R>, take against: List<R>, limit: ProofOnly<
     weakness.set(character, -promise.at(character))
   }
 
-  Values { beside, against, pair_share, trio_share, promise, weakness, limit }
+  Values { beside, against, comfort, pair_share, trio_share, promise, weakness, limit }
 }
 
 // Returns a team's gains after a pick, which is its own or the other team's.
@@ -112,15 +129,21 @@ inline fn Values.effect(self, pick: Character, is_own: Bool) -> read R {
   if is_own { @beside[pick] } else { @against[pick] }
 }
 
-// Returns what a character is worth beside these partners and against these opponents.
-pub fn Values.gain(self, character: Character, partners: Roster, opponents: Roster) -> Int {
+// Returns what a character is worth to a team, beside these partners and against these opponents.
+pub fn Values.gain(
+  self,
+  team: Team,
+  character: Character,
+  partners: Roster,
+  opponents: Roster,
+) -> Int {
   proved require character < @beside.size
   claim never panics
   claim result.abs() <= max_gain
 
-  var total = 0
+  var total: Int = @comfort[Int(team)].at(character)
   for other in 0..@beside.size {
-    invariant total.abs() <= 2 * other * rows.max_points
+    invariant total.abs() <= (2 * other + 1) * rows.max_points
 
     if partners.has(other) { total += @beside[other].at(character) }
     if opponents.has(other) { total += @against[other].at(character) }

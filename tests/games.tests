@@ -1,5 +1,5 @@
 // Random games for the tests.
-import pickban { Member, Pair, Setup, Team, Turn }
+import pickban { Comfort, Member, Pair, Setup, Team, Turn }
 import random
 import ./model { Model }
 
@@ -169,6 +169,8 @@ pub fn for_real_teams(edit rng: random.Rng, take plain: Setup) -> Setup {
 
   if rng.chance(0.75) { setup.blue_pool = random_pool(edit rng, setup) }
   if rng.chance(0.75) { setup.red_pool = random_pool(edit rng, setup) }
+  if rng.chance(0.75) { setup.blue_comfort = random_comfort(edit rng, setup) }
+  if rng.chance(0.75) { setup.red_comfort = random_comfort(edit rng, setup) }
   for team in Team.all {
     var room = Model { setup }.roles_covered(team)
     for edit turn in setup.turns {
@@ -194,4 +196,17 @@ fn random_pool(edit rng: random.Rng, setup: Setup) -> List<Member> {
 
   rng.shuffle(edit pool)
   pool
+}
+
+// It may be as large as the game's other values, or tiny, or up to the limit.
+fn random_comfort(edit rng: random.Rng, setup: Setup) -> List<Comfort> {
+  usual = setup.partnerships.map(pair => pair.value.abs()).max() else 0
+  spread = [usual, usual, usual, 1, 15_000, 250_000][rng.below(6)]
+  var listed = List<Comfort>()
+  for character in 0..setup.roles.size {
+    value = rng.below(2 * spread + 1) - spread
+    listed.grow_by(rng.below(3), Comfort { character, value })
+  }
+
+  listed
 }

@@ -47,9 +47,14 @@ pub fn Model.skip_impossible_turns(edit self) {
   while @steps.size < @setup.turns.size and @legal_choices().is_empty() { @steps.push(none) }
 }
 
+pub fn Model.comfort(self, team: Team, character: Int) -> Int {
+  listed = if team == :red { @setup.red_comfort } else { @setup.blue_comfort }
+  listed.first_where(entry => entry.character == character)?.value else 0
+}
+
 pub fn Model.lead(self, team: Team) -> Int {
   (own, theirs) = (@picks(team), @picks(rival(team)))
-  var lead = 0
+  var lead = own.sum(c => @comfort(team, c)) - theirs.sum(c => @comfort(rival(team), c))
   for pair in @setup.partnerships {
     if own.has(pair.first) and own.has(pair.second) { lead += pair.value }
     if theirs.has(pair.first) and theirs.has(pair.second) { lead -= pair.value }

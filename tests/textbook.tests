@@ -11,6 +11,7 @@ type Plain {
 
   // roles[t][c] has the roles in which team t plays character c.
   roles: List<List<List<Int>>>,
+  comfort: List<List<Int>>,
   partnership: List<List<Int>>,
   matchup: List<List<Int>>,
   is_used: List<Bool>,
@@ -77,7 +78,8 @@ fn Plain.new(start: Model) -> Plain {
   is_used = List.filled_by(count, character => start.is_gone(character))
   picks = [start.picks(:blue), start.picks(:red)]
   roles = Team.all.map(team => List.filled_by(count, character => start.roles(team, character)))
-  Plain { setup: start.setup, roles, partnership, matchup, is_used, picks }
+  comfort = Team.all.map(team => List.filled_by(count, character => start.comfort(team, character)))
+  Plain { setup: start.setup, roles, comfort, partnership, matchup, is_used, picks }
 }
 
 fn Plain.leaders(edit self, order: [Int], at: Int, horizon: Int, count: Size) -> List<(Int, Int)> {
@@ -159,7 +161,8 @@ fn Plain.can_assign(self, team: Team, picks: [Int], used: Int) -> Bool {
 }
 
 fn Plain.gain(self, team: Int, character: Int) -> Int {
-  @picks[team].sum(partner => @partnership[character][partner])
+  @comfort[team][character]
+    + @picks[team].sum(partner => @partnership[character][partner])
     + @picks[1 - team].sum(opponent => @matchup[character][opponent])
 }
 

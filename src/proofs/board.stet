@@ -39,7 +39,7 @@ pub spec fn blue_value_after(game: Game, steps: [Character?]) -> Int {
   if character >= game.setup.roles.size { return before }
   partners = roster_of(picks_in(game, earlier, team))
   opponents = roster_of(picks_in(game, earlier, team.other()))
-  before + seen_by(team, game.gain(character, partners, opponents))
+  before + seen_by(team, game.gain(team, character, partners, opponents))
 }
 
 proof fn picks_are_steps(game: Game, steps: [Character?], team: Team) {
