@@ -12,6 +12,7 @@ import ./src/legality {
   picks_in,
 }
 import ./src/ranking
+import ./src/roles
 import ./src/roster { Character, Roster }
 
 pub type Team = game.Team
@@ -119,6 +120,22 @@ pub fn Draft.picks(self, team: Team) -> List<Int> {
   }
 
   numbers_of(@board.picked[Int(team)])
+}
+
+// Returns a team's characters, in order of their numbers, each with the roles that it can still
+// take. A role is listed just when the others can all be given different ones.
+pub fn Draft.lineup(self, team: Team) -> List<Member> {
+  claim terminates
+  claim never panics
+
+  picks = @board.picked[Int(team)].list()
+  var members = List<Member>()
+  for index, character in picks {
+    left = @board.game.pool(team).roles_left(picks, index)
+    members.push(Member { character, roles: roles.list(left) })
+  }
+
+  members
 }
 
 // Returns how far ahead a team is: its partnerships and comfort, less the other team's, plus its

@@ -41,6 +41,23 @@ pub spec fn Pool.assignments_of(self, picks: [Character]) -> Assignments {
   @assignments_of(picks[..picks.size - 1]).joined_by(@roles[last])
 }
 
+// Returns the roles that one of a team's picks can take, while the others all have different ones.
+pub fn Pool.roles_left(self, picks: [Character], index: Size) -> Roles {
+  proved require index < picks.size
+  claim result
+    == @roles[picks[index]] & @assignments_of(picks[..index] + picks[index + 1..]).open_roles()
+
+  others = picks[..index] + picks[index + 1..]
+  var assignments = Assignments.new()
+  for at, other in others {
+    invariant assignments == @assignments_of(others[..at])
+
+    assignments = assignments.joined_by(@roles[other])
+  }
+
+  @roles[picks[index]] & assignments.open_roles()
+}
+
 // Returns every member but those whose only role is this character's only role too.
 pub inline fn Pool.possible_partners(self, character: Character) -> Roster {
   own = @roles[character]

@@ -67,6 +67,20 @@ pub inline fn Assignments.open_roles(self) -> Roles {
   open
 }
 
+// Returns the roles in a set, in order.
+pub fn list(roles: Roles) -> List<Int> {
+  claim every role: Int {
+    result.has(role) == (0 <= role < 8 and has_role(roles, role))
+  }
+
+  var listed = List<Int>()
+  for role in 0..max_roles {
+    if (roles >> role) & 1 == 1 { listed.push(role) }
+  }
+
+  listed
+}
+
 inline fn ones_if_has(roles: Roles, role: Role) -> u64 { 0 -% u64((roles >> role) & 1) }
 
 pub spec fn Assignments.can_fill(self, roles: Int) -> Bool {

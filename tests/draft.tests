@@ -64,6 +64,7 @@ fn expect_to_agree(edit rng: random.Rng, setup: Setup) {
     for team in Team.all {
       expect draft.picks(team) == plain.picks(team).sorted()
         and draft.lead(team) == plain.lead(team)
+      expect draft.lineup(team) == plain.lineup(team)
     }
 
     if draft.next_turn() is some(turn) and rng.chance(0.85) {

@@ -1,5 +1,5 @@
 // The rules of a draft, written slowly and plainly. This uses only the package's input types.
-import pickban { Setup, Team, Turn }
+import pickban { Member, Setup, Team, Turn }
 
 // Each step is the character that was chosen in that turn, or none if there was nothing to choose.
 pub data Model { setup: Setup, steps: List<Int?> = [] }
@@ -41,6 +41,17 @@ fn Model.can_assign(self, team: Team, picks: [Int], used: [Int]) -> Bool {
   [first, ..] = picks else return true
   @roles(team, first)
     .any(role => not used.has(role) and @can_assign(team, picks[1..], used + [role]))
+}
+
+pub fn Model.lineup(self, team: Team) -> List<Member> {
+  picks = @picks(team).sorted()
+  picks.map(character => {
+    others = picks.filter(other => other != character)
+    roles = [0, 1, 2, 3, 4, 5, 6, 7].filter(
+      role => @roles(team, character).has(role) and @can_assign(team, others, [role])
+    )
+    Member { character, roles }
+  })
 }
 
 pub fn Model.skip_impossible_turns(edit self) {

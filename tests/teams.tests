@@ -32,6 +32,26 @@ test "a team picks only from its pool, and by those roles alone" {
   expect Draft.new(five_characters(2, [])) fails :more_picks_than_roles(:blue)
 }
 
+test "a lineup has the roles that each pick can still take" {
+  pool: List<Member> = [
+    member(0, [0]),
+    member(0, [1]),
+    member(1, [1, 2]),
+    member(2, [2]),
+    member(3, [0]),
+  ]
+  var draft = Draft.new(five_characters(3, pool))
+  draft.play(:pick(:blue), 0)
+  draft.play(:pick(:blue), 1)
+  expect draft.lineup(:blue) == [member(0, [0, 1]), member(1, [1, 2])]
+  draft.play(:pick(:blue), 3)
+  expect draft.lineup(:blue) == [member(0, [1]), member(1, [2]), member(3, [0])]
+  expect draft.undo() == 3
+  draft.play(:pick(:blue), 2)
+  expect draft.lineup(:blue) == [member(0, [0]), member(1, [1]), member(2, [2])]
+  expect draft.lineup(:red).is_empty()
+}
+
 test "a character that's outside the pool is refused for that only if it isn't gone" {
   var draft = Draft.new(Setup {
     turns: [:ban(:blue), :pick(:red), :pick(:blue)],
