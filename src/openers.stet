@@ -16,17 +16,12 @@ simd fn Search.try_openers(
     result.verdict.chooses_from(@stages[at].team, round.openers)
   }
 
-  decreases (@stages.size - at, 1)
+  decreases (@stages.size - at, 2)
 
   simd512.enable()
   (picker, number) = (@stages[at].team, @stages[at].round)
   if position.side(picker).legal_picks(@rules).is_within(round.banned) {
-    var next = position
-    next.ban(round.banned)
-    return Finding {
-      verdict: @decide_forfeit(next, at, target, is_time_up),
-      needs_banned: round.banned,
-    }
+    return @decide_without_opener(position, at, target, round.banned, is_time_up)
   }
 
   // The banned openers come last. They're tried to see whether the defender needs them to be
@@ -67,6 +62,57 @@ simd fn Search.try_openers(
   }
 
   lost
+}
+
+// Decides the draft once every opener has been banned, as happens often with a small pool. The
+// picker then forfeits all its picks, so no other ban matters to it. The defender only has to do
+// without those that it turns out to rely on, or else every way to make the bans would be tried.
+fn Search.decide_without_opener(
+  edit self,
+  position: Position<R>,
+  at: Size,
+  target: Target,
+  banned: Roster,
+  is_time_up: fn() -> Bool,
+) -> Finding fails Stopped {
+  proved require @can_ask_of_pick(position, at, target)
+  decreases (@stages.size - at, 1)
+
+  picker = @stages[at].team
+  var applied = [Roster {}; 2], next = position
+  applied[Int(picker)] = position.side(picker).legal_picks(@rules)
+
+  // Without pools, a budget has to give the advice that it always has, down to the replies.
+  if not @rules.game.has_pool.has(true) { applied = [banned; 2] }
+  loop {
+    invariant @can_ask_of_pick(next, at, target)
+    decreases banned.difference(applied[0]).weight() + banned.difference(applied[1]).weight()
+
+    next.deny(:blue, applied[Int(Team.blue)])
+    next.deny(:red, applied[Int(Team.red)])
+    found = @decide_forfeit(next, at, target, is_time_up)
+    gone = found.relies_on.intersection(banned)
+    if gone.is_empty() {
+      return Finding { verdict: found, needs_banned: applied[Int(found.winner.other())] }
+    }
+
+    apply_bans(edit applied[Int(found.winner)], gone, proof_only(banned))
+  }
+}
+
+// Adds to the bans that a verdict's winner has to do without, before it's asked again.
+inline fn apply_bans(edit applied: Roster, gone: Roster, banned: ProofOnly<Roster>) fails Stopped {
+  proved require gone.lies_in(banned) and not gone.is_empty()
+  claim if succeeds {
+    banned.difference(applied).weight() < banned.difference(old applied).weight()
+  }
+
+  // No sound verdict relies on a character that its winner was denied. Asking again would never
+  // end, so the pass is given up.
+  if gone.meets(applied) { fail Stopped {} }
+  spec unapplied = banned.difference(applied)
+  applied = applied.union(gone)
+  proof roster.is_lighter(banned.difference(applied), unapplied)
 }
 
 // Openers that have won come first, and then the others that the book may have an answer for.
@@ -130,13 +176,7 @@ simd fn Search.decide_opener(
 
     gone = found.relies_on.intersection(banned)
     if gone.is_empty() { return finding }
-
-    // No sound verdict relies on a character that its winner was denied. Asking again would never
-    // end, so the pass is given up.
-    if gone.meets(applied[Int(found.winner)]) { fail Stopped {} }
-    spec unapplied = banned.difference(applied[Int(found.winner)])
-    applied[Int(found.winner)] = applied[Int(found.winner)].union(gone)
-    proof roster.is_lighter(banned.difference(applied[Int(found.winner)]), unapplied)
+    apply_bans(edit applied[Int(found.winner)], gone, proof_only(banned))
   }
 }
 

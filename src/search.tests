@@ -167,6 +167,12 @@ test "every verdict and note is true for real teams" (kind: GameKind, seed: Int)
   expect_true_for_real_teams(kind, seed)
 }
 
+test "every verdict and note is true when bans can empty a pool" (seed: Int) {
+  var rng = random.new(seed)
+  (setup, turns_left) = games.thin_pool_setup(edit rng)
+  expect_true_verdicts(edit rng, setup, turns_left)
+}
+
 // Each of these shows a slip that few generated games do, some only one in tens of thousands. They
 // were found by taking the named check out. A change to the generators makes them ordinary games.
 test "every verdict is true in the rare games that need each of the search's checks" {

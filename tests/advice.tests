@@ -1,4 +1,4 @@
-import pickban { Advice, ChoiceCount, Draft, Move, Pair, Setup, Team, Turn }
+import pickban { Advice, ChoiceCount, Draft, Member, Move, Pair, Setup, Team, Turn }
 import random
 import ./games
 import ./model { Model }
@@ -190,6 +190,23 @@ test "for real teams, the advice is that of plain alpha-beta to any depth" (seed
   choice_count = 1 + rng.below(5)
   expect_textbook_advice(draft, plain, choice_count)
   expect_textbook_advice(draft, plain, choice_count, rng.below(turns_left))
+}
+
+// Blue can ban all that red plays. Trying every way to make the other bans takes millions of
+// drafts.
+test "a pool that can be banned out doesn't make a round of bans slow" {
+  var rng = random.new(1)
+  var setup = games.setup_with_turns(edit rng, 100, "rbrbRBB")
+  setup.red_pool = [0, 1].map(character => Member { character, roles: [0] })
+  advice = Draft.new(setup).advise(20_000) else panic("no advice")
+  expect advice.turns_searched == 7 and advice.choices[0].forfeit_lead == -1
+}
+
+test "the advice is that of plain alpha-beta when bans can empty a pool" (seed: Int) {
+  var rng = random.new(seed)
+  (setup, turns_left) = games.thin_pool_setup(edit rng)
+  (draft, plain) = random_position(edit rng, setup, turns_left)
+  expect_textbook_advice(draft, plain, 1 + rng.below(5))
 }
 
 // Narrow rows hold 192 characters. The last few are made the strongest, so that the lanes at the

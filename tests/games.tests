@@ -182,6 +182,22 @@ pub fn for_real_teams(edit rng: random.Rng, take plain: Setup) -> Setup {
   setup
 }
 
+// Is like `round_setup`, but a team has hardly more characters than picks.
+pub fn thin_pool_setup(edit rng: random.Rng) -> (Setup, Int) {
+  (shared_game, turns_left) = round_setup(edit rng)
+  var setup = for_real_teams(edit rng, shared_game)
+  usable = List.filled_by(setup.roles.size, c => c).filter(c => not setup.used_up.has(c))
+  team = Team.all[rng.below(2)]
+  picks = max(setup.turns.count(turn => turn == :pick(team)), 1)
+  var pool = List<Member>()
+  for index, character in rng.sample(usable, min(picks + rng.below(3), usable.size)) {
+    pool.push(Member { character, roles: [index % picks] })
+  }
+
+  if team == :blue { setup.blue_pool = pool } else { setup.red_pool = pool }
+  (setup, turns_left)
+}
+
 // Most entries have their shared roles. Others have another character's, and some come twice.
 fn random_pool(edit rng: random.Rng, setup: Setup) -> List<Member> {
   share = [0.3, 0.6, 0.9][rng.below(3)]
