@@ -8,11 +8,10 @@ import ./src/advice
 import ./src/board { Board }
 import ./src/game { Game }
 import ./src/legality {
-  has_a_choice, has_assignable_teams, has_no_repeats, has_none_used_up, is_legal, keeps_to_pools,
-  picks_in,
+  can_take, has_a_choice, has_assignable_teams, has_no_repeats, has_none_used_up, is_legal,
+  keeps_to_pools, picks_in,
 }
 import ./src/ranking
-import ./src/roles
 import ./src/roster { Character, Roster }
 
 pub type Team = game.Team
@@ -127,15 +126,27 @@ pub fn Draft.picks(self, team: Team) -> List<Int> {
 pub fn Draft.lineup(self, team: Team) -> List<Member> {
   claim terminates
   claim never panics
+  claim result.map(member => member.character) == @picks(team)
+  claim are_cast_from(result, @board.game, team, @board.picked[Int(team)].list())
 
   picks = @board.picked[Int(team)].list()
   var members = List<Member>()
   for index, character in picks {
-    left = @board.game.pool(team).roles_left(picks, index)
-    members.push(Member { character, roles: roles.list(left) })
+    invariant members.size == index and are_cast_from(members, @board.game, team, picks)
+
+    members.push(Member { character, roles: @board.game.roles_left(team, picks, index) })
   }
 
   members
+}
+
+// Whether each member is the pick in its place, with just the roles that the pick can take.
+spec fn are_cast_from(members: [Member], rules: Game, team: Team, picks: [Character]) -> Bool {
+  members.size <= picks.size and every index, member in members {
+    member.character == picks[index] and every role: Int {
+      member.roles.has(role) == can_take(rules.setup, team, picks, index, role)
+    }
+  }
 }
 
 // Returns how far ahead a team is: its partnerships and comfort, less the other team's, plus its

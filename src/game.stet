@@ -3,7 +3,7 @@ must only panic explicitly
 
 part proofs/game
 
-import ./legality { Casting, can_play, is_assignable, is_casting }
+import ./legality { Casting, can_play, can_take, is_assignable, is_casting }
 import ./pool { Pool }
 import ./roles { Assignments, Role, Roles, has_role, max_roles }
 import ./roster { Character, Roster, max_characters }
@@ -147,18 +147,15 @@ pub type Game {
     @usable.has(c) == (c < @setup.roles.size and not @setup.used_up.has(c))
   }
   claim is_pool_of(@pools[0].roles, @setup, :blue) and is_pool_of(@pools[1].roles, @setup, :red)
+  claim every c in @setup.roles.size..256 { @pools[0].roles[c] == 0 and @pools[1].roles[c] == 0 }
 
 // Whether these are just the roles that the setup gives the team for each character.
 pub spec fn is_pool_of(role_sets: [Roles; max_characters], setup: Setup, team: Team) -> Bool {
-  (every c in 0..256 {
-    every role in 0..8 {
-      has_role(role_sets[c], role) == can_play(setup, team, c, role)
+  every c in 0..256 {
+    every role: Int {
+      can_play(setup, team, c, role) == (0 <= role < 8 and has_role(role_sets[c], role))
     }
-  })
-    and (every c in 0..256 { c < setup.roles.size or role_sets[c] == 0 })
-    and every c in 0..256 {
-      every role: Int { 0 <= role < 8 or not can_play(setup, team, c, role) }
-    }
+  }
 }
 
 pub fn Game.new(setup: Setup) -> Game fails SetupError {
@@ -203,7 +200,35 @@ pub fn Game.new(setup: Setup) -> Game fails SetupError {
   }
 }
 
-pub inline fn Game.pool(self, team: Team) -> read Pool { @pools[Int(team)] }
+pub inline fn Game.pool(self, team: Team) -> read Pool {
+  claim identical(result, @pools[Int(team)])
+  claim every open in 0..256 {
+    every c in @setup.roles.size..256 { not result.fillers[open].has(c) }
+  } by {
+    cases team
+  }
+
+  @pools[Int(team)]
+}
+
+// Returns the roles that one of a team's picks can take, while the others all have different ones.
+pub fn Game.roles_left(self, team: Team, picks: [Character], index: Size) -> List<Int> {
+  proved require index < picks.size
+  claim every role: Int {
+    result.has(role) == can_take(@setup, team, picks, index, role)
+  }
+
+  others = picks[..index] + picks[index + 1..]
+  var assignments = Assignments.new()
+  for at, other in others {
+    invariant assignments == @pool(team).assignments_of(others[..at])
+
+    assignments = assignments.joined_by(@pool(team).roles[other])
+  }
+
+  proof open_roles_fit(self, team, picks, index)
+  roles.list(@pool(team).roles[picks[index]] & assignments.open_roles())
+}
 
 // This is -1 where there is no ban to make.
 type TurnsTaken = Int where -1 <= it <= max_characters
@@ -259,15 +284,33 @@ fn pool_for(setup: Setup, team: Team, shared_roles: [Roles; max_characters]) -> 
     }
   }
 
+  proved require every c in setup.roles.size..256 { shared_roles[c] == 0 }
   claim if succeeds { is_pool_of(result.roles, setup, team) }
+  claim if succeeds {
+    every c in setup.roles.size..256 { result.roles[c] == 0 }
+  }
 
   listed = if team is :blue { setup.blue_pool } else { setup.red_pool }
   members = listed else return Pool.new(shared_roles)
   var role_sets = [Roles(0); max_characters]
-  for member in members {
+  for at, member in members {
+    invariant every c in setup.roles.size..256 { role_sets[c] == 0 }
+    invariant every i in 0..at {
+      every role in members[i].roles { 0 <= role < 8 }
+    }
+
+    invariant every c in 0..256 {
+      every role in 0..8 {
+        has_role(role_sets[c], role)
+          == any i in 0..at { members[i].character == c and members[i].roles.has(role) }
+      }
+    }
+
     character = member.character
     if not (0 <= character < setup.roles.size) { fail :unknown_in_pool(team, character) }
-    role_sets[character] |= role_set(member.roles)
+    own_roles = role_set(member.roles)
+    proof combines(role_sets[character], own_roles)
+    role_sets[character] |= own_roles
   }
 
   Pool.new(role_sets)

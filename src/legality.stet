@@ -34,6 +34,13 @@ pub spec fn is_assignable(setup: Setup, team: Team, picks: [Character]) -> Bool 
   any casting: Casting { is_casting(setup, team, picks, casting) }
 }
 
+// Whether some way of giving the picks different roles gives the one at this index that role.
+pub spec fn can_take(setup: Setup, team: Team, picks: [Character], index: Int, role: Int) -> Bool {
+  0 <= index < picks.size and any casting: Casting {
+    is_casting(setup, team, picks, casting) and casting.roles[index] == role
+  }
+}
+
 // A draft is a list of steps, one for each turn. A step is none if the turn went by with no choice.
 pub spec fn picks_in(game: Game, steps: [Character?], team: Team) -> [Character] {
   step = steps.last() else return []

@@ -20,6 +20,12 @@ pub fn Pool.new(role_sets: [Roles; max_characters]) -> Pool {
 
   var fillers = [Roster {}; 256]
   for character, own_roles in role_sets {
+    invariant every open in 0..256 {
+      every c in 0..256 {
+        fillers[open].has(c) == (c < character and role_sets[c] & Roles(open) != 0)
+      }
+    }
+
     if own_roles != 0 { add_filler(edit fillers, character, own_roles) }
   }
 
@@ -39,23 +45,6 @@ pub fn Pool.roles_among(self, characters: Roster) -> Roles {
 pub spec fn Pool.assignments_of(self, picks: [Character]) -> Assignments {
   last = picks.last() else return Assignments.new()
   @assignments_of(picks[..picks.size - 1]).joined_by(@roles[last])
-}
-
-// Returns the roles that one of a team's picks can take, while the others all have different ones.
-pub fn Pool.roles_left(self, picks: [Character], index: Size) -> Roles {
-  proved require index < picks.size
-  claim result
-    == @roles[picks[index]] & @assignments_of(picks[..index] + picks[index + 1..]).open_roles()
-
-  others = picks[..index] + picks[index + 1..]
-  var assignments = Assignments.new()
-  for at, other in others {
-    invariant assignments == @assignments_of(others[..at])
-
-    assignments = assignments.joined_by(@roles[other])
-  }
-
-  @roles[picks[index]] & assignments.open_roles()
 }
 
 // Returns every member but those whose only role is this character's only role too.

@@ -68,6 +68,7 @@ fn side_of<R: Row>(draft: Board, rules: Rules<R>, team: Team) -> Side<R> {
   claim rules.values.room(result.gains) >= picks_among(rules.game.turns[draft.steps.size..])
 
   var gains = rules.values.comfort[Int(team)]
+  prove rules.values.room(gains) >= picks_among(rules.game.turns) by { cases team }
   for at, step in draft.steps {
     invariant rules.values.room(gains) >= picks_among(rules.game.turns[at..])
 

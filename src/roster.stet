@@ -109,6 +109,7 @@ inline fn lowest_bit(low: u64, high: u64) -> Int {
 pub fn Roster.list(self) -> List<Character> {
   claim every character in 0..256 { result.has(character) == @has(character) }
   claim terminates
+  claim never panics
 
   var members = List<Character>(), left = self
   while left.first() is some(character) {

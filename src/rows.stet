@@ -207,16 +207,30 @@ inline fn wide_best(candidates: Roster, points: fn(Character) -> i32) -> Best {
     }
   }
 
-  // This has 256 times the points, with the whole character below them.
+  top = top_lane(lanes)
+  prove is_packed(lanes[15 - (top & 15)], 15 - (top & 15), candidates, points)
+  prove top >> 4 > i32.min_value()
+  Best { character: 255 - (top & 255), points: top >> 8 }
+}
+
+// Returns 16 times the highest lane, with its place below it. In a tie, that's the first.
+inline fn top_lane(lanes: [i32; 16]) -> Int {
+  claim result >> 4 == lanes[15 - (result & 15)]
+  claim every j in 0..16 { lanes[j] <= result >> 4 }
+
   var top = Int.min_value()
+  spec var place = 0
   for k in 0..16 {
-    invariant k == 0 or any j in 0..k { top == 16 * lanes[j] + 15 - j }
+    invariant 0 <= place < 16
+      and top == if k == 0 { Int.min_value() } else { 16 * lanes[place] + 15 - place }
     invariant every j in 0..k { 16 * lanes[j] <= top }
 
-    top = max(top, 16 * Int(lanes[k]) + 15 - k)
+    packed = 16 * Int(lanes[k]) + 15 - k
+    spec place = if packed > top { k } else { place }
+    top = max(top, packed)
   }
 
-  Best { character: 255 - (top & 255), points: top >> 8 }
+  top
 }
 
 // Whether a lane is empty, or has a candidate's group and its points.

@@ -117,3 +117,54 @@ pub proof fn fillers_fit(game: Game, team: Team, picks: [Character], character: 
     prove has_role(bits.open_roles(), role)
   }
 }
+
+proof fn combines(a: Roles, b: Roles) {
+  claim every role in 0..8 {
+    has_role(a | b, role) == (has_role(a, role) or has_role(b, role))
+  } by bits
+
+  claim every role in 0..8 {
+    has_role(a & b, role) == (has_role(a, role) and has_role(b, role))
+  } by bits
+}
+
+// A pick can take just those of its own roles that the team's other picks leave open.
+proof fn open_roles_fit(game: Game, team: Team, picks: [Character], index: Int) {
+  require 0 <= index < picks.size
+
+  spec others = picks[..index] + picks[index + 1..]
+  spec bits = game.pool(team).assignments_of(others)
+  spec own = game.pool(team).roles[picks[index]]
+
+  claim every role: Int {
+    can_take(game.setup, team, picks, index, role)
+      == (0 <= role < 8 and has_role(own & bits.open_roles(), role))
+  }
+
+  combines(own, bits.open_roles())
+  prove every filled in 0..256 {
+    every role in 0..8 {
+      if bits.can_fill(filled) and has_role(own, role) and not has_role(filled, role) {
+        can_take(game.setup, team, picks, index, role)
+      }
+    }
+  } by {
+    each_bit_has_a_casting(game, team, others, filled)
+    given = casting_for(game, team, others, filled).roles
+    casting = Casting { roles: given[..index] + [role] + given[index..] }
+    prove is_casting(game.setup, team, picks, casting)
+  }
+
+  prove every casting: Casting {
+    if is_casting(game.setup, team, picks, casting) {
+      0 <= casting.roles[index] < 8 and has_role(own & bits.open_roles(), casting.roles[index])
+    }
+  } by {
+    rest = casting.roles[..index] + casting.roles[index + 1..]
+    role = casting.roles[index]
+    prove is_casting(game.setup, team, others, Casting { roles: rest })
+    each_casting_has_a_bit(game, team, others, Casting { roles: rest })
+    prove 0 <= role < 8 and has_role(own, role) and not rest.has(role)
+    prove has_role(bits.open_roles(), role)
+  }
+}
