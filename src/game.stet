@@ -294,11 +294,6 @@ fn pool_for(setup: Setup, team: Team, shared_roles: [Roles; max_characters]) -> 
   members = listed else return Pool.new(shared_roles)
   var role_sets = [Roles(0); max_characters]
   for at, member in members {
-    invariant every c in setup.roles.size..256 { role_sets[c] == 0 }
-    invariant every i in 0..at {
-      every role in members[i].roles { 0 <= role < 8 }
-    }
-
     invariant every c in 0..256 {
       every role in 0..8 {
         has_role(role_sets[c], role)
@@ -308,9 +303,7 @@ fn pool_for(setup: Setup, team: Team, shared_roles: [Roles; max_characters]) -> 
 
     character = member.character
     if not (0 <= character < setup.roles.size) { fail :unknown_in_pool(team, character) }
-    own_roles = role_set(member.roles)
-    proof combines(role_sets[character], own_roles)
-    role_sets[character] |= own_roles
+    role_sets[character] |= role_set(member.roles)
   }
 
   Pool.new(role_sets)

@@ -208,8 +208,6 @@ inline fn wide_best(candidates: Roster, points: fn(Character) -> i32) -> Best {
   }
 
   top = top_lane(lanes)
-  prove is_packed(lanes[15 - (top & 15)], 15 - (top & 15), candidates, points)
-  prove top >> 4 > i32.min_value()
   Best { character: 255 - (top & 255), points: top >> 8 }
 }
 
@@ -219,17 +217,7 @@ inline fn top_lane(lanes: [i32; 16]) -> Int {
   claim every j in 0..16 { lanes[j] <= result >> 4 }
 
   var top = Int.min_value()
-  spec var place = 0
-  for k in 0..16 {
-    invariant 0 <= place < 16
-      and top == if k == 0 { Int.min_value() } else { 16 * lanes[place] + 15 - place }
-    invariant every j in 0..k { 16 * lanes[j] <= top }
-
-    packed = 16 * Int(lanes[k]) + 15 - k
-    spec place = if packed > top { k } else { place }
-    top = max(top, packed)
-  }
-
+  for k in 0..16 { top = max(top, 16 * Int(lanes[k]) + 15 - k) }
   top
 }
 

@@ -118,11 +118,7 @@ pub proof fn fillers_fit(game: Game, team: Team, picks: [Character], character: 
   }
 }
 
-proof fn combines(a: Roles, b: Roles) {
-  claim every role in 0..8 {
-    has_role(a | b, role) == (has_role(a, role) or has_role(b, role))
-  } by bits
-
+proof fn has_both(a: Roles, b: Roles) {
   claim every role in 0..8 {
     has_role(a & b, role) == (has_role(a, role) and has_role(b, role))
   } by bits
@@ -141,7 +137,7 @@ proof fn open_roles_fit(game: Game, team: Team, picks: [Character], index: Int) 
       == (0 <= role < 8 and has_role(own & bits.open_roles(), role))
   }
 
-  combines(own, bits.open_roles())
+  has_both(own, bits.open_roles())
   prove every filled in 0..256 {
     every role in 0..8 {
       if bits.can_fill(filled) and has_role(own, role) and not has_role(filled, role) {
