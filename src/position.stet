@@ -13,12 +13,12 @@ pub type Rules<R: Row> { pub readonly game: read Game, pub readonly values: read
   claim @values.is_sound() and @values.beside.size == @game.setup.roles.size
   claim @values.has_room_for(picks_among(@game.turns))
 
-pub fn Rules.new(setup: read Game, table: read Values<R>) -> Rules<R> {
-  proved require table.beside.size == setup.setup.roles.size
-  proved require table.has_room_for(picks_among(setup.turns))
-  claim identical(result.game, setup)
+pub fn Rules.new(checked: read Game, table: read Values<R>) -> Rules<R> {
+  proved require table.beside.size == checked.setup.roles.size
+  proved require table.has_room_for(picks_among(checked.turns))
+  claim identical(result.game, checked)
 
-  Rules { game: setup, values: table }
+  Rules { game: checked, values: table }
 }
 
 // Whether these are all characters of the game, which are the only ones that have rows.
