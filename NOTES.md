@@ -1,7 +1,7 @@
 # Notes
 
 ## Open questions
-None.
+- Should a team's new pool have to fit the picks that it has already made? A new pool may be smaller or give other roles, and the moves stay. But if it leaves out one of those picks, or can't give them different roles, keeping them would break rule 9. So such a pool is refused. The caller can list the pick in it, in the role that it's played in, or take the pick back first.
 
 ## Rules that must always hold
 1. No character is picked twice, or picked after a ban.
@@ -14,11 +14,18 @@ None.
 8. No call panics or hangs, whatever the setup, the moves and the limits, as long as it asks for at least one choice.
 9. No pick that's recorded, suggested or expected is outside its team's pool, and each team can always be given different roles by its own pool.
 10. A used-up character is never picked, banned or suggested.
+11. A change of pool never loses, adds or alters a move.
+12. A refused change of pool says why, and leaves the draft as it was.
 
 ## Other rules
 - A pick or a ban removes a character for both teams. A captain may ban outside either pool.
 - A team with a pool picks only from it, and by its roles alone, which may be fewer or more than the shared ones. A team with no pool uses the shared roles, and an empty pool has nobody in it.
 - A character that a pool lists twice has the roles of both entries. One with no roles isn't in the pool.
+- Either team may be given a new pool at any point, even once the draft is over. It replaces the old one whole, and giving none puts the team on the shared roles. The lead, the comfort and the other team's pool stay.
+- A change of pool isn't a move. It uses no turn, and `undo` doesn't bring the old pool back.
+- After a change of pool, the picks that were forfeited since the last move are decided again, in order. The first that has somebody is the next turn, even if the draft had ended. A pick that now has nobody is forfeited at once.
+- Once a move has followed a forfeit, a pool that would have had somebody for that pick is refused. That goes by who was available then, even if they've since been picked or banned.
+- A refused pool gets the setup's reason, if the setup would refuse it. Otherwise the reason is about the earliest turn that it doesn't fit: a pick that's outside it, a pick with no open role, or a forfeit that it has somebody for.
 - A team gains its comfort for a character by picking it, in whatever role. Comfort that isn't listed is 0. One that's listed twice counts once, and is refused if the two disagree. Comfort for a character outside the pool is allowed.
 - A character may be listed as used up more than once, and may be in a pool too.
 - A lineup lists a role for a character just when some way of giving the team's picks different roles gives it that one.
@@ -28,7 +35,7 @@ None.
 - A forfeited pick goes by at once. It's never the next turn, it isn't listed among the replies, and `undo` takes it back along with the move before it.
 - A choice's `forfeits` and `forfeit_lead` include picks that were forfeited earlier in the draft.
 - A captain can't decline a ban. To record a missed one, the caller has to play a ban that didn't happen, or replay the draft without that turn.
-- A pick that fits no free role is refused, even if a real captain made it. The caller can give the character another role, and replay the draft.
+- A pick that fits no free role is refused, even if a real captain made it. The caller can give the team a pool in which it fits, and then record it.
 - A refused move gets the first reason that applies: the draft is over, out of turn, no such character, used up, picked, banned, not in this team's pool, no open role.
 - A character that a team has no roles for can be banned, but that team can't pick it. If the team has no pool, the reason is "no open role".
 - A game has at most 256 characters and 8 roles, and no pair's value or comfort beyond 250,000 either way. Anything larger is refused, and never cut down.
