@@ -64,7 +64,7 @@ simd fn Search.try_openers(
   lost
 }
 
-// Decides the draft once every opener has been banned, as happens often with a small pool. The
+// Decides the draft once every opener has been banned, as with a small pool or a scarce role. The
 // picker then forfeits all its picks, so no other ban matters to it. The defender only has to do
 // without those that it turns out to rely on, or else every way to make the bans would be tried.
 fn Search.decide_without_opener(
@@ -81,9 +81,6 @@ fn Search.decide_without_opener(
   picker = @stages[at].team
   var applied = [Roster {}; 2], next = position
   applied[Int(picker)] = position.side(picker).legal_picks(@rules)
-
-  // Without pools, a budget has to give the advice that it always has, down to the replies.
-  if not @rules.game.has_pool.has(true) { applied = [banned; 2] }
   loop {
     invariant @can_ask_of_pick(next, at, target)
     decreases banned.difference(applied[0]).weight() + banned.difference(applied[1]).weight()

@@ -202,6 +202,17 @@ test "a pool that can be banned out doesn't make a round of bans slow" {
   expect advice.turns_searched == 7 and advice.choices[0].forfeit_lead == -1
 }
 
+// Only characters 0 and 1 have the role that red still needs.
+test "nor does a role that can be banned out, in a game without pools" {
+  var rng = random.new(1)
+  var setup = games.setup_with_turns(edit rng, 100, "RrbrbRB")
+  setup.roles = List.filled_by(100, character => [Int(character < 2)])
+  var draft = Draft.new(setup)
+  draft.play(:pick(:red), 2)
+  advice = draft.advise(20_000) else panic("no advice")
+  expect advice.turns_searched == 6 and advice.choices[0].forfeit_lead == -1
+}
+
 test "the advice is that of plain alpha-beta when bans can empty a pool" (seed: Int) {
   var rng = random.new(seed)
   (setup, turns_left) = games.thin_pool_setup(edit rng)
