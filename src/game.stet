@@ -3,7 +3,9 @@ must only panic explicitly
 
 part proofs/game
 
-import ./legality { Casting, can_play, can_take, is_assignable, is_casting }
+import ./legality {
+  Casting, can_play, can_take, is_assignable, is_casting, listed_pool, setup_with_pool,
+}
 import ./pool { Pool }
 import ./roles { Assignments, Role, Roles, has_role, max_roles }
 import ./roster { Character, Roster, max_characters }
@@ -133,11 +135,12 @@ pub type Game {
   pub readonly usable: Roster,
   pub readonly pools: [Pool; 2],
 
-  // Whether the setup gave each team a pool.
+  // Whether the caller gave each team a pool. One that has none goes by the shared roles.
   pub readonly has_pool: [Bool; 2],
+  shared_roles: List<Roles>,
   pub readonly values: Table,
 
-  // What the caller gave, which the claims are stated in.
+  // What the caller gave, with each team's latest pool. The claims are stated in this.
   pub readonly setup: ProofOnly<Setup>,
 }
   claim @turns.size <= @setup.roles.size <= max_characters
@@ -146,6 +149,7 @@ pub type Game {
   claim every c in 0..256 {
     @usable.has(c) == (c < @setup.roles.size and not @setup.used_up.has(c))
   }
+  claim are_shared_roles(@shared_roles, @setup)
   claim is_pool_of(@pools[0].roles, @setup, :blue) and is_pool_of(@pools[1].roles, @setup, :red)
   claim every c in @setup.roles.size..256 { @pools[0].roles[c] == 0 and @pools[1].roles[c] == 0 }
 
@@ -158,6 +162,14 @@ pub spec fn is_pool_of(role_sets: [Roles; max_characters], setup: Setup, team: T
   }
 }
 
+spec fn are_shared_roles(role_sets: [Roles], setup: Setup) -> Bool {
+  role_sets.size == setup.roles.size and every c, listed in setup.roles {
+    every role: Int {
+      listed.has(role) == (0 <= role < 8 and has_role(role_sets[c], role))
+    }
+  }
+}
+
 pub fn Game.new(setup: Setup) -> Game fails SetupError {
   claim if succeeds { result.turns == setup.turns and result.setup == setup }
 
@@ -166,27 +178,20 @@ pub fn Game.new(setup: Setup) -> Game fails SetupError {
   used_up = used_up_in(setup)
   if setup.turns.size > count - used_up.count() { fail :more_turns_than_characters }
 
-  var everyone = Roster {}, shared_roles = [Roles(0); max_characters]
+  var everyone = Roster {}, shared_roles = List<Roles>()
   for character, listed in setup.roles {
     everyone = everyone.plus(character)
-    shared_roles[character] = role_set(listed)
+    shared_roles.push(role_set(listed))
   }
 
   usable = everyone.difference(used_up)
-  pools = [pool_for(setup, :blue, shared_roles), pool_for(setup, :red, shared_roles)]
+  pools = [
+    pool_for(:blue, setup.blue_pool, shared_roles, proof_only(setup)),
+    pool_for(:red, setup.red_pool, shared_roles, proof_only(setup)),
+  ]
 
-  // Such a team would forfeit a pick in every draft, so the turns or the roles must be wrong.
-  for index, team in Team.all {
-    invariant every earlier in Team.all[..index] {
-      setup.turns.count(turn => turn == :pick(earlier)) <= max_roles
-    }
-
-    pick_count = setup.turns.count(turn => turn == :pick(team))
-    if pick_count > pools[Int(team)].roles_among(usable).count_ones() {
-      fail :more_picks_than_roles(team)
-    }
-  }
-
+  check_role_count(setup.turns, :blue, pools[0].roles_among(usable))
+  check_role_count(setup.turns, :red, pools[1].roles_among(usable))
   table = table_for(setup)
 
   Game {
@@ -195,9 +200,23 @@ pub fn Game.new(setup: Setup) -> Game fails SetupError {
     usable,
     pools,
     has_pool: [setup.blue_pool is not none, setup.red_pool is not none],
+    shared_roles,
     values: table,
     setup: proof_only(setup),
   }
+}
+
+// Returns the game as it would be if the setup had given the team this pool.
+pub fn Game.with_pool(self, team: Team, listed: List<Member>?) -> Game fails SetupError {
+  claim if succeeds { result.setup == setup_with_pool(@setup, team, listed) }
+  claim if succeeds { result.turns == @turns and identical(result.values, @values) }
+
+  spec setup = setup_with_pool(@setup, team, listed)
+  var pools = @pools, has_pool = @has_pool
+  pools[Int(team)] = pool_for(team, listed, @shared_roles, proof_only(setup))
+  has_pool[Int(team)] = listed is not none
+  check_role_count(@turns, team, pools[Int(team)].roles_among(@usable))
+  Game { ..self, pools, has_pool, setup: proof_only(setup) }
 }
 
 pub inline fn Game.pool(self, team: Team) -> read Pool {
@@ -271,28 +290,25 @@ fn used_up_in(setup: Setup) -> Roster fails SetupError {
   used_up
 }
 
-fn pool_for(setup: Setup, team: Team, shared_roles: [Roles; max_characters]) -> Pool
-    fails SetupError {
-  proved require setup.roles.size <= max_characters
-  proved require every listed in setup.roles {
-    every role in listed { 0 <= role < 8 }
-  }
-
-  proved require every c in 0..256 {
-    every role in 0..8 {
-      has_role(shared_roles[c], role) == (c < setup.roles.size and setup.roles[c].has(role))
-    }
-  }
-
-  proved require every c in setup.roles.size..256 { shared_roles[c] == 0 }
+fn pool_for(
+  team: Team,
+  listed: List<Member>?,
+  shared_roles: [Roles],
+  setup: ProofOnly<Setup>,
+) -> Pool fails SetupError {
+  proved require setup.roles.size <= max_characters and are_shared_roles(shared_roles, setup)
+  proved require listed == listed_pool(setup, team)
   claim if succeeds { is_pool_of(result.roles, setup, team) }
   claim if succeeds {
     every c in setup.roles.size..256 { result.roles[c] == 0 }
   }
 
-  listed = if team is :blue { setup.blue_pool } else { setup.red_pool }
-  members = listed else return Pool.new(shared_roles)
   var role_sets = [Roles(0); max_characters]
+  members = listed else {
+    for character, own_roles in shared_roles { role_sets[character] = own_roles }
+    return Pool.new(role_sets)
+  }
+
   for at, member in members {
     invariant every c in 0..256 {
       every role in 0..8 {
@@ -302,11 +318,20 @@ fn pool_for(setup: Setup, team: Team, shared_roles: [Roles; max_characters]) -> 
     }
 
     character = member.character
-    if not (0 <= character < setup.roles.size) { fail :unknown_in_pool(team, character) }
+    if not (0 <= character < shared_roles.size) { fail :unknown_in_pool(team, character) }
     role_sets[character] |= role_set(member.roles)
   }
 
   Pool.new(role_sets)
+}
+
+// A team with more picks than roles would forfeit in every draft, so the turns or the roles must be
+// wrong.
+fn check_role_count(turns: [Turn], team: Team, covered: Roles) fails SetupError {
+  claim if succeeds { turns.count(turn => turn == :pick(team)) <= max_roles }
+
+  pick_count = turns.count(turn => turn == :pick(team))
+  if pick_count > covered.count_ones() { fail :more_picks_than_roles(team) }
 }
 
 fn table_for(setup: Setup) -> Table fails SetupError {

@@ -83,6 +83,36 @@ test "a pool may give a team more picks than there are shared roles" {
   expect Game.new(Setup { ..setup, blue_pool: pool }) fails :more_picks_than_roles(:red)
 }
 
+test "a new pool replaces one team's whole, and none puts the team on the shared roles" {
+  first: List<Member> = [Member { character: 0, roles: [5] }]
+  game = Game.new(Setup { turns: [], roles: [[0], [1], []], blue_pool: first, red_pool: first })
+  changed = game.with_pool(:red, [Member { character: 2, roles: [1, 2] }])
+  expect changed.pool(:red).roles[..3] == [0, 0, 0b110] and changed.has_pool == [true, true]
+  shared = changed.with_pool(:red, none)
+  expect shared.pool(:red).roles[..3] == [0b01, 0b10, 0] and shared.has_pool == [true, false]
+  expect shared.pool(:blue).roles[..3] == [0b10_0000, 0, 0]
+}
+
+test "a new pool is checked as the setup's is" {
+  pool: List<Member> = [Member { character: 0, roles: [0] }, Member { character: 1, roles: [1] }]
+  game = Game.new(Setup {
+    turns: [:pick(:red), :pick(:red)],
+    roles: [[0], [0], [1]],
+    red_pool: pool,
+    used_up: [2],
+  })
+
+  stranger = Member { character: each(-1, 3, 256), roles: [] }
+  expect game.with_pool(:blue, pool + [stranger]) fails :unknown_in_pool(:blue, _)
+  miscast = Member { character: 0, roles: [each(-1, 8)] }
+  expect game.with_pool(:red, pool + [miscast]) fails :unknown_role(_)
+
+  // Only the used-up character has role 1 in the last two.
+  too_few: List<Member>? = each([], [pool[0], Member { character: 2, roles: [1] }], none)
+  expect game.with_pool(:red, too_few) fails :more_picks_than_roles(:red)
+  expect game.with_pool(:blue, too_few) succeeds
+}
+
 test "rows are narrow up to 192 characters, and up to the largest value that can't overflow one" {
   (characters, picks, value, is_narrow) = each(
     (192, 0, 1, true),

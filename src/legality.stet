@@ -6,10 +6,17 @@ import ./roster { Character }
 // A role for each member of a team.
 pub spec data Casting { roles: List<Int> }
 
-spec fn listed_pool(setup: Setup, team: Team) -> List<Member>? {
+pub spec fn listed_pool(setup: Setup, team: Team) -> List<Member>? {
   match team {
     :blue => setup.blue_pool
     :red => setup.red_pool
+  }
+}
+
+pub spec fn setup_with_pool(setup: Setup, team: Team, pool: List<Member>?) -> Setup {
+  match team {
+    :blue => Setup { ..setup, blue_pool: pool }
+    :red => Setup { ..setup, red_pool: pool }
   }
 }
 

@@ -1,4 +1,4 @@
-// The characters that one team plays, and in which roles. If the setup gives a team no pool, this
+// The characters that one team plays, and in which roles. If a team has been given no pool, this
 // has the shared roles. It also has those that are used up or gone.
 must only panic explicitly
 
