@@ -52,6 +52,21 @@ pub MoveError is Shown {
   }
 }
 
+// Why a pool doesn't fit the moves that have been made. Each case holds a character: the team's
+// pick, or one that it could have taken in place of a forfeit.
+pub type PoolError = pick_left_out(Int) | pick_without_role(Int) | forfeit_filled(Int)
+
+pub PoolError is Shown {
+  fn text(self) -> Text {
+    match self {
+      :pick_left_out(character) => "the team has picked {character}, which isn't in that pool"
+      :pick_without_role(character) =>
+        "the team has picked {character}, which would have no open role"
+      :forfeit_filled(character) => "the team could have picked {character} in a turn that it forfeited, and a move has followed"
+    }
+  }
+}
+
 pub type Draft { board: Board }
   // No character is picked twice, or picked after a ban.
   claim has_no_repeats(@board.steps)
@@ -221,6 +236,26 @@ pub fn Draft.undo(edit self) -> Int? {
   }
 }
 
+// Gives a team a new pool in place of its old one, or the shared roles if it's none. The moves
+// stay, so the pool has to fit them, but the forfeits since the last move are decided again. This
+// isn't a move, and `undo` doesn't take it back. A refused change changes nothing.
+pub fn Draft.set_pool(edit self, team: Team, pool: List<Member>?) fails SetupError | PoolError {
+  var replayed = Board.new(@board.game.with_pool(team, pool))
+  for step in @board.steps[..@board.turns_to_last_move()] {
+    choices = replayed.choices()
+    if step is some(character) {
+      if not choices.has(character) { fail why_unfit(replayed.game, team, character) }
+      replayed.make(character)
+    } else {
+      if choices.first() is some(character) { fail PoolError.forfeit_filled(character) }
+      replayed.skip()
+    }
+  }
+
+  skip_impossible_turns(edit replayed)
+  @board = replayed
+}
+
 // Ranks the best choices for the next turn, or returns none if the draft is over. It looks as far
 // ahead as it can by examining `max_drafts` drafts, though it always scores the next turn itself.
 // It counts no pick that's more than `max_turns` turns away. The same draft and limits give the
@@ -259,11 +294,11 @@ fn Draft.why_refused(self, team: Team, character: Character) -> MoveError {
   if not @board.game.usable.has(character) { return :used_up }
   if @board.picked.any(members => members.has(character)) { return :picked }
   if not @board.available.has(character) { return :banned }
-  if @board.game.has_pool[Int(team)] and not @board.game.pool(team).members().has(character) {
-    return :not_in_pool
-  }
+  if @board.game.is_outside_pool(team, character) { :not_in_pool } else { :no_open_role }
+}
 
-  :no_open_role
+fn why_unfit(rules: Game, team: Team, pick: Character) -> PoolError {
+  if rules.is_outside_pool(team, pick) { :pick_left_out(pick) } else { :pick_without_role(pick) }
 }
 
 fn skip_impossible_turns(edit now: Board) {

@@ -47,6 +47,11 @@ pub spec fn Board.follows(self, earlier: Board) -> Bool {
 
 pub fn Board.turns_taken(self) -> Size { @steps.size }
 
+// Is like `turns_taken`, but leaves out the turns that have gone by since the last move.
+pub fn Board.turns_to_last_move(self) -> Size {
+  (@steps.find_last_where(step => step is not none) else return 0) + 1
+}
+
 pub fn Board.next_turn(self) -> Turn? { @game.turns.get(@steps.size) }
 
 // Returns the characters that may be chosen in the next turn.

@@ -136,7 +136,7 @@ pub type Game {
   pub readonly pools: [Pool; 2],
 
   // Whether the caller gave each team a pool. One that has none goes by the shared roles.
-  pub readonly has_pool: [Bool; 2],
+  has_pool: [Bool; 2],
   shared_roles: List<Roles>,
   pub readonly values: Table,
 
@@ -228,6 +228,11 @@ pub inline fn Game.pool(self, team: Team) -> read Pool {
   }
 
   @pools[Int(team)]
+}
+
+// A team with no pool has none to be outside of.
+pub fn Game.is_outside_pool(self, team: Team, character: Character) -> Bool {
+  @has_pool[Int(team)] and not @pool(team).members().has(character)
 }
 
 // Returns the roles that one of a team's picks can take, while the others all have different ones.
