@@ -220,6 +220,25 @@ test "the advice is that of plain alpha-beta when bans can empty a pool" (seed: 
   expect_textbook_advice(draft, plain, 1 + rng.below(5))
 }
 
+test "after a change of pool, the advice is that of plain alpha-beta" (seed: Int) {
+  var rng = random.new(seed)
+  (setup, turns_left) = games.thin_pool_setup(edit rng)
+  (start, plain_start) = random_position(edit rng, setup, turns_left)
+  var draft = start, plain = plain_start
+  for _ in 0..8 {
+    team = Team.all[rng.below(2)]
+    pool = games.next_pool(edit rng, plain, team)
+    plain = plain.with_pool(team, pool) else continue
+    draft.set_pool(team, pool)
+    expect_textbook_advice(draft, plain, 3)
+
+    character = rng.choice(plain.legal_choices()) else continue
+    draft.play(setup.turns[plain.steps.size], character)
+    plain.steps.push(character)
+    plain.skip_impossible_turns()
+  }
+}
+
 // Narrow rows hold 192 characters. The last few are made the strongest, so that the lanes at the
 // end of a row decide the advice.
 test "the advice is that of plain alpha-beta on both sides of each row's end" {

@@ -55,10 +55,37 @@ test "a draft agrees with the model through moves, refusals and undos" (seed: In
   expect_to_agree(edit rng, real)
 }
 
-fn expect_to_agree(edit rng: random.Rng, setup: Setup) {
+test "a draft agrees with the model through changes of pool too" (seed: Int) {
+  var rng = random.new(seed)
+  characters = rng.below(14)
+  turn_count = rng.below(characters + 1)
+  shared_game = games.random_setup(edit rng, characters, turn_count)
+  real = games.for_real_teams(edit rng, shared_game)
+  for setup in [shared_game, real, games.cramped_setup(edit rng)] {
+    expect_to_agree(edit rng, setup, pool_changes: 2)
+  }
+}
+
+fn expect_same_change(edit rng: random.Rng, edit draft: Draft, edit plain: Model) {
+  team = Team.all[rng.below(2)]
+  pool = games.next_pool(edit rng, plain, team)
+  if plain.with_pool(team, pool) is some(changed) {
+    draft.set_pool(team, pool)
+    plain = changed
+  } else {
+    expect draft.set_pool(team, pool) fails _
+  }
+}
+
+// Before each move or undo, it tries up to `pool_changes` new pools.
+fn expect_to_agree(edit rng: random.Rng, setup: Setup, pool_changes: Size = 0) {
   var draft = Draft.new(setup), plain = Model { setup }
   for _ in 0..60 {
     plain.skip_impossible_turns()
+    for _ in 0..pool_changes {
+      if rng.chance(0.3) { expect_same_change(edit rng, edit draft, edit plain) }
+    }
+
     legal = plain.legal_choices()
     expect draft.next_turn() == setup.turns.get(plain.steps.size) and draft.legal_choices() == legal
     for team in Team.all {

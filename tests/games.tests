@@ -198,6 +198,25 @@ pub fn thin_pool_setup(edit rng: random.Rng) -> (Setup, Int) {
   (setup, turns_left)
 }
 
+// A pool for a team to change to in mid-draft. It may be none, a fresh one, or its old one with
+// some characters dropped or added. That keeps those that are gone, so that it often fits the
+// moves, and often leaves nobody for the next pick.
+pub fn next_pool(edit rng: random.Rng, plain: Model, team: Team) -> List<Member>? {
+  if rng.chance(0.1) { return none }
+  fresh = random_pool(edit rng, plain.setup)
+  if rng.chance(0.2) { return fresh }
+
+  share = [0.0, 0.5, 1.0][rng.below(3)]
+  var pool = rng.sample(fresh, min(rng.below(3), fresh.size))
+  for character in 0..plain.setup.roles.size {
+    if plain.is_gone(character) or rng.chance(share) {
+      pool.push(Member { character, roles: plain.roles(team, character) })
+    }
+  }
+
+  pool
+}
+
 // Most entries have their shared roles. Others have another character's, and some come twice.
 fn random_pool(edit rng: random.Rng, setup: Setup) -> List<Member> {
   share = [0.3, 0.6, 0.9][rng.below(3)]

@@ -58,6 +58,23 @@ pub fn Model.skip_impossible_turns(edit self) {
   while @steps.size < @setup.turns.size and @legal_choices().is_empty() { @steps.push(none) }
 }
 
+// Returns the draft with a team's new pool, or none if the pool is refused.
+pub fn Model.with_pool(self, team: Team, pool: List<Member>?) -> Model? {
+  var next = copy self
+  if team == :red { next.setup.red_pool = pool } else { next.setup.blue_pool = pool }
+  if next.roles_covered(team) < @setup.turns.count(turn => turn == :pick(team)) { return none }
+  if not next.can_assign(team, @picks(team), []) { return none }
+
+  while next.steps.size > 0 and next.steps[next.steps.size - 1] is none { _ = next.steps.pop() }
+  for at, step in next.steps {
+    before = Model { setup: next.setup, steps: copy next.steps[..at] }
+    if step is none and not before.legal_choices().is_empty() { return none }
+  }
+
+  next.skip_impossible_turns()
+  next
+}
+
 pub fn Model.comfort(self, team: Team, character: Int) -> Int {
   listed = if team == :red { @setup.red_comfort } else { @setup.blue_comfort }
   listed.first_where(entry => entry.character == character)?.value else 0
