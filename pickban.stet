@@ -9,7 +9,7 @@ import ./src/board { Board }
 import ./src/game { Game }
 import ./src/legality {
   can_take, has_a_choice, has_assignable_teams, has_no_repeats, has_none_used_up, is_legal,
-  keeps_to_pools, picks_in,
+  is_played_fairly, keeps_to_pools, picks_in, setup_with_pool,
 }
 import ./src/ranking
 import ./src/roster { Character, Roster }
@@ -89,6 +89,15 @@ spec fn is_one_move_on(steps: [Character?], earlier: [Character?], character: In
     and steps[..earlier.size] == earlier
     and steps[earlier.size] == character
     and every at in earlier.size + 1..steps.size { steps[at] is none }
+}
+
+// Whether each turn has the same move in both, or has no move in either.
+spec fn has_same_moves(steps: [Character?], others: [Character?]) -> Bool {
+  every at in 0..max(steps.size, others.size) { move_at(steps, at) == move_at(others, at) }
+}
+
+spec fn move_at(steps: [Character?], at: Int) -> Character? {
+  if 0 <= at < steps.size { steps[at] } else { none }
 }
 
 pub fn Draft.new(setup: Setup) -> Draft fails SetupError {
@@ -240,19 +249,23 @@ pub fn Draft.undo(edit self) -> Int? {
 // stay, so the pool has to fit them, but the forfeits since the last move are decided again. This
 // isn't a move, and `undo` doesn't take it back. A refused change changes nothing.
 pub fn Draft.set_pool(edit self, team: Team, pool: List<Member>?) fails SetupError | PoolError {
-  var replayed = Board.new(@board.game.with_pool(team, pool))
-  for step in @board.steps[..@board.turns_to_last_move()] {
-    choices = replayed.choices()
-    if step is some(character) {
-      if not choices.has(character) { fail why_unfit(replayed.game, team, character) }
-      replayed.make(character)
-    } else {
-      if choices.first() is some(character) { fail PoolError.forfeit_filled(character) }
-      replayed.skip()
-    }
+  claim terminates
+  claim never panics
+  claim has_same_moves(@board.steps, old @board.steps)
+    and @board.game.turns == old @board.game.turns
+  claim every side: Team { @lead(side) == (old self).lead(side) }
+  claim if succeeds {
+    @board.game.setup == setup_with_pool(old @board.game.setup, team, pool)
   }
 
+  claim if fails { identical(self, old self) }
+
+  kept = @board.turns_to_last_move()
+  var replayed = replay(@board.game.with_pool(team, pool), @board.steps[..kept], team)
   skip_impossible_turns(edit replayed)
+  proof board.pools_change_no_value(@board.game, replayed.game, @board.steps[..kept])
+  proof board.forfeits_change_no_points(@board.game, @board.steps, kept)
+  proof board.forfeits_change_no_points(replayed.game, replayed.steps, kept)
   @board = replayed
 }
 
@@ -295,6 +308,34 @@ fn Draft.why_refused(self, team: Team, character: Character) -> MoveError {
   if @board.picked.any(members => members.has(character)) { return :picked }
   if not @board.available.has(character) { return :banned }
   if @board.game.is_outside_pool(team, character) { :not_in_pool } else { :no_open_role }
+}
+
+// Takes a draft's steps again, in a game where this team has another pool.
+fn replay(take rules: Game, steps: [Character?], team: Team) -> Board fails PoolError {
+  proved require steps.size <= rules.turns.size
+  claim succeeds == is_played_fairly(old rules, steps)
+  claim if succeeds {
+    identical(result.game.value, old rules) and result.steps == steps
+  }
+
+  var now = Board.new(rules)
+  for at, step in steps {
+    invariant identical(now.game.value, old rules) and now.steps == steps[..at]
+
+    prove if is_played_fairly(now.game, steps) { is_played_fairly(now.game, steps[..at + 1]) } by {
+      board.fair_play_starts_fairly(now.game, steps, at + 1)
+    }
+
+    if step is some(character) {
+      if not now.choices().has(character) { fail why_unfit(now.game, team, character) }
+      now.make(character)
+    } else {
+      if now.choices().first() is some(character) { fail :forfeit_filled(character) }
+      now.skip()
+    }
+  }
+
+  now
 }
 
 fn why_unfit(rules: Game, team: Team, pick: Character) -> PoolError {

@@ -65,6 +65,26 @@ pub proof fn fair_play_starts_fairly(game: Game, steps: [Character?], count: Int
   }
 }
 
+pub proof fn pools_change_no_value(game: Game, other: Game, steps: [Character?]) {
+  require game.turns == other.turns and identical(game.values, other.values)
+  claim every team: Team { picks_in(game, steps, team) == picks_in(other, steps, team) }
+  claim blue_value_after(game, steps) == blue_value_after(other, steps)
+
+  if steps.size > 0 { pools_change_no_value(game, other, steps[..steps.size - 1]) }
+}
+
+pub proof fn forfeits_change_no_points(game: Game, steps: [Character?], count: Int) {
+  require 0 <= count <= steps.size and every at in count..steps.size { steps[at] is none }
+  claim every team: Team {
+    points_in(seen_by(team, blue_value_after(game, steps)))
+      == points_in(seen_by(team, blue_value_after(game, steps[..count])))
+  }
+
+  if count < steps.size {
+    forfeits_change_no_points(game, steps[..steps.size - 1], count)
+  }
+}
+
 proof fn undoes_itself(members: Roster, character: Character) {
   claim if members.has(character) { members.minus(character).plus(character) == members } by {
     cases character
