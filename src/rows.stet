@@ -196,7 +196,6 @@ inline fn wide_best(candidates: Roster, points: fn(Character) -> i32) -> Best {
       bits = u32.wrap(members >> (16 * quarter))
 
       for k in 0..16 {
-        invariant every j in 0..16 { is_packed(lanes[j], j, candidates, points) }
         invariant every c in 0..16 * group + k {
           not candidates.has(c) or lanes[c % 16] > i32.min_value()
         }

@@ -118,12 +118,6 @@ pub proof fn fillers_fit(game: Game, team: Team, picks: [Character], character: 
   }
 }
 
-proof fn has_both(a: Roles, b: Roles) {
-  claim every role in 0..8 {
-    has_role(a & b, role) == (has_role(a, role) and has_role(b, role))
-  } by bits
-}
-
 // A pick can take just those of its own roles that the team's other picks leave open.
 proof fn open_roles_fit(game: Game, team: Team, picks: [Character], index: Int) {
   require 0 <= index < picks.size
@@ -137,7 +131,6 @@ proof fn open_roles_fit(game: Game, team: Team, picks: [Character], index: Int) 
       == (0 <= role < 8 and has_role(own & bits.open_roles(), role))
   }
 
-  has_both(own, bits.open_roles())
   prove every filled in 0..256 {
     every role in 0..8 {
       if bits.can_fill(filled) and has_role(own, role) and not has_role(filled, role) {
@@ -158,9 +151,7 @@ proof fn open_roles_fit(game: Game, team: Team, picks: [Character], index: Int) 
   } by {
     rest = casting.roles[..index] + casting.roles[index + 1..]
     role = casting.roles[index]
-    prove is_casting(game.setup, team, others, Casting { roles: rest })
     each_casting_has_a_bit(game, team, others, Casting { roles: rest })
     prove 0 <= role < 8 and has_role(own, role) and not rest.has(role)
-    prove has_role(bits.open_roles(), role)
   }
 }
