@@ -62,7 +62,8 @@ pub PoolError is Shown {
       :pick_left_out(character) => "the team has picked {character}, which isn't in that pool"
       :pick_without_role(character) =>
         "the team has picked {character}, which would have no open role"
-      :forfeit_filled(character) => "the team could have picked {character} in a turn that it forfeited, and a move has followed"
+      :forfeit_filled(character) =>
+        "the team could have picked {character} in place of a forfeit that a move has followed"
     }
   }
 }
@@ -253,6 +254,7 @@ pub fn Draft.set_pool(edit self, team: Team, pool: List<Member>?) fails SetupErr
   claim never panics
   claim has_same_moves(@board.steps, old @board.steps)
     and @board.game.turns == old @board.game.turns
+  claim identical(@board.game.values, old @board.game.values)
   claim every side: Team { @lead(side) == (old self).lead(side) }
   claim if succeeds {
     @board.game.setup == setup_with_pool(old @board.game.setup, team, pool)
