@@ -29,6 +29,7 @@ fn main() {
 | `Draft.new(setup)` | Starts a draft. It takes up to 256 characters, roles from 0 to 7, and values up to 250,000 either way. |
 | `play(turn, character)` | Records either captain's move, or fails with the reason that it's illegal. |
 | `undo()` | Takes back the last move. |
+| `set_pool(team, pool)` | Gives a team a new pool at any point, or fails with the reason that it doesn't fit. |
 | `advise_until(is_time_up, choice_count: 5)` | Searches until it reaches the end of the draft, or your function returns true. |
 | `advise(max_drafts, choice_count: 5)` | Does the same on a budget of drafts, so that the answer can be repeated. Add `max_turns: n` to count no pick that's more than n turns away. |
 | `next_turn()`, `legal_choices()`, `picks(team)`, `lead(team)` | Read the draft as it stands. |
@@ -70,6 +71,42 @@ Setup {
 - **To give a player's fallbacks,** put them in the pool, with low comfort, like character 3 above. The team then takes one only if it's worth that cost, or in place of a forfeit.
 
 Of two bans that tie, one that the other team has some role for comes first.
+
+## Changing a pool in mid-draft
+The other team's pool is often a guess. To record a surprise pick, give that team a pool that has the character, in the roles that it might be played in, and then play the pick.
+
+```stet
+var red_pool: List<Member> = [
+  Member { character: 1, roles: [0] },
+  Member { character: 2, roles: [0] },
+  Member { character: 4, roles: [1] },
+]
+
+var draft = Draft.new(Setup {
+  turns: [:pick(:blue), :pick(:red), :pick(:red), :pick(:blue)],
+  roles: [[0], [0], [0], [1], [1], [1]],
+  red_pool,
+})
+
+draft.play(:pick(:blue), 0)
+
+// Red's captain picks 3, which `play` would refuse as :not_in_pool.
+red_pool.push(Member { character: 3, roles: [1] })
+draft.set_pool(:red, red_pool)
+draft.play(:pick(:red), 3)
+```
+
+The new pool replaces the old one whole, so keep your own list. `set_pool(:red, none)` puts red on the shared roles. The moves, the lead, the comfort and the other team's pool stay. A change uses no turn, and `undo` doesn't bring the old pool back.
+
+A pick that was forfeited since the last move is open again if the new pool has somebody for it, even if the draft had ended. So change the pool before you record any later move. If the new pool has nobody for the next pick, that's forfeited at once.
+
+A refused change leaves the draft as it was. A pool that the setup would refuse fails with the same `SetupError`, and one that doesn't fit the moves fails with a `PoolError`:
+
+| Reason | What it means | What to do |
+|-|-|-|
+| `:pick_left_out(c)` | The team has picked c, which isn't in the pool. | Keep c in it, even if its player has been substituted. |
+| `:pick_without_role(c)` | The team's picks up to c couldn't all have different roles. | Give one of them another role, or take the pick back. |
+| `:forfeit_filled(c)` | The team could have picked c in a turn that it forfeited, and a move has followed. | Take back the moves since that forfeit first. |
 
 ## Speed
     stet build bench/main.stet -o tmp/bench && tmp/bench 170 1000
@@ -113,14 +150,15 @@ Having few characters doesn't make a long draft quick. The table that merges dra
 | legality.stet, proofs/ | The rules as the claims state them, and the lemmas |
 
 ## What's proved
-These hold for every setup that `Draft.new` accepts, and after any series of calls. A move is *legal* if its character isn't used up, picked or banned and, for a pick, there's some way to give each of the team's characters a different one of its roles. Those are the roles in the team's pool, or the shared ones if it has no pool.
+These hold for every setup that `Draft.new` accepts, and after any series of calls. A move is *legal* if its character isn't used up, picked or banned and, for a pick, there's some way to give each of the team's characters a different one of its roles. Those are the roles in the team's latest pool, or the shared ones if it has no pool.
 
 **The draft**
 - No character is picked twice or picked after a ban, and each team can always be given different roles.
 - No pick is outside its team's pool, and no used-up character is picked or banned.
 - `play` accepts every legal move for the next turn, and no other. `legal_choices` has just those characters. A turn goes by only if it has no legal move.
 - `lineup` has the characters that `picks` does, in the same order. It lists a role for one just when some way of giving them different roles gives it that role.
-- A refused move changes nothing, and `undo` after `play` leaves the draft exactly as it was. `undo` always takes back the last move, along with any turns that went by after it.
+- A refused move changes nothing, and `undo` after `play` leaves the draft exactly as it was. `undo` always takes back the last move, along with any turns that went by after it, and never changes a pool.
+- `set_pool` never loses, adds or alters a move, and leaves the lead as it was. If it's refused, it changes nothing. Otherwise the team has just the new pool, and the rest of the setup stays. The rules above then hold by that pool for the whole draft, earlier turns included.
 
 **The advice**
 - There's at least one choice until the draft is over, whatever the limits.
@@ -132,12 +170,12 @@ These hold for every setup that `Draft.new` accepts, and after any series of cal
 For anything deeper than the next turn, those hold because the search's lines are **checked on every call**, and it's the check that's proved. Each line is played out on a real board. If one were illegal, short or wrongly scored, the advice would come from a shallower pass. `turns_searched` would be smaller, just as if time had run out, and nothing else would tell you. No test has seen that happen.
 
 **No panics, and no endless loops**
-- `Draft.new`, `play`, `undo`, `advise`, `advise_until` and the five calls that read a draft never panic, given a `choice_count` of at least 1.
+- `Draft.new`, `play`, `undo`, `set_pool`, `advise`, `advise_until` and the five calls that read a draft never panic, given a `choice_count` of at least 1.
 - They always end, though that isn't a limit on how long they take. For `advise_until` it's proved only through `advise`, which runs the same search without a clock.
 - This assumes that memory and the stack don't run out. The search nests a few calls for each turn, and the deepest draft, of 256 turns, is tested.
 - The prover also takes it on trust that Stet's own library works, and that reading a narrow row or listing a roster inside a claim returns.
 - It doesn't cover what your own `is_time_up` does. The claims on `advise_until` are proved for the functions that this project passes, such as the benchmark's clock.
-- `stet add` still counts 87 guards and 17 loops, since it doesn't run these proofs. They're the ones that the proofs rule out, and `stet prove deps` checks that in your project.
+- `stet add` still counts 88 guards and 17 loops, since it doesn't run these proofs. They're the ones that the proofs rule out, and `stet prove deps` checks that in your project.
 - Two loops end only because they give up the pass if a verdict contradicts itself.
 
 ## What's only tested
@@ -147,11 +185,12 @@ For anything deeper than the next turn, those hold because the search's lines ar
 - In the games that are compared with every draft or with textbook alpha-beta, each expected reply is a best one.
 - In games of 30 to 200 characters with many ties, the scores six turns ahead don't depend on how the game is written down: which team is blue, how the characters are numbered, which way round a pair is listed, or the scale of the values.
 - In games of up to 14 characters, each verdict of the search holds by its margin, with only the picks that it says it relies on. src/search.tests keeps the rare games in which a missing check shows.
-- With pools, comfort and used-up characters, games of up to 8 characters are compared with every draft, and games of up to 140 with textbook alpha-beta, ties included. The verdicts are checked too. Some of those games have a pool that bans can empty.
+- With pools, comfort and used-up characters, games of up to 8 characters are compared with every draft, and games of up to 140 with textbook alpha-beta, ties included. The verdicts are checked too. Some of those games have a pool that bans can empty. Games of up to 13 characters are also compared with textbook alpha-beta after changes of pool.
 - In the five tournament drafts of bench/series, the choices and scores are those that the first, untuned search gave.
 
 **The rest** is compared with a plain model on generated games, or has examples:
 - That `lead` is the sum of the setup's partnerships, matchups and comfort. The proofs only tie a score to the package's own tables.
 - That `forfeit_lead` is the difference between the two teams' forfeits.
+- That `set_pool` accepts every pool that it should.
 - Which setups are refused, the reason that's given for a refusal, and that the lists from `legal_choices`, `picks` and `lineup` are in order, with no repeats.
 - That a search stops at its budget, or when its time is up.
