@@ -163,20 +163,19 @@ These hold for every setup that `Draft.new` accepts, and after any series of cal
 **The advice**
 - There's at least one choice until the draft is over, whatever the limits.
 - Each choice is legal, and so is each of its replies in turn. So none of them is used up or already gone, no pick is outside its team's pool, and each leaves its team assignable.
-- A choice and its replies cover `turns_searched` turns, and its score is what `lead` would be after those turns. Its `forfeits` is how many players its team is short by then.
-- A score is `:exact` just when those turns end the draft. Any turns past the search's horizon are bans.
-- `max_turns` is never exceeded by a pick, apart from the next turn itself.
+- A choice and its replies cover `turns_searched` turns, and its score is what `lead` would be after those turns. Its `forfeits` is how many players its team is short by then. A later forfeit isn't counted, even if the choice makes it certain.
+- A score is `:exact` just when those turns end the draft. That the choice and its replies are the best play is only tested.
+- No pick that's more than `max_turns` turns away is counted, except that the next turn always is.
 
-For anything deeper than the next turn, those hold because the search's lines are **checked on every call**, and it's the check that's proved. Each line is played out on a real board. If one were illegal, short or wrongly scored, the advice would come from a shallower pass. `turns_searched` would be smaller, just as if time had run out, and nothing else would tell you. No test has seen that happen.
+Past the next turn, those rules are **checked on every call**, and it's the check that's proved. It plays out each choice and its replies on a copy of the draft. If they were illegal, too few or wrongly scored, the advice would come from a shallower search. `turns_searched` would be smaller, just as if time had run out, and nothing else would tell you. No test has seen that happen.
 
 **No panics, and no endless loops**
 - `Draft.new`, `play`, `undo`, `set_pool`, `advise`, `advise_until` and the five calls that read a draft never panic, given a `choice_count` of at least 1.
-- They always end, though that isn't a limit on how long they take. For `advise_until` it's proved only through `advise`, which runs the same search without a clock.
+- They always end, though that isn't a limit on how long they take. For `advise_until` that isn't proved, but it runs the same search as `advise`. If a bug made the search contradict itself, it could end early, as if time had run out.
 - This assumes that memory and the stack don't run out. The search nests a few calls for each turn, and the deepest draft, of 256 turns, is tested.
-- The prover also takes it on trust that Stet's own library works, and that reading a narrow row or listing a roster inside a claim returns.
-- It doesn't cover what your own `is_time_up` does. The claims on `advise_until` are proved for the functions that this project passes, such as the benchmark's clock.
-- `stet add` still counts 88 guards and 17 loops, since it doesn't run these proofs. They're the ones that the proofs rule out, and `stet prove deps` checks that in your project.
-- Two loops end only because they give up the pass if a verdict contradicts itself.
+- The proofs also assume that Stet's own library works, and that two small helpers which the claims use, `NarrowRow.at` and `Roster.list`, always return.
+- Nothing is proved about your own `is_time_up`. The rules for `advise_until` are proved only with the ones that this project passes, such as the benchmark's clock.
+- `stet add` warns of 88 guards that could panic and 17 loops that may not end, since it doesn't run these proofs. `stet prove deps` runs them in your project.
 
 ## What's only tested
 **That the advice is the best,** that the search gets as deep as its limits allow, and that the choices come in order, as many as were asked for, with none listed twice. So it's only tested that an `:exact` score is what the best play gives:
