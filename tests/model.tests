@@ -26,9 +26,18 @@ pub fn Model.legal_choices(self) -> List<Int> {
 }
 
 // How many roles a team has some character for, before any are picked or banned.
-pub fn Model.roles_covered(self, team: Team) -> Int {
+pub fn Model.roles_covered(self, team: Team) -> Int { Set.of(@usable_roles(team)).size }
+
+// The roles that the setup gives to anybody, and that this team has no usable character for.
+pub fn Model.empty_roles(self, team: Team) -> List<Int> {
+  members = (@setup.blue_pool else []) + (@setup.red_pool else [])
+  given = @setup.roles.flatten() + members.flat_map(member => member.roles)
+  [0, 1, 2, 3, 4, 5, 6, 7].filter(role => given.has(role) and not @usable_roles(team).has(role))
+}
+
+fn Model.usable_roles(self, team: Team) -> List<Int> {
   usable = List.filled_by(@setup.roles.size, c => c).filter(c => not @setup.used_up.has(c))
-  Set.of(usable.flat_map(character => @roles(team, character))).size
+  usable.flat_map(character => @roles(team, character))
 }
 
 pub fn Model.roles(self, team: Team, character: Int) -> List<Int> {
