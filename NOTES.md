@@ -41,6 +41,7 @@
 - A game has at most 256 characters and 8 roles, and no pair's value or comfort beyond 250,000 either way. Anything larger is refused, and never cut down.
 - A setup is refused if any of its lists names an unknown character or role. That includes the shared roles when both teams have pools.
 - A setup is refused if it has more turns than characters, or gives a team more picks than the roles that it has some character for. Used-up characters count for neither. For a team with two tanks, use two roles and give each tank both.
+- The refusal of a team with too few roles lists, in order, each role that the shared roles or either pool give to anybody, even a used-up character, and that this team has no usable character for. For a change of pool, that goes by the new pool and not the one that it would replace.
 - A pair that isn't listed is worth 0. One that's listed twice counts once, and is refused if the two disagree. A matchup that's listed the other way round has to have the opposite sign. A character's value with itself has to be 0.
 - Until the draft is over there is always advice, even with no time or budget, since the next turn itself is always scored.
 - If a bug made the search propose a line that can't be played as promised, the advice would come from a shallower search, as if time had run out.

@@ -67,6 +67,8 @@ Setup {
 | `blue_comfort`, `red_comfort` | What the team gains by picking a character, in whatever role, up to 250,000 either way. It's 0 if it isn't listed. |
 | `used_up` | Nobody may pick or ban these characters, even if a pool has them. |
 
+A team with more picks than roles that it can fill is refused with `:more_picks_than_roles(team, roles)`. That lists the roles that it has no usable character for, as when a series has used up a player's last one, and so does the message.
+
 - **To give a character's own strength,** add it to that character's comfort for both teams. List each team's total once, since two entries that disagree are refused.
 - **To give a player's fallbacks,** put them in the pool, with low comfort, like character 3 above. The team then takes one only if it's worth that cost, or in place of a forfeit.
 
@@ -191,5 +193,5 @@ Past the next turn, those rules are **checked on every call**, and it's the chec
 - That `lead` is the sum of the setup's partnerships, matchups and comfort. The proofs only tie a score to the package's own tables.
 - That `forfeit_lead` is the difference between the two teams' forfeits.
 - That `set_pool` accepts every pool that it should.
-- Which setups are refused, the reason that's given for a refusal, and that the lists from `legal_choices`, `picks` and `lineup` are in order, with no repeats.
+- Which setups are refused, the reason that's given for a refusal, the roles that it names, and that the lists from `legal_choices`, `picks` and `lineup` are in order, with no repeats.
 - That a search stops at its budget, or when its time is up.

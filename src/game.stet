@@ -55,7 +55,8 @@ pub type SetupError =
   | too_many_characters(Int)
   | unknown_role(Int)
   | more_turns_than_characters
-  | more_picks_than_roles(Team)
+  // The list has the roles that somebody is given, but that this team has no usable character for.
+  | more_picks_than_roles(Team, List<Int>)
   | unknown_character(Pair)
   | paired_with_itself(Pair)
   | value_too_large(Pair)
@@ -73,7 +74,8 @@ pub SetupError is Shown {
         "there are {count} characters, and at most {max_characters} fit"
       :unknown_role(role) => "role {role} isn't from 0 to {max_roles - 1}"
       :more_turns_than_characters => "there are more turns than characters"
-      :more_picks_than_roles(team) => "{team.name} has more picks than roles that it can fill"
+      :more_picks_than_roles(team, empty) =>
+        "{team.name} has more picks than roles that it can fill{empty_roles_clause(empty)}"
       :unknown_character(pair) => "{pair.label()} names a character that doesn't exist"
       :paired_with_itself(pair) => "{pair.label()} gives a character a value with itself"
       :value_too_large(pair) => "{pair.label()} has a value outside -{max_value} to {max_value}"
@@ -89,6 +91,12 @@ pub SetupError is Shown {
       :unknown_used_up(character) => "character {character} is used up, but doesn't exist"
     }
   }
+}
+
+fn empty_roles_clause(empty: [Int]) -> Text {
+  if empty.is_empty() { return "" }
+  noun = if empty.size == 1 { "role" } else { "roles" }
+  ", and no character for {noun} {empty.map(role => "{role}").join(", ")}"
 }
 
 fn Pair.label(self) -> Text { "the pair of {@first} and {@second}" }
@@ -190,8 +198,8 @@ pub fn Game.new(setup: Setup) -> Game fails SetupError {
     pool_for(:red, setup.red_pool, shared_roles, proof_only(setup)),
   ]
 
-  check_role_count(setup.turns, :blue, pools[0].roles_among(usable))
-  check_role_count(setup.turns, :red, pools[1].roles_among(usable))
+  check_role_count(setup.turns, :blue, pools, shared_roles, usable)
+  check_role_count(setup.turns, :red, pools, shared_roles, usable)
   table = table_for(setup)
 
   Game {
@@ -215,7 +223,7 @@ pub fn Game.with_pool(self, team: Team, listed: List<Member>?) -> Game fails Set
   var pools = @pools, has_pool = @has_pool
   pools[Int(team)] = pool_for(team, listed, @shared_roles, proof_only(setup))
   has_pool[Int(team)] = listed is not none
-  check_role_count(@turns, team, pools[Int(team)].roles_among(@usable))
+  check_role_count(@turns, team, pools, @shared_roles, @usable)
   Game { ..self, pools, has_pool, setup: proof_only(setup) }
 }
 
@@ -332,11 +340,21 @@ fn pool_for(
 
 // A team with more picks than roles would forfeit in every draft, so the turns or the roles must be
 // wrong.
-fn check_role_count(turns: [Turn], team: Team, covered: Roles) fails SetupError {
+fn check_role_count(
+  turns: [Turn],
+  team: Team,
+  pools: [Pool; 2],
+  shared_roles: [Roles],
+  usable: Roster,
+) fails SetupError {
   claim if succeeds { turns.count(turn => turn == :pick(team)) <= max_roles }
 
-  pick_count = turns.count(turn => turn == :pick(team))
-  if pick_count > covered.count_ones() { fail :more_picks_than_roles(team) }
+  covered = pools[Int(team)].roles_among(usable)
+  if turns.count(turn => turn == :pick(team)) <= covered.count_ones() { return }
+
+  var given = pools[0].roles_among(roster.anyone) | pools[1].roles_among(roster.anyone)
+  for own_roles in shared_roles { given |= own_roles }
+  fail :more_picks_than_roles(team, roles.list(given & ~covered))
 }
 
 fn table_for(setup: Setup) -> Table fails SetupError {

@@ -48,7 +48,7 @@ test "characters and roles have to fit their masks" {
 
 test "a team can't have more picks than there are roles" {
   setup = Setup { turns: [:pick(:blue), :pick(:red), :pick(:red)], roles: [[3], [3], [3]] }
-  expect Game.new(setup) fails :more_picks_than_roles(:red)
+  expect Game.new(setup) fails :more_picks_than_roles(:red, [])
 }
 
 test "there has to be a character for every turn" {
@@ -62,7 +62,7 @@ test "used-up characters count for neither turns nor roles" {
   setup = Setup { turns: [:pick(:blue), :pick(:blue), :ban(:red)], roles: [[0], [0], [0], [1]] }
   expect Game.new(Setup { ..setup, used_up: [2, 2] }) succeeds
   expect Game.new(Setup { ..setup, used_up: [2, 1] }) fails :more_turns_than_characters
-  expect Game.new(Setup { ..setup, used_up: [3] }) fails :more_picks_than_roles(:blue)
+  expect Game.new(Setup { ..setup, used_up: [3] }) fails :more_picks_than_roles(:blue, [1])
   unknown = each(-1, 4, 256)
   expect Game.new(Setup { ..setup, used_up: [unknown] }) fails :unknown_used_up(_)
 }
@@ -80,7 +80,7 @@ test "a pool may give a team more picks than there are shared roles" {
   pool: List<Member> = [Member { character: 0, roles: [6] }, Member { character: 1, roles: [7] }]
   setup = Setup { turns: [:pick(:red), :pick(:red)], roles: [[0], []] }
   expect Game.new(Setup { ..setup, red_pool: pool }) succeeds
-  expect Game.new(Setup { ..setup, blue_pool: pool }) fails :more_picks_than_roles(:red)
+  expect Game.new(Setup { ..setup, blue_pool: pool }) fails :more_picks_than_roles(:red, [6, 7])
 }
 
 test "a new pool replaces one team's whole, and none puts the team on the shared roles" {
@@ -109,7 +109,7 @@ test "a new pool is checked as the setup's is" {
 
   // Only the used-up character has role 1 in the last two.
   too_few: List<Member>? = each([], [pool[0], Member { character: 2, roles: [1] }], none)
-  expect game.with_pool(:red, too_few) fails :more_picks_than_roles(:red)
+  expect game.with_pool(:red, too_few) fails :more_picks_than_roles(:red, [.., 1])
   expect game.with_pool(:blue, too_few) succeeds
 }
 

@@ -19,8 +19,22 @@ fn refusal_of(setup: Setup) -> SetupError? {
 
 test "a refusal names the role whose last character is used up" {
   setup = Setup { ..two_each, red_pool: in_role(0, [1, 2]) + in_role(1, [4]), used_up: [4] }
+  expect Draft.new(setup) fails :more_picks_than_roles(:red, [1])
   expect refusal_of(setup)?.text()
     == "red has more picks than roles that it can fill, and no character for role 1"
+}
+
+test "a refused change of pool names its empty roles too" {
+  var draft = Draft.new(two_each)
+  expect draft.set_pool(:red, in_role(1, [3, 4])) fails :more_picks_than_roles(:red, [0])
+  expect refusal_of_pool(edit draft, :blue, [])?.text()
+    == "blue has more picks than roles that it can fill, and no character for roles 0, 1"
+}
+
+test "a refusal names no role if the team has somebody for each" {
+  setup = Setup { ..two_each, turns: List.filled(3, Turn.pick(:blue)) }
+  expect Draft.new(setup) fails :more_picks_than_roles(:blue, [])
+  expect refusal_of(setup)?.text() == "blue has more picks than roles that it can fill"
 }
 
 fn refusal_of_pool(edit draft: Draft, team: Team, pool: List<Member>?) -> SetupError? {
@@ -42,6 +56,7 @@ fn expect_right_refusal(given: SetupError?, setup: Setup, team: Team) {
   expect (given is none) == (setup.turns.size <= plain.roles_covered(team))
   reason = given else return
   empty = plain.empty_roles(team)
+  expect reason == :more_picks_than_roles(team, empty)
   expect reason.text().starts_with("{team.name} has more picks than roles that it can fill")
   expect reason.text().bytes.filter_map(byte => byte.to_digit(10)).map(role => Int(role)) == empty
 }

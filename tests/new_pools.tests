@@ -54,7 +54,7 @@ test "a pool that the setup would refuse is refused for the same reason" {
   var draft = guessed_draft()
   expect draft.set_pool(:red, guess + in_role(0, [6])) fails :unknown_in_pool(:red, 6)
   expect draft.set_pool(:red, guess + in_role(8, [3])) fails :unknown_role(8)
-  expect draft.set_pool(:red, in_role(0, [1, 2])) fails :more_picks_than_roles(:red)
+  expect draft.set_pool(:red, in_role(0, [1, 2])) fails :more_picks_than_roles(:red, [1])
   draft.play(:pick(:blue), 0)
   expect scores(draft) == scores_by_guess
 }
@@ -82,7 +82,7 @@ test "a pool that doesn't fit the team's picks is refused" {
   expect draft.set_pool(:red, in_role(0, [2]) + in_role(1, [4]) + roleless) fails :pick_left_out(1)
   expect draft.set_pool(:red, in_role(0, [1, 4]) + in_role(1, [5])) fails :pick_without_role(1)
   expect draft.set_pool(:red, in_role(0, [2]) + in_role(1, [5])) fails :pick_left_out(4)
-  expect draft.set_pool(:red, in_role(0, [2])) fails :more_picks_than_roles(:red)
+  expect draft.set_pool(:red, in_role(0, [2])) fails :more_picks_than_roles(:red, [1])
   expect draft.lineup(:red) == in_role(0, [1]) + in_role(1, [4])
 }
 

@@ -28,8 +28,8 @@ test "a team picks only from its pool, and by those roles alone" {
   expect draft.legal_choices() == [2]
   expect draft.play(:pick(:blue), 3) fails :no_open_role
   expect draft.play(:pick(:blue), 1) fails :not_in_pool
-  expect Draft.new(Setup { ..setup, used_up: [2] }) fails :more_picks_than_roles(:blue)
-  expect Draft.new(five_characters(2, [])) fails :more_picks_than_roles(:blue)
+  expect Draft.new(Setup { ..setup, used_up: [2] }) fails :more_picks_than_roles(:blue, [1, 2])
+  expect Draft.new(five_characters(2, [])) fails :more_picks_than_roles(:blue, [0, 1, 2])
 }
 
 test "a lineup has the roles that each pick can still take" {
