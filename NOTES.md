@@ -10,7 +10,7 @@
 4. A score is labeled exact only when the search reached the end of the draft.
 5. The search's shortcuts never change the answer: the choices and scores are those that trying every draft, to the same turn, would give. That's so with pools and comfort too.
 6. Playing a choice and its expected replies gives the score and the forfeits that were promised.
-7. Taking a move back, or having one refused, leaves the draft as it was.
+7. Taking a move back, or having one refused, leaves the draft as it was. That's so for a missed ban too.
 8. No call panics or hangs, whatever the setup, the moves and the limits, as long as it asks for at least one choice.
 9. No pick that's recorded, suggested or expected is outside its team's pool, and each team can always be given different roles by its own pool.
 10. A used-up character is never picked, banned or suggested.
@@ -34,7 +34,9 @@
 - An estimate doesn't allow for a forfeit that lies past the turns searched.
 - A forfeited pick goes by at once. It's never the next turn, it isn't listed among the replies, and `undo` takes it back along with the move before it.
 - A choice's `forfeits` and `forfeit_lead` include picks that were forfeited earlier in the draft.
-- A captain can't decline a ban. To record a missed one, the caller has to play a ban that didn't happen, or replay the draft without that turn.
+- The caller can record that the next turn's ban was missed. That uses the turn, removes nobody and isn't a forfeit. It's refused with the first reason that applies: the draft is over, out of turn, the turn is a pick.
+- A missed ban is a move. `undo` takes it back and says so, and a change of pool keeps it, along with any forfeit before it.
+- The adviser never suggests or expects a missed ban.
 - A pick that fits no free role is refused, even if a real captain made it. The caller can give the team a pool in which it fits, and then record it.
 - A refused move gets the first reason that applies: the draft is over, out of turn, no such character, used up, picked, banned, not in this team's pool, no open role.
 - A character that a team has no roles for can be banned, but that team can't pick it. If the team has no pool, the reason is "no open role".
