@@ -28,7 +28,8 @@ fn main() {
 |-|-|
 | `Draft.new(setup)` | Starts a draft. It takes up to 256 characters, roles from 0 to 7, and values up to 250,000 either way. |
 | `play(turn, character)` | Records either captain's move, or fails with the reason that it's illegal. |
-| `undo()` | Takes back the last move. |
+| `miss_ban(turn)` | Records that the next turn's ban was missed. That's a move, which removes nobody and isn't a forfeit. |
+| `undo()` | Takes back the last move, and returns `:character(c)` or `:missed_ban`. It returns none if there's no move to take back. |
 | `set_pool(team, pool)` | Gives a team a new pool at any point, or fails with the reason that it doesn't fit. |
 | `advise_until(is_time_up, choice_count: 5)` | Searches until it reaches the end of the draft, or your function returns true. |
 | `advise(max_drafts, choice_count: 5)` | Does the same on a budget of drafts, so that the answer can be repeated. Add `max_turns: n` to count no pick that's more than n turns away. |
@@ -157,14 +158,15 @@ These hold for every setup that `Draft.new` accepts, and after any series of cal
 **The draft**
 - No character is picked twice or picked after a ban, and each team can always be given different roles.
 - No pick is outside its team's pool, and no used-up character is picked or banned.
-- `play` accepts every legal move for the next turn, and no other. `legal_choices` has just those characters. A turn goes by only if it has no legal move.
+- `play` accepts every legal move for the next turn, and no other. `legal_choices` has just those characters. A turn goes by on its own only if it's a pick that has no legal move.
+- `miss_ban` is accepted just when it names the next turn, and that's a ban. It uses the turn and removes nobody, and the rules below count it as a move.
 - `lineup` has the characters that `picks` does, in the same order. It lists a role for one just when some way of giving them different roles gives it that role.
-- A refused move changes nothing, and `undo` after `play` leaves the draft exactly as it was. `undo` always takes back the last move, along with any turns that went by after it, and never changes a pool.
+- A refused move changes nothing, and `undo` after `play` or `miss_ban` leaves the draft exactly as it was. `undo` always takes back the last move, along with any turns that went by after it, and never changes a pool.
 - `set_pool` never loses, adds or alters a move, and leaves the lead as it was. If it's refused, it changes nothing. Otherwise the team has just the new pool, and the rest of the setup stays. The rules above then hold by that pool for the whole draft, earlier turns included.
 
 **The advice**
 - There's at least one choice until the draft is over, whatever the limits.
-- Each choice is legal, and so is each of its replies in turn. So none of them is used up or already gone, no pick is outside its team's pool, and each leaves its team assignable.
+- Each choice is legal, and so is each of its replies in turn. So none of them is used up or already gone, no pick is outside its team's pool, and each leaves its team assignable. None of the bans among them is missed.
 - A choice and its replies cover `turns_searched` turns, and its score is what `lead` would be after those turns. Its `forfeits` is how many players its team is short by then. A later forfeit isn't counted, even if the choice makes it certain.
 - A score is `:exact` just when those turns end the draft. That the choice and its replies are the best play is only tested.
 - No pick that's more than `max_turns` turns away is counted, except that the next turn always is.
@@ -172,7 +174,7 @@ These hold for every setup that `Draft.new` accepts, and after any series of cal
 Past the next turn, those rules are **checked on every call**, and it's the check that's proved. It plays out each choice and its replies on a copy of the draft. If they were illegal, too few or wrongly scored, the advice would come from a shallower search. `turns_searched` would be smaller, just as if time had run out, and nothing else would tell you. No test has seen that happen.
 
 **No panics, and no endless loops**
-- `Draft.new`, `play`, `undo`, `set_pool`, `advise`, `advise_until` and the five calls that read a draft never panic, given a `choice_count` of at least 1.
+- `Draft.new`, `play`, `miss_ban`, `undo`, `set_pool`, `advise`, `advise_until` and the five calls that read a draft never panic, given a `choice_count` of at least 1.
 - They always end, though that isn't a limit on how long they take. For `advise_until` that isn't proved, but it runs the same search as `advise`. If a bug made the search contradict itself, it could end early, as if time had run out.
 - This assumes that memory and the stack don't run out. The search nests a few calls for each turn, and the deepest draft, of 256 turns, is tested.
 - The proofs also assume that Stet's own library works, and that two small helpers which the claims use, `NarrowRow.at` and `Roster.list`, always return.
@@ -186,7 +188,7 @@ Past the next turn, those rules are **checked on every call**, and it's the chec
 - In the games that are compared with every draft or with textbook alpha-beta, each expected reply is a best one.
 - In games of 30 to 200 characters with many ties, the scores six turns ahead don't depend on how the game is written down: which team is blue, how the characters are numbered, which way round a pair is listed, or the scale of the values.
 - In games of up to 14 characters, each verdict of the search holds by its margin, with only the picks that it says it relies on. src/search.tests keeps the rare games in which a missing check shows.
-- With pools, comfort and used-up characters, games of up to 8 characters are compared with every draft, and games of up to 140 with textbook alpha-beta, ties included. The verdicts are checked too. Some of those games have a pool that bans can empty. Games of up to 13 characters are also compared with textbook alpha-beta after changes of pool.
+- With pools, comfort and used-up characters, games of up to 8 characters are compared with every draft, and games of up to 140 with textbook alpha-beta, ties included. The verdicts are checked too. Some of those games have a pool that bans can empty. Games of up to 13 characters are also compared with textbook alpha-beta after changes of pool, and after missed bans.
 - In the five tournament drafts of bench/series, the choices and scores are those that the first, untuned search gave.
 
 **The rest** is compared with a plain model on generated games, or has examples:

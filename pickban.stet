@@ -8,7 +8,7 @@ import ./src/advice
 import ./src/board { Board }
 import ./src/game { Game }
 import ./src/legality {
-  can_take, has_a_choice, has_assignable_teams, has_no_repeats, has_none_used_up, is_legal,
+  can_take, has_a_choice, has_assignable_teams, has_no_repeats, has_none_used_up, is_legal, is_move,
   is_played_fairly, keeps_to_pools, picks_in, setup_with_pool,
 }
 import ./src/ranking
@@ -36,6 +36,7 @@ pub type MoveError =
   | banned
   | not_in_pool
   | no_open_role
+  | not_a_ban
 
 pub MoveError is Shown {
   fn text(self) -> Text {
@@ -48,9 +49,13 @@ pub MoveError is Shown {
       :banned => "that character has been banned"
       :not_in_pool => "that character isn't in this team's pool"
       :no_open_role => "the team's characters couldn't all have different roles"
+      :not_a_ban => "that turn is a pick, and only a ban can be missed"
     }
   }
 }
+
+// A move that has been taken back: the character that was picked or banned, or a missed ban.
+pub type Undone = character(Int) | missed_ban
 
 // Why a pool doesn't fit the moves that have been made. Each case holds a character: the team's
 // pick, or one that it could have taken in place of a forfeit.
@@ -77,28 +82,33 @@ pub type Draft { board: Board }
   claim keeps_to_pools(@board.game, @board.steps)
   // Each team's characters can be given different roles, by its own pool.
   claim has_assignable_teams(@board.game, @board.steps)
-  // Until the draft is over there is a legal move, since a turn that has none goes by at once.
+  // Until the draft is over there is a legal move, since a pick that has none goes by at once.
   claim is_waiting(@board)
 
 spec fn is_waiting(now: Board) -> Bool {
   now.next_turn() is none or has_a_choice(now.game, now.steps)
 }
 
-// Whether the steps are the earlier ones, then this move, and then any turns that went by.
-spec fn is_one_move_on(steps: [Character?], earlier: [Character?], character: Int) -> Bool {
-  earlier.size < steps.size
-    and steps[..earlier.size] == earlier
-    and steps[earlier.size] == character
-    and every at in earlier.size + 1..steps.size { steps[at] is none }
+// Whether its steps are the earlier ones, then this move, and then any forfeited picks.
+spec fn is_one_move_on(now: Board, earlier: [Character?], move: Undone) -> Bool {
+  earlier.size < now.steps.size
+    and now.steps[..earlier.size] == earlier
+    and move_at(now, earlier.size) == move
+    and has_no_move_from(now, earlier.size + 1)
+}
+
+spec fn has_no_move_from(now: Board, from: Int) -> Bool {
+  every at in from..now.steps.size { not is_move(now.game, now.steps, at) }
 }
 
 // Whether each turn has the same move in both, or has no move in either.
-spec fn has_same_moves(steps: [Character?], others: [Character?]) -> Bool {
-  every at in 0..max(steps.size, others.size) { move_at(steps, at) == move_at(others, at) }
+spec fn has_same_moves(now: Board, other: Board) -> Bool {
+  every at in 0..max(now.steps.size, other.steps.size) { move_at(now, at) == move_at(other, at) }
 }
 
-spec fn move_at(steps: [Character?], at: Int) -> Character? {
-  if 0 <= at < steps.size { steps[at] } else { none }
+spec fn move_at(now: Board, at: Int) -> Undone? {
+  if not is_move(now.game, now.steps, at) { return none }
+  if now.steps[at] is some(character) { :character(character) } else { :missed_ban }
 }
 
 pub fn Draft.new(setup: Setup) -> Draft fails SetupError {
@@ -107,7 +117,7 @@ pub fn Draft.new(setup: Setup) -> Draft fails SetupError {
   claim if succeeds {
     result.board.game.turns == setup.turns
       and result.board.game.setup == setup
-      and result.board.steps.all(step => step is none)
+      and has_no_move_from(result.board, 0)
   }
 
   var start = Board.new(Game.new(setup))
@@ -196,7 +206,10 @@ pub fn Draft.play(edit self, turn: Turn, character: Int) fails MoveError {
     == (turn == (old self).next_turn()
       and 0 <= character < 256
       and is_legal(@board.game, old @board.steps, character))
-  claim if succeeds { is_one_move_on(@board.steps, old @board.steps, character) }
+  claim if succeeds {
+    is_one_move_on(@board, old @board.steps, :character(character))
+  }
+
   claim identical(@board.game, old @board.game)
 
   // Only an available character can be chosen, and then it's gone, and no other is.
@@ -212,8 +225,7 @@ pub fn Draft.play(edit self, turn: Turn, character: Int) fails MoveError {
 
   claim if fails { identical(self, old self) }
 
-  expected = @next_turn() else fail :draft_over
-  if turn != expected { fail :out_of_turn }
+  @check_turn(turn)
   chosen = Character.of(character) else fail :unknown_character
   if not @board.choices().has(chosen) { fail @why_refused(turn.team(), chosen) }
 
@@ -221,29 +233,45 @@ pub fn Draft.play(edit self, turn: Turn, character: Int) fails MoveError {
   skip_impossible_turns(edit @board)
 }
 
-// Takes back the last move and returns its character, or returns none if no move has been played.
-pub fn Draft.undo(edit self) -> Int? {
+// Records that a captain let its ban lapse, as in `draft.miss_ban(:ban(:red))`. That's a move,
+// which uses the turn and removes nobody. A refused one changes nothing.
+pub fn Draft.miss_ban(edit self, turn: Turn) fails MoveError {
   claim terminates
   claim never panics
-  claim (result is none) == (old @board.steps).all(step => step is none)
+  claim succeeds == (turn == (old self).next_turn() and turn is :ban(_))
+  claim if succeeds { is_one_move_on(@board, old @board.steps, :missed_ban) }
+  claim identical(@board.game, old @board.game) and @board.available == old @board.available
+  claim if fails { identical(self, old self) }
+
+  @check_turn(turn)
+  if turn is :pick(_) { fail :not_a_ban }
+
+  @board.skip()
+  skip_impossible_turns(edit @board)
+}
+
+// Takes back the last move and says what it was, or returns none if no move has been played.
+pub fn Draft.undo(edit self) -> Undone? {
+  claim terminates
+  claim never panics
+  claim (result is none) == has_no_move_from(old @board, 0)
   claim if result is none { identical(self, old self) }
-  claim if result is some(character) { is_one_move_on(old @board.steps, @board.steps, character) }
+  claim if result is some(move) { is_one_move_on(old @board, @board.steps, move) }
   claim identical(@board.game, old @board.game)
 
-  if @board.steps.all(step => step is none) { return none }
-  loop {
-    invariant @board.steps.is_prefix_of(old @board.steps)
-    invariant every at in @board.steps.size..(old @board.steps).size {
-      (old @board.steps)[at] is none
-    }
-
+  kept = @board.turns_to_last_move()
+  if kept == 0 { return none }
+  while @board.turns_taken() > kept {
+    invariant @board.steps.is_prefix_of(old @board.steps) and kept <= @board.steps.size
     decreases @board.steps.size
 
-    if @board.unmake() is some(character) {
-      proof board.fair_play_keeps_the_rules(@board.game, @board.steps)
-      return character
-    }
+    _ = @board.unmake()
   }
+
+  step = @board.unmake()
+  prove not @board.choices().is_empty()
+  proof board.fair_play_keeps_the_rules(@board.game, @board.steps)
+  if step is some(character) { :character(character) } else { :missed_ban }
 }
 
 // Gives a team a new pool in place of its old one, or the shared roles if it's none. The moves
@@ -252,8 +280,7 @@ pub fn Draft.undo(edit self) -> Int? {
 pub fn Draft.set_pool(edit self, team: Team, pool: List<Member>?) fails SetupError | PoolError {
   claim terminates
   claim never panics
-  claim has_same_moves(@board.steps, old @board.steps)
-    and @board.game.turns == old @board.game.turns
+  claim has_same_moves(@board, old @board) and @board.game.turns == old @board.game.turns
   claim identical(@board.game.values, old @board.game.values)
   claim every side: Team { @lead(side) == (old self).lead(side) }
   claim if succeeds {
@@ -304,6 +331,13 @@ pub fn Draft.advise_until(
   advice.advise(@board, ranking.Limits { choice_count }, is_time_up)
 }
 
+fn Draft.check_turn(self, turn: Turn) fails MoveError {
+  claim succeeds == (turn == @next_turn())
+
+  expected = @next_turn() else fail :draft_over
+  if turn != expected { fail :out_of_turn }
+}
+
 fn Draft.why_refused(self, team: Team, character: Character) -> MoveError {
   if not @board.game.everyone.has(character) { return :unknown_character }
   if not @board.game.usable.has(character) { return :used_up }
@@ -332,7 +366,10 @@ fn replay(take rules: Game, steps: [Character?], team: Team) -> Board fails Pool
       if not now.choices().has(character) { fail why_unfit(now.game, team, character) }
       now.make(character)
     } else {
-      if now.choices().first() is some(character) { fail :forfeit_filled(character) }
+      if now.game.turns[at] is :pick(_) and now.choices().first() is some(character) {
+        fail :forfeit_filled(character)
+      }
+
       now.skip()
     }
   }
@@ -348,7 +385,7 @@ fn skip_impossible_turns(edit now: Board) {
   claim is_waiting(now) and has_no_repeats(now.steps) and has_assignable_teams(now.game, now.steps)
   claim has_none_used_up(now.game, now.steps) and keeps_to_pools(now.game, now.steps)
   claim (old now.steps).is_prefix_of(now.steps)
-  claim every at in (old now.steps).size..now.steps.size { now.steps[at] is none }
+  claim has_no_move_from(now, (old now.steps).size)
   claim identical(now.game, old now.game) and now.available == old now.available
 
   while now.next_turn() is not none and now.choices().is_empty() {

@@ -5,7 +5,7 @@ import ./board { Board, blue_value_after, forfeit_cost, seen_by }
 import ./game { Game, Turn }
 import ./legality {
   has_a_choice, has_assignable_teams, has_no_repeats, has_none_used_up, is_legal, is_played_fairly,
-  keeps_to_pools, players_short,
+  keeps_to_pools, misses_no_ban, players_short,
 }
 import ./ranking { Limits, Pass }
 import ./roster { Character }
@@ -68,6 +68,7 @@ spec fn is_told_by(start: Board, choice: Choice, steps: [Character?]) -> Bool {
     and steps[at] == choice.character
     and moves_in(start.game, steps, at + 1) == choice.replies
     and is_played_fairly(start.game, steps)
+    and misses_no_ban(start.game, steps, at)
     and has_no_repeats(steps)
     and has_none_used_up(start.game, steps)
     and has_assignable_teams(start.game, steps)
@@ -77,6 +78,11 @@ spec fn is_told_by(start: Board, choice: Choice, steps: [Character?]) -> Bool {
       == seen_by(start.game.turns[at].team(), blue_value_after(start.game, steps))
     and choice.score.points()
       == board.points_in(seen_by(start.game.turns[at].team(), blue_value_after(start.game, steps)))
+}
+
+// Whether this is the same draft with more turns taken, none of which is a missed ban.
+spec fn is_played_on(start: Board, end: Board) -> Bool {
+  end.follows(start) and misses_no_ban(end.game, end.steps, start.steps.size)
 }
 
 // Whether a choice can be played as it says, until `end` turns have been taken.
@@ -174,12 +180,12 @@ fn checked_choices(start: Board, pass: Pass) -> List<Choice>? {
 // Returns none unless the line is legal, reaches the horizon and gains what it says.
 fn board_after(start: Board, line: Line, horizon: Size) -> Board? {
   proved require start.steps.size < horizon <= start.game.turns.size
-  claim if result is some(end) { end.follows(start) and end.steps.size == horizon }
+  claim if result is some(end) { is_played_on(start, end) and end.steps.size == horizon }
 
   if line.steps.size != horizon - start.turns_taken() { return none }
   var end = copy start
   for at, step in reverse line.steps {
-    invariant end.follows(start) and end.steps.size == horizon - at
+    invariant is_played_on(start, end) and end.steps.size == horizon - at
 
     match step {
       some(character) if end.choices().has(character) => end.make(character)
@@ -203,7 +209,7 @@ fn unanswered_choice(start: Board, character: Character) -> Choice {
 
 // Tells the moves that lead from one board to a later one.
 fn choice_of(start: Board, take horizon: Board) -> Choice {
-  proved require horizon.follows(start) and start.steps.size < horizon.steps.size
+  proved require is_played_on(start, horizon) and start.steps.size < horizon.steps.size
   proved require has_a_choice(start.game, start.steps)
   claim is_honest_choice(start, result, line_end(start.game, (old horizon).steps.size))
 
@@ -211,7 +217,7 @@ fn choice_of(start: Board, take horizon: Board) -> Choice {
   var end = horizon
   last = line_end(start.game, end.turns_taken())
   for at in end.turns_taken()..last {
-    invariant end.follows(start) and end.steps.size == at
+    invariant is_played_on(start, end) and end.steps.size == at
 
     if end.choices().first() is some(character) { end.make(character) } else { end.skip() }
   }

@@ -28,6 +28,7 @@ test "if the search proposes a bad line, the captain gets the pass before it" {
     ([0, 3, 1], 0),                 // It picks two for one role.
     ([0, 3, 9], 0),                 // There is no such character.
     ([0, 3, none], -forfeit_cost),  // It forfeits a pick that could be made.
+    ([0, none, 2], 5),              // It expects a ban to be missed.
     ([0, 3], 0),                    // It stops short of the horizon.
     ([0, 3, 2], 6),                 // It doesn't gain what it says.
   )

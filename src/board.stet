@@ -5,8 +5,8 @@ part proofs/board
 
 import ./game { Game, Team, Turn }
 import ./legality {
-  Casting, has_a_choice, has_assignable_teams, has_no_repeats, has_none_used_up, is_casting,
-  is_legal, is_played_fairly, keeps_to_pools, picks_in, players_short,
+  Casting, can_go_by, is_move, has_a_choice, has_assignable_teams, has_no_repeats, has_none_used_up,
+  is_casting, is_legal, is_played_fairly, keeps_to_pools, picks_in, players_short,
 }
 import ./roles { Assignments }
 import ./roster { Character, Roster }
@@ -18,7 +18,7 @@ pub const forfeit_cost = 1 << 32
 pub type Board {
   pub readonly game: Frozen<Game>,
 
-  // The character that was chosen in each turn so far, or none if the turn went by.
+  // The character that was chosen in each turn so far, or none if it was forfeited or missed.
   pub readonly steps: List<Character?> = [],
   pub readonly available: Roster,
   pub readonly picked: [Roster; 2] = [Roster {}; 2],
@@ -47,9 +47,18 @@ pub spec fn Board.follows(self, earlier: Board) -> Bool {
 
 pub fn Board.turns_taken(self) -> Size { @steps.size }
 
-// Is like `turns_taken`, but leaves out the turns that have gone by since the last move.
+// Is like `turns_taken`, but leaves out the picks that have been forfeited since the last move.
 pub fn Board.turns_to_last_move(self) -> Size {
-  (@steps.find_last_where(step => step is not none) else return 0) + 1
+  claim result <= @steps.size and (result == 0 or is_move(@game, @steps, result - 1))
+  claim every at in result..@steps.size { not is_move(@game, @steps, at) }
+
+  for at, step in reverse @steps {
+    invariant every later in at..@steps.size { not is_move(@game, @steps, later) }
+
+    if step is not none or @game.turns[at] is :ban(_) { return at + 1 }
+  }
+
+  0
 }
 
 pub fn Board.next_turn(self) -> Turn? { @game.turns.get(@steps.size) }
@@ -58,8 +67,10 @@ pub fn Board.next_turn(self) -> Turn? { @game.turns.get(@steps.size) }
 pub fn Board.choices(self) -> Roster {
   claim every c in 0..256 { result.has(c) == is_legal(@game, @steps, c) }
   claim result.is_empty() == not has_a_choice(@game, @steps)
+  claim if @next_turn() is some(:ban(_)) { not result.is_empty() }
 
   turn = @next_turn() else return Roster {}
+  proof each_turn_takes_one(@game, @steps)
   :pick(team) = turn else return @available
   prove every c in 0..256 {
     @game.pool(team).fillers[@assignments[Int(team)].open_roles()].has(c)
@@ -119,7 +130,7 @@ pub fn Board.make(edit self, character: Character) {
 
 // Lets the next turn go by without a character. If it's a pick, the team forfeits it.
 pub fn Board.skip(edit self) {
-  proved require @steps.size < @game.turns.size and not has_a_choice(@game, @steps)
+  proved require @steps.size < @game.turns.size and can_go_by(@game, @steps)
   claim @steps == old @steps + [none]
 
   if @game.turns[@steps.size] is :pick(team) { @blue_value -= team.signed(forfeit_cost) }

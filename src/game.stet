@@ -151,7 +151,7 @@ pub type Game {
   // What the caller gave, with each team's latest pool. The claims are stated in this.
   pub readonly setup: ProofOnly<Setup>,
 }
-  claim @turns.size <= @setup.roles.size <= max_characters
+  claim @turns.size <= @usable.size() and @setup.roles.size <= max_characters
   claim @values.suits(@setup.roles.size, picks_among(@turns))
   claim every c in 0..256 { @everyone.has(c) == (c < @setup.roles.size) }
   claim every c in 0..256 {
@@ -183,16 +183,14 @@ pub fn Game.new(setup: Setup) -> Game fails SetupError {
 
   count = setup.roles.size
   if count > max_characters { fail :too_many_characters(count) }
-  used_up = used_up_in(setup)
-  if setup.turns.size > count - used_up.count() { fail :more_turns_than_characters }
+  var everyone = Roster {}
+  for character in 0..count { everyone = everyone.plus(character) }
+  usable = everyone.difference(used_up_in(setup))
+  if setup.turns.size > usable.list().size { fail :more_turns_than_characters }
 
-  var everyone = Roster {}, shared_roles = List<Roles>()
-  for character, listed in setup.roles {
-    everyone = everyone.plus(character)
-    shared_roles.push(role_set(listed))
-  }
+  var shared_roles = List<Roles>()
+  for listed in setup.roles { shared_roles.push(role_set(listed)) }
 
-  usable = everyone.difference(used_up)
   pools = [
     pool_for(:blue, setup.blue_pool, shared_roles, proof_only(setup)),
     pool_for(:red, setup.red_pool, shared_roles, proof_only(setup)),

@@ -48,7 +48,8 @@ pub spec fn can_take(setup: Setup, team: Team, picks: [Character], index: Int, r
   }
 }
 
-// A draft is a list of steps, one for each turn. A step is none if the turn went by with no choice.
+// A draft is a list of steps, one for each turn. A step is none if the turn went by with no
+// character, as a forfeited pick or a missed ban.
 pub spec fn picks_in(game: Game, steps: [Character?], team: Team) -> [Character] {
   step = steps.last() else return []
   earlier = picks_in(game, steps[..steps.size - 1], team)
@@ -80,13 +81,28 @@ pub spec fn has_a_choice(game: Game, steps: [Character?]) -> Bool {
   any character in 0..256 { is_legal(game, steps, character) }
 }
 
-// Each step was legal when it was taken, and no turn went by that had a choice.
+// Every step is a move but a forfeited pick, which no captain makes.
+pub spec fn is_move(game: Game, steps: [Character?], at: Int) -> Bool {
+  0 <= at < steps.size and (steps[at] is not none or game.turns.get(at) is some(:ban(_)))
+}
+
+pub spec fn can_go_by(game: Game, steps: [Character?]) -> Bool {
+  game.turns.get(steps.size) is some(:ban(_)) or not has_a_choice(game, steps)
+}
+
+// Each step was legal when it was taken, and no pick went by that had a choice.
 pub spec fn is_played_fairly(game: Game, steps: [Character?]) -> Bool {
   step = steps.last() else return true
   earlier = steps[..steps.size - 1]
   is_played_fairly(game, earlier) and match step {
     some(character) => is_legal(game, earlier, character)
-    none => not has_a_choice(game, earlier)
+    none => can_go_by(game, earlier)
+  }
+}
+
+pub spec fn misses_no_ban(game: Game, steps: [Character?], from: Int) -> Bool {
+  every at, step in steps {
+    at < from or step is not none or game.turns.get(at) is some(:pick(_))
   }
 }
 

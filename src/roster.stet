@@ -108,14 +108,17 @@ inline fn lowest_bit(low: u64, high: u64) -> Int {
 
 pub fn Roster.list(self) -> List<Character> {
   claim every character in 0..256 { result.has(character) == @has(character) }
+  claim result.size == @size()
   claim terminates
   claim never panics
 
   var members = List<Character>(), left = self
   while left.first() is some(character) {
     invariant every other in 0..256 { (members.has(other) or left.has(other)) == @has(other) }
+    invariant members.size + left.size() == @size()
     decreases left.weight()
 
+    proof has_one_fewer(left, character)
     members.push(character)
     left = left.minus(character)
   }

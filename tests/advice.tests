@@ -239,6 +239,29 @@ test "after a change of pool, the advice is that of plain alpha-beta" (seed: Int
   }
 }
 
+test "after missed bans, the advice is that of plain alpha-beta" (seed: Int) {
+  var rng = random.new(seed)
+  setup = if rng.chance(0.5) {
+    games.crowded_setup(edit rng)
+  } else {
+    games.thin_pool_setup(edit rng).0
+  }
+
+  var draft = Draft.new(setup), plain = Model { setup }
+  while draft.next_turn() is some(turn) {
+    plain.skip_impossible_turns()
+    expect_textbook_advice(draft, plain, 3, max_turns: 5)
+    step = if turn is :ban(_) and rng.chance(0.5) {
+      none
+    } else {
+      rng.choice(plain.legal_choices())
+    }
+
+    if step is some(character) { draft.play(turn, character) } else { draft.miss_ban(turn) }
+    plain.steps.push(step)
+  }
+}
+
 // Narrow rows hold 192 characters. The last few are made the strongest, so that the lanes at the
 // end of a row decide the advice.
 test "the advice is that of plain alpha-beta on both sides of each row's end" {

@@ -1,4 +1,4 @@
-import pickban { Draft, Pair, Setup, Team, Turn }
+import pickban { Draft, Pair, Setup, Team, Turn, Undone }
 import random
 import ./games
 import ./model { Model }
@@ -66,6 +66,32 @@ test "a draft agrees with the model through changes of pool too" (seed: Int) {
   }
 }
 
+test "a draft agrees with the model through missed bans too" (seed: Int) {
+  var rng = random.new(seed)
+  characters = rng.below(14)
+  turn_count = rng.below(characters + 1)
+  shared_game = games.random_setup(edit rng, characters, turn_count)
+  real = games.for_real_teams(edit rng, shared_game)
+  for setup in [real, games.cramped_setup(edit rng), games.thin_pool_setup(edit rng).0] {
+    expect_to_agree(edit rng, setup, pool_changes: 2, misses_bans: true)
+  }
+}
+
+fn expect_same_miss(edit rng: random.Rng, edit draft: Draft, edit plain: Model) {
+  team = Team.all[rng.below(2)]
+  turn: Turn = if rng.chance(0.7) { :ban(team) } else { :pick(team) }
+  match plain.setup.turns.get(plain.steps.size) {
+    none => { expect draft.miss_ban(turn) fails :draft_over }
+    some(next) if next != turn => { expect draft.miss_ban(turn) fails :out_of_turn }
+    some(:pick(_)) => { expect draft.miss_ban(turn) fails :not_a_ban }
+    some(:ban(_)) => {
+      draft.miss_ban(turn)
+      plain.steps.push(none)
+      plain.skip_impossible_turns()
+    }
+  }
+}
+
 fn expect_same_change(edit rng: random.Rng, edit draft: Draft, edit plain: Model) {
   team = Team.all[rng.below(2)]
   pool = games.next_pool(edit rng, plain, team)
@@ -78,10 +104,16 @@ fn expect_same_change(edit rng: random.Rng, edit draft: Draft, edit plain: Model
 }
 
 // Before each move or undo, it tries up to `pool_changes` new pools.
-fn expect_to_agree(edit rng: random.Rng, setup: Setup, pool_changes: Size = 0) {
+fn expect_to_agree(
+  edit rng: random.Rng,
+  setup: Setup,
+  pool_changes: Size = 0,
+  misses_bans: Bool = false,
+) {
   var draft = Draft.new(setup), plain = Model { setup }
   for _ in 0..60 {
     plain.skip_impossible_turns()
+    if misses_bans { expect_same_miss(edit rng, edit draft, edit plain) }
     for _ in 0..pool_changes {
       if rng.chance(0.3) { expect_same_change(edit rng, edit draft, edit plain) }
     }
@@ -102,8 +134,8 @@ fn expect_to_agree(edit rng: random.Rng, setup: Setup, pool_changes: Size = 0) {
       } else {
         expect draft.play(turn, character) fails _
       }
-    } else if plain.steps.find_last_where(step => step is not none) is some(last) {
-      expect draft.undo() == plain.steps[last]
+    } else if plain.last_move() is some(last) {
+      expect draft.undo() == (plain.steps[last].map(c => Undone.character(c)) else :missed_ban)
       plain.steps.truncate(last)
     } else {
       expect draft.undo() is none

@@ -1,7 +1,7 @@
 // The rules of a draft, written slowly and plainly. This uses only the package's input types.
 import pickban { Member, Setup, Team, Turn }
 
-// Each step is the character that was chosen in that turn, or none if there was nothing to choose.
+// Each step is the character that was chosen in that turn, or none for a forfeit or a missed ban.
 pub data Model { setup: Setup, steps: List<Int?> = [] }
 
 pub fn Model.picks(self, team: Team) -> List<Int> {
@@ -67,6 +67,13 @@ pub fn Model.skip_impossible_turns(edit self) {
   while @steps.size < @setup.turns.size and @legal_choices().is_empty() { @steps.push(none) }
 }
 
+// Returns the turn of the last move, which may be a missed ban.
+pub fn Model.last_move(self) -> Int? {
+  List.filled_by(@steps.size, at => at).find_last_where(at => not @is_forfeit(at))
+}
+
+fn Model.is_forfeit(self, at: Int) -> Bool { @steps[at] is none and @setup.turns[at] is :pick(_) }
+
 // Returns the draft with a team's new pool, or none if the pool is refused.
 pub fn Model.with_pool(self, team: Team, pool: List<Member>?) -> Model? {
   var next = copy self
@@ -74,10 +81,10 @@ pub fn Model.with_pool(self, team: Team, pool: List<Member>?) -> Model? {
   if next.roles_covered(team) < @setup.turns.count(turn => turn == :pick(team)) { return none }
   if not next.can_assign(team, @picks(team), []) { return none }
 
-  while next.steps.size > 0 and next.steps[next.steps.size - 1] is none { _ = next.steps.pop() }
-  for at, step in next.steps {
+  next.steps.truncate((@last_move() else -1) + 1)
+  for at in 0..next.steps.size {
     before = Model { setup: next.setup, steps: copy next.steps[..at] }
-    if step is none and not before.legal_choices().is_empty() { return none }
+    if @is_forfeit(at) and not before.legal_choices().is_empty() { return none }
   }
 
   next.skip_impossible_turns()

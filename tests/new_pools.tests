@@ -36,8 +36,8 @@ test "a surprise pick is recorded once it's in the pool, and undo leaves it ther
   draft.play(:pick(:red), 3)
   expect draft.lead(:red) == 6
 
-  expect draft.undo() == 3
-  expect draft.undo() == 0
+  expect draft.undo() == :character(3)
+  expect draft.undo() == :character(0)
   expect draft.undo() is none
   draft.play(:pick(:blue), 0)
   expect draft.play(:pick(:red), 3) succeeds
@@ -125,7 +125,7 @@ test "a forfeit that a move has followed can't be filled until that move is take
   expect draft.set_pool(:red, in_role(0, [2, 3])) fails :forfeit_filled(3)
   expect draft.next_turn() is none
   expect draft.set_pool(:red, in_role(1, [2])) succeeds
-  expect draft.undo() == pick
+  expect draft.undo() == :character(pick)
   draft.set_pool(:red, in_role(0, [2, 3]))
   expect draft.next_turn() == :pick(:red)
 }

@@ -46,7 +46,7 @@ test "a lineup has the roles that each pick can still take" {
   expect draft.lineup(:blue) == [member(0, [0, 1]), member(1, [1, 2])]
   draft.play(:pick(:blue), 3)
   expect draft.lineup(:blue) == [member(0, [1]), member(1, [2]), member(3, [0])]
-  expect draft.undo() == 3
+  expect draft.undo() == :character(3)
   draft.play(:pick(:blue), 2)
   expect draft.lineup(:blue) == [member(0, [0]), member(1, [1]), member(2, [2])]
   expect draft.lineup(:red).is_empty()
@@ -122,7 +122,7 @@ test "comfort counts in every score and in the lead" {
   expect draft.lead(:blue) == 30
   draft.play(:pick(:red), 3)
   expect draft.lead(:blue) == 10
-  expect draft.undo() == 3 and draft.lead(:blue) == 30
+  expect draft.undo() == :character(3) and draft.lead(:blue) == 30
 }
 
 test "a used-up favorite is neither suggested nor feared" {

@@ -48,6 +48,20 @@ proof fn picks_are_steps(game: Game, steps: [Character?], team: Team) {
   if steps.size > 0 { picks_are_steps(game, steps[..steps.size - 1], team) }
 }
 
+// A game has a character for every turn, so this shows that there's always somebody to ban.
+proof fn each_turn_takes_one(game: Game, steps: [Character?]) {
+  require is_played_fairly(game, steps)
+  claim available_after(game, steps).size() >= game.usable.size() - steps.size
+
+  if steps.last() is some(step) {
+    earlier = steps[..steps.size - 1]
+    each_turn_takes_one(game, earlier)
+    if step is some(character) {
+      roster.has_one_fewer(available_after(game, earlier), character)
+    }
+  }
+}
+
 pub proof fn fair_play_keeps_the_rules(game: Game, steps: [Character?]) {
   require is_played_fairly(game, steps)
   claim has_no_repeats(steps) and has_none_used_up(game, steps)
