@@ -38,8 +38,10 @@ pub fn cramped_setup(edit rng: random.Rng) -> Setup {
 }
 
 pub fn setup_with_turns(edit rng: random.Rng, characters: Size, letters: Str) -> Setup {
-  Setup { ..tournament_setup(edit rng, characters, 0), turns: letters.bytes.map(turn_for) }
+  Setup { ..tournament_setup(edit rng, characters, 0), turns: turns_of(letters) }
 }
+
+pub fn turns_of(letters: Str) -> List<Turn> { letters.bytes.map(turn_for) }
 
 // A letter is a team's initial, and a capital one is a pick.
 fn turn_for(letter: u8) -> Turn {
@@ -100,7 +102,7 @@ pub fn top_heavy_setup(edit rng: random.Rng, characters: Size, turns: [Turn]) ->
 pub fn sparse_setup(edit rng: random.Rng, characters: Size) -> Setup {
   share = [0.02, 0.2][rng.below(2)]
   Setup {
-    turns: "brbrBRRBBrbRRBBR".bytes.map(turn_for),
+    turns: turns_of("brbrBRRBBrbRRBBR"),
     roles: List.filled_by(characters, c => if rng.chance(0.25) {
       [c % 5, rng.below(5)]
     } else {
