@@ -1,5 +1,6 @@
 // Drafts in which a team is sure to end short of players, or soon could be.
-import pickban { Draft, Member, Pair, Score, Setup, Team }
+import pickban { Draft, Member, Pair, Score, Setup, Team, Turn }
+import random
 import ./games
 
 // The pool has those below `end` of roles 0 to 3, but only 4 and 9 of role 4.
@@ -60,4 +61,41 @@ test "a draft is soon exact once bans have emptied one of red's roles" {
     (110, :exact(538)),
     (45, :exact(520)),
   ]
+}
+
+// Returns a game whose first bans take a team's only characters for up to two roles, those bans,
+// and the game's turns without the picks that will be forfeited.
+fn emptied_roles(edit rng: random.Rng) -> (Setup, List<Int>, List<Turn>) {
+  var setup = games.setup_with_turns(edit rng, 32, "BBBBRRRR")
+  setup.roles = List.filled_by(32, c => [c % 4])
+  rng.shuffle(edit setup.turns)
+  for _ in 0..rng.below(4) {
+    setup.turns.insert(rng.below(8), :ban(Team.all[rng.below(2)]))
+  }
+
+  var played = copy setup.turns
+  short = rng.below(2)
+  for side, team in Team.all {
+    lost = if side == short { 1 + rng.below(2) } else { rng.below(2) }
+    pool = List
+      .filled_by(32, character => Member { character, roles: [character % 4] })
+      .filter(member => member.character < 4 or member.character % 4 >= lost)
+    if team == :blue { setup.blue_pool = pool } else { setup.red_pool = pool }
+    for _ in 0..lost {
+      _ = played.remove(played.find_last_where(turn => turn == :pick(team)) else panic("no pick"))
+    }
+  }
+
+  bans = games.turns_of("br")
+  (Setup { ..setup, turns: bans + setup.turns }, [0, 1], bans + played)
+}
+
+test "certain forfeits take little more searching than if their turns were left out" (seed: Int) {
+  var rng = random.new(seed)
+  (setup, bans, played) = emptied_roles(edit rng)
+  plain = draft_after(Setup { ..setup, turns: played }, bans).advise(Int.max_value(), 1)
+    else panic("no advice")
+  advice =
+    draft_after(setup, bans).advise(3 * plain.drafts_examined + 2000, 1) else panic("no advice")
+  expect advice.choices[0].score == plain.choices[0].score
 }
