@@ -182,20 +182,24 @@ fn board_after(start: Board, line: Line, horizon: Size) -> Board? {
   proved require start.steps.size < horizon <= start.game.turns.size
   claim if result is some(end) { is_played_on(start, end) and end.steps.size == horizon }
 
-  if line.steps.size != horizon - start.turns_taken() { return none }
-  var end = copy start
-  for at, step in reverse line.steps {
-    invariant is_played_on(start, end) and end.steps.size == horizon - at
+  var end = copy start, moves = copy line.moves
+  for at in start.turns_taken()..horizon {
+    invariant is_played_on(start, end) and end.steps.size == at
 
-    match step {
-      some(character) if end.choices().has(character) => end.make(character)
-      none if end.choices().is_empty() => end.skip()
-      else => return none
+    first = end.choices().first() else {
+      end.skip()
+      continue
     }
+
+    // A line may stop short of bans that can't change its value.
+    character = moves.pop().map(move => Character(move))
+      else if start.game.turns[at] is :ban(_) { first } else { return none }
+    if not end.choices().has(character) { return none }
+    end.make(character)
   }
 
   team = start.game.turns[start.turns_taken()].team()
-  if end.value(team) - start.value(team) == line.gain { end } else { none }
+  if moves.is_empty() and end.value(team) - start.value(team) == line.gain { end } else { none }
 }
 
 fn unanswered_choice(start: Board, character: Character) -> Choice {

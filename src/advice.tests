@@ -10,8 +10,8 @@ fn opening() -> Board {
   }))
 }
 
-fn advice_after(steps: List<u8?>, gain: Int) -> Advice {
-  pass = Pass { horizon: 3, lines: [Line { gain, steps: steps.reversed() }] }
+fn advice_after(moves: List<u8>, gain: Int) -> Advice {
+  pass = Pass { horizon: 3, lines: [Line { gain, moves: moves.reversed() }] }
   advice_from(opening(), Passes { first: [1], deeper: [pass], examined: 0 })
 }
 
@@ -22,17 +22,18 @@ test "a line that plays out is reported, with the bans after it" {
 }
 
 test "if the search proposes a bad line, the captain gets the pass before it" {
-  (steps, gain): (List<u8?>, Int) = each(
-    ([0, 2, 2], 5),                 // It picks a banned character.
-    ([0, 3, 0], 0),                 // It picks a character twice.
-    ([0, 3, 1], 0),                 // It picks two for one role.
-    ([0, 3, 9], 0),                 // There is no such character.
-    ([0, 3, none], -forfeit_cost),  // It forfeits a pick that could be made.
-    ([0, none, 2], 5),              // It expects a ban to be missed.
-    ([0, 3], 0),                    // It stops short of the horizon.
-    ([0, 3, 2], 6),                 // It doesn't gain what it says.
+  (moves, gain): (List<u8>, Int) = each(
+    ([0, 2, 2], 5),           // It picks a banned character.
+    ([0, 3, 0], 0),           // It picks a character twice.
+    ([0, 3, 1], 0),           // It picks two for one role.
+    ([0, 3, 9], 0),           // There is no such character.
+    ([0, 3], -forfeit_cost),  // It forfeits a pick that could be made.
+    ([0, 2], 5),              // It expects a ban to be missed.
+    ([0, 3], 0),              // It stops short of the horizon.
+    ([0, 3, 2, 1], 5),        // It goes past the horizon.
+    ([0, 3, 2], 6),           // It doesn't gain what it says.
   )
-  advice = advice_after(steps, gain)
+  advice = advice_after(moves, gain)
   expect advice.turns_searched == 1
   expect advice.choices
     == [Choice { character: 1, score: :estimate(0), forfeits: 0, forfeit_lead: 0, replies: [] }]

@@ -103,6 +103,27 @@ pub fn Board.forfeits(self, team: Team) -> Int {
   count
 }
 
+pub fn Board.picks_left(self, team: Team) -> Int {
+  @game.turns[@steps.size..].count(turn => turn == :pick(team))
+}
+
+// Returns how many of its later picks a team would forfeit, even if it could have every character
+// that's available. A pick that fits never costs it another player, so the order doesn't matter.
+pub fn Board.later_forfeits(self, team: Team) -> Int {
+  claim 0 <= result <= @picks_left(team)
+
+  pool = @game.pool(team)
+  var short = @picks_left(team), assignments = @assignments[Int(team)]
+  for character in 0..roster.max_characters {
+    if short == 0 { break }
+    if @available.has(character) and pool.fillers[assignments.open_roles()].has(character) {
+      (short, assignments) = (short - 1, assignments.joined_by(pool.roles[character]))
+    }
+  }
+
+  short
+}
+
 // Splits a value into a lead in points, and how many more picks the other team has forfeited.
 pub fn split_value(value: Int) -> (Int, Int) {
   require value.abs() <= 1 << 62

@@ -12,8 +12,8 @@ pub data Line {
   // What the team that moves first gains, from there to the horizon.
   gain: LineGain,
 
-  // The last turn comes first, and a forfeited pick is none.
-  steps: List<u8?>,
+  // The last move comes first. A forfeited pick isn't a move.
+  moves: List<u8>,
 }
 
 // A gain is known to be from `low` to `high`.
@@ -193,7 +193,7 @@ pub simd fn Search.line_after(
   }
 
   if stage.is_pick { next.ban(now.banned) }
-  var line = Line { gain: 0, steps: [] }
+  var line = Line { gain: 0, moves: [] }
   if later.at < @stages.size {
     among = if stage.run > 1 { partners } else { roster.anyone }
     if @stages[later.at].team == stage.team {
@@ -217,11 +217,11 @@ pub simd fn Search.line_after(
   }
 
   line.gain += gain
-  line.steps.push(step.map(character => u8(character)))
+  if step is some(character) { line.moves.push(u8(character)) }
   line
 }
 
-// If no choice reaches a bound that's known, the line has no steps, and so won't play out.
+// If no choice reaches a bound that's known, the line has no moves, and so won't play out.
 simd fn Search.best_line(
   edit self,
   position: Position<R>,
@@ -243,7 +243,7 @@ simd fn Search.best_line(
     return @line_after(position, now, none, known, roster.anyone, is_time_up)
   }
 
-  var candidates = legal.intersection(among), best = Line { gain: 0, steps: [] }, need = known.low
+  var candidates = legal.intersection(among), best = Line { gain: 0, moves: [] }, need = known.low
   if known.low < -infinity / 2 and not candidates.is_empty() {
     first = @likely_choice(position, now, candidates)
     best = @line_after(position, now, first, known, candidates, is_time_up)

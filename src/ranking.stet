@@ -1,7 +1,7 @@
 // Ranks the choices for the next turn, looking one pick further ahead in each pass until the draft
 // ends or the search is stopped. Only a finished pass is kept.
-import ./board { Board }
-import ./game { Team, Turn }
+import ./board { Board, forfeit_cost }
+import ./game { Team, Turn, picks_among }
 import ./legality { has_a_choice, is_legal }
 import ./meter { Meter, Stopped }
 import ./position { Position, Rules }
@@ -54,7 +54,7 @@ fn rank_with<R: Row>(
 ) -> Passes {
   proved require has_a_choice(start.game, start.steps)
   proved require table.beside.size == start.game.setup.roles.size
-  proved require table.has_room_for(game.picks_among(start.game.turns))
+  proved require table.has_room_for(picks_among(start.game.turns))
   claim result.are_for(start)
   claim every pass in result.deeper { pass.horizon - start.steps.size <= limits.max_turns }
 
@@ -73,25 +73,73 @@ fn rank_with<R: Row>(
 
   var horizon = start.turns_taken() + 1, leaders = copy first, deeper = List<Pass>()
   var searcher = Search.new(rules, Meter.new(order.size, max_drafts))
+  var searched = List<Turn>(), lines = List<Line>()
   while next_horizon(start.game.turns, horizon) is some(next)
       and next - start.turns_taken() <= max_turns {
     invariant start.steps.size < horizon <= start.game.turns.size
     invariant order.size >= 1 and leaders.size >= 1 and identical(searcher.rules, rules)
     invariant are_below(order, table.beside.size) and are_below(leaders, table.beside.size)
-
+    invariant searched.is_empty() or lines.size >= 1
     decreases start.game.turns.size - horizon
 
-    order =
-      playable_first(leaders + order.filter(character => not leaders.has(character)), playable)
-    searcher.set_horizon(next)
-    now = Spot { at: start.turns_taken() }
-    ranking = rank(edit searcher, root, now, order, choice_count, is_time_up) catch _ { break }
-    leaders = characters_of(ranking, order)
+    turns = turns_to_search(start, next)
+    if turns != searched {
+      order =
+        playable_first(leaders + order.filter(character => not leaders.has(character)), playable)
+      searcher.set_horizon(turns)
+      now = Spot { at: start.turns_taken() }
+      ranking = rank(edit searcher, root, now, order, choice_count, is_time_up) catch _ { break }
+      leaders = characters_of(ranking, order)
+      (searched, lines) = (turns, ranking.map(ranked => ranked.line))
+    }
+
     horizon = next
-    deeper.push(Pass { horizon, lines: ranking.map(ranked => ranked.line) })
+    left_out =
+      pick_lead(start.game.turns[..horizon], turn.team()) - pick_lead(searched, turn.team())
+    deeper.push(Pass {
+      horizon,
+      lines: lines.map(line => Line { ..line, gain: line.gain - left_out * forfeit_cost }),
+    })
   }
 
   Passes { first, deeper, examined: searcher.counter.examined }
+}
+
+// Returns the turns up to a horizon, without the picks that are sure to be forfeited, which would
+// only keep the search's shortcuts from applying. The turns have to end with a pick, so the bans
+// that this leaves at the end go too. If there's nothing else to search, the last forfeit stays.
+fn turns_to_search(start: Board, horizon: Size) -> List<Turn> {
+  proved require start.steps.size < horizon <= start.game.turns.size
+  proved require start.game.turns[horizon - 1] is :pick(_)
+  claim start.steps.size < result.size <= horizon and result[result.size - 1] is :pick(_)
+  claim picks_among(result[start.steps.size..]) <= picks_among(start.game.turns[start.steps.size..])
+
+  (all, from) = (start.game.turns, start.turns_taken())
+  var ahead = List<Turn>()
+  for at in from..horizon - 1 {
+    invariant ahead.size <= at - from and picks_among(ahead) <= picks_among(all[from..at])
+
+    if not is_certain_forfeit(start, at) { ahead.push(all[at]) }
+  }
+
+  if is_certain_forfeit(start, horizon - 1)
+      and ahead.find_last_where(turn => turn is :pick(_)) is some(last) {
+    return all[..from] + ahead[..last + 1]
+  }
+
+  all[..from] + ahead + [all[horizon - 1]]
+}
+
+// The picks that a team forfeits are its last ones.
+fn is_certain_forfeit(start: Board, at: Size) -> Bool {
+  proved require at < start.game.turns.size
+
+  :pick(team) = start.game.turns[at] else return false
+  start.game.turns[at..].count(turn => turn == :pick(team)) <= start.later_forfeits(team)
+}
+
+fn pick_lead(turns: [Turn], team: Team) -> Int {
+  turns.count(turn => turn == :pick(team)) - turns.count(turn => turn == :pick(team.other()))
 }
 
 fn likeliest_first<R: Row>(choices: Roster, gains: R, table: Values<R>) -> List<Character> {

@@ -6,7 +6,7 @@ import cpu/simd512
 import ./board { forfeit_cost }
 import ./book { Book, Finding, Shield }
 import ./closing
-import ./game { Team, picks_among }
+import ./game { Team, Turn, picks_among }
 import ./memo { Memo, Question }
 import ./meter { Meter, Stopped }
 import ./plans { Attack, Beaten }
@@ -62,16 +62,14 @@ pub fn Search.new(take rules: Rules<R>, counter: Meter) -> Search<R> {
   Search { rules, counter }
 }
 
-// A draft is scored as it stands once this many turns have been taken.
-pub fn Search.set_horizon(edit self, horizon: Size) {
-  proved require 1 <= horizon <= @rules.game.turns.size
-    and @rules.game.turns[horizon - 1] is :pick(_)
-  claim @stages.size == horizon
-  claim every at in 0..horizon {
-    picks_from(@stages, at) <= picks_among(@rules.game.turns[at..])
-  }
+// A draft is scored as it stands once these turns have been taken.
+pub fn Search.set_horizon(edit self, turns: [Turn]) {
+  proved require 1 <= turns.size <= roster.max_characters and turns[turns.size - 1] is :pick(_)
+  claim @stages.size == turns.size
+  claim every at in 0..turns.size { picks_from(@stages, at) == picks_among(turns[at..]) }
 
-  @stages = schedule.stages(@rules.game.turns[..horizon])
+  horizon = turns.size
+  @stages = schedule.stages(turns)
   @known.clear()
   @books.grow_to(@stages[horizon - 1].round + 1, Book.new())
   for edit round_book in @books { round_book.clear() }

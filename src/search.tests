@@ -99,7 +99,7 @@ fn expect_true_verdicts(edit rng: random.Rng, setup: Setup, turns_left: Int) {
 fn expect_true_from<R: Row>(edit rng: random.Rng, start: Board, table: Values<R>, horizon: Size) {
   rules = Rules.new(start.game, table)
   var searcher = Search.new(rules, Meter.new(0, Int.max_value()))
-  searcher.set_horizon(horizon)
+  searcher.set_horizon(start.game.turns[..horizon])
 
   at = start.turns_taken()
   root = Position.of(start, rules)
