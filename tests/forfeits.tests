@@ -1,5 +1,5 @@
 // Drafts in which a team is sure to end short of players, or soon could be.
-import pickban { Draft, Member, Pair, Score, Setup, Team, Turn }
+import pickban { Advice, Comfort, Draft, Member, Pair, Score, Setup, Team, Turn }
 import random
 import ./games
 
@@ -24,6 +24,60 @@ fn draft_after(setup: Setup, moves: [Int]) -> Draft {
   }
 
   draft
+}
+
+// Each choice's character, forfeits and forfeit lead.
+fn forfeits_in(advice: Advice?) -> List<(Int, Int, Int)> {
+  choices = (advice else panic("no advice")).choices
+  choices.map(choice => (choice.character, choice.forfeits, choice.forfeit_lead))
+}
+
+// Blue has only 4 and 9 for role 4, and they're red's favorites.
+fn two_for_a_role(later_moves: [Int]) -> Draft {
+  red_comfort = [4, 9].map(character => Comfort { character, value: 100 })
+  draft_after(Setup { ..thin_tournament(:blue, 170), red_comfort }, [0, 1, 2, 3] + later_moves)
+}
+
+test "a ban that would cost the team its own player comes last" {
+  advice = two_for_a_role([]).advise(Int.max_value(), 166, max_turns: 3)
+  ranked = forfeits_in(advice)
+  expect ranked.size == 166 and ranked[164..].sorted() == [(4, 1, -1), (9, 1, -1)]
+  expect ranked[..164].all(choice => choice is (_, 0, 0))
+  expect advice is some(given) and given.choices.all(choice => choice.score == :estimate(0))
+}
+
+test "a deep search doesn't advise that ban either" {
+  set_time_limit(120s)
+  ranked = forfeits_in(two_for_a_role([]).advise(10_000_000))
+  expect ranked.size == 5 and ranked.all(choice => choice.0 != 4 and choice.0 != 9)
+}
+
+test "a ban that empties a role counts at once, and in all later advice" {
+  set_time_limit(120s)
+  expect forfeits_in(two_for_a_role([4]).advise(0))[0] == (9, 0, 1)
+  ranked = forfeits_in(two_for_a_role([4, 9]).advise(each(0, 10_000_000)))
+  expect ranked.size == 5 and ranked.all(choice => choice is (_, 1, -1))
+}
+
+test "a team is short if it can't fill its roles together, even with somebody for each" {
+  setup = Setup { turns: games.turns_of("rBBB"), roles: [[0], [1, 2], [2], [0]] }
+  expect forfeits_in(Draft.new(setup).advise(0)) == [(1, 0, 1), (2, 0, 1), (0, 0, 0), (3, 0, 0)]
+  expect forfeits_in(draft_after(setup, [2]).advise(1000, max_turns: each(1, 2, 3))).sorted()
+    == [(0, 1, -1), (1, 1, -1), (3, 1, -1)]
+}
+
+test "a forfeit that isn't yet certain isn't counted" {
+  draft = Draft.new(Setup {
+    turns: games.turns_of("BRRB"),
+    roles: [[0], [0], [0], [1]],
+    blue_comfort: [Comfort { character: 0, value: 50 }],
+  })
+
+  glance = draft.advise(0, 2)
+  expect forfeits_in(glance) == [(3, 0, 1), (0, 0, 0)]
+  expect glance?.choices.map(choice => choice.score) == [Score.estimate(0), :estimate(50)]
+  full = draft.advise(1000, 2)
+  expect forfeits_in(full)[1] == (0, 1, -1) and full?.choices[1].score == :exact(50)
 }
 
 fn choices_after_emptied_role(team: Team, moves: [Int], max_drafts: Int) -> List<(Int, Score)> {
