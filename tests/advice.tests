@@ -220,6 +220,17 @@ test "the advice is that of plain alpha-beta when bans can empty a pool" (seed: 
   expect_textbook_advice(draft, plain, 1 + rng.below(5))
 }
 
+test "an estimate is that of plain alpha-beta when roles can run out" (seed: Int) {
+  var rng = random.new(seed)
+  setup = games.few_each_setup(edit rng)
+  turns_left = setup.turns.size - rng.below(4)
+  (draft, plain) = random_position(edit rng, setup, turns_left)
+  choice_count = 1 + rng.below(5)
+  for max_turns in [1, 3 + rng.below(4)] {
+    expect_textbook_advice(draft, plain, choice_count, max_turns)
+  }
+}
+
 test "after a change of pool, the advice is that of plain alpha-beta" (seed: Int) {
   var rng = random.new(seed)
   (setup, turns_left) = games.thin_pool_setup(edit rng)

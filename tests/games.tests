@@ -200,6 +200,37 @@ pub fn thin_pool_setup(edit rng: random.Rng) -> (Setup, Int) {
   (setup, turns_left)
 }
 
+// Each player has only a few characters, some of which the other team plays too. A team with no
+// pool has a few more. The turns go on for longer than a search of this game will look.
+pub fn few_each_setup(edit rng: random.Rng) -> Setup {
+  role_count = 3 + rng.below(2)
+  var setup = tournament_setup(edit rng, 14 + rng.below(5), 0)
+  characters = List.filled_by(setup.roles.size, c => c)
+  setup.roles = characters.map(c => if rng.chance(0.2) { [c % role_count, rng.below(role_count)] } else { [c % role_count] })
+  for team in Team.all {
+    setup.turns.grow_by(role_count - Int(rng.chance(0.2)), :pick(team))
+    if rng.chance(0.2) { continue }
+
+    var pool = List<Member>()
+    for role in 0..role_count {
+      fitting = if rng.chance(0.2) { copy characters } else { characters.filter(c => setup.roles[c].has(role)) }
+      for character in rng.sample(fitting, min(1 + rng.below(4), fitting.size)) {
+        pool.push(Member { character, roles: [role] })
+      }
+    }
+
+    if team == :blue { setup.blue_pool = pool } else { setup.red_pool = pool }
+  }
+
+  rng.shuffle(edit setup.turns)
+  for _ in 0..2 {
+    at = rng.below(5)
+    for _ in 0..rng.below(4) { setup.turns.insert(at, :ban(Team.all[rng.below(2)])) }
+  }
+
+  setup
+}
+
 // A pool for a team to change to in mid-draft. It may be none, a fresh one, or its old one with
 // some characters dropped or added. That keeps those that are gone, so that it often fits the
 // moves, and often leaves nobody for the next pick.

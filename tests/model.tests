@@ -112,8 +112,30 @@ pub fn Model.lead(self, team: Team) -> Int {
   lead
 }
 
+// How many players a team would end the whole draft short, even if it could have every character
+// that's still available.
 pub fn Model.forfeits(self, team: Team) -> Int {
-  @setup.turns[..@steps.size].count(turn => turn == :pick(team)) - @picks(team).size
+  picks = @picks(team)
+  most = picks.size + @setup.turns[@steps.size..].count(turn => turn == :pick(team))
+  unused = List.filled_by(@setup.roles.size, c => c).filter(c => not @is_gone(c))
+
+  // These are all the sets of roles, as bits, that its picks and some of the others could fill.
+  var fillable = Set.of([0]), players = picks.size
+  for index, character in picks + unused {
+    if players == most { break }
+    var next = if index < picks.size { Set<Int>() } else { copy fillable }
+    for role in @roles(team, character) {
+      for filled in fillable {
+        if (filled >> role) & 1 == 1 { continue }
+        next.add(filled | (1 << role))
+        players = max(players, filled.count_ones() + 1)
+      }
+    }
+
+    fillable = next
+  }
+
+  @setup.turns.count(turn => turn == :pick(team)) - players
 }
 
 // A team wants to forfeit fewer picks than its rival, and then to lead in points.

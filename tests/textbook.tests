@@ -14,6 +14,7 @@ type Plain {
   comfort: List<List<Int>>,
   partnership: List<List<Int>>,
   matchup: List<List<Int>>,
+  team_sizes: List<Int>,
   is_used: List<Bool>,
   picks: [List<Int>; 2] = [[], []],
 }
@@ -23,7 +24,7 @@ pub fn ranking(start: Model, turns_searched: Int, count: Size) -> List<(Int, Int
   var plain = Plain.new(start)
   at = start.steps.size
   turn = start.setup.turns[at]
-  (forfeit_lead, lead) = start.standing(plain.mover(at))
+  lead = start.lead(plain.mover(at))
   picker = if turn is :pick(_) { Int(plain.mover(at)) } else { 1 - Int(plain.mover(at)) }
   var order = start.legal_choices().sorted_by(c => -plain.gain(picker, c) - plain.promise(c))
   var leaders = List<(Int, Int)>()
@@ -41,20 +42,19 @@ pub fn ranking(start: Model, turns_searched: Int, count: Size) -> List<(Int, Int
 
   leaders.map(((character, value)) => {
     (forfeits, points) = split(value)
-    (character, forfeit_lead + forfeits, lead + points)
+    (character, forfeits, lead + points)
   })
 }
 
 // Returns a team's standing once `horizon` turns have been taken, if both teams play their best.
 pub fn best_standing(start: Model, team: Team, horizon: Int) -> (Int, Int) {
-  (forfeit_lead, lead) = start.standing(team)
   at = start.steps.size
-  if at == horizon { return (forfeit_lead, lead) }
+  if at == horizon { return start.standing(team) }
 
   var plain = Plain.new(start)
   value = plain.value(at, horizon, -infinity, infinity)
   (forfeits, points) = split(if plain.mover(at) == team { value } else { -value })
-  (forfeit_lead + forfeits, lead + points)
+  (forfeits, start.lead(team) + points)
 }
 
 fn split(value: Int) -> (Int, Int) {
@@ -79,7 +79,8 @@ fn Plain.new(start: Model) -> Plain {
   picks = [start.picks(:blue), start.picks(:red)]
   roles = Team.all.map(team => List.filled_by(count, character => start.roles(team, character)))
   comfort = Team.all.map(team => List.filled_by(count, character => start.comfort(team, character)))
-  Plain { setup: start.setup, roles, comfort, partnership, matchup, is_used, picks }
+  team_sizes = Team.all.map(team => start.setup.turns.count(turn => turn == :pick(team)))
+  Plain { setup: start.setup, roles, comfort, partnership, matchup, team_sizes, is_used, picks }
 }
 
 fn Plain.leaders(edit self, order: [Int], at: Int, horizon: Int, count: Size) -> List<(Int, Int)> {
@@ -94,7 +95,8 @@ fn Plain.leaders(edit self, order: [Int], at: Int, horizon: Int, count: Size) ->
   leaders
 }
 
-// Returns what the team that has this turn gains from here to the horizon.
+// Returns the points that the team that has this turn gains from here to the horizon, and its lead
+// in forfeits there.
 fn Plain.value(edit self, at: Int, horizon: Int, alpha: Int, beta: Int) -> Int {
   var best: Int? = none
   for character in 0..@is_used.size {
@@ -104,7 +106,7 @@ fn Plain.value(edit self, at: Int, horizon: Int, alpha: Int, beta: Int) -> Int {
     best = value
   }
 
-  best else @value_from_next_turn(-forfeit_cost, at, horizon, alpha, beta)
+  best else @value_from_next_turn(0, at, horizon, alpha, beta)
 }
 
 fn Plain.value_after(
@@ -133,12 +135,42 @@ fn Plain.value_from_next_turn(
   alpha: Int,
   beta: Int,
 ) -> Int {
-  if at + 1 == horizon { return gain }
+  if at + 1 == horizon {
+    team = Int(@mover(at))
+    return gain + (@forfeits(1 - team) - @forfeits(team)) * forfeit_cost
+  }
+
   if @mover(at + 1) == @mover(at) {
     return gain + @value(at + 1, horizon, alpha - gain, beta - gain)
   }
 
   gain - @value(at + 1, horizon, gain - beta, gain - alpha)
+}
+
+// How many players a team would end short if it could have everyone who's left. This is the
+// textbook matching, which moves those who have a role to another whenever that makes room.
+fn Plain.forfeits(self, team: Int) -> Int {
+  var short = @team_sizes[team], holders = [-1; 8]
+  for character, is_used in @is_used {
+    if short == 0 { break }
+    if is_used and not @picks[team].has(character) { continue }
+    var tried = [false; 8]
+    if @give_role(team, character, edit holders, edit tried) { short -= 1 }
+  }
+
+  short
+}
+
+fn Plain.give_role(self, team: Int, character: Int, edit holders: [Int; 8], edit tried: [Bool; 8]) -> Bool {
+  for role in @roles[team][character] {
+    if replace(edit tried[role], true) { continue }
+    if holders[role] == -1 or @give_role(team, holders[role], edit holders, edit tried) {
+      holders[role] = character
+      return true
+    }
+  }
+
+  false
 }
 
 fn Plain.mover(self, at: Int) -> Team {
