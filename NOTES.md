@@ -1,7 +1,7 @@
 # Notes
 
 ## Open questions
-- Should a team's new pool have to fit the picks that it has already made? A new pool may be smaller or give other roles, and the moves stay. But if it leaves out one of those picks, or can't give them different roles, keeping them would break rule 9. So such a pool is refused. The caller can list the pick in it, in the role that it's played in, or take the pick back first.
+There are none.
 
 ## Rules that must always hold
 1. No character is picked twice, or picked after a ban.
@@ -9,7 +9,7 @@
 3. A flexible character stays flexible: no pick is ruled out while some assignment of roles allows it.
 4. A score is labeled exact only when the search reached the end of the draft.
 5. The search's shortcuts never change the answer: the choices and scores are those that trying every draft, to the same turn, would give. That's so with pools and comfort too.
-6. Playing a choice and its expected replies gives the score and the forfeits that were promised.
+6. Playing a choice and its expected replies gives the score that was promised. The choice reports just the forfeits that those moves make certain.
 7. Taking a move back, or having one refused, leaves the draft as it was. That's so for a missed ban too.
 8. No call panics or hangs, whatever the setup, the moves and the limits, as long as it asks for at least one choice.
 9. No pick that's recorded, suggested or expected is outside its team's pool, and each team can always be given different roles by its own pool.
@@ -25,15 +25,15 @@
 - A change of pool isn't a move. It uses no turn, and `undo` doesn't bring the old pool back.
 - After a change of pool, the picks that were forfeited since the last move are decided again, in order. The first that has somebody is the next turn, even if the draft had ended. A pick that now has nobody is forfeited at once.
 - Once a move has followed a forfeit, a pool that would have had somebody for that pick is refused. That goes by who was available then, even if they've since been picked or banned.
+- A new pool has to fit the picks that its team has already made, even if their player has been substituted.
 - A refused pool gets the setup's reason, if the setup would refuse it. Otherwise the reason is about the earliest turn that it doesn't fit: a pick that's outside it, a pick with no open role, or a forfeit that it has somebody for.
 - A team gains its comfort for a character by picking it, in whatever role. Comfort that isn't listed is 0. One that's listed twice counts once, and is refused if the two disagree. Comfort for a character outside the pool is allowed.
 - A character may be listed as used up more than once, and may be in a pool too.
 - A lineup lists a role for a character just when some way of giving the team's picks different roles gives it that one.
 - A team that has no character that it may pick forfeits that pick, and the draft goes on. The adviser counts being a player behind the other team as worse than any loss of points.
-- The adviser leaves both teams short when that scores better, as by banning the last two healers. The choice's `forfeits` says so.
-- An estimate doesn't allow for a forfeit that lies past the turns searched.
+- When both teams are equally short, points decide. So the adviser leaves both short when that scores better, as by banning the last two healers. The choice's `forfeits` says so.
+- Where a search stops, a team's forfeits are how many players it would end the whole draft short, even if it could have every character that's still available, by its own pool. Each counts once, whether or not its turn has gone by. Points count only to the turn searched.
 - A forfeited pick goes by at once. It's never the next turn, it isn't listed among the replies, and `undo` takes it back along with the move before it.
-- A choice's `forfeits` and `forfeit_lead` include picks that were forfeited earlier in the draft.
 - The caller can record that the next turn's ban was missed. That uses the turn, removes nobody and isn't a forfeit. It's refused with the first reason that applies: the draft is over, out of turn, the turn is a pick.
 - A missed ban is a move. `undo` takes it back and says so, and a change of pool keeps it, along with any forfeit before it.
 - The adviser never suggests or expects a missed ban.

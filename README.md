@@ -40,7 +40,9 @@ fn main() {
 
 A score is the advised team's partnerships and comfort, less the other team's, plus its matchups. It's `:exact` if the search reached the end of the draft. Otherwise it's an `:estimate`, which counts only the picks up to `advice.turns_searched` turns ahead. An estimate favors whoever picked last, so use it to compare choices and not to say who's winning.
 
-A team that has no character left for its open roles forfeits the pick. Each choice's `forfeits` says how many players the advised team would be short, and its `forfeit_lead` says how many more the other team would be. Choices are ranked by `forfeit_lead`, and then by score. So the best one may leave both teams equally short. An estimate sees no forfeit past `turns_searched`, so early in a draft it may pass over the last character for a role.
+A team that has no character left for its open roles forfeits the pick. Each choice's `forfeits` says how many players the advised team would be short, and its `forfeit_lead` says how many more the other team would be. Choices are ranked by `forfeit_lead`, and then by score. So the best one may leave both teams equally short.
+
+A forfeit counts as soon as it's certain, even if its turn is past `turns_searched`. It's certain if, after the choice and its replies, the team would end short even with every character that's still available, by its own pool. **An estimate doesn't count a forfeit that isn't yet certain in that sense,** even one that the other team could force later. So a shallow search may still pass over the last character for a role, or leave both teams counting on the same one.
 
 demo/main.stet plays a whole draft with named characters, and then another with pools, comfort and a used-up character:
 

@@ -2,10 +2,10 @@
 // out on a real board, which decides what's legal, what the score is and whether the draft has
 // ended.
 import ./board { Board, blue_value_after, forfeit_cost, seen_by }
-import ./game { Game, Turn }
+import ./game { Game, Team, Turn }
 import ./legality {
   has_a_choice, has_assignable_teams, has_no_repeats, has_none_used_up, is_legal, is_played_fairly,
-  keeps_to_pools, misses_no_ban, players_short,
+  keeps_to_pools, later_forfeits, misses_no_ban, players_short,
 }
 import ./ranking { Limits, Pass }
 import ./roster { Character }
@@ -21,8 +21,9 @@ pub data Choice {
   character: Int,
   score: Score,
 
-  // How many players the advised team is short after the replies. It forfeits a pick whenever no
-  // character is left that fits its open roles.
+  // How many players the advised team would end the draft short, even if it could have everyone
+  // who's available after the replies. It forfeits a pick whenever no character is left that fits
+  // its open roles.
   forfeits: Int,
 
   // How many more picks the other team forfeits than this one. Choices are ranked by this first,
@@ -73,11 +74,16 @@ spec fn is_told_by(start: Board, choice: Choice, steps: [Character?]) -> Bool {
     and has_none_used_up(start.game, steps)
     and has_assignable_teams(start.game, steps)
     and keeps_to_pools(start.game, steps)
-    and choice.forfeits == players_short(start.game, steps, start.game.turns[at].team())
-    and choice.score.points() + choice.forfeit_lead * forfeit_cost
-      == seen_by(start.game.turns[at].team(), blue_value_after(start.game, steps))
-    and choice.score.points()
-      == board.points_in(seen_by(start.game.turns[at].team(), blue_value_after(start.game, steps)))
+    and is_valued_at(choice, start.game, steps, start.game.turns[at].team())
+}
+
+// Whether the choice has the points of these steps, and the forfeits that they make certain.
+spec fn is_valued_at(choice: Choice, rules: Game, steps: [Character?], team: Team) -> Bool {
+  value = seen_by(team, blue_value_after(rules, steps))
+  later_lead = later_forfeits(rules, steps, team.other()) - later_forfeits(rules, steps, team)
+  choice.forfeits == players_short(rules, steps, team) + later_forfeits(rules, steps, team)
+    and choice.score.points() + (choice.forfeit_lead - later_lead) * forfeit_cost == value
+    and choice.score.points() == board.points_in(value)
 }
 
 // Whether this is the same draft with more turns taken, none of which is a missed ban.
@@ -199,7 +205,8 @@ fn board_after(start: Board, line: Line, horizon: Size) -> Board? {
   }
 
   team = start.game.turns[start.turns_taken()].team()
-  if moves.is_empty() and end.value(team) - start.value(team) == line.gain { end } else { none }
+  gain = end.value(team) - start.value(team) + end.later_forfeit_lead(team) * forfeit_cost
+  if moves.is_empty() and gain == line.gain { end } else { none }
 }
 
 fn unanswered_choice(start: Board, character: Character) -> Choice {
@@ -231,9 +238,10 @@ fn choice_of(start: Board, take horizon: Board) -> Choice {
   proof board.fair_play_starts_fairly(end.game, end.steps, at + 1)
   character = end.steps[at] else never
   team = start.game.turns[at].team()
-  (points, forfeit_lead) = board.split_value(end.value(team))
+  (points, lead_so_far) = board.split_value(end.value(team))
   score: Score = if end.next_turn() is none { :exact(points) } else { :estimate(points) }
-  forfeits = end.forfeits(team)
+  forfeits = end.forfeits(team) + end.later_forfeits(team)
+  forfeit_lead = lead_so_far + end.later_forfeit_lead(team)
   choice = Choice { character, score, forfeits, forfeit_lead, replies: moves_after(end, at + 1) }
   prove is_told_by(start, choice, end.steps)
   choice

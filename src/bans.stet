@@ -44,10 +44,12 @@ inline fn Search.decide_round(
 
   stage = @stages[at]
   picker = @stages[stage.next_pick].team
-  (wins, relies_on) = @separate_closing_wins(position, stage, target, is_time_up)
+  outlook = @outlook(position, @stages[stage.next_pick], target)
+  (wins, relies_on) = @separate_closing_wins(position, stage, outlook, is_time_up)
   if wins > stage.bans[Int(picker.other())]
-      and @rules.game.can_ban_outside(relies_on, stage.next_pick - 1) {
-    return Verdict { winner: picker, relies_on }
+      and @rules.game.can_ban_outside(relies_on, stage.next_pick - 1)
+      and @keep_players(outlook, picker, relies_on) is some(all) {
+    return Verdict { winner: picker, relies_on: all }
   }
 
   question = @question(position, at, target)
@@ -69,13 +71,15 @@ inline fn Search.separate_closing_wins(
   edit self,
   position: Position<R>,
   stage: Stage,
-  target: Target,
+  outlook: Outlook,
   is_time_up: fn() -> Bool,
 ) -> (Int, Roster) fails Stopped {
-  proved require @can_ask_of_pick(position, stage.next_pick, target)
+  proved require position.has_room(@rules, outlook.stage.picks[0] + outlook.stage.picks[1])
 
-  opening = @stages[stage.next_pick]
+  (opening, target) = (outlook.stage, outlook.target)
   var wins = 0, used = Roster {}
+  if outlook.spare(opening.team) < 0 { return (wins, used) }
+
   while closing.applies(opening, target) and wins <= stage.bans[Int(opening.team.other())] {
     decreases stage.bans[Int(opening.team.other())] - wins
 

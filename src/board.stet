@@ -5,8 +5,9 @@ part proofs/board
 
 import ./game { Game, Team, Turn }
 import ./legality {
-  Casting, can_go_by, is_move, has_a_choice, has_assignable_teams, has_no_repeats, has_none_used_up,
-  is_casting, is_legal, is_played_fairly, keeps_to_pools, picks_in, players_short,
+  Casting, can_go_by, filled_team, largest_team, is_move, has_a_choice, has_assignable_teams,
+  has_no_repeats, has_none_used_up, is_casting, is_legal, is_played_fairly, keeps_to_pools,
+  picks_in, players_short,
 }
 import ./roles { Assignments }
 import ./roster { Character, Roster }
@@ -110,18 +111,32 @@ pub fn Board.picks_left(self, team: Team) -> Int {
 // Returns how many of its later picks a team would forfeit, even if it could have every character
 // that's available. A pick that fits never costs it another player, so the order doesn't matter.
 pub fn Board.later_forfeits(self, team: Team) -> Int {
-  claim 0 <= result <= @picks_left(team)
+  claim 0 <= result <= roster.max_characters
+    and result == legality.later_forfeits(@game, @steps, team)
 
   pool = @game.pool(team)
   var short = @picks_left(team), assignments = @assignments[Int(team)]
   for character in 0..roster.max_characters {
-    if short == 0 { break }
-    if @available.has(character) and pool.fillers[assignments.open_roles()].has(character) {
+    spec so_far = filled_team(@game, @steps, team, character)
+
+    invariant assignments == pool.assignments_of(so_far)
+    invariant 0 <= short <= roster.max_characters
+      and short == largest_team(@game, @steps, team) - so_far.size
+
+    proof game.fillers_fit(@game, team, so_far, character)
+    if short > 0
+        and @available.has(character)
+        and pool.fillers[assignments.open_roles()].has(character) {
       (short, assignments) = (short - 1, assignments.joined_by(pool.roles[character]))
     }
   }
 
   short
+}
+
+// Returns how many more of its later picks the other team is sure to forfeit than this one.
+pub fn Board.later_forfeit_lead(self, team: Team) -> Int {
+  @later_forfeits(team.other()) - @later_forfeits(team)
 }
 
 // Splits a value into a lead in points, and how many more picks the other team has forfeited.

@@ -32,7 +32,7 @@ type Reply<R: Row> { gains: R, floor: Floor, members: Roster }
 // Whether `decide` can be used. If the target is so far off that it takes a forfeit to reach or to
 // miss it, the general search has to weigh that.
 pub inline fn applies(stage: Stage, target: Target) -> Bool {
-  stage.run <= 2
+  1 <= stage.run <= 2
     and stage.reply_run <= 2
     and stage.run + stage.reply_run == stage.picks[0] + stage.picks[1]
     and target.abs() < forfeit_cost / 2
@@ -49,7 +49,7 @@ pub inline fn decide<R: Row>(
   edit counter: Meter,
   is_time_up: fn() -> Bool,
 ) -> Verdict? fails Stopped {
-  proved require applies(stage, target) and stage.run >= 1 and rules.can_choose(candidates)
+  proved require applies(stage, target) and rules.can_choose(candidates)
   proved require position.has_room(rules, stage.picks[0] + stage.picks[1])
   claim if succeeds and result is some(found) { found.chooses_from(stage.team, candidates) }
 

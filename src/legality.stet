@@ -66,12 +66,38 @@ pub spec fn players_short(game: Game, steps: [Character?], team: Team) -> Int {
     - picks_in(game, steps, team).size
 }
 
+// How many of its later picks a team would forfeit, even if it could have everyone who's available.
+pub spec fn later_forfeits(game: Game, steps: [Character?], team: Team) -> Int {
+  largest_team(game, steps, team) - filled_team(game, steps, team, 256).size
+}
+
+// Its picks, and then each available character below `end` that fits, while it has turns for them.
+pub spec fn filled_team(game: Game, steps: [Character?], team: Team, end: Int) -> [Character] {
+  if not (1 <= end <= 256) { return picks_in(game, steps, team) }
+  so_far = filled_team(game, steps, team, end - 1)
+  character = Character(end - 1)
+  fits = so_far.size < largest_team(game, steps, team)
+    and is_available(game, steps, character)
+    and is_assignable(game.setup, team, so_far + [character])
+  if fits { so_far + [character] } else { so_far }
+}
+
+// How many characters a team would have if it forfeited no more picks.
+pub spec fn largest_team(game: Game, steps: [Character?], team: Team) -> Int {
+  picks_in(game, steps, team).size
+    + game.turns[min(steps.size, game.turns.size)..].count(turn => turn == :pick(team))
+}
+
+spec fn is_available(game: Game, steps: [Character?], character: Character) -> Bool {
+  character < game.setup.roles.size
+    and not game.setup.used_up.has(character)
+    and not steps.has(character)
+}
+
 // Whether the character may be chosen in the turn after these steps.
 pub spec fn is_legal(game: Game, steps: [Character?], character: Character) -> Bool {
   steps.size < game.turns.size
-    and character < game.setup.roles.size
-    and not game.setup.used_up.has(character)
-    and not steps.has(character)
+    and is_available(game, steps, character)
     and if game.turns[steps.size] is :pick(team) {
       is_assignable(game.setup, team, picks_in(game, steps, team) + [character])
     }

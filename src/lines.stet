@@ -5,11 +5,12 @@ part of search
 // This is beyond the value of any draft.
 pub const infinity = 1 << 48
 
-// No turn gains or loses more than a forfeit.
-pub type LineGain = Int where -256 * forfeit_cost <= it <= 256 * forfeit_cost
+// No turn gains or loses more than a forfeit, whether it's before the horizon or after it.
+pub type LineGain = Int where -512 * forfeit_cost <= it <= 512 * forfeit_cost
 
 pub data Line {
-  // What the team that moves first gains, from there to the horizon.
+  // What the team that moves first gains, from there to the horizon, and by the forfeits that are
+  // then certain.
   gain: LineGain,
 
   // The last move comes first. A forfeited pick isn't a move.
@@ -26,6 +27,10 @@ pub spec fn Bounds.are_near(self, at: Int, slack: Int) -> Bool {
 
 // A turn, with the bans that have been made since the position's last pick.
 pub data Spot { at: Size, banned: Roster = Roster {} }
+
+spec fn Search.max_gain_from(self, now: Spot) -> Int {
+  (@stages.size - now.at + roster.max_characters) * forfeit_cost
+}
 
 pub spec fn Search.can_take_turn(self, position: Position<R>, now: Spot) -> Bool {
   @can_reach(position, now.at) and now.at < @stages.size
@@ -153,8 +158,7 @@ simd fn Search.try_candidates(
   }
 
   if (stage.run == 1 or partners.is_empty())
-      and closing.applies(stage, target)
-      and closing.decide(@rules, position, stage, target, candidates, edit @counter, is_time_up)
+      and @decide_closing(position, @outlook(position, stage, target), candidates, is_time_up)
         is some(found) {
     return found
   }
@@ -176,7 +180,7 @@ pub simd fn Search.line_after(
 ) -> Line fails Stopped {
   proved require @can_take_turn(position, now) and known.are_near(now.at, 1 << 41)
   proved require if step is some(character) { character < @rules.values.beside.size }
-  claim if succeeds { result.gain.abs() <= (@stages.size - now.at) * forfeit_cost }
+  claim if succeeds { result.gain.abs() <= @max_gain_from(now) }
   decreases (@stages.size - now.at, 0)
 
   simd512.enable()
@@ -214,6 +218,8 @@ pub simd fn Search.line_after(
       )
       line.gain = -line.gain
     }
+  } else {
+    line.gain = stage.team.signed(@at_horizon(next).0)
   }
 
   line.gain += gain
@@ -231,7 +237,7 @@ simd fn Search.best_line(
   is_time_up: fn() -> Bool,
 ) -> Line fails Stopped {
   proved require @can_take_turn(position, now) and known.are_near(now.at, 0)
-  claim if succeeds { result.gain.abs() <= (@stages.size - now.at) * forfeit_cost }
+  claim if succeeds { result.gain.abs() <= @max_gain_from(now) }
   decreases (@stages.size - now.at, 1)
 
   simd512.enable()
@@ -252,7 +258,7 @@ simd fn Search.best_line(
 
   while need <= known.high {
     invariant candidates.lies_in(legal) and need.abs() <= infinity + (now.at << 42)
-    invariant best.gain.abs() <= (@stages.size - now.at) * forfeit_cost
+    invariant best.gain.abs() <= @max_gain_from(now)
     decreases candidates.weight()
 
     spec before = candidates

@@ -2,7 +2,7 @@
 // has the shared roles. It also has those that are used up or gone.
 must only panic explicitly
 
-import ./roles { Assignments, Roles }
+import ./roles { Assignments, Roles, max_roles }
 import ./roster { Character, Roster, max_characters }
 
 pub type Pool {
@@ -35,9 +35,9 @@ pub fn Pool.new(role_sets: [Roles; max_characters]) -> Pool {
 pub inline fn Pool.members(self) -> Roster { @fillers[0xff] }
 
 // Returns the roles that at least one of these characters can fill.
-pub fn Pool.roles_among(self, characters: Roster) -> Roles {
+pub inline fn Pool.roles_among(self, characters: Roster) -> Roles {
   var covered: Roles = 0
-  for character in characters.list() { covered |= @roles[character] }
+  for role in 0..max_roles { covered |= u8(@fillers[1 << role].meets(characters)) << role }
   covered
 }
 

@@ -151,3 +151,11 @@ pub inline fn Side.fillers_after(self, rules: Rules<R>, pick: Character) -> Rost
 
   @pool(rules).fillers[@assignments.joined_by(@pool(rules).roles[pick]).open_roles()]
 }
+
+// The team can't pick more than this many of these characters, since each needs a role.
+pub inline fn Side.most_picks_from(self, rules: Rules<R>, characters: Roster) -> Int {
+  claim 0 <= result <= roles.max_roles
+
+  legal = @legal_picks(rules).intersection(characters)
+  min((@pool(rules).roles_among(legal) & @open_roles).count_ones(), legal.count())
+}

@@ -1,12 +1,13 @@
 // Ranks the choices for the next turn, looking one pick further ahead in each pass until the draft
 // ends or the search is stopped. Only a finished pass is kept.
-import ./board { Board, forfeit_cost }
+import ./board { Board }
 import ./game { Team, Turn, picks_among }
 import ./legality { has_a_choice, is_legal }
 import ./meter { Meter, Stopped }
 import ./position { Position, Rules }
 import ./roster { Character, Roster }
 import ./rows { Row }
+import ./supply
 import ./values { Values }
 import ./search { Bounds, Line, Search, Spot }
 
@@ -69,7 +70,11 @@ fn rank_with<R: Row>(
   var order = playable_first(likeliest_first(start.choices(), gains, table), playable)
 
   // The first pass is never stopped, so that there is always some advice.
-  first = first_pass(order, gains, turn, choice_count)
+  irreplaceable = [
+    supply.irreplaceable(rules, root.side(:blue), start.picks_left(:blue)),
+    supply.irreplaceable(rules, root.side(:red), start.picks_left(:red)),
+  ]
+  first = first_pass(order, gains, irreplaceable, turn, choice_count)
 
   var horizon = start.turns_taken() + 1, leaders = copy first, deeper = List<Pass>()
   var searcher = Search.new(rules, Meter.new(order.size, max_drafts))
@@ -86,7 +91,7 @@ fn rank_with<R: Row>(
     if turns != searched {
       order =
         playable_first(leaders + order.filter(character => not leaders.has(character)), playable)
-      searcher.set_horizon(turns)
+      searcher.set_horizon(root, start.turns_taken(), turns)
       now = Spot { at: start.turns_taken() }
       ranking = rank(edit searcher, root, now, order, choice_count, is_time_up) catch _ { break }
       leaders = characters_of(ranking, order)
@@ -94,20 +99,16 @@ fn rank_with<R: Row>(
     }
 
     horizon = next
-    left_out =
-      pick_lead(start.game.turns[..horizon], turn.team()) - pick_lead(searched, turn.team())
-    deeper.push(Pass {
-      horizon,
-      lines: lines.map(line => Line { ..line, gain: line.gain - left_out * forfeit_cost }),
-    })
+    deeper.push(Pass { horizon, lines })
   }
 
   Passes { first, deeper, examined: searcher.counter.examined }
 }
 
 // Returns the turns up to a horizon, without the picks that are sure to be forfeited, which would
-// only keep the search's shortcuts from applying. The turns have to end with a pick, so the bans
-// that this leaves at the end go too. If there's nothing else to search, the last forfeit stays.
+// only get in the way of the search's shortcuts. It counts those with the picks past the horizon.
+// The turns have to end with a pick, so the last forfeit stays if it follows bans that could
+// matter.
 fn turns_to_search(start: Board, horizon: Size) -> List<Turn> {
   proved require start.steps.size < horizon <= start.game.turns.size
   proved require start.game.turns[horizon - 1] is :pick(_)
@@ -123,11 +124,20 @@ fn turns_to_search(start: Board, horizon: Size) -> List<Turn> {
   }
 
   if is_certain_forfeit(start, horizon - 1)
-      and ahead.find_last_where(turn => turn is :pick(_)) is some(last) {
+      and ahead.find_last_where(turn => turn is :pick(_)) is some(last)
+      and (last == ahead.size - 1 or not can_pick_from(start, horizon)) {
     return all[..from] + ahead[..last + 1]
   }
 
   all[..from] + ahead + [all[horizon - 1]]
+}
+
+fn can_pick_from(start: Board, from: Size) -> Bool {
+  for at in from..start.game.turns.size {
+    if start.game.turns[at] is :pick(_) and not is_certain_forfeit(start, at) { return true }
+  }
+
+  false
 }
 
 // The picks that a team forfeits are its last ones.
@@ -136,10 +146,6 @@ fn is_certain_forfeit(start: Board, at: Size) -> Bool {
 
   :pick(team) = start.game.turns[at] else return false
   start.game.turns[at..].count(turn => turn == :pick(team)) <= start.later_forfeits(team)
-}
-
-fn pick_lead(turns: [Turn], team: Team) -> Int {
-  turns.count(turn => turn == :pick(team)) - turns.count(turn => turn == :pick(team.other()))
 }
 
 fn likeliest_first<R: Row>(choices: Roster, gains: R, table: Values<R>) -> List<Character> {
@@ -162,6 +168,7 @@ fn playable_first(order: [Character], playable: Roster) -> List<Character> {
 fn first_pass<R: Row>(
   order: [Character],
   gains: R,
+  irreplaceable: [Roster; 2],
   turn: Turn,
   count: ChoiceCount,
 ) -> List<Character> {
@@ -171,11 +178,12 @@ fn first_pass<R: Row>(
   claim result.size == min(count, order.size)
   claim every character in result { order.has(character) }
 
-  by_gain = if turn is :pick(_) {
-    order.sorted_by(character => -gains.at(character))
-  } else {
-    copy order
-  }
+  // Any choice may cost the other team a player, and a ban may cost its own team one.
+  (own, theirs) = (irreplaceable[Int(turn.team())], irreplaceable[Int(turn.team().other())])
+  by_gain = order.sorted_by(character => match turn {
+    :pick(_) => (-Int(theirs.has(character)), -gains.at(character))
+    :ban(_) => (Int(own.has(character)) - Int(theirs.has(character)), 0)
+  })
 
   copy by_gain.first_items(count)
 }

@@ -81,6 +81,9 @@ pub fn list(roles: Roles) -> List<Int> {
   listed
 }
 
+// Returns the set that has just the lowest of these roles, if there is one.
+pub inline fn first(roles: Roles) -> Roles { roles & (0 -% roles) }
+
 inline fn ones_if_has(roles: Roles, role: Role) -> u64 { 0 -% u64((roles >> role) & 1) }
 
 pub spec fn Assignments.can_fill(self, roles: Int) -> Bool {

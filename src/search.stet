@@ -1,6 +1,6 @@
 // An alpha-beta search of the turns up to a horizon. Its window is as narrow as can be, so that
 // each draft is just won or lost, and a team's first winning choice cuts off the rest.
-part bans, lines, openers
+part bans, lines, openers, shortage
 
 import cpu/simd512
 import ./board { forfeit_cost }
@@ -13,7 +13,8 @@ import ./plans { Attack, Beaten }
 import ./position { Position, Rules }
 import ./roster { Character, Roster }
 import ./rows { Row }
-import ./schedule { Stage, is_sound_at, picks_from }
+import ./schedule { Stage, TurnCount, is_sound_at, picks_from }
+import ./supply { Supply }
 import ./verdict { Gain, Target, Verdict, need_of }
 
 // In its methods, `at` is how many turns have been taken. Once one has failed with Stopped, the
@@ -25,6 +26,10 @@ pub type Search<R: Row> {
   // There is one for each turn before the horizon.
   pub readonly stages: List<Stage> = [],
   known: Memo = Memo.new(),
+  supplies: [Supply; 2] = [Supply {}; 2],
+
+  // Whether no forfeit is certain, and none can become so before the horizon.
+  is_ample: Bool = true,
 
   // There is one for each round of bans.
   books: List<Book> = [],
@@ -62,14 +67,20 @@ pub fn Search.new(take rules: Rules<R>, counter: Meter) -> Search<R> {
   Search { rules, counter }
 }
 
-// A draft is scored as it stands once these turns have been taken.
-pub fn Search.set_horizon(edit self, turns: [Turn]) {
-  proved require 1 <= turns.size <= roster.max_characters and turns[turns.size - 1] is :pick(_)
+// A draft is scored as it stands once these turns have been taken. Those before `from` already have
+// been, and led to the root.
+pub fn Search.set_horizon(edit self, root: Position<R>, from: Size, turns: [Turn]) {
+  proved require from < turns.size <= @rules.game.turns.size and turns[turns.size - 1] is :pick(_)
   claim @stages.size == turns.size
   claim every at in 0..turns.size { picks_from(@stages, at) == picks_among(turns[at..]) }
 
   horizon = turns.size
   @stages = schedule.stages(turns)
+  for team in Team.all {
+    @supplies[Int(team)] = Supply.new(@rules, root, team, from, turns[from..])
+  }
+
+  @is_ample = @supplies.all(own => own.forfeits == 0 and not own.is_scarce)
   @known.clear()
   @books.grow_to(@stages[horizon - 1].round + 1, Book.new())
   for edit round_book in @books { round_book.clear() }
@@ -91,7 +102,9 @@ simd fn Search.decide(
   simd512.enable()
   @counter.count_draft(is_time_up)
   if at == @stages.size {
-    return Verdict { winner: if target <= 0 { :blue } else { :red } }
+    (gain, reserves) = @at_horizon(position)
+    winner: Team = if target <= gain { :blue } else { :red }
+    return Verdict { winner, relies_on: reserves[Int(winner)] }
   }
 
   if not @stages[at].is_pick { return @decide_round(position, at, target, is_time_up) }
@@ -102,11 +115,8 @@ simd fn Search.decide(
 
   offered = legal.intersection(among)
   if offered.is_empty() { return Verdict { winner: team.other() } }
-  if closing.applies(@stages[at], target)
-      and closing.decide(@rules, position, @stages[at], target, offered, edit @counter, is_time_up)
-        is some(found) {
-    return found
-  }
+  outlook = @outlook(position, @stages[at], target)
+  if @decide_closing(position, outlook, offered, is_time_up) is some(found) { return found }
 
   question = @question(position, at, target)
   var candidates = copy offered
@@ -235,8 +245,23 @@ inline fn Search.beat_by_plan(
   proved require attack.suits(@rules, position)
   claim if succeeds { result.candidates.lies_in(attack.candidates) }
 
+  outlook = @outlook(position, attack.stage, attack.target)
+  Outlook { stage, target, .. } = outlook
+  defender = stage.team.other()
+  if outlook.spare(defender) < 0 or stage.picks[Int(stage.team)] == 0 { return Beaten {} }
+
   var examined = 0
-  beaten = plans.beat(@rules, position, attack, banned, hint, edit examined)
+  sure_picks = min(attack.sure_picks, stage.picks[Int(defender)])
+  beaten = plans.beat(
+    @rules,
+    position,
+    Attack { ..attack, stage, target, sure_picks },
+    banned,
+    hint,
+    edit examined,
+  )
   @counter.count_drafts(examined, is_time_up)
-  beaten
+  if beaten.candidates.is_empty() { return beaten }
+  relies_on = @keep_players(outlook, defender, beaten.relies_on) else return Beaten {}
+  Beaten { ..beaten, relies_on }
 }

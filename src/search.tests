@@ -99,10 +99,10 @@ fn expect_true_verdicts(edit rng: random.Rng, setup: Setup, turns_left: Int) {
 fn expect_true_from<R: Row>(edit rng: random.Rng, start: Board, table: Values<R>, horizon: Size) {
   rules = Rules.new(start.game, table)
   var searcher = Search.new(rules, Meter.new(0, Int.max_value()))
-  searcher.set_horizon(start.game.turns[..horizon])
-
   at = start.turns_taken()
   root = Position.of(start, rules)
+  searcher.set_horizon(root, at, start.game.turns[..horizon])
+
   value =
     plain_value(rules, root, start.game.turns[at..horizon], [roster.anyone; 2], -infinity, infinity)
   for target in [value + 1, value, value - rng.below(20), value + 1 + rng.below(20)] {

@@ -206,14 +206,24 @@ pub fn few_each_setup(edit rng: random.Rng) -> Setup {
   role_count = 3 + rng.below(2)
   var setup = tournament_setup(edit rng, 14 + rng.below(5), 0)
   characters = List.filled_by(setup.roles.size, c => c)
-  setup.roles = characters.map(c => if rng.chance(0.2) { [c % role_count, rng.below(role_count)] } else { [c % role_count] })
+  setup.roles = characters.map(c => if rng.chance(0.2) {
+    [c % role_count, rng.below(role_count)]
+  } else {
+    [c % role_count]
+  })
+
   for team in Team.all {
     setup.turns.grow_by(role_count - Int(rng.chance(0.2)), :pick(team))
     if rng.chance(0.2) { continue }
 
     var pool = List<Member>()
     for role in 0..role_count {
-      fitting = if rng.chance(0.2) { copy characters } else { characters.filter(c => setup.roles[c].has(role)) }
+      fitting = if rng.chance(0.2) {
+        copy characters
+      } else {
+        characters.filter(c => setup.roles[c].has(role))
+      }
+
       for character in rng.sample(fitting, min(1 + rng.below(4), fitting.size)) {
         pool.push(Member { character, roles: [role] })
       }

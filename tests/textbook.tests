@@ -161,7 +161,13 @@ fn Plain.forfeits(self, team: Int) -> Int {
   short
 }
 
-fn Plain.give_role(self, team: Int, character: Int, edit holders: [Int; 8], edit tried: [Bool; 8]) -> Bool {
+fn Plain.give_role(
+  self,
+  team: Int,
+  character: Int,
+  edit holders: [Int; 8],
+  edit tried: [Bool; 8],
+) -> Bool {
   for role in @roles[team][character] {
     if replace(edit tried[role], true) { continue }
     if holders[role] == -1 or @give_role(team, holders[role], edit holders, edit tried) {

@@ -1,0 +1,107 @@
+// Lets the search's shortcuts, which count only points, be used when a role could run out. They
+// suppose that no more forfeits become certain. The loser can only do worse than that, so a verdict
+// stands if its winner is sure to get its players.
+part of search
+
+// A question, once the forfeits that are already certain have been allowed for.
+type Outlook {
+  // This has only the picks that can be made, and the target is in points alone.
+  stage: Stage,
+  target: Target,
+
+  // How many more players each team can get, before the horizon or after it.
+  players: [TurnCount; 2] = [0; 2],
+
+  // Points decide if blue loses just this many more of those than red does.
+  blue_spare: Spare = 0,
+}
+
+type Spare = Int where -(1 << 22) <= it <= 1 << 22
+
+inline fn Outlook.spare(self, team: Team) -> Int { team.signed(@blue_spare) }
+
+spec fn Outlook.is_within(self, stage: Stage) -> Bool {
+  @stage.team == stage.team
+    and @stage.picks[0] <= stage.picks[0]
+    and @stage.picks[1] <= stage.picks[1]
+}
+
+inline fn Search.outlook(self, position: Position<R>, stage: Stage, target: Target) -> Outlook {
+  claim never panics
+  claim result.is_within(stage)
+
+  if @is_ample { Outlook { stage, target } } else { @short_outlook(position, stage, target) }
+}
+
+simd fn Search.short_outlook(self, position: Position<R>, stage: Stage, target: Target) -> Outlook {
+  claim never panics
+  claim result.is_within(stage)
+
+  simd512.enable()
+  players = [
+    @supplies[0].reserve(@rules, position.sides[0], stage.picks[0]).players,
+    @supplies[1].reserve(@rules, position.sides[1], stage.picks[1]).players,
+  ]
+
+  lead = @forfeit_lead(stage.picks, players)
+  needed = (target + forfeit_cost / 2).floor_div(forfeit_cost)
+  Outlook {
+    stage: Stage {
+      ..stage,
+      picks: [min(stage.picks[0], players[0]), min(stage.picks[1], players[1])],
+      run: min(stage.run, players[Int(stage.team)]),
+      reply_run: min(stage.reply_run, players[Int(stage.team.other())]),
+    },
+    target: target - needed * forfeit_cost,
+    players,
+    blue_spare: lead - needed,
+  }
+}
+
+// Returns how many more of its picks red forfeits than blue, from here to the end of the draft.
+inline fn Search.forfeit_lead(self, picks: [TurnCount; 2], players: [TurnCount; 2]) -> Int {
+  (picks[1] + @supplies[1].later_picks - players[1])
+    - (picks[0] + @supplies[0].later_picks - players[0])
+}
+
+// Returns what blue gains by the forfeits past the horizon, and who each team would pick there.
+inline fn Search.at_horizon(self, position: Position<R>) -> (LineGain, [Roster; 2]) {
+  claim never panics
+  claim result.0.abs() <= roster.max_characters * forfeit_cost
+
+  blue = @supplies[0].reserve(@rules, position.sides[0], 0)
+  red = @supplies[1].reserve(@rules, position.sides[1], 0)
+  (@forfeit_lead([0, 0], [blue.players, red.players]) * forfeit_cost, [blue.members, red.members])
+}
+
+// Returns all that a team relies on to win, if it wins on points. It's none unless the team is sure
+// to get the players that it needs past the horizon too.
+inline fn Search.keep_players(self, outlook: Outlook, team: Team, relies_on: Roster) -> Roster? {
+  claim never panics
+
+  if outlook.spare(team) < 0 { return none }
+  wanted = outlook.players[Int(team)] - outlook.spare(team)
+  if not @supplies[Int(team)].is_scarce or wanted <= outlook.stage.picks[Int(team)] {
+    return relies_on
+  }
+
+  none
+}
+
+// Decides the last picks before the horizon, if `closing` can.
+inline fn Search.decide_closing(
+  edit self,
+  position: Position<R>,
+  outlook: Outlook,
+  candidates: Roster,
+  is_time_up: fn() -> Bool,
+) -> Verdict? fails Stopped {
+  proved require @rules.can_choose(candidates)
+  proved require position.has_room(@rules, outlook.stage.picks[0] + outlook.stage.picks[1])
+  claim if succeeds and result is some(found) { found.chooses_from(outlook.stage.team, candidates) }
+
+  Outlook { stage, target, .. } = outlook
+  if not closing.applies(stage, target) { return none }
+  found = try closing.decide(@rules, position, stage, target, candidates, edit @counter, is_time_up)
+  Verdict { ..found, relies_on: try @keep_players(outlook, found.winner, found.relies_on) }
+}

@@ -1,0 +1,138 @@
+// How many more players a team can get. A forfeit counts as soon as it's certain, so a draft's
+// value at the horizon depends on who is left for the picks beyond it.
+import ./game { Team, Turn }
+import ./position { Position, Rules, Side }
+import ./roles { Roles }
+import ./roster { Character, Roster, max_characters }
+import ./rows { Row }
+import ./schedule { TurnCount }
+
+// One team's supply of characters, as a pass of the search begins.
+pub data Supply {
+  // How many picks the team has in the whole draft, and how many of those left aren't searched.
+  team_size: TurnCount = 0,
+  later_picks: TurnCount = 0,
+
+  // How many of the picks that are left it's already sure to forfeit.
+  forfeits: TurnCount = 0,
+
+  // The roles that can't run out before the horizon. No verdict has to say who would fill these.
+  plentiful: Roles = 0,
+
+  // Whether more forfeits could become certain before the horizon.
+  is_scarce: Bool = false,
+}
+
+// How many more players a team can get, and who they could be, apart from those in plentiful roles.
+pub data Reserve { players: TurnCount, members: Roster = Roster {} }
+
+// The search goes from the root, where `at` turns have been taken, through the turns `ahead`.
+pub fn Supply.new<R: Row>(
+  rules: Rules<R>,
+  root: Position<R>,
+  team: Team,
+  at: Size,
+  ahead: [Turn],
+) -> Supply {
+  proved require at <= rules.game.turns.size
+  claim never panics
+
+  side = root.side(team)
+  left = picks_by(team, rules.game.turns[at..])
+  players = reserve_from(rules, side, side.available, 0, left).players
+  plentiful = plentiful_roles(rules, side, root.side(team.other()), ahead)
+  Supply {
+    team_size: picks_by(team, rules.game.turns),
+    later_picks: max(left - ahead.count(turn => turn == :pick(team)), 0),
+    forfeits: left - players,
+    plentiful,
+    is_scarce: reserve_from(rules, side, Roster {}, plentiful, left).players < players,
+  }
+}
+
+// The team has `picks` more turns to pick before the horizon, and those count too.
+pub inline fn Supply.reserve<R: Row>(
+  self,
+  rules: Rules<R>,
+  side: Side<R>,
+  picks: TurnCount,
+) -> Reserve {
+  claim never panics
+  claim result.players <= picks + @later_picks
+
+  left = min(picks + @later_picks, max_characters)
+  if not @is_scarce { return Reserve { players: max(left - @forfeits, 0) } }
+
+  // A team that has forfeited a pick forfeits the rest. That has to hold even if the search only
+  // denied it some characters, or else it could do better by having fewer.
+  if side.picked.count() + left < @team_size { return Reserve { players: 0 } }
+  reserve_from(rules, side, side.available, @plentiful, left)
+}
+
+// Returns the characters whose loss would cost a team a player, with this many picks to come.
+pub fn irreplaceable<R: Row>(rules: Rules<R>, side: Side<R>, picks: TurnCount) -> Roster {
+  claim never panics
+
+  all = reserve_from(rules, side, side.available, 0, picks)
+  roster.of(all.members.list().filter(member => {
+    reserve_from(rules, side, side.available.minus(member), 0, picks).players < all.players
+  }))
+}
+
+// A pick that fits never costs a team another player, so this just takes whoever fits.
+inline fn reserve_from<R: Row>(
+  rules: Rules<R>,
+  side: Side<R>,
+  available: Roster,
+  plentiful: Roles,
+  limit: TurnCount,
+) -> Reserve {
+  claim never panics
+  claim result.players <= limit
+
+  pool = side.pool(rules)
+  var assignments = side.assignments, open = side.open_roles, spare = plentiful, members = Roster {}
+  for players in 0..limit {
+    var own_roles = roles.first(spare & open)
+    spare &= ~own_roles
+    if own_roles == 0 {
+      member = available.difference(members).intersection(pool.fillers[open]).first()
+        else return Reserve { players, members }
+      (members, own_roles) = (members.plus(member), pool.roles[member])
+    }
+
+    assignments = assignments.joined_by(own_roles)
+    open = assignments.open_roles()
+  }
+
+  Reserve { players: limit, members }
+}
+
+// A role is plentiful if every set of roles that includes it is sure to keep as many characters as
+// it has roles. A team may ban its own characters, so all the bans count against it.
+fn plentiful_roles<R: Row>(rules: Rules<R>, side: Side<R>, other: Side<R>, ahead: [Turn]) -> Roles {
+  claim never panics
+
+  bans = ahead.count(turn => turn is :ban(_))
+  picks = ahead.count(turn => turn == :pick(other.team))
+  covered = side.pool(rules).roles_among(side.available.union(side.picked))
+  var plentiful = covered
+  for set in 1..256 {
+    if Roles(set) & ~covered != 0 { continue }
+    fillers = side.pool(rules).fillers[set]
+    needed = Roles(set).count_ones() - fillers.intersection(side.picked).count()
+    stock = fillers.intersection(side.available)
+    spare = stock.count() - bans - needed
+    if needed > 0 and spare < picks and spare < other.most_picks_from(rules, stock) {
+      plentiful &= ~Roles(set)
+    }
+  }
+
+  plentiful
+}
+
+fn picks_by(team: Team, turns: [Turn]) -> TurnCount {
+  proved require turns.size <= max_characters
+
+  turns.count(turn => turn == :pick(team))
+}
