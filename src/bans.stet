@@ -48,7 +48,7 @@ inline fn Search.decide_round(
   (wins, relies_on) = @separate_closing_wins(position, stage, outlook, is_time_up)
   if wins > stage.bans[Int(picker.other())]
       and @rules.game.can_ban_outside(relies_on, stage.next_pick - 1)
-      and @keep_players(outlook, picker, relies_on) is some(all) {
+      and @keep_players(position, outlook, Defense { team: picker, at, relies_on }) is some(all) {
     return Verdict { winner: picker, relies_on: all }
   }
 
@@ -121,7 +121,7 @@ simd fn Search.decide_ban(
   set_aside_count = @books[stage.round].set_aside.size
   var round = start, found = Finding { verdict: Verdict { winner: stage.team.other() } }
   if stage.team == @stages[stage.next_pick].team {
-    found = @sift_openers(position, stage, target, edit round, candidates, is_time_up)
+    found = @sift_openers(position, at, stage, target, edit round, candidates, is_time_up)
   }
 
   var is_first = true

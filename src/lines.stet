@@ -158,8 +158,13 @@ simd fn Search.try_candidates(
   }
 
   if (stage.run == 1 or partners.is_empty())
-      and @decide_closing(position, @outlook(position, stage, target), candidates, is_time_up)
-        is some(found) {
+      and @decide_closing(
+        position,
+        now.at,
+        @outlook(position, stage, target),
+        candidates,
+        is_time_up,
+      ) is some(found) {
     return found
   }
 

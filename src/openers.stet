@@ -189,6 +189,7 @@ spec fn Search.can_sift(self, position: Position<R>, stage: Stage, target: Int) 
 inline fn Search.sift_openers(
   edit self,
   position: Position<R>,
+  at: Size,
   stage: Stage,
   target: Target,
   edit round: Round,
@@ -208,7 +209,7 @@ inline fn Search.sift_openers(
   (own_bans, their_bans) = (stage.bans[Int(picker)], stage.bans[Int(defender)])
   var lost = Finding { verdict: Verdict { winner: defender } }
   var won = Finding { verdict: Verdict { winner: picker } }
-  beaten = @beat_openers_by_plan(position, stage, target, round, is_time_up)
+  beaten = @beat_openers_by_plan(position, at, stage, target, round, is_time_up)
   if not beaten.candidates.is_empty() {
     @set_aside(stage, edit round, beaten.candidates, Shield {
       layers: own_bans + 1,
@@ -340,6 +341,7 @@ inline fn Search.shield_against(
 inline fn Search.beat_openers_by_plan(
   edit self,
   position: Position<R>,
+  at: Size,
   stage: Stage,
   target: Target,
   round: Round,
@@ -348,14 +350,22 @@ inline fn Search.beat_openers_by_plan(
   proved require @can_sift(position, stage, target)
   claim if succeeds { result.candidates.lies_in(round.openers) }
 
+  if round.openers.is_empty() { return Beaten {} }
+
   opening = @stages[stage.next_pick]
+  outlook = @outlook(position, opening, target)
+  harmless = @beat_by_forfeits(position, at, outlook, round.openers, round.banned)
+  if not harmless.candidates.is_empty() { return harmless }
+
   defender = stage.team.other()
   spoilers = opening.spoilers else return Beaten {}
 
   // The plans all have to start after the picker's last chance to spoil them.
   if 0 < opening.reply_run < opening.picks[Int(defender)] { return Beaten {} }
 
-  if not is_worth_planning(position, round.openers) { return Beaten {} }
+  if not @supplies[Int(defender)].is_scarce and not is_worth_planning(position, round.openers) {
+    return Beaten {}
+  }
 
   attack = Attack {
     stage: opening,
@@ -366,7 +376,7 @@ inline fn Search.beat_openers_by_plan(
     spoilers: spoilers + stage.bans[Int(stage.team)],
   }
 
-  @beat_by_plan(position, attack, round.banned, none, is_time_up)
+  @beat_by_plan(position, at, outlook, attack, round.banned, none, is_time_up)
 }
 
 // Tries the reply that beat one opener on the others.
@@ -399,7 +409,7 @@ inline fn Search.beat_openers_like(
     spoilers,
   }
 
-  @beat_by_plan(position, attack, banned, reply, is_time_up)
+  @beat_by_plan(position, at, @outlook(position, stage, target), attack, banned, reply, is_time_up)
 }
 
 // What a plan beats isn't noted in the book. That's a loss before the first pick, where the book is

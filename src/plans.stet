@@ -19,7 +19,12 @@ const extra_plans = 4
 const max_pair_leaders = 40
 const max_trio_leaders = 30
 
-pub data Beaten { candidates: Roster = Roster {}, relies_on: Roster = Roster {} }
+// `sure_picks` has those that all of the plans start with.
+pub data Beaten {
+  candidates: Roster = Roster {},
+  relies_on: Roster = Roster {},
+  sure_picks: Roster = Roster {},
+}
 
 // The team to pick, and what it would take to beat it.
 pub data Attack {
@@ -111,7 +116,8 @@ pub simd fn beat<R: Row>(
   }
 
   can_keep_plan = rules.game.can_ban_outside(beaten.relies_on, attack.stage.last_reply_ban)
-  if beaten.candidates.is_empty() or not can_keep_plan { Beaten {} } else { beaten }
+  if beaten.candidates.is_empty() or not can_keep_plan { return Beaten {} }
+  Beaten { ..beaten, sure_picks: start.members }
 }
 
 // Finishes the plan in several ways that share no character. A candidate loses if more of those

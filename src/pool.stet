@@ -41,6 +41,18 @@ pub inline fn Pool.roles_among(self, characters: Roster) -> Roles {
   covered
 }
 
+// Returns a team's assignments once these characters have joined it.
+pub inline fn Pool.joined(self, start: Assignments, picks: Roster) -> Assignments {
+  var assignments = start, left = picks
+  while left.first() is some(pick) {
+    decreases left.weight()
+
+    (assignments, left) = (assignments.joined_by(@roles[pick]), left.minus(pick))
+  }
+
+  assignments
+}
+
 // Returns the bitset for a team that has picked these characters.
 pub spec fn Pool.assignments_of(self, picks: [Character]) -> Assignments {
   last = picks.last() else return Assignments.new()

@@ -101,6 +101,13 @@ pub inline fn Roster.first(self) -> Character? {
   Character(low + (low >> 7) * lowest_bit(@words[2], @words[3]))
 }
 
+// Returns this many of the members with the lowest numbers, or all of them if there are fewer.
+pub inline fn Roster.first_few(self, count: Int) -> Roster {
+  var left = self
+  for _ in 0..count { left = left.minus(left.first() else break) }
+  @difference(left)
+}
+
 // Returns 128 if no bit is set.
 inline fn lowest_bit(low: u64, high: u64) -> Int {
   low.trailing_zeros() + (low.trailing_zeros() >> 6) * high.trailing_zeros()

@@ -14,6 +14,7 @@ import ./position { Position, Rules }
 import ./roster { Character, Roster }
 import ./rows { Row }
 import ./schedule { Stage, TurnCount, is_sound_at, picks_from }
+import ./stocks { Defense }
 import ./supply { Supply }
 import ./verdict { Gain, Target, Verdict, need_of }
 
@@ -87,7 +88,7 @@ pub fn Search.set_horizon(edit self, root: Position<R>, from: Size, turns: [Turn
   @killers.grow_to(horizon, 0)
 }
 
-// If the turn is a pick, only the characters in `among` are tried for it.
+// If the turn is a pick, only the characters in `among` have to be tried for it.
 simd fn Search.decide(
   edit self,
   position: Position<R>,
@@ -107,6 +108,12 @@ simd fn Search.decide(
     return Verdict { winner, relies_on: reserves[Int(winner)] }
   }
 
+  outlook = @outlook(position, @stages[at], target)
+  leader: Team = if outlook.blue_spare > 0 { :blue } else { :red }
+  if @win_by_forfeits(position, outlook, Defense { team: leader, at }) is some(relies_on) {
+    return Verdict { winner: leader, relies_on }
+  }
+
   if not @stages[at].is_pick { return @decide_round(position, at, target, is_time_up) }
 
   team = @stages[at].team
@@ -115,8 +122,7 @@ simd fn Search.decide(
 
   offered = legal.intersection(among)
   if offered.is_empty() { return Verdict { winner: team.other() } }
-  outlook = @outlook(position, @stages[at], target)
-  if @decide_closing(position, outlook, offered, is_time_up) is some(found) { return found }
+  if @decide_closing(position, at, outlook, offered, is_time_up) is some(found) { return found }
 
   question = @question(position, at, target)
   var candidates = copy offered
@@ -183,8 +189,11 @@ simd fn Search.try_picks(
   stage = @stages[at]
   team = stage.team
   gains = position.side(team).gains
+  outlook = @outlook(position, stage, target)
+  harmless = @beat_by_forfeits(position, at, outlook, candidates, Roster {})
+  candidates = candidates.difference(harmless.candidates)
   var is_first = true
-  var lost = Verdict { winner: team.other() }
+  var lost = Verdict { winner: team.other(), relies_on: harmless.relies_on }
   while not candidates.is_empty() {
     invariant candidates.lies_in(old candidates) and lost.winner != team
     decreases candidates.weight()
@@ -223,7 +232,7 @@ simd fn Search.try_picks(
         spoilers,
       }
 
-      beaten = @beat_by_plan(position, attack, Roster {}, found, is_time_up)
+      beaten = @beat_by_plan(position, at, outlook, attack, Roster {}, found, is_time_up)
       candidates = candidates.difference(beaten.candidates)
       lost.relies_on = lost.relies_on.union(beaten.relies_on)
     }
@@ -234,18 +243,20 @@ simd fn Search.try_picks(
   lost
 }
 
+// The attack's first pick may come after bans that start at `at`.
 inline fn Search.beat_by_plan(
   edit self,
   position: Position<R>,
+  at: Size,
+  outlook: Outlook,
   attack: Attack,
   banned: Roster,
   hint: Verdict?,
   is_time_up: fn() -> Bool,
 ) -> Beaten fails Stopped {
-  proved require attack.suits(@rules, position)
+  proved require attack.suits(@rules, position) and outlook.is_within(attack.stage)
   claim if succeeds { result.candidates.lies_in(attack.candidates) }
 
-  outlook = @outlook(position, attack.stage, attack.target)
   Outlook { stage, target, .. } = outlook
   defender = stage.team.other()
   if outlook.spare(defender) < 0 or stage.picks[Int(stage.team)] == 0 { return Beaten {} }
@@ -262,6 +273,14 @@ inline fn Search.beat_by_plan(
   )
   @counter.count_drafts(examined, is_time_up)
   if beaten.candidates.is_empty() { return beaten }
-  relies_on = @keep_players(outlook, defender, beaten.relies_on) else return Beaten {}
+  defense = Defense {
+    team: defender,
+    at,
+    relies_on: beaten.relies_on,
+    picks: beaten.sure_picks,
+    banned,
+  }
+
+  relies_on = @keep_players(position, outlook, defense) else return Beaten {}
   Beaten { ..beaten, relies_on }
 }

@@ -5,29 +5,35 @@ import random
 import /tests/games
 import ./board { Board }
 import ./game { Game, Setup, Turn }
+import ./position { Side }
+import ./roles
 import ./values { Values }
 
 // What blue gains over these turns, when each team picks only characters that it's `allowed`.
-fn plain_value<R: Row>(
-  rules: Rules<R>,
+fn Search.plain_value(
+  self,
   position: Position<R>,
   turns: [Turn],
   allowed: [Roster; 2],
   low: Int,
   high: Int,
 ) -> Int {
-  [turn, ..] = turns else return 0
+  [turn, ..] = turns else {
+    short = Team.all.map(team => @plain_forfeits(position.side(team), allowed[Int(team)]))
+    return (short[1] - short[0]) * forfeit_cost
+  }
+
   team = turn.team()
   side = position.side(team)
   choices = if turn is :pick(_) {
-    side.legal_picks(rules).intersection(allowed[Int(team)])
+    side.legal_picks(@rules).intersection(allowed[Int(team)])
   } else {
     side.available
   }
 
   if choices.is_empty() {
     gain = -team.signed(forfeit_cost)
-    return gain + plain_value(rules, position, turns[1..], allowed, low - gain, high - gain)
+    return gain + @plain_value(position, turns[1..], allowed, low - gain, high - gain)
   }
 
   var alpha = low, beta = high
@@ -36,16 +42,32 @@ fn plain_value<R: Row>(
     var next = position
     if turn is :ban(_) {
       next.ban(roster.only(choice))
-    } else if turns.size > 1 {
-      next = position.after_pick(rules, team, choice)
+    } else {
+      next = position.after_pick(@rules, team, choice)
     }
 
-    value = gain + plain_value(rules, next, turns[1..], allowed, alpha - gain, beta - gain)
+    value = gain + @plain_value(next, turns[1..], allowed, alpha - gain, beta - gain)
     if team is :blue { alpha = max(alpha, value) } else { beta = min(beta, value) }
     if alpha >= beta { break }
   }
 
   if team is :blue { alpha } else { beta }
+}
+
+// How many of its picks past the horizon a team would forfeit. It may count on a plentiful role.
+fn Search.plain_forfeits(self, side: Side<R>, allowed: Roster) -> Int {
+  Supply { team_size, later_picks, plentiful, .. } = @supplies[Int(side.team)]
+  if later_picks == 0 or side.picked.count() + later_picks < team_size { return later_picks }
+
+  var short = later_picks, assignments = side.assignments
+  offered = side.available.intersection(allowed).list().map(c => side.pool(@rules).roles[c])
+  for own_roles in offered + roles.list(plentiful).map(role => u8(1) << role) {
+    if short > 0 and own_roles & assignments.open_roles() != 0 {
+      (short, assignments) = (short - 1, assignments.joined_by(own_roles))
+    }
+  }
+
+  short
 }
 
 // The winner has to win by its margin, with no picks but those that it relies on.
@@ -54,7 +76,7 @@ fn Search.expect_true(self, verdict: Verdict, position: Position<R>, at: Size, t
   allowed[Int(verdict.winner)] = verdict.relies_on
   harder = target + verdict.winner.signed(verdict.margin)
   turns = @rules.game.turns[at..@stages.size]
-  value = plain_value(@rules, position, turns, allowed, harder - 1, harder)
+  value = @plain_value(position, turns, allowed, harder - 1, harder)
   expect (value >= harder) == (verdict.winner is :blue)
 }
 
@@ -77,8 +99,8 @@ fn Search.expect_true_notes(self, position: Position<R>, at: Size, target: Int) 
   }
 }
 
-fn expect_true_verdicts(edit rng: random.Rng, setup: Setup, turns_left: Int) {
-  horizon = (setup.turns.find_last_where(turn => turn is :pick(_)) else return) + 1
+fn expect_true_verdicts(edit rng: random.Rng, setup: Setup, turns_left: Int, end: Size = 256) {
+  horizon = (setup.turns.first_items(end).find_last_where(turn => turn is :pick(_)) else return) + 1
   var start = Board.new(Game.new(setup))
   while start.turns_taken() + turns_left < horizon {
     if rng.choice(start.choices().list()) is some(choice) {
@@ -103,9 +125,15 @@ fn expect_true_from<R: Row>(edit rng: random.Rng, start: Board, table: Values<R>
   root = Position.of(start, rules)
   searcher.set_horizon(root, at, start.game.turns[..horizon])
 
-  value =
-    plain_value(rules, root, start.game.turns[at..horizon], [roster.anyone; 2], -infinity, infinity)
-  for target in [value + 1, value, value - rng.below(20), value + 1 + rng.below(20)] {
+  value = searcher.plain_value(
+    root,
+    start.game.turns[at..horizon],
+    [roster.anyone; 2],
+    -infinity,
+    infinity,
+  )
+  near = [value + 1, value, value - rng.below(20), value + 1 + rng.below(20)]
+  for target in near + [1, -1, 2, -2].map(forfeits => value + forfeits * forfeit_cost) {
     // This leaves the memo with an answer for only some of the candidates.
     if searcher.stages[at].is_pick and searcher.stages[at].run == 1 {
       some_candidates = roster.of(start.choices().list().filter(_ => rng.chance(0.5)))
@@ -171,6 +199,12 @@ test "every verdict and note is true when bans can empty a pool" (seed: Int) {
   var rng = random.new(seed)
   (setup, turns_left) = games.thin_pool_setup(edit rng)
   expect_true_verdicts(edit rng, setup, turns_left)
+}
+
+test "every verdict and note is true when roles can run out past the horizon" (seed: Int) {
+  var rng = random.new(seed)
+  setup = games.few_each_setup(edit rng)
+  expect_true_verdicts(edit rng, setup, 3 + rng.below(4), end: 4 + rng.below(7))
 }
 
 // Each of these shows a slip that few generated games do, some only one in tens of thousands. They

@@ -76,22 +76,69 @@ inline fn Search.at_horizon(self, position: Position<R>) -> (LineGain, [Roster; 
 
 // Returns all that a team relies on to win, if it wins on points. It's none unless the team is sure
 // to get the players that it needs past the horizon too.
-inline fn Search.keep_players(self, outlook: Outlook, team: Team, relies_on: Roster) -> Roster? {
-  claim never panics
+inline fn Search.keep_players(
+  self,
+  position: Position<R>,
+  outlook: Outlook,
+  defense: Defense,
+) -> Roster? {
+  claim never panics except ["deep recursion"]
 
+  team = defense.team
   if outlook.spare(team) < 0 { return none }
   wanted = outlook.players[Int(team)] - outlook.spare(team)
   if not @supplies[Int(team)].is_scarce or wanted <= outlook.stage.picks[Int(team)] {
-    return relies_on
+    return defense.relies_on
   }
 
-  none
+  stocks.secure(@rules, position, @stages, @supplies[Int(team)].plentiful, defense, wanted)
+}
+
+// Returns what a team relies on, if it's sure to win by forfeits, whatever the points come to.
+inline fn Search.win_by_forfeits(
+  self,
+  position: Position<R>,
+  outlook: Outlook,
+  defense: Defense,
+) -> Roster? {
+  claim never panics except ["deep recursion"]
+
+  team = defense.team
+  if outlook.spare(team) <= 0 { return none }
+  wanted = outlook.players[Int(team)] - outlook.spare(team) + 1
+  stocks.secure(
+    @rules,
+    position,
+    @stages,
+    @supplies[Int(team)].plentiful,
+    Defense { ..defense, is_free: true },
+    wanted,
+  )
+}
+
+// If the team that picks next can win only by costing the other a player, this rules out the picks
+// that can't do that.
+inline fn Search.beat_by_forfeits(
+  self,
+  position: Position<R>,
+  at: Size,
+  outlook: Outlook,
+  candidates: Roster,
+  banned: Roster,
+) -> Beaten {
+  claim never panics except ["deep recursion"]
+  claim result.candidates.lies_in(candidates)
+
+  defense = Defense { team: outlook.stage.team.other(), at, banned, is_spared: true }
+  relies_on = @win_by_forfeits(position, outlook, defense) else return Beaten {}
+  Beaten { candidates: candidates.difference(relies_on), relies_on }
 }
 
 // Decides the last picks before the horizon, if `closing` can.
 inline fn Search.decide_closing(
   edit self,
   position: Position<R>,
+  at: Size,
   outlook: Outlook,
   candidates: Roster,
   is_time_up: fn() -> Bool,
@@ -103,5 +150,7 @@ inline fn Search.decide_closing(
   Outlook { stage, target, .. } = outlook
   if not closing.applies(stage, target) { return none }
   found = try closing.decide(@rules, position, stage, target, candidates, edit @counter, is_time_up)
-  Verdict { ..found, relies_on: try @keep_players(outlook, found.winner, found.relies_on) }
+  picks = if found.winner == stage.team { found.relies_on } else { Roster {} }
+  defense = Defense { team: found.winner, at, relies_on: found.relies_on, picks }
+  Verdict { ..found, relies_on: try @keep_players(position, outlook, defense) }
 }
