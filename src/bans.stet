@@ -159,7 +159,7 @@ simd fn Search.decide_ban(
 }
 
 // The picker first tries a ban that's unlikely to matter, to learn which ones could. The defender
-// starts with the picker's best openers.
+// starts with the picker's best openers. But either starts with a role that it could empty.
 inline fn Search.likely_ban(
   self,
   position: Position<R>,
@@ -173,8 +173,10 @@ inline fn Search.likely_ban(
   claim candidates.has(result)
 
   stage = @stages[at]
-  var likely = Roster {}
-  if stage.team != @stages[stage.next_pick].team {
+  var likely = @urgent_choices(position, at, round.banned, candidates)
+  if not likely.is_empty() {
+    if likely.has(@killers[at]) { return @killers[at] }
+  } else if stage.team != @stages[stage.next_pick].team {
     openers = candidates.intersection(round.openers)
     likely = openers.intersection(@books[stage.round].winners)
     if is_first {

@@ -289,12 +289,14 @@ inline fn Search.likely_choice(
   claim candidates.has(result)
 
   stage = @stages[now.at]
-  if stage.is_pick and now.banned.is_empty() {
-    return position.side(stage.team).gains.best_sum(@rules.values.promise, candidates).character
+  gainer = if stage.is_pick { stage.team } else { stage.team.other() }
+  urgent = @urgent_choices(position, now.at, now.banned, candidates)
+  if not urgent.is_empty() or (stage.is_pick and now.banned.is_empty()) {
+    return position.side(gainer).gains
+      .best_sum(@rules.values.promise, urgent.or_else(candidates)).character
   }
 
   _ = @open_round(position, now.at, now.banned)
-  gainer = if stage.is_pick { stage.team } else { stage.team.other() }
   winners = candidates.intersection(@books[stage.round].winners)
   likely = if gainer == @stages[stage.next_pick].team {
     winners

@@ -24,9 +24,20 @@ simd fn Search.try_openers(
     return @decide_without_opener(position, at, target, round.banned, is_time_up)
   }
 
+  var lost = Finding { verdict: Verdict { winner: picker.other() } }, untried = round.openers
+  if not @is_ample and not untried.is_empty() {
+    var after = position
+    applied = @scarce_bans(position, picker, round.banned)
+    after.deny(picker, applied)
+    after.deny(picker.other(), round.banned)
+    harmless =
+      @beat_by_forfeits(after, at, @outlook(after, @stages[at], target), untried, Roster {})
+    untried = untried.difference(harmless.candidates)
+    if not harmless.candidates.is_empty() { lost.absorb(harmless.relies_on, applied) }
+  }
+
   // The banned openers come last. They're tried to see whether the defender needs them to be
   // banned.
-  var lost = Finding { verdict: Verdict { winner: picker.other() } }, untried = round.openers
   while not untried.is_empty() {
     invariant untried.lies_in(round.openers) and lost.verdict.winner != picker
     decreases untried.weight()
@@ -156,6 +167,11 @@ simd fn Search.decide_opener(
   denied[Int(picker.other())] = banned.union(withheld)
   applied[Int(picker.other())] = withheld
   if @books[number].finding(opener, target, denied, edit applied) is some(known) { return known }
+  if not @is_ample {
+    for team in Team.all {
+      applied[Int(team)] = applied[Int(team)].union(@scarce_bans(position, team, banned))
+    }
+  }
 
   rest = target - picker.signed(position.side(picker).gains.at(opener))
   var next = position.after_pick(@rules, picker, opener)
@@ -218,6 +234,9 @@ inline fn Search.sift_openers(
 
     lost.verdict.relies_on = beaten.relies_on
   }
+
+  // A shield's layers share no character, and a scarce role hasn't enough for that.
+  if @supplies[Int(defender)].is_scarce { return lost }
 
   var unsifted = round.openers.difference(round.banned)
   var left = unsifted.count(), wins = 0, separate_wins = 0

@@ -192,13 +192,17 @@ simd fn Search.try_picks(
   outlook = @outlook(position, stage, target)
   harmless = @beat_by_forfeits(position, at, outlook, candidates, Roster {})
   candidates = candidates.difference(harmless.candidates)
+  urgent = @urgent_choices(position, at, Roster {}, candidates, outlook.spare(team))
   var is_first = true
   var lost = Verdict { winner: team.other(), relies_on: harmless.relies_on }
   while not candidates.is_empty() {
     invariant candidates.lies_in(old candidates) and lost.winner != team
     decreases candidates.weight()
 
-    pick = gains.best_sum(@rules.values.promise, candidates).character
+    pick = gains.best_sum(
+      @rules.values.promise,
+      candidates.intersection(urgent).or_else(candidates),
+    ).character
     among = if stage.run > 1 { candidates.union(partners) } else { roster.anyone }
     next = position.after_pick(@rules, team, pick)
     found = @decide(next, at + 1, target - team.signed(gains.at(pick)), among, is_time_up)

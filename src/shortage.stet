@@ -134,6 +134,59 @@ inline fn Search.beat_by_forfeits(
   Beaten { candidates: candidates.difference(relies_on), relies_on }
 }
 
+// Returns the candidates that should be tried first in a turn, if a role is about to run out.
+inline fn Search.urgent_choices(
+  self,
+  position: Position<R>,
+  at: Size,
+  banned: Roster,
+  candidates: Roster,
+  spare: Int = 0,
+) -> Roster {
+  proved require at < @stages.size
+  claim never panics
+  claim result.lies_in(candidates)
+
+  if @is_ample { return Roster {} }
+
+  (stage, team) = (@stages[at], @stages[at].team)
+  (their_count, theirs) = @scarcest(position, team.other(), banned, candidates)
+  if not stage.is_pick {
+    return if their_count <= stage.bans[Int(team)] { theirs } else { Roster {} }
+  }
+
+  (own_count, own) = @scarcest(position, team, banned, candidates)
+  if spare > 0 and not own.is_empty() { return own }
+  if their_count == 1 { return theirs }
+  if own_count <= @turns_before_pick(team, at + 1) { return own }
+  if spare < 0 or their_count <= @turns_before_pick(team.other(), at) { theirs } else { Roster {} }
+}
+
+inline fn Search.scarcest(
+  self,
+  position: Position<R>,
+  team: Team,
+  banned: Roster,
+  candidates: Roster,
+) -> (Int, Roster) {
+  @supplies[Int(team)].scarcest(@rules, position.side(team), banned, candidates)
+}
+
+// How many turns the other team has, from `at` on, before this team's next pick or the horizon.
+inline fn Search.turns_before_pick(self, team: Team, at: Size) -> Int {
+  proved require at <= @stages.size
+
+  ahead = @stages[at..]
+  end = ahead.find_where(stage => stage.is_pick and stage.team == team) else ahead.size
+  ahead[..end].count(stage => stage.team != team)
+}
+
+// Returns the bans that take characters from a team's scarce roles. Nearly every verdict would turn
+// out to rely on those, so they're applied from the start.
+inline fn Search.scarce_bans(self, position: Position<R>, team: Team, banned: Roster) -> Roster {
+  banned.intersection(@supplies[Int(team)].scarce_characters(@rules, position.side(team)))
+}
+
 // Decides the last picks before the horizon, if `closing` can.
 inline fn Search.decide_closing(
   edit self,

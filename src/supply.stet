@@ -69,6 +69,40 @@ pub inline fn Supply.reserve<R: Row>(
   reserve_from(rules, side, side.available, @plentiful, left)
 }
 
+// Returns the characters, available or not, of the team's open roles that could run out.
+pub inline fn Supply.scarce_characters<R: Row>(self, rules: Rules<R>, side: Side<R>) -> Roster {
+  side.pool(rules).fillers[@scarce_roles(side)]
+}
+
+// Of the roles that could run out and have one of the candidates, this finds those with the fewest
+// characters left. It returns how many that is, and their candidates.
+pub inline fn Supply.scarcest<R: Row>(
+  self,
+  rules: Rules<R>,
+  side: Side<R>,
+  banned: Roster,
+  candidates: Roster,
+) -> (Int, Roster) {
+  claim never panics
+  claim result.1.lies_in(candidates)
+
+  var fewest = max_characters, found = Roster {}
+  if not @is_scarce { return (fewest, found) }
+  for role in 0..roles.max_roles {
+    stock = side.available.difference(banned)
+      .intersection(side.pool(rules).fillers[@scarce_roles(side) & (u8(1) << role)])
+    if not stock.meets(candidates) or stock.count() > fewest { continue }
+    (fewest, found) =
+      (stock.count(), if stock.count() < fewest { stock } else { found.union(stock) })
+  }
+
+  (fewest, found.intersection(candidates))
+}
+
+inline fn Supply.scarce_roles<R: Row>(self, side: Side<R>) -> Roles {
+  if @is_scarce { side.open_roles & ~@plentiful } else { 0 }
+}
+
 // Returns the characters whose loss would cost a team a player, with this many picks to come.
 pub fn irreplaceable<R: Row>(rules: Rules<R>, side: Side<R>, picks: TurnCount) -> Roster {
   claim never panics
