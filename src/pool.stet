@@ -41,6 +41,16 @@ pub inline fn Pool.roles_among(self, characters: Roster) -> Roles {
   covered
 }
 
+// Returns the members that have just one role.
+pub fn Pool.specialists(self) -> Roster {
+  var found = Roster {}
+  for role in 0..max_roles {
+    found = found.union(@members().difference(@fillers[~(u8(1) << role)]))
+  }
+
+  found
+}
+
 // Returns a team's assignments once these characters have joined it.
 pub inline fn Pool.joined(self, start: Assignments, picks: Roster) -> Assignments {
   var assignments = start, left = picks

@@ -39,8 +39,8 @@ simd fn Search.short_outlook(self, position: Position<R>, stage: Stage, target: 
 
   simd512.enable()
   players = [
-    @supplies[0].reserve(@rules, position.sides[0], stage.picks[0]).players,
-    @supplies[1].reserve(@rules, position.sides[1], stage.picks[1]).players,
+    @supplies[0].players(@rules, position.sides[0], stage.picks[0]),
+    @supplies[1].players(@rules, position.sides[1], stage.picks[1]),
   ]
 
   lead = @forfeit_lead(stage.picks, players)

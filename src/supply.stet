@@ -19,6 +19,9 @@ pub data Supply {
   // The roles that can't run out before the horizon. No verdict has to say who would fill these.
   plentiful: Roles = 0,
 
+  // The characters that it plays in just one role.
+  specialists: Roster = Roster {},
+
   // Whether more forfeits could become certain before the horizon.
   is_scarce: Bool = false,
 }
@@ -46,6 +49,7 @@ pub fn Supply.new<R: Row>(
     later_picks: max(left - ahead.count(turn => turn == :pick(team)), 0),
     forfeits: left - players,
     plentiful,
+    specialists: side.pool(rules).specialists(),
     is_scarce: reserve_from(rules, side, Roster {}, plentiful, left).players < players,
   }
 }
@@ -67,6 +71,27 @@ pub inline fn Supply.reserve<R: Row>(
   // denied it some characters, or else it could do better by having fewer.
   if side.picked.count() + left < @team_size { return Reserve { players: 0 } }
   reserve_from(rules, side, side.available, @plentiful, left)
+}
+
+// Is like `reserve`, but only counts. That's quick if each open role has a specialist or nobody.
+pub inline fn Supply.players<R: Row>(
+  self,
+  rules: Rules<R>,
+  side: Side<R>,
+  picks: TurnCount,
+) -> TurnCount {
+  claim never panics
+
+  if @is_scarce and side.picked.count() + picks + @later_picks == @team_size {
+    pool = side.pool(rules)
+    covered = @plentiful | pool.roles_among(side.available.union(side.picked))
+    sure = @plentiful | pool.roles_among(side.available.intersection(@specialists))
+    if side.open_roles & covered & ~sure == 0 {
+      return max(min(covered.count_ones(), @team_size) - side.picked.count(), 0)
+    }
+  }
+
+  @reserve(rules, side, picks).players
 }
 
 // Returns the characters, available or not, of the team's open roles that could run out.
