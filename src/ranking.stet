@@ -126,10 +126,16 @@ fn turns_to_search(start: Board, horizon: Size) -> List<Turn> {
   if is_certain_forfeit(start, horizon - 1)
       and ahead.find_last_where(turn => turn is :pick(_)) is some(last)
       and (last == ahead.size - 1 or not can_pick_from(start, horizon)) {
-    return all[..from] + ahead[..last + 1]
+    prove ahead == ahead[..last + 1] + ahead[last + 1..]
+    ahead.truncate(last + 1)
+  } else {
+    ahead.push(all[horizon - 1])
   }
 
-  all[..from] + ahead + [all[horizon - 1]]
+  prove picks_among(ahead) <= picks_among(all[from..horizon])
+  prove all[from..] == all[from..horizon] + all[horizon..]
+  prove (all[..from] + ahead)[from..] == ahead
+  all[..from] + ahead
 }
 
 fn can_pick_from(start: Board, from: Size) -> Bool {
