@@ -80,6 +80,17 @@ test "a forfeit that isn't yet certain isn't counted" {
   expect forfeits_in(full)[1] == (0, 1, -1) and full?.choices[1].score == :exact(50)
 }
 
+// Red is sure to forfeit, and can ban whichever of blue's two characters it doesn't pick first.
+test "a ban counts even if only a forfeited pick follows it in the search" {
+  setup = Setup {
+    turns: games.turns_of("bBrRB"),
+    roles: [[0], [1], [], [], []],
+    red_pool: [Member { character: 2, roles: [0] }],
+  }
+
+  expect forfeits_in(draft_after(setup, [2]).advise(1000, max_turns: 3)) == [(0, 1, 0), (1, 1, 0)]
+}
+
 fn choices_after_emptied_role(team: Team, moves: [Int], max_drafts: Int) -> List<(Int, Score)> {
   var setup = thin_tournament(team, 50)
   for a in 0..170 {
