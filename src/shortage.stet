@@ -5,7 +5,7 @@ part of search
 
 // A question, once the forfeits that are already certain have been allowed for.
 type Outlook {
-  // This has only the picks that can be made, and the target is in points alone.
+  // This has only the picks whose points could matter, and the target is in points alone.
   stage: Stage,
   target: Target,
 
@@ -43,18 +43,21 @@ simd fn Search.short_outlook(self, position: Position<R>, stage: Stage, target: 
     @supplies[1].players(@rules, position.sides[1], stage.picks[1]),
   ]
 
-  lead = @forfeit_lead(stage.picks, players)
   needed = (target + forfeit_cost / 2).floor_div(forfeit_cost)
+  blue_spare = @forfeit_lead(stage.picks, players) - needed
+
+  // A team that has players to spare wins anyway if it gets them, so their points don't count.
+  counted = [max(players[0] - max(blue_spare, 0), 0), max(players[1] + min(blue_spare, 0), 0)]
   Outlook {
     stage: Stage {
       ..stage,
-      picks: [min(stage.picks[0], players[0]), min(stage.picks[1], players[1])],
-      run: min(stage.run, players[Int(stage.team)]),
-      reply_run: min(stage.reply_run, players[Int(stage.team.other())]),
+      picks: [min(stage.picks[0], counted[0]), min(stage.picks[1], counted[1])],
+      run: min(stage.run, counted[Int(stage.team)]),
+      reply_run: min(stage.reply_run, counted[Int(stage.team.other())]),
     },
     target: target - needed * forfeit_cost,
     players,
-    blue_spare: lead - needed,
+    blue_spare,
   }
 }
 
