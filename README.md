@@ -120,15 +120,20 @@ That plays a tournament draft of 10 bans and 10 picks, with 170 characters and 1
 
     tmp/bench 170 1000 10
 
-That gives each of the ten players 10 characters, gives both teams comfort, and uses 10 characters up. It's searched at least as deep. These are the turns searched in a second, measured for the first nine turns, in bold where they reach the end of the draft:
+That gives each of the ten players 10 characters, gives both teams comfort, and uses 10 characters up. These are the turns searched in a second, measured for the first nine turns, in bold where they reach the end of the draft:
 
 | Turn | 1 | 2 | 3 | 4 | 5 | 6 | 7 | 8 | 9 |
 |-|-|-|-|-|-|-|-|-|-|
 | No pools or comfort | 10 | 9 | 9 | 9 | 8 | 12 | 13 | 12 | **12** |
-| 10 characters a player | 12 | 11 | 15 | 14 | 14 | 14 | **14** | **13** | **12** |
-| 3 characters a player | 17 | 16 | 16 | 15 | 15 | **15** | **14** | **13** | **12** |
+| 10 characters a player | 12 | 11 | 10 | 14 | 14 | 14 | **14** | **13** | **12** |
+| 5 characters a player | 12 | 11 | 10 | 14 | 14 | **15** | **14** | **13** | **12** |
+| 3 characters a player | 12 | 16 | **18** | 15 | **16** | **15** | **14** | **13** | **12** |
 
-The worst case that was found has two characters a player against a team with no pool. Its sixth and seventh turns were searched as few as 7 and 6 turns ahead.
+A search goes a whole pick further at a time, and the seventh pick comes after four bans. So a small change in speed can move a depth by five turns, as from 11 to 16.
+
+Where a role could run out, the search also has to show that each team keeps its players. That can take several times as long, and costs up to a pick of depth. With five characters a player against a team with no pool, the fifth turn is searched 8 turns ahead. The worst case that was found has no pools and only 22 characters, where the first turn is searched 7 or 8 turns ahead.
+
+A pick that's already sure to be forfeited costs about as little as if it weren't in the setup.
 
     stet build bench/series/main.stet -o tmp/series && tmp/series
 
@@ -149,6 +154,7 @@ Having few characters doesn't make a long draft quick. The table that merges dra
 | closing.stet | Up to four last picks, decided without making them |
 | plans.stet | Rules out many picks at once, against replies that are named in advance |
 | bans.stet, openers.stet, book.stet | A round of bans, in which only those that could change a verdict are tried |
+| supply.stet, stocks.stet, shortage.stet | How many players a team can still get, whether it's sure to, and what that means for a verdict |
 | lines.stet | A choice's true value, and its expected replies |
 | ranking.stet | Deeper and deeper passes, and the ranking |
 | advice.stet | Plays the ranked lines out on a real board, and reports them |
@@ -169,7 +175,7 @@ These hold for every setup that `Draft.new` accepts, and after any series of cal
 **The advice**
 - There's at least one choice until the draft is over, whatever the limits.
 - Each choice is legal, and so is each of its replies in turn. So none of them is used up or already gone, no pick is outside its team's pool, and each leaves its team assignable. None of the bans among them is missed.
-- A choice and its replies cover `turns_searched` turns, and its score is what `lead` would be after those turns. Its `forfeits` is how many players its team is short by then. A later forfeit isn't counted, even if the choice makes it certain.
+- A choice and its replies cover `turns_searched` turns, and its score is what `lead` would be after those turns. Its `forfeits` is how many players its team would end short, if it then had each available character that fits, in order of their numbers. So no certain forfeit is hidden. That no other order would fill more places is only tested.
 - A score is `:exact` just when those turns end the draft. That the choice and its replies are the best play is only tested.
 - No pick that's more than `max_turns` turns away is counted, except that the next turn always is.
 
@@ -179,9 +185,9 @@ Past the next turn, those rules are **checked on every call**, and it's the chec
 - `Draft.new`, `play`, `miss_ban`, `undo`, `set_pool`, `advise`, `advise_until` and the five calls that read a draft never panic, given a `choice_count` of at least 1.
 - They always end, though that isn't a limit on how long they take. For `advise_until` that isn't proved, but it runs the same search as `advise`. If a bug made the search contradict itself, it could end early, as if time had run out.
 - This assumes that memory and the stack don't run out. The search nests a few calls for each turn, and the deepest draft, of 256 turns, is tested.
-- The proofs also assume that Stet's own library works, and that two small helpers which the claims use, `NarrowRow.at` and `Roster.list`, always return.
+- The proofs also assume that Stet's own library works, and that a small helper which the claims use, `NarrowRow.at`, always returns.
 - Nothing is proved about your own `is_time_up`. The rules for `advise_until` are proved only with the ones that this project passes, such as the benchmark's clock.
-- `stet add` warns of 88 guards that could panic and 17 loops that may not end, since it doesn't run these proofs. `stet prove deps` runs them in your project.
+- `stet add` warns of 111 guards that could panic and 18 loops that may not end, since it doesn't run these proofs. `stet prove deps` runs them in your project.
 
 ## What's only tested
 **That the advice is the best,** that the search gets as deep as its limits allow, and that the choices come in order, as many as were asked for, with none listed twice. So it's only tested that an `:exact` score is what the best play gives:
@@ -191,6 +197,7 @@ Past the next turn, those rules are **checked on every call**, and it's the chec
 - In games of 30 to 200 characters with many ties, the scores six turns ahead don't depend on how the game is written down: which team is blue, how the characters are numbered, which way round a pair is listed, or the scale of the values.
 - In games of up to 14 characters, each verdict of the search holds by its margin, with only the picks that it says it relies on. src/search.tests keeps the rare games in which a missing check shows.
 - With pools, comfort and used-up characters, games of up to 8 characters are compared with every draft, and games of up to 140 with textbook alpha-beta, ties included. The verdicts are checked too. Some of those games have a pool that bans can empty. Games of up to 13 characters are also compared with textbook alpha-beta after changes of pool, and after missed bans.
+- Where roles can run out, estimates up to six turns ahead are compared with textbook alpha-beta in games of up to 18 characters, forfeits included. The verdicts are checked too.
 - In the five tournament drafts of bench/series, the choices and scores are those that the first, untuned search gave.
 
 **The rest** is compared with a plain model on generated games, or has examples:
@@ -199,3 +206,4 @@ Past the next turn, those rules are **checked on every call**, and it's the chec
 - That `set_pool` accepts every pool that it should.
 - Which setups are refused, the reason that's given for a refusal, the roles that it names, and that the lists from `legal_choices`, `picks` and `lineup` are in order, with no repeats.
 - That a search stops at its budget, or when its time is up.
+- That a draft with certain forfeits is exact within about three times the drafts that it takes with their turns left out.
