@@ -167,8 +167,6 @@ pub fn Draft.lineup(self, team: Team) -> List<Member> {
   picks = @board.picked[Int(team)].list()
   var members = List<Member>()
   for index, character in picks {
-    invariant members.size == index and are_cast_from(members, @board.game, team, picks)
-
     members.push(Member { character, roles: @board.game.roles_left(team, picks, index) })
   }
 

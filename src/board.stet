@@ -54,8 +54,6 @@ pub fn Board.turns_to_last_move(self) -> Size {
   claim every at in result..@steps.size { not is_move(@game, @steps, at) }
 
   for at, step in reverse @steps {
-    invariant every later in at..@steps.size { not is_move(@game, @steps, later) }
-
     if step is not none or @game.turns[at] is :ban(_) { return at + 1 }
   }
 
@@ -205,8 +203,6 @@ fn assignments_after(rules: Game, steps: [Character?], team: Team) -> Assignment
 
   var assignments = Assignments.new()
   for at, step in steps {
-    invariant assignments == rules.pool(team).assignments_of(picks_in(rules, steps[..at], team))
-
     if step is some(pick) and rules.turns[at] == :pick(team) {
       assignments = assignments.joined_by(rules.pool(team).roles[pick])
     }

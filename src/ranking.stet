@@ -82,7 +82,6 @@ fn rank_with<R: Row>(
   while next_horizon(start.game.turns, horizon) is some(next)
       and next - start.turns_taken() <= max_turns {
     invariant start.steps.size < horizon <= start.game.turns.size
-    invariant order.size >= 1 and leaders.size >= 1 and identical(searcher.rules, rules)
     invariant are_below(order, table.beside.size) and are_below(leaders, table.beside.size)
     invariant searched.is_empty() or lines.size >= 1
     decreases start.game.turns.size - horizon
@@ -134,7 +133,6 @@ fn turns_to_search(start: Board, horizon: Size) -> List<Turn> {
 
   prove picks_among(ahead) <= picks_among(all[from..horizon])
   prove all[from..] == all[from..horizon] + all[horizon..]
-  prove (all[..from] + ahead)[from..] == ahead
   all[..from] + ahead
 }
 

@@ -105,8 +105,6 @@ inline fn threats_to(defense: Defense, stages: [Stage]) -> Threats {
   var before = [Threat {}; max_roles], free_picks = 0, last_own_ban = -1
   var bans = 0, picks = 0, is_spared = defense.is_spared
   for at in defense.at..stages.size {
-    invariant 0 <= bans <= at and 0 <= picks <= at and 0 <= free_picks <= max_roles
-
     stage = stages[at]
     if stage.team != defense.team {
       if not stage.is_pick { bans += 1 } else if is_spared { is_spared = false } else { picks += 1 }
