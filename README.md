@@ -131,7 +131,7 @@ That gives each of the ten players 10 characters, gives both teams comfort, and 
 
 A search goes a whole pick further at a time, and the seventh pick comes after four bans. So a small change in speed can move a depth by five turns, as from 11 to 16.
 
-Where a role could run out, the search also has to show that each team keeps its players. That can take several times as long, and costs up to a pick of depth. With five characters a player against a team with no pool, the fifth turn is searched 8 turns ahead. The worst case that was found has no pools and only 22 characters, where the first turn is searched 7 or 8 turns ahead.
+Where a role could run out, the search also has to show that each team keeps its players. That can take several times as long, which with pools has cost up to one pick of depth. With five characters a player against a team with no pool, the fifth turn is searched 8 turns ahead. The worst case that was found has no pools and only 22 characters, where the first turn is searched 7 or 8 turns ahead.
 
 A pick that's already sure to be forfeited costs about as little as if it weren't in the setup.
 
