@@ -1,6 +1,7 @@
-import pickban { Advice, ChoiceCount, Draft, Member, Move, Pair, Setup, Team, Turn }
+import pickban { Advice, ChoiceCount, Draft, Move, Pair, Score, Setup, Team, Turn }
 import random
 import ./games
+import ./helpers { advice_for, in_role }
 import ./model { Model }
 import ./textbook
 
@@ -83,7 +84,7 @@ test "the advice is that of trying every draft, wherever the budget runs out" (s
   full = unlimited else return
   expect plain.steps.size + full.turns_searched == turn_count
   budget = rng.below(full.drafts_examined)
-  partial = draft.advise(budget, choice_count) else panic("the draft isn't over")
+  partial = advice_for(draft, budget, choice_count)
   expect partial.drafts_examined <= max(budget, 3 * characters)
   for advice in [full, partial] {
     expect_honest_lines(plain, advice)
@@ -97,7 +98,7 @@ test "the advice is that of trying every draft, when bans come first" (seed: Int
   var setup = games.random_setup(edit rng, 8, 3)
   for _ in 0..2 + rng.below(2) { setup.turns.insert(0, :ban(Team.all[rng.below(2)])) }
   choice_count = 1 + rng.below(8)
-  advice = Draft.new(setup).advise(Int.max_value(), choice_count) else panic("no advice")
+  advice = advice_for(Draft.new(setup), choice_count: choice_count)
   expect advice.turns_searched == setup.turns.size
   expect_honest_lines(Model { setup }, advice)
   expect_best_choices(Model { setup }, advice, choice_count)
@@ -107,7 +108,7 @@ test "the advice is that of trying every draft, when characters run out" (seed: 
   var rng = random.new(seed)
   for choice_count in 1..=6 {
     setup = games.cramped_setup(edit rng)
-    advice = Draft.new(setup).advise(Int.max_value(), choice_count) else panic("no advice")
+    advice = advice_for(Draft.new(setup), choice_count: choice_count)
     expect advice.turns_searched == setup.turns.size
     expect_honest_lines(Model { setup }, advice)
     expect_best_choices(Model { setup }, advice, choice_count)
@@ -174,7 +175,7 @@ test "for real teams, the advice is that of trying every draft" (seed: Int) {
   choice_count = 1 + rng.below(4)
   full = draft.advise(Int.max_value(), choice_count) else return
   expect plain.steps.size + full.turns_searched == turn_count
-  partial = draft.advise(rng.below(full.drafts_examined), choice_count) else panic("no advice")
+  partial = advice_for(draft, rng.below(full.drafts_examined), choice_count)
   for advice in [full, partial] {
     expect_honest_lines(plain, advice)
     expect_best_choices(plain, advice, choice_count)
@@ -197,8 +198,8 @@ test "for real teams, the advice is that of plain alpha-beta to any depth" (seed
 test "a pool that can be banned out doesn't make a round of bans slow" {
   var rng = random.new(1)
   var setup = games.setup_with_turns(edit rng, 100, "rbrbRBB")
-  setup.red_pool = [0, 1].map(character => Member { character, roles: [0] })
-  advice = Draft.new(setup).advise(20_000) else panic("no advice")
+  setup.red_pool = in_role(0, [0, 1])
+  advice = advice_for(Draft.new(setup), 20_000)
   expect advice.turns_searched == 7 and advice.choices[0].forfeit_lead == -1
 }
 
@@ -209,7 +210,7 @@ test "nor does a role that can be banned out, in a game without pools" {
   setup.roles = List.filled_by(100, character => [Int(character < 2)])
   var draft = Draft.new(setup)
   draft.play(:pick(:red), 2)
-  advice = draft.advise(20_000) else panic("no advice")
+  advice = advice_for(draft, 20_000)
   expect advice.turns_searched == 6 and advice.choices[0].forfeit_lead == -1
 }
 
@@ -378,7 +379,7 @@ test "a large game's scores don't depend on how it's written down" (seed: Int) {
   }
 
   advice = draft.advise(Int.max_value(), 3, max_turns: 6) else return
-  twin_advice = twin.advise(Int.max_value(), 3, max_turns: 6) else panic("no advice")
+  twin_advice = advice_for(twin, choice_count: 3, max_turns: 6)
   expect advice.turns_searched == turns_to_search(plain, 6) == twin_advice.turns_searched
   expect twin_advice.choices.map(choice => (choice.forfeit_lead, choice.score.points()))
     == advice.choices.map(choice => (choice.forfeit_lead, scale * choice.score.points()))
@@ -401,7 +402,7 @@ fn duel(take turns: List<Turn>) -> Draft {
 }
 
 test "a captain bans the counter to the pick that it wants" {
-  advice = duel([:ban(:blue), :pick(:blue), :pick(:red)]).advise(1000) else panic("no advice")
+  advice = advice_for(duel([:ban(:blue), :pick(:blue), :pick(:red)]), 1000)
   best = advice.choices[0]
   expect advice.choices.size == 4 and best.character == 3 and best.score == :exact(4)
   expect best.replies
@@ -409,9 +410,9 @@ test "a captain bans the counter to the pick that it wants" {
 }
 
 test "a search with no time still gives legal choices, as estimates" {
-  advice = duel([:pick(:blue), :pick(:red)]).advise_until(() => true) else panic("no advice")
-  expect advice.turns_searched == 1 and advice.choices.size == 4
-  expect advice.choices.all(choice => choice.score == :estimate(0))
+  advice = duel([:pick(:blue), :pick(:red)]).advise_until(() => true)
+  expect advice?.turns_searched == 1
+  expect advice?.choices.map(choice => choice.score) == List.filled(4, Score.estimate(0))
 }
 
 test "a search counts no pick beyond its limit on turns, but always scores the next turn" {
@@ -421,7 +422,7 @@ test "a search counts no pick beyond its limit on turns, but always scores the n
 }
 
 test "with nothing else to go on, the strongest character is banned first" {
-  advice = duel([:ban(:blue), :pick(:red), :pick(:blue)]).advise(0) else panic("no advice")
+  advice = advice_for(duel([:ban(:blue), :pick(:red), :pick(:blue)]), 0)
   expect advice.choices[0].character == 3
 }
 
@@ -434,6 +435,11 @@ test "a search ends as soon as it hears that time is up" {
   })
 
   expect calls == 3 and advice is some(given) and 2000 < given.drafts_examined < 2300
+}
+
+test "advice has five choices unless the caller asks for another number" {
+  draft = Draft.new(Setup { turns: [:pick(:blue)], roles: List.filled(7, [0]) })
+  expect draft.advise(0)?.choices.size == 5 and draft.advise_until(() => true)?.choices.size == 5
 }
 
 test "asking for more choices than there are gives all of them" {
@@ -454,7 +460,7 @@ test "a team takes the last healer, even if going without one would score more" 
     matchups: [Pair { first: 0, second: 2, value: 250_000 }],
   })
 
-  advice = draft.advise(1000) else panic("no advice")
+  advice = advice_for(draft, 1000)
   expect advice.choices.map(choice => (choice.character, choice.forfeit_lead))
     == [(2, 0), (0, -1), (1, -1)]
 }
@@ -476,20 +482,19 @@ test "the largest values and teams don't overflow" {
 
   var draft = Draft.new(setup)
   for character in 0..7 { draft.play(:pick(:blue), character) }
-  advice = draft.advise(Int.max_value()) else panic("no advice")
+  advice = advice_for(draft)
   expect advice.choices[0].score == :exact((28 + 28 + 64) * largest)
 }
 
 test "bans after the last pick are played out to the end of the longest draft" {
   turns = [Turn.pick(:blue)] + List.filled(255, Turn.ban(:red))
   setup = Setup { turns, roles: List.filled(256, [0]) }
-  advice = Draft.new(setup).advise(0, 1) else panic("no advice")
+  advice = advice_for(Draft.new(setup), 0, 1)
   expect advice.choices[0].score == :exact(0) and advice.choices[0].replies.size == 255
 }
 
 test "the deepest search stops at its budget" {
   turns = List.filled(255, Turn.ban(:red)) + [Turn.pick(:blue)]
-  advice =
-    Draft.new(Setup { turns, roles: List.filled(256, [0]) }).advise(5000) else panic("no advice")
+  advice = advice_for(Draft.new(Setup { turns, roles: List.filled(256, [0]) }), 5000)
   expect advice.drafts_examined == 5000 and advice.choices[0].score == :estimate(0)
 }

@@ -1,11 +1,8 @@
 // A team with too few roles is refused, and told which roles it has nobody for.
 import pickban { Draft, Member, Setup, SetupError, Team, Turn }
 import random
+import ./helpers { give_pool, in_role }
 import ./model { Model }
-
-fn in_role(role: Int, characters: [Int]) -> List<Member> {
-  characters.map(character => Member { character, roles: [role] })
-}
 
 const two_each: Setup = Setup {
   turns: [:pick(:blue), :pick(:red), :pick(:red), :pick(:blue)],
@@ -75,6 +72,6 @@ test "a refused setup or pool names just the roles that the team has nobody for"
   expect_right_refusal(refusal_of(setup), setup, team)
   var draft = Draft.new(setup) catch _ { return }
   pool = any_pool(edit rng)
-  if team == :blue { setup.blue_pool = pool } else { setup.red_pool = pool }
+  give_pool(edit setup, team, pool)
   expect_right_refusal(refusal_of_pool(edit draft, team, pool), setup, team)
 }

@@ -1,7 +1,8 @@
 // Drafts in which a team is sure to end short of players, or soon could be.
-import pickban { Advice, Comfort, Draft, Member, Pair, Score, Setup, Team, Turn }
+import pickban { Comfort, Draft, Member, Pair, Score, Setup, Team, Turn }
 import random
 import ./games
+import ./helpers { advice_for, draft_after, forfeits_in, give_pool, scores_in }
 
 // The pool has those below `end` of roles 0 to 3, but only 4 and 9 of role 4.
 fn thin_tournament(team: Team, end: Size) -> Setup {
@@ -13,23 +14,8 @@ fn thin_tournament(team: Team, end: Size) -> Setup {
   pool = List
     .filled_by(end, character => Member { character, roles: [character % 5] })
     .filter(member => member.roles != [4] or member.character <= 9)
-  if team == :blue { setup.blue_pool = pool } else { setup.red_pool = pool }
+  give_pool(edit setup, team, pool)
   setup
-}
-
-fn draft_after(setup: Setup, moves: [Int]) -> Draft {
-  var draft = Draft.new(setup)
-  for character in moves {
-    draft.play(draft.next_turn() else panic("the draft is over"), character)
-  }
-
-  draft
-}
-
-// Each choice's character, forfeits and forfeit lead.
-fn forfeits_in(advice: Advice?) -> List<(Int, Int, Int)> {
-  choices = (advice else panic("no advice")).choices
-  choices.map(choice => (choice.character, choice.forfeits, choice.forfeit_lead))
 }
 
 // Blue has only 4 and 9 for role 4, and they're red's favorites.
@@ -39,30 +25,31 @@ fn two_for_a_role(later_moves: [Int]) -> Draft {
 }
 
 test "a ban that would cost the team its own player comes last" {
-  advice = two_for_a_role([]).advise(Int.max_value(), 166, max_turns: 3)
+  advice = advice_for(two_for_a_role([]), choice_count: 166, max_turns: 3)
   ranked = forfeits_in(advice)
   expect ranked.size == 166 and ranked[164..].sorted() == [(4, 1, -1), (9, 1, -1)]
   expect ranked[..164].all(choice => choice is (_, 0, 0))
-  expect advice is some(given) and given.choices.all(choice => choice.score == :estimate(0))
+  expect advice.choices.all(choice => choice.score == :estimate(0))
 }
 
 test "a deep search doesn't advise that ban either" {
   set_time_limit(120s)
-  ranked = forfeits_in(two_for_a_role([]).advise(10_000_000))
+  ranked = forfeits_in(advice_for(two_for_a_role([]), 10_000_000))
   expect ranked.size == 5 and ranked.all(choice => choice.0 != 4 and choice.0 != 9)
 }
 
 test "a ban that empties a role counts at once, and in all later advice" {
   set_time_limit(120s)
-  expect forfeits_in(two_for_a_role([4]).advise(0))[0] == (9, 0, 1)
-  ranked = forfeits_in(two_for_a_role([4, 9]).advise(each(0, 10_000_000)))
+  expect forfeits_in(advice_for(two_for_a_role([4]), 0))[0] == (9, 0, 1)
+  ranked = forfeits_in(advice_for(two_for_a_role([4, 9]), each(0, 10_000_000)))
   expect ranked.size == 5 and ranked.all(choice => choice is (_, 1, -1))
 }
 
 test "a team is short if it can't fill its roles together, even with somebody for each" {
   setup = Setup { turns: games.turns_of("rBBB"), roles: [[0], [1, 2], [2], [0]] }
-  expect forfeits_in(Draft.new(setup).advise(0)) == [(1, 0, 1), (2, 0, 1), (0, 0, 0), (3, 0, 0)]
-  expect forfeits_in(draft_after(setup, [2]).advise(1000, max_turns: each(1, 2, 3))).sorted()
+  expect forfeits_in(advice_for(Draft.new(setup), 0))
+    == [(1, 0, 1), (2, 0, 1), (0, 0, 0), (3, 0, 0)]
+  expect forfeits_in(advice_for(draft_after(setup, [2]), 1000, max_turns: each(1, 2, 3))).sorted()
     == [(0, 1, -1), (1, 1, -1), (3, 1, -1)]
 }
 
@@ -73,11 +60,11 @@ test "a forfeit that isn't yet certain isn't counted" {
     blue_comfort: [Comfort { character: 0, value: 50 }],
   })
 
-  glance = draft.advise(0, 2)
+  glance = advice_for(draft, 0, 2)
   expect forfeits_in(glance) == [(3, 0, 1), (0, 0, 0)]
-  expect glance?.choices.map(choice => choice.score) == [Score.estimate(0), :estimate(50)]
-  full = draft.advise(1000, 2)
-  expect forfeits_in(full)[1] == (0, 1, -1) and full?.choices[1].score == :exact(50)
+  expect glance.choices.map(choice => choice.score) == [Score.estimate(0), :estimate(50)]
+  full = advice_for(draft, 1000, 2)
+  expect forfeits_in(full)[1] == (0, 1, -1) and full.choices[1].score == :exact(50)
 }
 
 // Red is sure to forfeit, and can ban whichever of blue's two characters it doesn't pick first.
@@ -88,7 +75,8 @@ test "a ban counts even if only a forfeited pick follows it in the search" {
     red_pool: [Member { character: 2, roles: [0] }],
   }
 
-  expect forfeits_in(draft_after(setup, [2]).advise(1000, max_turns: 3)) == [(0, 1, 0), (1, 1, 0)]
+  expect forfeits_in(advice_for(draft_after(setup, [2]), 1000, max_turns: 3))
+    == [(0, 1, 0), (1, 1, 0)]
 }
 
 fn choices_after_emptied_role(team: Team, moves: [Int], max_drafts: Int) -> List<(Int, Score)> {
@@ -100,9 +88,9 @@ fn choices_after_emptied_role(team: Team, moves: [Int], max_drafts: Int) -> List
     }
   }
 
-  choices = (draft_after(setup, moves).advise(max_drafts) else panic("no advice")).choices
-  expect choices.all(choice => choice.forfeit_lead == 1 and choice.forfeits == 0)
-  choices.map(choice => (choice.character, choice.score))
+  advice = advice_for(draft_after(setup, moves), max_drafts)
+  expect advice.choices.all(choice => choice.forfeit_lead == 1 and choice.forfeits == 0)
+  scores_in(advice)
 }
 
 // With the forfeited turn left out of the setup, these take 4.2 and 15.3 million drafts.
@@ -145,7 +133,7 @@ fn emptied_roles(edit rng: random.Rng) -> (Setup, List<Int>, List<Turn>) {
     pool = List
       .filled_by(32, character => Member { character, roles: [character % 4] })
       .filter(member => member.character < 4 or member.character % 4 >= lost)
-    if team == :blue { setup.blue_pool = pool } else { setup.red_pool = pool }
+    give_pool(edit setup, team, pool)
     for _ in 0..lost {
       _ = played.remove(played.find_last_where(turn => turn == :pick(team)) else panic("no pick"))
     }
@@ -158,9 +146,7 @@ fn emptied_roles(edit rng: random.Rng) -> (Setup, List<Int>, List<Turn>) {
 test "certain forfeits take little more searching than if their turns were left out" (seed: Int) {
   var rng = random.new(seed)
   (setup, bans, played) = emptied_roles(edit rng)
-  plain = draft_after(Setup { ..setup, turns: played }, bans).advise(Int.max_value(), 1)
-    else panic("no advice")
-  advice =
-    draft_after(setup, bans).advise(3 * plain.drafts_examined + 2000, 1) else panic("no advice")
+  plain = advice_for(draft_after(Setup { ..setup, turns: played }, bans), choice_count: 1)
+  advice = advice_for(draft_after(setup, bans), 3 * plain.drafts_examined + 2000, 1)
   expect advice.choices[0].score == plain.choices[0].score
 }

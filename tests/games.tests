@@ -1,6 +1,7 @@
 // Random games for the tests.
 import pickban { Comfort, Member, Pair, Setup, Team, Turn }
 import random
+import ./helpers { give_pool }
 import ./model { Model }
 
 // The turns come in any order. Some games have scarce roles, some have many ties, and some have
@@ -196,7 +197,7 @@ pub fn thin_pool_setup(edit rng: random.Rng) -> (Setup, Int) {
     pool.push(Member { character, roles: [index % picks] })
   }
 
-  if team == :blue { setup.blue_pool = pool } else { setup.red_pool = pool }
+  give_pool(edit setup, team, pool)
   (setup, turns_left)
 }
 
@@ -229,7 +230,7 @@ pub fn few_each_setup(edit rng: random.Rng) -> Setup {
       }
     }
 
-    if team == :blue { setup.blue_pool = pool } else { setup.red_pool = pool }
+    give_pool(edit setup, team, pool)
   }
 
   rng.shuffle(edit setup.turns)

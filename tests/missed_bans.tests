@@ -1,9 +1,6 @@
 // Examples of drafts in which a captain lets a ban lapse.
-import pickban { Comfort, Draft, Member, Score, Setup }
-
-fn in_role(role: Int, characters: [Int]) -> List<Member> {
-  characters.map(character => Member { character, roles: [role] })
-}
+import pickban { Comfort, Draft, Score, Setup }
+import ./helpers { advice_for, in_role }
 
 fn ban_first() -> Draft {
   Draft.new(Setup {
@@ -18,7 +15,7 @@ test "a missed ban uses its turn, removes nobody and isn't a forfeit" {
   var draft = ban_first()
   draft.miss_ban(:ban(:red))
   expect draft.next_turn() == :pick(:blue) and draft.legal_choices() == [0, 1, 2, 3, 4, 5]
-  choices = (draft.advise(1000, 6) else panic("no advice")).choices
+  choices = advice_for(draft, 1000, 6).choices
   expect choices[0].character == 0
   expect choices.map(choice => choice.score) == [Score.exact(5)] + List.filled(5, Score.exact(-7))
   expect choices.all(choice => choice.forfeits == 0 and choice.forfeit_lead == 0)

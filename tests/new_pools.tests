@@ -1,19 +1,12 @@
 // Examples of giving a team a new pool in mid-draft.
 import pickban { Comfort, Draft, Member, Pair, PoolError, Score, Setup, Team, Turn }
-
-fn in_role(role: Int, characters: [Int]) -> List<Member> {
-  characters.map(character => Member { character, roles: [role] })
-}
-
-// The choices come in order of their numbers.
-fn scores(draft: Draft) -> List<(Int, Score)> {
-  advice = draft.advise(Int.max_value()) else panic("no advice")
-  advice.choices.map(choice => (choice.character, choice.score)).sorted_by(choice => choice.0)
-}
+import ./helpers { advice_for, forfeits_in, in_role, scores_in }
 
 const two_roles: List<List<Int>> = [[0], [0], [0], [1], [1], [1]]
 const guess: List<Member> = in_role(0, [1, 2]) + in_role(1, [4])
 const scores_by_guess: List<(Int, Score)> = [(1, :exact(-35)), (2, :exact(-40)), (4, :exact(-35))]
+
+fn by_number(scores: [(Int, Score)]) -> List<(Int, Score)> { scores.sorted_by(choice => choice.0) }
 
 fn guessed_draft() -> Draft {
   Draft.new(Setup {
@@ -28,11 +21,12 @@ fn guessed_draft() -> Draft {
 test "a surprise pick is recorded once it's in the pool, and undo leaves it there" {
   var draft = guessed_draft()
   draft.play(:pick(:blue), 0)
-  expect scores(draft) == scores_by_guess
+  expect by_number(scores_in(advice_for(draft))) == scores_by_guess
   expect draft.play(:pick(:red), 3) fails :not_in_pool
   draft.set_pool(:red, guess + in_role(1, [3]))
   expect draft.picks(:blue) == [0]
-  expect scores(draft) == [(1, :exact(6)), (2, :exact(6)), (3, :exact(6)), (4, :exact(-35))]
+  expect by_number(scores_in(advice_for(draft)))
+    == [(1, :exact(6)), (2, :exact(6)), (3, :exact(6)), (4, :exact(-35))]
   draft.play(:pick(:red), 3)
   expect draft.lead(:red) == 6
 
@@ -56,7 +50,7 @@ test "a pool that the setup would refuse is refused for the same reason" {
   expect draft.set_pool(:red, guess + in_role(8, [3])) fails :unknown_role(8)
   expect draft.set_pool(:red, in_role(0, [1, 2])) fails :more_picks_than_roles(:red, [1])
   draft.play(:pick(:blue), 0)
-  expect scores(draft) == scores_by_guess
+  expect by_number(scores_in(advice_for(draft))) == scores_by_guess
 }
 
 test "a new pool may give a pick other roles" {
@@ -109,9 +103,7 @@ test "a forfeit since the last move is decided again, even if the draft had ende
   expect draft.next_turn() is none
   draft.set_pool(:red, in_role(0, [2, 3]))
   expect draft.next_turn() == :pick(:red) and draft.legal_choices() == [3]
-  expect draft.advise(1000)?.choices
-      .map(choice => (choice.character, choice.forfeits, choice.forfeit_lead))
-    == [(3, 0, 0)]
+  expect forfeits_in(advice_for(draft, 1000)) == [(3, 0, 0)]
   draft.set_pool(:red, in_role(0, [2]))
   expect draft.next_turn() is none
 }

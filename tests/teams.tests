@@ -1,15 +1,11 @@
 // Examples of drafts for real teams: their pools, their comfort, and what a series has used up.
-import pickban { ChoiceCount, Comfort, Draft, Member, Pair, Score, Setup, Turn }
+import pickban { Comfort, Draft, Member, Pair, Score, Setup, Turn }
+import ./helpers { advice_for, scores_in }
 
 fn member(character: Int, take roles: List<Int>) -> Member { Member { character, roles } }
 
 fn comfort(values: [(Int, Int)]) -> List<Comfort> {
   values.map(((character, value)) => Comfort { character, value })
-}
-
-fn ranked(draft: Draft, choice_count: ChoiceCount = 5) -> List<(Int, Score)> {
-  advice = draft.advise(Int.max_value(), choice_count) else panic("no advice")
-  advice.choices.map(choice => (choice.character, choice.score))
 }
 
 // Only blue picks.
@@ -77,13 +73,14 @@ test "of two bans that tie, one that the other team plays comes first" {
     red_pool: [member(2, [0]), member(3, [0])],
   })
 
-  expect ranked(draft, 4) == [2, 3, 0, 1].map(character => (character, Score.exact(0)))
+  expect scores_in(advice_for(draft, choice_count: 4))
+    == [2, 3, 0, 1].map(character => (character, Score.exact(0)))
   expect draft.advise(each(0, 1000), 2)?.choices.map(choice => choice.character) == [2, 3]
 }
 
 test "a ban of a character with no roles comes last in a tie, even without pools" {
   draft = Draft.new(Setup { turns: [:ban(:blue), :pick(:red)], roles: [[], [0], [0]] })
-  expect ranked(draft).map(choice => choice.0) == [1, 2, 0]
+  expect scores_in(advice_for(draft)).map(choice => choice.0) == [1, 2, 0]
 }
 
 // Red doesn't play 0. Before red's pick is in sight, banning 0 beats banning 1, which blue wants.
@@ -99,7 +96,8 @@ test "that rule for ties comes before what led in a shallower search" {
 
   expect draft.advise(1000, 4, max_turns: 2)?.choices.map(choice => choice.character)
     == [3, 0, 2, 1]
-  expect ranked(draft)[1..] == [1, 0, 2].map(character => (character, Score.exact(0)))
+  expect scores_in(advice_for(draft))[1..]
+    == [1, 0, 2].map(character => (character, Score.exact(0)))
 }
 
 fn favorites() -> Setup {
@@ -115,7 +113,8 @@ test "comfort counts in every score and in the lead" {
   var draft = Draft.new(favorites())
 
   // Banning 1 leads banning 0 in a shallower search, so it wins their tie.
-  expect ranked(draft) == [(2, :exact(10)), (3, :exact(0)), (1, :exact(-20)), (0, :exact(-20))]
+  expect scores_in(advice_for(draft))
+    == [(2, :exact(10)), (3, :exact(0)), (1, :exact(-20)), (0, :exact(-20))]
   expect draft.advise(1000)?.choices[0].replies.map(move => move.character) == [0, 3]
   draft.play(:ban(:blue), 2)
   draft.play(:pick(:blue), 0)
@@ -127,7 +126,7 @@ test "comfort counts in every score and in the lead" {
 
 test "a used-up favorite is neither suggested nor feared" {
   var draft = Draft.new(Setup { ..favorites(), used_up: [2, 2] })
-  expect ranked(draft) == [(3, :exact(30)), (1, :exact(10)), (0, :exact(0))]
+  expect scores_in(advice_for(draft)) == [(3, :exact(30)), (1, :exact(10)), (0, :exact(0))]
   expect draft.play(:ban(:blue), 2) fails :used_up
   expect Draft.new(Setup { ..favorites(), used_up: [2, 2, 1] }) fails :more_turns_than_characters
 }
@@ -142,8 +141,9 @@ test "one team may have a pool while the other has none" {
     red_comfort: comfort([(3, 6)]),
   })
 
-  expect ranked(draft) == [(0, :exact(-6)), (1, :exact(-33)), (4, :exact(-33)), (5, :exact(-38))]
-  glance = draft.advise(1000, max_turns: 1) else panic("no advice")
+  expect scores_in(advice_for(draft))
+    == [(0, :exact(-6)), (1, :exact(-33)), (4, :exact(-33)), (5, :exact(-38))]
+  glance = advice_for(draft, 1000, max_turns: 1)
   expect glance.choices[0].character == 1 and glance.choices[0].score == :estimate(8)
   expect draft.play(:pick(:blue), 3) fails :not_in_pool
   draft.play(:pick(:blue), 0)
@@ -160,8 +160,9 @@ test "emptying the other team's pool beats any lead in points" {
     red_comfort: comfort([(2, -100)]),
   })
 
-  expect ranked(draft) == [(2, :exact(5)), (1, :exact(105)), (3, :exact(105)), (0, :exact(103))]
-  best = (draft.advise(1000) else panic("no advice")).choices[0]
+  expect scores_in(advice_for(draft))
+    == [(2, :exact(5)), (1, :exact(105)), (3, :exact(105)), (0, :exact(103))]
+  best = advice_for(draft, 1000).choices[0]
   expect best.forfeit_lead == 1 and best.forfeits == 0
 }
 
@@ -187,8 +188,8 @@ fn one_sided(pair_value: Int, comfort_value: Int) -> Setup {
 }
 
 test "the largest comfort doesn't overflow beside the largest values and teams" {
-  expect ranked(Draft.new(one_sided(250_000, 250_000)), 8).map(choice => choice.1)
-    == List.filled(8, Score.exact(34_000_000))
+  advice = advice_for(Draft.new(one_sided(250_000, 250_000)), choice_count: 8)
+  expect advice.choices.map(choice => choice.score) == List.filled(8, Score.exact(34_000_000))
   expect Draft.new(one_sided(250_000, 250_001)) fails :comfort_too_large(:blue, _)
 }
 
@@ -211,5 +212,5 @@ test "a character that's left over may gain the most from every pick, and from c
   }
 
   score = Score.exact(-120 * pair_value - 16 * comfort_value)
-  expect ranked(draft) == [(17, score), (16, score)]
+  expect scores_in(advice_for(draft)) == [(17, score), (16, score)]
 }
