@@ -34,6 +34,19 @@ test "a refusal names no role if the team has somebody for each" {
   expect refusal_of(setup)?.text() == "blue has more picks than roles that it can fill"
 }
 
+test "a refused change of pool doesn't name a role that only the old pool has" {
+  (blue_pool, named): (List<Member>?, List<Int>) = each((none, []), (in_role(5, [0]), [5]))
+  var draft = Draft.new(Setup {
+    turns: [:pick(:red), :pick(:red)],
+    roles: [[0], [0], [0]],
+    blue_pool,
+    red_pool: in_role(0, [1]) + in_role(5, [2]),
+  })
+
+  expect refusal_of_pool(edit draft, :red, in_role(0, [1])) == :more_picks_than_roles(:red, named)
+  expect draft.legal_choices() == [1, 2]
+}
+
 fn refusal_of_pool(edit draft: Draft, team: Team, pool: List<Member>?) -> SetupError? {
   draft.set_pool(team, pool) catch SetupError(reason) { return reason }
   none

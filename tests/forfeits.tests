@@ -2,15 +2,15 @@
 import pickban { Comfort, Draft, Member, Pair, Score, Setup, Team, Turn }
 import random
 import ./games
-import ./helpers { advice_for, draft_after, forfeits_in, give_pool, scores_in }
+import ./helpers { advice_for, draft_after, forfeits_in, give_pool, in_role, scores_in }
+
+fn tournament() -> Setup {
+  Setup { turns: games.turns_of("brbrbrBRRBBRrbrbRBBR"), roles: List.filled_by(170, c => [c % 5]) }
+}
 
 // The pool has those below `end` of roles 0 to 3, but only 4 and 9 of role 4.
 fn thin_tournament(team: Team, end: Size) -> Setup {
-  var setup = Setup {
-    turns: games.turns_of("brbrbrBRRBBRrbrbRBBR"),
-    roles: List.filled_by(170, c => [c % 5]),
-  }
-
+  var setup = tournament()
   pool = List
     .filled_by(end, character => Member { character, roles: [character % 5] })
     .filter(member => member.roles != [4] or member.character <= 9)
@@ -79,8 +79,25 @@ test "a ban counts even if only a forfeited pick follows it in the search" {
     == [(0, 1, 0), (1, 1, 0)]
 }
 
-fn choices_after_emptied_role(team: Team, moves: [Int], max_drafts: Int) -> List<(Int, Score)> {
-  var setup = thin_tournament(team, 50)
+test "a team that bans have left without two roles forfeits two picks" {
+  setup = Setup {
+    turns: games.turns_of("rrBRBRB"),
+    roles: [[0], [0], [0], [0], [1], [2], [2]],
+    blue_pool: in_role(0, [0, 1]) + in_role(1, [4]) + in_role(2, [5]),
+    blue_comfort: [Comfort { character: 1, value: 7 }],
+  }
+
+  draft = draft_after(setup, [4, 5])
+  (glance, full) = (advice_for(draft, 0), advice_for(draft))
+  expect scores_in(glance) == [(1, :estimate(7)), (0, :estimate(0))]
+  expect scores_in(full) == [(1, :exact(7)), (0, :exact(0))]
+  expect forfeits_in(glance) == forfeits_in(full) == [(1, 2, -2), (0, 2, -2)]
+  expect full.choices.all(choice => choice.replies.map(move => move.turn) == games.turns_of("RR"))
+}
+
+// Gives each pair of the 170 characters a partnership and a matchup.
+fn with_values(take plain: Setup) -> Setup {
+  var setup = plain
   for a in 0..170 {
     for b in 0..a {
       setup.partnerships.push(Pair { first: a, second: b, value: (31 * a * b + a + b) % 201 - 100 })
@@ -88,7 +105,25 @@ fn choices_after_emptied_role(team: Team, moves: [Int], max_drafts: Int) -> List
     }
   }
 
-  advice = advice_for(draft_after(setup, moves), max_drafts)
+  setup
+}
+
+test "a team takes the last character of a role that both need, whatever the points" {
+  members = List.filled_by(20, character => Member { character, roles: [character % 5] })
+  setup = Setup { ..tournament(), blue_pool: members[..15], red_pool: members[5..] }
+  (max_turns, estimates) = each(
+    (3, [(10, -178), (7, -59), (6, -64), (11, -102), (4, -108)]),
+    (6, [(10, -151), (11, 35), (7, 0), (8, 0), (4, -3)]),
+  )
+  advice = advice_for(draft_after(with_values(setup), [5, 0, 15, 1, 16, 2]), max_turns: max_turns)
+  expect scores_in(advice)
+    == estimates.map(((character, points)) => (character, Score.estimate(points)))
+  expect forfeits_in(advice)[0] == (10, 0, 1)
+  expect forfeits_in(advice)[1..].all(choice => choice is (_, 1, -1))
+}
+
+fn choices_after_emptied_role(team: Team, moves: [Int], max_drafts: Int) -> List<(Int, Score)> {
+  advice = advice_for(draft_after(with_values(thin_tournament(team, 50)), moves), max_drafts)
   expect advice.choices.all(choice => choice.forfeit_lead == 1 and choice.forfeits == 0)
   scores_in(advice)
 }

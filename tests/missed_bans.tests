@@ -1,6 +1,7 @@
 // Examples of drafts in which a captain lets a ban lapse.
 import pickban { Comfort, Draft, Score, Setup }
-import ./helpers { advice_for, in_role }
+import ./games
+import ./helpers { advice_for, draft_after, forfeits_in, in_role, scores_in }
 
 fn ban_first() -> Draft {
   Draft.new(Setup {
@@ -57,4 +58,37 @@ test "a forfeit that a missed ban has followed can't be filled until that's take
   expect draft.undo() == :missed_ban
   draft.set_pool(:red, in_role(0, [1, 2]))
   expect draft.next_turn() == :pick(:red)
+}
+
+test "a missed ban can end the draft" {
+  setup = Setup {
+    turns: games.turns_of("BRb"),
+    roles: [[0], [0], [0], [1], [1], [1]],
+    blue_comfort: [Comfort { character: 0, value: 9 }],
+  }
+
+  var draft = draft_after(setup, [0, 1])
+  draft.miss_ban(:ban(:blue))
+  expect draft.next_turn() is none and draft.advise(1000) is none and draft.lead(:blue) == 9
+  expect draft.undo() == :missed_ban
+  advice = advice_for(draft, 0)
+  expect scores_in(advice) == [2, 3, 4, 5].map(character => (character, Score.exact(9)))
+  expect advice.choices.all(choice => choice.replies.is_empty())
+}
+
+test "a forfeit that follows a missed ban is taken back with it" {
+  setup = Setup {
+    turns: games.turns_of("brRB"),
+    roles: [[0], [0], [0], [1], [1], [1]],
+    red_pool: in_role(0, [2]),
+  }
+
+  var draft = draft_after(setup, [2])
+  draft.miss_ban(:ban(:red))
+  expect draft.next_turn() == :pick(:blue)
+  advice = advice_for(draft)
+  expect scores_in(advice) == [0, 1, 3, 4, 5].map(character => (character, Score.exact(0)))
+  expect forfeits_in(advice) == [0, 1, 3, 4, 5].map(character => (character, 0, 1))
+  expect draft.undo() == :missed_ban
+  expect draft.next_turn() == :ban(:red)
 }

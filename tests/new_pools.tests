@@ -1,6 +1,7 @@
 // Examples of giving a team a new pool in mid-draft.
 import pickban { Comfort, Draft, Member, Pair, PoolError, Score, Setup, Team, Turn }
-import ./helpers { advice_for, forfeits_in, in_role, scores_in }
+import ./games
+import ./helpers { advice_for, draft_after, forfeits_in, in_role, scores_in }
 
 const two_roles: List<List<Int>> = [[0], [0], [0], [1], [1], [1]]
 const guess: List<Member> = in_role(0, [1, 2]) + in_role(1, [4])
@@ -131,6 +132,23 @@ test "when both teams have forfeited, only the one with the new pool gets its pi
   expect draft.advise(1000)?.choices[0].forfeit_lead == 1
   draft.play(:pick(team), 3)
   expect draft.next_turn() is none
+}
+
+test "the forfeits that are certain go by the latest pool" {
+  first_pool = in_role(0, [0, 1]) + in_role(1, [3])
+  setup = Setup { turns: games.turns_of("rBRRB"), roles: two_roles, blue_pool: first_pool }
+  var draft = draft_after(setup, [3])
+  first_advice = advice_for(draft, 0)
+  expect forfeits_in(first_advice) == [(0, 1, -1), (1, 1, -1)]
+
+  draft.set_pool(:blue, first_pool + in_role(1, [4]))
+  expect forfeits_in(advice_for(draft, 0)) == [(0, 0, 0), (1, 0, 0), (4, 0, 0)]
+  full = advice_for(draft, 1000)
+  expect scores_in(full) == [4, 0, 1].map(character => (character, Score.exact(0)))
+  expect forfeits_in(full) == [(4, 0, 0), (0, 1, -1), (1, 1, -1)]
+
+  draft.set_pool(:blue, first_pool)
+  expect advice_for(draft, 0) == first_advice
 }
 
 test "a pool's refusal names the character" {
