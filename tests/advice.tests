@@ -2,22 +2,9 @@ import pickban { Advice, ChoiceCount, Draft, Move, Pair, Score, Setup, Team, Tur
 import random
 import ./games
 import ./helpers { advice_for, in_role }
+import ./mirrored { Mirrored, random_position }
 import ./model { Model }
 import ./textbook
-
-// Plays random moves until at most `turns_left` remain.
-fn random_position(edit rng: random.Rng, setup: Setup, turns_left: Int) -> (Draft, Model) {
-  var draft = Draft.new(setup), plain = Model { setup }
-  plain.skip_impossible_turns()
-  while setup.turns.size - plain.steps.size > turns_left {
-    character = rng.choice(plain.legal_choices()) else panic("impossible turns were skipped")
-    draft.play(setup.turns[plain.steps.size], character)
-    plain.steps.push(character)
-    plain.skip_impossible_turns()
-  }
-
-  (draft, plain)
-}
 
 // Each choice and its replies must be legal, and lead to the promised score under the right label.
 fn expect_honest_lines(start: Model, advice: Advice) {
@@ -76,7 +63,7 @@ test "the advice is that of trying every draft, wherever the budget runs out" (s
   characters = 5 + rng.below(4)
   turn_count = characters - rng.below(4)
   setup = games.random_setup(edit rng, characters, turn_count)
-  (draft, plain) = random_position(edit rng, setup, 5)
+  Mirrored { draft, plain } = random_position(edit rng, setup, 5)
   choice_count = 1 + rng.below(4)
   unlimited = draft.advise(Int.max_value(), choice_count)
   expect (unlimited is none) == (plain.steps.size == turn_count)
@@ -128,12 +115,8 @@ fn turns_to_search(plain: Model, max_turns: Int) -> Int {
   turns.size
 }
 
-fn expect_textbook_advice(
-  draft: Draft,
-  plain: Model,
-  choice_count: Size,
-  max_turns: Int = Int.max_value(),
-) {
+fn expect_textbook_advice(both: Mirrored, choice_count: Size, max_turns: Int = Int.max_value()) {
+  Mirrored { draft, plain } = both
   advice = draft.advise(Int.max_value(), choice_count, max_turns) else return
   expect advice.turns_searched == turns_to_search(plain, max_turns)
   expect_honest_lines(plain, advice)
@@ -147,9 +130,9 @@ test "the choices, their order and their scores are those of plain alpha-beta" (
   var rng = random.new(seed)
   (characters, turns_left) = [(10, 8), (13, 7), (18, 6), (26, 5), (45, 4), (140, 3)][rng.below(6)]
   setup = games.tournament_setup(edit rng, characters, turns_left + 2)
-  (draft, plain) = random_position(edit rng, setup, turns_left)
+  both = random_position(edit rng, setup, turns_left)
   choice_count = 1 + rng.below(5)
-  expect_textbook_advice(draft, plain, choice_count)
+  expect_textbook_advice(both, choice_count)
 }
 
 test "with any limit on turns, the advice is that of plain alpha-beta to that depth" (seed: Int) {
@@ -161,8 +144,8 @@ test "with any limit on turns, the advice is that of plain alpha-beta to that de
   }
 
   turns_left = 1 + rng.below(12)
-  (draft, plain) = random_position(edit rng, setup, turns_left)
-  for max_turns in -1..=5 { expect_textbook_advice(draft, plain, 3, max_turns) }
+  both = random_position(edit rng, setup, turns_left)
+  for max_turns in -1..=5 { expect_textbook_advice(both, 3, max_turns) }
 }
 
 test "for real teams, the advice is that of trying every draft" (seed: Int) {
@@ -171,7 +154,7 @@ test "for real teams, the advice is that of trying every draft" (seed: Int) {
   turn_count = characters - rng.below(4)
   shared_game = games.random_setup(edit rng, characters, turn_count)
   setup = games.for_real_teams(edit rng, shared_game)
-  (draft, plain) = random_position(edit rng, setup, 5)
+  Mirrored { draft, plain } = random_position(edit rng, setup, 5)
   choice_count = 1 + rng.below(4)
   full = draft.advise(Int.max_value(), choice_count) else return
   expect plain.steps.size + full.turns_searched == turn_count
@@ -187,10 +170,10 @@ test "for real teams, the advice is that of plain alpha-beta to any depth" (seed
   (characters, turns_left) = [(11, 8), (14, 7), (18, 6), (26, 5), (45, 4), (140, 3)][rng.below(6)]
   shared_game = games.tournament_setup(edit rng, characters, turns_left + 2)
   setup = games.for_real_teams(edit rng, shared_game)
-  (draft, plain) = random_position(edit rng, setup, turns_left)
+  both = random_position(edit rng, setup, turns_left)
   choice_count = 1 + rng.below(5)
-  expect_textbook_advice(draft, plain, choice_count)
-  expect_textbook_advice(draft, plain, choice_count, rng.below(turns_left))
+  expect_textbook_advice(both, choice_count)
+  expect_textbook_advice(both, choice_count, rng.below(turns_left))
 }
 
 // Blue can ban all that red plays. Trying every way to make the other bans takes millions of
@@ -217,37 +200,28 @@ test "nor does a role that can be banned out, in a game without pools" {
 test "the advice is that of plain alpha-beta when bans can empty a pool" (seed: Int) {
   var rng = random.new(seed)
   (setup, turns_left) = games.thin_pool_setup(edit rng)
-  (draft, plain) = random_position(edit rng, setup, turns_left)
-  expect_textbook_advice(draft, plain, 1 + rng.below(5))
+  both = random_position(edit rng, setup, turns_left)
+  expect_textbook_advice(both, 1 + rng.below(5))
 }
 
 test "an estimate is that of plain alpha-beta when roles can run out" (seed: Int) {
   var rng = random.new(seed)
   setup = games.few_each_setup(edit rng)
   turns_left = setup.turns.size - rng.below(4)
-  (draft, plain) = random_position(edit rng, setup, turns_left)
+  both = random_position(edit rng, setup, turns_left)
   choice_count = 1 + rng.below(5)
-  for max_turns in [1, 3 + rng.below(4)] {
-    expect_textbook_advice(draft, plain, choice_count, max_turns)
-  }
+  for max_turns in [1, 3 + rng.below(4)] { expect_textbook_advice(both, choice_count, max_turns) }
 }
 
 test "after a change of pool, the advice is that of plain alpha-beta" (seed: Int) {
   var rng = random.new(seed)
   (setup, turns_left) = games.thin_pool_setup(edit rng)
-  (start, plain_start) = random_position(edit rng, setup, turns_left)
-  var draft = start, plain = plain_start
+  var both = random_position(edit rng, setup, turns_left)
   for _ in 0..8 {
     team = Team.all[rng.below(2)]
-    pool = games.next_pool(edit rng, plain, team)
-    plain = plain.with_pool(team, pool) else continue
-    draft.set_pool(team, pool)
-    expect_textbook_advice(draft, plain, 3)
-
-    character = rng.choice(plain.legal_choices()) else continue
-    draft.play(setup.turns[plain.steps.size], character)
-    plain.steps.push(character)
-    plain.skip_impossible_turns()
+    if not both.set_pool(team, games.next_pool(edit rng, both.plain, team)) { continue }
+    expect_textbook_advice(both, 3)
+    if both.next_turn() is not none { both.play_any(edit rng) }
   }
 }
 
@@ -259,18 +233,10 @@ test "after missed bans, the advice is that of plain alpha-beta" (seed: Int) {
     games.thin_pool_setup(edit rng).0
   }
 
-  var draft = Draft.new(setup), plain = Model { setup }
-  while draft.next_turn() is some(turn) {
-    plain.skip_impossible_turns()
-    expect_textbook_advice(draft, plain, 3, max_turns: 5)
-    step = if turn is :ban(_) and rng.chance(0.5) {
-      none
-    } else {
-      rng.choice(plain.legal_choices())
-    }
-
-    if step is some(character) { draft.play(turn, character) } else { draft.miss_ban(turn) }
-    plain.steps.push(step)
+  var both = Mirrored.new(setup)
+  while both.next_turn() is some(turn) {
+    expect_textbook_advice(both, 3, max_turns: 5)
+    if turn is :ban(_) and rng.chance(0.5) { both.miss_ban(turn) } else { both.play_any(edit rng) }
   }
 }
 
@@ -282,10 +248,10 @@ test "the advice is that of plain alpha-beta on both sides of each row's end" {
     each([:ban(:red), :pick(:blue), :pick(:red)], [:pick(:red), :pick(:blue), :pick(:blue)])
   var rng = random.new(characters)
   setup = games.top_heavy_setup(edit rng, characters, turns)
-  draft = Draft.new(setup)
-  expect_textbook_advice(draft, Model { setup }, 3)
-  expect draft.advise(Int.max_value(), 3) is some(advice)
-    and advice.choices.any(choice => choice.character == characters - 1)
+  both = Mirrored.new(setup)
+  expect_textbook_advice(both, 3)
+  expect advice_for(both.draft, choice_count: 3).choices
+    .any(choice => choice.character == characters - 1)
 }
 
 // Blue picks three times in a row here, and may be left with nobody for the third.
@@ -294,7 +260,7 @@ test "a pick that lost with some partners is tried again with others" {
   for size in [13, 8, 9] { _ = rng.below(size) }
   setup = games.random_setup(edit rng, 10, 10)
   expect setup.turns[5..8].all(turn => turn == :pick(:blue))
-  expect_textbook_advice(Draft.new(setup), Model { setup }, 3)
+  expect_textbook_advice(Mirrored.new(setup), 3)
 }
 
 fn standings_for(team: Team, advice: Advice) -> List<(Int, Int)> {
@@ -308,7 +274,7 @@ test "an exact score stays the same as a large draft is played out" (seed: Int) 
   var rng = random.new(seed)
   (characters, turns_left) = [(14, 8), (30, 6), (100, 4), (256, 3)][rng.below(4)]
   setup = games.random_setup(edit rng, characters, 10)
-  var draft = random_position(edit rng, setup, turns_left).0
+  var draft = random_position(edit rng, setup, turns_left).draft
   var promised: (Int, Int)? = none
   while draft.advise(Int.max_value(), 256) is some(advice) {
     standings = standings_for(:blue, advice)
@@ -366,7 +332,7 @@ test "a large game's scores don't depend on how it's written down" (seed: Int) {
   characters = [30, 70, 130, 200][rng.below(4)]
   setup = games.sparse_setup(edit rng, characters)
   turns_left = 1 + rng.below(setup.turns.size)
-  (draft, plain) = random_position(edit rng, setup, turns_left)
+  Mirrored { draft, plain } = random_position(edit rng, setup, turns_left)
 
   var numbers = List.filled_by(characters, character => character)
   rng.shuffle(edit numbers)
@@ -389,7 +355,7 @@ test "lines are legal and honest in games of every size" (seed: Int, characters:
   var rng = random.new(seed)
   setup = games.random_setup(edit rng, characters + 1, min(Int(characters) + 1, 26))
   turns_left = 1 + rng.below(10)
-  (draft, plain) = random_position(edit rng, setup, turns_left)
+  Mirrored { draft, plain } = random_position(edit rng, setup, turns_left)
   if draft.advise(3000, 2) is some(advice) { expect_honest_lines(plain, advice) }
 }
 

@@ -1,7 +1,7 @@
-import pickban { Draft, Pair, Setup, Team, Turn, Undone }
+import pickban { Draft, Pair, Setup, Team, Turn }
 import random
 import ./games
-import ./model { Model }
+import ./mirrored { Mirrored }
 
 // Character 2 can fill either role.
 fn small_draft() -> Draft {
@@ -45,100 +45,52 @@ test "a used-up character can't be picked or banned" {
   expect draft.play(turn, 3) fails :unknown_character
 }
 
-test "a draft agrees with the model through moves, refusals and undos" (seed: Int) {
+type Call = move_or_undo | missed_ban | new_pool
+
+// Each game is played three times, since the other calls change which drafts the moves can reach.
+const call_mixes: List<List<Call>> = [
+  [:move_or_undo],
+  [:new_pool, :new_pool, :move_or_undo],
+  [:missed_ban, :new_pool, :new_pool, :move_or_undo],
+]
+
+test "a draft agrees with the model through every kind of call, refused or not" (seed: Int) {
   var rng = random.new(seed)
-  characters = rng.below(24)
-  turn_count = rng.below(characters + 1)
-  setup = games.random_setup(edit rng, characters, turn_count)
-  expect_to_agree(edit rng, setup)
-  real = games.for_real_teams(edit rng, setup)
-  expect_to_agree(edit rng, real)
-}
+  var setups: List<Setup> = [games.cramped_setup(edit rng), games.thin_pool_setup(edit rng).0]
+  for limit in [14, 24] {
+    characters = rng.below(limit)
+    turn_count = rng.below(characters + 1)
+    shared_game = games.random_setup(edit rng, characters, turn_count)
+    setups.append([games.for_real_teams(edit rng, shared_game), shared_game])
+  }
 
-test "a draft agrees with the model through changes of pool too" (seed: Int) {
-  var rng = random.new(seed)
-  characters = rng.below(14)
-  turn_count = rng.below(characters + 1)
-  shared_game = games.random_setup(edit rng, characters, turn_count)
-  real = games.for_real_teams(edit rng, shared_game)
-  for setup in [shared_game, real, games.cramped_setup(edit rng)] {
-    expect_to_agree(edit rng, setup, pool_changes: 2)
+  for setup in setups {
+    for calls in call_mixes { expect_to_agree(edit rng, setup, calls) }
   }
 }
 
-test "a draft agrees with the model through missed bans too" (seed: Int) {
-  var rng = random.new(seed)
-  characters = rng.below(14)
-  turn_count = rng.below(characters + 1)
-  shared_game = games.random_setup(edit rng, characters, turn_count)
-  real = games.for_real_teams(edit rng, shared_game)
-  for setup in [real, games.cramped_setup(edit rng), games.thin_pool_setup(edit rng).0] {
-    expect_to_agree(edit rng, setup, pool_changes: 2, misses_bans: true)
-  }
-}
-
-fn expect_same_miss(edit rng: random.Rng, edit draft: Draft, edit plain: Model) {
-  team = Team.all[rng.below(2)]
-  turn: Turn = if rng.chance(0.7) { :ban(team) } else { :pick(team) }
-  match plain.setup.turns.get(plain.steps.size) {
-    none => { expect draft.miss_ban(turn) fails :draft_over }
-    some(next) if next != turn => { expect draft.miss_ban(turn) fails :out_of_turn }
-    some(:pick(_)) => { expect draft.miss_ban(turn) fails :not_a_ban }
-    some(:ban(_)) => {
-      draft.miss_ban(turn)
-      plain.steps.push(none)
-      plain.skip_impossible_turns()
-    }
-  }
-}
-
-fn expect_same_change(edit rng: random.Rng, edit draft: Draft, edit plain: Model) {
-  team = Team.all[rng.below(2)]
-  pool = games.next_pool(edit rng, plain, team)
-  if plain.with_pool(team, pool) is some(changed) {
-    draft.set_pool(team, pool)
-    plain = changed
-  } else {
-    expect draft.set_pool(team, pool) fails _
-  }
-}
-
-// Before each move or undo, it tries up to `pool_changes` new pools.
-fn expect_to_agree(
-  edit rng: random.Rng,
-  setup: Setup,
-  pool_changes: Size = 0,
-  misses_bans: Bool = false,
-) {
-  var draft = Draft.new(setup), plain = Model { setup }
+fn expect_to_agree(edit rng: random.Rng, setup: Setup, calls: [Call]) {
+  var both = Mirrored.new(setup)
+  both.expect_agreement()
   for _ in 0..60 {
-    plain.skip_impossible_turns()
-    if misses_bans { expect_same_miss(edit rng, edit draft, edit plain) }
-    for _ in 0..pool_changes {
-      if rng.chance(0.3) { expect_same_change(edit rng, edit draft, edit plain) }
+    for call in calls {
+      make_random_call(edit rng, edit both, call)
+      both.expect_agreement()
     }
+  }
+}
 
-    legal = plain.legal_choices()
-    expect draft.next_turn() == setup.turns.get(plain.steps.size) and draft.legal_choices() == legal
-    for team in Team.all {
-      expect draft.picks(team) == plain.picks(team).sorted()
-        and draft.lead(team) == plain.lead(team)
-      expect draft.lineup(team) == plain.lineup(team)
-    }
-
-    if draft.next_turn() is some(turn) and rng.chance(0.85) {
-      character = rng.below(setup.roles.size + 1)
-      if legal.has(character) {
-        draft.play(turn, character)
-        plain.steps.push(character)
-      } else {
-        expect draft.play(turn, character) fails _
-      }
-    } else if plain.last_move() is some(last) {
-      expect draft.undo() == (plain.steps[last].map(c => Undone.character(c)) else :missed_ban)
-      plain.steps.truncate(last)
+fn make_random_call(edit rng: random.Rng, edit both: Mirrored, call: Call) {
+  team = Team.all[rng.below(2)]
+  match call {
+    :move_or_undo => if both.next_turn() is not none and rng.chance(0.85) {
+      both.play(rng.below(both.plain.setup.roles.size + 1))
     } else {
-      expect draft.undo() is none
+      both.undo()
+    }
+    :missed_ban => both.miss_ban(if rng.chance(0.7) { :ban(team) } else { :pick(team) })
+    :new_pool => if rng.chance(0.3) {
+      _ = both.set_pool(team, games.next_pool(edit rng, both.plain, team))
     }
   }
 }
