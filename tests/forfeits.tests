@@ -151,6 +151,27 @@ test "a draft is soon exact once bans have emptied one of red's roles" {
   ]
 }
 
+// Blue can ban all that red plays. Trying every way to make the other bans takes millions of
+// drafts.
+test "a pool that can be banned out doesn't make a round of bans slow" {
+  var rng = random.new(1)
+  var setup = games.setup_with_turns(edit rng, 100, "rbrbRBB")
+  setup.red_pool = in_role(0, [0, 1])
+  advice = advice_for(Draft.new(setup), 20_000)
+  expect advice.turns_searched == 7 and advice.choices[0].forfeit_lead == -1
+}
+
+// Only characters 0 and 1 have the role that red still needs.
+test "a role that can be banned out doesn't make a round of bans slow, in a game without pools" {
+  var rng = random.new(1)
+  var setup = games.setup_with_turns(edit rng, 100, "RrbrbRB")
+  setup.roles = List.filled_by(100, character => [Int(character < 2)])
+  var draft = Draft.new(setup)
+  draft.play(:pick(:red), 2)
+  advice = advice_for(draft, 20_000)
+  expect advice.turns_searched == 6 and advice.choices[0].forfeit_lead == -1
+}
+
 // Returns a game whose first bans take a team's only characters for up to two roles, those bans,
 // and the game's turns without the picks that will be forfeited.
 fn emptied_roles(edit rng: random.Rng) -> (Setup, List<Int>, List<Turn>) {
