@@ -170,6 +170,12 @@ test "a pick that lost with some partners is tried again with others" {
   expect_textbook_advice(Mirrored.new(setup), 3)
 }
 
+// These seeds were found by taking out the condition on what `Search.decide` stores in the memo.
+test "the memo doesn't recall a loss that only some of a pick's partners were tried for" {
+  var rng = random.new(each(498, 2387))
+  expect_textbook_advice(Mirrored.new(games.random_setup(edit rng, 10, 10)), 3)
+}
+
 fn standings_for(team: Team, advice: Advice) -> List<(Int, Int)> {
   sign = if advice.turn.team() == team { 1 } else { -1 }
   advice.choices.map(choice => (sign * choice.forfeit_lead, sign * choice.score.points()))
