@@ -1,13 +1,13 @@
 // Ranks the choices for the next turn, looking one pick further ahead in each pass until the draft
 // ends or the search is stopped. Only a finished pass is kept.
 import ./board { Board }
+import ./forfeits/players_left
 import ./game { Team, Turn, picks_among }
 import ./legality { has_a_choice, is_legal }
 import ./meter { Meter, Stopped }
 import ./position { Position, Rules }
 import ./roster { Character, Roster }
 import ./rows { Row }
-import ./supply
 import ./values { Values }
 import ./search { Bounds, Line, Search, Spot }
 
@@ -71,8 +71,8 @@ fn rank_with<R: Row>(
 
   // The first pass is never stopped, so that there is always some advice.
   irreplaceable = [
-    supply.irreplaceable(rules, root.side(:blue), start.picks_left(:blue)),
-    supply.irreplaceable(rules, root.side(:red), start.picks_left(:red)),
+    players_left.irreplaceable(rules, root.side(:blue), start.picks_left(:blue)),
+    players_left.irreplaceable(rules, root.side(:red), start.picks_left(:red)),
   ]
   first = first_pass(order, gains, irreplaceable, turn, choice_count)
 

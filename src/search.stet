@@ -1,11 +1,13 @@
 // An alpha-beta search of the turns up to a horizon. Its window is as narrow as can be, so that
 // each draft is just won or lost, and a team's first winning choice cuts off the rest.
-part bans, lines, openers, shortage
+part bans, forfeits, lines, openers
 
 import cpu/simd512
 import ./board { forfeit_cost }
 import ./book { Book, Finding, Shield }
 import ./closing
+import ./forfeits/players_left { Supply }
+import ./forfeits/sure_players { Defense }
 import ./game { Team, Turn, picks_among }
 import ./memo { Memo, Question }
 import ./meter { Meter, Stopped }
@@ -14,8 +16,6 @@ import ./position { Position, Rules }
 import ./roster { Character, Roster }
 import ./rows { Row }
 import ./schedule { Stage, TurnCount, is_sound_at, picks_from }
-import ./stocks { Defense }
-import ./supply { Supply }
 import ./verdict { Gain, Target, Verdict, need_of }
 
 // In its methods, `at` is how many turns have been taken. Once one has failed with Stopped, the

@@ -1,14 +1,15 @@
 // Shows that a team is sure to get some number of players, whatever the other team picks and bans.
 // It's given a stock of characters for each role, and the other team hasn't the turns to empty
 // enough of those. This may fail to show what's true, and then the draft is searched.
+// ../forfeits.stet says how the search uses this.
 import cpu/simd512
-import ./game { Team }
-import ./pool { Pool }
-import ./position { Position, Rules }
-import ./roles { Assignments, Roles, max_roles }
-import ./roster { Roster, max_characters }
-import ./rows { Row }
-import ./schedule { Stage }
+import ../game { Team }
+import ../pool { Pool }
+import ../position { Position, Rules }
+import ../roles { Assignments, Roles, max_roles }
+import ../roster { Roster, max_characters }
+import ../rows { Row }
+import ../schedule { Stage }
 
 // What a team has to get through, from turn `at` to the horizon.
 pub data Defense {

@@ -1,6 +1,10 @@
-// Lets the search's shortcuts, which count only points, be used when a role could run out. They
-// suppose that no more forfeits become certain. The loser can only do worse than that, so a verdict
-// stands if its winner is sure to get its players.
+// What forfeits mean for the search: for a draft's value, for a verdict, and for which choices are
+// tried first. Read this file first. It puts two questions about a team to the ones in forfeits/:
+// - players_left.stet counts how many more players it could get, if nobody stopped it.
+// - sure_players.stet shows that it's sure to get some number of them, whatever the other does.
+//
+// The search's shortcuts count only points, so they suppose that no more forfeits become certain.
+// The loser can only do worse than that, so a verdict stands if its winner is sure of its players.
 part of search
 
 // A question, once the forfeits that are already certain have been allowed for.
@@ -94,7 +98,7 @@ inline fn Search.keep_players(
     return defense.relies_on
   }
 
-  stocks.secure(@rules, position, @stages, @supplies[Int(team)].plentiful, defense, wanted)
+  sure_players.secure(@rules, position, @stages, @supplies[Int(team)].plentiful, defense, wanted)
 }
 
 // Returns what a team relies on, if it's sure to win by forfeits, whatever the points come to.
@@ -109,7 +113,7 @@ inline fn Search.win_by_forfeits(
   team = defense.team
   if outlook.spare(team) <= 0 { return none }
   wanted = outlook.players[Int(team)] - outlook.spare(team) + 1
-  stocks.secure(
+  sure_players.secure(
     @rules,
     position,
     @stages,
