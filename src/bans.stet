@@ -78,7 +78,7 @@ inline fn Search.separate_closing_wins(
 
   (opening, target) = (outlook.stage, outlook.target)
   var wins = 0, used = Roster {}
-  if outlook.spare(opening.team) < 0 { return (wins, used) }
+  if outlook.player_lead(opening.team) < 0 { return (wins, used) }
 
   while closing.applies(opening, target) and wins <= stage.bans[Int(opening.team.other())] {
     decreases stage.bans[Int(opening.team.other())] - wins
@@ -213,7 +213,7 @@ inline fn Search.decide_after_ban(
   if stage.team != @stages[stage.next_pick].team and round.fragile.has(ban) {
     for aside in @books[stage.round].set_aside {
       if aside.relies_on.has(ban)
-          and aside.relies_on.intersection(round.banned).count() > aside.spare {
+          and aside.relies_on.intersection(round.banned).count() > aside.extra_layers {
         round.openers = round.openers.union(aside.openers)
       }
     }

@@ -23,8 +23,9 @@ pub data Shield {
   needs_banned: Roster = Roster {},
 }
 
-// Openers that the search has set aside, until more than `spare` of these characters are banned.
-pub data SetAside { openers: Roster, relies_on: Roster, spare: Int }
+// Openers that the search has set aside. Their shield has `extra_layers` beyond those that it needs
+// against the picker's bans, so they stay aside until more of its characters than that are banned.
+pub data SetAside { openers: Roster, relies_on: Roster, extra_layers: Int }
 
 // `gain` is the most that the winner is known to gain.
 type FindingNote { finding: Finding, gain: Gain, earlier: u16 }

@@ -16,13 +16,14 @@ type Outlook {
   // How many more players each team can get, before the horizon or after it.
   players: [TurnCount; 2] = [0; 2],
 
-  // Points decide if blue loses just this many more of those than red does.
-  blue_spare: Spare = 0,
+  // Blue's lead in players, beyond what the target asks of it. Points decide if blue goes on to
+  // lose just this many more players than red does.
+  blue_player_lead: PlayerLead = 0,
 }
 
-type Spare = Int where -(1 << 22) <= it <= 1 << 22
+type PlayerLead = Int where -(1 << 22) <= it <= 1 << 22
 
-inline fn Outlook.spare(self, team: Team) -> Int { team.signed(@blue_spare) }
+inline fn Outlook.player_lead(self, team: Team) -> Int { team.signed(@blue_player_lead) }
 
 spec fn Outlook.is_within(self, stage: Stage) -> Bool {
   @stage.team == stage.team
@@ -47,11 +48,15 @@ simd fn Search.short_outlook(self, position: Position<R>, stage: Stage, target: 
     @supplies[1].players(@rules, position.sides[1], stage.picks[1]),
   ]
 
-  needed = (target + forfeit_cost / 2).floor_div(forfeit_cost)
-  blue_spare = @forfeit_lead(stage.picks, players) - needed
+  (points, needed_lead) = board.split_value(target)
+  blue_player_lead = @forfeit_lead(stage.picks, players) - needed_lead
 
-  // A team that has players to spare wins anyway if it gets them, so their points don't count.
-  counted = [max(players[0] - max(blue_spare, 0), 0), max(players[1] + min(blue_spare, 0), 0)]
+  // A team that leads by n players wins anyway if it gets any of its last n, so the points of those
+  // don't count.
+  counted = [
+    max(players[0] - max(blue_player_lead, 0), 0),
+    max(players[1] + min(blue_player_lead, 0), 0),
+  ]
   Outlook {
     stage: Stage {
       ..stage,
@@ -59,9 +64,9 @@ simd fn Search.short_outlook(self, position: Position<R>, stage: Stage, target: 
       run: min(stage.run, counted[Int(stage.team)]),
       reply_run: min(stage.reply_run, counted[Int(stage.team.other())]),
     },
-    target: target - needed * forfeit_cost,
+    target: points,
     players,
-    blue_spare,
+    blue_player_lead,
   }
 }
 
@@ -92,8 +97,8 @@ inline fn Search.keep_players(
   claim never panics except ["deep recursion"]
 
   team = defense.team
-  if outlook.spare(team) < 0 { return none }
-  wanted = outlook.players[Int(team)] - outlook.spare(team)
+  if outlook.player_lead(team) < 0 { return none }
+  wanted = outlook.players[Int(team)] - outlook.player_lead(team)
   if not @supplies[Int(team)].is_scarce or wanted <= outlook.stage.picks[Int(team)] {
     return defense.relies_on
   }
@@ -111,8 +116,8 @@ inline fn Search.win_by_forfeits(
   claim never panics except ["deep recursion"]
 
   team = defense.team
-  if outlook.spare(team) <= 0 { return none }
-  wanted = outlook.players[Int(team)] - outlook.spare(team) + 1
+  if outlook.player_lead(team) <= 0 { return none }
+  wanted = outlook.players[Int(team)] - outlook.player_lead(team) + 1
   sure_players.secure(
     @rules,
     position,
@@ -136,7 +141,7 @@ inline fn Search.beat_by_forfeits(
   claim never panics except ["deep recursion"]
   claim result.candidates.lies_in(candidates)
 
-  defense = Defense { team: outlook.stage.team.other(), at, banned, is_spared: true }
+  defense = Defense { team: outlook.stage.team.other(), at, banned, is_next_pick_harmless: true }
   relies_on = @win_by_forfeits(position, outlook, defense) else return Beaten {}
   Beaten { candidates: candidates.difference(relies_on), relies_on }
 }
@@ -148,7 +153,7 @@ inline fn Search.urgent_choices(
   at: Size,
   banned: Roster,
   candidates: Roster,
-  spare: Int = 0,
+  player_lead: Int = 0,
 ) -> Roster {
   proved require at < @stages.size
   claim never panics
@@ -163,10 +168,14 @@ inline fn Search.urgent_choices(
   }
 
   (own_count, own) = @scarcest(position, team, banned, candidates)
-  if spare > 0 and not own.is_empty() { return own }
+  if player_lead > 0 and not own.is_empty() { return own }
   if their_count == 1 { return theirs }
   if own_count <= @turns_before_pick(team, at + 1) { return own }
-  if spare < 0 or their_count <= @turns_before_pick(team.other(), at) { theirs } else { Roster {} }
+  if player_lead < 0 or their_count <= @turns_before_pick(team.other(), at) {
+    theirs
+  } else {
+    Roster {}
+  }
 }
 
 inline fn Search.scarcest(

@@ -300,13 +300,13 @@ inline fn Search.set_aside(
   round.openers = round.openers.difference(openers)
 
   // The defender's own bans can spoil layers too.
-  spare = shield.layers - 1 - stage.bans[Int(stage.team)]
-  if spare < stage.bans[Int(stage.team.other())] {
+  extra_layers = shield.layers - 1 - stage.bans[Int(stage.team)]
+  if extra_layers < stage.bans[Int(stage.team.other())] {
     round.fragile = round.fragile.union(shield.relies_on)
     @books[stage.round].set_aside.push(book.SetAside {
       openers,
       relies_on: shield.relies_on,
-      spare,
+      extra_layers,
     })
   }
 }
@@ -330,7 +330,7 @@ inline fn Search.shield_against(
   need = need_of(stage.team.other(), target)
   if @books[stage.round].shield(opener, ban_count, need, banned) is some(known) { return known }
 
-  // Spare layers, for the defender's own bans, only pay in the first round, where they're used
+  // Extra layers, for the defender's own bans, only pay in the first round, where they're used
   // most.
   enough = 1 + if stage.round == 0 { Int(ban_count) } else { stage.bans[Int(stage.team)] }
   var shield = Shield {}, margin = forfeit_cost

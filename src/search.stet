@@ -109,7 +109,7 @@ simd fn Search.decide(
   }
 
   outlook = @outlook(position, @stages[at], target)
-  leader: Team = if outlook.blue_spare > 0 { :blue } else { :red }
+  leader: Team = if outlook.blue_player_lead > 0 { :blue } else { :red }
   if @win_by_forfeits(position, outlook, Defense { team: leader, at }) is some(relies_on) {
     return Verdict { winner: leader, relies_on }
   }
@@ -192,7 +192,7 @@ simd fn Search.try_picks(
   outlook = @outlook(position, stage, target)
   harmless = @beat_by_forfeits(position, at, outlook, candidates, Roster {})
   candidates = candidates.difference(harmless.candidates)
-  urgent = @urgent_choices(position, at, Roster {}, candidates, outlook.spare(team))
+  urgent = @urgent_choices(position, at, Roster {}, candidates, outlook.player_lead(team))
   var is_first = true
   var lost = Verdict { winner: team.other(), relies_on: harmless.relies_on }
   while not candidates.is_empty() {
@@ -263,7 +263,7 @@ inline fn Search.beat_by_plan(
 
   Outlook { stage, target, .. } = outlook
   defender = stage.team.other()
-  if outlook.spare(defender) < 0 or stage.picks[Int(stage.team)] == 0 { return Beaten {} }
+  if outlook.player_lead(defender) < 0 or stage.picks[Int(stage.team)] == 0 { return Beaten {} }
 
   var examined = 0
   sure_picks = min(attack.sure_picks, stage.picks[Int(defender)])

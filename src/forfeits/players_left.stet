@@ -151,10 +151,11 @@ inline fn reserve_from<R: Row>(
   claim result.players <= limit
 
   pool = side.pool(rules)
-  var assignments = side.assignments, open = side.open_roles, spare = plentiful, members = Roster {}
+  var assignments = side.assignments, open = side.open_roles
+  var unused_plentiful = plentiful, members = Roster {}
   for players in 0..limit {
-    var own_roles = roles.first(spare & open)
-    spare &= ~own_roles
+    var own_roles = roles.first(unused_plentiful & open)
+    unused_plentiful &= ~own_roles
     if own_roles == 0 {
       member = available.difference(members).intersection(pool.fillers[open]).first()
         else return Reserve { players, members }
@@ -182,8 +183,8 @@ fn plentiful_roles<R: Row>(rules: Rules<R>, side: Side<R>, other: Side<R>, ahead
     fillers = side.pool(rules).fillers[set]
     needed = Roles(set).count_ones() - fillers.intersection(side.picked).count()
     stock = fillers.intersection(side.available)
-    spare = stock.count() - bans - needed
-    if needed > 0 and spare < picks and spare < other.most_picks_from(rules, stock) {
+    surplus = stock.count() - bans - needed
+    if needed > 0 and surplus < picks and surplus < other.most_picks_from(rules, stock) {
       plentiful &= ~Roles(set)
     }
   }

@@ -27,7 +27,7 @@ pub data Defense {
   is_free: Bool = false,
 
   // Whether the other team's next pick is known not to come from the stocks.
-  is_spared: Bool = false,
+  is_next_pick_harmless: Bool = false,
 }
 
 type Count = Int where 0 <= it <= max_characters
@@ -41,6 +41,10 @@ type Threats { before: [Threat; max_roles], free_picks: Count, last_own_ban: Int
 
 // The other team could pick as many as `takers` of these characters, and has to ban the rest.
 type Stock { size: Count = 0, takers: Count = 0 }
+
+// The turns that it takes the other team to empty some stocks, and how many of those could be
+// picks.
+type Cost { turns: Count = 0, most_picks: Count = 0 }
 
 // Returns all that the team relies on to get this many more players.
 pub simd fn secure<R: Row>(
@@ -94,7 +98,7 @@ pub simd fn secure<R: Row>(
     stocks[slot] = Stock { size: kept.count(), takers }
   }
 
-  if can_empty(stocks[..count], threats.before, count - wanted + 1, Stock {}) { return none }
+  if can_empty(stocks[..count], threats.before, count - wanted + 1, Cost {}) { return none }
   relies_on = used.union(defense.relies_on)
   if rules.game.can_ban_outside(relies_on, threats.last_own_ban) { relies_on } else { none }
 }
@@ -104,11 +108,17 @@ inline fn threats_to(defense: Defense, stages: [Stage]) -> Threats {
   claim never panics
 
   var before = [Threat {}; max_roles], free_picks = 0, last_own_ban = -1
-  var bans = 0, picks = 0, is_spared = defense.is_spared
+  var bans = 0, picks = 0, is_harmless = defense.is_next_pick_harmless
   for at in defense.at..stages.size {
     stage = stages[at]
     if stage.team != defense.team {
-      if not stage.is_pick { bans += 1 } else if is_spared { is_spared = false } else { picks += 1 }
+      if not stage.is_pick {
+        bans += 1
+      } else if is_harmless {
+        is_harmless = false
+      } else {
+        picks += 1
+      }
     } else if not stage.is_pick {
       last_own_ban = at
     } else if defense.is_free and free_picks < max_roles {
@@ -159,7 +169,7 @@ inline fn fullest_roles(
 // Whether the other team could empty this many of the stocks, as well as those that it has `spent`
 // turns on. The team picks from them in order, and passes over any that's empty.
 // allow(deep-input): each level takes a stock, and there's one for each role.
-fn can_empty(stocks: [Stock], threats: [Threat], count: Int, spent: Stock) -> Bool {
+fn can_empty(stocks: [Stock], threats: [Threat], count: Int, spent: Cost) -> Bool {
   proved require stocks.size <= threats.size
   claim never panics except ["deep recursion"]
   decreases stocks.size
@@ -167,12 +177,12 @@ fn can_empty(stocks: [Stock], threats: [Threat], count: Int, spent: Stock) -> Bo
   if count <= 0 { return true }
   for slot, stock in stocks {
     Threat { bans, picks } = threats[slot]
-    size = spent.size + stock.size
-    takers = min(picks, spent.takers + stock.takers)
-    if size <= min(bans + takers, max_characters)
-        and can_empty(stocks[slot + 1..], threats[slot..], count - 1, Stock {
-          size,
-          takers: min(spent.takers + stock.takers, size),
+    turns = spent.turns + stock.size
+    most_picks = spent.most_picks + stock.takers
+    if turns <= min(bans + min(picks, most_picks), max_characters)
+        and can_empty(stocks[slot + 1..], threats[slot..], count - 1, Cost {
+          turns,
+          most_picks: min(most_picks, turns),
         }) {
       return true
     }
