@@ -22,18 +22,22 @@ pub data Limits {
 // `precedence` is the choice's place in the order that settles ties.
 type Ranked { precedence: Size, line: Line }
 
-// The best lines, in order, when a draft is scored once `horizon` turns have been taken.
+// The best lines, in order, when a draft is scored once `horizon` turns have been taken. A horizon
+// always counts the real draft's turns, even where the search is given fewer.
 pub data Pass { horizon: Size, lines: List<Line> }
 
-// `first` has the best choices by what they gain at once.
+// `first` has the best choices by the next turn alone: by the forfeits that they make certain, and
+// then by what they gain.
 pub data Passes { first: List<Character>, deeper: List<Pass>, examined: Int }
 
 pub spec fn Passes.are_for(self, start: Board) -> Bool {
   @first.size >= 1
     and (every character in @first { is_legal(start.game, start.steps, character) })
-    and every pass in @deeper {
-      pass.lines.size >= 1 and start.steps.size < pass.horizon <= start.game.turns.size
-    }
+    and every pass in @deeper { pass.is_for(start) }
+}
+
+pub spec fn Pass.is_for(self, start: Board) -> Bool {
+  @lines.size >= 1 and start.steps.size < @horizon <= start.game.turns.size
 }
 
 pub fn rank_choices(start: Board, limits: Limits, is_time_up: fn() -> Bool) -> Passes {
@@ -59,39 +63,115 @@ fn rank_with<R: Row>(
   claim result.are_for(start)
   claim every pass in result.deeper { pass.horizon - start.steps.size <= limits.max_turns }
 
-  turn = start.game.turns[start.turns_taken()]
-  Limits { choice_count, max_drafts, max_turns } = limits
   rules = Rules.new(start.game, table)
   root = Position.of(start, rules)
+  order = starting_order(start, rules, root)
+  first = first_pass(start, rules, root, order, limits.choice_count)
+  (deeper, examined) = deeper_passes(start, rules, root, order, first, limits, is_time_up)
+  Passes { first, deeper, examined }
+}
 
-  // A team tends to pick what it gains most from, and to ban what the other team would.
-  picker = root.side(if turn is :pick(team) { team } else { turn.team().other() })
-  (gains, playable) = (picker.gains, picker.pool(rules).members())
-  var order = playable_first(likeliest_first(start.choices(), gains, table), playable)
+// A team tends to pick what it gains most from, and to ban what the other team would.
+fn picker_for(turn: Turn) -> Team {
+  if turn is :pick(team) { team } else { turn.team().other() }
+}
 
-  // The first pass is never stopped, so that there is always some advice.
-  irreplaceable = [
-    players_left.irreplaceable(rules, root.side(:blue), start.picks_left(:blue)),
-    players_left.irreplaceable(rules, root.side(:red), start.picks_left(:red)),
-  ]
-  first = first_pass(order, gains, irreplaceable, turn, choice_count)
+// Returns the legal choices, with the likeliest first.
+fn starting_order<R: Row>(start: Board, rules: Rules<R>, root: Position<R>) -> List<Character> {
+  proved require has_a_choice(start.game, start.steps) and identical(start.game.value, rules.game)
+  claim never panics
+  claim result.size >= 1
+  claim every character in result { is_legal(start.game, start.steps, character) }
 
-  var horizon = start.turns_taken() + 1, leaders = copy first, deeper = List<Pass>()
+  picker = root.side(picker_for(start.game.turns[start.turns_taken()]))
+  likeliest = likeliest_first(start.choices(), picker.gains, rules.values)
+  playable_first(likeliest, picker.pool(rules).members())
+}
+
+fn likeliest_first<R: Row>(choices: Roster, gains: R, table: Values<R>) -> List<Character> {
+  proved require every c in 0..256 { c < table.beside.size or not choices.has(c) }
+  claim never panics
+  claim every character in result { choices.has(character) }
+  claim result.size >= 1 or choices.is_empty()
+
+  choices.list().sorted_by(character => -gains.at(character) - table.promise.at(character))
+}
+
+// In a tie, banning a character that the other team doesn't play comes last, whatever led before.
+// This leaves the order of picks alone, since a team plays all that it may pick.
+fn playable_first(order: [Character], playable: Roster) -> List<Character> {
+  claim result.size == order.size and every character in result { order.has(character) }
+
+  order.sorted_by(character => not playable.has(character))
+}
+
+// This pass is never stopped, so that there is always some advice.
+fn first_pass<R: Row>(
+  start: Board,
+  rules: Rules<R>,
+  root: Position<R>,
+  order: [Character],
+  count: ChoiceCount,
+) -> List<Character> {
+  proved require start.steps.size < start.game.turns.size and are_below(order, R.size())
+  claim never panics
+  claim result.size == min(count, order.size)
+  claim every character in result { order.has(character) }
+
+  // Any choice may cost the other team a player, and a ban may cost its own team one.
+  turn = start.game.turns[start.turns_taken()]
+  (team, other) = (turn.team(), turn.team().other())
+  own = players_left.irreplaceable(rules, root.side(team), start.picks_left(team))
+  theirs = players_left.irreplaceable(rules, root.side(other), start.picks_left(other))
+  gains = root.side(team).gains
+  best_first = order.sorted_by(character => match turn {
+    :pick(_) => (-Int(theirs.has(character)), -gains.at(character))
+    :ban(_) => (Int(own.has(character)) - Int(theirs.has(character)), 0)
+  })
+
+  copy best_first.first_items(count)
+}
+
+// Looks one pick further ahead each time, and tries the last pass's leaders first. It returns the
+// passes that finished, and how many drafts were examined.
+fn deeper_passes<R: Row>(
+  start: Board,
+  rules: Rules<R>,
+  root: Position<R>,
+  first_order: [Character],
+  first_leaders: [Character],
+  limits: Limits,
+  is_time_up: fn() -> Bool,
+) -> (List<Pass>, Int) {
+  proved require start.steps.size < start.game.turns.size
+    and identical(start.game.value, rules.game)
+  proved require root.has_room(rules, picks_among(start.game.turns[start.steps.size..]))
+  proved require first_order.size >= 1 and are_below(first_order, rules.values.beside.size)
+  proved require are_below(first_leaders, rules.values.beside.size)
+  claim every pass in result.0 {
+    pass.is_for(start) and pass.horizon - start.steps.size <= limits.max_turns
+  }
+
+  Limits { choice_count, max_drafts, max_turns } = limits
+  now = Spot { at: start.turns_taken() }
+  playable = rules.game.pool(picker_for(start.game.turns[now.at])).members()
+  var order = copy first_order, leaders = copy first_leaders
+  var horizon = now.at + 1, deeper = List<Pass>()
   var searcher = Search.new(rules, Meter.new(order.size, max_drafts))
   var searched = List<Turn>(), lines = List<Line>()
-  while next_horizon(start.game.turns, horizon) is some(next)
-      and next - start.turns_taken() <= max_turns {
+  while next_horizon(start.game.turns, horizon) is some(next) and next - now.at <= max_turns {
     invariant start.steps.size < horizon <= start.game.turns.size
-    invariant are_below(order, table.beside.size) and are_below(leaders, table.beside.size)
+    invariant are_below(order, rules.values.beside.size)
+      and are_below(leaders, rules.values.beside.size)
     invariant searched.is_empty() or lines.size >= 1
     decreases start.game.turns.size - horizon
 
+    // If the new pick is sure to be forfeited, there may be nothing new to search.
     turns = turns_to_search(start, next)
     if turns != searched {
       order =
         playable_first(leaders + order.filter(character => not leaders.has(character)), playable)
-      searcher.set_horizon(root, start.turns_taken(), turns)
-      now = Spot { at: start.turns_taken() }
+      searcher.start_pass(root, now.at, turns)
       ranking = rank(edit searcher, root, now, order, choice_count, is_time_up) catch _ { break }
       leaders = characters_of(ranking, order)
       (searched, lines) = (turns, ranking.map(ranked => ranked.line))
@@ -101,7 +181,7 @@ fn rank_with<R: Row>(
     deeper.push(Pass { horizon, lines })
   }
 
-  Passes { first, deeper, examined: searcher.counter.examined }
+  (deeper, searcher.counter.examined)
 }
 
 // Returns the turns up to a horizon, without the picks that are sure to be forfeited, which would
@@ -150,46 +230,6 @@ fn is_certain_forfeit(start: Board, at: Size) -> Bool {
 
   :pick(team) = start.game.turns[at] else return false
   start.game.turns[at..].count(turn => turn == :pick(team)) <= start.later_forfeits(team)
-}
-
-fn likeliest_first<R: Row>(choices: Roster, gains: R, table: Values<R>) -> List<Character> {
-  proved require every c in 0..256 { c < table.beside.size or not choices.has(c) }
-  claim never panics
-  claim every character in result { choices.has(character) }
-  claim result.size >= 1 or choices.is_empty()
-
-  choices.list().sorted_by(character => -gains.at(character) - table.promise.at(character))
-}
-
-// In a tie, banning a character that the other team doesn't play comes last, whatever led before.
-// This leaves the order of picks alone, since a team plays all that it may pick.
-fn playable_first(order: [Character], playable: Roster) -> List<Character> {
-  claim result.size == order.size and every character in result { order.has(character) }
-
-  order.sorted_by(character => not playable.has(character))
-}
-
-fn first_pass<R: Row>(
-  order: [Character],
-  gains: R,
-  irreplaceable: [Roster; 2],
-  turn: Turn,
-  count: ChoiceCount,
-) -> List<Character> {
-  proved require are_below(order, R.size())
-
-  claim never panics
-  claim result.size == min(count, order.size)
-  claim every character in result { order.has(character) }
-
-  // Any choice may cost the other team a player, and a ban may cost its own team one.
-  (own, theirs) = (irreplaceable[Int(turn.team())], irreplaceable[Int(turn.team().other())])
-  by_gain = order.sorted_by(character => match turn {
-    :pick(_) => (-Int(theirs.has(character)), -gains.at(character))
-    :ban(_) => (Int(own.has(character)) - Int(theirs.has(character)), 0)
-  })
-
-  copy by_gain.first_items(count)
 }
 
 fn characters_of(ranking: [Ranked], order: [Character]) -> List<Character> {

@@ -18,13 +18,14 @@ import ./rows { Row }
 import ./schedule { Stage, TurnCount, is_sound_at, picks_from }
 import ./verdict { Gain, Target, Verdict, need_of }
 
-// In its methods, `at` is how many turns have been taken. Once one has failed with Stopped, the
-// search can't be used again.
+// In its methods, `at` is how many of the pass's turns have been taken. Those may leave out picks
+// that are sure to be forfeited, so past the root it can be less than in the real draft. Once a
+// method has failed with Stopped, the search can't be used again.
 pub type Search<R: Row> {
   pub readonly rules: Rules<R>,
   pub readonly counter: Meter,
 
-  // There is one for each turn before the horizon.
+  // There is one for each of the pass's turns, and the horizon comes after the last.
   pub readonly stages: List<Stage> = [],
   known: Memo = Memo.new(),
   supplies: [Supply; 2] = [Supply {}; 2],
@@ -70,12 +71,11 @@ pub fn Search.new(take rules: Rules<R>, counter: Meter) -> Search<R> {
 
 // A draft is scored as it stands once these turns have been taken. Those before `from` already have
 // been, and led to the root.
-pub fn Search.set_horizon(edit self, root: Position<R>, from: Size, turns: [Turn]) {
+pub fn Search.start_pass(edit self, root: Position<R>, from: Size, turns: [Turn]) {
   proved require from < turns.size <= @rules.game.turns.size and turns[turns.size - 1] is :pick(_)
   claim @stages.size == turns.size
   claim every at in 0..turns.size { picks_from(@stages, at) == picks_among(turns[at..]) }
 
-  horizon = turns.size
   @stages = schedule.stages(turns)
   for team in Team.all {
     @supplies[Int(team)] = Supply.new(@rules, root, team, from, turns[from..])
@@ -83,9 +83,9 @@ pub fn Search.set_horizon(edit self, root: Position<R>, from: Size, turns: [Turn
 
   @is_ample = @supplies.all(own => own.forfeits == 0 and not own.is_scarce)
   @known.clear()
-  @books.grow_to(@stages[horizon - 1].round + 1, Book.new())
+  @books.grow_to(@stages[turns.size - 1].round + 1, Book.new())
   for edit round_book in @books { round_book.clear() }
-  @killers.grow_to(horizon, 0)
+  @killers.grow_to(turns.size, 0)
 }
 
 // If the turn is a pick, only the characters in `among` have to be tried for it.

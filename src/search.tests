@@ -123,7 +123,7 @@ fn expect_true_from<R: Row>(edit rng: random.Rng, start: Board, table: Values<R>
   var searcher = Search.new(rules, Meter.new(0, Int.max_value()))
   at = start.turns_taken()
   root = Position.of(start, rules)
-  searcher.set_horizon(root, at, start.game.turns[..horizon])
+  searcher.start_pass(root, at, start.game.turns[..horizon])
 
   value = searcher.plain_value(
     root,
