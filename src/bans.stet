@@ -40,7 +40,7 @@ inline fn Search.decide_round(
   is_time_up: fn() -> Bool,
 ) -> Verdict fails Stopped {
   proved require @can_ask_of_ban(position, at, target)
-  decreases (@stages.size - at, 8)
+  decreases (@stages.size - at, 2)
 
   stage = @stages[at]
   picker = @stages[stage.next_pick].team
@@ -113,7 +113,7 @@ simd fn Search.decide_ban(
     result.verdict.chooses_from(@stages[at].team, old candidates)
   }
 
-  decreases (@stages.size - at, 7)
+  decreases (@stages.size - at, 1)
 
   simd512.enable()
   @counter.count_draft(is_time_up)
@@ -206,7 +206,7 @@ inline fn Search.decide_after_ban(
 ) -> Finding fails Stopped {
   proved require @can_ask_of_ban(position, at, target)
   proved require @rules.covers(before.openers) and @rules.covers(among)
-  decreases (@stages.size - at, 6)
+  decreases (@stages.size - at, 0)
 
   stage = @stages[at]
   var round = Round { ..before, banned: before.banned.plus(ban) }

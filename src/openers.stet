@@ -90,37 +90,9 @@ fn Search.decide_without_opener(
   decreases (@stages.size - at, 1)
 
   picker = @stages[at].team
-  var applied = [Roster {}; 2], next = position
+  var applied = [Roster {}; 2]
   applied[Int(picker)] = position.side(picker).legal_picks(@rules)
-  loop {
-    invariant @can_ask_of_pick(next, at, target)
-    decreases banned.difference(applied[0]).weight() + banned.difference(applied[1]).weight()
-
-    next.deny(:blue, applied[Int(Team.blue)])
-    next.deny(:red, applied[Int(Team.red)])
-    found = @decide_forfeit(next, at, target, is_time_up)
-    gone = found.relies_on.intersection(banned)
-    if gone.is_empty() {
-      return Finding { verdict: found, needs_banned: applied[Int(found.winner.other())] }
-    }
-
-    apply_bans(edit applied[Int(found.winner)], gone, proof_only(banned))
-  }
-}
-
-// Adds to the bans that a verdict's winner has to do without, before it's asked again.
-inline fn apply_bans(edit applied: Roster, gone: Roster, banned: ProofOnly<Roster>) fails Stopped {
-  proved require gone.lies_in(banned) and not gone.is_empty()
-  claim if succeeds {
-    banned.difference(applied).weight() < banned.difference(old applied).weight()
-  }
-
-  // No sound verdict relies on a character that its winner was denied. Asking again would never
-  // end, so the pass is given up.
-  if gone.meets(applied) { fail Stopped {} }
-  spec unapplied = banned.difference(applied)
-  applied = applied.union(gone)
-  proof roster.is_lighter(banned.difference(applied), unapplied)
+  @decide_applying_bans(position, at, target, none, banned, edit applied, is_time_up)
 }
 
 // Openers that have won come first, and then the others that the book may have an answer for.
@@ -158,7 +130,7 @@ simd fn Search.decide_opener(
   is_time_up: fn() -> Bool,
 ) -> Finding fails Stopped {
   proved require @can_ask_of_pick(position, at, target) and opener < @rules.values.beside.size
-  decreases (@stages.size - at, 0)
+  decreases (@stages.size - at, 1)
 
   simd512.enable()
   @counter.count_draft(is_time_up)
@@ -173,24 +145,67 @@ simd fn Search.decide_opener(
     }
   }
 
-  rest = target - picker.signed(position.side(picker).gains.at(opener))
-  var next = position.after_pick(@rules, picker, opener)
+  @decide_applying_bans(position, at, target, opener, banned, edit applied, is_time_up)
+}
+
+// Decides the draft after an opener, or after a forfeit if it's none. Each team does without only
+// its `applied` characters. If the winner relies on others that are banned, those are applied too,
+// and the question is asked again.
+inline fn Search.decide_applying_bans(
+  edit self,
+  position: Position<R>,
+  at: Size,
+  target: Target,
+  opener: Character?,
+  banned: Roster,
+  edit applied: [Roster; 2],
+  is_time_up: fn() -> Bool,
+) -> Finding fails Stopped {
+  proved require @can_ask_of_pick(position, at, target)
+  proved require if opener is some(pick) { pick < @rules.values.beside.size }
+  decreases (@stages.size - at, 0)
+
+  (picker, number) = (@stages[at].team, @stages[at].round)
+  gain: Int = if opener is some(pick) {
+    position.side(picker).gains.at(pick)
+  } else {
+    -forfeit_cost
+  }
+
+  rest = target - picker.signed(gain)
+  var next = if opener is some(pick) { position.after_pick(@rules, picker, pick) } else { position }
   loop {
     invariant @can_ask(next, at + 1, rest)
     decreases banned.difference(applied[0]).weight() + banned.difference(applied[1]).weight()
 
     next.deny(:blue, applied[Int(Team.blue)])
     next.deny(:red, applied[Int(Team.red)])
-    var found = @decide(next, at + 1, rest, roster.anyone, is_time_up)
-    if found.winner == picker { found.relies_on = found.relies_on.plus(opener) }
+    found = @decide(next, at + 1, rest, roster.anyone, is_time_up)
+    var finding = Finding { verdict: found, needs_banned: applied[Int(found.winner.other())] }
+    if opener is some(pick) {
+      if found.winner == picker { finding.verdict.relies_on = found.relies_on.plus(pick) }
+      @books[number].note_finding(pick, target, finding)
+    }
 
-    finding = Finding { verdict: found, needs_banned: applied[Int(found.winner.other())] }
-    @books[number].note_finding(opener, target, finding)
-
-    gone = found.relies_on.intersection(banned)
+    gone = finding.verdict.relies_on.intersection(banned)
     if gone.is_empty() { return finding }
     apply_bans(edit applied[Int(found.winner)], gone, proof_only(banned))
   }
+}
+
+// Adds to the bans that a verdict's winner has to do without, before it's asked again.
+inline fn apply_bans(edit applied: Roster, gone: Roster, banned: ProofOnly<Roster>) fails Stopped {
+  proved require gone.lies_in(banned) and not gone.is_empty()
+  claim if succeeds {
+    banned.difference(applied).weight() < banned.difference(old applied).weight()
+  }
+
+  // No sound verdict relies on a character that its winner was denied. Asking again would never
+  // end, so the pass is given up.
+  if gone.meets(applied) { fail Stopped {} }
+  spec unapplied = banned.difference(applied)
+  applied = applied.union(gone)
+  proof roster.is_lighter(banned.difference(applied), unapplied)
 }
 
 spec fn Search.can_sift(self, position: Position<R>, stage: Stage, target: Int) -> Bool {
@@ -219,7 +234,7 @@ inline fn Search.sift_openers(
     result.verdict.chooses_from(stage.team, candidates)
   }
 
-  decreases (@stages.size - stage.next_pick, 2)
+  decreases (@stages.size - stage.next_pick, 3)
 
   (picker, defender) = (stage.team, stage.team.other())
   (own_bans, their_bans) = (stage.bans[Int(picker)], stage.bans[Int(defender)])
@@ -323,7 +338,7 @@ inline fn Search.shield_against(
   is_time_up: fn() -> Bool,
 ) -> Shield fails Stopped {
   proved require @can_sift(position, stage, target) and opener < @rules.values.beside.size
-  decreases (@stages.size - stage.next_pick, 1)
+  decreases (@stages.size - stage.next_pick, 2)
 
   @counter.count_draft(is_time_up)
   ban_count = u8(stage.bans[0] + stage.bans[1])

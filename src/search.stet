@@ -1,5 +1,9 @@
 // An alpha-beta search of the turns up to a horizon. Its window is as narrow as can be, so that
 // each draft is just won or lost, and a team's first winning choice cuts off the rest.
+//
+// Its methods call one another, and their `decreases (turns left, rank)` lines show that this ends.
+// A call either moves on to a later turn, or goes to a lower rank. So a method's rank is 0 if all
+// its calls move on, and otherwise one more than the highest that it calls in the same turn.
 part bans, forfeits, lines, openers
 
 import cpu/simd512
@@ -98,7 +102,7 @@ simd fn Search.decide(
   is_time_up: fn() -> Bool,
 ) -> Verdict fails Stopped {
   proved require @can_ask(position, at, target)
-  decreases (@stages.size - at, 9)
+  decreases (@stages.size - at, 3)
 
   simd512.enable()
   @counter.count_draft(is_time_up)
