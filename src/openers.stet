@@ -1,6 +1,9 @@
 // Decides the openers for a round of bans: at its end, and ahead of time for those that can't win.
 part of search
 
+// Fewer openers than this are searched one by one, which also notes them in the book.
+const min_openers_for_plan = 7
+
 // Decides the draft at the end of a round.
 simd fn Search.try_openers(
   edit self,
@@ -227,7 +230,7 @@ inline fn Search.sift_openers(
   candidates: Roster,
   is_time_up: fn() -> Bool,
 ) -> Finding fails Stopped {
-  proved require @can_sift(position, stage, target)
+  proved require @can_sift(position, stage, target) and at < @stages.size
   proved require @rules.covers(round.openers) and @rules.covers(candidates)
   claim @rules.covers(round.openers)
   claim if succeeds and stage.team == @stages[stage.next_pick].team {
@@ -381,7 +384,7 @@ inline fn Search.beat_openers_by_plan(
   round: Round,
   is_time_up: fn() -> Bool,
 ) -> Beaten fails Stopped {
-  proved require @can_sift(position, stage, target)
+  proved require @can_sift(position, stage, target) and at < @stages.size
   claim if succeeds { result.candidates.lies_in(round.openers) }
 
   if round.openers.is_empty() { return Beaten {} }
@@ -392,7 +395,6 @@ inline fn Search.beat_openers_by_plan(
   if not harmless.candidates.is_empty() { return harmless }
 
   defender = stage.team.other()
-  spoilers = opening.spoilers else return Beaten {}
 
   // The plans all have to start after the picker's last chance to spoil them.
   if 0 < opening.reply_run < opening.picks[Int(defender)] { return Beaten {} }
@@ -401,16 +403,8 @@ inline fn Search.beat_openers_by_plan(
     return Beaten {}
   }
 
-  attack = Attack {
-    stage: opening,
-    target,
-    candidates: round.openers,
-    teammates: position.side(stage.team).legal_picks(@rules),
-    sure_picks: 0,
-    spoilers: spoilers + stage.bans[Int(stage.team)],
-  }
-
-  @beat_by_plan(position, at, outlook, attack, round.banned, none, is_time_up)
+  teammates = position.side(stage.team).legal_picks(@rules)
+  @beat_by_plan(position, at, outlook, round.openers, teammates, round.banned, none, is_time_up)
 }
 
 // Tries the reply that beat one opener on the others.
@@ -428,26 +422,18 @@ inline fn Search.beat_openers_like(
 
   stage = @stages[at]
   if stage.run > 1
+      or stage.spoilers is none
       or not is_worth_planning(position, openers.difference(@books[stage.round].noted)) {
     return Beaten {}
   }
 
-  spoilers = stage.spoilers else return Beaten {}
+  outlook = @outlook(position, stage, target)
   teammates = position.side(stage.team).legal_picks(@rules)
-  attack = Attack {
-    stage,
-    target,
-    candidates: openers,
-    teammates,
-    sure_picks: stage.reply_run,
-    spoilers,
-  }
-
-  @beat_by_plan(position, at, @outlook(position, stage, target), attack, banned, reply, is_time_up)
+  @beat_by_plan(position, at, outlook, openers, teammates, banned, reply, is_time_up)
 }
 
 // What a plan beats isn't noted in the book. That's a loss before the first pick, where the book is
 // read again and again.
 inline fn is_worth_planning<R: Row>(position: Position<R>, openers: Roster) -> Bool {
-  position.sides.any(side => not side.picked.is_empty()) and openers.count() > 6
+  position.sides.any(side => not side.picked.is_empty()) and openers.count() >= min_openers_for_plan
 }

@@ -22,6 +22,9 @@ import ./rows { Row }
 import ./schedule { Stage, TurnCount, is_sound_at, picks_from }
 import ./verdict { Gain, Target, Verdict, need_of }
 
+// A plan isn't worth making against fewer candidates than this, which are quicker to search.
+const min_picks_for_plan = 3
+
 // In its methods, `at` is how many of the pass's turns have been taken. Those may leave out picks
 // that are sure to be forfeited, so past the root it can be less than in the real draft. Once a
 // method has failed with Stopped, the search can't be used again.
@@ -223,24 +226,16 @@ simd fn Search.try_picks(
     lost = Verdict { ..found, relies_on: lost.relies_on.union(found.relies_on), margin: 0 }
 
     // Without a reply to learn from, the plans would be the same each time.
-    is_worth_planning = if stage.reply_run == 0 { is_first } else { stage.run == 1 }
-    if is_worth_planning and candidates.count() > 2 and stage.spoilers is some(spoilers) {
+    has_new_plan = if stage.reply_run == 0 { is_first } else { stage.run == 1 }
+    if has_new_plan and candidates.count() >= min_picks_for_plan {
       teammates = if stage.run == stage.picks[Int(team)] {
         candidates.union(partners)
       } else {
         position.side(team).legal_picks(@rules)
       }
 
-      attack = Attack {
-        stage,
-        target,
-        candidates,
-        teammates,
-        sure_picks: stage.reply_run,
-        spoilers,
-      }
-
-      beaten = @beat_by_plan(position, at, outlook, attack, Roster {}, found, is_time_up)
+      beaten =
+        @beat_by_plan(position, at, outlook, candidates, teammates, Roster {}, found, is_time_up)
       candidates = candidates.difference(beaten.candidates)
       lost.relies_on = lost.relies_on.union(beaten.relies_on)
     }
@@ -251,34 +246,41 @@ simd fn Search.try_picks(
   lost
 }
 
-// The attack's first pick may come after bans that start at `at`.
+// Rules out the candidates for the next pick that a plan beats. That pick may come after bans that
+// start at `at`, and the outlook is the pick's. The team's later picks come from `teammates`.
 inline fn Search.beat_by_plan(
   edit self,
   position: Position<R>,
   at: Size,
   outlook: Outlook,
-  attack: Attack,
+  candidates: Roster,
+  teammates: Roster,
   banned: Roster,
   hint: Verdict?,
   is_time_up: fn() -> Bool,
 ) -> Beaten fails Stopped {
-  proved require attack.suits(@rules, position) and outlook.is_within(attack.stage)
-  claim if succeeds { result.candidates.lies_in(attack.candidates) }
+  proved require at < @stages.size and @rules.covers(teammates)
+  proved require position.has_room(@rules, outlook.stage.picks[0] + outlook.stage.picks[1])
+  claim if succeeds { result.candidates.lies_in(candidates) }
 
   Outlook { stage, target, .. } = outlook
   defender = stage.team.other()
+  spoilers = stage.spoilers else return Beaten {}
   if outlook.player_lead(defender) < 0 or stage.picks[Int(stage.team)] == 0 { return Beaten {} }
 
+  // If bans come first, each of the team's can spoil a plan, and even the first reply isn't sure.
+  now = @stages[at]
+  attack = Attack {
+    stage,
+    target,
+    candidates,
+    teammates,
+    sure_picks: if now.is_pick { min(now.reply_run, stage.picks[Int(defender)]) } else { 0 },
+    spoilers: spoilers + now.bans[Int(stage.team)],
+  }
+
   var examined = 0
-  sure_picks = min(attack.sure_picks, stage.picks[Int(defender)])
-  beaten = plans.beat(
-    @rules,
-    position,
-    Attack { ..attack, stage, target, sure_picks },
-    banned,
-    hint,
-    edit examined,
-  )
+  beaten = plans.beat(@rules, position, attack, banned, hint, edit examined)
   @counter.count_drafts(examined, is_time_up)
   if beaten.candidates.is_empty() { return beaten }
   defense = Defense {
