@@ -121,7 +121,8 @@ simd fn Search.decide_ban(
   set_aside_count = @books[stage.round].set_aside.size
   var round = start, found = Finding { verdict: Verdict { winner: stage.team.other() } }
   if stage.team == @stages[stage.next_pick].team {
-    found = @sift_openers(position, at, stage, target, edit round, candidates, is_time_up)
+    (lost, wins) = @sift_openers(position, at, stage, target, edit round, is_time_up)
+    found = @outlast_bans(position, stage, wins, candidates.difference(round.banned)) else lost
   }
 
   var is_first = true

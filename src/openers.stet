@@ -27,17 +27,8 @@ simd fn Search.try_openers(
     return @decide_without_opener(position, at, target, round.banned, is_time_up)
   }
 
-  var lost = Finding { verdict: Verdict { winner: picker.other() } }, untried = round.openers
-  if not @is_ample and not untried.is_empty() {
-    var after = position
-    applied = @scarce_bans(position, picker, round.banned)
-    after.deny(picker, applied)
-    after.deny(picker.other(), round.banned)
-    harmless =
-      @beat_by_forfeits(after, at, @outlook(after, @stages[at], target), untried, Roster {})
-    untried = untried.difference(harmless.candidates)
-    if not harmless.candidates.is_empty() { lost.absorb(harmless.relies_on, applied) }
-  }
+  var untried = round.openers
+  var lost = @drop_harmless_openers(position, at, target, round.banned, edit untried)
 
   // The banned openers come last. They're tried to see whether the defender needs them to be
   // banned.
@@ -75,6 +66,33 @@ simd fn Search.try_openers(
     lost.needs_banned = lost.needs_banned.plus(opener)
   }
 
+  lost
+}
+
+// Drops the openers that lose by forfeits, whatever the points come to, and returns the finding on
+// those.
+inline fn Search.drop_harmless_openers(
+  self,
+  position: Position<R>,
+  at: Size,
+  target: Target,
+  banned: Roster,
+  edit openers: Roster,
+) -> Finding {
+  proved require at < @stages.size
+  claim openers.lies_in(old openers) and result.verdict.winner != @stages[at].team
+
+  picker = @stages[at].team
+  var lost = Finding { verdict: Verdict { winner: picker.other() } }
+  if @is_ample or openers.is_empty() { return lost }
+
+  var after = position
+  applied = @scarce_bans(position, picker, banned)
+  after.deny(picker, applied)
+  after.deny(picker.other(), banned)
+  harmless = @beat_by_forfeits(after, at, @outlook(after, @stages[at], target), openers, Roster {})
+  openers = openers.difference(harmless.candidates)
+  if not harmless.candidates.is_empty() { lost.absorb(harmless.relies_on, applied) }
   lost
 }
 
@@ -217,9 +235,28 @@ spec fn Search.can_sift(self, position: Position<R>, stage: Stage, target: Int) 
     and stage.round < @books.size
 }
 
+// The openers that have been seen to win. `separate` counts those whose wins share no character,
+// and the rosters are for those alone.
+type Wins {
+  count: Size = 0,
+  separate: Size = 0,
+  relies_on: Roster = Roster {},
+  needs_banned: Roster = Roster {},
+} where separate <= count
+
+inline fn Wins.add(edit self, win: Finding) {
+  proved require @count <= roster.max_characters
+
+  @count += 1
+  if win.verdict.relies_on.meets(@relies_on) { return }
+  @separate += 1
+  @relies_on = @relies_on.union(win.verdict.relies_on)
+  @needs_banned = @needs_banned.union(win.needs_banned)
+}
+
 // Before a ban by the picker, this sets aside each opener that can be beaten in more ways than the
-// picker has bans, and returns the finding on those. But if the picker has more ways to win than
-// the defender has bans, it returns that win, with one of the candidates as its ban.
+// picker has bans, and returns the finding on those. It also returns the wins that it came across,
+// since looking for them separately would search the same openers again.
 inline fn Search.sift_openers(
   edit self,
   position: Position<R>,
@@ -227,22 +264,17 @@ inline fn Search.sift_openers(
   stage: Stage,
   target: Target,
   edit round: Round,
-  candidates: Roster,
   is_time_up: fn() -> Bool,
-) -> Finding fails Stopped {
+) -> (Finding, Wins) fails Stopped {
   proved require @can_sift(position, stage, target) and at < @stages.size
-  proved require @rules.covers(round.openers) and @rules.covers(candidates)
+  proved require @rules.covers(round.openers)
   claim @rules.covers(round.openers)
-  claim if succeeds and stage.team == @stages[stage.next_pick].team {
-    result.verdict.chooses_from(stage.team, candidates)
-  }
-
+  claim if succeeds { result.0.verdict.winner != stage.team }
   decreases (@stages.size - stage.next_pick, 3)
 
   (picker, defender) = (stage.team, stage.team.other())
   (own_bans, their_bans) = (stage.bans[Int(picker)], stage.bans[Int(defender)])
   var lost = Finding { verdict: Verdict { winner: defender } }
-  var won = Finding { verdict: Verdict { winner: picker } }
   beaten = @beat_openers_by_plan(position, at, stage, target, round, is_time_up)
   if not beaten.candidates.is_empty() {
     @set_aside(stage, edit round, beaten.candidates, Shield {
@@ -254,17 +286,15 @@ inline fn Search.sift_openers(
   }
 
   // A shield's layers share no character, and a scarce role hasn't enough for that.
-  if @supplies[Int(defender)].is_scarce { return lost }
+  if @supplies[Int(defender)].is_scarce { return (lost, Wins {}) }
 
   var unsifted = round.openers.difference(round.banned)
-  var left = unsifted.count(), wins = 0, separate_wins = 0
+  var left = unsifted.count(), wins = Wins {}
 
   // Sifting is wasted once the defender can ban every opener that's left, or is likely to lose.
-  while not unsifted.is_empty() and left > their_bans and wins <= their_bans {
-    invariant @rules.covers(unsifted)
-      and @rules.covers(round.openers)
-      and 0 <= separate_wins <= wins
-    invariant lost.verdict.winner == defender and won.verdict.winner == picker
+  while not unsifted.is_empty() and left > their_bans and wins.count <= their_bans {
+    invariant @rules.covers(unsifted) and @rules.covers(round.openers)
+    invariant lost.verdict.winner == defender
     decreases unsifted.weight()
 
     opener = @likely_opener(position, stage.next_pick, unsifted)
@@ -285,24 +315,36 @@ inline fn Search.sift_openers(
         is_time_up,
       )
       @books[stage.round].add_winners(roster.only(opener))
-      wins += 1
-      if not win.verdict.relies_on.meets(won.verdict.relies_on) {
-        won.absorb(win.verdict.relies_on, win.needs_banned)
-        separate_wins += 1
-      }
+      wins.add(win)
     }
   }
 
-  needed = won.verdict.relies_on
-  if separate_wins <= their_bans or not @rules.game.can_ban_outside(needed, stage.next_pick - 1) {
-    return lost
+  (lost, wins)
+}
+
+// If the picker has more separate wins than the defender has bans, it needs none of its own bans.
+// This returns that win, with a candidate that it doesn't rely on as the ban.
+inline fn Search.outlast_bans(
+  self,
+  position: Position<R>,
+  stage: Stage,
+  wins: Wins,
+  candidates: Roster,
+) -> Finding? {
+  proved require @rules.covers(candidates)
+  claim if result is some(won) { won.verdict.chooses_from(stage.team, candidates) }
+
+  Wins { separate, relies_on, needs_banned, .. } = wins
+  defender = stage.team.other()
+  if separate <= stage.bans[Int(defender)]
+      or not @rules.game.can_ban_outside(relies_on, stage.next_pick - 1) {
+    return none
   }
 
-  idle = candidates.difference(round.banned).difference(needed)
-  if idle.is_empty() { return lost }
-  won.verdict.choice =
-    u8(position.side(defender).gains.best_sum(@rules.values.promise, idle).character)
-  won
+  idle = candidates.difference(relies_on)
+  if idle.is_empty() { return none }
+  ban = position.side(defender).gains.best_sum(@rules.values.promise, idle).character
+  Finding { verdict: Verdict { winner: stage.team, relies_on, choice: u8(ban) }, needs_banned }
 }
 
 inline fn Search.set_aside(

@@ -223,7 +223,7 @@ test "every verdict is true in the rare games that need each of the search's che
     (:crowded, 9867),
     (:any_order, 249),  // What try_openers relies on for the openers that a plan beat
     (:round_first, 1794),
-    (:crowded, 217),  // sift_openers's `can_ban_outside`
+    (:crowded, 217),  // outlast_bans's `can_ban_outside`
     (:crowded, 557),
     (:crowded, 78),  // The bans that sift_openers's wins need
     (:round_first, 101),
