@@ -13,14 +13,17 @@ import ./src/legality {
 }
 import ./src/ranking
 import ./src/roster { Character, Roster }
+import ./src/setup
+import ./src/setup_error
+import ./src/turns
 
-pub type Team = game.Team
-pub type Turn = game.Turn
-pub type Pair = game.Pair
-pub type Member = game.Member
-pub type Comfort = game.Comfort
-pub type Setup = game.Setup
-pub type SetupError = game.SetupError
+pub type Team = turns.Team
+pub type Turn = turns.Turn
+pub type Pair = setup.Pair
+pub type Member = setup.Member
+pub type Comfort = setup.Comfort
+pub type Setup = setup.Setup
+pub type SetupError = setup_error.SetupError
 pub type Advice = advice.Advice
 pub type Choice = advice.Choice
 pub type ChoiceCount = ranking.ChoiceCount

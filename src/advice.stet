@@ -2,7 +2,7 @@
 // out on a real board, which decides what's legal, what the score is and whether the draft has
 // ended.
 import ./board { Board, blue_value_after, forfeit_cost, seen_by }
-import ./game { Game, Team, Turn }
+import ./game { Game }
 import ./legality {
   has_a_choice, has_assignable_teams, has_no_repeats, has_none_used_up, is_legal, is_played_fairly,
   keeps_to_pools, later_forfeits, misses_no_ban, players_short,
@@ -10,6 +10,7 @@ import ./legality {
 import ./ranking { Limits, Pass }
 import ./roster { Character }
 import ./search { Line }
+import ./turns { Team, Turn }
 
 // How far ahead the advised team will be, if both captains play their best. An exact score is for
 // the finished draft, and an estimate counts only the picks that the search looked ahead to.

@@ -1,5 +1,5 @@
-import ./game { Pair, Setup }
 import ./ranking { Passes }
+import ./setup { Pair, Setup }
 
 // Characters 0 and 1 have the same role, and 0 gains 5 with 2.
 fn opening() -> Board {

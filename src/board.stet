@@ -3,7 +3,7 @@ must only panic explicitly
 
 part proofs/board
 
-import ./game { Game, Team, Turn }
+import ./game { Game }
 import ./legality {
   Casting, can_go_by, filled_team, largest_team, is_move, has_a_choice, has_assignable_teams,
   has_no_repeats, has_none_used_up, is_casting, is_legal, is_played_fairly, keeps_to_pools,
@@ -11,6 +11,7 @@ import ./legality {
 }
 import ./roles { Assignments }
 import ./roster { Character, Roster }
+import ./turns { Team, Turn }
 
 // This is more than twice the points that a draft can have, so no lead makes up for a forfeited
 // pick, and a value can be split into the two again.

@@ -1,4 +1,4 @@
-// What the caller says about a game, and the tables that the search reads in its place.
+// A setup that has been checked, as the tables that the board and the search read in its place.
 must only panic explicitly
 
 part proofs/game
@@ -10,113 +10,13 @@ import ./pool { Pool }
 import ./roles { Assignments, Role, Roles, has_role, max_roles }
 import ./roster { Character, Roster, max_characters }
 import ./rows { NarrowRow, Row, WideRow }
+import ./setup { Comfort, Member, Pair, Setup }
+import ./setup_error { SetupError }
+import ./turns { Team, Turn, picks_among }
 import ./values { Values, are_within }
 
 // A wide row has room for a character's values with everyone on two full teams, and for comfort.
 pub const max_value = rows.max_points / (2 * max_roles + 1)
-
-pub type Team = blue | red
-pub type Turn = pick(Team) | ban(Team)
-
-// Two characters, by their numbers, and what they're worth together or against each other.
-pub data Pair { first: Int, second: Int, value: Int }
-
-// A character, by its number, and roles in which a team plays it.
-pub data Member { character: Int, roles: List<Int> }
-
-// What a team gains by picking a character, in whatever role.
-pub data Comfort { character: Int, value: Int }
-
-pub data Setup {
-  turns: List<Turn>,
-
-  // roles[c] lists the roles, from 0 to 7, that character c can fill.
-  roles: List<List<Int>>,
-
-  // A team that has both characters gains the value. A pair that isn't listed is worth 0.
-  partnerships: List<Pair> = [],
-
-  // When the two are opponents, the first one's team leads by the value.
-  matchups: List<Pair> = [],
-
-  // A team with a pool picks only from it, and by its roles alone. One with none uses `roles`.
-  blue_pool: List<Member>? = none,
-  red_pool: List<Member>? = none,
-
-  // A character that isn't listed is worth 0.
-  blue_comfort: List<Comfort> = [],
-  red_comfort: List<Comfort> = [],
-
-  // Nobody may pick or ban these characters, which were used up earlier in the series.
-  used_up: List<Int> = [],
-}
-
-pub type SetupError =
-  | too_many_characters(Int)
-  | unknown_role(Int)
-  | more_turns_than_characters
-  // The list has the roles that somebody is given, but that this team has no usable character for.
-  | more_picks_than_roles(Team, List<Int>)
-  | unknown_character(Pair)
-  | paired_with_itself(Pair)
-  | value_too_large(Pair)
-  | conflicting_value(Pair)
-  | unknown_in_pool(Team, Int)
-  | unknown_in_comfort(Team, Int)
-  | comfort_too_large(Team, Int)
-  | conflicting_comfort(Team, Int)
-  | unknown_used_up(Int)
-
-pub SetupError is Shown {
-  fn text(self) -> Text {
-    match self {
-      :too_many_characters(count) =>
-        "there are {count} characters, and at most {max_characters} fit"
-      :unknown_role(role) => "role {role} isn't from 0 to {max_roles - 1}"
-      :more_turns_than_characters => "there are more turns than characters"
-      :more_picks_than_roles(team, empty) =>
-        "{team.name} has more picks than roles that it can fill{empty_roles_clause(empty)}"
-      :unknown_character(pair) => "{pair.label()} names a character that doesn't exist"
-      :paired_with_itself(pair) => "{pair.label()} gives a character a value with itself"
-      :value_too_large(pair) => "{pair.label()} has a value outside -{max_value} to {max_value}"
-      :conflicting_value(pair) => "{pair.label()} was already given a different value"
-      :unknown_in_pool(team, character) =>
-        "{team.name}'s pool has character {character}, which doesn't exist"
-      :unknown_in_comfort(team, character) =>
-        "{team.name} has comfort for character {character}, which doesn't exist"
-      :comfort_too_large(team, character) =>
-        "{team.name}'s comfort for {character} is outside -{max_value} to {max_value}"
-      :conflicting_comfort(team, character) =>
-        "{team.name}'s comfort for {character} was already given a different value"
-      :unknown_used_up(character) => "character {character} is used up, but doesn't exist"
-    }
-  }
-}
-
-fn empty_roles_clause(empty: [Int]) -> Text {
-  if empty.is_empty() { return "" }
-  noun = if empty.size == 1 { "role" } else { "roles" }
-  ", and no character for {noun} {empty.map(role => "{role}").join(", ")}"
-}
-
-fn Pair.label(self) -> Text { "the pair of {@first} and {@second}" }
-
-pub inline fn Team.other(self) -> Team {
-  if self is :blue { :red } else { :blue }
-}
-
-type Lead = Int where -(1 << 52) <= it <= 1 << 52
-
-// Converts a value between blue's point of view and this team's.
-pub inline fn Team.signed(self, value: Lead) -> Lead {
-  if self is :blue { value } else { -value }
-}
-
-pub inline fn Turn.team(self) -> Team {
-  match self {
-    :pick(team) | :ban(team) => team
-  }
-}
 
 pub type Table = narrow(Values<NarrowRow>) | wide(Values<WideRow>)
 
@@ -126,13 +26,6 @@ spec fn Table.suits(self, characters: Int, picks: Int) -> Bool {
     :narrow(table) => table.beside.size == characters and table.has_room_for(picks)
     :wide(table) => table.beside.size == characters and table.has_room_for(picks)
   }
-}
-
-pub spec fn picks_among(turns: [Turn]) -> Int {
-  claim result
-    == turns.count(turn => turn == :pick(:blue)) + turns.count(turn => turn == :pick(:red))
-
-  turns.count(turn => turn is :pick(_))
 }
 
 pub type Game {

@@ -1,7 +1,9 @@
 // The rules of a draft, in the caller's terms. Only claims use these, and they mustn't call any of
 // the code that they judge. Of a Game, they read only the turns and the setup.
-import ./game { Game, Member, Setup, Team }
+import ./game { Game }
 import ./roster { Character }
+import ./setup { Member, Setup }
+import ./turns { Team }
 
 // A role for each member of a team.
 pub spec data Casting { roles: List<Int> }

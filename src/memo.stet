@@ -1,7 +1,7 @@
 // A transposition table. Drafts that reach the same rosters share their verdicts, even after
 // different bans, as long as those bans don't matter to the verdict.
-import ./game { Team }
 import ./roster { Roster }
+import ./turns { Team }
 import ./verdict { Gain, Target, Verdict, need_of }
 
 const max_entries = 1 << 11

@@ -4,12 +4,12 @@
 import cpu/simd512
 import ./board { forfeit_cost }
 import ./closing { pair_leaders }
-import ./game { Team }
 import ./position { Position, Rules, Side }
 import ./roles { Assignments }
 import ./roster { Character, Roster }
 import ./rows { Row }
 import ./schedule { Stage, TurnCount }
+import ./turns { Team }
 import ./verdict { Gain, Target, Verdict, need_of }
 
 // These only limit the effort. A candidate that isn't ruled out gets searched.

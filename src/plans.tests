@@ -1,6 +1,7 @@
 import random
 import ./board { Board }
-import ./game { Game, Pair, Setup }
+import ./game { Game }
+import ./setup { Pair, Setup }
 
 const character_count = 12
 

@@ -1,11 +1,12 @@
 // A draft as the search sees it. A pick makes a new position from the last one, so unmaking the
 // pick is just going back to that.
 import ./board { Board }
-import ./game { Game, Team, picks_among }
+import ./game { Game }
 import ./pool { Pool }
 import ./roles { Assignments, Roles }
 import ./roster { Character, Roster }
 import ./rows { Row }
+import ./turns { Team, picks_among }
 import ./values { Values }
 
 // What a search reads and never changes.

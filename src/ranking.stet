@@ -2,14 +2,14 @@
 // ends or the search is stopped. Only a finished pass is kept.
 import ./board { Board }
 import ./forfeits/players_left
-import ./game { Team, Turn, picks_among }
 import ./legality { has_a_choice, is_legal }
 import ./meter { Meter, Stopped }
 import ./position { Position, Rules }
 import ./roster { Character, Roster }
 import ./rows { Row }
-import ./values { Values }
 import ./search { Bounds, Line, Search, Spot }
+import ./turns { Team, Turn, picks_among }
+import ./values { Values }
 
 pub type ChoiceCount = Int where it >= 1
 

@@ -1,8 +1,8 @@
 // What lies between each turn and the horizon, which is where the search stops and scores a draft.
 must only panic explicitly
 
-import ./game { Team, Turn, picks_among }
 import ./roster { max_characters }
+import ./turns { Team, Turn, picks_among }
 
 // A draft has no more turns than characters.
 pub type TurnCount = Int where 0 <= it <= max_characters

@@ -12,7 +12,6 @@ import ./book { Book, Finding, Shield }
 import ./closing
 import ./forfeits/players_left { Supply }
 import ./forfeits/sure_players { Defense }
-import ./game { Team, Turn, picks_among }
 import ./memo { Memo, Question }
 import ./meter { Meter, Stopped }
 import ./plans { Attack, Beaten }
@@ -20,6 +19,7 @@ import ./position { Position, Rules }
 import ./roster { Character, Roster }
 import ./rows { Row }
 import ./schedule { Stage, TurnCount, is_sound_at, picks_from }
+import ./turns { Team, Turn, picks_among }
 import ./verdict { Gain, Target, Verdict, need_of }
 
 // A plan isn't worth making against fewer candidates than this, which are quicker to search.

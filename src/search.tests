@@ -4,9 +4,11 @@
 import random
 import /tests/games
 import ./board { Board }
-import ./game { Game, Setup, Turn }
+import ./game { Game }
 import ./position { Side }
 import ./roles
+import ./setup { Setup }
+import ./turns { Turn }
 import ./values { Values }
 
 // What blue gains over these turns, when each team picks only characters that it's `allowed`.

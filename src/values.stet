@@ -1,7 +1,7 @@
 // A game's partnerships, matchups and comfort, laid out in rows for the search to scan.
-import ./game { Team }
 import ./roster { Character, Roster }
 import ./rows { Row }
+import ./turns { Team }
 
 // No pick gains more than this, or loses more.
 pub const max_gain = (2 * roster.max_characters + 1) * rows.max_points

@@ -1,7 +1,7 @@
 // The search asks one question at a time: can blue gain at least a target, from here to the
 // horizon? If so blue is the winner, and otherwise red is.
-import ./game { Team }
 import ./roster { Character, Roster }
+import ./turns { Team }
 
 // These are far beyond the value of any draft. They're only there to rule out an overflow.
 pub type Target = Int where -(1 << 53) < it <= 1 << 53

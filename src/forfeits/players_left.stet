@@ -1,12 +1,12 @@
 // Counts how many more players a team could get, if it had everyone who's available. A forfeit
 // counts as soon as it's certain, so a draft's value at the horizon depends on who is left for the
 // picks beyond it. ../forfeits.stet says how the search uses this.
-import ../game { Team, Turn }
 import ../position { Position, Rules, Side }
 import ../roles { Roles }
 import ../roster { Character, Roster, max_characters }
 import ../rows { Row }
 import ../schedule { TurnCount }
+import ../turns { Team, Turn }
 
 // One team's supply of characters, as a pass of the search begins.
 pub data Supply {

@@ -1,7 +1,8 @@
 import random
 import /tests/games
 import ../board { Board }
-import ../game { Game, Setup }
+import ../game { Game }
+import ../setup { Setup }
 
 fn expect_same_players<R: Row>(draft: Board, rules: Rules<R>, horizon: Size) {
   (root, at) = (Position.of(draft, rules), draft.turns_taken())

@@ -3,13 +3,13 @@
 // enough of those. This may fail to show what's true, and then the draft is searched.
 // ../forfeits.stet says how the search uses this.
 import cpu/simd512
-import ../game { Team }
 import ../pool { Pool }
 import ../position { Position, Rules }
 import ../roles { Assignments, Roles, max_roles }
 import ../roster { Roster, max_characters }
 import ../rows { Row }
 import ../schedule { Stage }
+import ../turns { Team }
 
 // What a team has to get through, from turn `at` to the horizon.
 pub data Defense {
