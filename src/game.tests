@@ -1,3 +1,5 @@
+import ./setup { Comfort, Pair }
+
 fn pair(first: Int, second: Int, value: Int) -> Pair { Pair { first, second, value } }
 
 fn game_with(partnerships: List<Pair> = [], matchups: List<Pair> = []) -> Game {

@@ -1,11 +1,11 @@
 // Why a setup is refused, and the message for each reason.
 must only panic explicitly
 
-import ./game { max_value }
 import ./roles { max_roles }
 import ./roster { max_characters }
 import ./setup { Pair }
 import ./turns { Team }
+import ./values { max_value }
 
 pub type SetupError =
   | too_many_characters(Int)
