@@ -11,7 +11,7 @@ import ./legality {
 }
 import ./roles { Assignments }
 import ./roster { Character, Roster }
-import ./turns { Team, Turn }
+import ./turns { Team, Turn, picks_by }
 
 // This is more than twice the points that a draft can have, so no lead makes up for a forfeited
 // pick, and a value can be split into the two again.
@@ -103,12 +103,11 @@ pub fn Board.forfeits(self, team: Team) -> Int {
   count
 }
 
-pub fn Board.picks_left(self, team: Team) -> Int {
-  @game.turns[@steps.size..].count(turn => turn == :pick(team))
-}
+pub fn Board.picks_left(self, team: Team) -> Int { picks_by(team, @game.turns[@steps.size..]) }
 
 // Returns how many of its later picks a team would forfeit, even if it could have every character
 // that's available. A pick that fits never costs it another player, so the order doesn't matter.
+// This checks the search's own count, in forfeits/players_left.stet, so it mustn't share that code.
 pub fn Board.later_forfeits(self, team: Team) -> Int {
   claim 0 <= result <= roster.max_characters
     and result == legality.later_forfeits(@game, @steps, team)

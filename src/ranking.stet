@@ -8,7 +8,7 @@ import ./position { Position, Rules }
 import ./roster { Character, Roster }
 import ./rows { Row }
 import ./search { Bounds, Line, Search, Spot }
-import ./turns { Team, Turn, picks_among }
+import ./turns { Team, Turn, picks_among, picks_by }
 import ./values { Values }
 
 pub type ChoiceCount = Int where it >= 1
@@ -229,7 +229,7 @@ fn is_certain_forfeit(start: Board, at: Size) -> Bool {
   proved require at < start.game.turns.size
 
   :pick(team) = start.game.turns[at] else return false
-  start.game.turns[at..].count(turn => turn == :pick(team)) <= start.later_forfeits(team)
+  picks_by(team, start.game.turns[at..]) <= start.later_forfeits(team)
 }
 
 fn characters_of(ranking: [Ranked], order: [Character]) -> List<Character> {

@@ -85,6 +85,7 @@ pub inline fn Roster.or_else(self, fallback: Roster) -> Roster {
   if @is_empty() { fallback } else { self }
 }
 
+// Counts the members quickly, for the search. Claims use `size`.
 pub inline fn Roster.count(self) -> Int {
   @words[0].count_ones() + @words[1].count_ones() + @words[2].count_ones() + @words[3].count_ones()
 }
@@ -152,6 +153,8 @@ inline fn combine(left: Roster, right: Roster, merge: fn(u64, u64) -> u64) -> Ro
   Roster { words: [merge(a[0], b[0]), merge(a[1], b[1]), merge(a[2], b[2]), merge(a[3], b[3])] }
 }
 
+// This is the same number as `count`, but counted one member at a time, which the proofs can
+// follow. No proof links it to the bits that `count` adds up, only to the size of `list`.
 pub spec fn Roster.size(self) -> Int {
   claim 0 <= result <= max_characters
 

@@ -2,7 +2,7 @@
 must only panic explicitly
 
 import ./roster { max_characters }
-import ./turns { Team, Turn, picks_among }
+import ./turns { Team, Turn, bans_by, picks_among, picks_by }
 
 // A draft has no more turns than characters.
 pub type TurnCount = Int where 0 <= it <= max_characters
@@ -118,7 +118,7 @@ fn stage_at(turns: [Turn], at: Size, round: Size) -> Stage {
   Stage {
     team: turn.team(),
     is_pick: turn is :pick(_),
-    picks: [occurrences(rest, :pick(:blue)), occurrences(rest, :pick(:red))],
+    picks: [picks_by(:blue, rest), picks_by(:red, rest)],
     run,
     reply_run,
     spoilers: spoilers(contested, run + reply_run),
@@ -127,7 +127,7 @@ fn stage_at(turns: [Turn], at: Size, round: Size) -> Stage {
         .map(index => at + index)
       else -1,
     next_pick: at + ban_count,
-    bans: [occurrences(rest[..ban_count], :ban(:blue)), occurrences(rest[..ban_count], :ban(:red))],
+    bans: [bans_by(:blue, rest[..ban_count]), bans_by(:red, rest[..ban_count])],
     round,
   }
 }
@@ -151,5 +151,3 @@ fn leading(turns: [Turn], wanted: Turn) -> Int {
 
   turns.find_where(turn => turn != wanted) else turns.size
 }
-
-fn occurrences(turns: [Turn], wanted: Turn) -> Int { turns.count(turn => turn == wanted) }

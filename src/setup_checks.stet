@@ -8,7 +8,7 @@ import ./roles { Role, Roles, has_role, max_roles }
 import ./roster { Roster, max_characters }
 import ./setup { Member, Setup }
 import ./setup_error { SetupError }
-import ./turns { Team, Turn }
+import ./turns { Team, Turn, picks_by }
 
 // Whether these are just the roles that the setup gives the team for each character.
 pub spec fn is_pool_of(role_sets: [Roles; max_characters], setup: Setup, team: Team) -> Bool {
@@ -108,7 +108,7 @@ pub fn check_role_count(
   claim if succeeds { turns.count(turn => turn == :pick(team)) <= max_roles }
 
   covered = pools[Int(team)].roles_among(usable)
-  if turns.count(turn => turn == :pick(team)) <= covered.count_ones() { return }
+  if picks_by(team, turns) <= covered.count_ones() { return }
 
   var given = pools[0].roles_among(roster.anyone) | pools[1].roles_among(roster.anyone)
   for own_roles in shared_roles { given |= own_roles }

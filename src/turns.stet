@@ -21,6 +21,11 @@ pub inline fn Turn.team(self) -> Team {
   }
 }
 
+pub fn picks_by(team: Team, turns: [Turn]) -> Int { turns.count(turn => turn == :pick(team)) }
+
+pub fn bans_by(team: Team, turns: [Turn]) -> Int { turns.count(turn => turn == :ban(team)) }
+
+// This is for claims, which do their own counting so that a slip in `picks_by` can't change them.
 pub spec fn picks_among(turns: [Turn]) -> Int {
   claim result
     == turns.count(turn => turn == :pick(:blue)) + turns.count(turn => turn == :pick(:red))

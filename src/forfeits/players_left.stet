@@ -6,7 +6,7 @@ import ../roles { Roles }
 import ../roster { Character, Roster, max_characters }
 import ../rows { Row }
 import ../schedule { TurnCount }
-import ../turns { Team, Turn }
+import ../turns { Team, Turn, picks_by }
 
 // One team's supply of characters, as a pass of the search begins.
 pub data Supply {
@@ -47,7 +47,7 @@ pub fn Supply.new<R: Row>(
   plentiful = plentiful_roles(rules, side, root.side(team.other()), ahead)
   Supply {
     team_size: picks_by(team, rules.game.turns),
-    later_picks: max(left - ahead.count(turn => turn == :pick(team)), 0),
+    later_picks: max(left - picks_by(team, ahead), 0),
     forfeits: left - players,
     plentiful,
     specialists: side.pool(rules).specialists(),
@@ -175,7 +175,7 @@ fn plentiful_roles<R: Row>(rules: Rules<R>, side: Side<R>, other: Side<R>, ahead
   claim never panics
 
   bans = ahead.count(turn => turn is :ban(_))
-  picks = ahead.count(turn => turn == :pick(other.team))
+  picks = picks_by(other.team, ahead)
   covered = side.pool(rules).roles_among(side.available.union(side.picked))
   var plentiful = covered
   for set in 1..256 {
@@ -190,10 +190,4 @@ fn plentiful_roles<R: Row>(rules: Rules<R>, side: Side<R>, other: Side<R>, ahead
   }
 
   plentiful
-}
-
-fn picks_by(team: Team, turns: [Turn]) -> TurnCount {
-  proved require turns.size <= max_characters
-
-  turns.count(turn => turn == :pick(team))
 }
