@@ -4,6 +4,8 @@
 
 pub module
 
+part src/proofs/pickban
+
 import ./src/advice
 import ./src/board { Board }
 import ./src/game { Game }
@@ -88,32 +90,6 @@ pub type Draft { board: Board }
   // Until the draft is over there is a legal move, since a pick that has none goes by at once.
   claim is_waiting(@board)
 
-spec fn is_waiting(now: Board) -> Bool {
-  now.next_turn() is none or has_a_choice(now.game, now.steps)
-}
-
-// Whether its steps are the earlier ones, then this move, and then any forfeited picks.
-spec fn is_one_move_on(now: Board, earlier: [Character?], move: Undone) -> Bool {
-  earlier.size < now.steps.size
-    and now.steps[..earlier.size] == earlier
-    and move_at(now, earlier.size) == move
-    and has_no_move_from(now, earlier.size + 1)
-}
-
-spec fn has_no_move_from(now: Board, from: Int) -> Bool {
-  every at in from..now.steps.size { not is_move(now.game, now.steps, at) }
-}
-
-// Whether each turn has the same move in both, or has no move in either.
-spec fn has_same_moves(now: Board, other: Board) -> Bool {
-  every at in 0..max(now.steps.size, other.steps.size) { move_at(now, at) == move_at(other, at) }
-}
-
-spec fn move_at(now: Board, at: Int) -> Undone? {
-  if not is_move(now.game, now.steps, at) { return none }
-  if now.steps[at] is some(character) { :character(character) } else { :missed_ban }
-}
-
 pub fn Draft.new(setup: Setup) -> Draft fails SetupError {
   claim terminates
   claim never panics
@@ -124,7 +100,7 @@ pub fn Draft.new(setup: Setup) -> Draft fails SetupError {
   }
 
   var start = Board.new(Game.new(setup))
-  skip_impossible_turns(edit start)
+  skip_forfeited_picks(edit start)
   Draft { board: start }
 }
 
@@ -176,15 +152,6 @@ pub fn Draft.lineup(self, team: Team) -> List<Member> {
   members
 }
 
-// Whether each member is the pick in its place, with just the roles that the pick can take.
-spec fn are_cast_from(members: [Member], rules: Game, team: Team, picks: [Character]) -> Bool {
-  members.size <= picks.size and every index, member in members {
-    member.character == picks[index] and every role: Int {
-      member.roles.has(role) == can_take(rules.setup, team, picks, index, role)
-    }
-  }
-}
-
 // Returns how far ahead a team is: its partnerships and comfort, less the other team's, plus its
 // matchups.
 pub fn Draft.lead(self, team: Team) -> Int {
@@ -207,17 +174,11 @@ pub fn Draft.play(edit self, turn: Turn, character: Int) fails MoveError {
     == (turn == (old self).next_turn()
       and 0 <= character < 256
       and is_legal(@board.game, old @board.steps, character))
-  claim if succeeds {
-    is_one_move_on(@board, old @board.steps, :character(character))
-  }
+  claim if succeeds { is_one_move_on(@board, old @board.steps, character) }
 
   claim identical(@board.game, old @board.game)
 
-  // Only an available character can be chosen, and then it's gone, and no other is.
-  claim if succeeds {
-    0 <= character < 256 and (old @board.available).has(character)
-  }
-
+  // The character is then gone, and no other is.
   claim if succeeds {
     every other in 0..256 {
       @board.available.has(other) == ((old @board.available).has(other) and other != character)
@@ -231,7 +192,7 @@ pub fn Draft.play(edit self, turn: Turn, character: Int) fails MoveError {
   if not @board.choices().has(chosen) { fail @why_refused(turn.team(), chosen) }
 
   @board.make(chosen)
-  skip_impossible_turns(edit @board)
+  skip_forfeited_picks(edit @board)
 }
 
 // Records that a captain let its ban lapse, as in `draft.miss_ban(:ban(:red))`. That's a move,
@@ -240,7 +201,7 @@ pub fn Draft.miss_ban(edit self, turn: Turn) fails MoveError {
   claim terminates
   claim never panics
   claim succeeds == (turn == (old self).next_turn() and turn is :ban(_))
-  claim if succeeds { is_one_move_on(@board, old @board.steps, :missed_ban) }
+  claim if succeeds { is_one_move_on(@board, old @board.steps, none) }
   claim identical(@board.game, old @board.game) and @board.available == old @board.available
   claim if fails { identical(self, old self) }
 
@@ -248,7 +209,7 @@ pub fn Draft.miss_ban(edit self, turn: Turn) fails MoveError {
   if turn is :pick(_) { fail :not_a_ban }
 
   @board.skip()
-  skip_impossible_turns(edit @board)
+  skip_forfeited_picks(edit @board)
 }
 
 // Takes back the last move and says what it was, or returns none if no move has been played.
@@ -257,7 +218,7 @@ pub fn Draft.undo(edit self) -> Undone? {
   claim never panics
   claim (result is none) == has_no_move_from(old @board, 0)
   claim if result is none { identical(self, old self) }
-  claim if result is some(move) { is_one_move_on(old @board, @board.steps, move) }
+  claim if result is some(undone) { is_one_move_on(old @board, @board.steps, step_of(undone)) }
   claim identical(@board.game, old @board.game)
 
   kept = @board.turns_to_last_move()
@@ -292,7 +253,7 @@ pub fn Draft.set_pool(edit self, team: Team, pool: List<Member>?) fails SetupErr
 
   kept = @board.turns_to_last_move()
   var replayed = replay(@board.game.with_pool(team, pool), @board.steps[..kept], team)
-  skip_impossible_turns(edit replayed)
+  skip_forfeited_picks(edit replayed)
   proof board.pools_change_no_value(@board.game, replayed.game, @board.steps[..kept])
   proof board.forfeits_change_no_points(@board.game, @board.steps, kept)
   proof board.forfeits_change_no_points(replayed.game, replayed.steps, kept)
@@ -382,7 +343,7 @@ fn why_unfit(rules: Game, team: Team, pick: Character) -> PoolError {
   if rules.is_outside_pool(team, pick) { :pick_left_out(pick) } else { :pick_without_role(pick) }
 }
 
-fn skip_impossible_turns(edit now: Board) {
+fn skip_forfeited_picks(edit now: Board) {
   claim is_waiting(now) and has_no_repeats(now.steps) and has_assignable_teams(now.game, now.steps)
   claim has_none_used_up(now.game, now.steps) and keeps_to_pools(now.game, now.steps)
   claim (old now.steps).is_prefix_of(now.steps)

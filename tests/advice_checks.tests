@@ -13,7 +13,7 @@ pub fn expect_honest_lines(start: Model, advice: Advice) {
       expect plain.steps.size < horizon and move.turn == plain.setup.turns[plain.steps.size]
       expect plain.legal_choices().has(move.character)
       plain.steps.push(move.character)
-      plain.skip_impossible_turns()
+      plain.skip_forfeited_picks()
     }
 
     expect plain.steps.size >= horizon
@@ -31,7 +31,7 @@ fn expect_best_replies(start: Model, advice: Advice) {
     var plain = copy start
     plain.steps.push(choice.character)
     for reply in choice.replies {
-      plain.skip_impossible_turns()
+      plain.skip_forfeited_picks()
       plain.steps.push(reply.character)
       expect textbook.best_standing(plain, advice.turn.team(), horizon)
         == (choice.forfeit_lead, choice.score.points())

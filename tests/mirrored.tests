@@ -8,7 +8,7 @@ pub data Mirrored { draft: Draft, plain: Model }
 
 pub fn Mirrored.new(setup: Setup) -> Mirrored {
   var plain = Model { setup }
-  plain.skip_impossible_turns()
+  plain.skip_forfeited_picks()
   Mirrored { draft: Draft.new(setup), plain }
 }
 
@@ -81,5 +81,5 @@ pub fn Mirrored.expect_agreement(self) {
 
 fn Mirrored.record(edit self, step: Int?) {
   @plain.steps.push(step)
-  @plain.skip_impossible_turns()
+  @plain.skip_forfeited_picks()
 }

@@ -63,7 +63,7 @@ pub fn Model.lineup(self, team: Team) -> List<Member> {
   })
 }
 
-pub fn Model.skip_impossible_turns(edit self) {
+pub fn Model.skip_forfeited_picks(edit self) {
   while @steps.size < @setup.turns.size and @legal_choices().is_empty() { @steps.push(none) }
 }
 
@@ -87,7 +87,7 @@ pub fn Model.with_pool(self, team: Team, pool: List<Member>?) -> Model? {
     if @is_forfeit(at) and not before.legal_choices().is_empty() { return none }
   }
 
-  next.skip_impossible_turns()
+  next.skip_forfeited_picks()
   next
 }
 
