@@ -163,7 +163,8 @@ fn deeper_passes<R: Row>(
     invariant start.steps.size < horizon <= start.game.turns.size
     invariant are_below(order, rules.values.beside.size)
       and are_below(leaders, rules.values.beside.size)
-    invariant searched.is_empty() or lines.size >= 1
+    invariant order.size >= 1 and (searched.is_empty() or lines.size >= 1)
+    invariant every pass in deeper { pass.is_for(start) and pass.horizon - now.at <= max_turns }
     decreases start.game.turns.size - horizon
 
     // If the new pick is sure to be forfeited, there may be nothing new to search.
