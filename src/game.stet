@@ -13,7 +13,8 @@ import ./setup_checks {
 }
 import ./setup_error { SetupError }
 import ./turns { Team, Turn, picks_among }
-import ./values { Table, table_for }
+import ./values
+import ./values/build { Table, table_for }
 
 pub type Game {
   pub readonly turns: List<Turn>,

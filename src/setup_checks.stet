@@ -1,5 +1,5 @@
 // Checks a setup's roles, pools and used-up characters, and turns them into bitmasks. Its values
-// are checked in values.stet, as their rows are built.
+// are checked in values/build.stet, as their rows are built.
 must only panic explicitly
 
 import ./legality { can_play, listed_pool }

@@ -5,7 +5,7 @@ import ./roles { max_roles }
 import ./roster { max_characters }
 import ./setup { Pair }
 import ./turns { Team }
-import ./values { max_value }
+import ./values/build { max_value }
 
 pub type SetupError =
   | too_many_characters(Int)
