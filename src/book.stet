@@ -98,6 +98,7 @@ pub inline fn Book.finding(
 
   var number = @latest_finding[opener], previous = no_note
   for place in 0..max_notes_read {
+    // Both notes exist, so a note that's found can be moved to the front.
     invariant links_below(number, @findings.size) and (place == 0 or previous < @findings.size)
 
     if number == no_note { break }

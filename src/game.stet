@@ -51,8 +51,8 @@ pub fn Game.new(setup: Setup) -> Game fails SetupError {
   for character in 0..count { everyone = everyone.plus(character) }
   usable = everyone.difference(used_up_in(setup))
 
-  // Game's first claim is about `usable.size()`, which is proved to be the list's, but not
-  // `count()`.
+  // Game's first claim needs `usable.size()`. The list is proved to have that size, and `count()`
+  // isn't.
   if setup.turns.size > usable.list().size { fail :more_turns_than_characters }
 
   var shared_roles = List<Roles>()

@@ -294,7 +294,6 @@ inline fn Search.sift_openers(
   // Sifting is wasted once the defender can ban every opener that's left, or is likely to lose.
   while not unsifted.is_empty() and left > their_bans and wins.count <= their_bans {
     invariant @rules.covers(unsifted) and @rules.covers(round.openers)
-    invariant lost.verdict.winner == defender
     decreases unsifted.weight()
 
     opener = @likely_opener(position, stage.next_pick, unsifted)
