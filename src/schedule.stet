@@ -115,6 +115,11 @@ fn stage_at(turns: [Turn], at: Size, round: Size) -> Stage {
   contested = rest[..(rest.find_last_where(later => later == :pick(other)) else 0) + 1]
   prove rest == rest[..ban_count] + turns[at + ban_count..]
   prove rest == rest[..run] + rest[run..]
+
+  // Without these steps, the claim takes a long search.
+  prove picks_by(:blue, rest) + picks_by(:red, rest) == picks_among(rest)
+  prove picks_among(rest[..ban_count]) == 0 and reply_run <= picks_by(other, rest)
+  prove bans_by(:blue, rest[..ban_count]) + bans_by(:red, rest[..ban_count]) <= ban_count
   Stage {
     team: turn.team(),
     is_pick: turn is :pick(_),
